@@ -1,0 +1,132 @@
+// Everything that the manager has entered. This is plain data, which may break the agency's rules
+// while a change is being tried out. rules.stet judges it.
+import json { Json }
+import unicode
+import ./week { Day, Instant, LocalTime, Minute, Period, Slot, minutes_per_day }
+
+pub type WalkerId = distinct Int
+pub type ParkId = distinct Int
+pub type HomeId = distinct Int
+pub type DogId = distinct Int
+pub type KeyId = distinct Int
+pub type StopId = distinct Int
+
+pub type Name = Text where not it.is_blank(), "can't be blank"
+pub type Count = Int where it >= 1
+
+pub data Walker { name: Name, max_dogs: Count }
+pub data Park { name: Name }
+pub data Home { owner: Name, address: Text }
+pub data Dog { name: Name, home: HomeId }
+
+// Two dogs that don't get along, in either order.
+pub data Feud { dog: DogId, rival: DogId } where dog != rival
+
+pub type Holder = office | walker(WalkerId)
+pub type Site = office | park(ParkId)
+
+// One copy of a home's key. `number` is what's written on its tag.
+pub data DoorKey { home: HomeId, number: Count, holder: Holder }
+
+// An entry in a walker's week: a group walk if it's at a park, and otherwise an office visit. The
+// walker collects `dogs` in order for `travel` minutes, spends `stay` minutes at the site, and
+// takes `travel` minutes more to bring them home.
+pub data Stop {
+  walker: WalkerId,
+  day: Day,
+  start: Minute,
+  travel: Minute,
+  stay: Minute,
+  site: Site,
+  dogs: List<DogId> = [],
+} where stay > 0 and start + 2 * travel + stay <= minutes_per_day
+
+pub data Agency {
+  // When each key was with its `holder`. Keys are traced for a week from then.
+  as_of: LocalTime,
+  walkers: Map<WalkerId, Walker> = Map(),
+  parks: Map<ParkId, Park> = Map(),
+  homes: Map<HomeId, Home> = Map(),
+  dogs: Map<DogId, Dog> = Map(),
+  feuds: List<Feud> = [],
+  keys: Map<KeyId, DoorKey> = Map(),
+  stops: Map<StopId, Stop> = Map(),
+}
+
+pub Agency is Json { is_saved = true }
+
+// From the first pickup until the last dog is home.
+pub fn Stop.slot(self) -> Slot {
+  start = Int(@day) * minutes_per_day + @start
+  Slot { start, end: start + 2 * @travel + @stay }
+}
+
+// The part that's spent at the park or the office.
+pub fn Stop.slot_on_site(self) -> Slot {
+  start = Int(@day) * minutes_per_day + @start + @travel
+  Slot { start, end: start + @stay }
+}
+
+pub fn Agency.now(self) -> Instant { @as_of.instant() }
+
+// When a stop next happens. It may be under way.
+pub fn Agency.period(self, stop: StopId) -> Period { @stops[stop].slot().next(@now()) }
+
+// A walker's stops on one day, in order.
+pub fn Agency.day_plan(self, walker: WalkerId, day: Day) -> List<StopId> {
+  ids = @stops.filter_map((id, stop) => {
+    if stop.walker == walker and stop.day == day { some(id) } else { none }
+  })
+
+  ids.sorted_by(id => @stops[id].start)
+}
+
+pub fn Agency.keys_of(self, home: HomeId) -> List<KeyId> {
+  @keys.keys().filter(id => @keys[id].home == home)
+}
+
+pub fn Agency.rivals_of(self, dog: DogId) -> List<DogId> {
+  @feuds.filter_map(feud => {
+    if feud.dog == dog {
+      some(feud.rival)
+    } else if feud.rival == dog {
+      some(feud.dog)
+    } else {
+      none
+    }
+  })
+}
+
+pub fn Agency.walkers_by_name(self) -> List<WalkerId> { by_name(@walkers, walker => walker.name) }
+pub fn Agency.parks_by_name(self) -> List<ParkId> { by_name(@parks, park => park.name) }
+pub fn Agency.homes_by_name(self) -> List<HomeId> { by_name(@homes, home => home.owner) }
+pub fn Agency.dogs_by_name(self) -> List<DogId> { by_name(@dogs, dog => dog.name) }
+
+pub fn Agency.keys_by_name(self) -> List<KeyId> {
+  by_name(@keys, key => "{@homes[key.home].owner} {key.number}")
+}
+
+fn by_name<K: Key + Copy, V>(records: Map<K, V>, name: fn(V) -> Text) -> List<K> {
+  named = records.map((id, record) => (unicode.name_key(name(record)), id))
+  named.sorted_by(entry => entry.0[..]).map(entry => entry.1)
+}
+
+pub fn Agency.holder_name(self, holder: Holder) -> Str {
+  if holder is :walker(id) { @walkers[id].name } else { "the office" }
+}
+
+pub fn Agency.site_name(self, site: Site) -> Str {
+  if site is :park(id) { @parks[id].name } else { "the office" }
+}
+
+// As in "Okafor key 1".
+pub fn Agency.key_name(self, id: KeyId) -> Text {
+  "{@homes[@keys[id].home].owner} key {@keys[id].number}"
+}
+
+// As in "Ana's Mon 09:00 walk".
+pub fn Agency.stop_name(self, id: StopId) -> Text {
+  stop = @stops[id]
+  kind = if stop.site is :office { "office visit" } else { "walk" }
+  "{@walkers[stop.walker].name}'s {stop.day.title} {week.clock_text(stop.start)} {kind}"
+}

@@ -1,0 +1,76 @@
+// A small agency for the other tests to add stops to.
+import time { Date }
+import ./agency {
+  Agency, Dog, DogId, DoorKey, Feud, Home, HomeId, KeyId, Park, ParkId, Stop, StopId, Walker,
+  WalkerId,
+}
+import ./week { Day, LocalTime, Minute }
+
+pub const ana = WalkerId(1)
+pub const ben = WalkerId(2)
+pub const cleo = WalkerId(3)
+
+pub const heath = ParkId(1)
+pub const common = ParkId(2)
+
+pub const okafor = HomeId(1)
+pub const lind = HomeId(2)
+pub const okafor_key = KeyId(1)
+pub const lind_key = KeyId(2)
+
+pub const rex = DogId(1)
+pub const pip = DogId(2)
+pub const milo = DogId(3)
+
+fn minute(clock: Str) -> Minute { week.parse_minute(clock) else panic("not a time") }
+
+// A time in the week of Monday 4 January 2027.
+pub fn on(day: Day, clock: Str) -> LocalTime {
+  LocalTime { date: Date { year: 2027, month: 1, day: 4 + Int(day) }, minute: minute(clock) }
+}
+
+// Takes two hours, of which the middle one is at the park.
+pub fn walk(walker: WalkerId, day: Day, clock: Str, park: ParkId, dogs: [DogId]) -> Stop {
+  Stop {
+    walker,
+    day,
+    start: minute(clock),
+    travel: 30,
+    stay: 60,
+    site: :park(park),
+    dogs: copy dogs,
+  }
+}
+
+pub fn visit(walker: WalkerId, day: Day, clock: Str) -> Stop {
+  Stop { walker, day, start: minute(clock), travel: 0, stay: 15, site: :office }
+}
+
+// Rex and Pip live at the Okafors', whose only key Ana has. Milo lives at the Linds', whose only
+// key is in the office, and he doesn't get along with Rex. The stops' ids count from 1.
+pub fn agency_with(stops: [Stop]) -> Agency {
+  Agency {
+    as_of: on(:monday, "7:00"),
+    walkers: Map.of_pairs([
+      (ana, Walker { name: "Ana", max_dogs: 2 }),
+      (ben, Walker { name: "Ben", max_dogs: 2 }),
+      (cleo, Walker { name: "Cleo", max_dogs: 1 }),
+    ]),
+    parks: Map.of_pairs([(heath, Park { name: "Heath" }), (common, Park { name: "Common" })]),
+    homes: Map.of_pairs([
+      (okafor, Home { owner: "Okafor", address: "12 Elm Row" }),
+      (lind, Home { owner: "Lind", address: "3 Quay Street" }),
+    ]),
+    dogs: Map.of_pairs([
+      (rex, Dog { name: "Rex", home: okafor }),
+      (pip, Dog { name: "Pip", home: okafor }),
+      (milo, Dog { name: "Milo", home: lind }),
+    ]),
+    feuds: [Feud { dog: rex, rival: milo }],
+    keys: Map.of_pairs([
+      (okafor_key, DoorKey { home: okafor, number: 1, holder: :walker(ana) }),
+      (lind_key, DoorKey { home: lind, number: 1, holder: :office }),
+    ]),
+    stops: Map.of_pairs(List.filled_by(stops.size, i => (StopId(i + 1), stops[i]))),
+  }
+}
