@@ -1,0 +1,54 @@
+// Finds how a key can get from one holder to another in time, with the fewest handovers.
+import ./agency { Agency, Holder }
+import ./meetings { Meeting, is_at }
+import ./trail { Handover, Trail }
+import ./week { Instant, minutes_per_week }
+
+// An agency's meetings, ready to be searched.
+pub type Network { pub readonly agency: read Agency, meetings: List<Meeting> }
+  claim every meeting in @meetings { meeting.is_real(@agency) }
+
+pub fn Network.new(agency: Agency) -> Network {
+  Network { agency, meetings: meetings.find(agency) }
+}
+
+// Returns the routes that are worth taking for a key that `origin` can spare from `since`, with the
+// fewest handovers first. A longer route to a holder is only listed if it arrives sooner.
+pub fn Network.routes_from(self, origin: Holder, since: Instant) -> List<Trail> {
+  claim every route in result { route.is_possible(@agency) }
+
+  horizon = @agency.now() + minutes_per_week
+  var routes: List<Trail> = [Trail.new(origin, since)], explored = 0
+  var earliest = Map.of_pairs([(origin, since)])
+  while explored < routes.size {
+    route = routes[explored]
+    explored += 1
+    for meeting in @meetings {
+      handover = next_handover(meeting, route.last_holder(), route.last_moved()) else continue
+      if handover.at >= (earliest.get(handover.to) else horizon) { continue }
+
+      earliest[handover.to] = handover.at
+      var longer = copy route
+      longer.add(handover)
+      routes.push(longer)
+    }
+  }
+
+  routes
+}
+
+// Returns the first chance that the meeting gives `holder` to pass on a key, from `ready` onward.
+fn next_handover(meeting: Meeting, holder: Holder, ready: Instant) -> Handover? {
+  if holder != meeting.one and holder != meeting.other { return none }
+  to = if holder == meeting.one { meeting.other } else { meeting.one }
+  period = meeting.slot.next(ready)
+  Handover { from: holder, to, site: meeting.site, at: max(period.start, ready), until: period.end }
+}
+
+// Returns the first of `routes` that leaves the key with `holder` before the deadline. A key that's
+// already there is never late, so a walk that's under way keeps its key.
+pub fn shortest(routes: [Trail], holder: Holder, deadline: Instant) -> read Trail? {
+  routes.first_where(route => {
+    route.last_holder() == holder and (route.handovers.is_empty() or route.last_moved() < deadline)
+  })
+}
