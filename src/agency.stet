@@ -85,6 +85,10 @@ pub fn Agency.keys_of(self, home: HomeId) -> List<KeyId> {
   @keys.keys().filter(id => @keys[id].home == home)
 }
 
+pub fn Agency.dogs_of(self, home: HomeId) -> List<DogId> {
+  @dogs.keys().filter(id => @dogs[id].home == home)
+}
+
 pub fn Agency.rivals_of(self, dog: DogId) -> List<DogId> {
   @feuds.filter_map(feud => {
     if feud.dog == dog {
