@@ -1,0 +1,87 @@
+// An agency that follows the rules, with its keys traced and its pickups decided. The screen, the
+// sheets and the saved file all come from a Board, so the claims here hold for all of them.
+import ./agency { Agency, DogId, KeyId, StopId }
+import ./rules
+import ./tracing
+import ./trail { Handover, Trail }
+
+// A dog that's to be collected for a walk.
+pub data Pickup { stop: StopId, dog: DogId }
+
+pub data KeyMove { key: KeyId, handover: Handover }
+
+pub type Board {
+  pub readonly agency: Agency,
+  pub readonly trails: Map<KeyId, Trail>,
+  // The key for each pickup that's approved.
+  pub readonly approved: Map<Pickup, KeyId>,
+}
+  claim rules.follows_rules(@agency)
+  claim every id, _ in @agency.keys { @trails.has(id) }
+  claim every id, trail in @trails { tracing.is_trail_of(@agency, id, trail) }
+  claim every pickup, key in @approved { opens_door(@agency, @trails, pickup, key) }
+
+// The key is for the dog's home, and the walker has it at every minute of the walk.
+spec fn opens_door(agency: Agency, trails: Map<KeyId, Trail>, pickup: Pickup, id: KeyId) -> Bool {
+  stop = agency.stops.get(pickup.stop) else return false
+  dog = agency.dogs.get(pickup.dog) else return false
+  key = agency.keys.get(id) else return false
+  trail = trails.get(id) else return false
+  period = stop.slot().next(agency.now())
+  key.home == dog.home
+    and every at in period.start..=period.end { trail.holder_at(at) == :walker(stop.walker) }
+}
+
+pub fn Board.new(take agency: Agency) -> Board {
+  claim succeeds == rules.follows_rules(agency)
+  claim if succeeds { identical(result.agency, agency) }
+
+  rules.enforce(agency)
+  trails = tracing.trace_keys(agency)
+  approved = approve_pickups(agency, trails)
+  Board { agency, trails, approved }
+}
+
+// Approval goes by where the trails put each key, and not by what the tracing meant to achieve.
+fn approve_pickups(agency: Agency, trails: Map<KeyId, Trail>) -> Map<Pickup, KeyId> {
+  claim every pickup, key in result { opens_door(agency, trails, pickup, key) }
+
+  var approved = Map<Pickup, KeyId>()
+  for stop_id, stop in agency.stops {
+    period = agency.period(stop_id)
+    for dog in stop.dogs {
+      home = agency.dogs[dog].home
+      for id, key in agency.keys {
+        if key.home == home and trails[id].stays_with(:walker(stop.walker), period) {
+          approved[Pickup { stop: stop_id, dog }] = id
+          break
+        }
+      }
+    }
+  }
+
+  approved
+}
+
+// The pickups that no key can reach, soonest first.
+pub fn Board.stranded(self) -> List<Pickup> {
+  var found = List<Pickup>()
+  for id, stop in @agency.stops {
+    for dog in stop.dogs {
+      pickup = Pickup { stop: id, dog }
+      if not @approved.has(pickup) { found.push(pickup) }
+    }
+  }
+
+  found.sorted_by(pickup => @agency.period(pickup.stop).start)
+}
+
+// Every handover, soonest first. Those of one key stay in order even within a minute.
+pub fn Board.key_moves(self) -> List<KeyMove> {
+  var moves = List<KeyMove>()
+  for key, trail in @trails {
+    for handover in trail.handovers { moves.push(KeyMove { key, handover }) }
+  }
+
+  moves.sorted_by(move => move.handover.at)
+}
