@@ -1,0 +1,173 @@
+// Everything that the manager can do to an agency. A change is made to a copy, which only becomes
+// the board if it follows the rules.
+import unicode
+import ./agency {
+  Agency, Count, Dog, DogId, DoorKey, Feud, Holder, Home, HomeId, KeyId, Park, ParkId, Stop, StopId,
+  Walker, WalkerId,
+}
+import ./board { Board, Pickup }
+import ./week { LocalTime }
+
+// Each `set_` case adds a record if its id is new. All other ids have to be on the board.
+pub type Change =
+  | set_walker(WalkerId, Walker)
+  | set_park(ParkId, Park)
+  | set_home(HomeId, Home)
+  | set_dog(DogId, Dog)
+  | set_key(KeyId, HomeId, Holder)
+  | set_stop(StopId, Stop)
+  | toggle_feud(Feud)
+  | add_pickup(Pickup)
+  | move_dog(Pickup, to: StopId, position: Size)
+  | remove_walker(WalkerId)
+  | remove_park(ParkId)
+  | remove_home(HomeId)
+  | remove_dog(DogId)
+  | remove_key(KeyId)
+  | remove_stop(StopId)
+  | remove_pickup(Pickup)
+
+pub data Refusal { reason: Text }
+
+// Returns the board with the change made, and with its keys traced from `now`.
+pub fn applied(board: Board, change: Change, now: LocalTime) -> Board {
+  var draft = Agency { ..board.agency, as_of: now }
+  apply(edit draft, change)
+  checked(draft)
+}
+
+pub fn checked(draft: Agency) -> Board {
+  Board(draft) catch violation { fail Refusal { reason: violation.explain(draft) } }
+}
+
+// The lowest number from 1 that isn't taken, for a new id or a key's tag.
+pub fn first_free(is_taken: fn(Int) -> Bool) -> Count {
+  var number = 1
+  while is_taken(number) { number += 1 }
+  number
+}
+
+fn apply(edit agency: Agency, change: Change) {
+  match change {
+    :set_walker(id, walker) => {
+      check_name_is_free(agency.walkers, id, walker, other => other.name)
+      agency.walkers[id] = walker
+    }
+    :set_park(id, park) => {
+      check_name_is_free(agency.parks, id, park, other => other.name)
+      agency.parks[id] = park
+    }
+    :set_home(id, home) => set_home(edit agency, id, home)
+    :set_dog(id, dog) => {
+      check_name_is_free(agency.dogs, id, dog, other => other.name)
+      agency.dogs[id] = dog
+    }
+    :set_key(id, home, holder) => set_key(edit agency, id, home, holder)
+    :set_stop(id, stop) => agency.stops[id] = stop
+    :toggle_feud(feud) => toggle_feud(edit agency.feuds, feud)
+    :add_pickup(pickup) => agency.stops[pickup.stop].dogs.push(pickup.dog)
+    :move_dog(pickup, to, position) => {
+      remove_pickup(edit agency, pickup)
+      agency.stops[to].dogs.insert(position, pickup.dog)
+    }
+    :remove_walker(id) => remove_walker(edit agency, id)
+    :remove_park(id) => remove_park(edit agency, id)
+    :remove_home(id) => remove_home(edit agency, id)
+    :remove_dog(id) => remove_dog(edit agency, id)
+    :remove_key(id) => agency.keys.retain((other, _) => other != id)
+    :remove_stop(id) => agency.stops.retain((other, _) => other != id)
+    :remove_pickup(pickup) => remove_pickup(edit agency, pickup)
+  }
+}
+
+// A sheet only has names to tell two walkers, parks, homes or dogs apart by.
+fn check_name_is_free<K: Key, V>(records: Map<K, V>, id: K, record: V, name: fn(V) -> Text) {
+  wanted = unicode.name_key(name(record))
+  if records.any((other_id, other) => other_id != id and unicode.name_key(name(other)) == wanted) {
+    fail Refusal {
+      reason: "The name {name(record)} is taken. Add something to tell the two apart.",
+    }
+  }
+}
+
+// A new client leaves one key at the office.
+fn set_home(edit agency: Agency, id: HomeId, home: Home) {
+  check_name_is_free(agency.homes, id, home, other => other.owner)
+  if agency.homes.put(id, home) is none {
+    key = KeyId(first_free(number => agency.keys.has(KeyId(number))))
+    set_key(edit agency, key, id, :office)
+  }
+}
+
+fn set_key(edit agency: Agency, id: KeyId, home: HomeId, holder: Holder) {
+  number = if agency.keys.get(id) is some(known) and known.home == home {
+    known.number
+  } else {
+    first_free(tag => agency.keys.any((_, key) => key.home == home and key.number == tag))
+  }
+
+  agency.keys[id] = DoorKey { home, number, holder }
+}
+
+fn toggle_feud(edit feuds: List<Feud>, feud: Feud) {
+  both_ways = [feud, Feud { dog: feud.rival, rival: feud.dog }]
+  if feuds.any(known => both_ways.has(known)) {
+    feuds.retain(known => not both_ways.has(known))
+  } else {
+    feuds.push(feud)
+  }
+}
+
+fn remove_pickup(edit agency: Agency, pickup: Pickup) {
+  agency.stops[pickup.stop].dogs.retain(dog => dog != pickup.dog)
+}
+
+fn remove_walker(edit agency: Agency, id: WalkerId) {
+  for key_id, key in agency.keys {
+    if key.holder == :walker(id) { fail still_held(agency, key_id) }
+  }
+
+  for stop_id, stop in agency.stops {
+    if stop.walker == id { fail still_booked(agency, stop_id) }
+  }
+
+  agency.walkers.swap_remove(id)
+}
+
+fn remove_park(edit agency: Agency, id: ParkId) {
+  for stop_id, stop in agency.stops {
+    if stop.site == :park(id) { fail still_booked(agency, stop_id) }
+  }
+
+  agency.parks.swap_remove(id)
+}
+
+// The owner gets their keys back, so every copy has to be in the office.
+fn remove_home(edit agency: Agency, id: HomeId) {
+  if agency.dogs_of(id).first() is some(dog) {
+    fail Refusal { reason: "{agency.dogs[dog].name} still lives there." }
+  }
+
+  for key in agency.keys_of(id) {
+    if agency.keys[key].holder != :office { fail still_held(agency, key) }
+  }
+
+  agency.keys.retain((_, key) => key.home != id)
+  agency.homes.swap_remove(id)
+}
+
+fn remove_dog(edit agency: Agency, id: DogId) {
+  for stop in agency.stops.keys() { remove_pickup(edit agency, Pickup { stop, dog: id }) }
+  agency.feuds.retain(feud => feud.dog != id and feud.rival != id)
+  agency.dogs.swap_remove(id)
+}
+
+fn still_held(agency: Agency, key: KeyId) -> Refusal {
+  Refusal {
+    reason: "{agency.holder_name(agency.keys[key].holder)} still has {agency.key_name(key)}.",
+  }
+}
+
+fn still_booked(agency: Agency, stop: StopId) -> Refusal {
+  Refusal { reason: "Change or remove {agency.stop_name(stop)} first." }
+}

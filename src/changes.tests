@@ -1,0 +1,79 @@
+import ./fixtures {
+  agency_with, ana, ben, cleo, common, heath, lind, milo, okafor, okafor_key, on, pip, rex, walk,
+}
+
+const anas_walk = StopId(1)
+const bens_walk = StopId(2)
+
+fn after(steps: [Change]) -> Agency {
+  var board = checked(agency_with([
+    walk(ana, :monday, "9:00", heath, [rex, pip]),
+    walk(ben, :monday, "9:00", heath, [milo]),
+  ]))
+  for change in steps { board = applied(board, change, on(:monday, "8:00")) }
+  board.agency
+}
+
+test "a dog moves to another walk, or to another place in its own" {
+  pickup = Pickup { stop: anas_walk, dog: pip }
+  expect after([:move_dog(pickup, bens_walk, 0)]).stops.map((_, stop) => stop.dogs)
+    == [[rex], [pip, milo]]
+  expect after([:move_dog(pickup, anas_walk, 0)]).stops[anas_walk].dogs == [pip, rex]
+}
+
+test "a rule can't be broken from the other side" {
+  expect after([:toggle_feud(Feud { dog: pip, rival: rex })]) fails Refusal {
+    reason: "Pip and Rex don't get along, so they can't both be on Ana's Mon 09:00 walk.",
+  }
+
+  expect after([:set_walker(ana, Walker { name: "Ana", max_dogs: 1 })]) fails Refusal {
+    reason: "Ana's Mon 09:00 walk would be over its limit of 1 dog.",
+  }
+}
+
+test "either dog can end a feud" {
+  expect after([:toggle_feud(Feud { dog: milo, rival: rex })]).feuds.is_empty()
+}
+
+test "a name can't be used twice, however it's capitalized" {
+  expect after([:set_park(common, Park { name: "HEATH" })]) fails Refusal {
+    reason: "The name HEATH is taken. Add something to tell the two apart.",
+  }
+
+  expect after([:set_park(heath, Park { name: "HEATH" })]).parks[heath].name == "HEATH"
+}
+
+test "a new home comes with one key, and each copy gets its own number" {
+  home = HomeId(3)
+  agency = after([
+    :set_home(home, Home { owner: "Wu", address: "" }),
+    :set_home(home, Home { owner: "Wu", address: "8 Mill Lane" }),
+    :set_key(KeyId(9), home, :walker(ben)),
+    :set_key(KeyId(9), home, :walker(cleo)),
+  ])
+  copies = agency.keys_of(home)
+    .map(id => "{agency.key_name(id)}: {agency.holder_name(agency.keys[id].holder)}")
+  expect copies == ["Wu key 1: the office", "Wu key 2: Cleo"]
+}
+
+test "nothing is removed while a key or a walk depends on it" {
+  expect after([:remove_walker(ana)]) fails Refusal { reason: "Ana still has Okafor key 1." }
+  expect after([:remove_walker(ben)]) fails Refusal {
+    reason: "Change or remove Ben's Mon 09:00 walk first.",
+  }
+
+  expect after([:remove_park(heath)]) fails Refusal {
+    reason: "Change or remove Ana's Mon 09:00 walk first.",
+  }
+
+  expect after([:remove_home(lind)]) fails Refusal { reason: "Milo still lives there." }
+  expect after([:remove_dog(rex), :remove_dog(pip), :remove_home(okafor)]) fails Refusal {
+    reason: "Ana still has Okafor key 1.",
+  }
+}
+
+test "a dog takes its pickups and feuds with it, and a home its keys" {
+  agency = after([:remove_dog(milo), :remove_home(lind)])
+  expect agency.stops[bens_walk].dogs.is_empty() and agency.feuds.is_empty()
+  expect agency.keys.keys() == [okafor_key]
+}
