@@ -1,0 +1,49 @@
+import ./agency { StopId }
+import ./changes { Change }
+import ./fixtures { agency_with, ana, ben, cleo, heath, on, rex, walk }
+import ./week { LocalTime }
+import ./wording
+
+const with_ana = Pickup { stop: StopId(3), dog: rex }
+
+// Ana and Ben only meet on Monday, and Ana walks Rex on the next two days.
+fn usual_week() -> Board {
+  Board(agency_with([
+    walk(ana, :monday, "9:00", heath, []),
+    walk(ben, :monday, "9:00", heath, []),
+    walk(ana, :tuesday, "9:00", heath, [rex]),
+    walk(ben, :tuesday, "13:00", heath, []),
+    walk(ana, :wednesday, "9:00", heath, [rex]),
+  ]))
+}
+
+fn with_rex_moved() -> Board {
+  changes.applied(usual_week(), :move_dog(with_ana, StopId(4), 0), on(:monday, "7:00"))
+}
+
+fn impact_of(board: Board, change: Change, now: LocalTime) -> Impact {
+  Impact(board, changes.applied(board, change, now))
+}
+
+test "a move shows the handover that it takes, and the later pickup that loses the key" {
+  moved = with_rex_moved()
+  there = Impact(usual_week(), moved)
+  expect there.added.map(move => wording.key_move(moved.agency, move))
+    == ["Mon 4 Jan 09:30  Okafor key 1: Ana → Ben at Heath"]
+  expect there.stranded.map(pickup => wording.pickup(moved.agency, pickup))
+    == ["Wed 6 Jan 09:00  Rex with Ana"]
+
+  back = Impact(moved, usual_week())
+  expect back.canceled == there.added and back.rescued == there.stranded
+}
+
+test "the passing of time isn't a change" {
+  now = on(:monday, each("8:00", "10:00"))
+  expect not impact_of(with_rex_moved(), :remove_walker(cleo), now).needs_review()
+}
+
+test "taking a dog off a walk that's under way needs a second look" {
+  expect impact_of(usual_week(), :remove_pickup(with_ana), on(:tuesday, "10:00")).interrupted
+    == [with_ana]
+  expect not impact_of(usual_week(), :remove_pickup(with_ana), on(:tuesday, "11:00")).needs_review()
+}
