@@ -1,0 +1,34 @@
+// The board's file. It holds the agency as JSON, and the keys are traced again when it's read.
+import file_changes { Snapshot }
+import io
+import json
+import ./agency { Agency }
+import ./board { Board }
+import ./changes
+
+pub type BoardFile {
+  path: Path,
+  // What the file held when it was last read or written here.
+  known: Frozen<Snapshot>,
+}
+
+pub data Unreadable { reason: Text }
+
+// The board is none if there's no such file yet.
+pub fn open(path: Path) -> (BoardFile, Board?) {
+  known = file_changes.snapshot(path) catch e { fail Unreadable { reason: "{e}" } }
+  board = if known.bytes is some(bytes) { some(decode(bytes)) } else { none }
+  (BoardFile { path, known: Frozen.of(known) }, board)
+}
+
+// Fails with the reason `:changed`, and writes nothing, if someone else has saved in the meantime.
+pub fn BoardFile.save(edit self, board: Board) fails io.Error {
+  text = json.pretty(json.encode(board.agency)) + "\n"
+  @known.replace_if_unchanged(@path, text)
+  @known = Frozen.of(Snapshot { bytes: text.into_bytes() })
+}
+
+fn decode(bytes: [u8]) -> Board {
+  agency = json.decode_saved<Agency>(bytes) catch e { fail Unreadable { reason: "{e}" } }
+  changes.checked(agency) catch refusal { fail Unreadable { reason: refusal.reason } }
+}
