@@ -4,6 +4,7 @@ import ./agency { Agency, DogId, KeyId, StopId }
 import ./rules
 import ./tracing
 import ./trail { Handover, Trail }
+import ./week { Instant }
 
 // A dog that's to be collected for a walk.
 pub data Pickup { stop: StopId, dog: DogId }
@@ -84,4 +85,9 @@ pub fn Board.key_moves(self) -> List<KeyMove> {
   }
 
   moves.sorted_by(move => move.handover.at)
+}
+
+// Whether the chance for a handover has passed, so that a key may not be where the board says.
+pub fn Board.has_overdue(self, now: Instant) -> Bool {
+  @trails.any((_, trail) => trail.handovers.any(handover => handover.until <= now))
 }

@@ -5,7 +5,7 @@ import ./agency {
   Agency, Count, Dog, DogId, DoorKey, Feud, Holder, Home, HomeId, KeyId, Park, ParkId, Stop, StopId,
   Walker, WalkerId,
 }
-import ./board { Board, Pickup }
+import ./board { Board, KeyMove, Pickup }
 import ./week { LocalTime }
 
 // Each `set_` case adds a record if its id is new. All other ids have to be on the board.
@@ -26,11 +26,20 @@ pub type Change =
   | remove_key(KeyId)
   | remove_stop(StopId)
   | remove_pickup(Pickup)
+  // These handovers happened, in this order, and any others that were due didn't.
+  | check_in(List<KeyMove>)
 
 pub data Refusal { reason: Text }
 
 // Returns the board with the change made, and with its keys traced from `now`.
 pub fn applied(board: Board, change: Change, now: LocalTime) -> Board {
+  // Nothing is planned from a key's old place once it may have moved.
+  claim if board.has_overdue(now.instant()) and change is not :check_in(_) { fails }
+
+  if board.has_overdue(now.instant()) and change is not :check_in(_) {
+    fail Refusal { reason: "Some handovers are due. Check the keys in first." }
+  }
+
   var draft = Agency { ..board.agency, as_of: now }
   apply(edit draft, change)
   checked(draft)
@@ -77,6 +86,7 @@ fn apply(edit agency: Agency, change: Change) {
     :remove_key(id) => agency.keys.retain((other, _) => other != id)
     :remove_stop(id) => agency.stops.retain((other, _) => other != id)
     :remove_pickup(pickup) => remove_pickup(edit agency, pickup)
+    :check_in(moves) => for move in moves { agency.keys[move.key].holder = move.handover.to }
   }
 }
 

@@ -77,3 +77,20 @@ test "a dog takes its pickups and feuds with it, and a home its keys" {
   expect agency.stops[bens_walk].dogs.is_empty() and agency.feuds.is_empty()
   expect agency.keys.keys() == [okafor_key]
 }
+
+test "once a handover is due, the manager has to say whether it happened" {
+  board = checked(agency_with([
+    walk(ana, :monday, "9:00", heath, []),
+    walk(ben, :monday, "9:00", heath, []),
+    walk(ben, :tuesday, "9:00", heath, [rex]),
+  ]))
+  now = on(:monday, "10:30")
+  expect applied(board, :remove_walker(cleo), now) fails Refusal {
+    reason: "Some handovers are due. Check the keys in first.",
+  }
+
+  done = applied(board, :check_in(board.key_moves()), now)
+  expect done.agency.keys[okafor_key].holder == :walker(ben) and done.stranded().is_empty()
+  missed = applied(board, :check_in([]), now)
+  expect missed.agency.keys[okafor_key].holder == :walker(ana) and missed.approved.is_empty()
+}
