@@ -55,6 +55,12 @@ pub data Agency {
 
 pub Agency is Json { is_saved = true }
 
+pub const usual_visit_minutes = 15
+
+pub fn Stop.office_visit(walker: WalkerId, day: Day, start: Minute) -> Stop {
+  Stop { walker, day, start, travel: 0, stay: usual_visit_minutes, site: :office }
+}
+
 // From the first pickup until the last dog is home.
 pub fn Stop.slot(self) -> Slot {
   start = Int(@day) * minutes_per_day + @start
