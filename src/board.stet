@@ -64,6 +64,12 @@ fn approve_pickups(agency: Agency, trails: Map<KeyId, Trail>) -> Map<Pickup, Key
   approved
 }
 
+// The handovers that a pickup's key goes through before the walk, or none if it isn't approved.
+pub fn Board.route_to(self, pickup: Pickup) -> List<Handover>? {
+  start = @agency.period(pickup.stop).start
+  @trails[try @approved.get(pickup)].handovers.filter(handover => handover.at < start)
+}
+
 // The pickups that no key can reach, soonest first.
 pub fn Board.stranded(self) -> List<Pickup> {
   var found = List<Pickup>()
