@@ -28,6 +28,7 @@ pub type Change =
   | remove_pickup(Pickup)
   // These handovers happened, in this order, and any others that were due didn't.
   | check_in(List<KeyMove>)
+  | restore(Frozen<Agency>)
 
 pub data Refusal { reason: Text }
 
@@ -87,6 +88,7 @@ fn apply(edit agency: Agency, change: Change) {
     :remove_stop(id) => agency.stops.retain((other, _) => other != id)
     :remove_pickup(pickup) => remove_pickup(edit agency, pickup)
     :check_in(moves) => for move in moves { agency.keys[move.key].holder = move.handover.to }
+    :restore(earlier) => agency = Agency { ..earlier, as_of: agency.as_of }
   }
 }
 

@@ -4,39 +4,39 @@ import ./fixtures { on }
 import ./sample
 import ./week { LocalTime }
 
-data Desk { app: App, session: ui.Session, now: LocalTime }
+data Manager { app: App, session: ui.Session, now: LocalTime }
 
 // It's early on Monday.
-fn Desk.new(size: (Int, Int) = (80, 24)) -> Desk {
+fn Manager.new(size: (Int, Int) = (80, 24)) -> Manager {
   now = on(:monday, "7:00")
-  Desk { app: App(sample.board_at(now)), session: ui.Session.new(size), now }
+  Manager { app: App(sample.board_at(now)), session: ui.Session.new(size), now }
 }
 
-fn Desk.render(edit self) -> Frame {
+fn Manager.render(edit self) -> Frame {
   edit app = @app
   @session.render((edit provider) => with ui.View = edit provider { show(edit app) })
 }
 
 // Returns the screen that the keys lead to.
-fn Desk.press(edit self, keys: Str) -> ignorable Text {
+fn Manager.press(edit self, keys: Str) -> ignorable Text {
   @session.send_keys(keys, uses_alt: false)
   @render().text()
 }
 
-fn Desk.selection(edit self) -> Text { ui.highlighted_text(@render()).trim() }
+fn Manager.selection(edit self) -> Text { ui.highlighted_text(@render()).trim() }
 
 test "the board shows each walker's week, and which pickups wait on a handover" {
-  var desk = Desk()
-  screen = desk.press("")
+  var manager = Manager()
+  screen = manager.press("")
   expect screen.contains("09:00 Heath   09:00 Common  08:00 Office  09:00 Heath   09:00 Heath   ·")
   expect screen.contains(" ✓ Rex         ⇄ Bear ")
-  desk.press("lj")
-  expect desk.selection() == "⇄ Bear"
+  manager.press("lj")
+  expect manager.selection() == "⇄ Bear"
 }
 
 test "a short screen scrolls to the cursor, and still says whose walks it shows" {
-  var desk = Desk((80, 12))
-  screen = desk.press("j".repeat(20))
-  expect desk.selection() == "14:00 Office"
+  var manager = Manager((80, 12))
+  screen = manager.press("j".repeat(20))
+  expect manager.selection() == "14:00 Office"
   expect screen.contains("─ Ben ─") and screen.contains("Mon•") and not screen.contains("Rex")
 }
