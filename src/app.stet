@@ -1,14 +1,77 @@
 // The state of the interface. There are no ports here, so the caller says what time it is.
-import ./agency { Agency }
-import ./board { Board }
-import ./grid { Cursor }
-import ./week
+import ./agency { Agency, Stop }
+import ./board { Board, Pickup }
+import ./changes { Change }
+import ./desk { Desk }
+import ./grid { Cursor, Entry }
+import ./week { LocalTime }
 
-pub data App { board: Frozen<Board>, cursor: Cursor }
+// A message that lasts until the next key.
+pub type Notice = news(Text) | problem(Text)
+
+pub data App {
+  desk: Desk,
+  cursor: Cursor,
+  // The dog or the stop that's being moved.
+  carried: Entry? = none,
+  notice: Notice? = none,
+}
 
 pub fn App.new(take board: Board) -> App {
   cursor = Cursor { day: week.day_of(board.agency.now()) }
-  App { board: Frozen.of(board), cursor }
+  App { desk: Desk(board), cursor }
 }
 
-pub fn App.agency(self) -> read Agency { @board.agency }
+pub fn App.board(self) -> read Board { @desk.board }
+
+pub fn App.agency(self) -> read Agency { @desk.board.agency }
+
+pub fn App.complain(edit self, message: Str) { @notice = :problem(message) }
+
+pub fn App.propose(edit self, take change: Change, now: LocalTime) {
+  @desk.propose(change, now) catch refusal { @complain(refusal.reason) }
+}
+
+pub fn App.accept(edit self, now: LocalTime) {
+  @desk.accept(now) catch refusal { @complain(refusal.reason) }
+}
+
+pub fn App.undo(edit self, now: LocalTime) {
+  @desk.propose_undo(now) catch refusal { @complain(refusal.reason) }
+}
+
+// A stop keeps its time in its new cell. A dog takes the place of the one under the cursor, or is
+// collected last if the cursor is on the walk itself.
+pub fn App.put_down(edit self, carried: Entry, now: LocalTime) {
+  agency = @agency()
+  change: Change = match (carried, @cursor.entry(agency)) {
+    (:stop(id), _) => {
+      walker = @cursor.walker(agency) else panic("a board with a stop has a walker")
+      :set_stop(id, Stop { ..agency.stops[id], walker, day: @cursor.day })
+    }
+    (:dog(pickup), some(:dog(other))) => {
+      position = agency.stops[other.stop].dogs.find(other.dog) else panic("the dog is on its walk")
+      :move_dog(pickup, other.stop, position)
+    }
+    (:dog(pickup), some(:stop(id))) if agency.stops[id].site is :park(_) => {
+      :move_dog(pickup, id, agency.stops[id].dogs.count(dog => dog != pickup.dog))
+    }
+    else => return @complain("A dog has to be put down on a walk.")
+  }
+
+  @propose(change, now)
+}
+
+pub fn App.finish_saving(edit self, change: Change) {
+  @desk.finish_saving()
+  @carried = none
+  @notice = :news(if change is :restore(_) { "Undone." } else { "Saved." })
+  match change {
+    :set_stop(id, _) => @point_at(:stop(id))
+    :add_pickup(pickup) => @point_at(:dog(pickup))
+    :move_dog(pickup, to, _) => @point_at(:dog(Pickup { ..pickup, stop: to }))
+    else => @cursor.settle(@desk.board.agency)
+  }
+}
+
+pub fn App.point_at(edit self, entry: Entry) { @cursor = Cursor.on(@agency(), entry) }

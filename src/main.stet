@@ -1,6 +1,6 @@
 // dogwalks [FILE] [--sample]
 //
-// Shows the weekly board that's kept in FILE until the manager quits.
+// Shows the weekly board that's kept in FILE until the manager quits, and saves each change there.
 import cli
 import io
 import screen_io { ScreenIo }
@@ -13,7 +13,7 @@ import ./app { App }
 import ./board { Board }
 import ./changes
 import ./sample
-import ./storage
+import ./storage { BoardFile }
 import ./view
 import ./week { LocalTime }
 
@@ -28,26 +28,49 @@ Options is cli.Cli { file as "FILE" }
 // How long the program has to finish after a signal such as SIGTERM.
 const time_to_stop = 5s
 
+data State { app: App, file: BoardFile }
+
 fn local_now(local_zone: Zone) -> LocalTime {
   wall = local_zone.to_local(Clock.now())
   LocalTime { date: wall.date, minute: wall.time.hour * 60 + wall.time.minute }
 }
 
 fn first_board(wants_sample: Bool, now: LocalTime) -> Board {
-  (if wants_sample {
-    sample.board_at(now)
-  } else {
-    changes.checked(Agency { as_of: now })
-  }) catch refusal {
-    panic("a first board breaks a rule: {refusal.reason}")
-  }
+  if wants_sample { sample.board_at(now) } else { changes.checked(Agency { as_of: now }) }
 }
 
-fn run_on_screen(edit app: App) -> ui.Ending {
+fn save_change(edit state: State) {
+  claim before App.finish_saving(_, _) { BoardFile.save returned _ }
+
+  :saving(proposal) = copy state.app.desk.stage else return
+  state.file.save(proposal.board) catch e {
+    state.app.desk.discard()
+    return if e.reason is :changed {
+      reload(edit state)
+    } else {
+      state.app.complain("Not saved: {e}")
+    }
+  }
+
+  state.app.finish_saving(proposal.change)
+}
+
+fn reload(edit state: State) {
+  (file, saved) = storage.open(state.file.path) catch e {
+    return state.app.complain("Not saved. The file has changed, and can't be read: {e.reason}")
+  }
+
+  state.file = file
+  if saved is some(board) { state.app = App(board) }
+  state.app.complain("Not saved, as the file was changed elsewhere. Look again, and then retry.")
+}
+
+fn run_on_screen(edit state: State, local_zone: Zone) -> ui.Ending {
   (ending, received) = terminal.full_screen(time_to_stop, screen => with ScreenIo = screen.io() {
     options = ui.Options { uses_alt: false, uses_mouse: false }
-    ui.run(edit app, options, (edit draft, edit provider) => with ui.View = edit provider {
-      view.show(edit draft)
+    ui.run(edit state, options, (edit draft, edit provider) => with ui.View = edit provider {
+      view.show(edit draft.app, local_now(local_zone))
+      save_change(edit draft)
     })
   })
 
@@ -60,12 +83,16 @@ fn main() -> u8 {
   options = cli.read<Options>("dogwalks") catch e { return cli.report(e) }
   local_zone = zone.local(system.time_zone()) catch e { return io.report(2, "dogwalks: {e}") }
   path: Path = options.file?.path() else "dogwalks.json"
-  (_, saved) = storage.open(path) catch e {
+  (file, saved) = storage.open(path) catch e {
     return io.report(1, "dogwalks: can't read the board: {system.unquoted_line(e.reason)}")
   }
 
-  var app = App(saved else first_board(options.sample, local_now(local_zone)))
-  ending = run_on_screen(edit app) catch e {
+  board = (saved else first_board(options.sample, local_now(local_zone))) catch refusal {
+    panic("a first board follows the rules: {refusal.reason}")
+  }
+
+  var state = State { app: App(board), file }
+  ending = run_on_screen(edit state, local_zone) catch e {
     return io.report(1, "dogwalks: can't use the terminal: {e}")
   }
 

@@ -46,3 +46,52 @@ test "it says so if there's no terminal" with scenarios {
     expect result.exit_code == 1 and result.stderr.contains("can't use the terminal")
   })
 }
+
+// These keys move one of Ana's walks. The simulated clock starts on a Monday.
+const wednesday_to_saturday = "llj lll "
+const friday_to_sunday = "hhh ll "
+
+fn weekend_stops() -> List<Bool> {
+  saved = read_file("dogwalks.json") else ""
+  [saved.contains("saturday"), saved.contains("sunday")]
+}
+
+test "a change that's shown as saved is there after a kill" with scenarios {
+  scenarios.run(main, autostart: false, () => {
+    first = start_sample()
+    press(first, wednesday_to_saturday, "Saved.")
+    moved =
+      copy screen(first).lines().first_where(line => line.contains("Rex")) else panic("no Rex")
+    first.signal(:kill)
+    press(start_command("", has_terminal: true), "", moved)
+  })
+}
+
+test "of two windows that save at once, one is told to retry, and no change is lost"
+    with scenarios {
+  scenarios.run(main, autostart: false, () => {
+    windows = [start_sample(), start_sample()]
+    moves = [wednesday_to_saturday, friday_to_sunday]
+    for i, window in windows { window.type_text(moves[i]) }
+    expect becomes_true(5s, () => windows.all(window => screen(window).contains("aved")))
+
+    loser = windows.find_where(window => screen(window).contains("changed elsewhere"))
+      else panic("both saved")
+    expect weekend_stops() == [loser != 0, loser != 1]
+    press(windows[loser], moves[loser], "Saved.")
+    expect weekend_stops() == [true, true]
+  })
+}
+
+test "a change that can't be saved isn't made, and can be tried again" with scenarios {
+  scenarios.run(main, autostart: false, () => {
+    program = start_sample()
+    scenarios.main_host().edit_disk(disk => disk.free_bytes = 0)
+    press(program, wednesday_to_saturday, "Not saved")
+    expect screen(program).contains("»09:00") and weekend_stops() == [false, false]
+
+    scenarios.main_host().edit_disk(disk => disk.free_bytes = 1 << 20)
+    press(program, " ", "Saved.")
+    expect weekend_stops() == [true, false]
+  })
+}

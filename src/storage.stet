@@ -7,7 +7,7 @@ import ./board { Board }
 import ./changes
 
 pub type BoardFile {
-  path: Path,
+  pub readonly path: Path,
   // What the file held when it was last read or written here.
   known: Frozen<Snapshot>,
 }

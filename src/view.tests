@@ -4,6 +4,9 @@ import ./fixtures { on }
 import ./sample
 import ./week { LocalTime }
 
+const escape = "\x1b"
+const page_down = "\x1b[6~"
+
 data Manager { app: App, session: ui.Session, now: LocalTime }
 
 // It's early on Monday.
@@ -12,9 +15,12 @@ fn Manager.new(size: (Int, Int) = (80, 24)) -> Manager {
   Manager { app: App(sample.board_at(now)), session: ui.Session.new(size), now }
 }
 
+// Every save succeeds.
 fn Manager.render(edit self) -> Frame {
-  edit app = @app
-  @session.render((edit provider) => with ui.View = edit provider { show(edit app) })
+  @session.render((edit provider) => with ui.View = edit provider {
+    show(edit @app, @now)
+    if @app.desk.stage is :saving(proposal) { @app.finish_saving(proposal.change) }
+  })
 }
 
 // Returns the screen that the keys lead to.
@@ -35,8 +41,47 @@ test "the board shows each walker's week, and which pickups wait on a handover" 
 }
 
 test "a short screen scrolls to the cursor, and still says whose walks it shows" {
-  var manager = Manager((80, 12))
+  var manager = Manager((80, 13))
   screen = manager.press("j".repeat(20))
   expect manager.selection() == "14:00 Office"
   expect screen.contains("─ Ben ─") and screen.contains("Mon•") and not screen.contains("Rex")
+}
+
+test "moving a dog shows how its key follows, and undo takes the move back" {
+  var manager = Manager()
+  before = copy manager.app.agency()
+
+  // Luna goes from Ben on Tuesday to Ana, who meets him at the Heath while he still needs the key.
+  screen = manager.press("l{page_down}j kk ")
+  expect screen.contains("Not approved") and screen.contains("Tue 5 Jan 09:00  Luna with Ana")
+  expect manager.app.agency() == before
+  manager.press("\r")
+  expect manager.selection() == "✗ Luna" and manager.press("k").contains("1 pickup has no key")
+
+  expect manager.press("u").contains("Undone.") and manager.app.agency() == before
+}
+
+test "a move that's reviewed can be dropped" {
+  var manager = Manager()
+  before = copy manager.app.agency()
+  screen = manager.press("lj {page_down}{page_down} ")
+  expect screen.contains("Handovers called off")
+  expect screen.contains("Mon 4 Jan 14:00  Haddad key 1: Cleo → the office")
+  manager.press("{escape}{escape}")
+  expect manager.app.carried is none and manager.app.agency() == before
+}
+
+test "a dog that can't join a walk stays in hand" {
+  var manager = Manager()
+  expect manager.press("j {page_down} ").contains("Rex and Milo don't get along")
+  expect manager.press("h ").contains("A dog has to be put down on a walk.")
+  expect manager.press("h").contains("» ✓ Rex")
+}
+
+test "dogs are put in order within a walk, and a walk moves with its dogs" {
+  var manager = Manager()
+  manager.press("j jj kkk h ")
+  expect manager.app.cursor.day == :sunday and manager.selection() == "09:00 Heath"
+  manager.press("jjj")
+  expect manager.selection() == "✓ Rex"
 }

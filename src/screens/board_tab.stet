@@ -1,20 +1,27 @@
 // The weekly board and its keys.
 import extra/term_ui as ui
 import /src/app { App }
+import /src/week { LocalTime }
 import ./week_grid
 
-pub fn show(edit app: App) {
+pub fn show(edit app: App, now: LocalTime) {
   if app.agency().walkers.is_empty() {
     ui.text("There's nobody on the board yet.")
     return ui.spacer()
   }
 
-  ui.canvas((edit frame) => week_grid.draw(edit frame, app.board, app.cursor))
+  ui.canvas((edit frame) => week_grid.draw(edit frame, app.board(), app.cursor, app.carried))
   cursor_keys(edit app)
+  if app.carried is some(carried) {
+    if ui.is_pressed(:char(' '), help: "put down here") { app.put_down(carried, now) }
+    if ui.is_pressed(:escape, help: "put back") { app.carried = none }
+  } else if app.cursor.entry(app.agency()) is some(entry) {
+    if ui.is_pressed(:char(' '), help: "move") { app.carried = entry }
+  }
 }
 
 fn cursor_keys(edit app: App) {
-  agency = app.board.agency
+  agency = app.desk.board.agency
   if ui.is_pressed(:up) or ui.is_pressed(:char('k')) { app.cursor.move_up(agency) }
   if ui.is_pressed(:down) or ui.is_pressed(:char('j')) { app.cursor.move_down(agency) }
   if ui.is_pressed(:left) or ui.is_pressed(:char('h')) { app.cursor.move_by_days(agency, -1) }

@@ -1,5 +1,8 @@
-// The colors that every screen shares. None carries a meaning that isn't also in the text.
+// The look that every screen shares. No color has a meaning that isn't also in the text.
+import extra/term_ui { Length }
 import extra/tui { Style }
+
+pub const dialog_width = Length.fixed(74)
 
 pub const plain = Style {}
 pub const heading = Style { bold: true }

@@ -15,7 +15,7 @@ data Column { day: Day, left: Int, width: Int }
 // A walker's name is on the row `top`, and their cells, one for each day, are below it.
 data Band { name: Text, cells: List<List<Entry>>, top: Int }
 
-pub fn draw(edit frame: Frame, board: Board, cursor: Cursor) {
+pub fn draw(edit frame: Frame, board: Board, cursor: Cursor, carried: Entry?) {
   columns = lay_out_days(board.agency, frame.columns)
   (bands, height) = lay_out_walkers(board.agency)
 
@@ -27,13 +27,13 @@ pub fn draw(edit frame: Frame, board: Board, cursor: Cursor) {
     top = band.top - scroll
     if top >= frame.rows { break }
     for column in columns {
-      selected = if row == cursor.row and column.day == cursor.day {
-        some(cursor.line)
-      } else {
-        none
-      }
+      runs = band.cells[Int(column.day)].map(entry => {
+        run = entry_run(board, entry)
+        if carried == entry { Run { text: "»{run.text}", style: styles.accent } } else { run }
+      })
 
-      draw_cell(edit frame, board, band.cells[Int(column.day)], column, top + 1, selected)
+      has_cursor = row == cursor.row and column.day == cursor.day
+      draw_cell(edit frame, runs, column, top + 1, if has_cursor { cursor.line } else { none })
     }
 
     // A name that has scrolled off the top stays pinned below the days.
@@ -89,15 +89,7 @@ fn draw_days(edit frame: Frame, columns: [Column], today: Day) {
   }
 }
 
-fn draw_cell(
-  edit frame: Frame,
-  board: Board,
-  entries: [Entry],
-  column: Column,
-  top: Int,
-  selected: Size?,
-) {
-  var runs = entries.map(entry => entry_run(board, entry))
+fn draw_cell(edit frame: Frame, take runs: List<Run>, column: Column, top: Int, selected: Size?) {
   if runs.is_empty() { runs.push(Run { text: "·", style: styles.muted }) }
 
   room = column.width - 1

@@ -1,0 +1,51 @@
+// The dialog that shows what a change means for the keys, before it's made.
+import extra/term_ui as ui
+import extra/tui { Style }
+import /src/app { App }
+import /src/desk { Proposal }
+import /src/week { LocalTime }
+import /src/wording
+import ./styles
+
+pub fn show(edit app: App, proposal: Proposal, now: LocalTime) {
+  ui.dialog("review", "What this means for the keys", width: styles.dialog_width, gap: 1, () => {
+    (before, after, impact) = (app.agency(), proposal.board.agency, proposal.impact)
+    section(
+      "Out now, and no key will be kept for taking them home",
+      styles.bad,
+      impact.interrupted.map(pickup => wording.pickup(before, pickup)),
+    )
+    section(
+      "Not approved, because no key can get there",
+      styles.bad,
+      impact.stranded.map(pickup => wording.pickup(after, pickup)),
+    )
+    section(
+      "Now approved",
+      styles.good,
+      impact.rescued.map(pickup => wording.pickup(after, pickup)),
+    )
+    section(
+      "New handovers",
+      styles.handover,
+      impact.added.map(move => wording.key_move(after, move)),
+    )
+    section(
+      "Handovers called off",
+      styles.handover,
+      impact.canceled.map(move => wording.key_move(before, move)),
+    )
+
+    if ui.is_pressed(:enter, help: "go ahead") { app.accept(now) }
+    if ui.is_pressed(:escape, help: "go back") { app.desk.discard() }
+    ui.key_help()
+  })
+}
+
+fn section(title: Str, style: Style, lines: [Text]) {
+  if lines.is_empty() { return }
+  ui.column(() => {
+    ui.text(title, style: style)
+    ui.column(padding: (2, 0), () => ui.text(lines.join("\n")))
+  })
+}
