@@ -75,3 +75,11 @@ pub fn App.finish_saving(edit self, change: Change) {
 }
 
 pub fn App.point_at(edit self, entry: Entry) { @cursor = Cursor.on(@agency(), entry) }
+
+pub fn App.point_at_next_stranded(edit self) {
+  stranded = @board().stranded().map(pickup => Entry.dog(pickup))
+  if stranded.is_empty() { return }
+  here = @cursor.entry(@agency())
+  next = stranded.find_where(entry => entry == here).map(at => (at + 1) % stranded.size)
+  @point_at(stranded[next else 0])
+}

@@ -33,7 +33,7 @@ fn summary(app: App) {
   stranded = app.board().stranded().size
   if stranded > 0 {
     return ui.label(
-      "✗ {stranded.with_noun("pickup has", "pickups have")} no key",
+      "✗ {stranded.with_noun("pickup has", "pickups have")} no key. On the board, n goes to the next.",
       style: styles.bad,
     )
   }

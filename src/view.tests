@@ -41,7 +41,7 @@ test "the board shows each walker's week, and which pickups wait on a handover" 
 }
 
 test "a short screen scrolls to the cursor, and still says whose walks it shows" {
-  var manager = Manager((80, 13))
+  var manager = Manager((80, 18))
   screen = manager.press("j".repeat(20))
   expect manager.selection() == "14:00 Office"
   expect screen.contains("─ Ben ─") and screen.contains("Mon•") and not screen.contains("Rex")
@@ -84,4 +84,18 @@ test "dogs are put in order within a walk, and a walk moves with its dogs" {
   expect manager.app.cursor.day == :sunday and manager.selection() == "09:00 Heath"
   manager.press("jjj")
   expect manager.selection() == "✓ Rex"
+}
+
+test "the details explain a walk, and how a dog's key gets there" {
+  var manager = Manager()
+  screen = manager.press("")
+  expect screen.contains("3 of 4 places taken. In the park 09:30–10:30.\nMeets Ben 09:45–10:30.")
+  expect manager.press("j").contains("Rex with Ana · Okafor, 12 Elm Row · never with Milo")
+  expect manager.press("l").contains("Cleo → the office (Mon 14:00) → Ana (Mon 16:00)")
+}
+
+test "n finds a pickup with no key, and the details say where the key will be" {
+  var manager = Manager()
+  screen = manager.press("l{page_down}j kk \rhhjjn")
+  expect manager.selection() == "✗ Luna" and screen.contains("Novak key 1 will be with Ben.")
 }

@@ -1,8 +1,8 @@
 // How pickups and handovers are put into words.
-import ./agency { Agency }
+import ./agency { Agency, DogId, HomeId }
 import ./board { KeyMove, Pickup }
 import ./trail { Handover }
-import ./week { instant_text }
+import ./week { Slot, clock_text, day_of, instant_text }
 
 // As in "Wed 6 Jan 09:00  Rex with Ana".
 pub fn pickup(agency: Agency, which: Pickup) -> Text {
@@ -20,3 +20,29 @@ pub fn handover(agency: Agency, step: Handover) -> Text {
 pub fn key_move(agency: Agency, move: KeyMove) -> Text {
   "{instant_text(move.handover.at)}  {agency.key_name(move.key)}: {handover(agency, move.handover)}"
 }
+
+// As in "Ana → Ben (Heath, Mon 09:30) → the office (Tue 16:00)".
+pub fn route(agency: Agency, steps: [Handover]) -> Text {
+  var text: Text = agency.holder_name(steps.first()?.from else return "")
+  for step in steps {
+    park = if step.site is :office { "" } else { "{agency.site_name(step.site)}, " }
+    text.add(
+      " → {agency.holder_name(step.to)} ({park}{day_of(step.at).title} {clock_text(step.at)})"
+    )
+  }
+
+  text
+}
+
+// As in "Okafor, 12 Elm Row".
+pub fn home(agency: Agency, id: HomeId) -> Text {
+  place = agency.homes[id]
+  if place.address.is_empty() { place.owner } else { "{place.owner}, {place.address}" }
+}
+
+pub fn dogs(agency: Agency, ids: [DogId]) -> Text {
+  ids.map(id => agency.dogs[id].name[..]).join(", ")
+}
+
+// As in "09:30–10:30".
+pub fn slot(times: Slot) -> Text { "{clock_text(times.start)}–{clock_text(times.end)}" }

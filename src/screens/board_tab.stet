@@ -2,6 +2,7 @@
 import extra/term_ui as ui
 import /src/app { App }
 import /src/week { LocalTime }
+import ./details
 import ./week_grid
 
 pub fn show(edit app: App, now: LocalTime) {
@@ -11,6 +12,7 @@ pub fn show(edit app: App, now: LocalTime) {
   }
 
   ui.canvas((edit frame) => week_grid.draw(edit frame, app.board(), app.cursor, app.carried))
+  details.show(app.board(), app.cursor.entry(app.agency()))
   cursor_keys(edit app)
   if app.carried is some(carried) {
     if ui.is_pressed(:char(' '), help: "put down here") { app.put_down(carried, now) }
@@ -28,4 +30,5 @@ fn cursor_keys(edit app: App) {
   if ui.is_pressed(:right) or ui.is_pressed(:char('l')) { app.cursor.move_by_days(agency, 1) }
   if ui.is_pressed(:page_up) { app.cursor.move_by_walkers(agency, -1) }
   if ui.is_pressed(:page_down) { app.cursor.move_by_walkers(agency, 1) }
+  if ui.is_pressed(:char('n')) { app.point_at_next_stranded() }
 }

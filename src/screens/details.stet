@@ -1,0 +1,76 @@
+// The lines below the board, which explain whatever the cursor is on.
+import extra/term_ui as ui
+import /src/agency { StopId }
+import /src/board { Board, Pickup }
+import /src/grid { Entry }
+import /src/meetings
+import /src/week { clock_text, date_text }
+import /src/wording
+import ./styles
+
+pub fn show(board: Board, entry: Entry?) {
+  ui.separator()
+  ui.column(height: :fixed(4), () => match entry {
+    some(:dog(pickup)) => pickup_details(board, pickup)
+    some(:stop(id)) => stop_details(board, id)
+    none => ui.label("Nothing is planned on this day.", style: styles.muted)
+  })
+}
+
+fn pickup_details(board: Board, pickup: Pickup) {
+  agency = board.agency
+  home = agency.dogs[pickup.dog].home
+  rivals = agency.rivals_of(pickup.dog)
+  feuds = if rivals.is_empty() { "" } else { " · never with {wording.dogs(agency, rivals)}" }
+  ui.label(
+    "{wording.pickup(agency, pickup)} · {wording.home(agency, home)}{feuds}",
+    style: styles.heading,
+  )
+
+  route = board.route_to(pickup) else return refusal_details(board, pickup)
+  key = agency.key_name(board.approved[pickup])
+  if route.is_empty() {
+    return ui.label("✓ Approved. {key} is already in hand.", style: styles.good)
+  }
+
+  ui.label(
+    "⇄ Approved. {key} gets there by {route.size.with_noun("handover", "handovers")}:",
+    style: styles.handover,
+  )
+  ui.text(wording.route(agency, route))
+}
+
+fn refusal_details(board: Board, pickup: Pickup) {
+  agency = board.agency
+  copies = agency.keys_of(agency.dogs[pickup.dog].home)
+  if copies.is_empty() {
+    return ui.label("✗ Not approved. This home has no key.", style: styles.bad)
+  }
+
+  start = agency.period(pickup.stop).start
+  places = copies.map(key => {
+    "{agency.key_name(key)} will be with {agency.holder_name(board.trails[key].holder_at(start))}."
+  })
+
+  ui.label("✗ Not approved. No key that can be spared gets there in time.", style: styles.bad)
+  ui.text(places.join(" "))
+}
+
+fn stop_details(board: Board, id: StopId) {
+  agency = board.agency
+  (stop, period) = (agency.stops[id], agency.period(id))
+  walker = agency.walkers[stop.walker]
+  times = "{date_text(period.start)} {clock_text(period.start)}–{clock_text(period.end)}"
+  ui.label("{times}  {walker.name} at {agency.site_name(stop.site)}", style: styles.heading)
+  if stop.site is :office { return ui.label("Keys can be left and fetched.") }
+
+  in_park = wording.slot(stop.slot_on_site())
+  ui.label("{stop.dogs.size} of {walker.max_dogs} places taken. In the park {in_park}.")
+  company = agency.stops.filter_map((other_id, other) => {
+    if other_id == id { return none }
+    meeting = try meetings.in_park(stop, other)
+    some("{agency.walkers[other.walker].name} {wording.slot(meeting.slot)}")
+  })
+
+  if not company.is_empty() { ui.text("Meets {company.join(", ")}.") }
+}
