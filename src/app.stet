@@ -2,6 +2,7 @@
 import ./agency { Agency, Stop }
 import ./board { Board, Pickup }
 import ./changes { Change }
+import ./check_in { CheckIn }
 import ./desk { Desk }
 import ./grid { Cursor, Entry }
 import ./week { LocalTime }
@@ -9,22 +10,36 @@ import ./week { LocalTime }
 // A message that lasts until the next key.
 pub type Notice = news(Text) | problem(Text)
 
+pub type Dialog = closed | check_in(CheckIn)
+
 pub data App {
   desk: Desk,
   cursor: Cursor,
   // The dog or the stop that's being moved.
   carried: Entry? = none,
+  dialog: Dialog = :closed,
   notice: Notice? = none,
+  // When the board last tried to catch up with the clock.
+  last_tick: LocalTime,
 }
 
 pub fn App.new(take board: Board) -> App {
   cursor = Cursor { day: week.day_of(board.agency.now()) }
-  App { desk: Desk(board), cursor }
+  App { cursor, last_tick: board.agency.as_of, desk: Desk(board) }
 }
 
 pub fn App.board(self) -> read Board { @desk.board }
 
 pub fn App.agency(self) -> read Agency { @desk.board.agency }
+
+// The board is left alone while the manager is being asked about it.
+pub fn App.tick(edit self, now: LocalTime) {
+  if now == @last_tick or @dialog is not :closed or @desk.stage is not :idle { return }
+  @last_tick = now
+  _ = @desk.keep_time(now)
+}
+
+pub fn App.needs_check_in(self) -> Bool { @agency().now() < @last_tick.instant() }
 
 pub fn App.complain(edit self, message: Str) { @notice = :problem(message) }
 
@@ -64,7 +79,7 @@ pub fn App.put_down(edit self, carried: Entry, now: LocalTime) {
 
 pub fn App.finish_saving(edit self, change: Change) {
   @desk.finish_saving()
-  @carried = none
+  (@carried, @dialog) = (none, :closed)
   @notice = :news(if change is :restore(_) { "Undone." } else { "Saved." })
   match change {
     :set_stop(id, _) => @point_at(:stop(id))

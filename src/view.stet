@@ -1,7 +1,9 @@
 // The whole screen, and the keys that work everywhere.
 import extra/term_ui as ui
 import ./app { App }
+import ./check_in { CheckIn }
 import ./screens/board_tab
+import ./screens/check_in_dialog
 import ./screens/review
 import ./screens/styles
 import ./week { LocalTime }
@@ -12,11 +14,21 @@ pub fn show(edit app: App, now: LocalTime) {
     false
   })
 
+  // The timer's only job is to make the view run again with a new time.
+  _ = ui.every("clock", 10s)
+  app.tick(now)
+
   board_tab.show(edit app, now)
   if app.carried is none and ui.is_pressed(:char('u'), help: "undo") { app.undo(now) }
+  if ui.is_pressed(:char('c')) { app.dialog = :check_in(CheckIn(app.board(), now)) }
   if ui.is_pressed(:char('q'), help: "quit") { ui.quit() }
   status_line(app)
   ui.key_help()
+
+  match app.dialog {
+    :closed => {}
+    :check_in(_) => check_in_dialog.show(edit app)
+  }
 
   if copy app.desk.stage is :reviewing(proposal) { review.show(edit app, proposal, now) }
 }
@@ -30,6 +42,14 @@ fn status_line(app: App) {
 }
 
 fn summary(app: App) {
+  if app.needs_check_in() {
+    since = week.instant_text(app.agency().now())
+    return ui.label(
+      "! This is the plan as of {since}. Press c to check the keys in.",
+      style: styles.bad,
+    )
+  }
+
   stranded = app.board().stranded().size
   if stranded > 0 {
     return ui.label(

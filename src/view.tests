@@ -99,3 +99,28 @@ test "n finds a pickup with no key, and the details say where the key will be" {
   screen = manager.press("l{page_down}j kk \rhhjjn")
   expect manager.selection() == "✗ Luna" and screen.contains("Novak key 1 will be with Ben.")
 }
+
+test "handovers that are due are checked in, and the keys move" {
+  var manager = Manager()
+  manager.now = on(:monday, "17:00")
+  expect manager.press("").contains("Press c to check the keys in.")
+  expect manager.press("c").contains("[x] Mon 4 Jan 16:00  Haddad key 1: the office → Ana")
+  expect manager.press("\rlj").contains("pickups approved") and manager.selection() == "✓ Bear"
+}
+
+test "a missed handover takes the later ones with it, and the pickup's approval" {
+  var manager = Manager()
+  manager.now = on(:monday, "17:00")
+  expect manager.press("c ").contains("[ ] Mon 4 Jan 16:00  Haddad key 1: the office → Ana")
+  expect manager.press("\r").contains("Tue 5 Jan 09:00  Bear with Ana")
+  manager.press("\rlj")
+  expect manager.selection() == "✗ Bear"
+}
+
+test "a handover that falls due during a check-in is asked about afterward" {
+  var manager = Manager()
+  manager.now = on(:monday, "15:00")
+  manager.press("c")
+  manager.now = on(:monday, "17:00")
+  expect manager.press("\rc").contains("[x] Mon 4 Jan 16:00  Haddad key 1: the office → Ana")
+}

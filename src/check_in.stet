@@ -1,0 +1,31 @@
+// The list on which the manager says which of the handovers that were due really happened.
+import ./board { Board, KeyMove }
+import ./changes { Change }
+import ./week { LocalTime }
+
+pub data DueMove { move: KeyMove, has_happened: Bool }
+
+// The check-in is dated `as_of` however long it takes, so that a handover which falls due while
+// it's open is asked about next time, and isn't taken as missed.
+pub data CheckIn { as_of: LocalTime, moves: List<DueMove>, selected: Size = 0 }
+
+// A handover starts off ticked if its meeting is over.
+pub fn CheckIn.new(board: Board, now: LocalTime) -> CheckIn {
+  due = board.key_moves().filter(move => move.handover.at < now.instant())
+  moves = due.map(move => DueMove { move, has_happened: move.handover.until <= now.instant() })
+  CheckIn { as_of: now, moves }
+}
+
+// A key can't skip a step, so a tick also ticks its earlier handovers, and a miss misses the later
+// ones.
+pub fn CheckIn.toggle(edit self) {
+  DueMove { move, has_happened } = @moves[@selected]
+  for i, edit due in @moves {
+    is_affected = if has_happened { i >= @selected } else { i <= @selected }
+    if is_affected and due.move.key == move.key { due.has_happened = not has_happened }
+  }
+}
+
+pub fn CheckIn.change(self) -> Change {
+  :check_in(@moves.filter(due => due.has_happened).map(due => due.move))
+}
