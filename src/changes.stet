@@ -69,7 +69,8 @@ fn apply(edit agency: Agency, change: Change) {
     }
     :set_home(id, home) => set_home(edit agency, id, home)
     :set_dog(id, dog) => {
-      check_name_is_free(agency.dogs, id, dog, other => other.name)
+      housemates = agency.dogs.filter((_, other) => other.home == dog.home)
+      check_name_is_free(housemates, id, dog, other => other.name)
       agency.dogs[id] = dog
     }
     :set_key(id, home, holder) => set_key(edit agency, id, home, holder)
@@ -92,7 +93,7 @@ fn apply(edit agency: Agency, change: Change) {
   }
 }
 
-// A sheet only has names to tell two walkers, parks, homes or dogs apart by.
+// A sheet only has names to tell two walkers, parks, homes or housemates apart by.
 fn check_name_is_free<K: Key, V>(records: Map<K, V>, id: K, record: V, name: fn(V) -> Text) {
   wanted = unicode.name_key(name(record))
   if records.any((other_id, other) => other_id != id and unicode.name_key(name(other)) == wanted) {

@@ -43,6 +43,11 @@ test "a name can't be used twice, however it's capitalized" {
   expect after([:set_park(heath, Park { name: "HEATH" })]).parks[heath].name == "HEATH"
 }
 
+test "dogs may share a name, unless they share a home" {
+  expect after([:set_dog(milo, Dog { name: "Rex", home: lind })]).dogs[milo].name == "Rex"
+  expect after([:set_dog(pip, Dog { name: "Rex", home: okafor })]) fails Refusal { .. }
+}
+
 test "a new home comes with one key, and each copy gets its own number" {
   home = HomeId(3)
   agency = after([
