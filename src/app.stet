@@ -4,13 +4,14 @@ import ./board { Board, Pickup }
 import ./changes { Change }
 import ./check_in { CheckIn }
 import ./desk { Desk }
+import ./forms { Form }
 import ./grid { Cursor, Entry }
 import ./week { LocalTime }
 
 // A message that lasts until the next key.
 pub type Notice = news(Text) | problem(Text)
 
-pub type Dialog = closed | check_in(CheckIn)
+pub type Dialog = closed | check_in(CheckIn) | form(Form)
 
 pub data App {
   desk: Desk,
@@ -45,6 +46,16 @@ pub fn App.complain(edit self, message: Str) { @notice = :problem(message) }
 
 pub fn App.propose(edit self, take change: Change, now: LocalTime) {
   @desk.propose(change, now) catch refusal { @complain(refusal.reason) }
+}
+
+// If keys have to be checked in first, this says so before anything is typed in vain.
+pub fn App.open(edit self, take dialog: Dialog, now: LocalTime) {
+  if @board().has_overdue(now.instant()) { return @complain(changes.check_in_first) }
+  @dialog = dialog
+}
+
+pub fn App.submit(edit self, form: Form, now: LocalTime) {
+  @desk.propose(form.change(), now) catch refusal { @complain(refusal.reason) }
 }
 
 pub fn App.accept(edit self, now: LocalTime) {

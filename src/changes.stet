@@ -32,13 +32,15 @@ pub type Change =
 
 pub data Refusal { reason: Text }
 
+pub const check_in_first = "Some handovers are due. Check the keys in first."
+
 // Returns the board with the change made, and with its keys traced from `now`.
 pub fn applied(board: Board, change: Change, now: LocalTime) -> Board {
   // Nothing is planned from a key's old place once it may have moved.
   claim if board.has_overdue(now.instant()) and change is not :check_in(_) { fails }
 
   if board.has_overdue(now.instant()) and change is not :check_in(_) {
-    fail Refusal { reason: "Some handovers are due. Check the keys in first." }
+    fail Refusal { reason: check_in_first }
   }
 
   var draft = Agency { ..board.agency, as_of: now }

@@ -4,6 +4,7 @@ import ./app { App }
 import ./check_in { CheckIn }
 import ./screens/board_tab
 import ./screens/check_in_dialog
+import ./screens/form_dialog
 import ./screens/review
 import ./screens/styles
 import ./week { LocalTime }
@@ -28,6 +29,7 @@ pub fn show(edit app: App, now: LocalTime) {
   match app.dialog {
     :closed => {}
     :check_in(_) => check_in_dialog.show(edit app)
+    :form(form) => form_dialog.show(edit app, form, now)
   }
 
   if copy app.desk.stage is :reviewing(proposal) { review.show(edit app, proposal, now) }

@@ -5,6 +5,8 @@ import ./sample
 import ./week { LocalTime }
 
 const escape = "\x1b"
+const right = "\x1b[C"
+const clear_field = "\x15"
 const page_down = "\x1b[6~"
 
 data Manager { app: App, session: ui.Session, now: LocalTime }
@@ -123,4 +125,30 @@ test "a handover that falls due during a check-in is asked about afterward" {
   manager.press("c")
   manager.now = on(:monday, "17:00")
   expect manager.press("\rc").contains("[x] Mon 4 Jan 16:00  Haddad key 1: the office → Ana")
+}
+
+test "a walk is added, edited and removed" {
+  var manager = Manager()
+  before = copy manager.app.agency()
+  manager.press("hw10:00\tm\r")
+  expect manager.selection() == "10:00 Marsh"
+  manager.press("e{clear_field}11:00\t{right}{right}\t\t\tb\r")
+  expect manager.selection() == "11:00 Heath" and manager.app.cursor.row == 1
+  manager.press("x")
+  expect manager.app.agency() == before
+}
+
+test "a form that's refused stays open to be corrected" {
+  var manager = Manager()
+  expect manager.press("o9:3\r").contains("Write the start as")
+  expect manager.press("0\r").contains("would overlap")
+  manager.press("{clear_field}12:00\r")
+  expect manager.selection() == "12:00 Office"
+}
+
+test "an edit that breaks a key's route is reviewed over its form" {
+  var manager = Manager()
+  expect manager.press("jjjje{clear_field}13:00\r").contains("Tue 5 Jan 09:00  Bear with Ana")
+  expect manager.press(escape).contains("Starts at")
+  expect manager.press("\r\r").contains("✗ Bear")
 }

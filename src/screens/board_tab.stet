@@ -1,6 +1,8 @@
 // The weekly board and its keys.
 import extra/term_ui as ui
 import /src/app { App }
+import /src/forms
+import /src/grid { Entry }
 import /src/week { LocalTime }
 import ./details
 import ./week_grid
@@ -17,8 +19,39 @@ pub fn show(edit app: App, now: LocalTime) {
   if app.carried is some(carried) {
     if ui.is_pressed(:char(' '), help: "put down here") { app.put_down(carried, now) }
     if ui.is_pressed(:escape, help: "put back") { app.carried = none }
-  } else if app.cursor.entry(app.agency()) is some(entry) {
-    if ui.is_pressed(:char(' '), help: "move") { app.carried = entry }
+    return
+  }
+
+  if app.cursor.entry(app.agency()) is some(entry) { entry_keys(edit app, entry, now) }
+  cell_keys(edit app, now)
+}
+
+fn entry_keys(edit app: App, entry: Entry, now: LocalTime) {
+  if ui.is_pressed(:char(' '), help: "move") { app.carried = entry }
+  if ui.is_pressed(:char('e'), help: "edit") {
+    app.open(:form(forms.edit_stop(app.agency(), entry.stop_id())), now)
+  }
+
+  if ui.is_pressed(:char('x'), help: "remove") {
+    match entry {
+      :stop(id) => app.propose(:remove_stop(id), now)
+      :dog(pickup) => app.propose(:remove_pickup(pickup), now)
+    }
+  }
+}
+
+fn cell_keys(edit app: App, now: LocalTime) {
+  walker = app.cursor.walker(app.agency()) else panic("the board has a walker")
+  if ui.is_pressed(:char('w'), help: "new walk") {
+    form = forms.new_walk(app.agency(), walker, app.cursor.day) catch refusal {
+      return app.complain(refusal.reason)
+    }
+
+    app.open(:form(form), now)
+  }
+
+  if ui.is_pressed(:char('o'), help: "office visit") {
+    app.open(:form(forms.new_visit(app.agency(), walker, app.cursor.day)), now)
   }
 }
 
