@@ -1,5 +1,5 @@
 // The state of the interface. There are no ports here, so the caller says what time it is.
-import ./agency { Agency, Stop }
+import ./agency { Agency, Stop, StopId }
 import ./board { Board, Pickup }
 import ./changes { Change }
 import ./check_in { CheckIn }
@@ -11,7 +11,7 @@ import ./week { LocalTime }
 // A message that lasts until the next key.
 pub type Notice = news(Text) | problem(Text)
 
-pub type Dialog = closed | check_in(CheckIn) | form(Form)
+pub type Dialog = closed | check_in(CheckIn) | form(Form) | add_dog(StopId)
 
 pub data App {
   desk: Desk,
@@ -19,6 +19,8 @@ pub data App {
   // The dog or the stop that's being moved.
   carried: Entry? = none,
   dialog: Dialog = :closed,
+  // The selection in a dialog that picks a dog.
+  picked_row: Size = 0,
   notice: Notice? = none,
   // When the board last tried to catch up with the clock.
   last_tick: LocalTime,
@@ -51,7 +53,7 @@ pub fn App.propose(edit self, take change: Change, now: LocalTime) {
 // If keys have to be checked in first, this says so before anything is typed in vain.
 pub fn App.open(edit self, take dialog: Dialog, now: LocalTime) {
   if @board().has_overdue(now.instant()) { return @complain(changes.check_in_first) }
-  @dialog = dialog
+  (@dialog, @picked_row) = (dialog, 0)
 }
 
 pub fn App.submit(edit self, form: Form, now: LocalTime) {

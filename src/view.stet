@@ -4,6 +4,7 @@ import ./app { App }
 import ./check_in { CheckIn }
 import ./screens/board_tab
 import ./screens/check_in_dialog
+import ./screens/dog_picker
 import ./screens/form_dialog
 import ./screens/review
 import ./screens/styles
@@ -30,6 +31,7 @@ pub fn show(edit app: App, now: LocalTime) {
     :closed => {}
     :check_in(_) => check_in_dialog.show(edit app)
     :form(form) => form_dialog.show(edit app, form, now)
+    :add_dog(stop) => dog_picker.show_for_walk(edit app, stop, now)
   }
 
   if copy app.desk.stage is :reviewing(proposal) { review.show(edit app, proposal, now) }

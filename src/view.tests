@@ -152,3 +152,11 @@ test "an edit that breaks a key's route is reviewed over its form" {
   expect manager.press(escape).contains("Starts at")
   expect manager.press("\r\r").contains("✗ Bear")
 }
+
+test "a dog is added to a walk, if it fits in and gets along" {
+  var manager = Manager()
+  expect manager.press("am\r").contains("Rex and Milo don't get along")
+  manager.press("o\r\r")
+  expect manager.selection() == "✗ Otis"
+  expect manager.press("hhh{page_down}ap\r").contains("over its limit of 3 dogs")
+}

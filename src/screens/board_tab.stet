@@ -28,6 +28,11 @@ pub fn show(edit app: App, now: LocalTime) {
 
 fn entry_keys(edit app: App, entry: Entry, now: LocalTime) {
   if ui.is_pressed(:char(' '), help: "move") { app.carried = entry }
+  is_walk = app.agency().stops[entry.stop_id()].site is :park(_)
+  if is_walk and ui.is_pressed(:char('a'), help: "add dog") {
+    app.open(:add_dog(entry.stop_id()), now)
+  }
+
   if ui.is_pressed(:char('e'), help: "edit") {
     app.open(:form(forms.edit_stop(app.agency(), entry.stop_id())), now)
   }

@@ -1,0 +1,43 @@
+// The dialog for choosing a dog, to join a walk or to be kept apart from another.
+import extra/term_ui as ui
+import /src/agency { DogId, StopId }
+import /src/app { App }
+import /src/board { Pickup }
+import /src/week { LocalTime }
+import ./form_dialog { jump_by_letter }
+import ./styles
+
+pub fn show_for_walk(edit app: App, stop: StopId, now: LocalTime) {
+  title = "Add a dog to {app.agency().stop_name(stop)}"
+  dogs = app.agency().dogs_by_name().filter(dog => not app.agency().stops[stop].dogs.has(dog))
+  if pick(edit app, title, "add", dogs, marked: []) is some(dog) {
+    app.propose(:add_pickup(Pickup { stop, dog }), now)
+  }
+}
+
+// Returns a dog when it's chosen.
+fn pick(edit app: App, title: Str, action: Str, dogs: [DogId], marked: [DogId]) -> DogId? {
+  board = copy app.desk.board
+  agency = board.agency
+  var chosen: DogId? = none
+  ui.dialog("pick a dog", title, width: styles.dialog_width, gap: 1, () => {
+    if dogs.is_empty() {
+      ui.text("There are no other dogs. Add them on the Dogs tab.")
+    } else {
+      app.picked_row = ui.list("dogs", dogs.size, app.picked_row, height: :at_most(12), i => {
+        dog = agency.dogs[dogs[i]]
+        mark = if marked.has(dogs[i]) { "✗" } else { " " }
+        ui.label("{mark} {dog.name} ({agency.homes[dog.home].owner})")
+      })
+
+      app.picked_row = jump_by_letter(app.picked_row, dogs.size, i => agency.dogs[dogs[i]].name)
+      if ui.is_pressed(:enter, help: action) { chosen = dogs[app.picked_row] }
+    }
+
+    if ui.is_pressed(:escape, help: "cancel") { app.dialog = :closed }
+    if app.notice is some(:problem(message)) { ui.text(message, style: styles.bad) }
+    ui.key_help()
+  })
+
+  chosen
+}
