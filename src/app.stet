@@ -1,5 +1,5 @@
 // The state of the interface. There are no ports here, so the caller says what time it is.
-import ./agency { Agency, Stop, StopId }
+import ./agency { Agency, DogId, Stop, StopId }
 import ./board { Board, Pickup }
 import ./changes { Change }
 import ./check_in { CheckIn }
@@ -8,13 +8,25 @@ import ./forms { Form }
 import ./grid { Cursor, Entry }
 import ./week { LocalTime }
 
+pub table Tab | key: Char | title: Str {
+  board       | '1'       | "Board"
+  keys        | '2'       | "Keys"
+  dogs        | '3'       | "Dogs"
+  homes       | '4'       | "Homes"
+  walkers     | '5'       | "Walkers"
+  parks       | '6'       | "Parks"
+}
+
 // A message that lasts until the next key.
 pub type Notice = news(Text) | problem(Text)
 
-pub type Dialog = closed | check_in(CheckIn) | form(Form) | add_dog(StopId)
+pub type Dialog = closed | check_in(CheckIn) | form(Form) | add_dog(StopId) | feud(DogId)
 
 pub data App {
   desk: Desk,
+  tab: Tab = :board,
+  // The selection on a tab that lists records.
+  roster_row: Size = 0,
   cursor: Cursor,
   // The dog or the stop that's being moved.
   carried: Entry? = none,
@@ -94,13 +106,25 @@ pub fn App.finish_saving(edit self, change: Change) {
   @desk.finish_saving()
   (@carried, @dialog) = (none, :closed)
   @notice = :news(if change is :restore(_) { "Undone." } else { "Saved." })
+  @cursor.settle(@desk.board.agency)
+  @select_changed(change)
+}
+
+fn App.select_changed(edit self, change: Change) {
   match change {
     :set_stop(id, _) => @point_at(:stop(id))
     :add_pickup(pickup) => @point_at(:dog(pickup))
     :move_dog(pickup, to, _) => @point_at(:dog(Pickup { ..pickup, stop: to }))
-    else => @cursor.settle(@desk.board.agency)
+    :set_key(id, _, _) => @roster_row = row_of(@agency().keys_by_name(), id)
+    :set_dog(id, _) => @roster_row = row_of(@agency().dogs_by_name(), id)
+    :set_home(id, _) => @roster_row = row_of(@agency().homes_by_name(), id)
+    :set_walker(id, _) => @roster_row = row_of(@agency().walkers_by_name(), id)
+    :set_park(id, _) => @roster_row = row_of(@agency().parks_by_name(), id)
+    else => {}
   }
 }
+
+fn row_of<Id: Equal>(ids: [Id], id: Id) -> Size { ids.find(id) else panic("it was just saved") }
 
 pub fn App.point_at(edit self, entry: Entry) { @cursor = Cursor.on(@agency(), entry) }
 

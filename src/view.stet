@@ -1,12 +1,14 @@
 // The whole screen, and the keys that work everywhere.
 import extra/term_ui as ui
-import ./app { App }
+import extra/tui { Style }
+import ./app { App, Tab }
 import ./check_in { CheckIn }
 import ./screens/board_tab
 import ./screens/check_in_dialog
 import ./screens/dog_picker
 import ./screens/form_dialog
 import ./screens/review
+import ./screens/rosters
 import ./screens/styles
 import ./week { LocalTime }
 
@@ -20,7 +22,8 @@ pub fn show(edit app: App, now: LocalTime) {
   _ = ui.every("clock", 10s)
   app.tick(now)
 
-  board_tab.show(edit app, now)
+  tab_bar(edit app, now)
+  current_tab(edit app, now)
   if app.carried is none and ui.is_pressed(:char('u'), help: "undo") { app.undo(now) }
   if ui.is_pressed(:char('c')) { app.dialog = :check_in(CheckIn(app.board(), now)) }
   if ui.is_pressed(:char('q'), help: "quit") { ui.quit() }
@@ -32,9 +35,34 @@ pub fn show(edit app: App, now: LocalTime) {
     :check_in(_) => check_in_dialog.show(edit app)
     :form(form) => form_dialog.show(edit app, form, now)
     :add_dog(stop) => dog_picker.show_for_walk(edit app, stop, now)
+    :feud(dog) => dog_picker.show_for_feud(edit app, dog, now)
   }
 
   if copy app.desk.stage is :reviewing(proposal) { review.show(edit app, proposal, now) }
+}
+
+fn tab_bar(edit app: App, now: LocalTime) {
+  ui.row(gap: 2, () => {
+    for tab in Tab.all {
+      style = if tab == app.tab { Style { ..styles.accent, underline: true } } else { styles.muted }
+      ui.label("{tab.key} {tab.title}", style: style)
+      if ui.is_pressed(:char(tab.key)) { (app.tab, app.roster_row, app.carried) = (tab, 0, none) }
+    }
+
+    ui.label(week.date_text(now.instant()), align: :right, width: :fill)
+  })
+}
+
+fn current_tab(edit app: App, now: LocalTime) {
+  board = copy app.desk.board
+  match app.tab {
+    :board => board_tab.show(edit app, now)
+    :keys => rosters.keys(edit app, board, now)
+    :dogs => rosters.dogs(edit app, board.agency, now)
+    :homes => rosters.homes(edit app, board.agency, now)
+    :walkers => rosters.walkers(edit app, board.agency, now)
+    :parks => rosters.parks(edit app, board.agency, now)
+  }
 }
 
 fn status_line(app: App) {

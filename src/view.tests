@@ -1,5 +1,7 @@
 // These type into the sample agency's board, with no terminal.
 import extra/tui { Frame }
+import ./agency { Agency }
+import ./board { Board }
 import ./fixtures { on }
 import ./sample
 import ./week { LocalTime }
@@ -43,7 +45,7 @@ test "the board shows each walker's week, and which pickups wait on a handover" 
 }
 
 test "a short screen scrolls to the cursor, and still says whose walks it shows" {
-  var manager = Manager((80, 18))
+  var manager = Manager((80, 19))
   screen = manager.press("j".repeat(20))
   expect manager.selection() == "14:00 Office"
   expect screen.contains("─ Ben ─") and screen.contains("Mon•") and not screen.contains("Rex")
@@ -159,4 +161,31 @@ test "a dog is added to a walk, if it fits in and gets along" {
   manager.press("o\r\r")
   expect manager.selection() == "✗ Otis"
   expect manager.press("hhh{page_down}ap\r").contains("over its limit of 3 dogs")
+}
+
+test "an agency is built from nothing" {
+  var manager = Manager()
+  manager.app = App(Board(Agency { as_of: manager.now }))
+  expect manager.press("{Tab.dogs.key}a").contains("Add a home first.")
+  manager.press("{Tab.walkers.key}aDev\r{Tab.parks.key}aQuarry\r")
+  manager.press("{Tab.homes.key}aQuinn\t1 High Street\r{Tab.dogs.key}aAlfie\r")
+  expect manager.press("{Tab.board.key}w9:00\ra\r\r").contains("✗ Alfie")
+  expect manager.press("o8:00\r").contains("Mon 4 Jan 08:00  Quinn key 1: the office → Dev")
+  expect manager.press("\r").contains("⇄ Alfie")
+}
+
+test "dogs are marked as incompatible, unless they already share a walk" {
+  var manager = Manager()
+  expect manager.press("{Tab.dogs.key}ip\r").contains("Bear and Pip don't get along, so they can't")
+  expect manager.press("l\r").contains("Otis, Luna")
+  expect not manager.press("io\r").contains("Otis, Luna")
+}
+
+test "a key's trail is shown, and a spare copy makes it needless" {
+  var manager = Manager()
+  expect manager.press("{Tab.keys.key}").contains("Cleo → the office (Mon 14:00) → Ana (Mon 16:00)")
+  expect manager.press("aa\th\r").contains("Handovers called off")
+  manager.press("\r")
+  expect manager.selection().words().list() == ["Haddad", "key", "2", "Ana", "0"]
+  expect manager.press("k").contains("It stays where it is.")
 }

@@ -7,9 +7,17 @@ import /src/week { LocalTime }
 import ./details
 import ./week_grid
 
+const welcome = """
+  There's nobody on the board yet.
+
+  Press a number to go to that tab, and add your walkers, parks, homes and dogs. Then come back here to plan the walks.
+
+  To look around first, quit and start again with --sample.
+  """
+
 pub fn show(edit app: App, now: LocalTime) {
   if app.agency().walkers.is_empty() {
-    ui.text("There's nobody on the board yet.")
+    ui.column(padding: (2, 2), () => ui.text(welcome))
     return ui.spacer()
   }
 

@@ -1,6 +1,6 @@
 // The dialog for choosing a dog, to join a walk or to be kept apart from another.
 import extra/term_ui as ui
-import /src/agency { DogId, StopId }
+import /src/agency { DogId, Feud, StopId }
 import /src/app { App }
 import /src/board { Pickup }
 import /src/week { LocalTime }
@@ -12,6 +12,15 @@ pub fn show_for_walk(edit app: App, stop: StopId, now: LocalTime) {
   dogs = app.agency().dogs_by_name().filter(dog => not app.agency().stops[stop].dogs.has(dog))
   if pick(edit app, title, "add", dogs, marked: []) is some(dog) {
     app.propose(:add_pickup(Pickup { stop, dog }), now)
+  }
+}
+
+pub fn show_for_feud(edit app: App, dog: DogId, now: LocalTime) {
+  title = "Who doesn't {app.agency().dogs[dog].name} get along with?"
+  others = app.agency().dogs_by_name().filter(other => other != dog)
+  rivals = app.agency().rivals_of(dog)
+  if pick(edit app, title, "mark or unmark", others, marked: rivals) is some(rival) {
+    app.propose(:toggle_feud(Feud { dog, rival }), now)
   }
 }
 
