@@ -1,4 +1,5 @@
 // The state of the interface. There are no ports here, so the caller says what time it is.
+import time { Date }
 import ./agency { Agency, DogId, Stop, StopId }
 import ./board { Board, Pickup }
 import ./changes { Change }
@@ -10,11 +11,12 @@ import ./week { LocalTime }
 
 pub table Tab | key: Char | title: Str {
   board       | '1'       | "Board"
-  keys        | '2'       | "Keys"
-  dogs        | '3'       | "Dogs"
-  homes       | '4'       | "Homes"
-  walkers     | '5'       | "Walkers"
-  parks       | '6'       | "Parks"
+  sheets      | '2'       | "Sheets"
+  keys        | '3'       | "Keys"
+  dogs        | '4'       | "Dogs"
+  homes       | '5'       | "Homes"
+  walkers     | '6'       | "Walkers"
+  parks       | '7'       | "Parks"
 }
 
 // A message that lasts until the next key.
@@ -34,6 +36,8 @@ pub data App {
   // The selection in a dialog that picks a dog.
   picked_row: Size = 0,
   notice: Notice? = none,
+  // The day whose sheets are waiting to be written to a file.
+  printout: Date? = none,
   // When the board last tried to catch up with the clock.
   last_tick: LocalTime,
 }
@@ -70,6 +74,14 @@ pub fn App.open(edit self, take dialog: Dialog, now: LocalTime) {
 
 pub fn App.submit(edit self, form: Form, now: LocalTime) {
   @desk.propose(form.change(), now) catch refusal { @complain(refusal.reason) }
+}
+
+pub fn App.request_printout(edit self, date: Date) {
+  if @needs_check_in() {
+    return @complain("The sheets may be out of date. Check the keys in first.")
+  }
+
+  @printout = date
 }
 
 pub fn App.accept(edit self, now: LocalTime) {

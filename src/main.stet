@@ -13,6 +13,7 @@ import ./app { App }
 import ./board { Board }
 import ./changes
 import ./sample
+import ./sheet
 import ./storage { BoardFile }
 import ./view
 import ./week { LocalTime }
@@ -65,12 +66,25 @@ fn reload(edit state: State) {
   state.app.complain("Not saved, as the file was changed elsewhere. Look again, and then retry.")
 }
 
+fn write_printout(edit app: App) {
+  date = app.printout.take() else return
+  {
+    io.make_folders("sheets")
+    io.save("sheets/{date}.txt", sheet.printout(app.board(), date))
+  } catch e {
+    return app.complain("The sheets weren't written: {e}")
+  }
+
+  app.notice = :news("Every walker's sheet is in sheets/{date}.txt, ready to print.")
+}
+
 fn run_on_screen(edit state: State, local_zone: Zone) -> ui.Ending {
   (ending, received) = terminal.full_screen(time_to_stop, screen => with ScreenIo = screen.io() {
     options = ui.Options { uses_alt: false, uses_mouse: false }
     ui.run(edit state, options, (edit draft, edit provider) => with ui.View = edit provider {
       view.show(edit draft.app, local_now(local_zone))
       save_change(edit draft)
+      write_printout(edit draft.app)
     })
   })
 

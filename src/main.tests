@@ -1,4 +1,5 @@
 // These run the real main on a simulated machine, with a terminal and a disk.
+import time
 import extra/tui
 import server/scenarios {
   HostProcess, becomes_true, read_file, run_command, start_command, write_file,
@@ -93,5 +94,13 @@ test "a change that can't be saved isn't made, and can be tried again" with scen
     scenarios.main_host().edit_disk(disk => disk.free_bytes = 1 << 20)
     press(program, " ", "Saved.")
     expect weekend_stops() == [true, false]
+  })
+}
+
+test "a day's sheets are written to a file, with a page for each walker" with scenarios {
+  scenarios.run(main, autostart: false, () => {
+    press(start_sample(), "2p", "ready to print")
+    printout = read_file("sheets/{time.date(Clock.now())}.txt") else panic("there's no file")
+    expect printout.split('\x0c').map(page => page.cut(',').0) == ["Ana", "Ben", "Cleo"]
   })
 }

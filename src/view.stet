@@ -9,6 +9,7 @@ import ./screens/dog_picker
 import ./screens/form_dialog
 import ./screens/review
 import ./screens/rosters
+import ./screens/sheets_tab
 import ./screens/styles
 import ./week { LocalTime }
 
@@ -57,6 +58,7 @@ fn current_tab(edit app: App, now: LocalTime) {
   board = copy app.desk.board
   match app.tab {
     :board => board_tab.show(edit app, now)
+    :sheets => sheets_tab.show(edit app)
     :keys => rosters.keys(edit app, board, now)
     :dogs => rosters.dogs(edit app, board.agency, now)
     :homes => rosters.homes(edit app, board.agency, now)

@@ -189,3 +189,16 @@ test "a key's trail is shown, and a spare copy makes it needless" {
   expect manager.selection().words().list() == ["Haddad", "key", "2", "Ana", "0"]
   expect manager.press("k").contains("It stays where it is.")
 }
+
+test "the sheets open on the board's walker and day" {
+  var manager = Manager()
+  expect manager.press("l{page_down}{Tab.sheets.key}").contains("Give Reyes key 1 to Cleo at 13:30")
+  expect manager.press(" ").contains("Get Reyes key 1 from Ben at 13:30")
+  expect manager.press(" hh").contains("Ana, Sun 10 Jan")
+}
+
+test "sheets aren't printed from a plan that's out of date" {
+  var manager = Manager()
+  manager.now = on(:tuesday, "7:00")
+  expect manager.press("{Tab.sheets.key}p").contains("out of date") and manager.app.printout is none
+}
