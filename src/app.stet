@@ -7,6 +7,7 @@ import ./check_in { CheckIn }
 import ./desk { Desk }
 import ./forms { Form }
 import ./grid { Cursor, Entry }
+import ./rescue
 import ./week { LocalTime }
 
 pub table Tab | key: Char | title: Str {
@@ -74,6 +75,11 @@ pub fn App.open(edit self, take dialog: Dialog, now: LocalTime) {
 
 pub fn App.submit(edit self, form: Form, now: LocalTime) {
   @desk.propose(form.change(), now) catch refusal { @complain(refusal.reason) }
+}
+
+pub fn App.suggest_visits(edit self, pickup: Pickup, now: LocalTime) {
+  change = rescue.suggest(@board(), pickup, now) catch refusal { return @complain(refusal.reason) }
+  @propose(change, now)
 }
 
 pub fn App.request_printout(edit self, date: Date) {

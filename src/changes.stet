@@ -16,6 +16,7 @@ pub type Change =
   | set_dog(DogId, Dog)
   | set_key(KeyId, HomeId, Holder)
   | set_stop(StopId, Stop)
+  | add_stops(List<Stop>)
   | toggle_feud(Feud)
   | add_pickup(Pickup)
   | move_dog(Pickup, to: StopId, position: Size)
@@ -59,6 +60,10 @@ pub fn first_free(is_taken: fn(Int) -> Bool) -> Count {
   number
 }
 
+pub fn new_stop_id(agency: Agency) -> StopId {
+  StopId(first_free(n => agency.stops.has(StopId(n))))
+}
+
 fn apply(edit agency: Agency, change: Change) {
   match change {
     :set_walker(id, walker) => {
@@ -77,6 +82,7 @@ fn apply(edit agency: Agency, change: Change) {
     }
     :set_key(id, home, holder) => set_key(edit agency, id, home, holder)
     :set_stop(id, stop) => agency.stops[id] = stop
+    :add_stops(stops) => for stop in stops { agency.stops[new_stop_id(agency)] = stop }
     :toggle_feud(feud) => toggle_feud(edit agency.feuds, feud)
     :add_pickup(pickup) => agency.stops[pickup.stop].dogs.push(pickup.dog)
     :move_dog(pickup, to, position) => {

@@ -5,7 +5,7 @@ import ./agency {
   Agency, Count, Dog, DogId, Holder, Home, HomeId, KeyId, Name, Park, ParkId, Site, Stop, StopId,
   Walker, WalkerId, usual_visit_minutes,
 }
-import ./changes { Change, Refusal, first_free }
+import ./changes { Change, Refusal, first_free, new_stop_id }
 import ./week { Day, Minute }
 
 pub data WalkerForm { id: WalkerId, name: Text = "", max_dogs: Text = "4" }
@@ -76,8 +76,6 @@ pub fn new_visit(agency: Agency, walker: WalkerId, day: Day) -> Form {
   stay = "{usual_visit_minutes}"
   :stop(StopForm { id: new_stop_id(agency), walker, day, site: :office, travel: "0", stay })
 }
-
-fn new_stop_id(agency: Agency) -> StopId { StopId(first_free(n => agency.stops.has(StopId(n)))) }
 
 pub fn edit_stop(agency: Agency, id: StopId) -> Form {
   Stop { walker, day, start, travel, stay, site, dogs } = agency.stops[id]

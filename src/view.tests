@@ -202,3 +202,12 @@ test "sheets aren't printed from a plan that's out of date" {
   manager.now = on(:tuesday, "7:00")
   expect manager.press("{Tab.sheets.key}p").contains("out of date") and manager.app.printout is none
 }
+
+test "f finds the office visits that get a key to a moved dog" {
+  var manager = Manager()
+  screen = manager.press("l{page_down}j kk \rf")
+  expect screen.contains("New office visits") and screen.contains("Mon 4 Jan 15:45  Ben")
+
+  // Now the key has to get back to Ben.
+  expect manager.press("\rnf\rk").contains("22 pickups approved")
+}

@@ -1,5 +1,5 @@
 // How pickups and handovers are put into words.
-import ./agency { Agency, DogId, HomeId }
+import ./agency { Agency, DogId, HomeId, Stop }
 import ./board { KeyMove, Pickup }
 import ./trail { Handover }
 import ./week { Slot, clock_text, day_of, instant_text }
@@ -8,6 +8,11 @@ import ./week { Slot, clock_text, day_of, instant_text }
 pub fn pickup(agency: Agency, which: Pickup) -> Text {
   walker = agency.walkers[agency.stops[which.stop].walker]
   "{instant_text(agency.period(which.stop).start)}  {agency.dogs[which.dog].name} with {walker.name}"
+}
+
+// As in "Tue 5 Jan 08:45  Ben".
+pub fn stop(agency: Agency, which: Stop) -> Text {
+  "{instant_text(which.slot().next(agency.now()).start)}  {agency.walkers[which.walker].name}"
 }
 
 // As in "Ana → Ben at Heath".

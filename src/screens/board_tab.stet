@@ -36,6 +36,10 @@ pub fn show(edit app: App, now: LocalTime) {
 
 fn entry_keys(edit app: App, entry: Entry, now: LocalTime) {
   if ui.is_pressed(:char(' '), help: "move") { app.carried = entry }
+  if entry is :dog(pickup) and not app.board().approved.has(pickup) and ui.is_pressed(:char('f')) {
+    app.suggest_visits(pickup, now)
+  }
+
   is_walk = app.agency().stops[entry.stop_id()].site is :park(_)
   if is_walk and ui.is_pressed(:char('a'), help: "add dog") {
     app.open(:add_dog(entry.stop_id()), now)

@@ -53,7 +53,7 @@ fn refusal_details(board: Board, pickup: Pickup) {
   })
 
   ui.label("✗ Not approved. No key that can be spared gets there in time.", style: styles.bad)
-  ui.text(places.join(" "))
+  ui.text("Press f to find office visits that would fix it. {places.join(" ")}")
 }
 
 fn stop_details(board: Board, id: StopId) {

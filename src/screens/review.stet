@@ -10,6 +10,10 @@ import ./styles
 pub fn show(edit app: App, proposal: Proposal, now: LocalTime) {
   ui.dialog("review", "What this means for the keys", width: styles.dialog_width, gap: 1, () => {
     (before, after, impact) = (app.agency(), proposal.board.agency, proposal.impact)
+    if proposal.change is :add_stops(visits) {
+      section("New office visits", styles.accent, visits.map(visit => wording.stop(after, visit)))
+    }
+
     section(
       "Out now, and no key will be kept for taking them home",
       styles.bad,
