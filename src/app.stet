@@ -23,7 +23,7 @@ pub table Tab | key: Char | title: Str {
 // A message that lasts until the next key.
 pub type Notice = news(Text) | problem(Text)
 
-pub type Dialog = closed | check_in(CheckIn) | form(Form) | add_dog(StopId) | feud(DogId)
+pub type Dialog = closed | help | check_in(CheckIn) | form(Form) | add_dog(StopId) | feud(DogId)
 
 pub data App {
   desk: Desk,

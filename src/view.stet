@@ -7,6 +7,7 @@ import ./screens/board_tab
 import ./screens/check_in_dialog
 import ./screens/dog_picker
 import ./screens/form_dialog
+import ./screens/help
 import ./screens/review
 import ./screens/rosters
 import ./screens/sheets_tab
@@ -27,12 +28,14 @@ pub fn show(edit app: App, now: LocalTime) {
   current_tab(edit app, now)
   if app.carried is none and ui.is_pressed(:char('u'), help: "undo") { app.undo(now) }
   if ui.is_pressed(:char('c')) { app.dialog = :check_in(CheckIn(app.board(), now)) }
+  if ui.is_pressed(:char('?'), help: "help") { app.dialog = :help }
   if ui.is_pressed(:char('q'), help: "quit") { ui.quit() }
   status_line(app)
   ui.key_help()
 
   match app.dialog {
     :closed => {}
+    :help => help.show(edit app)
     :check_in(_) => check_in_dialog.show(edit app)
     :form(form) => form_dialog.show(edit app, form, now)
     :add_dog(stop) => dog_picker.show_for_walk(edit app, stop, now)

@@ -49,6 +49,7 @@ test "a short screen scrolls to the cursor, and still says whose walks it shows"
   screen = manager.press("j".repeat(20))
   expect manager.selection() == "14:00 Office"
   expect screen.contains("─ Ben ─") and screen.contains("Mon•") and not screen.contains("Rex")
+  expect screen.contains("↑") and not screen.contains("↓")
 }
 
 test "moving a dog shows how its key follows, and undo takes the move back" {
@@ -210,4 +211,10 @@ test "f finds the office visits that get a key to a moved dog" {
 
   // Now the key has to get back to Ben.
   expect manager.press("\rnf\rk").contains("22 pickups approved")
+}
+
+test "every tab's keys fit on one line, and ? explains the board" {
+  var manager = Manager()
+  expect manager.press("{each(Tab.all).key}").lines()[22].contains("pickups approved")
+  expect manager.press("?").contains("key on its way")
 }

@@ -41,9 +41,7 @@ fn entry_keys(edit app: App, entry: Entry, now: LocalTime) {
   }
 
   is_walk = app.agency().stops[entry.stop_id()].site is :park(_)
-  if is_walk and ui.is_pressed(:char('a'), help: "add dog") {
-    app.open(:add_dog(entry.stop_id()), now)
-  }
+  if is_walk and ui.is_pressed(:char('a'), help: "dog") { app.open(:add_dog(entry.stop_id()), now) }
 
   if ui.is_pressed(:char('e'), help: "edit") {
     app.open(:form(forms.edit_stop(app.agency(), entry.stop_id())), now)
@@ -59,7 +57,7 @@ fn entry_keys(edit app: App, entry: Entry, now: LocalTime) {
 
 fn cell_keys(edit app: App, now: LocalTime) {
   walker = app.cursor.walker(app.agency()) else panic("the board has a walker")
-  if ui.is_pressed(:char('w'), help: "new walk") {
+  if ui.is_pressed(:char('w'), help: "walk") {
     form = forms.new_walk(app.agency(), walker, app.cursor.day) catch refusal {
       return app.complain(refusal.reason)
     }
@@ -67,7 +65,7 @@ fn cell_keys(edit app: App, now: LocalTime) {
     app.open(:form(form), now)
   }
 
-  if ui.is_pressed(:char('o'), help: "office visit") {
+  if ui.is_pressed(:char('o'), help: "office") {
     app.open(:form(forms.new_visit(app.agency(), walker, app.cursor.day)), now)
   }
 }

@@ -33,11 +33,11 @@ pub fn show(edit app: App) {
 
   ui.separator()
 
-  if ui.is_pressed(:left, help: "day before") or ui.is_pressed(:char('h')) {
+  if ui.is_pressed(:left, help: "earlier") or ui.is_pressed(:char('h')) {
     app.cursor.move_by_days(agency, -1)
   }
 
-  if ui.is_pressed(:right, help: "next day") or ui.is_pressed(:char('l')) {
+  if ui.is_pressed(:right, help: "later") or ui.is_pressed(:char('l')) {
     app.cursor.move_by_days(agency, 1)
   }
 
@@ -45,5 +45,5 @@ pub fn show(edit app: App) {
     (app.cursor.row, app.cursor.line) = ((app.cursor.row + 1) % agency.walkers.size, 0)
   }
 
-  if ui.is_pressed(:char('p'), help: "print day") { app.request_printout(date) }
+  if ui.is_pressed(:char('p'), help: "print") { app.request_printout(date) }
 }

@@ -19,9 +19,10 @@ pub fn draw(edit frame: Frame, board: Board, cursor: Cursor, carried: Entry?) {
   columns = lay_out_days(board.agency, frame.columns)
   (bands, height) = lay_out_walkers(board.agency)
 
-  // The cursor stays in the middle, except near either end.
+  // The grid scrolls just enough to keep a quarter of the frame below the cursor.
   cursor_row = bands[cursor.row].top + 1 + cursor.line
-  scroll = (cursor_row - frame.rows / 2).clamp(0, max(height - frame.rows, 0))
+  overflow = max(height - frame.rows, 0)
+  scroll = (cursor_row + 1 + frame.rows / 4 - frame.rows).clamp(0, overflow)
 
   for row, band in bands {
     top = band.top - scroll
@@ -42,6 +43,10 @@ pub fn draw(edit frame: Frame, board: Board, cursor: Cursor, carried: Entry?) {
   }
 
   draw_days(edit frame, columns, week.day_of(board.agency.now()))
+  if scroll > 0 { frame.put(frame.columns - 1, 2, "↑", styles.accent) }
+  if scroll < overflow {
+    frame.put(frame.columns - 1, frame.rows - 1, "↓", styles.accent)
+  }
 }
 
 fn lay_out_days(agency: Agency, width: Int) -> List<Column> {
