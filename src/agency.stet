@@ -42,7 +42,7 @@ pub data Stop {
 } where stay > 0 and start + 2 * travel + stay <= minutes_per_day
 
 pub data Agency {
-  // When each key was with its `holder`. Keys are traced for a week from then.
+  // When each key was with its `holder`. Keys are traced from then on.
   as_of: LocalTime,
   walkers: Map<WalkerId, Walker> = Map(),
   parks: Map<ParkId, Park> = Map(),

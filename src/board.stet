@@ -1,10 +1,10 @@
 // An agency that follows the rules, with its keys traced and its pickups decided. The screen, the
 // sheets and the saved file all come from a Board, so the claims here hold for all of them.
-import ./agency { Agency, DogId, KeyId, StopId }
+import ./agency { Agency, DogId, KeyId, StopId, WalkerId }
 import ./rules
 import ./tracing
 import ./trail { Handover, Trail }
-import ./week { Instant }
+import ./week { Instant, Period }
 
 // A dog that's to be collected for a walk.
 pub data Pickup { stop: StopId, dog: DogId }
@@ -51,17 +51,27 @@ fn approve_pickups(agency: Agency, trails: Map<KeyId, Trail>) -> Map<Pickup, Key
   for stop_id, stop in agency.stops {
     period = agency.period(stop_id)
     for dog in stop.dogs {
-      home = agency.dogs[dog].home
-      for id, key in agency.keys {
-        if key.home == home and trails[id].stays_with(:walker(stop.walker), period) {
-          approved[Pickup { stop: stop_id, dog }] = id
-          break
-        }
-      }
+      key = key_in_hand(agency, trails, stop.walker, dog, period) else continue
+      approved[Pickup { stop: stop_id, dog }] = key
     }
   }
 
   approved
+}
+
+fn key_in_hand(
+  agency: Agency,
+  trails: Map<KeyId, Trail>,
+  walker: WalkerId,
+  dog: DogId,
+  period: Period,
+) -> KeyId? {
+  home = agency.dogs[dog].home
+  for id, key in agency.keys {
+    if key.home == home and trails[id].stays_with(:walker(walker), period) { return id }
+  }
+
+  none
 }
 
 // The handovers that a pickup's key goes through before the walk, or none if it isn't approved.
@@ -83,11 +93,32 @@ pub fn Board.stranded(self) -> List<Pickup> {
   found.sorted_by(pickup => @agency.period(pickup.stop).start)
 }
 
-// Every handover, soonest first. Those of one key stay in order even within a minute.
+// The pickups that no key can reach the time after next, as when a key has no way back.
+pub fn Board.stranded_later(self) -> List<Pickup> {
+  var found = List<Pickup>()
+  for id, stop in @agency.stops {
+    period = @agency.period(id).weeks_later(1)
+    for dog in stop.dogs {
+      if key_in_hand(@agency, @trails, stop.walker, dog, period) is none {
+        found.push(Pickup { stop: id, dog })
+      }
+    }
+  }
+
+  found
+}
+
+// A key's handovers in the next seven days. Those after that aren't on any sheet yet.
+pub fn Board.handovers_of(self, key: KeyId) -> List<Handover> {
+  end = @agency.now() + week.minutes_per_week
+  @trails[key].handovers.filter(handover => handover.at < end)
+}
+
+// The same for every key, soonest first. Those of one key stay in order even within a minute.
 pub fn Board.key_moves(self) -> List<KeyMove> {
   var moves = List<KeyMove>()
-  for key, trail in @trails {
-    for handover in trail.handovers { moves.push(KeyMove { key, handover }) }
+  for key, _ in @trails {
+    for handover in @handovers_of(key) { moves.push(KeyMove { key, handover }) }
   }
 
   moves.sorted_by(move => move.handover.at)

@@ -1,5 +1,5 @@
 import random
-import ./agency { DoorKey, Holder, Site, Stop, WalkerId }
+import ./agency { DoorKey, Holder, Site, Stop }
 import ./fixtures {
   agency_with, ana, ben, cleo, common, heath, lind_key, milo, okafor, okafor_key, on, pip, rex,
   visit, walk,
@@ -43,8 +43,9 @@ test "Friday's visit fetches the key for next Monday" {
   expect Board(agency).stranded().is_empty()
 }
 
-// The rest of this file compares the board with a slow model. That steps through two short days an
-// hour at a time, and tries every way to share the walks among the copies of one key.
+// The rest of this file compares the board with a slow model. Its week has two short days. It steps
+// through two such weeks an hour at a time, and keeps every set of places where a key's copies
+// could be.
 
 const hours = 12
 const hours_per_day = 6
@@ -74,21 +75,22 @@ fn are_together(activities: [Activity; 3], one: Int, other: Int) -> Bool {
     and (sites[0] != :office or one == office or other == office)
 }
 
-// The fewest handovers with which one copy can go on all of these outings.
-fn fewest_for_copy(timetable: Timetable, start: Place, outings: [Outing]) -> Int? {
-  var counts: Map<Int, Int> = Map.of_pairs([(Int(start), 0)])
-  for hour, activities in timetable {
-    current = outings.filter(outing => outing.hour == hour)
-    for outing in current { counts.retain((place, _) => place == outing.walker) }
-    if not current.is_empty() { continue }
+// The fewest handovers with which every one of these outings has a copy.
+fn fewest(timetable: Timetable, starts: [Place], outings: [Outing]) -> Int? {
+  var counts: Map<List<Place>, Int> = Map.of_pairs([(copy starts, 0)])
+  for hour in 0..2 * hours {
+    walking = outings.filter(outing => outing.hour == hour).map(outing => outing.walker)
+    counts.retain((places, _) => has_copy_for_each(places, walking))
 
-    // A key can go into the office and out again within the hour.
-    for _ in 0..2 {
-      for giver, count in copy counts {
+    // Each copy can go into the office and out again within the hour.
+    for turn in 0..2 * starts.size {
+      for places, count in copy counts {
         for taker in 0..=office {
-          if are_together(activities, giver, taker) {
-            counts[taker] = min(counts.get(taker) else (count + 1), count + 1)
-          }
+          if not are_together(timetable[hour % hours], places[turn / 2], taker) { continue }
+          var next = copy places
+          next[turn / 2] = taker
+          if not has_copy_for_each(next, walking) { continue }
+          counts[next] = min(counts.get(next) else (count + 1), count + 1)
         }
       }
     }
@@ -97,20 +99,8 @@ fn fewest_for_copy(timetable: Timetable, start: Place, outings: [Outing]) -> Int
   counts.values().min()
 }
 
-fn fewest(timetable: Timetable, starts: [Place], outings: [Outing]) -> Int? {
-  if starts.size == 1 { return fewest_for_copy(timetable, starts[0], outings) }
-  var totals = List<Int>()
-  for subset in 0..(1 << outings.size) {
-    var mine = List<Outing>(), others = List<Outing>()
-    for i, outing in outings {
-      if ((subset >> i) & 1) == 1 { mine.push(outing) } else { others.push(outing) }
-    }
-
-    first = fewest_for_copy(timetable, starts[0], mine) else continue
-    totals.push(first + (fewest(timetable, starts[1..], others) else continue))
-  }
-
-  totals.min()
+fn has_copy_for_each(places: [Place], walkers: [Int]) -> Bool {
+  walkers.all(walker => places.any(place => place == walker))
 }
 
 fn stop_id(outing: Outing) -> StopId { StopId(outing.hour * 3 + outing.walker) }
@@ -156,8 +146,8 @@ test "the board approves what a full search does, with as few handovers" (seed: 
   starts: List<Place> = List.filled_by(1 + rng.below(3), _ => rng.below(4))
 
   var served = List<Outing>()
-  for hour, activities in timetable {
-    for walker, activity in activities {
+  for hour in 0..2 * hours {
+    for walker, activity in timetable[hour % hours] {
       outing = Outing { hour, walker }
       if activity is :walk_dog and fewest(timetable, starts, served + [outing]) is not none {
         served.push(outing)
@@ -166,6 +156,10 @@ test "the board approves what a full search does, with as few handovers" (seed: 
   }
 
   board = Board(agency_for(timetable, starts))
-  expect board.approved.keys().map(pickup => pickup.stop) == served.map(stop_id)
-  expect board.key_moves().size == fewest(timetable, starts, served)
+  this_week = served.filter(outing => outing.hour < hours)
+  expect board.approved.keys().map(pickup => pickup.stop) == this_week.map(stop_id)
+  pickups = board.approved.size + board.stranded().size
+  expect pickups - board.stranded_later().size == served.size - this_week.size
+  expect board.trails.values().sum(trail => trail.handovers.size)
+    == fewest(timetable, starts, served)
 }

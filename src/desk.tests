@@ -1,6 +1,7 @@
 import ./agency { StopId }
 import ./board { Pickup }
 import ./fixtures { agency_with, ana, ben, cleo, heath, okafor_key, on, rex, walk }
+import ./sample
 
 const early = on(:monday, "7:00")
 
@@ -65,4 +66,18 @@ test "the board keeps up with the clock until a handover is due" {
   expect desk.keep_time(on(:monday, "10:29"))
   expect not desk.keep_time(on(:monday, "10:30"))
   expect desk.board.agency.as_of == on(:monday, "10:29")
+}
+
+test "weeks that go to plan never need a review" {
+  var desk = Desk(sample.board_at(early))
+  for hours in 1..3 * 7 * 24 {
+    at = early.instant() + hours * 60
+    now = LocalTime { date: week.date_of(at), minute: at % week.minutes_per_day }
+    if desk.keep_time(now) { continue }
+
+    expect desk.board.has_overdue(at)
+    desk.propose(:check_in(desk.board.key_moves().filter(move => move.handover.at < at)), now)
+    expect desk.stage is :saving(_)
+    desk.finish_saving()
+  }
 }

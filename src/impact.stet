@@ -7,6 +7,7 @@ import ./week { Instant }
 pub data Impact {
   // These are on the new board.
   stranded: List<Pickup>,
+  stranded_later: List<Pickup>,
   rescued: List<Pickup>,
   added: List<KeyMove>,
   // These are on the old one.
@@ -17,9 +18,13 @@ pub data Impact {
 
 pub fn Impact.new(before: Board, after: Board) -> Impact {
   was_stranded = Set.of(before.stranded())
+  was_stranded_later = Set.of(before.stranded_later())
   now = after.agency.now()
   Impact {
     stranded: after.stranded().filter(pickup => not was_stranded.has(pickup)),
+    stranded_later: after.stranded_later().filter(pickup => {
+      after.approved.has(pickup) and not was_stranded_later.has(pickup)
+    }),
     rescued: was_stranded.keys().filter(pickup => after.approved.has(pickup)),
     added: moves_only_in(after, before),
     canceled: moves_only_in(before, after).filter(move => move.handover.until > now),
@@ -32,19 +37,23 @@ pub fn Impact.new(before: Board, after: Board) -> Impact {
 
 pub fn Impact.needs_review(self) -> Bool {
   not (@stranded.is_empty()
+    and @stranded_later.is_empty()
     and @added.is_empty()
     and @canceled.is_empty()
     and @interrupted.is_empty())
 }
 
+// A handover isn't new just because it has come within seven days, so all of `other` is searched.
 fn moves_only_in(board: Board, other: Board) -> List<KeyMove> {
-  shared = Set.of(other.key_moves().map(at_parting))
-  board.key_moves().filter(move => not shared.has(at_parting(move)))
+  board.key_moves().filter(move => {
+    trail = other.trails.get(move.key) else return true
+    not trail.handovers.any(handover => is_same_handover(handover, move.handover))
+  })
 }
 
 // While a meeting is under way, its handovers slide along with the clock. That isn't a change.
-fn at_parting(move: KeyMove) -> KeyMove {
-  KeyMove { ..move, handover: Handover { ..move.handover, at: move.handover.until } }
+fn is_same_handover(one: Handover, other: Handover) -> Bool {
+  one == Handover { ..other, at: one.at }
 }
 
 fn is_out(agency: Agency, dog: DogId, walker: WalkerId, now: Instant) -> Bool {

@@ -47,3 +47,20 @@ test "taking a dog off a walk that's under way needs a second look" {
     == [with_ana]
   expect not impact_of(usual_week(), :remove_pickup(with_ana), on(:tuesday, "11:00")).needs_review()
 }
+
+test "a move at the end of the week warns that its key has no way back" {
+  var agency = agency_with([
+    walk(ana, :monday, "9:00", heath, [rex]),
+    walk(ana, :thursday, "9:00", heath, []),
+    walk(ben, :thursday, "9:00", heath, []),
+    walk(ben, :friday, "9:00", heath, []),
+  ])
+  change = Change.add_pickup(Pickup { stop: StopId(4), dog: rex })
+  one_way = impact_of(Board(agency), change, agency.as_of)
+  expect one_way.stranded.is_empty()
+    and one_way.stranded_later == [Pickup { stop: StopId(1), dog: rex }]
+
+  agency.stops[StopId(5)] = walk(ana, :sunday, "9:00", heath, [])
+  agency.stops[StopId(6)] = walk(ben, :sunday, "9:00", heath, [])
+  expect impact_of(Board(agency), change, agency.as_of).stranded_later.is_empty()
+}

@@ -4,6 +4,9 @@ import ./meetings { Meeting, is_at }
 import ./trail { Handover, Trail }
 import ./week { Instant, minutes_per_week }
 
+// The second week is traced so that the first one's handovers send each key back for it.
+pub const weeks_traced = 2
+
 // An agency's meetings, ready to be searched.
 pub type Network { pub readonly agency: read Agency, meetings: List<Meeting> }
   claim every meeting in @meetings { meeting.is_real(@agency) }
@@ -17,7 +20,7 @@ pub fn Network.new(agency: Agency) -> Network {
 pub fn Network.routes_from(self, origin: Holder, since: Instant) -> List<Trail> {
   claim every route in result { route.is_possible(@agency) }
 
-  horizon = @agency.now() + minutes_per_week
+  horizon = @agency.now() + weeks_traced * minutes_per_week
   var routes: List<Trail> = [Trail.new(origin, since)], explored = 0
   var earliest = Map.of_pairs([(origin, since)])
   while explored < routes.size {

@@ -78,8 +78,12 @@ fn needs_of(agency: Agency, home: HomeId) -> List<Need> {
   residents = agency.dogs_of(home)
   var needs = List<Need>()
   for id, stop in agency.stops {
-    if stop.dogs.any(dog => residents.has(dog)) {
-      needs.push(Need { holder: :walker(stop.walker), period: agency.period(id) })
+    if not stop.dogs.any(dog => residents.has(dog)) { continue }
+    for weeks in 0..routes.weeks_traced {
+      needs.push(Need {
+        holder: :walker(stop.walker),
+        period: agency.period(id).weeks_later(weeks),
+      })
     }
   }
 

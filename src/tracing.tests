@@ -28,7 +28,8 @@ test "a key follows a dog to another walker, and comes back" {
     visit(ana, :wednesday, "8:00"),
     walk(ana, :wednesday, "9:00", heath, [rex]),
   ])
-  expect path(agency, okafor_key) == "Ben Mon 13:30, the office Tue 16:00, Ana Wed 08:00"
+  each_week = "Ben Mon 13:30, the office Tue 16:00, Ana Wed 08:00"
+  expect path(agency, okafor_key) == "{each_week}, {each_week}"
 }
 
 test "a walker doesn't give away a key that they need to take a dog home" {

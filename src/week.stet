@@ -69,6 +69,10 @@ pub fn Slot.next(self, now: Instant) -> Period {
   Period { start: monday + @start, end: monday + @end }
 }
 
+pub fn Period.weeks_later(self, weeks: Int) -> Period {
+  Period { start: @start + weeks * minutes_per_week, end: @end + weeks * minutes_per_week }
+}
+
 // Reads a time on the 24-hour clock, such as "9:30" or "14:00".
 pub fn parse_minute(text: Str) -> Minute? {
   (hour_digits, some(minute_digits)) = text.trim().cut(':') else return none

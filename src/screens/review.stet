@@ -25,6 +25,13 @@ pub fn show(edit app: App, proposal: Proposal, now: LocalTime) {
       impact.stranded.map(pickup => wording.pickup(after, pickup)),
     )
     section(
+      "Approved next time, but no key gets back for the week after",
+      styles.bad,
+      impact.stranded_later.map(
+        pickup => "{after.dogs[pickup.dog].name} on {after.stop_name(pickup.stop)}"
+      ),
+    )
+    section(
       "Now approved",
       styles.good,
       impact.rescued.map(pickup => wording.pickup(after, pickup)),

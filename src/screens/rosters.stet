@@ -17,7 +17,7 @@ pub fn keys(edit app: App, board: Board, now: LocalTime) {
     agency.keys_by_name(),
     id => {
       holder = agency.holder_name(agency.keys[id].holder)
-      [agency.key_name(id), holder, "{board.trails[id].handovers.size}"]
+      [agency.key_name(id), holder, "{board.handovers_of(id).size}"]
     },
   )
   record_keys(edit app, selected, now, id => forms.key_form(agency, id), id => :remove_key(id))
@@ -25,7 +25,7 @@ pub fn keys(edit app: App, board: Board, now: LocalTime) {
 }
 
 fn show_trail(board: Board, key: KeyId) {
-  handovers = board.trails[key].handovers
+  handovers = board.handovers_of(key)
   ui.separator()
   ui.label("{board.agency.key_name(key)}, over the next seven days", style: styles.heading)
   ui.text(
