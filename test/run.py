@@ -1,0 +1,98 @@
+#!/usr/bin/env python3
+"""Types into the built program, $PROGRAM, on a pseudo-terminal, and checks the files it writes."""
+import fcntl
+import glob
+import json
+import os
+import pty
+import random
+import struct
+import subprocess
+import termios
+import time
+
+DAYS = ["monday", "tuesday", "wednesday", "thursday", "friday", "saturday", "sunday"]
+
+
+def run(arguments, keys):
+    """Types the keys once the board is up, and returns all that the program drew."""
+    keyboard, terminal = pty.openpty()
+    fcntl.ioctl(terminal, termios.TIOCSWINSZ, struct.pack("4H", 24, 80, 0, 0))
+    program = subprocess.Popen([os.environ["PROGRAM"], *arguments], stdin=terminal, stdout=terminal)
+    os.close(terminal)
+
+    drawn = b""
+    while b"quit" not in drawn:
+        drawn += os.read(keyboard, 4096)
+
+    os.write(keyboard, keys.encode())
+    try:
+        while chunk := os.read(keyboard, 4096):
+            drawn += chunk
+    except OSError:
+        pass  # The program has closed the terminal.
+
+    assert program.wait() == 0
+    return drawn.decode()
+
+
+def saved(path, table):
+    with open(path) as file:
+        return [record for _, record in json.load(file)[table]]
+
+
+def numbered(records):
+    return [[number, record] for number, record in enumerate(records)]
+
+
+def large_agency(walkers):
+    """Every dog goes out every day, with a walker chosen at random, so keys are always moving."""
+    rng = random.Random(1)
+    dogs = list(range(walkers * 3 * 5))
+    stops = []
+    for day in DAYS:
+        rng.shuffle(dogs)
+        groups = iter(dogs[at:at + 5] for at in range(0, len(dogs), 5))
+        for walker in range(walkers):
+            cell = {"walker": walker, "day": day}
+            visit = rng.choice([7, 18]) * 60
+            stops.append({**cell, "start": visit, "travel": 0, "stay": 15, "site": "office"})
+            for hour in (8, 11, 14):
+                stops.append({**cell, "start": hour * 60 + rng.randrange(60), "travel": 30,
+                              "stay": 60, "site": {"park": rng.randrange(8)}, "dogs": next(groups)})
+
+    now = time.localtime()
+    return {
+        "as_of": {"date": time.strftime("%Y-%m-%d", now), "minute": now.tm_hour * 60 + now.tm_min},
+        "walkers": numbered({"name": f"Walker {n}", "max_dogs": 6} for n in range(walkers)),
+        "parks": numbered({"name": f"Park {n}"} for n in range(8)),
+        "homes": numbered({"owner": f"Owner {n}", "address": ""} for n in sorted(dogs)),
+        "dogs": numbered({"name": f"Dog {n}", "home": n} for n in sorted(dogs)),
+        "keys": numbered({"home": n, "number": 1, "holder": "office"} for n in sorted(dogs)),
+        "stops": numbered(stops),
+    }
+
+
+def test_a_change_outlasts_the_program():
+    run(["--sample"], "6aZoë\rq")
+    assert [walker["name"] for walker in saved("dogwalks.json", "walkers")][-1] == "Zoë"
+
+
+def test_a_large_agency():
+    with open("large.json", "w") as file:
+        json.dump(large_agency(walkers=30), file)
+
+    started = time.monotonic()
+    run(["large.json"], "j j 345672pq")
+    print(f"30 walkers and 450 dogs took {time.monotonic() - started:.1f} s")
+    [printout] = glob.glob("sheets/*.txt")
+    with open(printout) as file:
+        assert len(file.read().split("\f")) == 30
+
+
+if __name__ == "__main__":
+    # In this zone it's between 3 and 4 at night, so no handover falls due during a test.
+    os.environ["TZ"] = f"NIGHT{time.gmtime().tm_hour - 3:+d}"
+    time.tzset()
+    test_a_change_outlasts_the_program()
+    test_a_large_agency()
