@@ -112,6 +112,11 @@ pub fn Agency.parks_by_name(self) -> List<ParkId> { by_name(@parks, park => park
 pub fn Agency.homes_by_name(self) -> List<HomeId> { by_name(@homes, home => home.owner) }
 pub fn Agency.dogs_by_name(self) -> List<DogId> { by_name(@dogs, dog => dog.name) }
 
+// The office, and then the walkers by name.
+pub fn Agency.holders(self) -> List<Holder> {
+  [Holder.office] + @walkers_by_name().map(id => Holder.walker(id))
+}
+
 pub fn Agency.keys_by_name(self) -> List<KeyId> {
   by_name(@keys, key => "{@homes[key.home].owner} {key.number}")
 }

@@ -7,12 +7,22 @@ import ./week { Instant, minutes_per_week }
 // The second week is traced so that the first one's handovers send each key back for it.
 pub const weeks_traced = 2
 
-// An agency's meetings, ready to be searched.
-pub type Network { pub readonly agency: read Agency, meetings: List<Meeting> }
-  claim every meeting in @meetings { meeting.is_real(@agency) }
+// An agency's meetings, listed under each holder who's there.
+pub type Network { pub readonly agency: read Agency, meetings: Map<Holder, List<Meeting>> }
+  claim every _, attended in @meetings {
+    every meeting in attended { meeting.is_real(@agency) }
+  }
 
 pub fn Network.new(agency: Agency) -> Network {
-  Network { agency, meetings: meetings.find(agency) }
+  claim identical(result.agency, agency)
+
+  all = meetings.find(agency).sorted_by(meeting => meeting.slot.start)
+  var by_holder = Map<Holder, List<Meeting>>()
+  for holder in agency.holders() {
+    by_holder[holder] = all.filter(meeting => meeting.one == holder or meeting.other == holder)
+  }
+
+  Network { agency, meetings: by_holder }
 }
 
 // Returns the routes that are worth taking for a key that `origin` can spare from `since`, with the
@@ -26,7 +36,7 @@ pub fn Network.routes_from(self, origin: Holder, since: Instant) -> List<Trail> 
   while explored < routes.size {
     route = routes[explored]
     explored += 1
-    for meeting in @meetings {
+    for meeting in @meetings[route.last_holder()] {
       handover = next_handover(meeting, route.last_holder(), route.last_moved()) else continue
       if handover.at >= (earliest.get(handover.to) else horizon) { continue }
 

@@ -59,8 +59,12 @@ fn fields(edit form: Form, agency: Agency) {
       home_field(edit dog.home, agency)
     }
     :key(key) => {
-      holders = [Holder.office] + agency.walkers_by_name().map(id => Holder.walker(id))
-      choice_field("Now with", edit key.holder, holders, holder => agency.holder_name(holder))
+      choice_field(
+        "Now with",
+        edit key.holder,
+        agency.holders(),
+        holder => agency.holder_name(holder),
+      )
       home_field(edit key.home, agency)
     }
     :stop(stop) => stop_fields(edit stop, agency)
