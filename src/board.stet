@@ -33,6 +33,20 @@ spec fn opens_door(agency: Agency, trails: Map<KeyId, Trail>, pickup: Pickup, id
     and every at in period.start..=period.end { trail.holder_at(at) == :walker(stop.walker) }
 }
 
+// Two walkers who are out at the same time are never both counting on one copy of a key.
+pub proof fn no_key_is_promised_twice(board: Board, one: Pickup, other: Pickup, at: Instant) {
+  require board.approved.has(one) and board.approved.get(one) == board.approved.get(other)
+  claim if is_out_at(board.agency, one, at) and is_out_at(board.agency, other, at) {
+    board.agency.stops[one.stop].walker == board.agency.stops[other.stop].walker
+  }
+}
+
+spec fn is_out_at(agency: Agency, pickup: Pickup, at: Instant) -> Bool {
+  stop = agency.stops.get(pickup.stop) else return false
+  period = stop.slot().next(agency.now())
+  period.start <= at < period.end
+}
+
 pub fn Board.new(take agency: Agency) -> Board {
   claim succeeds == rules.follows_rules(agency)
   claim if succeeds { identical(result.agency, agency) }

@@ -1,4 +1,5 @@
 // These type into the sample agency's board, with no terminal.
+import random
 import extra/tui { Frame }
 import ./agency { Agency }
 import ./board { Board }
@@ -217,4 +218,28 @@ test "every tab's keys fit on one line, and ? explains the board" {
   var manager = Manager()
   expect manager.press("{each(Tab.all).key}").lines()[22].contains("pickups approved")
   expect manager.press("?").contains("key on its way")
+}
+
+test "no keys, waits or screen sizes cause a panic or lose the cursor" (
+  seed: u32,
+  columns: u8,
+  rows: u8,
+) {
+  set_time_limit(120s)
+  var manager = Manager((Int(columns) % 100, Int(rows) % 30)), rng = random.new(seed)
+  manager.press("")
+  for _ in 0..80 {
+    if rng.below(20) == 0 {
+      at = manager.now.instant() + rng.below(900) - 60
+      manager.now = LocalTime { date: week.date_of(at), minute: at % week.minutes_per_day }
+    }
+
+    events = manager.session.active_events().filter(event => event is not :key(:char('q'), _))
+    manager.session.send_event(events[rng.below(events.size)])
+    manager.press(if rng.below(5) == 0 { ["\r", "17:00\r", "1"][rng.below(3)] } else { "" })
+
+    var settled = copy manager.app.cursor
+    settled.settle(manager.app.agency())
+    expect settled == manager.app.cursor
+  }
 }
