@@ -66,16 +66,17 @@ fn reload(edit state: State) {
   state.app.complain("Not saved, as the file was changed elsewhere. Look again, and then retry.")
 }
 
-fn write_printout(edit app: App) {
-  date = app.printout.take() else return
+fn write_printout(edit state: State) {
+  date = state.app.printout.take() else return
   {
+    if state.file.has_changed() { return reload(edit state) }
     io.make_folders("sheets")
-    io.save("sheets/{date}.txt", sheet.printout(app.board(), date))
+    io.save("sheets/{date}.txt", sheet.printout(state.app.board(), date))
   } catch e {
-    return app.complain("The sheets weren't written: {e}")
+    return state.app.complain("The sheets weren't written: {e}")
   }
 
-  app.notice = :news("Every walker's sheet is in sheets/{date}.txt, ready to print.")
+  state.app.notice = :news("Every walker's sheet is in sheets/{date}.txt, ready to print.")
 }
 
 fn run_on_screen(edit state: State, local_zone: Zone) -> ui.Ending {
@@ -84,7 +85,7 @@ fn run_on_screen(edit state: State, local_zone: Zone) -> ui.Ending {
     ui.run(edit state, options, (edit draft, edit provider) => with ui.View = edit provider {
       view.show(edit draft.app, local_now(local_zone))
       save_change(edit draft)
-      write_printout(edit draft.app)
+      write_printout(edit draft)
     })
   })
 

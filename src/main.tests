@@ -104,3 +104,13 @@ test "a day's sheets are written to a file, with a page for each walker" with sc
     expect printout.split('\x0c').map(page => page.cut(',').0) == ["Ana", "Ben", "Cleo"]
   })
 }
+
+test "a window doesn't print sheets from a board that another has changed" with scenarios {
+  scenarios.run(main, autostart: false, () => {
+    (idle, busy) = (start_sample(), start_sample())
+    press(busy, friday_to_sunday, "Saved.")
+    press(idle, "2p", "changed elsewhere")
+    expect read_file("sheets/{time.date(Clock.now())}.txt") is none
+    press(idle, "2p", "ready to print")
+  })
+}

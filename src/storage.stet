@@ -28,6 +28,10 @@ pub fn BoardFile.save(edit self, board: Board) fails io.Error {
   @known = Frozen.of(Snapshot { bytes: text.into_bytes() })
 }
 
+pub fn BoardFile.has_changed(self) -> Bool fails io.Error {
+  file_changes.snapshot(@path).bytes != @known.bytes
+}
+
 fn decode(bytes: [u8]) -> Board {
   agency = json.decode_saved<Agency>(bytes) catch e { fail Unreadable { reason: "{e}" } }
   changes.checked(agency) catch refusal { fail Unreadable { reason: refusal.reason } }
