@@ -13,3 +13,18 @@
 5. Nobody walks more dogs at once than their limit.
 6. No walker and no dog is booked in two places at once.
 7. A change that the screen shows as made is never lost.
+
+## Other rules
+- A walk is some minutes of pickups, a stay in one park, and as many minutes of drop-offs. Keys only pass during the stay. Nothing runs past midnight, and no travel time is added between a walker's stops.
+- Walkers who are at the office together pass a key through the office, as two handovers.
+- Each pickup is judged for the next time that its walk happens, by the computer's clock. Keys are traced for two weeks, so that each is sent back for the week after, and a change is warned about if one can't be.
+- When there aren't enough copies to go around, the earlier walk gets the key. A key that nobody else needs stays where it is.
+- On a walk that's under way, a pickup counts as approved if the walker has the key now. Taking such a dog off its walk is warned about.
+- A key's recorded place only changes at a check-in, or when it's edited on the Keys tab. A check-in lists seven days of handovers at most, and takes any later ones as not done.
+- Undo goes back to the start of the session, but not past a check-in that moved a key.
+- Today's sheet leaves out the stops that are over. A sheet warns of an incompatible dog in the same park, and none is printed while a check-in is needed.
+- Suggested office visits last 15 minutes, between 07:00 and 19:00, and are as late as they can be.
+- A new home comes with one key, in the office. All of a home's dogs share its keys.
+- No two walkers, parks, owners or dogs of one home may have the same name.
+- A walker, a park or a home can't be removed while a stop, a dog or a key outside the office depends on it. Removing a dog takes it off its walks.
+- If another window has changed the file, a save or a printout is refused, and the newer board is loaded.
