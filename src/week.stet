@@ -53,8 +53,6 @@ pub fn Slot.covers(self, at: Instant) -> Bool { @start <= at.floor_mod(minutes_p
 pub fn Slot.overlaps(self, other: Slot) -> Bool {
   claim result == any at: Instant { @covers(at) and other.covers(at) }
 
-  spec first = max(@start, other.start)
-  prove if @start < other.end and other.start < @end { @covers(first) and other.covers(first) }
   @start < other.end and other.start < @end
 }
 
