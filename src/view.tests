@@ -1,9 +1,10 @@
 // These type into the sample agency's board, with no terminal.
+import json
 import random
 import extra/tui { Frame }
-import ./agency { Agency }
-import ./board { Board }
-import ./fixtures { on }
+import ./agency { Agency, Park, ParkId, Stop, StopId }
+import ./board { Board, Pickup }
+import ./fixtures { agency_with, ana, ben, common, heath, okafor_key, on, rex, visit, walk }
 import ./sample
 import ./week { LocalTime }
 
@@ -12,7 +13,7 @@ const right = "\x1b[C"
 const clear_field = "\x15"
 const page_down = "\x1b[6~"
 
-data Manager { app: App, session: ui.Session, now: LocalTime }
+data Manager { app: App, session: ui.Session, now: LocalTime, file: Text = "" }
 
 // It's early on Monday.
 fn Manager.new(size: (Int, Int) = (80, 24)) -> Manager {
@@ -24,7 +25,10 @@ fn Manager.new(size: (Int, Int) = (80, 24)) -> Manager {
 fn Manager.render(edit self) -> Frame {
   @session.render((edit provider) => with ui.View = edit provider {
     show(edit @app, @now)
-    if @app.desk.stage is :saving(proposal) { @app.finish_saving(proposal.change) }
+    if @app.desk.stage is :saving(proposal) {
+      @file = json.encode(proposal.board.agency)
+      @app.finish_saving(proposal.change)
+    }
   })
 }
 
@@ -242,4 +246,163 @@ test "no keys, waits or screen sizes cause a panic or lose the cursor" (
     settled.settle(manager.app.agency())
     expect settled == manager.app.cursor
   }
+}
+
+// The rest of this file is about a handover whose time has passed while its meeting is still on.
+
+const question = "Which handovers happened?"
+const review_title = "What this means for the keys"
+const marsh = ParkId(3)
+const anas_afternoon = StopId(3)
+const bens_afternoon = StopId(4)
+
+// Ana and Ben are at the Heath from 9:30 to 10:30, and each has another walk at 13:00.
+fn friday(rex_is_on: StopId = bens_afternoon) -> Agency {
+  var agency = friday_with([
+    walk(ana, :friday, "9:00", heath, []),
+    walk(ben, :friday, "9:00", heath, []),
+    walk(ana, :friday, "13:00", marsh, []),
+    walk(ben, :friday, "13:00", common, []),
+  ])
+  agency.stops[rex_is_on].dogs = [rex]
+  agency
+}
+
+fn friday_with(stops: [Stop]) -> Agency {
+  var agency = Agency { ..agency_with(stops), as_of: on(:friday, "7:00") }
+  agency.parks[marsh] = Park { name: "Marsh" }
+  agency
+}
+
+fn Manager.start(agency: Agency, clock: Str) -> Manager {
+  var manager = Manager { ..Manager(), file: json.encode(agency) }
+  manager.restart(clock)
+  manager
+}
+
+fn Manager.restart(edit self, clock: Str) {
+  saved = json.decode_saved<Agency>(@file)
+  (@app, @now) = (App(Board(saved)), on(:friday, clock))
+  @press("")
+}
+
+// The program sees each minute go by.
+fn Manager.wait_until(edit self, clock: Str) {
+  while @now.minute < on(:friday, clock).minute {
+    @now.minute += 1
+    @press("")
+  }
+}
+
+fn Manager.point_at_rex(edit self) {
+  stop = @app.agency().stops.keys().first_where(id => @app.agency().stops[id].dogs.has(rex))
+    else panic("Rex is on a walk")
+  @app.point_at(:dog(Pickup { stop, dog: rex }))
+}
+
+fn Manager.move_rex(edit self, to: StopId) -> ignorable Text {
+  @point_at_rex()
+  @press("{Tab.board.key} ")
+  @app.point_at(:stop(to))
+  @press(" ")
+}
+
+fn Manager.rex_on_board(edit self) -> Text {
+  @point_at_rex()
+  @press("{Tab.board.key}")
+  @selection()
+}
+
+// Who has Rex's key, as the Keys tab says.
+fn Manager.key_holder(edit self) -> Text {
+  screen = @press("{Tab.keys.key}")
+  row = screen.lines().first_where(line => line.contains("Okafor key 1")) else panic("no such key")
+  row.words().get(3) else panic("no holder")
+}
+
+// Ana's sheet, and then Ben's.
+fn Manager.sheets(edit self) -> (Text, Text) {
+  (@app.cursor.row, @app.cursor.line) = (0, 0)
+  (@press("{Tab.sheets.key}"), @press(" "))
+}
+
+test "the check-in lists a handover while its meeting is on, and a tick moves the key" {
+  var manager = Manager.start(friday(), each("7:00", "10:15"))
+  manager.wait_until("10:15")
+  screen = manager.press("c")
+  expect screen.contains("[ ] Fri 8 Jan 09:30  Okafor key 1: Ana → Ben at Heath")
+  expect screen.count("Okafor key 1:") == 1
+  expect manager.press(" \r").contains("Saved.")
+  expect manager.key_holder() == "Ben" and manager.rex_on_board() == "✓ Rex"
+}
+
+test "a move is worked out from the new holder, if the handover happened" {
+  var manager = Manager.start(friday(), "10:15")
+  expect manager.move_rex(anas_afternoon).contains(question)
+  screen = manager.press(" \r")
+  expect screen.contains("Fri 8 Jan 10:15  Okafor key 1: Ben → Ana at Heath")
+  expect not screen.contains("called off")
+  manager.press("\r")
+  expect manager.key_holder() == "Ben" and manager.rex_on_board() == "⇄ Rex"
+  (anas, bens) = manager.sheets()
+  expect bens.contains("Give Okafor key 1 to Ana at 10:15")
+  expect anas.contains("Get Okafor key 1 from Ben at 10:15")
+}
+
+test "a move goes ahead after one answer, if the handover didn't happen" {
+  var manager = Manager.start(friday(), "10:15")
+  expect manager.move_rex(anas_afternoon).contains(question)
+  screen = manager.press("\r")
+  expect screen.contains("called off") and screen.contains("Fri 8 Jan 09:30  Okafor key 1")
+  manager.wait_until(each("10:18", "10:31"))
+  expect manager.press("\r").contains("Saved.")
+  expect manager.key_holder() == "Ana" and manager.rex_on_board() == "✓ Rex"
+  expect manager.press("").contains("0 handovers to come")
+}
+
+test "another change and a restart don't make it forget to ask" {
+  var manager = Manager.start(friday(), "10:15")
+  expect manager.press("{Tab.parks.key}aQuarry\r").contains("Saved.")
+  manager.restart(each("10:15", "10:20"))
+  screen = manager.move_rex(anas_afternoon)
+  expect screen.contains(question) and screen.contains("[ ] Fri 8 Jan 09:30  Okafor key 1")
+  expect manager.app.agency().stops[bens_afternoon].dogs == [rex]
+}
+
+test "nothing is asked until the handover's minute has passed" {
+  var manager = Manager.start(friday(), each("9:29", "9:30"))
+  screen = manager.move_rex(anas_afternoon)
+  expect screen.contains(review_title) and not screen.contains(question)
+  expect screen.contains("called off") and screen.contains("Fri 8 Jan 09:30  Okafor key 1")
+  manager.press("\r")
+  expect manager.key_holder() == "Ana" and manager.rex_on_board() == "✓ Rex"
+}
+
+test "an undo asks too, and doesn't put the key back" {
+  var manager = Manager.start(friday(rex_is_on: anas_afternoon), "7:00")
+  manager.move_rex(bens_afternoon)
+  manager.press("\r")
+  manager.now = on(:friday, "10:15")
+  expect manager.press("u").contains(question)
+  expect manager.press(" \r\r").contains("Undone.")
+  expect manager.app.agency().stops[anas_afternoon].dogs == [rex]
+  expect manager.press("u").contains("There's nothing to undo.")
+  expect manager.key_holder() == "Ben" and manager.rex_on_board() == "⇄ Rex"
+}
+
+test "a key that was fetched goes back to the office during the same visit" {
+  var agency = friday_with([
+    visit(ana, :friday, "8:00"),
+    walk(ana, :friday, "9:00", heath, [rex]),
+    visit(ben, :friday, "8:30"),
+    walk(ben, :friday, "9:00", marsh, []),
+  ])
+  agency.keys[okafor_key].holder = :office
+  var manager = Manager.start(agency, "8:10")
+  expect manager.move_rex(StopId(4)).contains("[ ] Fri 8 Jan 08:00  Okafor key 1: the office → Ana")
+  manager.press(" \r\r")
+  expect manager.rex_on_board() == "⇄ Rex"
+  (anas, bens) = manager.sheets()
+  expect anas.contains("Give Okafor key 1 to the office at 08:10")
+  expect bens.contains("Get Okafor key 1 from the office at 08:30")
 }
