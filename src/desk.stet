@@ -4,7 +4,7 @@ import ./agency { Agency }
 import ./board { Board }
 import ./changes { Change, Refusal }
 import ./impact { Impact }
-import ./week { LocalTime }
+import ./week { Instant, LocalTime }
 
 pub data Proposal { change: Change, board: Board, impact: Impact }
 
@@ -17,9 +17,24 @@ pub type Desk {
   history: List<Frozen<Agency>> = [],
 }
 
+// Each handover whose time has passed is on the new board just as it was, with the same time.
+spec fn keeps_passed(before: Board, after: Board, now: Instant) -> Bool {
+  every key, trail in before.trails {
+    every handover in trail.handovers {
+      if handover.at < now {
+        after.trails.get(key) is some(kept) and kept.handovers.has(handover)
+      }
+    }
+  }
+}
+
 pub fn Desk.new(take board: Board) -> Desk { Desk { board: Frozen.of(board) } }
 
 pub fn Desk.propose(edit self, take change: Change, now: LocalTime) {
+  claim if succeeds and change is not :check_in(_) and @stage is :saving(made) {
+    keeps_passed(@board, made.board, now.instant())
+  }
+
   board = changes.applied(@board, change, now)
   proposal = Frozen.of(Proposal { change, impact: Impact(@board, board), board })
   @stage = if proposal.impact.needs_review() { :reviewing(proposal) } else { :saving(proposal) }
@@ -33,6 +48,10 @@ pub fn Desk.propose_undo(edit self, now: LocalTime) {
 // If the review was left open so long that it counts on a handover that's now past, the change is
 // worked out again instead.
 pub fn Desk.accept(edit self, now: LocalTime) {
+  claim if @stage is :saving(made) and made.change is not :check_in(_) {
+    keeps_passed(@board, made.board, now.instant())
+  }
+
   :reviewing(proposal) = replace(edit @stage, :idle) else panic("there's nothing to accept")
   is_stale = @board.has_overdue(now.instant()) or proposal.board.has_overdue(now.instant())
   if is_stale and proposal.change is not :check_in(_) { return @propose(proposal.change, now) }
@@ -56,6 +75,8 @@ pub fn Desk.finish_saving(edit self) {
 // Traces the keys from `now`. Returns false instead if that needs the manager's attention, because
 // a handover is due or the sheets would change.
 pub fn Desk.keep_time(edit self, now: LocalTime) -> Bool {
+  claim keeps_passed(old @board, @board, now.instant())
+
   if @board.agency.as_of == now { return true }
   if @board.has_overdue(now.instant()) { return false }
 

@@ -1,6 +1,11 @@
-import ./agency { StopId }
-import ./board { Pickup }
-import ./fixtures { agency_with, ana, ben, cleo, heath, okafor_key, on, rex, walk }
+import json
+import random
+import ./agency { DoorKey, Holder, KeyId, Stop, StopId }
+import ./board { KeyMove, Pickup }
+import ./check_in { CheckIn }
+import ./fixtures {
+  agency_with, ana, ben, cleo, common, heath, milo, okafor, okafor_key, on, pip, rex, visit, walk,
+}
 import ./sample
 
 const early = on(:monday, "7:00")
@@ -79,5 +84,111 @@ test "weeks that go to plan never need a review" {
     desk.propose(:check_in(desk.board.key_moves().filter(move => move.handover.at < at)), now)
     expect desk.stage is :saving(_)
     desk.finish_saving()
+  }
+}
+
+// The rest of this file plays out a morning. Walkers do most of what their sheets say, and the
+// manager changes things at any minute, and tells the truth when asked.
+
+data Morning {
+  desk: Desk,
+  file: Text,
+  now: LocalTime,
+  rng: random.Rng,
+  // Where each key really is.
+  pockets: Map<KeyId, Holder>,
+  // The handovers whose time has passed, as the sheets had them, and whether each one happened.
+  // One leaves this list when the manager's answer about it is saved.
+  untold: Map<KeyMove, Bool> = Map(),
+}
+
+// The visits and the first walks overlap, so that keys pass along chains.
+fn Morning.new(seed: u32) -> Morning {
+  var rng = random.new(seed), stops = List<Stop>()
+  for walker in [ana, ben, cleo] {
+    stops.push(Stop { ..visit(walker, :monday, "7:05"), stay: 10 + rng.below(30) })
+    stops.push(Stop { ..walk(walker, :monday, "7:50", heath, []), travel: 5 + rng.below(20) })
+    stops.push(walk(walker, :monday, "11:00", common, []))
+  }
+
+  for i, dog in [rex, pip, milo] { stops[3 * i + 1 + rng.below(2)].dogs.push(dog) }
+  var agency = agency_with(stops)
+  if rng.below(2) == 0 {
+    agency.keys[KeyId(3)] = DoorKey { home: okafor, number: 2, holder: :office }
+  }
+
+  for _, edit key in agency.keys { key.holder = agency_with([]).holders()[rng.below(4)] }
+  pockets = Map.of(agency.keys.keys(), id => (id, agency.keys[id].holder))
+  Morning { desk: Desk(Board(agency)), file: json.encode(agency), now: early, rng, pockets }
+}
+
+fn Morning.wait(edit self, minutes: Int) {
+  for _ in 0..minutes {
+    for move in @desk.board.key_moves().filter(move => move.handover.at == @now.instant()) {
+      happens = @pockets[move.key] == move.handover.from and @rng.below(4) > 0
+      if happens { @pockets[move.key] = move.handover.to }
+      @untold[move] = happens
+    }
+
+    @now.minute += 1
+    if @desk.stage is :idle and @rng.below(3) == 0 { _ = @desk.keep_time(@now) }
+  }
+}
+
+fn Morning.any_change(edit self) -> Change {
+  stops = @desk.board.agency.stops
+  id = stops.keys()[@rng.below(stops.size)]
+  pickups = @desk.board.approved.keys() + @desk.board.stranded()
+  match @rng.below(6) {
+    0 => :set_stop(id, Stop { ..stops[id], stay: 5 + @rng.below(70) })
+    // This one arrives later, but leaves when it did.
+    1 if stops[id].stay > 20 => {
+      :set_stop(id, Stop { ..stops[id], start: stops[id].start + 20, stay: stops[id].stay - 20 })
+    }
+    2 => :add_pickup(Pickup { stop: id, dog: [rex, pip, milo][@rng.below(3)] })
+    else => :move_dog(pickups[@rng.below(pickups.size)], id, 0)
+  }
+}
+
+fn Morning.tell_the_truth(self, edit list: CheckIn) {
+  for edit due in list.moves { due.has_happened = @untold.get(due.move) == true }
+}
+
+fn Morning.take_a_step(edit self) {
+  if @rng.below(2) == 0 { return @wait(1 + @rng.below(8)) }
+  match (copy @desk.stage, @rng.below(10)) {
+    (:idle, 0) => @desk = Desk(Board(json.decode_saved<Agency>(@file)))
+    (:idle, 1) => {
+      var list = CheckIn(@desk.board, @now)
+      @tell_the_truth(edit list)
+      @desk.propose(list.change(), @now)
+    }
+    (:idle, 2) => @desk.propose_undo(@now) catch _ {}
+    (:idle, _) => @desk.propose(@any_change(), @now) catch _ {}
+    (:reviewing(_), 1..=9) => @desk.accept(@now) catch _ {}
+    else => @desk.discard()
+  }
+
+  :saving(proposal) = copy @desk.stage else return
+  @file = json.encode(proposal.board.agency)
+  @desk.finish_saving()
+  if proposal.change is :check_in(_) {
+    @untold.retain((move, _) => move.handover.at >= proposal.board.agency.now())
+  }
+}
+
+test "a key is where the board says, or has left by handovers that the check-in lists" (seed: u32) {
+  set_time_limit(120s)
+  var morning = Morning(seed)
+  while morning.now.minute < on(:monday, "9:30").minute {
+    morning.take_a_step()
+    board = morning.desk.board
+    listed = CheckIn(board, morning.now).moves.map(due => due.move)
+    expect morning.untold.all((move, _) => listed.has(move))
+
+    for id, key in board.agency.keys {
+      last = listed.last_where(move => move.key == id and morning.untold.get(move) == true)
+      expect morning.pockets[id] == (last?.handover.to else key.holder)
+    }
   }
 }
