@@ -28,6 +28,11 @@ pub type Site = office | park(ParkId)
 // One copy of a home's key. `number` is what's written on its tag.
 pub data DoorKey { home: HomeId, number: Count, holder: Holder }
 
+// The key can be passed from `at`, and the two part at `until`.
+pub data Handover { from: Holder, to: Holder, site: Site, at: Instant, until: Instant }
+
+pub data KeyMove { key: KeyId, handover: Handover }
+
 // An entry in a walker's week: a group walk if it's at a park, and otherwise an office visit. The
 // walker collects `dogs` in order for `travel` minutes, spends `stay` minutes at the site, and
 // takes `travel` minutes more to bring them home.

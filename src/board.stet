@@ -1,15 +1,13 @@
 // An agency that follows the rules, with its keys traced and its pickups decided. The screen, the
 // sheets and the saved file all come from a Board, so the claims here hold for all of them.
-import ./agency { Agency, DogId, KeyId, StopId, WalkerId }
+import ./agency { Agency, DogId, Handover, KeyId, KeyMove, StopId, WalkerId }
 import ./rules
 import ./tracing
-import ./trail { Handover, Trail }
+import ./trail { Trail }
 import ./week { Instant, Period }
 
 // A dog that's to be collected for a walk.
 pub data Pickup { stop: StopId, dog: DogId }
-
-pub data KeyMove { key: KeyId, handover: Handover }
 
 pub type Board {
   pub readonly agency: Agency,

@@ -2,10 +2,10 @@
 // the board if it follows the rules.
 import unicode
 import ./agency {
-  Agency, Count, Dog, DogId, DoorKey, Feud, Holder, Home, HomeId, KeyId, Park, ParkId, Stop, StopId,
-  Walker, WalkerId,
+  Agency, Count, Dog, DogId, DoorKey, Feud, Holder, Home, HomeId, KeyId, KeyMove, Park, ParkId,
+  Stop, StopId, Walker, WalkerId,
 }
-import ./board { Board, KeyMove, Pickup }
+import ./board { Board, Pickup }
 import ./week { LocalTime }
 
 // Each `set_` case adds a record if its id is new. All other ids have to be on the board.

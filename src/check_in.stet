@@ -1,5 +1,6 @@
 // The list on which the manager says which of the handovers that were due really happened.
-import ./board { Board, KeyMove }
+import ./agency { KeyMove }
+import ./board { Board }
 import ./changes { Change }
 import ./week { LocalTime }
 

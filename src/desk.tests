@@ -1,7 +1,7 @@
 import json
 import random
-import ./agency { DoorKey, Holder, KeyId, Stop, StopId }
-import ./board { KeyMove, Pickup }
+import ./agency { DoorKey, Holder, KeyId, KeyMove, Stop, StopId }
+import ./board { Pickup }
 import ./check_in { CheckIn }
 import ./fixtures {
   agency_with, ana, ben, cleo, common, heath, milo, okafor, okafor_key, on, pip, rex, visit, walk,

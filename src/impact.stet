@@ -1,7 +1,6 @@
 // What a change means for keys and pickups, so that the manager can see it before agreeing to it.
-import ./agency { Agency, DogId, WalkerId }
-import ./board { Board, KeyMove, Pickup }
-import ./trail { Handover }
+import ./agency { Agency, DogId, Handover, KeyMove, WalkerId }
+import ./board { Board, Pickup }
 import ./week { Instant }
 
 pub data Impact {

@@ -1,7 +1,7 @@
 // Finds how a key can get from one holder to another in time, with the fewest handovers.
-import ./agency { Agency, Holder }
+import ./agency { Agency, Handover, Holder }
 import ./meetings { Meeting, is_at }
-import ./trail { Handover, Trail }
+import ./trail { Trail }
 import ./week { Instant, minutes_per_week }
 
 // The second week is traced so that the first one's handovers send each key back for it.

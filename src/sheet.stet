@@ -1,8 +1,8 @@
 // A walker's sheet for one day: the dogs to collect, and the keys to hand over.
 import printf
 import time { Date }
-import ./agency { Agency, StopId, WalkerId }
-import ./board { Board, KeyMove, Pickup }
+import ./agency { Agency, KeyMove, StopId, WalkerId }
+import ./board { Board, Pickup }
 import ./meetings
 import ./week { Instant, clock_text }
 import ./wording

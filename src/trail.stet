@@ -1,10 +1,7 @@
 // The path of one copy of a key, from hand to hand.
-import ./agency { Agency, Holder, Site }
+import ./agency { Agency, Handover, Holder }
 import ./meetings { is_at }
 import ./week { Instant, Period }
-
-// The key can be passed from `at`, and the two part at `until`.
-pub data Handover { from: Holder, to: Holder, site: Site, at: Instant, until: Instant }
 
 // The key starts with `origin` at `since`.
 pub type Trail {

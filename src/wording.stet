@@ -1,7 +1,6 @@
 // How pickups and handovers are put into words.
-import ./agency { Agency, DogId, HomeId, Stop }
-import ./board { KeyMove, Pickup }
-import ./trail { Handover }
+import ./agency { Agency, DogId, Handover, HomeId, KeyMove, Stop }
+import ./board { Pickup }
 import ./week { Slot, clock_text, day_of, instant_text }
 
 // As in "Wed 6 Jan 09:00  Rex with Ana".
