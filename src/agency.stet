@@ -56,6 +56,9 @@ pub data Agency {
   feuds: List<Feud> = [],
   keys: Map<KeyId, DoorKey> = Map(),
   stops: Map<StopId, Stop> = Map(),
+  // The handovers that may have happened, since their time on the sheets is before `as_of`. Each
+  // keeps that time for as long as the plan has it.
+  unconfirmed: List<KeyMove> = [],
 }
 
 pub Agency is Json { is_saved = true }

@@ -136,6 +136,25 @@ pub fn Board.key_moves(self) -> List<KeyMove> {
   moves.sorted_by(move => move.handover.at)
 }
 
+// The handovers whose minute has passed, in the same order. Any of them may have happened.
+pub fn Board.passed(self, now: Instant) -> List<KeyMove> {
+  var moves = List<KeyMove>()
+  for key, trail in @trails {
+    for handover in trail.handovers {
+      if handover.at < now { moves.push(KeyMove { key, handover }) }
+    }
+  }
+
+  moves.sorted_by(move => move.handover.at)
+}
+
+// Those of them that `next` calls off or alters.
+pub fn Board.passed_but_not_in(self, next: Board, now: Instant) -> List<KeyMove> {
+  @passed(now).filter(move => {
+    not (next.trails.get(move.key) is some(trail) and trail.handovers.has(move.handover))
+  })
+}
+
 // Whether the chance for a handover has passed, so that a key may not be where the board says.
 pub fn Board.has_overdue(self, now: Instant) -> Bool {
   @trails.any((_, trail) => trail.handovers.any(handover => handover.until <= now))

@@ -46,7 +46,16 @@ pub fn applied(board: Board, change: Change, now: LocalTime) -> Board {
 
   var draft = Agency { ..board.agency, as_of: now }
   apply(edit draft, change)
+  draft.unconfirmed = board.passed(now.instant()).filter(move => {
+    move.handover.until > now.instant() and not change.confirmed().has(move)
+  })
+
   checked(draft)
+}
+
+// The handovers that a change says have happened.
+pub fn Change.confirmed(self) -> [KeyMove] {
+  if self is :check_in(moves) { moves } else { [] }
 }
 
 pub fn checked(draft: Agency) -> Board {

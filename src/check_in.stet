@@ -1,5 +1,5 @@
 // The list on which the manager says which of the handovers that were due really happened.
-import ./agency { KeyMove }
+import ./agency { KeyId, KeyMove }
 import ./board { Board }
 import ./changes { Change }
 import ./week { LocalTime }
@@ -27,6 +27,18 @@ pub fn CheckIn.toggle(edit self) {
   }
 }
 
+// A tick vouches for the key's earlier handovers, which start unticked if their meeting is still
+// on.
 pub fn CheckIn.change(self) -> Change {
-  :check_in(@moves.filter(due => due.has_happened).map(due => due.move))
+  var last_ticked = Map<KeyId, Size>()
+  for i, due in @moves {
+    if due.has_happened { last_ticked[due.move.key] = i }
+  }
+
+  var happened = List<KeyMove>()
+  for i, due in @moves {
+    if last_ticked.get(due.move.key) is some(last) and i <= last { happened.push(due.move) }
+  }
+
+  :check_in(happened)
 }

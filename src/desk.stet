@@ -36,7 +36,8 @@ pub fn Desk.propose(edit self, take change: Change, now: LocalTime) {
   }
 
   board = changes.applied(@board, change, now)
-  proposal = Frozen.of(Proposal { change, impact: Impact(@board, board), board })
+  proposal =
+    Frozen.of(Proposal { change, impact: Impact(@board, board, change.confirmed()), board })
   @stage = if proposal.impact.needs_review() { :reviewing(proposal) } else { :saving(proposal) }
 }
 
@@ -85,6 +86,7 @@ pub fn Desk.keep_time(edit self, now: LocalTime) -> Bool {
   }
 
   if Impact(@board, later).needs_review() { return false }
+  if not @board.passed_but_not_in(later, now.instant()).is_empty() { return false }
   @board = Frozen.of(later)
   true
 }

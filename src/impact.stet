@@ -15,7 +15,8 @@ pub data Impact {
   interrupted: List<Pickup>,
 }
 
-pub fn Impact.new(before: Board, after: Board) -> Impact {
+// A handover that has `happened` leaves the board too, but it isn't called off.
+pub fn Impact.new(before: Board, after: Board, happened: [KeyMove] = []) -> Impact {
   was_stranded = Set.of(before.stranded())
   was_stranded_later = Set.of(before.stranded_later())
   now = after.agency.now()
@@ -26,7 +27,8 @@ pub fn Impact.new(before: Board, after: Board) -> Impact {
     }),
     rescued: was_stranded.keys().filter(pickup => after.approved.has(pickup)),
     added: moves_only_in(after, before),
-    canceled: moves_only_in(before, after).filter(move => move.handover.until > now),
+    canceled: moves_only_in(before, after)
+      .filter(move => { move.handover.until > now and not happened.has(move) }),
     interrupted: before.approved.keys().filter(pickup => {
       stop = before.agency.stops[pickup.stop]
       stop.slot().covers(now) and not is_out(after.agency, pickup.dog, stop.walker, now)
@@ -50,7 +52,7 @@ fn moves_only_in(board: Board, other: Board) -> List<KeyMove> {
   })
 }
 
-// While a meeting is under way, its handovers slide along with the clock. That isn't a change.
+// Another minute of the same meeting isn't worth a review.
 fn is_same_handover(one: Handover, other: Handover) -> Bool {
   one == Handover { ..other, at: one.at }
 }

@@ -1,6 +1,8 @@
 import sim
 import system { FakeDisk }
-import ./fixtures { agency_with, ana, ben, heath, milo, rex, walk }
+import ./agency { Handover, KeyMove }
+import ./fixtures { agency_with, ana, ben, heath, milo, okafor_key, on, rex, walk }
+import ./week
 
 with Fs, Disk, FileInfo, FileControl = FakeDisk.new()
 
@@ -34,6 +36,28 @@ test "a file that was edited to break a rule isn't read" {
   expect saved() fails Unreadable {
     reason: "Rex and Milo don't get along, so they can't both be on Ana's Mon 09:00 walk.",
   }
+}
+
+test "a file from before handovers were remembered is read" {
+  io.save("board.json", `{"as_of":{"date":"2027-01-04","minute":420},"keys":[],"stops":[]}`)
+  expect saved() == Agency { as_of: on(:monday, "7:00") }
+}
+
+test "a remembered handover is ignored if it was edited to a time outside its meeting" {
+  var agency = agency_with([
+    walk(ana, :monday, "9:00", heath, []),
+    walk(ben, :monday, "9:00", heath, []),
+    walk(ben, :tuesday, "9:00", heath, [rex]),
+  ])
+  agency.as_of = on(:monday, "10:15")
+  planned = Board(agency).key_moves()
+  now = agency.now()
+  at = each(now - 46, now + 1, now - week.minutes_per_week, Int.min_value(), Int.max_value())
+  agency.unconfirmed = [
+    KeyMove { key: okafor_key, handover: Handover { ..planned[0].handover, at } },
+  ]
+  io.save("board.json", json.encode(agency))
+  expect open("board.json").1.map(board => board.key_moves()) == planned
 }
 
 test "a file that's cut short isn't read" {

@@ -1,6 +1,7 @@
 // Decides which copy of a home's key serves each walk, and so how every copy travels.
-import ./agency { Agency, Holder, HomeId, KeyId }
+import ./agency { Agency, Handover, Holder, HomeId, KeyId, KeyMove }
 import ./matching { Matching }
+import ./meetings { is_at }
 import ./routes { Network }
 import ./trail { Trail }
 import ./week { Period }
@@ -8,12 +9,15 @@ import ./week { Period }
 // A walker has to have one of the home's keys for all of this period.
 data Need { holder: Holder, period: Period }
 
-// The trail starts from where the key is now, and can really be followed.
+// The trail starts from the key's recorded place, and can really be followed. Nothing new is
+// planned for a time that has passed.
 pub spec fn is_trail_of(agency: Agency, id: KeyId, trail: Trail) -> Bool {
   agency.keys.get(id) is some(key)
     and trail.origin == key.holder
-    and trail.since == agency.now()
     and trail.is_possible(agency)
+    and every handover in trail.handovers {
+      handover.at >= agency.now() or agency.unconfirmed.has(KeyMove { key: id, handover })
+    }
 }
 
 pub fn trace_keys(agency: Agency) -> Map<KeyId, Trail> {
@@ -24,10 +28,39 @@ pub fn trace_keys(agency: Agency) -> Map<KeyId, Trail> {
   var trails = Map<KeyId, Trail>()
   for id, key in agency.keys {
     if trails.has(id) { continue }
-    for traced, trail in trace_home(network, key.home) { trails[traced] = trail }
+    for traced, trail in trace_home(network, key.home) {
+      trails[traced] = with_sheet_times(agency, traced, trail)
+    }
   }
 
   trails
+}
+
+// Routes are searched from now, which would slide a handover along with the clock while its meeting
+// is on. This gives each one that's unconfirmed its own time back.
+fn with_sheet_times(agency: Agency, id: KeyId, trail: Trail) -> Trail {
+  proved require is_trail_of(agency, id, trail)
+  claim is_trail_of(agency, id, result)
+
+  unconfirmed = agency.unconfirmed.filter(move => move.key == id).map(move => move.handover)
+  var dated = Trail.new(trail.origin, week.midnight(agency.as_of.date))
+  for handover in trail.handovers {
+    original = unconfirmed.first_where(earlier => {
+      earlier.at >= dated.last_moved() and has_only_slid(agency, earlier, handover)
+    })
+
+    dated.add(original else handover)
+  }
+
+  dated
+}
+
+// Whether `earlier` still stands. It doesn't if the two now meet later, or part at another time.
+fn has_only_slid(agency: Agency, earlier: Handover, handover: Handover) -> Bool {
+  earlier.at < agency.now()
+    and handover == Handover { ..earlier, at: agency.now() }
+    and is_at(agency, earlier.from, earlier.site, earlier.at)
+    and is_at(agency, earlier.to, earlier.site, earlier.at)
 }
 
 // Each walk gets its key either from where a copy is now, or from the end of an earlier walk. Each

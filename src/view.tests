@@ -406,3 +406,28 @@ test "a key that was fetched goes back to the office during the same visit" {
   expect anas.contains("Give Okafor key 1 to the office at 08:10")
   expect bens.contains("Get Okafor key 1 from the office at 08:30")
 }
+
+test "a handover keeps its time on the sheets, and a check-in that leaves it unticked keeps it open" {
+  var manager = Manager.start(friday(), "10:15")
+  expect manager.press("c\r").contains("Saved.")
+  manager.restart("10:20")
+  (anas, bens) = manager.sheets()
+  expect anas.contains("Give Okafor key 1 to Ben at 09:30")
+  expect bens.contains("Get Okafor key 1 from Ana at 09:30")
+  manager.wait_until("10:30")
+  expect manager.press("c").contains("[x] Fri 8 Jan 09:30  Okafor key 1: Ana → Ben at Heath")
+}
+
+test "a later handover that's ticked vouches for an earlier one whose visit is still on" {
+  var manager = Manager.start(
+    friday_with([
+      Stop { ..visit(ana, :friday, "8:00"), stay: 60 },
+      visit(ben, :friday, "8:30"),
+      walk(ben, :friday, "9:00", marsh, [rex]),
+    ]),
+    "8:50",
+  )
+  screen = manager.press("c")
+  expect screen.contains("[ ] Fri 8 Jan 08:00") and screen.contains("[x] Fri 8 Jan 08:30")
+  expect manager.press("\r").contains("Saved.") and manager.key_holder() == "Ben"
+}
