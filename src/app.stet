@@ -90,6 +90,10 @@ pub fn App.request_printout(edit self, date: Date) {
   @printout = date
 }
 
+pub fn App.answer(edit self, now: LocalTime) {
+  @desk.answer(now) catch refusal { @complain(refusal.reason) }
+}
+
 pub fn App.accept(edit self, now: LocalTime) {
   @desk.accept(now) catch refusal { @complain(refusal.reason) }
 }

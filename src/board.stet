@@ -9,6 +9,9 @@ import ./week { Instant, Period }
 // A dog that's to be collected for a walk.
 pub data Pickup { stop: StopId, dog: DogId }
 
+// What the manager has said about some handovers: whether each one happened. They're in order.
+pub type Answers = Map<KeyMove, Bool>
+
 pub type Board {
   pub readonly agency: Agency,
   pub readonly trails: Map<KeyId, Trail>,
@@ -148,14 +151,11 @@ pub fn Board.passed(self, now: Instant) -> List<KeyMove> {
   moves.sorted_by(move => move.handover.at)
 }
 
-// Those of them that `next` calls off or alters.
-pub fn Board.passed_but_not_in(self, next: Board, now: Instant) -> List<KeyMove> {
-  @passed(now).filter(move => {
-    not (next.trails.get(move.key) is some(trail) and trail.handovers.has(move.handover))
-  })
-}
-
 // Whether the chance for a handover has passed, so that a key may not be where the board says.
-pub fn Board.has_overdue(self, now: Instant) -> Bool {
-  @trails.any((_, trail) => trail.handovers.any(handover => handover.until <= now))
+pub fn Board.has_overdue(self, now: Instant, answers: Answers = Map()) -> Bool {
+  @trails.any((key, trail) => {
+    trail.handovers.any(
+      handover => handover.until <= now and not answers.has(KeyMove { key, handover })
+    )
+  })
 }

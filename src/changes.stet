@@ -5,7 +5,7 @@ import ./agency {
   Agency, Count, Dog, DogId, DoorKey, Feud, Holder, Home, HomeId, KeyId, KeyMove, Park, ParkId,
   Stop, StopId, Walker, WalkerId,
 }
-import ./board { Board, Pickup }
+import ./board { Answers, Board, Pickup }
 import ./week { LocalTime }
 
 // Each `set_` case adds a record if its id is new. All other ids have to be on the board.
@@ -35,27 +35,36 @@ pub data Refusal { reason: Text }
 
 pub const check_in_first = "Some handovers are due. Check the keys in first."
 
-// Returns the board with the change made, and with its keys traced from `now`.
-pub fn applied(board: Board, change: Change, now: LocalTime) -> Board {
+// Returns the board with the change made, and with its keys traced from `now`. A key starts from
+// its new holder if the answers say that it was handed over.
+pub fn applied(board: Board, change: Change, now: LocalTime, answers: Answers = Map()) -> Board {
   // Nothing is planned from a key's old place once it may have moved.
-  claim if board.has_overdue(now.instant()) and change is not :check_in(_) { fails }
+  claim if board.has_overdue(now.instant(), answers) and change is not :check_in(_) { fails }
 
-  if board.has_overdue(now.instant()) and change is not :check_in(_) {
+  if board.has_overdue(now.instant(), answers) and change is not :check_in(_) {
     fail Refusal { reason: check_in_first }
   }
 
   var draft = Agency { ..board.agency, as_of: now }
   apply(edit draft, change)
+  happened = confirmed(change, answers)
+  for move in happened {
+    edit key = draft.keys.get(move.key) else continue
+    is_placed_by_hand =
+      change is :set_key(id, _, _) and id == move.key and key.holder != move.handover.from
+    if not is_placed_by_hand { key.holder = move.handover.to }
+  }
+
   draft.unconfirmed = board.passed(now.instant()).filter(move => {
-    move.handover.until > now.instant() and not change.confirmed().has(move)
+    move.handover.until > now.instant() and not happened.has(move)
   })
 
   checked(draft)
 }
 
-// The handovers that a change says have happened.
-pub fn Change.confirmed(self) -> [KeyMove] {
-  if self is :check_in(moves) { moves } else { [] }
+// The handovers that happened, in order, going by a check-in or by the answers for another change.
+pub fn confirmed(change: Change, answers: Answers) -> List<KeyMove> {
+  if change is :check_in(moves) { moves } else { answers.keys().filter(move => answers[move]) }
 }
 
 pub fn checked(draft: Agency) -> Board {
@@ -105,7 +114,7 @@ fn apply(edit agency: Agency, change: Change) {
     :remove_key(id) => agency.keys.retain((other, _) => other != id)
     :remove_stop(id) => agency.stops.retain((other, _) => other != id)
     :remove_pickup(pickup) => remove_pickup(edit agency, pickup)
-    :check_in(moves) => for move in moves { agency.keys[move.key].holder = move.handover.to }
+    :check_in(_) => {}
     :restore(earlier) => agency = Agency { ..earlier, as_of: agency.as_of }
   }
 }

@@ -1,6 +1,6 @@
 // The list on which the manager says which of the handovers that were due really happened.
 import ./agency { KeyId, KeyMove }
-import ./board { Board }
+import ./board { Answers, Board }
 import ./changes { Change }
 import ./week { LocalTime }
 
@@ -10,10 +10,21 @@ pub data DueMove { move: KeyMove, has_happened: Bool }
 // it's open is asked about next time, and isn't taken as missed.
 pub data CheckIn { as_of: LocalTime, moves: List<DueMove>, selected: Size = 0 }
 
-// A handover starts off ticked if its meeting is over.
-pub fn CheckIn.new(board: Board, now: LocalTime) -> CheckIn {
-  due = board.key_moves().filter(move => move.handover.at < now.instant())
-  moves = due.map(move => DueMove { move, has_happened: move.handover.until <= now.instant() })
+// A handover starts off with its earlier answer. Without one, it's ticked if its meeting is over,
+// unless the key has missed a step.
+pub fn CheckIn.new(board: Board, now: LocalTime, earlier: Answers = Map()) -> CheckIn {
+  // One that's over is left out if it was too far off to be on the board's sheets.
+  due = board.passed(now.instant()).filter(move => {
+    move.handover.at < board.agency.now() + week.minutes_per_week
+      or move.handover.until > now.instant()
+  })
+
+  missed = Set.of(earlier.keys().filter(move => not earlier[move]).map(move => move.key))
+  moves = due.map(move => {
+    is_likely = move.handover.until <= now.instant() and not missed.has(move.key)
+    DueMove { move, has_happened: earlier.get(move) else is_likely }
+  })
+
   CheckIn { as_of: now, moves }
 }
 
@@ -29,16 +40,21 @@ pub fn CheckIn.toggle(edit self) {
 
 // A tick vouches for the key's earlier handovers, which start unticked if their meeting is still
 // on.
-pub fn CheckIn.change(self) -> Change {
+pub fn CheckIn.answers(self) -> Answers {
   var last_ticked = Map<KeyId, Size>()
   for i, due in @moves {
     if due.has_happened { last_ticked[due.move.key] = i }
   }
 
-  var happened = List<KeyMove>()
+  var answers = Map<KeyMove, Bool>()
   for i, due in @moves {
-    if last_ticked.get(due.move.key) is some(last) and i <= last { happened.push(due.move) }
+    answers[due.move] = last_ticked.get(due.move.key) is some(last) and i <= last
   }
 
-  :check_in(happened)
+  answers
+}
+
+pub fn CheckIn.change(self) -> Change {
+  answers = @answers()
+  :check_in(answers.keys().filter(move => answers[move]))
 }

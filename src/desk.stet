@@ -1,14 +1,20 @@
-// The way from a change to a new board. A change is proposed, then reviewed if it affects any key,
-// then saved, and only then shown. There are no ports here, so the caller says what time it is.
-import ./agency { Agency }
-import ./board { Board }
+// The way from a change to a new board. A change is proposed, then asked about if it's at odds with
+// a handover that may have happened, then reviewed if it affects any key, then saved, and only then
+// shown. There are no ports here, so the caller says what time it is.
+import ./agency { Agency, KeyMove }
+import ./board { Answers, Board }
 import ./changes { Change, Refusal }
+import ./check_in { CheckIn }
 import ./impact { Impact }
 import ./week { Instant, LocalTime }
 
-pub data Proposal { change: Change, board: Board, impact: Impact }
+// The answers are saved with the change, or else dropped with it.
+pub data Proposal { change: Change, answers: Answers, board: Board, impact: Impact }
 
-pub type Stage = idle | reviewing(Frozen<Proposal>) | saving(Frozen<Proposal>)
+// A change that waits for the manager to say which of these handovers happened.
+pub data Question { change: Change, list: CheckIn }
+
+pub type Stage = idle | asking(Question) | reviewing(Frozen<Proposal>) | saving(Frozen<Proposal>)
 
 pub type Desk {
   pub readonly board: Frozen<Board>,
@@ -17,11 +23,12 @@ pub type Desk {
   history: List<Frozen<Agency>> = [],
 }
 
-// Each handover whose time has passed is on the new board just as it was, with the same time.
-spec fn keeps_passed(before: Board, after: Board, now: Instant) -> Bool {
+// Each handover whose time has passed is on the new board just as it was, with the same time,
+// unless the manager has said whether it happened.
+spec fn keeps_passed(before: Board, after: Board, now: Instant, answers: Answers) -> Bool {
   every key, trail in before.trails {
     every handover in trail.handovers {
-      if handover.at < now {
+      if handover.at < now and not answers.has(KeyMove { key, handover }) {
         after.trails.get(key) is some(kept) and kept.handovers.has(handover)
       }
     }
@@ -30,15 +37,42 @@ spec fn keeps_passed(before: Board, after: Board, now: Instant) -> Bool {
 
 pub fn Desk.new(take board: Board) -> Desk { Desk { board: Frozen.of(board) } }
 
-pub fn Desk.propose(edit self, take change: Change, now: LocalTime) {
+pub fn Desk.propose(edit self, take change: Change, now: LocalTime, given: Answers = Map()) {
   claim if succeeds and change is not :check_in(_) and @stage is :saving(made) {
-    keeps_passed(@board, made.board, now.instant())
+    keeps_passed(@board, made.board, now.instant(), given)
   }
 
-  board = changes.applied(@board, change, now)
-  proposal =
-    Frozen.of(Proposal { change, impact: Impact(@board, board, change.confirmed()), board })
+  board = changes.applied(@board, change, now, given)
+  happened = changes.confirmed(change, given)
+  answers = if change is :check_in(_) {
+    Map.of(@board.passed(now.instant()), move => (move, happened.has(move)))
+  } else {
+    given
+  }
+
+  at_stake = @unanswered(board, now, answers)
+  if not at_stake.is_empty() {
+    var list = CheckIn(@board, now, answers)
+    list.moves.retain(
+      due => answers.has(due.move) or at_stake.any(move => move.key == due.move.key)
+    )
+    @stage = :asking(Question { change, list })
+    return
+  }
+
+  impact = Impact(@board, board, happened)
+  proposal = Frozen.of(Proposal { change, answers, board, impact })
   @stage = if proposal.impact.needs_review() { :reviewing(proposal) } else { :saving(proposal) }
+}
+
+// The handovers that have to be asked about before `next` can take the board's place.
+fn Desk.unanswered(self, next: Board, now: LocalTime, answers: Answers) -> List<KeyMove> {
+  claim result.is_empty() == keeps_passed(@board, next, now.instant(), answers)
+
+  @board.passed(now.instant()).filter(move => {
+    is_kept = next.trails.get(move.key) is some(trail) and trail.handovers.has(move.handover)
+    not is_kept and not answers.has(move)
+  })
 }
 
 pub fn Desk.propose_undo(edit self, now: LocalTime) {
@@ -46,16 +80,39 @@ pub fn Desk.propose_undo(edit self, now: LocalTime) {
   @propose(:restore(earlier), now)
 }
 
-// If the review was left open so long that it counts on a handover that's now past, the change is
-// worked out again instead.
+pub fn Desk.fill_in(edit self, take list: CheckIn) {
+  :asking(question) = edit @stage else panic("nothing was asked")
+  question.list = list
+}
+
+// Works the change out again, with the answers that were filled in.
+pub fn Desk.answer(edit self, now: LocalTime) {
+  :asking(Question { change, list }) = replace(edit @stage, :idle) else panic("nothing was asked")
+  if change is :check_in(_) { return @propose(list.change(), list.as_of) }
+  @propose(change, now, list.answers())
+}
+
+// If the review was left open so long that it counts on a handover that's now past, or calls one
+// off, the change is worked out again instead.
 pub fn Desk.accept(edit self, now: LocalTime) {
-  claim if @stage is :saving(made) and made.change is not :check_in(_) {
-    keeps_passed(@board, made.board, now.instant())
+  claim if old @stage is :reviewing(reviewed) and @stage is :saving(made) {
+    keeps_passed(@board, made.board, now.instant(), reviewed.answers)
   }
 
   :reviewing(proposal) = replace(edit @stage, :idle) else panic("there's nothing to accept")
-  is_stale = @board.has_overdue(now.instant()) or proposal.board.has_overdue(now.instant())
-  if is_stale and proposal.change is not :check_in(_) { return @propose(proposal.change, now) }
+  (change, answers) = (proposal.change, proposal.answers)
+  has_question = not @unanswered(proposal.board, now, answers).is_empty()
+  if change is :check_in(_) {
+    if has_question {
+      @stage = :asking(Question { change, list: CheckIn(@board, now, answers) })
+      return
+    }
+  } else if has_question
+      or @board.has_overdue(now.instant(), answers)
+      or proposal.board.has_overdue(now.instant()) {
+    return @propose(change, now, answers)
+  }
+
   @stage = :saving(proposal)
 }
 
@@ -63,11 +120,18 @@ pub fn Desk.discard(edit self) { @stage = :idle }
 
 pub fn Desk.finish_saving(edit self) {
   :saving(proposal) = replace(edit @stage, :idle) else panic("nothing was being saved")
+
+  // Undo mustn't put a key back in the hands of someone who has really passed it on.
+  var earlier = copy @board.agency
+  for move in changes.confirmed(proposal.change, proposal.answers) {
+    earlier.keys[move.key].holder = move.handover.to
+    @history.clear()
+  }
+
   match proposal.change {
     :restore(_) => _ = @history.pop()
-    // Undo mustn't put a key back in the hands of someone who has really passed it on.
-    :check_in(moves) => if not moves.is_empty() { @history.clear() }
-    else => @history.push(Frozen.of(@board.agency))
+    :check_in(_) => {}
+    else => @history.push(Frozen.of(earlier))
   }
 
   @board = Frozen.of(proposal.board)
@@ -76,7 +140,7 @@ pub fn Desk.finish_saving(edit self) {
 // Traces the keys from `now`. Returns false instead if that needs the manager's attention, because
 // a handover is due or the sheets would change.
 pub fn Desk.keep_time(edit self, now: LocalTime) -> Bool {
-  claim keeps_passed(old @board, @board, now.instant())
+  claim keeps_passed(old @board, @board, now.instant(), Map())
 
   if @board.agency.as_of == now { return true }
   if @board.has_overdue(now.instant()) { return false }
@@ -86,7 +150,7 @@ pub fn Desk.keep_time(edit self, now: LocalTime) -> Bool {
   }
 
   if Impact(@board, later).needs_review() { return false }
-  if not @board.passed_but_not_in(later, now.instant()).is_empty() { return false }
+  if not @unanswered(later, now, Map()).is_empty() { return false }
   @board = Frozen.of(later)
   true
 }

@@ -4,9 +4,11 @@ import ./agency { DoorKey, Holder, KeyId, KeyMove, Stop, StopId }
 import ./board { Pickup }
 import ./check_in { CheckIn }
 import ./fixtures {
-  agency_with, ana, ben, cleo, common, heath, milo, okafor, okafor_key, on, pip, rex, visit, walk,
+  agency_with, ana, ben, cleo, common, heath, lind, milo, okafor, okafor_key, on, pip, rex, visit,
+  walk,
 }
 import ./sample
+import ./wording
 
 const early = on(:monday, "7:00")
 
@@ -87,6 +89,137 @@ test "weeks that go to plan never need a review" {
   }
 }
 
+const mid_meeting = on(:monday, "10:15")
+const take_rex_back = Change.remove_pickup(Pickup { stop: StopId(3), dog: rex })
+
+// The handovers that the manager is being asked about.
+fn Desk.asked(self) -> List<Text> {
+  :asking(question) = @stage else return []
+  question.list.moves.map(due => wording.key_move(@board.agency, due.move))
+}
+
+const ana_to_ben: Text = "Mon 4 Jan 09:30  Okafor key 1: Ana → Ben at Heath"
+
+fn Desk.say(edit self, has_happened: Bool, now: LocalTime) {
+  :asking(question) = copy @stage else panic("nothing was asked")
+  var list = copy question.list
+  for edit due in list.moves { due.has_happened = has_happened }
+  @fill_in(list)
+  @answer(now)
+}
+
+fn Desk.holder(self) -> Holder { @board.agency.keys[okafor_key].holder }
+
+test "a change asks first, however it would call off or alter the handover" {
+  bens = walk(ben, :monday, "9:00", heath, [])
+  change: Change = each(
+    take_rex_back,
+    :remove_dog(rex),
+    :remove_key(okafor_key),
+    :remove_stop(StopId(2)),
+    :set_key(okafor_key, okafor, :walker(ben)),
+    :set_key(KeyId(3), okafor, :walker(ben)),
+    :add_pickup(Pickup { stop: StopId(1), dog: pip }),
+    :set_stop(StopId(2), Stop { ..bens, stay: 50 }),
+    // With these the two still part at 10:30, but they meet at 9:45 or 10:20.
+    :set_stop(StopId(2), Stop { ..bens, start: bens.start + 15 }),
+    :set_stop(StopId(2), Stop { ..bens, start: bens.start + 50 }),
+  )
+  var desk = desk_with_handover()
+  desk.propose(change, mid_meeting)
+  expect desk.asked() == [ana_to_ben]
+  desk.say(each(false, true), mid_meeting)
+  expect desk.stage is :reviewing(_) | :saving(_)
+}
+
+test "a change that leaves the handover alone asks nothing, and nor does its undo" {
+  var desk = desk_with_handover()
+  desk.propose(
+    :set_stop(StopId(2), Stop { ..walk(ben, :monday, "9:00", heath, []), stay: 90 }),
+    mid_meeting,
+  )
+  expect desk.stage is :saving(_)
+  desk.finish_saving()
+  desk.propose_undo(mid_meeting)
+  expect desk.stage is :saving(_)
+  desk.finish_saving()
+  desk.propose(take_rex_back, mid_meeting)
+  expect desk.asked() == [ana_to_ben]
+}
+
+test "a review that's accepted after the handover's time asks first" {
+  var desk = desk_with_handover()
+  desk.propose(take_rex_back, on(:monday, "9:29"))
+  desk.accept(on(:monday, "9:31"))
+  expect desk.asked() == [ana_to_ben]
+}
+
+test "an answer is dropped if the manager goes back" {
+  var desk = desk_with_handover()
+  desk.propose(:remove_stop(StopId(2)), mid_meeting)
+  desk.say(false, mid_meeting)
+  desk.discard()
+  desk.propose(:remove_stop(StopId(2)), mid_meeting)
+  expect desk.asked() == [ana_to_ben]
+}
+
+test "undo takes back a change that was asked about, but not the handover" {
+  var desk = desk_with_handover()
+  desk.propose(take_rex_back, mid_meeting)
+  desk.say(true, mid_meeting)
+  desk.agree_and_save(mid_meeting)
+  desk.propose_undo(mid_meeting)
+  desk.agree_and_save(mid_meeting)
+  expect desk.board.agency.stops[StopId(3)].dogs == [rex] and desk.holder() == :walker(ben)
+  expect desk.propose_undo(mid_meeting) fails Refusal { reason: "There's nothing to undo." }
+}
+
+test "a handover moves a key that's being edited, unless the edit puts it somewhere else" {
+  (change, expected) = each(
+    (Change.set_key(okafor_key, lind, :walker(ana)), Holder.walker(ben)),
+    (Change.set_key(okafor_key, okafor, :office), Holder.office),
+  )
+  var desk = desk_with_handover()
+  desk.propose(change, mid_meeting)
+  desk.say(true, mid_meeting)
+  desk.agree_and_save(mid_meeting)
+  expect desk.holder() == expected
+}
+
+test "a check-in asks about a handover that it calls off, if that fell due in the meantime" {
+  var desk = Desk(Board(agency_with([
+    visit(ana, :monday, "8:00"),
+    visit(ben, :monday, "8:30"),
+    walk(ben, :monday, "9:00", heath, [rex]),
+  ])))
+  desk.propose(:check_in([]), on(:monday, "8:20"))
+  desk.accept(on(:monday, "8:50"))
+  expect desk.stage is :asking(question)
+    and question.list.moves.map(due => due.has_happened) == [false, false]
+  desk.say(true, on(:monday, "8:50"))
+  desk.finish_saving()
+  expect desk.holder() == :walker(ben)
+}
+
+test "an answer is about one key, and the others are still asked about later" {
+  var desk = Desk(Board(agency_with([
+    visit(ana, :monday, "8:00"),
+    visit(ben, :monday, "8:00"),
+    walk(ben, :monday, "9:00", heath, [rex]),
+    walk(ben, :monday, "13:00", heath, [milo]),
+  ])))
+  now = on(:monday, "8:10")
+  desk.propose(:remove_dog(rex), now)
+  expect desk.asked() == [
+    "Mon 4 Jan 08:00  Okafor key 1: Ana → the office",
+    "Mon 4 Jan 08:00  Okafor key 1: the office → Ben",
+  ]
+  desk.say(each(false, true), now)
+  desk.agree_and_save(now)
+  desk.propose(:remove_dog(milo), now)
+  expect desk.asked() == ["Mon 4 Jan 08:00  Lind key 1: the office → Ben"]
+}
+
 // The rest of this file plays out a morning. Walkers do most of what their sheets say, and the
 // manager changes things at any minute, and tells the truth when asked.
 
@@ -165,6 +298,12 @@ fn Morning.take_a_step(edit self) {
     }
     (:idle, 2) => @desk.propose_undo(@now) catch _ {}
     (:idle, _) => @desk.propose(@any_change(), @now) catch _ {}
+    (:asking(question), 1..=9) => {
+      var list = copy question.list
+      @tell_the_truth(edit list)
+      @desk.fill_in(list)
+      @desk.answer(@now) catch _ {}
+    }
     (:reviewing(_), 1..=9) => @desk.accept(@now) catch _ {}
     else => @desk.discard()
   }
@@ -172,9 +311,7 @@ fn Morning.take_a_step(edit self) {
   :saving(proposal) = copy @desk.stage else return
   @file = json.encode(proposal.board.agency)
   @desk.finish_saving()
-  if proposal.change is :check_in(_) {
-    @untold.retain((move, _) => move.handover.at >= proposal.board.agency.now())
-  }
+  @untold.retain((move, _) => not proposal.answers.has(move))
 }
 
 test "a key is where the board says, or has left by handovers that the check-in lists" (seed: u32) {

@@ -42,6 +42,7 @@ pub fn show(edit app: App, now: LocalTime) {
     :feud(dog) => dog_picker.show_for_feud(edit app, dog, now)
   }
 
+  if copy app.desk.stage is :asking(asked) { check_in_dialog.ask(edit app, asked.list, now) }
   if copy app.desk.stage is :reviewing(proposal) { review.show(edit app, proposal, now) }
 }
 

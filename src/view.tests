@@ -431,3 +431,12 @@ test "a later handover that's ticked vouches for an earlier one whose visit is s
   expect screen.contains("[ ] Fri 8 Jan 08:00") and screen.contains("[x] Fri 8 Jan 08:30")
   expect manager.press("\r").contains("Saved.") and manager.key_holder() == "Ben"
 }
+
+test "the question is asked over a form, and escape goes back to it" {
+  var manager = Manager.start(friday(), "10:15")
+  screen = manager.press("e{clear_field}11:00\r")
+  expect screen.contains(question)
+  screen_after = manager.press(escape)
+  expect screen_after.contains("Starts at") and not screen_after.contains(question)
+  expect manager.press("\r \r").contains("Saved.") and manager.key_holder() == "Ben"
+}

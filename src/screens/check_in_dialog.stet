@@ -1,25 +1,22 @@
-// The dialog that asks which handovers happened.
+// The dialogs that ask which handovers happened.
 import extra/term_ui as ui
+import /src/agency { Agency }
 import /src/app { App }
 import /src/check_in { CheckIn }
+import /src/week { LocalTime }
 import /src/wording
 import ./styles
 
+const title = "Which handovers happened?"
+
 pub fn show(edit app: App) {
   board = copy app.desk.board
-  ui.dialog("check in", "Which handovers happened?", width: styles.dialog_width, gap: 1, () => {
+  ui.dialog("check in", title, width: styles.dialog_width, gap: 1, () => {
     :check_in(list) = edit app.dialog else return
     if list.moves.is_empty() {
       ui.text("None are due. Go ahead to trace the keys again from now.")
     } else {
-      list.selected = ui.list("due", list.moves.size, list.selected, height: :at_most(14), i => {
-        due = list.moves[i]
-        ui.text(
-          "[{if due.has_happened { "x" } else { " " }}] {wording.key_move(board.agency, due.move)}"
-        )
-      })
-
-      if ui.is_pressed(:char(' '), help: "tick or untick") { list.toggle() }
+      ticks(edit list, board.agency)
     }
 
     if ui.is_pressed(:enter, help: "go ahead") {
@@ -31,4 +28,27 @@ pub fn show(edit app: App) {
     if app.notice is some(:problem(message)) { ui.text(message, style: styles.bad) }
     ui.key_help()
   })
+}
+
+// Asks about the handovers that a change is waiting for.
+pub fn ask(edit app: App, take list: CheckIn, now: LocalTime) {
+  ui.dialog("question", title, width: styles.dialog_width, gap: 1, () => {
+    ui.text(
+      "A key may have changed hands already. Tick each handover that has been made, and leave the rest unticked."
+    )
+    ticks(edit list, app.agency())
+    app.desk.fill_in(list)
+    if ui.is_pressed(:enter, help: "go ahead") { app.answer(now) }
+    if ui.is_pressed(:escape, help: "go back") { app.desk.discard() }
+    ui.key_help()
+  })
+}
+
+fn ticks(edit list: CheckIn, agency: Agency) {
+  list.selected = ui.list("due", list.moves.size, list.selected, height: :at_most(14), i => {
+    due = list.moves[i]
+    ui.text("[{if due.has_happened { "x" } else { " " }}] {wording.key_move(agency, due.move)}")
+  })
+
+  if ui.is_pressed(:char(' '), help: "tick or untick") { list.toggle() }
 }
