@@ -16,7 +16,7 @@ pub type Change =
   | set_dog(DogId, Dog)
   | set_key(KeyId, HomeId, Holder)
   | set_stop(StopId, Stop)
-  | add_stops(List<Stop>)
+  | add_stops(List<Stop>, to_approve: Pickup)
   | toggle_feud(Feud)
   | add_pickup(Pickup)
   | move_dog(Pickup, to: StopId, position: Size)
@@ -100,7 +100,7 @@ fn apply(edit agency: Agency, change: Change) {
     }
     :set_key(id, home, holder) => set_key(edit agency, id, home, holder)
     :set_stop(id, stop) => agency.stops[id] = stop
-    :add_stops(stops) => for stop in stops { agency.stops[new_stop_id(agency)] = stop }
+    :add_stops(stops, _) => for stop in stops { agency.stops[new_stop_id(agency)] = stop }
     :toggle_feud(feud) => toggle_feud(edit agency.feuds, feud)
     :add_pickup(pickup) => agency.stops[pickup.stop].dogs.push(pickup.dog)
     :move_dog(pickup, to, position) => {

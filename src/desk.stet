@@ -6,6 +6,7 @@ import ./board { Answers, Board }
 import ./changes { Change, Refusal }
 import ./check_in { CheckIn }
 import ./impact { Impact }
+import ./rescue
 import ./week { Instant, LocalTime }
 
 // The answers are saved with the change, or else dropped with it.
@@ -88,8 +89,13 @@ pub fn Desk.fill_in(edit self, take list: CheckIn) {
 // Works the change out again, with the answers that were filled in.
 pub fn Desk.answer(edit self, now: LocalTime) {
   :asking(Question { change, list }) = replace(edit @stage, :idle) else panic("nothing was asked")
-  if change is :check_in(_) { return @propose(list.change(), list.as_of) }
-  @propose(change, now, list.answers())
+  answers = list.answers()
+  match change {
+    :check_in(_) => @propose(list.change(), list.as_of)
+    // The visits were chosen for where the key was thought to be.
+    :add_stops(_, pickup) => @propose(rescue.suggest(@board, pickup, now, answers), now, answers)
+    else => @propose(change, now, answers)
+  }
 }
 
 // If the review was left open so long that it counts on a handover that's now past, or calls one

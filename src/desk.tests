@@ -220,6 +220,24 @@ test "an answer is about one key, and the others are still asked about later" {
   expect desk.asked() == ["Mon 4 Jan 08:00  Lind key 1: the office → Ben"]
 }
 
+test "visits are suggested again from the key's new holder" {
+  var desk = Desk(Board(agency_with([
+    walk(ana, :monday, "9:00", heath, []),
+    walk(ben, :monday, "9:00", heath, []),
+    walk(ben, :tuesday, "9:00", heath, [rex]),
+    walk(cleo, :monday, "15:00", common, [pip]),
+  ])))
+  pickup = Pickup { stop: StopId(4), dog: pip }
+  desk.propose(rescue.suggest(desk.board, pickup, mid_meeting), mid_meeting)
+  expect desk.asked() == [ana_to_ben]
+
+  // By now it's too late for Ben to hand the key back to Ana.
+  parted = on(:monday, "10:30")
+  desk.say(each(false, true), parted)
+  desk.agree_and_save(parted)
+  expect desk.board.approved.has(pickup)
+}
+
 // The rest of this file plays out a morning. Walkers do most of what their sheets say, and the
 // manager changes things at any minute, and tells the truth when asked.
 

@@ -1,6 +1,6 @@
 // Suggests office visits that would get a key to a pickup that has none.
 import ./agency { Agency, Stop, WalkerId, usual_visit_minutes }
-import ./board { Board, Pickup }
+import ./board { Answers, Board, Pickup }
 import ./changes { Change, Refusal }
 import ./week { Instant, LocalTime, minutes_per_day }
 
@@ -10,10 +10,10 @@ const closes = 19 * 60
 
 // Of the plans that approve the pickup, returns the one that leaves the fewest others without a
 // key, and then the one with the fewest visits.
-pub fn suggest(board: Board, pickup: Pickup, now: LocalTime) -> Change {
+pub fn suggest(board: Board, pickup: Pickup, now: LocalTime, answers: Answers = Map()) -> Change {
   var working = List<(Size, List<Stop>)>()
   for visits in plans(board, pickup, now.instant()) {
-    outcome = changes.applied(board, :add_stops(visits), now)
+    outcome = changes.applied(board, :add_stops(visits, pickup), now, answers)
     if outcome.approved.has(pickup) { working.push((outcome.stranded().size, visits)) }
   }
 
@@ -21,7 +21,7 @@ pub fn suggest(board: Board, pickup: Pickup, now: LocalTime) -> Change {
     reason: "No office visit was found that would help. Try another walk, or another copy of the key.",
   }
 
-  :add_stops(best.1)
+  :add_stops(best.1, pickup)
 }
 
 // Each visit is as late as it can be, so that earlier walks have finished with the key.

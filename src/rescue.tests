@@ -6,7 +6,8 @@ import ./wording
 fn suggested(stops: [Stop]) -> List<Text> {
   agency = agency_with(stops)
   pickup = Pickup { stop: StopId(1), dog: stops[0].dogs[0] }
-  :add_stops(visits) = suggest(Board(agency), pickup, agency.as_of) else panic("it only adds stops")
+  :add_stops(visits, _) =
+    suggest(Board(agency), pickup, agency.as_of) else panic("it only adds stops")
   visits.map(stop => wording.stop(agency, stop))
 }
 

@@ -10,7 +10,7 @@ import ./styles
 pub fn show(edit app: App, proposal: Proposal, now: LocalTime) {
   ui.dialog("review", "What this means for the keys", width: styles.dialog_width, gap: 1, () => {
     (before, after, impact) = (app.agency(), proposal.board.agency, proposal.impact)
-    if proposal.change is :add_stops(visits) {
+    if proposal.change is :add_stops(visits, _) {
       section("New office visits", styles.accent, visits.map(visit => wording.stop(after, visit)))
     }
 
