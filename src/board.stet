@@ -141,6 +141,18 @@ pub fn Board.key_moves(self) -> List<KeyMove> {
 
 // The handovers whose minute has passed, in the same order. Any of them may have happened.
 pub fn Board.passed(self, now: Instant) -> List<KeyMove> {
+  claim every key, trail in @trails {
+    every handover in trail.handovers {
+      if handover.at < now { result.has(KeyMove { key, handover }) }
+    }
+  }
+
+  claim every move in result {
+    move.handover.at < now
+      and @trails.get(move.key) is some(trail)
+      and trail.handovers.has(move.handover)
+  }
+
   var moves = List<KeyMove>()
   for key, trail in @trails {
     for handover in trail.handovers {
