@@ -1,9 +1,12 @@
 // These run the real main on a simulated machine, with a terminal and a disk.
+import json
+import tasks
 import time
 import extra/tui
 import server/scenarios {
   HostProcess, becomes_true, read_file, run_command, start_command, write_file,
 }
+import ./fixtures { agency_with, ana, ben, heath, rex, walk }
 
 fn screen(program: HostProcess) -> Text {
   var pane = tui.Pane.new(80, 24, 0)
@@ -112,5 +115,29 @@ test "a window doesn't print sheets from a board that another has changed" with 
     press(idle, "2p", "changed elsewhere")
     expect read_file("sheets/{time.date(Clock.now())}.txt") is none
     press(idle, "2p", "ready to print")
+  })
+}
+
+test "a handover whose time has passed is asked about after a save and a kill" with scenarios {
+  scenarios.run(main, autostart: false, () => {
+    agency = agency_with([
+      walk(ana, :monday, "8:35", heath, []),
+      walk(ben, :monday, "8:35", heath, []),
+      walk(ben, :monday, "13:00", heath, [rex]),
+    ])
+    as_of = LocalTime { date: time.date(Clock.now()), minute: 7 * 60 }
+    write_file("dogwalks.json", json.encode(Agency { ..agency, as_of }))
+    first = start_sample()
+    _ = tasks.sleep(6m)
+    press(first, "7aQuarry\r", "Saved.")
+    first.signal(:kill)
+
+    second = start_sample()
+    press(second, "jjjx", "[ ] Mon 1 Mar 09:05  Okafor key 1: Ana → Ben at Heath")
+    press(second, " \r", "Saved.")
+    press(second, "3", "Okafor key 1")
+    expect screen(second)
+      .lines()
+      .any(line => line.words().list() == ["Okafor", "key", "1", "Ben", "0"])
   })
 }

@@ -90,9 +90,30 @@ def test_a_large_agency():
         assert len(file.read().split("\f")) == 30
 
 
-if __name__ == "__main__":
-    # In this zone it's between 3 and 4 at night, so no handover falls due during a test.
-    os.environ["TZ"] = f"NIGHT{time.gmtime().tm_hour - 3:+d}"
+def test_a_large_agency_during_its_office_visits():
+    set_clock(6, 0)
+    with open("visits.json", "w") as file:
+        json.dump(large_agency(walkers=30), file)
+
+    # The visits are from 7:00 to 7:15. One key is checked in, and the rest outlast a restart.
+    for moved in (1, 2):
+        set_clock(7, 2 * moved)
+        started = time.monotonic()
+        run(["visits.json"], "c \r\rq")
+        print(f"a check-in during the visits took {time.monotonic() - started:.1f} s")
+        assert sum(key["holder"] != "office" for key in saved("visits.json", "keys")) == moved
+
+
+def set_clock(hour, minute):
+    """Picks a time zone in which it's that time now."""
+    utc = time.gmtime()
+    behind = (utc.tm_hour - hour) * 60 + utc.tm_min - minute
+    os.environ["TZ"] = f"TEST{'-' if behind < 0 else '+'}{abs(behind) // 60}:{abs(behind) % 60:02}"
     time.tzset()
+
+
+if __name__ == "__main__":
+    set_clock(3, 0)  # No handover falls due at night.
     test_a_change_outlasts_the_program()
     test_a_large_agency()
+    test_a_large_agency_during_its_office_visits()
