@@ -1,9 +1,8 @@
 # Notes
 
 ## Open questions
-- Is a move for one week, or for good? The board repeats every week, so a move stays until it's moved back.
-- Should a move be refused if no key can follow it? It's allowed after a warning, since the manager may add an office visit next. The pickup isn't approved until then.
-- May incompatible dogs be in one park on different walks? They may, since the spec only forbids sharing a walk.
+- Does an answer still count if the meeting ends before the change is accepted? It does, since one answer is enough for a change. Any other handover whose meeting has ended needs a check-in first.
+- Should a check-in go back further than seven days from the last save? It takes a later handover whose meeting is over as not done, without asking, which is an exception to rule 8. Listing them would tick a week of handovers that may never have been on a sheet.
 
 ## Rules that must always hold
 1. Each copy of a key is in exactly one place at a time, and nobody is asked to hand over a key that they don't have.
@@ -13,15 +12,22 @@
 5. Nobody walks more dogs at once than their limit.
 6. No walker and no dog is booked in two places at once.
 7. A change that the screen shows as made is never lost.
+8. A handover whose time has passed is never called off or altered until the manager has said whether it happened.
 
 ## Other rules
+- The board repeats every week, so a move stays until it's moved back.
+- A move that no key can follow is allowed after a warning. The pickup isn't approved until a key can get there.
+- Incompatible dogs may be in one park on different walks.
 - A walk is some minutes of pickups, a stay in one park, and as many minutes of drop-offs. Keys only pass during the stay. Nothing runs past midnight, and no travel time is added between a walker's stops.
 - Walkers who are at the office together pass a key through the office, as two handovers.
 - Each pickup is judged for the next time that its walk happens, by the computer's clock. Keys are traced for two weeks, so that each is sent back for the week after, and a change is warned about if one can't be.
 - When there aren't enough copies to go around, the earlier walk gets the key. A key that nobody else needs stays where it is.
 - On a walk that's under way, a pickup counts as approved if the walker has the key now. Taking such a dog off its walk is warned about.
-- A key's recorded place only changes at a check-in, or when it's edited on the Keys tab. A check-in lists seven days of handovers at most, and takes any later ones as not done.
-- Undo goes back to the start of the session, but not past a check-in that moved a key.
+- A key's recorded place only changes when the manager says that a handover happened, or edits it on the Keys tab. If an edit puts the key somewhere new, that stands, whichever handovers happened.
+- A handover's time has passed once its minute is over, so from 09:31 for one at 09:30. It keeps that time on the sheets. A change alters it if the two would no longer be together at that time, or would part at another.
+- In a check-in, a handover starts unticked until its meeting is over. One that's left unticked during its meeting stays planned, and is asked about again. A tick also counts for that key's earlier handovers.
+- A change only asks about the keys that it affects. The answer is saved with the change, so going back from the review drops both, and the handover is asked about again.
+- Undo goes back to the start of the session, but not past a handover that the manager said had happened.
 - Today's sheet leaves out the stops that are over. A sheet warns of an incompatible dog in the same park, and none is printed while a check-in is needed.
 - Suggested office visits last 15 minutes, between 07:00 and 19:00, and are as late as they can be.
 - A new home comes with one key, in the office. All of a home's dogs share its keys.
