@@ -6,7 +6,7 @@ import ./week { Instant, Slot }
 pub data Meeting { one: Holder, other: Holder, site: Site, slot: Slot }
 
 // Whether the board puts a holder at a site at that time.
-pub fn is_at(agency: Agency, holder: Holder, site: Site, at: Instant) -> Bool {
+pub spec fn is_at(agency: Agency, holder: Holder, site: Site, at: Instant) -> Bool {
   match holder {
     :office => site is :office
     :walker(id) => any _, stop in agency.stops {

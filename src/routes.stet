@@ -50,6 +50,21 @@ pub fn Network.routes_from(self, origin: Holder, since: Instant) -> List<Trail> 
   routes
 }
 
+// Whether one of the meetings brings the two together at the handover's place and time.
+pub fn Network.allows(self, handover: Handover) -> Bool {
+  claim if result {
+    is_at(@agency, handover.from, handover.site, handover.at)
+      and is_at(@agency, handover.to, handover.site, handover.at)
+  }
+
+  hands = (handover.from, handover.to)
+  @meetings[handover.from].any(meeting => {
+    ((meeting.one, meeting.other) == hands or (meeting.other, meeting.one) == hands)
+      and meeting.site == handover.site
+      and meeting.slot.covers(handover.at)
+  })
+}
+
 // Returns the first chance that the meeting gives `holder` to pass on a key, from `ready` onward.
 fn next_handover(meeting: Meeting, holder: Holder, ready: Instant) -> Handover? {
   if holder != meeting.one and holder != meeting.other { return none }

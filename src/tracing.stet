@@ -1,7 +1,6 @@
 // Decides which copy of a home's key serves each walk, and so how every copy travels.
 import ./agency { Agency, Handover, Holder, HomeId, KeyId, KeyMove }
 import ./matching { Matching }
-import ./meetings { is_at }
 import ./routes { Network }
 import ./trail { Trail }
 import ./week { Period }
@@ -29,7 +28,7 @@ pub fn trace_keys(agency: Agency) -> Map<KeyId, Trail> {
   for id, key in agency.keys {
     if trails.has(id) { continue }
     for traced, trail in trace_home(network, key.home) {
-      trails[traced] = with_sheet_times(agency, traced, trail)
+      trails[traced] = with_sheet_times(network, traced, trail)
     }
   }
 
@@ -38,15 +37,16 @@ pub fn trace_keys(agency: Agency) -> Map<KeyId, Trail> {
 
 // Routes are searched from now, which would slide a handover along with the clock while its meeting
 // is on. This gives each one that's unconfirmed its own time back.
-fn with_sheet_times(agency: Agency, id: KeyId, trail: Trail) -> Trail {
-  proved require is_trail_of(agency, id, trail)
-  claim is_trail_of(agency, id, result)
+fn with_sheet_times(network: Network, id: KeyId, trail: Trail) -> Trail {
+  proved require is_trail_of(network.agency, id, trail)
+  claim is_trail_of(network.agency, id, result)
 
+  agency = network.agency
   unconfirmed = agency.unconfirmed.filter(move => move.key == id).map(move => move.handover)
   var dated = Trail.new(trail.origin, week.midnight(agency.as_of.date))
   for handover in trail.handovers {
     original = unconfirmed.first_where(earlier => {
-      earlier.at >= dated.last_moved() and has_only_slid(agency, earlier, handover)
+      earlier.at >= dated.last_moved() and has_only_slid(network, earlier, handover)
     })
 
     dated.add(original else handover)
@@ -56,11 +56,9 @@ fn with_sheet_times(agency: Agency, id: KeyId, trail: Trail) -> Trail {
 }
 
 // Whether `earlier` still stands. It doesn't if the two now meet later, or part at another time.
-fn has_only_slid(agency: Agency, earlier: Handover, handover: Handover) -> Bool {
-  earlier.at < agency.now()
-    and handover == Handover { ..earlier, at: agency.now() }
-    and is_at(agency, earlier.from, earlier.site, earlier.at)
-    and is_at(agency, earlier.to, earlier.site, earlier.at)
+fn has_only_slid(network: Network, earlier: Handover, handover: Handover) -> Bool {
+  now = network.agency.now()
+  earlier.at < now and handover == Handover { ..earlier, at: now } and network.allows(earlier)
 }
 
 // Each walk gets its key either from where a copy is now, or from the end of an earlier walk. Each
