@@ -1,6 +1,5 @@
 // Everything that the manager can do to an agency. A change is made to a copy, which only becomes
 // the board if it follows the rules.
-import unicode
 import ./agency {
   Agency, Count, Dog, DogId, DoorKey, Feud, Holder, Home, HomeId, KeyId, KeyMove, Park, ParkId,
   Stop, StopId, Walker, WalkerId,
@@ -84,20 +83,10 @@ pub fn new_stop_id(agency: Agency) -> StopId {
 
 fn apply(edit agency: Agency, change: Change) {
   match change {
-    :set_walker(id, walker) => {
-      check_name_is_free(agency.walkers, id, walker, other => other.name)
-      agency.walkers[id] = walker
-    }
-    :set_park(id, park) => {
-      check_name_is_free(agency.parks, id, park, other => other.name)
-      agency.parks[id] = park
-    }
+    :set_walker(id, walker) => agency.walkers[id] = walker
+    :set_park(id, park) => agency.parks[id] = park
     :set_home(id, home) => set_home(edit agency, id, home)
-    :set_dog(id, dog) => {
-      housemates = agency.dogs.filter((_, other) => other.home == dog.home)
-      check_name_is_free(housemates, id, dog, other => other.name)
-      agency.dogs[id] = dog
-    }
+    :set_dog(id, dog) => agency.dogs[id] = dog
     :set_key(id, home, holder) => set_key(edit agency, id, home, holder)
     :set_stop(id, stop) => agency.stops[id] = stop
     :add_stops(stops, _) => for stop in stops { agency.stops[new_stop_id(agency)] = stop }
@@ -119,19 +108,8 @@ fn apply(edit agency: Agency, change: Change) {
   }
 }
 
-// A sheet only has names to tell two walkers, parks, homes or housemates apart by.
-fn check_name_is_free<K: Key, V>(records: Map<K, V>, id: K, record: V, name: fn(V) -> Text) {
-  wanted = unicode.name_key(name(record))
-  if records.any((other_id, other) => other_id != id and unicode.name_key(name(other)) == wanted) {
-    fail Refusal {
-      reason: "The name {name(record)} is taken. Add something to tell the two apart.",
-    }
-  }
-}
-
 // A new client leaves one key at the office.
 fn set_home(edit agency: Agency, id: HomeId, home: Home) {
-  check_name_is_free(agency.homes, id, home, other => other.owner)
   if agency.homes.put(id, home) is none {
     key = KeyId(first_free(number => agency.keys.has(KeyId(number))))
     set_key(edit agency, key, id, :office)

@@ -1,14 +1,36 @@
 // The rules that every week's arrangement has to follow. Each is stated once for the prover, and
 // has a check that says what breaks it.
-import ./agency { Agency, DogId, DoorKey, Feud, Stop, StopId }
+import unicode { name_key }
+import ./agency { Agency, DogId, DoorKey, Feud, KeyId, Name, Stop, StopId }
 
 pub type Violation =
   | broken_link
+  | tag_taken(KeyId)
+  | name_taken(Name)
   | feud(StopId, Feud)
   | too_many_dogs(StopId)
   | dog_listed_twice(StopId, DogId)
   | walker_double_booked(StopId, StopId)
   | dog_double_booked(StopId, StopId, DogId)
+
+// On a sheet, a copy of a key is only known by its home and the number on its tag.
+pub spec fn tags_differ(agency: Agency) -> Bool {
+  all_differ(agency.keys, key => (key.home, key.number))
+}
+
+// A sheet only has names to tell two walkers, parks, homes or housemates apart by.
+pub spec fn names_differ(agency: Agency) -> Bool {
+  all_differ(agency.walkers, walker => name_key(walker.name))
+    and all_differ(agency.parks, park => name_key(park.name))
+    and all_differ(agency.homes, home => name_key(home.owner))
+    and all_differ(agency.dogs, dog => (dog.home, name_key(dog.name)))
+}
+
+spec fn all_differ<K: Key, V, L: Key>(records: Map<K, V>, label: fn(V) -> L) -> Bool {
+  every id, record in records {
+    every other_id, other in records { id == other_id or label(record) != label(other) }
+  }
+}
 
 pub spec fn keeps_rivals_apart(agency: Agency) -> Bool {
   every _, stop in agency.stops {
@@ -41,6 +63,8 @@ pub spec fn books_nobody_twice(agency: Agency) -> Bool {
 
 pub spec fn follows_rules(agency: Agency) -> Bool {
   is_linked(agency)
+    and tags_differ(agency)
+    and names_differ(agency)
     and keeps_rivals_apart(agency)
     and groups_fit(agency)
     and lists_dogs_once(agency)
@@ -52,6 +76,8 @@ pub fn enforce(agency: Agency) {
   claim succeeds == follows_rules(agency)
 
   if not is_linked(agency) { fail Violation.broken_link }
+  check_tags(agency)
+  check_names(agency)
   check_feuds(agency)
   check_repeats(agency)
   check_group_sizes(agency)
@@ -79,6 +105,51 @@ fn is_stop_linked(agency: Agency, stop: Stop) -> Bool {
     :office => stop.dogs.is_empty()
     :park(id) => agency.parks.has(id) and stop.dogs.all(dog => agency.dogs.has(dog))
   }
+}
+
+fn check_tags(agency: Agency) {
+  claim succeeds == tags_differ(agency)
+
+  if first_repeat(agency.keys, key => (key.home, key.number)) is some(id) {
+    fail Violation.tag_taken(id)
+  }
+}
+
+fn check_names(agency: Agency) {
+  claim succeeds == names_differ(agency)
+
+  if first_repeat(agency.walkers, walker => name_key(walker.name)) is some(id) {
+    fail Violation.name_taken(agency.walkers[id].name)
+  }
+
+  if first_repeat(agency.parks, park => name_key(park.name)) is some(id) {
+    fail Violation.name_taken(agency.parks[id].name)
+  }
+
+  if first_repeat(agency.homes, home => name_key(home.owner)) is some(id) {
+    fail Violation.name_taken(agency.homes[id].owner)
+  }
+
+  if first_repeat(agency.dogs, dog => (dog.home, name_key(dog.name))) is some(id) {
+    fail Violation.name_taken(agency.dogs[id].name)
+  }
+}
+
+// The first record that has the same label as an earlier one.
+fn first_repeat<K: Key + Copy, V, L: Key + Copy>(records: Map<K, V>, label: fn(V) -> L) -> K? {
+  claim (result is none) == all_differ(records, label)
+
+  var seen = Map<L, K>()
+  for id, record in records {
+    invariant every done, earlier in records { _rest.has(done) or seen.get(label(earlier)) == done }
+    invariant every taken, done in seen {
+      not _rest.has(done) and records.get(done) is some(earlier) and label(earlier) == taken
+    }
+
+    if seen.put(label(record), id) is not none { return id }
+  }
+
+  none
 }
 
 fn check_feuds(agency: Agency) {
@@ -127,6 +198,9 @@ fn check_bookings(agency: Agency) {
 pub fn Violation.explain(self, agency: Agency) -> Text {
   match self {
     :broken_link => "An entry names something that isn't on the board, or an office visit has dogs."
+    :tag_taken(key) =>
+      "Two copies are tagged {agency.key_name(key)}. Give each a number of its own."
+    :name_taken(name) => "The name {name} is taken. Add something to tell the two apart."
     :feud(stop, feud) => {
       pair = "{agency.dogs[feud.dog].name} and {agency.dogs[feud.rival].name}"
       "{pair} don't get along, so they can't both be on {agency.stop_name(stop)}."

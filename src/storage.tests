@@ -1,7 +1,9 @@
 import sim
 import system { FakeDisk }
-import ./agency { Handover, KeyMove }
-import ./fixtures { agency_with, ana, ben, heath, milo, okafor_key, on, rex, walk }
+import ./agency { DoorKey, Handover, KeyId, KeyMove }
+import ./fixtures {
+  agency_with, ana, ben, common, heath, lind, milo, okafor, okafor_key, on, pip, rex, walk,
+}
 import ./week
 
 with Fs, Disk, FileInfo, FileControl = FakeDisk.new()
@@ -36,6 +38,42 @@ test "a file that was edited to break a rule isn't read" {
   expect saved() fails Unreadable {
     reason: "Rex and Milo don't get along, so they can't both be on Ana's Mon 09:00 walk.",
   }
+}
+
+test "a file that was edited to give two copies one tag isn't read" {
+  var agency = copy with_ana
+  agency.keys[KeyId(3)] = DoorKey { home: okafor, number: 1, holder: :walker(ben) }
+  io.save("board.json", json.encode(agency))
+  expect saved() fails Unreadable {
+    reason: "Two copies are tagged Okafor key 1. Give each a number of its own.",
+  }
+}
+
+test "a file that was edited to use a name twice isn't read" {
+  // A name may be used once for each kind of thing.
+  var agency = copy with_ana
+  agency.parks[heath].name = "Ana"
+  agency.homes[okafor].owner = "Ana"
+  agency.dogs[rex].name = "Ana"
+  open_and_save(agency)
+
+  name = each("Ana", " ANA")
+  match each(0..4) {
+    0 => agency.walkers[ben].name = name
+    1 => agency.parks[common].name = name
+    2 => agency.homes[lind].owner = name
+    else => agency.dogs[pip].name = name
+  }
+
+  io.save("board.json", json.encode(agency))
+  expect saved() fails Unreadable {
+    reason: "The name {name} is taken. Add something to tell the two apart.",
+  }
+}
+
+test "a file that was edited to list one key with two holders isn't read" {
+  io.save("board.json", json.encode(with_ana).replace(`[2,{"home":2,`, `[1,{"home":2,`))
+  expect saved() fails Unreadable { .. }
 }
 
 test "a file from before handovers were remembered is read" {
