@@ -2,7 +2,7 @@
 
 ## Open questions
 - Does an answer still count if the meeting ends before the change is accepted? It does, since one answer is enough for a change. Any other handover whose meeting has ended needs a check-in first.
-- Should a check-in go back further than seven days from the last save? It takes a later handover whose meeting is over as not done, without asking, which is an exception to rule 8. Listing them would tick a week of handovers that may never have been on a sheet.
+- Should a handover from more than seven days after the last save start ticked in a check-in? It's listed, as rule 8 needs, but starts unticked, since it may never have been on a sheet.
 
 ## Rules that must always hold
 1. Each copy of a key is in exactly one place at a time, and nobody is asked to hand over a key that they don't have.

@@ -26,8 +26,8 @@ pub type Change =
   | remove_key(KeyId)
   | remove_stop(StopId)
   | remove_pickup(Pickup)
-  // These handovers happened, in this order, and any others that were due didn't.
-  | check_in(List<KeyMove>)
+  // This changes nothing but what its answers say.
+  | check_in
   | restore(Frozen<Agency>)
 
 pub data Refusal { reason: Text }
@@ -38,15 +38,13 @@ pub const check_in_first = "Some handovers are due. Check the keys in first."
 // its new holder if the answers say that it was handed over.
 pub fn applied(board: Board, change: Change, now: LocalTime, answers: Answers = Map()) -> Board {
   // Nothing is planned from a key's old place once it may have moved.
-  claim if board.has_overdue(now.instant(), answers) and change is not :check_in(_) { fails }
+  claim if board.has_overdue(now.instant(), answers) { fails }
 
-  if board.has_overdue(now.instant(), answers) and change is not :check_in(_) {
-    fail Refusal { reason: check_in_first }
-  }
+  if board.has_overdue(now.instant(), answers) { fail Refusal { reason: check_in_first } }
 
   var draft = Agency { ..board.agency, as_of: now }
   apply(edit draft, change)
-  happened = confirmed(change, answers)
+  happened = confirmed(answers)
   for move in happened {
     edit key = draft.keys.get(move.key) else continue
     is_placed_by_hand =
@@ -61,10 +59,8 @@ pub fn applied(board: Board, change: Change, now: LocalTime, answers: Answers = 
   checked(draft)
 }
 
-// The handovers that happened, in order, going by a check-in or by the answers for another change.
-pub fn confirmed(change: Change, answers: Answers) -> List<KeyMove> {
-  if change is :check_in(moves) { moves } else { answers.keys().filter(move => answers[move]) }
-}
+// The handovers that happened, in order.
+pub fn confirmed(answers: Answers) -> List<KeyMove> { answers.keys().filter(move => answers[move]) }
 
 pub fn checked(draft: Agency) -> Board {
   Board(draft) catch violation { fail Refusal { reason: violation.explain(draft) } }
@@ -103,7 +99,7 @@ fn apply(edit agency: Agency, change: Change) {
     :remove_key(id) => agency.keys.retain((other, _) => other != id)
     :remove_stop(id) => agency.stops.retain((other, _) => other != id)
     :remove_pickup(pickup) => remove_pickup(edit agency, pickup)
-    :check_in(_) => {}
+    :check_in => {}
     :restore(earlier) => agency = Agency { ..earlier, as_of: agency.as_of }
   }
 }

@@ -1,5 +1,6 @@
 import ./fixtures {
-  agency_with, ana, ben, cleo, common, heath, lind, milo, okafor, okafor_key, on, pip, rex, walk,
+  agency_with, ana, ben, cleo, common, heath, lind, milo, okafor, okafor_key, on, pip, rex,
+  say_of_all, walk,
 }
 
 const anas_walk = StopId(1)
@@ -90,12 +91,12 @@ test "once a handover is due, the manager has to say whether it happened" {
     walk(ben, :tuesday, "9:00", heath, [rex]),
   ]))
   now = on(:monday, "10:30")
-  expect applied(board, :remove_walker(cleo), now) fails Refusal {
+  expect applied(board, each(Change.remove_walker(cleo), :check_in), now) fails Refusal {
     reason: "Some handovers are due. Check the keys in first.",
   }
 
-  done = applied(board, :check_in(board.key_moves()), now)
+  done = applied(board, :check_in, now, say_of_all(board.key_moves(), true))
   expect done.agency.keys[okafor_key].holder == :walker(ben) and done.stranded().is_empty()
-  missed = applied(board, :check_in([]), now)
+  missed = applied(board, :check_in, now, say_of_all(board.key_moves(), false))
   expect missed.agency.keys[okafor_key].holder == :walker(ana) and missed.approved.is_empty()
 }

@@ -1,7 +1,6 @@
 // The list on which the manager says which of the handovers that were due really happened.
 import ./agency { KeyId, KeyMove }
 import ./board { Answers, Board }
-import ./changes { Change }
 import ./week { LocalTime }
 
 pub data DueMove { move: KeyMove, has_happened: Bool }
@@ -11,17 +10,13 @@ pub data DueMove { move: KeyMove, has_happened: Bool }
 pub data CheckIn { as_of: LocalTime, moves: List<DueMove>, selected: Size = 0 }
 
 // A handover starts off with its earlier answer. Without one, it's ticked if its meeting is over,
-// unless the key has missed a step.
+// unless the key has missed a step, or it was too far off to be on the board's sheets.
 pub fn CheckIn.new(board: Board, now: LocalTime, earlier: Answers = Map()) -> CheckIn {
-  // One that's over is left out if it was too far off to be on the board's sheets.
-  due = board.passed(now.instant()).filter(move => {
-    move.handover.at < board.agency.now() + week.minutes_per_week
-      or move.handover.until > now.instant()
-  })
-
   missed = Set.of(earlier.keys().filter(move => not earlier[move]).map(move => move.key))
-  moves = due.map(move => {
-    is_likely = move.handover.until <= now.instant() and not missed.has(move.key)
+  moves = board.passed(now.instant()).map(move => {
+    is_likely = move.handover.until <= now.instant()
+      and move.handover.at < board.agency.now() + week.minutes_per_week
+      and not missed.has(move.key)
     DueMove { move, has_happened: earlier.get(move) else is_likely }
   })
 
@@ -52,9 +47,4 @@ pub fn CheckIn.answers(self) -> Answers {
   }
 
   answers
-}
-
-pub fn CheckIn.change(self) -> Change {
-  answers = @answers()
-  :check_in(answers.keys().filter(move => answers[move]))
 }

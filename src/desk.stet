@@ -38,19 +38,12 @@ spec fn keeps_passed(before: Board, after: Board, now: Instant, answers: Answers
 
 pub fn Desk.new(take board: Board) -> Desk { Desk { board: Frozen.of(board) } }
 
-pub fn Desk.propose(edit self, take change: Change, now: LocalTime, given: Answers = Map()) {
-  claim if succeeds and change is not :check_in(_) and @stage is :saving(made) {
-    keeps_passed(@board, made.board, now.instant(), given)
+pub fn Desk.propose(edit self, take change: Change, now: LocalTime, answers: Answers = Map()) {
+  claim if succeeds and @stage is :saving(made) {
+    keeps_passed(@board, made.board, now.instant(), answers)
   }
 
-  board = changes.applied(@board, change, now, given)
-  happened = changes.confirmed(change, given)
-  answers = if change is :check_in(_) {
-    Map.of(@board.passed(now.instant()), move => (move, happened.has(move)))
-  } else {
-    given
-  }
-
+  board = changes.applied(@board, change, now, answers)
   at_stake = @unanswered(board, now, answers)
   if not at_stake.is_empty() {
     var list = CheckIn(@board, now, answers)
@@ -61,7 +54,7 @@ pub fn Desk.propose(edit self, take change: Change, now: LocalTime, given: Answe
     return
   }
 
-  impact = Impact(@board, board, happened)
+  impact = Impact(@board, board, changes.confirmed(answers))
   proposal = Frozen.of(Proposal { change, answers, board, impact })
   @stage = if proposal.impact.needs_review() { :reviewing(proposal) } else { :saving(proposal) }
 }
@@ -91,7 +84,7 @@ pub fn Desk.answer(edit self, now: LocalTime) {
   :asking(Question { change, list }) = replace(edit @stage, :idle) else panic("nothing was asked")
   answers = list.answers()
   match change {
-    :check_in(_) => @propose(list.change(), list.as_of)
+    :check_in => @propose(:check_in, list.as_of, answers)
     // The visits were chosen for where the key was thought to be.
     :add_stops(_, pickup) => @propose(rescue.suggest(@board, pickup, now, answers), now, answers)
     else => @propose(change, now, answers)
@@ -108,7 +101,7 @@ pub fn Desk.accept(edit self, now: LocalTime) {
   :reviewing(proposal) = replace(edit @stage, :idle) else panic("there's nothing to accept")
   (change, answers) = (proposal.change, proposal.answers)
   has_question = not @unanswered(proposal.board, now, answers).is_empty()
-  if change is :check_in(_) {
+  if change is :check_in {
     if has_question {
       @stage = :asking(Question { change, list: CheckIn(@board, now, answers) })
       return
@@ -129,14 +122,14 @@ pub fn Desk.finish_saving(edit self) {
 
   // Undo mustn't put a key back in the hands of someone who has really passed it on.
   var earlier = copy @board.agency
-  for move in changes.confirmed(proposal.change, proposal.answers) {
+  for move in changes.confirmed(proposal.answers) {
     earlier.keys[move.key].holder = move.handover.to
     @history.clear()
   }
 
   match proposal.change {
     :restore(_) => _ = @history.pop()
-    :check_in(_) => {}
+    :check_in => {}
     else => @history.push(Frozen.of(earlier))
   }
 
@@ -151,7 +144,7 @@ pub fn Desk.keep_time(edit self, now: LocalTime) -> Bool {
   if @board.agency.as_of == now { return true }
   if @board.has_overdue(now.instant()) { return false }
 
-  later = changes.applied(@board, :check_in([]), now) catch refusal {
+  later = changes.applied(@board, :check_in, now) catch refusal {
     panic("only the time has changed: {refusal.reason}")
   }
 

@@ -4,8 +4,8 @@ import ./agency { DoorKey, Holder, KeyId, KeyMove, Stop, StopId }
 import ./board { Pickup }
 import ./check_in { CheckIn }
 import ./fixtures {
-  agency_with, ana, ben, cleo, common, heath, lind, milo, okafor, okafor_key, on, pip, rex, visit,
-  walk,
+  agency_with, ana, ben, cleo, common, heath, lind, milo, okafor, okafor_key, on, pip, rex,
+  say_of_all, visit, walk,
 }
 import ./sample
 import ./wording
@@ -62,7 +62,7 @@ test "undo takes back a change, but not the time that has passed" {
 test "undo can't take back a handover that has happened" {
   var desk = desk_with_handover()
   noon = on(:monday, "12:00")
-  desk.propose(:check_in(desk.board.key_moves()), noon)
+  desk.propose(:check_in, noon, say_of_all(desk.board.key_moves(), true))
   desk.agree_and_save(noon)
   expect desk.propose_undo(noon) fails Refusal { reason: "There's nothing to undo." }
   expect desk.board.agency.keys[okafor_key].holder == :walker(ben)
@@ -83,7 +83,11 @@ test "weeks that go to plan never need a review" {
     if desk.keep_time(now) { continue }
 
     expect desk.board.has_overdue(at)
-    desk.propose(:check_in(desk.board.key_moves().filter(move => move.handover.at < at)), now)
+    desk.propose(
+      :check_in,
+      now,
+      say_of_all(desk.board.key_moves().filter(move => move.handover.at < at), true),
+    )
     expect desk.stage is :saving(_)
     desk.finish_saving()
   }
@@ -192,13 +196,30 @@ test "a check-in asks about a handover that it calls off, if that fell due in th
     visit(ben, :monday, "8:30"),
     walk(ben, :monday, "9:00", heath, [rex]),
   ])))
-  desk.propose(:check_in([]), on(:monday, "8:20"))
+  opened = on(:monday, "8:20")
+  desk.propose(:check_in, opened, say_of_all(desk.board.passed(opened.instant()), false))
   desk.accept(on(:monday, "8:50"))
   expect desk.stage is :asking(question)
     and question.list.moves.map(due => due.has_happened) == [false, false]
   desk.say(true, on(:monday, "8:50"))
   desk.finish_saving()
   expect desk.holder() == :walker(ben)
+}
+
+test "a check-in says nothing about a handover that it doesn't list" {
+  var desk = Desk(Board(agency_with([
+    visit(ana, :monday, "8:00"),
+    visit(ben, :monday, "8:00"),
+    walk(ben, :monday, "9:00", heath, [rex]),
+  ])))
+  expect desk.propose(:check_in, on(:monday, "8:15")) fails Refusal { .. }
+
+  now = on(:monday, "8:10")
+  desk.propose(:check_in, now, say_of_all(desk.board.key_moves()[..1], true))
+  expect desk.stage is :saving(made) and made.answers.size == 1
+  desk.finish_saving()
+  desk.propose(:remove_dog(rex), now)
+  expect desk.asked() == ["Mon 4 Jan 08:00  Okafor key 1: the office → Ben"]
 }
 
 test "an answer is about one key, and the others are still asked about later" {
@@ -312,7 +333,7 @@ fn Morning.take_a_step(edit self) {
     (:idle, 1) => {
       var list = CheckIn(@desk.board, @now)
       @tell_the_truth(edit list)
-      @desk.propose(list.change(), @now)
+      @desk.propose(:check_in, @now, list.answers())
     }
     (:idle, 2) => @desk.propose_undo(@now) catch _ {}
     (:idle, _) => @desk.propose(@any_change(), @now) catch _ {}

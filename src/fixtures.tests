@@ -1,9 +1,10 @@
 // A small agency for the other tests to add stops to.
 import time { Date }
 import ./agency {
-  Agency, Dog, DogId, DoorKey, Feud, Home, HomeId, KeyId, Park, ParkId, Stop, StopId, Walker,
-  WalkerId,
+  Agency, Dog, DogId, DoorKey, Feud, Home, HomeId, KeyId, KeyMove, Park, ParkId, Stop, StopId,
+  Walker, WalkerId,
 }
+import ./board { Answers }
 import ./week { Day, LocalTime, Minute }
 
 pub const ana = WalkerId(1)
@@ -73,4 +74,9 @@ pub fn agency_with(stops: [Stop]) -> Agency {
     ]),
     stops: Map.of_pairs(List.filled_by(stops.size, i => (StopId(i + 1), stops[i]))),
   }
+}
+
+// The same answer about each of these handovers.
+pub fn say_of_all(moves: [KeyMove], has_happened: Bool) -> Answers {
+  Map.of(moves, move => (move, has_happened))
 }

@@ -66,8 +66,8 @@ const stops = [
 // The agency as it stands at `now`, if its walkers have followed their sheets since Monday.
 pub fn board_at(now: LocalTime) -> Board {
   monday = changes.checked(agency_at(LocalTime { date: now.date.monday(), minute: 0 }))
-  done = monday.key_moves().filter(move => move.handover.at < now.instant())
-  changes.applied(monday, :check_in(done), now)
+  all_done = Map.of(monday.passed(now.instant()), move => (move, true))
+  changes.applied(monday, :check_in, now, all_done)
 }
 
 fn agency_at(monday: LocalTime) -> Agency {

@@ -19,11 +19,7 @@ pub fn show(edit app: App) {
       ticks(edit list, board.agency)
     }
 
-    if ui.is_pressed(:enter, help: "go ahead") {
-      (change, as_of) = (list.change(), list.as_of)
-      app.propose(change, as_of)
-    }
-
+    if ui.is_pressed(:enter, help: "go ahead") { app.check_in(copy list) }
     if ui.is_pressed(:escape, help: "not now") { app.dialog = :closed }
     if app.notice is some(:problem(message)) { ui.text(message, style: styles.bad) }
     ui.key_help()
