@@ -90,8 +90,8 @@ pub fn App.request_printout(edit self, date: Date) {
   @printout = date
 }
 
-pub fn App.check_in(edit self, list: CheckIn) {
-  @desk.propose(:check_in, list.as_of, list.answers()) catch refusal { @complain(refusal.reason) }
+pub fn App.check_in(edit self, list: CheckIn, now: LocalTime) {
+  @desk.check_in(list, now) catch refusal { @complain(refusal.reason) }
 }
 
 pub fn App.answer(edit self, now: LocalTime) {

@@ -74,6 +74,15 @@ pub fn Desk.propose_undo(edit self, now: LocalTime) {
   @propose(:restore(earlier), now)
 }
 
+// The check-in is worked out as of when it was opened, but more handovers may have passed by `now`.
+pub fn Desk.check_in(edit self, list: CheckIn, now: LocalTime) {
+  @propose(:check_in, list.as_of, list.answers())
+  if copy @stage is :saving(proposal) {
+    @stage = :reviewing(proposal)
+    @accept(now)
+  }
+}
+
 pub fn Desk.fill_in(edit self, take list: CheckIn) {
   :asking(question) = edit @stage else panic("nothing was asked")
   question.list = list
@@ -84,7 +93,7 @@ pub fn Desk.answer(edit self, now: LocalTime) {
   :asking(Question { change, list }) = replace(edit @stage, :idle) else panic("nothing was asked")
   answers = list.answers()
   match change {
-    :check_in => @propose(:check_in, list.as_of, answers)
+    :check_in => @check_in(list, now)
     // The visits were chosen for where the key was thought to be.
     :add_stops(_, pickup) => @propose(rescue.suggest(@board, pickup, now, answers), now, answers)
     else => @propose(change, now, answers)

@@ -4,8 +4,8 @@ import ./agency { DoorKey, Holder, KeyId, KeyMove, Stop, StopId }
 import ./board { Pickup }
 import ./check_in { CheckIn }
 import ./fixtures {
-  agency_with, ana, ben, cleo, common, heath, lind, milo, okafor, okafor_key, on, pip, rex,
-  say_of_all, visit, walk,
+  agency_with, ana, back_and_forth, ben, cleo, common, heath, lind, milo, okafor, okafor_key, on,
+  pip, rex, say_of_all, visit, walk,
 }
 import ./sample
 import ./wording
@@ -206,6 +206,20 @@ test "a check-in asks about a handover that it calls off, if that fell due in th
   expect desk.holder() == :walker(ben)
 }
 
+test "a check-in asks about a handover that fell due in the meantime, even if it needs no review" {
+  var desk = Desk(Board(back_and_forth))
+  (opened, confirmed) = (on(:tuesday, "9:20", weeks_later: 1), on(:tuesday, "9:40", weeks_later: 1))
+
+  // Ben never gave the key back, so he won't be getting it at 9:30.
+  var list = CheckIn(desk.board, opened)
+  list.moves[1].has_happened = false
+  desk.check_in(list, opened)
+  expect desk.stage is :saving(_)
+  desk.discard()
+  desk.check_in(list, confirmed)
+  expect desk.asked().last() == "Tue 12 Jan 09:30  Okafor key 1: Ana → Ben at Heath"
+}
+
 test "a check-in says nothing about a handover that it doesn't list" {
   var desk = Desk(Board(agency_with([
     visit(ana, :monday, "8:00"),
@@ -333,7 +347,7 @@ fn Morning.take_a_step(edit self) {
     (:idle, 1) => {
       var list = CheckIn(@desk.board, @now)
       @tell_the_truth(edit list)
-      @desk.propose(:check_in, @now, list.answers())
+      @desk.check_in(list, @now)
     }
     (:idle, 2) => @desk.propose_undo(@now) catch _ {}
     (:idle, _) => @desk.propose(@any_change(), @now) catch _ {}

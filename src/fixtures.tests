@@ -25,9 +25,10 @@ pub const milo = DogId(3)
 
 fn minute(clock: Str) -> Minute { week.parse_minute(clock) else panic("not a time") }
 
-// A time in the week of Monday 4 January 2027.
-pub fn on(day: Day, clock: Str) -> LocalTime {
-  LocalTime { date: Date { year: 2027, month: 1, day: 4 + Int(day) }, minute: minute(clock) }
+// A time in the week of Monday 4 January 2027, or one of the next three.
+pub fn on(day: Day, clock: Str, weeks_later: Int = 0) -> LocalTime {
+  date = Date { year: 2027, month: 1, day: 4 + 7 * weeks_later + Int(day) }
+  LocalTime { date, minute: minute(clock) }
 }
 
 // Takes two hours, of which the middle one is at the park.
@@ -75,6 +76,16 @@ pub fn agency_with(stops: [Stop]) -> Agency {
     stops: Map.of_pairs(List.filled_by(stops.size, i => (StopId(i + 1), stops[i]))),
   }
 }
+
+// Rex's key goes to Ben every Tuesday, and back to Ana every Thursday.
+pub const back_and_forth = agency_with([
+  walk(ana, :tuesday, "9:00", heath, []),
+  walk(ben, :tuesday, "9:00", heath, []),
+  walk(ben, :wednesday, "9:00", heath, [rex]),
+  walk(ana, :thursday, "9:00", heath, []),
+  walk(ben, :thursday, "9:00", heath, []),
+  walk(ana, :friday, "9:00", heath, [rex]),
+])
 
 // The same answer about each of these handovers.
 pub fn say_of_all(moves: [KeyMove], has_happened: Bool) -> Answers {

@@ -36,7 +36,7 @@ pub fn show(edit app: App, now: LocalTime) {
   match app.dialog {
     :closed => {}
     :help => help.show(edit app)
-    :check_in(_) => check_in_dialog.show(edit app)
+    :check_in(_) => check_in_dialog.show(edit app, now)
     :form(form) => form_dialog.show(edit app, form, now)
     :add_dog(stop) => dog_picker.show_for_walk(edit app, stop, now)
     :feud(dog) => dog_picker.show_for_feud(edit app, dog, now)

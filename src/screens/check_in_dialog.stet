@@ -9,7 +9,7 @@ import ./styles
 
 const title = "Which handovers happened?"
 
-pub fn show(edit app: App) {
+pub fn show(edit app: App, now: LocalTime) {
   board = copy app.desk.board
   ui.dialog("check in", title, width: styles.dialog_width, gap: 1, () => {
     :check_in(list) = edit app.dialog else return
@@ -19,7 +19,7 @@ pub fn show(edit app: App) {
       ticks(edit list, board.agency)
     }
 
-    if ui.is_pressed(:enter, help: "go ahead") { app.check_in(copy list) }
+    if ui.is_pressed(:enter, help: "go ahead") { app.check_in(copy list, now) }
     if ui.is_pressed(:escape, help: "not now") { app.dialog = :closed }
     if app.notice is some(:problem(message)) { ui.text(message, style: styles.bad) }
     ui.key_help()
