@@ -1,6 +1,6 @@
 // An agency that follows the rules, with its keys traced and its pickups decided. The screen, the
 // sheets and the saved file all come from a Board, so the claims here hold for all of them.
-import ./agency { Agency, DogId, Handover, KeyId, KeyMove, StopId, WalkerId }
+import ./agency { Agency, DogId, Handover, Holder, KeyId, KeyMove, StopId, WalkerId }
 import ./rules
 import ./tracing
 import ./trail { Trail }
@@ -9,7 +9,7 @@ import ./week { Instant, Period }
 // A dog that's to be collected for a walk.
 pub data Pickup { stop: StopId, dog: DogId }
 
-// What the manager has said about some handovers: whether each one happened. They're in order.
+// What the manager has said about some handovers: whether each one happened.
 pub type Answers = Map<KeyMove, Bool>
 
 pub type Board {
@@ -170,4 +170,14 @@ pub fn Board.has_overdue(self, now: Instant, answers: Answers = Map()) -> Bool {
       handover => handover.until <= now and not answers.has(KeyMove { key, handover })
     )
   })
+}
+
+// The key's latest handover that happened, going by the answers.
+pub fn Board.last_confirmed(self, key: KeyId, answers: Answers) -> read Handover? {
+  @trails[key].handovers.last_where(handover => answers.get(KeyMove { key, handover }) == true)
+}
+
+// Who has the key, going by the answers.
+pub fn Board.real_holder(self, key: KeyId, answers: Answers) -> Holder {
+  @last_confirmed(key, answers)?.to else @agency.keys[key].holder
 }

@@ -28,7 +28,10 @@ pub type Change =
   | remove_pickup(Pickup)
   // This changes nothing but what its answers say.
   | check_in
-  | restore(Frozen<Agency>)
+  | restore(Undo)
+
+// The agency as it was before a change, and the key that the change edited, if any.
+pub data Undo { earlier: Frozen<Agency>, edited_key: KeyId? }
 
 pub data Refusal { reason: Text }
 
@@ -44,22 +47,39 @@ pub fn applied(board: Board, change: Change, now: LocalTime, answers: Answers = 
 
   var draft = Agency { ..board.agency, as_of: now }
   apply(edit draft, change)
-  happened = confirmed(answers)
-  for move in happened {
-    edit key = draft.keys.get(move.key) else continue
-    is_placed_by_hand =
-      change is :set_key(id, _, _) and id == move.key and key.holder != move.handover.from
-    if not is_placed_by_hand { key.holder = move.handover.to }
+  for id, _ in board.agency.keys {
+    edit key = draft.keys.get(id) else continue
+    key.holder = placed_by_hand(board, change, id, answers) else board.real_holder(id, answers)
   }
 
   draft.unconfirmed = board.passed(now.instant()).filter(move => {
-    move.handover.until > now.instant() and not happened.has(move)
+    move.handover.until > now.instant() and answers.get(move) != true
   })
 
   checked(draft)
 }
 
-// The handovers that happened, in order.
+// Where the change itself puts a key. An edit stands whichever handovers happened, but it can't be
+// undone once the key has been handed on.
+fn placed_by_hand(board: Board, change: Change, key: KeyId, answers: Answers) -> Holder? {
+  match change {
+    :set_key(id, _, holder) if id == key and holder != board.agency.keys[key].holder => holder
+    :restore(undo) if undo.edited_key == key and board.last_confirmed(key, answers) is none => {
+      undo.earlier.keys.get(key)?.holder
+    }
+    else => none
+  }
+}
+
+// Undoing a change doesn't take back the answers that were given with it.
+pub fn Undo.new(board: Board, change: Change, answers: Answers) -> Undo {
+  edited_key = if change is :set_key(id, _, _) { some(id) } else { none }
+  var earlier = copy board.agency
+  for id, edit key in earlier.keys { key.holder = board.real_holder(id, answers) }
+  Undo { earlier: Frozen.of(earlier), edited_key }
+}
+
+// The handovers that happened.
 pub fn confirmed(answers: Answers) -> List<KeyMove> { answers.keys().filter(move => answers[move]) }
 
 pub fn checked(draft: Agency) -> Board {
@@ -100,7 +120,7 @@ fn apply(edit agency: Agency, change: Change) {
     :remove_stop(id) => agency.stops.retain((other, _) => other != id)
     :remove_pickup(pickup) => remove_pickup(edit agency, pickup)
     :check_in => {}
-    :restore(earlier) => agency = Agency { ..earlier, as_of: agency.as_of }
+    :restore(undo) => agency = Agency { ..undo.earlier, as_of: agency.as_of }
   }
 }
 

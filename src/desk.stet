@@ -1,9 +1,9 @@
 // The way from a change to a new board. A change is proposed, then asked about if it's at odds with
 // a handover that may have happened, then reviewed if it affects any key, then saved, and only then
 // shown. There are no ports here, so the caller says what time it is.
-import ./agency { Agency, KeyMove }
+import ./agency { KeyMove }
 import ./board { Answers, Board }
-import ./changes { Change, Refusal }
+import ./changes { Change, Refusal, Undo }
 import ./check_in { CheckIn }
 import ./impact { Impact }
 import ./rescue
@@ -21,7 +21,7 @@ pub type Desk {
   pub readonly board: Frozen<Board>,
   pub readonly stage: Stage = :idle,
   // What undo goes back to, with the latest last.
-  history: List<Frozen<Agency>> = [],
+  history: List<Undo> = [],
 }
 
 // Each handover whose time has passed is on the new board just as it was, with the same time,
@@ -70,8 +70,8 @@ fn Desk.unanswered(self, next: Board, now: LocalTime, answers: Answers) -> List<
 }
 
 pub fn Desk.propose_undo(edit self, now: LocalTime) {
-  earlier = @history.last() else fail Refusal { reason: "There's nothing to undo." }
-  @propose(:restore(earlier), now)
+  undo = @history.last() else fail Refusal { reason: "There's nothing to undo." }
+  @propose(:restore(undo), now)
 }
 
 // The check-in is worked out as of when it was opened, but more handovers may have passed by `now`.
@@ -130,16 +130,11 @@ pub fn Desk.finish_saving(edit self) {
   :saving(proposal) = replace(edit @stage, :idle) else panic("nothing was being saved")
 
   // Undo mustn't put a key back in the hands of someone who has really passed it on.
-  var earlier = copy @board.agency
-  for move in changes.confirmed(proposal.answers) {
-    earlier.keys[move.key].holder = move.handover.to
-    @history.clear()
-  }
-
+  if proposal.answers.any((_, has_happened) => has_happened) { @history.clear() }
   match proposal.change {
     :restore(_) => _ = @history.pop()
     :check_in => {}
-    else => @history.push(Frozen.of(earlier))
+    else => @history.push(Undo.new(@board, proposal.change, proposal.answers))
   }
 
   @board = Frozen.of(proposal.board)

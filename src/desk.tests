@@ -1,6 +1,6 @@
 import json
 import random
-import ./agency { DoorKey, Holder, KeyId, KeyMove, Stop, StopId }
+import ./agency { Agency, DoorKey, Holder, KeyId, KeyMove, Stop, StopId }
 import ./board { Pickup }
 import ./check_in { CheckIn }
 import ./fixtures {
@@ -186,6 +186,49 @@ test "a handover moves a key that's being edited, unless the edit puts it somewh
   var desk = desk_with_handover()
   desk.propose(change, mid_meeting)
   desk.say(true, mid_meeting)
+  desk.agree_and_save(mid_meeting)
+  expect desk.holder() == expected
+}
+
+test "an edit that puts a key somewhere new stands, even if the key has since passed through there" {
+  var desk = Desk(Board(agency_with([
+    visit(ana, :monday, "8:00"),
+    visit(ben, :monday, "8:00"),
+    walk(ben, :monday, "9:00", heath, [rex]),
+  ])))
+  now = on(:monday, "8:10")
+  desk.propose(:set_key(okafor_key, okafor, :office), now)
+  desk.say(true, now)
+  desk.agree_and_save(now)
+  expect desk.holder() == :office
+
+  // Undo takes back the edit, but not the two handovers.
+  desk.propose_undo(now)
+  desk.agree_and_save(now)
+  expect desk.holder() == :walker(ben)
+}
+
+test "undo takes back an edit to a key's place, unless the key has been handed on since" {
+  (has_happened, expected) = each((false, Holder.walker(cleo)), (true, Holder.walker(ben)))
+  var agency = copy desk_with_handover().board.agency
+  agency.keys[okafor_key].holder = :walker(cleo)
+  var desk = Desk(Board(agency))
+  desk.propose(:set_key(okafor_key, okafor, :walker(ana)), early)
+  desk.agree_and_save(early)
+  desk.propose_undo(mid_meeting)
+  expect desk.asked() == [ana_to_ben]
+  desk.say(has_happened, mid_meeting)
+  desk.agree_and_save(mid_meeting)
+  expect desk.holder() == expected
+}
+
+test "undo brings a removed key back to whoever really had it" {
+  (has_happened, expected) = each((false, Holder.walker(ana)), (true, Holder.walker(ben)))
+  var desk = desk_with_handover()
+  desk.propose(:remove_key(okafor_key), mid_meeting)
+  desk.say(has_happened, mid_meeting)
+  desk.agree_and_save(mid_meeting)
+  desk.propose_undo(mid_meeting)
   desk.agree_and_save(mid_meeting)
   expect desk.holder() == expected
 }
