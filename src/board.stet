@@ -3,7 +3,7 @@
 import ./agency { Agency, DogId, Handover, Holder, KeyId, KeyMove, StopId, WalkerId }
 import ./rules
 import ./tracing
-import ./trail { Trail }
+import ./trail { Trail, key_is_in_one_place }
 import ./week { Instant, Period }
 
 // A dog that's to be collected for a walk.
@@ -172,12 +172,58 @@ pub fn Board.has_overdue(self, now: Instant, answers: Answers = Map()) -> Bool {
   })
 }
 
+pub spec fn is_confirmed(answers: Answers, key: KeyId, handover: Handover) -> Bool {
+  answers.get(KeyMove { key, handover }) == true
+}
+
+pub spec fn Board.has_changed_hands(self, key: KeyId, answers: Answers) -> Bool {
+  @trails.get(key) is some(trail)
+    and any handover in trail.handovers { is_confirmed(answers, key, handover) }
+}
+
+// `holder` got the key in the last of its handovers that happened, or had it already if none did.
+pub spec fn Board.got_last(self, holder: Holder, key: KeyId, answers: Answers) -> Bool {
+  trail = @trails.get(key) else return false
+  if not @has_changed_hands(key, answers) { return holder == trail.origin }
+
+  any i, handover in trail.handovers {
+    handover.to == holder
+      and is_confirmed(answers, key, handover)
+      and every later in i + 1..trail.handovers.size {
+        not is_confirmed(answers, key, trail.handovers[later])
+      }
+  }
+}
+
+// If the walkers made a key's first `done` handovers, and the answers say so, then the one who got
+// it last really has it in their pocket.
+pub proof fn true_answers_find_the_key(
+  board: Board,
+  key: KeyId,
+  done: Size,
+  answers: Answers,
+  holder: Holder,
+) {
+  require board.got_last(holder, key, answers) and done <= board.trails[key].handovers.size
+  require every i, handover in board.trails[key].handovers {
+    is_confirmed(answers, key, handover) == (i < done)
+  }
+
+  claim board.trails[key].in_pocket(holder, done) == 1
+
+  key_is_in_one_place(board.trails[key], done, holder)
+}
+
 // The key's latest handover that happened, going by the answers.
 pub fn Board.last_confirmed(self, key: KeyId, answers: Answers) -> read Handover? {
+  claim (result is not none) == @has_changed_hands(key, answers)
+
   @trails[key].handovers.last_where(handover => answers.get(KeyMove { key, handover }) == true)
 }
 
 // Who has the key, going by the answers.
 pub fn Board.real_holder(self, key: KeyId, answers: Answers) -> Holder {
+  claim @got_last(result, key, answers)
+
   @last_confirmed(key, answers)?.to else @agency.keys[key].holder
 }

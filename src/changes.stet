@@ -37,26 +37,80 @@ pub data Refusal { reason: Text }
 
 pub const check_in_first = "Some handovers are due. Check the keys in first."
 
+// Each key that's on both boards is with the last one who really got it. Only an edit of that key
+// can put it anywhere else, or else the undo of such an edit, if it hasn't changed hands since.
+pub spec fn keeps_real_holders(
+  before: Board,
+  after: Agency,
+  change: Change,
+  answers: Answers,
+) -> Bool {
+  every id, key in after.keys {
+    not before.agency.keys.has(id) or is_rightly_held(before, id, key.holder, change, answers)
+  }
+}
+
+spec fn is_rightly_held(
+  before: Board,
+  id: KeyId,
+  holder: Holder,
+  change: Change,
+  answers: Answers,
+) -> Bool {
+  if change is :set_key(edited, _, chosen)
+      and edited == id
+      and before.agency.keys.get(id)?.holder != chosen {
+    return holder == chosen
+  }
+
+  if change is :restore(undo)
+      and undo.edited_key == id
+      and undo.earlier.keys.get(id) is some(earlier)
+      and not before.has_changed_hands(id, answers) {
+    return holder == earlier.holder
+  }
+
+  before.got_last(holder, id, answers)
+}
+
 // Returns the board with the change made, and with its keys traced from `now`. A key starts from
 // its new holder if the answers say that it was handed over.
 pub fn applied(board: Board, change: Change, now: LocalTime, answers: Answers = Map()) -> Board {
   // Nothing is planned from a key's old place once it may have moved.
   claim if board.has_overdue(now.instant(), answers) { fails }
+  claim if succeeds { keeps_real_holders(board, result.agency, change, answers) }
+
+  // A check-in neither adds a key nor loses one.
+  claim if succeeds and change is :check_in {
+    every id: KeyId { result.agency.keys.has(id) == board.agency.keys.has(id) }
+  }
 
   if board.has_overdue(now.instant(), answers) { fail Refusal { reason: check_in_first } }
 
   var draft = Agency { ..board.agency, as_of: now }
   apply(edit draft, change)
-  for id, _ in board.agency.keys {
-    edit key = draft.keys.get(id) else continue
-    key.holder = placed_by_hand(board, change, id, answers) else board.real_holder(id, answers)
-  }
-
+  settle_keys(edit draft, board, change, answers)
   draft.unconfirmed = board.passed(now.instant()).filter(move => {
     move.handover.until > now.instant() and answers.get(move) != true
   })
 
   checked(draft)
+}
+
+fn settle_keys(edit draft: Agency, before: Board, change: Change, answers: Answers) {
+  claim keeps_real_holders(before, draft, change, answers)
+  claim every id: KeyId { draft.keys.has(id) == (old draft).keys.has(id) }
+
+  for id, _ in before.agency.keys {
+    invariant every done, key in draft.keys {
+      not before.agency.keys.has(done)
+        or _rest.has(done)
+        or is_rightly_held(before, done, key.holder, change, answers)
+    }
+
+    edit key = draft.keys.get(id) else continue
+    key.holder = placed_by_hand(before, change, id, answers) else before.real_holder(id, answers)
+  }
 }
 
 // Where the change itself puts a key. An edit stands whichever handovers happened, but it can't be
@@ -71,11 +125,22 @@ fn placed_by_hand(board: Board, change: Change, key: KeyId, answers: Answers) ->
   }
 }
 
+// It has each key with its real holder just before the change, and only names a key that was
+// edited.
+pub spec fn Undo.is_for(self, before: Board, change: Change, answers: Answers) -> Bool {
+  (@edited_key is none or change is :set_key(id, _, _) and @edited_key == id)
+    and every id, _ in before.agency.keys {
+      @earlier.keys.get(id) is some(key) and before.got_last(key.holder, id, answers)
+    }
+}
+
 // Undoing a change doesn't take back the answers that were given with it.
 pub fn Undo.new(board: Board, change: Change, answers: Answers) -> Undo {
+  claim result.is_for(board, change, answers)
+
   edited_key = if change is :set_key(id, _, _) { some(id) } else { none }
   var earlier = copy board.agency
-  for id, edit key in earlier.keys { key.holder = board.real_holder(id, answers) }
+  settle_keys(edit earlier, board, :check_in, answers)
   Undo { earlier: Frozen.of(earlier), edited_key }
 }
 

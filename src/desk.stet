@@ -1,7 +1,7 @@
 // The way from a change to a new board. A change is proposed, then asked about if it's at odds with
 // a handover that may have happened, then reviewed if it affects any key, then saved, and only then
 // shown. There are no ports here, so the caller says what time it is.
-import ./agency { KeyMove }
+import ./agency { Agency, KeyId, KeyMove }
 import ./board { Answers, Board }
 import ./changes { Change, Refusal, Undo }
 import ./check_in { CheckIn }
@@ -22,6 +22,18 @@ pub type Desk {
   pub readonly stage: Stage = :idle,
   // What undo goes back to, with the latest last.
   history: List<Undo> = [],
+}
+  // Whatever is waiting to be reviewed or saved leaves each key with its real holder.
+  claim if @stage is :reviewing(made) | :saving(made) {
+    changes.keeps_real_holders(@board, made.board.agency, made.change, made.answers)
+  }
+  // Only saving a change moves a key, or alters what undo goes back to.
+  claim every method except [finish_saving] {
+    identical(@history, old @history) and has_same_holders((old self).board.agency, @board.agency)
+  }
+
+spec fn has_same_holders(one: Agency, other: Agency) -> Bool {
+  every id: KeyId { one.keys.get(id)?.holder == other.keys.get(id)?.holder }
 }
 
 // Each handover whose time has passed is on the new board just as it was, with the same time,
@@ -70,6 +82,10 @@ fn Desk.unanswered(self, next: Board, now: LocalTime, answers: Answers) -> List<
 }
 
 pub fn Desk.propose_undo(edit self, now: LocalTime) {
+  claim if succeeds and @stage is :reviewing(made) | :saving(made) {
+    made.change is :restore(undo) and @history.last() is some(last) and identical(undo, last)
+  }
+
   undo = @history.last() else fail Refusal { reason: "There's nothing to undo." }
   @propose(:restore(undo), now)
 }
@@ -127,6 +143,17 @@ pub fn Desk.accept(edit self, now: LocalTime) {
 pub fn Desk.discard(edit self) { @stage = :idle }
 
 pub fn Desk.finish_saving(edit self) {
+  claim if old @stage is :saving(made) { identical(@board.agency, made.board.agency) }
+
+  // Undo can go back to just before this change. It can go further only if no key changed hands.
+  claim if old @stage is :saving(made) {
+    every undo in @history {
+      undo.is_for(old @board, made.change, made.answers)
+        or (not made.answers.any((_, has_happened) => has_happened)
+          and any kept in old @history { identical(kept, undo) })
+    }
+  }
+
   :saving(proposal) = replace(edit @stage, :idle) else panic("nothing was being saved")
 
   // Undo mustn't put a key back in the hands of someone who has really passed it on.
@@ -143,6 +170,7 @@ pub fn Desk.finish_saving(edit self) {
 // Traces the keys from `now`. Returns false instead if that needs the manager's attention, because
 // a handover is due or the sheets would change.
 pub fn Desk.keep_time(edit self, now: LocalTime) -> Bool {
+  require @stage is :idle
   claim keeps_passed(old @board, @board, now.instant(), Map())
 
   if @board.agency.as_of == now { return true }

@@ -55,7 +55,7 @@ pub spec fn Trail.is_possible(self, agency: Agency) -> Bool {
 
 // How many of this key a holder has after the first `done` handovers, if they count what they've
 // been given and what they've given away.
-spec fn Trail.in_pocket(self, holder: Holder, done: Int) -> Int {
+pub spec fn Trail.in_pocket(self, holder: Holder, done: Int) -> Int {
   if done <= 0 or done > @handovers.size {
     return if holder == @origin { 1 } else { 0 }
   }
