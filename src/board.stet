@@ -153,6 +153,8 @@ pub fn Board.passed(self, now: Instant) -> List<KeyMove> {
       and trail.handovers.has(move.handover)
   }
 
+  claim every i in 1..result.size { result[i - 1].handover.at <= result[i].handover.at }
+
   var moves = List<KeyMove>()
   for key, trail in @trails {
     for handover in trail.handovers {

@@ -77,7 +77,13 @@ spec fn is_rightly_held(
 // its new holder if the answers say that it was handed over.
 pub fn applied(board: Board, change: Change, now: LocalTime, answers: Answers = Map()) -> Board {
   // Nothing is planned from a key's old place once it may have moved.
-  claim if board.has_overdue(now.instant(), answers) { fails }
+  claim every key, trail in board.trails {
+    every handover in trail.handovers {
+      if handover.until <= now.instant() and not answers.has(KeyMove { key, handover }) { fails }
+    }
+  }
+
+  claim if succeeds { result.agency.as_of == now }
   claim if succeeds { keeps_real_holders(board, result.agency, change, answers) }
 
   // A check-in neither adds a key nor loses one.
@@ -99,6 +105,7 @@ pub fn applied(board: Board, change: Change, now: LocalTime, answers: Answers = 
 
 fn settle_keys(edit draft: Agency, before: Board, change: Change, answers: Answers) {
   claim keeps_real_holders(before, draft, change, answers)
+  claim draft.as_of == (old draft).as_of
   claim every id: KeyId { draft.keys.has(id) == (old draft).keys.has(id) }
 
   for id, _ in before.agency.keys {

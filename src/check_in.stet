@@ -9,9 +9,49 @@ pub data DueMove { move: KeyMove, has_happened: Bool }
 // it's open is asked about next time, and isn't taken as missed.
 pub data CheckIn { as_of: LocalTime, moves: List<DueMove>, selected: Size = 0 }
 
+// It has every handover whose time has passed, and no other.
+pub spec fn CheckIn.lists_passed(self, board: Board) -> Bool {
+  lists_all = every key, trail in board.trails {
+    every handover in trail.handovers {
+      if handover.at < @as_of.instant() {
+        any due in @moves { due.move == KeyMove { key, handover } }
+      }
+    }
+  }
+
+  lists_all and every due in @moves {
+    due.move.handover.at < @as_of.instant()
+      and board.trails.get(due.move.key) is some(trail)
+      and trail.handovers.has(due.move.handover)
+  }
+}
+
+// There's an answer about each handover that's listed, and about no other. It's yes if that one is
+// ticked, or one further down for the same key.
+pub spec fn CheckIn.is_answered_by(self, answers: Answers) -> Bool {
+  answers_all = every i, due in @moves {
+    answers.has(due.move) and if @has_tick_from(i, due.move.key) { answers.get(due.move) == true }
+  }
+
+  answers_all and every move, has_happened in answers {
+    any i, due in @moves {
+      due.move == move and has_happened == @has_tick_from(i, move.key)
+    }
+  }
+}
+
+spec fn CheckIn.has_tick_from(self, first: Int, key: KeyId) -> Bool {
+  any i, due in @moves { i >= first and due.move.key == key and due.has_happened }
+}
+
 // A handover starts off with its earlier answer. Without one, it's ticked if its meeting is over,
 // unless the key has missed a step, or it was too far off to be on the board's sheets.
 pub fn CheckIn.new(board: Board, now: LocalTime, earlier: Answers = Map()) -> CheckIn {
+  claim result.as_of == now and result.lists_passed(board)
+  claim every i in 1..result.moves.size {
+    result.moves[i - 1].move.handover.at <= result.moves[i].move.handover.at
+  }
+
   missed = Set.of(earlier.keys().filter(move => not earlier[move]).map(move => move.key))
   moves = board.passed(now.instant()).map(move => {
     is_likely = move.handover.until <= now.instant()
@@ -36,14 +76,24 @@ pub fn CheckIn.toggle(edit self) {
 // A tick vouches for the key's earlier handovers, which start unticked if their meeting is still
 // on.
 pub fn CheckIn.answers(self) -> Answers {
-  var last_ticked = Map<KeyId, Size>()
-  for i, due in @moves {
-    if due.has_happened { last_ticked[due.move.key] = i }
-  }
+  claim @is_answered_by(result)
 
-  var answers = Map<KeyMove, Bool>()
-  for i, due in @moves {
-    answers[due.move] = last_ticked.get(due.move.key) is some(last) and i <= last
+  var answers = Map<KeyMove, Bool>(), ticked = Set<KeyId>()
+  for at, due in reverse @moves {
+    invariant every key: KeyId { ticked.has(key) == @has_tick_from(at, key) }
+    invariant every i in at..@moves.size {
+      answers.has(@moves[i].move)
+        and if @has_tick_from(i, @moves[i].move.key) { answers.get(@moves[i].move) == true }
+    }
+
+    invariant every move, has_happened in answers {
+      any i, listed in @moves {
+        listed.move == move and has_happened == @has_tick_from(i, move.key)
+      }
+    }
+
+    if due.has_happened { ticked.add(due.move.key) }
+    answers[due.move] = ticked.has(due.move.key)
   }
 
   answers

@@ -23,9 +23,11 @@ pub type Desk {
   // What undo goes back to, with the latest last.
   history: List<Undo> = [],
 }
-  // Whatever is waiting to be reviewed or saved leaves each key with its real holder.
+  // Whatever is waiting to be reviewed or saved leaves each key with its real holder, and keeps the
+  // handovers that had passed when it was worked out.
   claim if @stage is :reviewing(made) | :saving(made) {
     changes.keeps_real_holders(@board, made.board.agency, made.change, made.answers)
+      and keeps_passed(@board, made.board, made.board.agency.now(), made.answers)
   }
   // Only saving a change moves a key, or alters what undo goes back to.
   claim every method except [finish_saving] {
@@ -48,12 +50,21 @@ spec fn keeps_passed(before: Board, after: Board, now: Instant, answers: Answers
   }
 }
 
+// What's waiting has these answers and no others. If it's about to be saved, they cover every
+// handover that it would lose, up to `now`.
+spec fn Desk.goes_by(self, answers: Answers, now: LocalTime) -> Bool {
+  match @stage {
+    :reviewing(made) => identical(made.answers, answers)
+    :saving(made) =>
+      identical(made.answers, answers) and keeps_passed(@board, made.board, now.instant(), answers)
+    else => true
+  }
+}
+
 pub fn Desk.new(take board: Board) -> Desk { Desk { board: Frozen.of(board) } }
 
 pub fn Desk.propose(edit self, take change: Change, now: LocalTime, answers: Answers = Map()) {
-  claim if succeeds and @stage is :saving(made) {
-    keeps_passed(@board, made.board, now.instant(), answers)
-  }
+  claim if succeeds { @goes_by(answers, now) }
 
   board = changes.applied(@board, change, now, answers)
   at_stake = @unanswered(board, now, answers)
@@ -86,12 +97,16 @@ pub fn Desk.propose_undo(edit self, now: LocalTime) {
     made.change is :restore(undo) and @history.last() is some(last) and identical(undo, last)
   }
 
+  claim if succeeds { @goes_by(Map(), now) }
+
   undo = @history.last() else fail Refusal { reason: "There's nothing to undo." }
   @propose(:restore(undo), now)
 }
 
 // The check-in is worked out as of when it was opened, but more handovers may have passed by `now`.
 pub fn Desk.check_in(edit self, list: CheckIn, now: LocalTime) {
+  claim if succeeds { @goes_by(list.answers(), now) }
+
   @propose(:check_in, list.as_of, list.answers())
   if copy @stage is :saving(proposal) {
     @stage = :reviewing(proposal)
@@ -106,6 +121,8 @@ pub fn Desk.fill_in(edit self, take list: CheckIn) {
 
 // Works the change out again, with the answers that were filled in.
 pub fn Desk.answer(edit self, now: LocalTime) {
+  claim if old @stage is :asking(question) { @goes_by(question.list.answers(), now) }
+
   :asking(Question { change, list }) = replace(edit @stage, :idle) else panic("nothing was asked")
   answers = list.answers()
   match change {
@@ -119,9 +136,7 @@ pub fn Desk.answer(edit self, now: LocalTime) {
 // If the review was left open so long that it counts on a handover that's now past, or calls one
 // off, the change is worked out again instead.
 pub fn Desk.accept(edit self, now: LocalTime) {
-  claim if old @stage is :reviewing(reviewed) and @stage is :saving(made) {
-    keeps_passed(@board, made.board, now.instant(), reviewed.answers)
-  }
+  claim if old @stage is :reviewing(reviewed) { @goes_by(reviewed.answers, now) }
 
   :reviewing(proposal) = replace(edit @stage, :idle) else panic("there's nothing to accept")
   (change, answers) = (proposal.change, proposal.answers)
