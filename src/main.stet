@@ -12,6 +12,7 @@ import ./agency { Agency }
 import ./app { App }
 import ./board { Board }
 import ./changes
+import ./desk { Desk }
 import ./sample
 import ./sheet
 import ./storage { BoardFile }
@@ -31,6 +32,10 @@ const time_to_stop = 5s
 
 data State { app: App, file: BoardFile }
 
+// A change is only shown as made by save_change, and the board's file has only one writer.
+claim never uses Desk.finish_saving except [save_change]
+claim never uses files except [files.read, BoardFile.save, write_printout]
+
 fn local_now(local_zone: Zone) -> LocalTime {
   wall = local_zone.to_local(Clock.now())
   LocalTime { date: wall.date, minute: wall.time.hour * 60 + wall.time.minute }
@@ -41,7 +46,12 @@ fn first_board(wants_sample: Bool, now: LocalTime) -> Board {
 }
 
 fn save_change(edit state: State) {
-  claim before App.finish_saving(_, _) { BoardFile.save returned _ }
+  // The board that's about to be shown is the one that has just been saved.
+  claim before Desk.finish_saving(desk) {
+    last BoardFile.save(_, saved) returned _
+      and desk.stage is :saving(made)
+      and identical(made.board.agency, saved.agency)
+  }
 
   :saving(proposal) = copy state.app.desk.stage else return
   state.file.save(proposal.board) catch e {

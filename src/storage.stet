@@ -23,6 +23,9 @@ pub fn open(path: Path) -> (BoardFile, Board?) {
 
 // Fails with the reason `:changed`, and writes nothing, if someone else has saved in the meantime.
 pub fn BoardFile.save(edit self, board: Board) fails io.Error {
+  claim if succeeds { Snapshot.replace_if_unchanged returned _ }
+  claim never uses files except [Snapshot.replace_if_unchanged]
+
   text = json.pretty(json.encode(board.agency)) + "\n"
   @known.replace_if_unchanged(@path, text)
   @known = Frozen.of(Snapshot { bytes: text.into_bytes() })
