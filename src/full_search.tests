@@ -1,0 +1,147 @@
+// Compares the board with a slow model, which goes through two weeks a minute at a time, and keeps
+// every way in which a home's keys could be shared out by then. It works out its own times.
+import ./agency { Agency, Holder, HomeId, Site, Stop, StopId }
+import ./board { Board, Pickup }
+import ./generated { any_board, homes }
+
+const day = 24 * 60
+const week = 7 * day
+
+// Every time here is in minutes from the board's now, so a walk that's under way starts below 0.
+data Outing { stop: StopId, holder: Holder, start: Int, end: Int, is_next: Bool }
+
+// Where the walkers who have arrived somewhere are, in each minute.
+type Whereabouts = Map<Int, Map<Holder, Site>>
+
+// How many copies each holder has, in the order of `agency.holders()`.
+type Shares = List<Int>
+
+// When the stop next starts, or when it started if it isn't over.
+fn next_start(agency: Agency, stop: Stop) -> Int {
+  now = (agency.as_of.date.day - 4) * day + agency.as_of.minute
+  var start = Int(stop.day) * day + stop.start - now
+  while start + 2 * stop.travel + stop.stay <= 0 { start += week }
+  start
+}
+
+fn whereabouts(agency: Agency) -> Whereabouts {
+  var found: Whereabouts = Map()
+  for _, stop in agency.stops {
+    for weeks in 0..3 {
+      arrival = next_start(agency, stop) + weeks * week + stop.travel
+      for minute in arrival..arrival + stop.stay {
+        found.get_or_insert(minute, Map()).put(:walker(stop.walker), stop.site)
+      }
+    }
+  }
+
+  found
+}
+
+fn can_pass(present: Map<Holder, Site>, from: Holder, to: Holder) -> Bool {
+  match (from, to) {
+    (:office, other) | (other, :office) => present.get(other) == :office
+    else => from != to and present.get(from) is some(:park(id)) and present.get(to) == :park(id)
+  }
+}
+
+// The next two times that each walk with one of the home's dogs goes out, earliest first.
+fn outings(agency: Agency, home: HomeId) -> List<Outing> {
+  var found = List<Outing>()
+  for id, stop in agency.stops {
+    if not stop.dogs.any(dog => agency.dogs[dog].home == home) { continue }
+    for weeks in 0..2 {
+      start = next_start(agency, stop) + weeks * week
+      end = start + 2 * stop.travel + stop.stay
+      found.push(Outing { stop: id, holder: :walker(stop.walker), start, end, is_next: weeks == 0 })
+    }
+  }
+
+  found.sorted_by(outing => outing.start)
+}
+
+// Adds all that one minute's handovers can lead to. A holder keeps as many copies as `in_use` says.
+fn pass_around(edit fewest: Map<Shares, Int>, pairs: [(Size, Size)], in_use: Shares) {
+  var pending = fewest.keys()
+  while pending.pop() is some(shares) {
+    count = fewest[shares] + 1
+    for (from, to) in pairs {
+      if shares[from] <= in_use[from] { continue }
+      var next = copy shares
+      next[from] -= 1
+      next[to] += 1
+      if fewest.get(next) is some(known) and known <= count { continue }
+      fewest[next] = count
+      pending.push(next)
+    }
+  }
+}
+
+// Returns the outings that get a key, and the fewest handovers with which they all can.
+fn search(agency: Agency, home: HomeId) -> (List<Outing>, Int) {
+  (holders, present, wanted) = (agency.holders(), whereabouts(agency), outings(agency, home))
+  at_first =
+    holders.map(holder => agency.keys.count((_, key) => key.home == home and key.holder == holder))
+  var fewest: Map<Shares, Int> = Map.of_pairs([(at_first, 0)]), served = List<Outing>()
+  minutes = Set.of(present.keys() + wanted.map(outing => max(outing.start, 0))).keys().sorted()
+  for minute in minutes.filter(minute => 0 <= minute < 2 * week) {
+    for outing in wanted.filter(outing => max(outing.start, 0) == minute) {
+      walker = holders.find(outing.holder) else panic("a walker is a holder")
+      if not fewest.any((shares, _) => shares[walker] > 0) { continue }
+      fewest.retain((shares, _) => shares[walker] > 0)
+      served.push(outing)
+    }
+
+    here = present.get(minute) else continue
+    var pairs = List<(Size, Size)>()
+    for from, giver in holders {
+      for to, taker in holders {
+        if can_pass(here, giver, taker) { pairs.push((from, to)) }
+      }
+    }
+
+    in_use = holders.map(holder => served.count(out => out.holder == holder and minute < out.end))
+    pass_around(edit fewest, pairs, in_use)
+  }
+
+  (served, fewest.values().min() else panic("the keys are somewhere"))
+}
+
+fn stops_for(agency: Agency, home: HomeId, pickups: [Pickup]) -> Set<StopId> {
+  Set.of(pickups.filter(pickup => agency.dogs[pickup.dog].home == home).map(pickup => pickup.stop))
+}
+
+test "at any minute, the board approves what a full search does, with as few handovers" (
+  seed: u32,
+) {
+  set_time_limit(120s)
+  board = any_board(seed)
+  agency = board.agency
+  for home in homes {
+    (served, fewest) = search(agency, home)
+    expect stops_for(agency, home, board.approved.keys())
+      == Set.of(served.filter(outing => outing.is_next).map(outing => outing.stop))
+
+    unserved_later =
+      outings(agency, home).filter(outing => not outing.is_next and not served.has(outing))
+    expect stops_for(agency, home, board.stranded_later())
+      == Set.of(unserved_later.map(outing => outing.stop))
+    expect agency.keys_of(home).sum(key => board.trails[key].handovers.size) == fewest
+  }
+}
+
+test "a handover can be made from its time until one of the two walkers' stays is over" (
+  seed: u32,
+) {
+  board = any_board(seed)
+  (agency, present) = (board.agency, whereabouts(board.agency))
+  for handover in board.trails.values().flat_map(trail => trail.handovers) {
+    (at, until) = (handover.at - agency.now(), handover.until - agency.now())
+    expect at < until
+    for minute in at..until { expect can_pass(present[minute], handover.from, handover.to) }
+    expect agency.stops.any((_, stop) => {
+      [handover.from, handover.to].has(:walker(stop.walker))
+        and (until - next_start(agency, stop)).floor_mod(week) == stop.travel + stop.stay
+    })
+  }
+}
