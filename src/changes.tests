@@ -78,6 +78,11 @@ test "nothing is removed while a key or a walk depends on it" {
   }
 }
 
+test "a walker or a park that nothing depends on is removed" {
+  agency = after([:remove_walker(cleo), :remove_park(common)])
+  expect agency.walkers_by_name() == [ana, ben] and agency.parks_by_name() == [heath]
+}
+
 test "a dog takes its pickups and feuds with it, and a home its keys" {
   agency = after([:remove_dog(milo), :remove_home(lind)])
   expect agency.stops[bens_walk].dogs.is_empty() and agency.feuds.is_empty()

@@ -1,6 +1,9 @@
+import random
 import ./agency { Holder }
 import ./changes
+import ./desk { Desk }
 import ./fixtures { ana, back_and_forth, ben, okafor_key, on }
+import ./generated { any_board, minutes_after }
 import ./wording
 
 fn CheckIn.holder(self, board: Board) -> Holder {
@@ -20,4 +23,40 @@ test "a handover from more than a week after the last save is listed too, but st
   list.selected = 2
   list.toggle()
   expect list.holder(board) == :walker(ben)
+}
+
+test "a manager who has been away ticks what happened, and every key is then where it really is" (
+  seed: u32,
+) {
+  set_time_limit(120s)
+  board = any_board(seed)
+  var rng = random.new(seed)
+  now = minutes_after(board.agency.as_of, rng.below(16) * week.minutes_per_day + rng.below(30))
+
+  // Each key follows its trail until a handover is missed.
+  var pockets = Map<KeyId, Holder>(), happened = Set<KeyMove>()
+  for key, trail in board.trails {
+    pockets[key] = trail.origin
+    for handover in trail.handovers {
+      if handover.at >= now.instant() or rng.below(5) == 0 { break }
+      pockets[key] = handover.to
+      happened.add(KeyMove { key, handover })
+    }
+  }
+
+  // The rows are put right in any order, and a row that's right is never made wrong.
+  var list = CheckIn(board, now), rows = List.filled_by(list.moves.size, row => row)
+  rng.shuffle(edit rows)
+  for row in rows {
+    list.selected = row
+    if list.moves[row].has_happened != happened.has(list.moves[row].move) { list.toggle() }
+  }
+
+  expect list.moves.all(due => due.has_happened == happened.has(due.move))
+
+  var desk = Desk(board)
+  desk.check_in(list, now)
+  if desk.stage is :reviewing(_) { desk.accept(now) }
+  desk.finish_saving()
+  expect desk.board.agency.keys.all((id, key) => key.holder == pockets[id])
 }

@@ -4,6 +4,7 @@ import ./agency { DoorKey, Handover, KeyId, KeyMove }
 import ./fixtures {
   agency_with, ana, ben, common, heath, lind, milo, okafor, okafor_key, on, pip, rex, walk,
 }
+import ./generated { any_board }
 import ./week
 
 with Fs, Disk, FileInfo, FileControl = FakeDisk.new()
@@ -24,6 +25,14 @@ test "a board reads back as it was last saved" {
   file.save(Board(with_ana))
   file.save(Board(with_ben))
   expect saved() == with_ben
+}
+
+test "any board reads back with the same handovers and approvals" (seed: u32) {
+  board = any_board(seed)
+  open_and_save(board.agency)
+  reopened = open("board.json").1 else panic("it was saved")
+  expect reopened.agency == board.agency and reopened.approved == board.approved
+  expect reopened.key_moves() == board.key_moves()
 }
 
 test "a save doesn't overwrite someone else's" {
