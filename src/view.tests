@@ -4,11 +4,14 @@ import random
 import extra/tui { Frame }
 import ./agency { Agency, Park, ParkId, Stop, StopId }
 import ./board { Board, Pickup }
-import ./fixtures { agency_with, ana, ben, common, heath, okafor_key, on, rex, visit, walk }
+import ./fixtures {
+  agency_with, ana, back_and_forth, ben, common, heath, okafor_key, on, rex, visit, walk,
+}
 import ./sample
 import ./week { LocalTime }
 
 const escape = "\x1b"
+const down = "\x1b[B"
 const right = "\x1b[C"
 const clear_field = "\x15"
 const page_down = "\x1b[6~"
@@ -133,6 +136,17 @@ test "a handover that falls due during a check-in is asked about afterward" {
   manager.press("c")
   manager.now = on(:monday, "17:00")
   expect manager.press("\rc").contains("[x] Mon 4 Jan 16:00  Haddad key 1: the office → Ana")
+}
+
+test "a check-in that's left open asks about a handover that it would call off unseen" {
+  var manager = Manager()
+  manager.app = App(Board(back_and_forth))
+  manager.now = on(:tuesday, "9:20", weeks_later: 1)
+  expect manager.press("c{down} ").contains("[ ] Thu 7 Jan 09:30  Okafor key 1: Ben → Ana")
+  manager.now = on(:tuesday, "9:40", weeks_later: 1)
+  expect manager.press("\r").contains("[ ] Tue 12 Jan 09:30  Okafor key 1: Ana → Ben")
+  expect manager.press("\r").contains("Tue 19 Jan 09:30  Okafor key 1: Ana → Ben")
+  expect manager.press("\r").contains("Saved.") and manager.key_holder() == "Ben"
 }
 
 test "a walk is added, edited and removed" {
