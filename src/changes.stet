@@ -91,6 +91,13 @@ pub fn applied(board: Board, change: Change, now: LocalTime, answers: Answers = 
     every id: KeyId { result.agency.keys.has(id) == board.agency.keys.has(id) }
   }
 
+  // A key that an undo brings back is with the holder that was kept for it.
+  claim if succeeds and change is :restore(undo) {
+    every id, key in undo.earlier.keys {
+      board.agency.keys.has(id) or result.agency.keys.get(id) == key
+    }
+  }
+
   if board.has_overdue(now.instant(), answers) { fail Refusal { reason: check_in_first } }
 
   var draft = Agency { ..board.agency, as_of: now }
@@ -107,6 +114,9 @@ fn settle_keys(edit draft: Agency, before: Board, change: Change, answers: Answe
   claim keeps_real_holders(before, draft, change, answers)
   claim draft.as_of == (old draft).as_of
   claim every id: KeyId { draft.keys.has(id) == (old draft).keys.has(id) }
+  claim every id: KeyId {
+    before.agency.keys.has(id) or draft.keys.get(id) == (old draft).keys.get(id)
+  }
 
   for id, _ in before.agency.keys {
     invariant every done, key in draft.keys {

@@ -86,6 +86,7 @@ pub fn CheckIn.answers(self) -> Answers {
         and if @has_tick_from(i, @moves[i].move.key) { answers.get(@moves[i].move) == true }
     }
 
+    // No answer is made up: each one comes from a row.
     invariant every move, has_happened in answers {
       any i, listed in @moves {
         listed.move == move and has_happened == @has_tick_from(i, move.key)
