@@ -13,6 +13,7 @@
 6. No walker and no dog is booked in two places at once.
 7. A change that the screen shows as made is never lost.
 8. A handover whose time has passed is never called off or altered until the manager has said whether it happened.
+9. No two copies of a home's key have the same tag, and no two walkers, parks, owners or dogs of one home have the same name.
 
 ## Other rules
 - The board repeats every week, so a move stays until it's moved back.
@@ -27,10 +28,11 @@
 - A handover's time has passed once its minute is over, so from 09:31 for one at 09:30. It keeps that time on the sheets. A change alters it if the two would no longer be together at that time, or would part at another.
 - In a check-in, a handover starts unticked until its meeting is over. One that's left unticked during its meeting stays planned, and is asked about again. A tick also counts for that key's earlier handovers.
 - A change only asks about the keys that it affects. The answer is saved with the change, so going back from the review drops both, and the handover is asked about again.
-- Undo goes back to the start of the session, but not past a handover that the manager said had happened.
+- Undo goes back to the start of the session, but not past a handover that the manager said had happened. Undoing an edit doesn't move a key that has been handed on since.
 - Today's sheet leaves out the stops that are over. A sheet warns of an incompatible dog in the same park, and none is printed while a check-in is needed.
 - Suggested office visits last 15 minutes, between 07:00 and 19:00, and are as late as they can be.
 - A new home comes with one key, in the office. All of a home's dogs share its keys.
-- No two walkers, parks, owners or dogs of one home may have the same name.
+- Names that differ only in case, or in spaces at either end, are the same name.
+- A file that was edited by hand to break a rule isn't opened, and the message says what to mend.
 - A walker, a park or a home can't be removed while a stop, a dog or a key outside the office depends on it. Removing a dog takes it off its walks.
 - If another window has changed the file, a save or a printout is refused, and the newer board is loaded.
