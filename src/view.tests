@@ -5,7 +5,7 @@ import extra/tui { Frame }
 import ./agency { Agency, Park, ParkId, Stop, StopId }
 import ./board { Board, Pickup }
 import ./fixtures {
-  agency_with, ana, back_and_forth, ben, common, heath, okafor_key, on, rex, visit, walk,
+  agency_with, ana, back_and_forth, ben, cleo, common, heath, okafor_key, on, pip, rex, visit, walk,
 }
 import ./sample
 import ./week { LocalTime }
@@ -453,4 +453,24 @@ test "the question is asked over a form, and escape goes back to it" {
   screen_after = manager.press(escape)
   expect screen_after.contains("Starts at") and not screen_after.contains(question)
   expect manager.press("\r \r").contains("Saved.") and manager.key_holder() == "Ben"
+}
+
+test "a key that arrives during a walk doesn't approve its pickup, and is still passed on" {
+  // Ben sets out with no key, gets it from Ana at 9:30, and gives it to Cleo at 10:30.
+  var manager = Manager.start(
+    friday_with([
+      Stop { ..walk(ana, :friday, "9:00", heath, []), stay: 20 },
+      Stop { ..walk(ben, :friday, "9:00", heath, [rex]), stay: 90 },
+      walk(cleo, :friday, "10:00", heath, []),
+      walk(cleo, :friday, "13:00", common, [pip]),
+    ]),
+    "9:55",
+  )
+  expect manager.press("c").contains("[x] Fri 8 Jan 09:30  Okafor key 1: Ana → Ben at Heath")
+  expect manager.press("\r").contains("Saved.")
+
+  manager.restart("10:00")
+  expect manager.key_holder() == "Ben" and manager.rex_on_board() == "✗ Rex"
+  (_, bens) = manager.sheets()
+  expect bens.contains("DO NOT COLLECT Rex") and bens.contains("Give Okafor key 1 to Cleo at 10:30")
 }
