@@ -2,7 +2,7 @@ import random
 import ./agency { Holder }
 import ./changes
 import ./desk { Desk }
-import ./fixtures { ana, back_and_forth, ben, okafor_key, on }
+import ./fixtures { ana, back_and_forth, ben, okafor_key, on, say_of_all }
 import ./generated { any_board, minutes_after }
 import ./wording
 
@@ -59,4 +59,21 @@ test "a manager who has been away ticks what happened, and every key is then whe
   if desk.stage is :reviewing(_) { desk.accept(now) }
   desk.finish_saving()
   expect desk.board.agency.keys.all((id, key) => key.holder == pockets[id])
+}
+
+test "when the walkers do as their sheets say, a check-in changes no pickup's approval" (
+  seed: u32,
+) {
+  set_time_limit(120s)
+  var board = any_board(seed)
+  for _ in 0..10 {
+    now = minutes_after(board.agency.as_of, 3)
+    later = changes.applied(board, :check_in, now, say_of_all(board.passed(now.instant()), true))
+    for pickup in board.approved.keys() + board.stranded() {
+      is_over = board.agency.period(pickup.stop).end <= now.instant()
+      expect is_over or later.approved.has(pickup) == board.approved.has(pickup)
+    }
+
+    board = later
+  }
 }
