@@ -23,7 +23,7 @@
 - Walkers who are at the office together pass a key through the office, as two handovers.
 - Each pickup is judged for the next time that its walk happens, by the computer's clock. Keys are traced for two weeks, so that each is sent back for the week after, and a change is warned about if one can't be.
 - When there aren't enough copies to go around, the earlier walk gets the key. A key that nobody else needs stays where it is.
-- On a walk that's under way, a pickup counts as approved if the walker has the key now. Taking such a dog off its walk is warned about.
+- On a walk that's under way, a pickup is approved if the walker has had the key since before setting out. A key that an edit puts with a walker counts as there all along. Taking an approved dog off such a walk is warned about.
 - A key's recorded place only changes when the manager says that a handover happened, or edits it on the Keys tab. If an edit puts the key somewhere new, that stands, whichever handovers happened.
 - A handover's time has passed once its minute is over, so from 09:31 for one at 09:30. It keeps that time on the sheets. A change alters it if the two would no longer be together at that time, or would part at another.
 - In a check-in, a handover starts unticked until its meeting is over. One that's left unticked during its meeting stays planned, and is asked about again. A tick also counts for that key's earlier handovers.

@@ -26,7 +26,13 @@ pub type Holder = office | walker(WalkerId)
 pub type Site = office | park(ParkId)
 
 // One copy of a home's key. `number` is what's written on its tag.
-pub data DoorKey { home: HomeId, number: Count, holder: Holder }
+pub data DoorKey {
+  home: HomeId,
+  number: Count,
+  holder: Holder,
+  // When it was handed to `holder`. If it was put there by an edit, it counts as there all along.
+  received_at: Instant? = none,
+}
 
 // The key can be passed from `at`, and the two part at `until`.
 pub data Handover { from: Holder, to: Holder, site: Site, at: Instant, until: Instant }
@@ -64,6 +70,11 @@ pub data Agency {
 pub Agency is Json { is_saved = true }
 
 pub const usual_visit_minutes = 15
+
+// Such a key is too late for the walk, since the pickups come first.
+pub fn DoorKey.came_during(self, walk: Period) -> Bool {
+  @received_at is some(at) and walk.start <= at < walk.end
+}
 
 pub fn Stop.office_visit(walker: WalkerId, day: Day, start: Minute) -> Stop {
   Stop { walker, day, start, travel: 0, stay: usual_visit_minutes, site: :office }

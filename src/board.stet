@@ -23,7 +23,8 @@ pub type Board {
   claim every id, trail in @trails { tracing.is_trail_of(@agency, id, trail) }
   claim every pickup, key in @approved { opens_door(@agency, @trails, pickup, key) }
 
-// The key is for the dog's home, and the walker has it at every minute of the walk.
+// The key is for the dog's home, and the walker has it at every minute of the walk. A trail starts
+// from now, so the minutes that have passed go by when the key was received.
 spec fn opens_door(agency: Agency, trails: Map<KeyId, Trail>, pickup: Pickup, id: KeyId) -> Bool {
   stop = agency.stops.get(pickup.stop) else return false
   dog = agency.dogs.get(pickup.dog) else return false
@@ -32,6 +33,7 @@ spec fn opens_door(agency: Agency, trails: Map<KeyId, Trail>, pickup: Pickup, id
   period = stop.slot().next(agency.now())
   key.home == dog.home
     and every at in period.start..=period.end { trail.holder_at(at) == :walker(stop.walker) }
+    and every at in period.start..period.end { key.received_at != at }
 }
 
 // Two walkers who are out at the same time are never both counting on one copy of a key.
@@ -83,7 +85,8 @@ fn key_in_hand(
 ) -> KeyId? {
   home = agency.dogs[dog].home
   for id, key in agency.keys {
-    if key.home == home and trails[id].stays_with(:walker(walker), period) { return id }
+    if key.home != home or key.came_during(period) { continue }
+    if trails[id].stays_with(:walker(walker), period) { return id }
   }
 
   none

@@ -126,7 +126,12 @@ fn settle_keys(edit draft: Agency, before: Board, change: Change, answers: Answe
     }
 
     edit key = draft.keys.get(id) else continue
-    key.holder = placed_by_hand(before, change, id, answers) else before.real_holder(id, answers)
+    real_holder = before.real_holder(id, answers)
+    key.holder = placed_by_hand(before, change, id, answers) else real_holder
+    if key.holder == real_holder {
+      key.received_at =
+        before.last_confirmed(id, answers)?.at else before.agency.keys[id].received_at
+    }
   }
 }
 

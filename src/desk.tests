@@ -222,6 +222,26 @@ test "undo takes back an edit to a key's place, unless the key has been handed o
   expect desk.holder() == expected
 }
 
+test "a key that came too late for a walk stays too late, through an edit and its undo" {
+  var desk = Desk(Board(agency_with([
+    walk(ana, :monday, "9:00", heath, []),
+    walk(ben, :monday, "9:00", heath, [rex]),
+  ])))
+  desk.propose(:set_key(okafor_key, okafor, :walker(ben)), mid_meeting)
+  desk.say(true, mid_meeting)
+  desk.agree_and_save(mid_meeting)
+  expect desk.holder() == :walker(ben) and desk.board.approved.is_empty()
+
+  desk.propose(
+    each(Change.set_key(okafor_key, okafor, :walker(cleo)), :remove_key(okafor_key)),
+    mid_meeting,
+  )
+  desk.agree_and_save(mid_meeting)
+  desk.propose_undo(mid_meeting)
+  desk.agree_and_save(mid_meeting)
+  expect desk.holder() == :walker(ben) and desk.board.approved.is_empty()
+}
+
 test "undo brings a removed key back to whoever really had it" {
   (has_happened, expected) = each((false, Holder.walker(ana)), (true, Holder.walker(ben)))
   var desk = desk_with_handover()

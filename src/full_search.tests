@@ -60,6 +60,14 @@ fn outings(agency: Agency, home: HomeId) -> List<Outing> {
   found.sorted_by(outing => outing.start)
 }
 
+// For an outing that's under way.
+fn set_out_with_key(agency: Agency, home: HomeId, outing: Outing) -> Bool {
+  agency.keys.any((_, key) => {
+    is_late = key.received_at is some(at) and at - agency.now() >= outing.start
+    key.home == home and key.holder == outing.holder and not is_late
+  })
+}
+
 // Adds all that one minute's handovers can lead to. A holder keeps as many copies as `in_use` says.
 fn pass_around(edit fewest: Map<Shares, Int>, pairs: [(Size, Size)], in_use: Shares) {
   var pending = fewest.keys()
@@ -87,6 +95,7 @@ fn search(agency: Agency, home: HomeId) -> (List<Outing>, Int) {
   for minute in minutes.filter(minute => 0 <= minute < 2 * week) {
     for outing in wanted.filter(outing => max(outing.start, 0) == minute) {
       walker = holders.find(outing.holder) else panic("a walker is a holder")
+      if outing.start < 0 and not set_out_with_key(agency, home, outing) { continue }
       if not fewest.any((shares, _) => shares[walker] > 0) { continue }
       fewest.retain((shares, _) => shares[walker] > 0)
       served.push(outing)

@@ -74,7 +74,7 @@ fn next_handover(meeting: Meeting, holder: Holder, ready: Instant) -> Handover? 
 }
 
 // Returns the first of `routes` that leaves the key with `holder` before the deadline. A key that's
-// already there is never late, so a walk that's under way keeps its key.
+// already there needs no time, so a walk that's under way can keep its key.
 pub fn shortest(routes: [Trail], holder: Holder, deadline: Instant) -> read Trail? {
   routes.first_where(route => {
     route.last_holder() == holder and (route.handovers.is_empty() or route.last_moved() < deadline)

@@ -81,7 +81,12 @@ pub fn trace_home(network: Network, home: HomeId) -> Map<KeyId, Trail> {
       every route in source { route.is_possible(agency) }
     }
 
-    if matching.admit(sources.map(source => handover_count(source, need))) {
+    var costs = sources.map(source => handover_count(source, need))
+    for source, id in copies {
+      if agency.keys[id].came_during(need.period) { costs[source] = none }
+    }
+
+    if matching.admit(costs) {
       served.push(need)
       sources.push(network.routes_from(need.holder, need.period.end))
     }

@@ -471,6 +471,7 @@ test "a key that arrives during a walk doesn't approve its pickup, and is still 
 
   manager.restart("10:00")
   expect manager.key_holder() == "Ben" and manager.rex_on_board() == "✗ Rex"
+  expect manager.press("").contains("Okafor key 1 reached Ben after")
   (_, bens) = manager.sheets()
   expect bens.contains("DO NOT COLLECT Rex") and bens.contains("Give Okafor key 1 to Cleo at 10:30")
 }

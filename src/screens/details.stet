@@ -47,9 +47,14 @@ fn refusal_details(board: Board, pickup: Pickup) {
     return ui.label("✗ Not approved. This home has no key.", style: styles.bad)
   }
 
-  start = agency.period(pickup.stop).start
+  period = agency.period(pickup.stop)
   places = copies.map(key => {
-    "{agency.key_name(key)} will be with {agency.holder_name(board.trails[key].holder_at(start))}."
+    holder = agency.holder_name(board.trails[key].holder_at(period.start))
+    if agency.keys[key].came_during(period) {
+      "{agency.key_name(key)} reached {holder} after this walk began."
+    } else {
+      "{agency.key_name(key)} will be with {holder}."
+    }
   })
 
   ui.label("✗ Not approved. No key that can be spared gets there in time.", style: styles.bad)
