@@ -61,10 +61,19 @@ spec fn Desk.goes_by(self, answers: Answers, now: LocalTime) -> Bool {
   }
 }
 
+// An edit that's about to be saved has a warning for each dog that it takes off a walk that's under
+// way at `now`.
+spec fn Desk.warns_of_dogs_out(self, now: LocalTime) -> Bool {
+  :saving(made) = @stage else return true
+  made.change is :check_in
+    or impact.lists_dogs_left_out(made.impact.interrupted, @board, made.board.agency, now.instant())
+}
+
 pub fn Desk.new(take board: Board) -> Desk { Desk { board: Frozen.of(board) } }
 
 pub fn Desk.propose(edit self, take change: Change, now: LocalTime, answers: Answers = Map()) {
   claim if succeeds { @goes_by(answers, now) }
+  claim if succeeds { @warns_of_dogs_out(now) }
 
   board = changes.applied(@board, change, now, answers)
   at_stake = @unanswered(board, now, answers)
@@ -137,6 +146,7 @@ pub fn Desk.answer(edit self, now: LocalTime) {
 // off, the change is worked out again instead.
 pub fn Desk.accept(edit self, now: LocalTime) {
   claim if old @stage is :reviewing(reviewed) { @goes_by(reviewed.answers, now) }
+  claim if succeeds { @warns_of_dogs_out(now) }
 
   :reviewing(proposal) = replace(edit @stage, :idle) else panic("there's nothing to accept")
   (change, answers) = (proposal.change, proposal.answers)

@@ -15,8 +15,26 @@ pub data Impact {
   interrupted: List<Pickup>,
 }
 
+// A dog that's out at `now` with a key is still on a walk with that walker, or else it's listed.
+pub spec fn lists_dogs_left_out(
+  listed: [Pickup],
+  before: Board,
+  after: Agency,
+  now: Instant,
+) -> Bool {
+  every pickup, _ in before.approved {
+    if before.agency.stops.get(pickup.stop) is some(walk) and walk.slot().covers(now) {
+      listed.has(pickup) or any _, kept in after.stops {
+        kept.walker == walk.walker and kept.dogs.has(pickup.dog) and kept.slot().covers(now)
+      }
+    }
+  }
+}
+
 // A handover that has `happened` leaves the board too, but it isn't called off.
 pub fn Impact.new(before: Board, after: Board, happened: [KeyMove] = []) -> Impact {
+  claim lists_dogs_left_out(result.interrupted, before, after.agency, after.agency.now())
+
   was_stranded = Set.of(before.stranded())
   was_stranded_later = Set.of(before.stranded_later())
   now = after.agency.now()
