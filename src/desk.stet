@@ -142,8 +142,8 @@ pub fn Desk.answer(edit self, now: LocalTime) {
   }
 }
 
-// If the review was left open so long that it counts on a handover that's now past, or calls one
-// off, the change is worked out again instead.
+// If the review was left open so long that it counts on a handover that's now past, calls one off,
+// or leaves out a dog that has since been collected, the change is worked out again instead.
 pub fn Desk.accept(edit self, now: LocalTime) {
   claim if old @stage is :reviewing(reviewed) { @goes_by(reviewed.answers, now) }
   claim if succeeds { @warns_of_dogs_out(now) }
@@ -158,7 +158,9 @@ pub fn Desk.accept(edit self, now: LocalTime) {
     }
   } else if has_question
       or @board.has_overdue(now.instant(), answers)
-      or proposal.board.has_overdue(now.instant()) {
+      or proposal.board.has_overdue(now.instant())
+      or impact.dogs_left_out(@board, proposal.board.agency, now.instant())
+        .any(pickup => not proposal.impact.interrupted.has(pickup)) {
     return @propose(change, now, answers)
   }
 

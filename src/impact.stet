@@ -47,11 +47,18 @@ pub fn Impact.new(before: Board, after: Board, happened: [KeyMove] = []) -> Impa
     added: moves_only_in(after, before),
     canceled: moves_only_in(before, after)
       .filter(move => { move.handover.until > now and not happened.has(move) }),
-    interrupted: before.approved.keys().filter(pickup => {
-      stop = before.agency.stops[pickup.stop]
-      stop.slot().covers(now) and not is_out(after.agency, pickup.dog, stop.walker, now)
-    }),
+    interrupted: dogs_left_out(before, after.agency, now),
   }
+}
+
+// The approved pickups whose dog is out at `now`, but isn't with that walker in `after`.
+pub fn dogs_left_out(before: Board, after: Agency, now: Instant) -> List<Pickup> {
+  claim lists_dogs_left_out(result, before, after, now)
+
+  before.approved.keys().filter(pickup => {
+    stop = before.agency.stops[pickup.stop]
+    stop.slot().covers(now) and not is_out(after, pickup.dog, stop.walker, now)
+  })
 }
 
 pub fn Impact.needs_review(self) -> Bool {
