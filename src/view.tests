@@ -223,6 +223,15 @@ test "sheets aren't printed from a plan that's out of date" {
   expect manager.press("{Tab.sheets.key}p").contains("out of date") and manager.app.printout is none
 }
 
+test "a plan from later than the clock isn't shown as today's, or printed" {
+  var manager = Manager()
+  manager.app = App(Board(Agency { ..back_and_forth, as_of: on(:wednesday, "7:00") }))
+  manager.now = on(:tuesday, "7:00")
+  expect manager.press("").contains("This is the plan as of Wed 6 Jan 07:00.")
+  expect manager.press("{Tab.sheets.key}p").contains("out of date") and manager.app.printout is none
+  expect manager.press("c\r\r").contains("Saved.") and manager.app.agency().as_of == manager.now
+}
+
 test "f finds the office visits that get a key to a moved dog" {
   var manager = Manager()
   screen = manager.press("l{page_down}j kk \rf")
