@@ -54,6 +54,11 @@ pub fn App.agency(self) -> read Agency { @desk.board.agency }
 
 // The board is left alone while the manager is being asked about it.
 pub fn App.tick(edit self, now: LocalTime) {
+  // Otherwise it's the plan for this very minute, or the manager is told that it isn't.
+  claim if @dialog is :closed and @desk.stage is :idle {
+    @agency().now() == now.instant() or @needs_check_in()
+  }
+
   if now == @last_tick or @dialog is not :closed or @desk.stage is not :idle { return }
   @last_tick = now
   _ = @desk.keep_time(now)
