@@ -54,7 +54,7 @@ pub fn App.agency(self) -> read Agency { @desk.board.agency }
 
 // The board is left alone while the manager is being asked about it.
 pub fn App.tick(edit self, now: LocalTime) {
-  // Otherwise it's the plan for this very minute, or the manager is told that it isn't.
+  // It's the plan for this very minute, or the manager is told that it isn't.
   claim if @dialog is :closed and @desk.stage is :idle {
     @agency().now() == now.instant() or @needs_check_in()
   }
@@ -64,7 +64,8 @@ pub fn App.tick(edit self, now: LocalTime) {
   _ = @desk.keep_time(now)
 }
 
-pub fn App.needs_check_in(self) -> Bool { @agency().now() < @last_tick.instant() }
+// The board can be ahead of the clock too, if that was set back.
+pub fn App.needs_check_in(self) -> Bool { @agency().as_of != @last_tick }
 
 pub fn App.complain(edit self, message: Str) { @notice = :problem(message) }
 
