@@ -8,7 +8,7 @@ import ./fixtures {
   agency_with, ana, back_and_forth, ben, cleo, common, heath, okafor_key, on, pip, rex, visit, walk,
 }
 import ./sample
-import ./week { LocalTime }
+import ./week { Day, LocalTime }
 
 const escape = "\x1b"
 const down = "\x1b[B"
@@ -147,6 +147,33 @@ test "a check-in that's left open asks about a handover that it would call off u
   expect manager.press("\r").contains("[ ] Tue 12 Jan 09:30  Okafor key 1: Ana → Ben")
   expect manager.press("\r").contains("Tue 19 Jan 09:30  Okafor key 1: Ana → Ben")
   expect manager.press("\r").contains("Saved.") and manager.key_holder() == "Ben"
+}
+
+test "a handover that came onto the sheets after the last change is asked about after a restart" {
+  // Rex's key leaves Cleo on Sunday, and only then starts going round between Ben and Ana.
+  var agency = agency_with([
+    walk(ben, :monday, "13:00", heath, [rex]),
+    visit(ben, :tuesday, "8:00"),
+    visit(ana, :wednesday, "8:00"),
+    walk(ana, :wednesday, "13:00", heath, [rex]),
+    walk(ana, :thursday, "9:00", heath, []),
+    walk(ben, :thursday, "9:00", heath, []),
+    walk(ben, :sunday, "9:00", heath, []),
+    walk(cleo, :sunday, "9:00", heath, []),
+  ])
+  agency.keys[okafor_key].holder = :walker(cleo)
+  var manager = Manager { ..Manager(), app: App(Board(agency)), file: json.encode(agency) }
+  for day in Day.all[..5] {
+    manager.now = on(day, "7:00")
+    if manager.press("").contains("Press c") { manager.press("c\r\r") }
+  }
+
+  screen = manager.press("{Tab.sheets.key}lll")
+  expect screen.contains("Ana, Thu 14 Jan") and screen.contains("Give Okafor key 1 to Ben at 09:30")
+
+  manager.app = App(Board(json.decode_saved<Agency>(manager.file)))
+  manager.now = on(:friday, "7:00", weeks_later: 1)
+  expect manager.press("c").contains("Thu 14 Jan 09:30  Okafor key 1: Ana → Ben")
 }
 
 test "a walk is added, edited and removed" {
