@@ -20,6 +20,8 @@ pub type Stage = idle | asking(Question) | reviewing(Frozen<Proposal>) | saving(
 pub type Desk {
   pub readonly board: Frozen<Board>,
   pub readonly stage: Stage = :idle,
+  // The board that a restart would begin with. `board` may have followed the clock since.
+  saved: Frozen<Board>,
   // What undo goes back to, with the latest last.
   history: List<Undo> = [],
 }
@@ -29,9 +31,19 @@ pub type Desk {
     changes.keeps_real_holders(@board, made.board.agency, made.change, made.answers)
       and keeps_passed(@board, made.board, made.board.agency.now(), made.answers)
   }
-  // Only saving a change moves a key, or alters what undo goes back to.
+  // Each handover on the sheets would still be asked about after a restart.
+  claim every key, trail in @board.trails {
+    every handover in trail.handovers {
+      if handover.at < @board.agency.now() + week.minutes_per_week {
+        @saved.trails.get(key) is some(kept) and kept.handovers.has(handover)
+      }
+    }
+  }
+  // Only saving a change moves a key, or alters what undo or a restart goes back to.
   claim every method except [finish_saving] {
-    identical(@history, old @history) and has_same_holders((old self).board.agency, @board.agency)
+    identical(@history, old @history)
+      and identical(@saved, old @saved)
+      and has_same_holders((old self).board.agency, @board.agency)
   }
 
 spec fn has_same_holders(one: Agency, other: Agency) -> Bool {
@@ -69,7 +81,10 @@ spec fn Desk.warns_of_dogs_out(self, now: LocalTime) -> Bool {
     or impact.lists_dogs_left_out(made.impact.interrupted, @board, made.board.agency, now.instant())
 }
 
-pub fn Desk.new(take board: Board) -> Desk { Desk { board: Frozen.of(board) } }
+pub fn Desk.new(take board: Board) -> Desk {
+  saved = Frozen.of(board)
+  Desk { board: saved, saved }
+}
 
 pub fn Desk.propose(edit self, take change: Change, now: LocalTime, answers: Answers = Map()) {
   claim if succeeds { @goes_by(answers, now) }
@@ -171,6 +186,7 @@ pub fn Desk.discard(edit self) { @stage = :idle }
 
 pub fn Desk.finish_saving(edit self) {
   claim if old @stage is :saving(made) { identical(@board.agency, made.board.agency) }
+  claim identical(@saved, @board)
 
   // Undo can go back to just before this change. It can go further only if no key changed hands.
   claim if old @stage is :saving(made) {
@@ -192,6 +208,7 @@ pub fn Desk.finish_saving(edit self) {
   }
 
   @board = Frozen.of(proposal.board)
+  @saved = @board
 }
 
 // Traces the keys from `now`. Returns false instead if that needs the manager's attention, because
