@@ -22,7 +22,7 @@
 - A walk is some minutes of pickups, a stay in one park, and as many minutes of drop-offs. Keys only pass during the stay. Nothing runs past midnight, and no travel time is added between a walker's stops.
 - Walkers who are at the office together pass a key through the office, as two handovers.
 - Each pickup is judged for the next time that its walk happens, by the computer's clock. Keys are traced for two weeks, so that each is sent back for the week after, and a change is warned about if one can't be.
-- If the clock is set back and that changes the plan, a check-in is needed.
+- The passing of time saves nothing. If it changes the sheets, or brings a handover onto them that the saved board doesn't have, a check-in is needed. That goes for a clock that's set back too.
 - When there aren't enough copies to go around, the earlier walk gets the key. A key that nobody else needs stays where it is.
 - On a walk that's under way, a pickup is approved if the walker has had the key since before setting out. A key that an edit puts with a walker counts as there all along. Taking an approved dog off such a walk is warned about.
 - A key's recorded place only changes when the manager says that a handover happened, or edits it on the Keys tab. If an edit puts the key somewhere new, that stands, whichever handovers happened.

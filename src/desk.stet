@@ -212,7 +212,7 @@ pub fn Desk.finish_saving(edit self) {
 }
 
 // Traces the keys from `now`. Returns false instead if that needs the manager's attention, because
-// a handover is due or the sheets would change.
+// a handover is due, or the sheets would change or outrun the saved board.
 pub fn Desk.keep_time(edit self, now: LocalTime) -> Bool {
   require @stage is :idle
   claim keeps_passed(old @board, @board, now.instant(), Map())
@@ -224,8 +224,16 @@ pub fn Desk.keep_time(edit self, now: LocalTime) -> Bool {
     panic("only the time has changed: {refusal.reason}")
   }
 
-  if Impact(@board, later).needs_review() { return false }
+  if Impact(@board, later).needs_review() or @outruns_saved(later) { return false }
   if not @unanswered(later, now, Map()).is_empty() { return false }
   @board = Frozen.of(later)
   true
+}
+
+// The saved board is only traced for two weeks from its own time, so it lacks the handovers for any
+// walk after that.
+fn Desk.outruns_saved(self, later: Board) -> Bool {
+  later.trails.any((key, _) => later.handovers_of(key).any(handover => {
+    not (@saved.trails.get(key) is some(kept) and kept.handovers.has(handover))
+  }))
 }
