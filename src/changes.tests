@@ -44,6 +44,15 @@ test "a name can't be used twice, however it's capitalized" {
   expect after([:set_park(heath, Park { name: "HEATH" })]).parks[heath].name == "HEATH"
 }
 
+test "neither a walker nor a park can have the office's name" {
+  name = each("the office", "The Office")
+  change: Change =
+    each(:set_walker(cleo, Walker { name, max_dogs: 1 }), :set_park(common, Park { name }))
+  expect after([change]) fails Refusal {
+    reason: "The name {name} is taken. Add something to tell the two apart.",
+  }
+}
+
 test "dogs may share a name, unless they share a home" {
   expect after([:set_dog(milo, Dog { name: "Rex", home: lind })]).dogs[milo].name == "Rex"
   expect after([:set_dog(pip, Dog { name: "Rex", home: okafor })]) fails Refusal { .. }
