@@ -69,6 +69,7 @@ pub data Agency {
 
 pub Agency is Json { is_saved = true }
 
+pub const office_name = "the office"
 pub const usual_visit_minutes = 15
 
 // Such a key is too late for the walk, since the pickups come first.
@@ -146,11 +147,11 @@ fn by_name<K: Key + Copy, V>(records: Map<K, V>, name: fn(V) -> Text) -> List<K>
 }
 
 pub fn Agency.holder_name(self, holder: Holder) -> Str {
-  if holder is :walker(id) { @walkers[id].name } else { "the office" }
+  if holder is :walker(id) { @walkers[id].name } else { office_name }
 }
 
 pub fn Agency.site_name(self, site: Site) -> Str {
-  if site is :park(id) { @parks[id].name } else { "the office" }
+  if site is :park(id) { @parks[id].name } else { office_name }
 }
 
 // As in "Okafor key 1".

@@ -1,7 +1,7 @@
 // The rules that every week's arrangement has to follow. Each is stated once for the prover, and
 // has a check that says what breaks it.
 import unicode { name_key }
-import ./agency { Agency, DogId, DoorKey, Feud, KeyId, Name, Stop, StopId }
+import ./agency { Agency, DogId, DoorKey, Feud, KeyId, Name, Stop, StopId, office_name }
 
 pub type Violation =
   | broken_link
@@ -18,12 +18,14 @@ pub spec fn tags_differ(agency: Agency) -> Bool {
   all_differ(agency.keys, key => (key.home, key.number))
 }
 
-// A sheet only has names to tell two walkers, parks, homes or housemates apart by.
+// A sheet only has names to tell two holders, places, homes or housemates apart by.
 pub spec fn names_differ(agency: Agency) -> Bool {
   all_differ(agency.walkers, walker => name_key(walker.name))
     and all_differ(agency.parks, park => name_key(park.name))
     and all_differ(agency.homes, home => name_key(home.owner))
     and all_differ(agency.dogs, dog => (dog.home, name_key(dog.name)))
+    and (every _, walker in agency.walkers { name_key(walker.name) != name_key(office_name) })
+    and (every _, park in agency.parks { name_key(park.name) != name_key(office_name) })
 }
 
 spec fn all_differ<K: Key, V, L: Key>(records: Map<K, V>, label: fn(V) -> L) -> Bool {
