@@ -13,7 +13,7 @@
 6. No walker and no dog is booked in two places at once.
 7. A change that the screen shows as made is never lost.
 8. A handover whose time has passed is never called off or altered until the manager has said whether it happened.
-9. No two copies of a home's key have the same tag, and no two walkers, parks, owners or dogs of one home have the same name.
+9. No two copies of a home's key have the same tag, and no two walkers, parks, owners or dogs of one home have the same name. No walker or park is named "the office".
 
 ## Other rules
 - The board repeats every week, so a move stays until it's moved back.

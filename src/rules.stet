@@ -135,6 +135,14 @@ fn check_names(agency: Agency) {
   if first_repeat(agency.dogs, dog => (dog.home, name_key(dog.name))) is some(id) {
     fail Violation.name_taken(agency.dogs[id].name)
   }
+
+  for _, walker in agency.walkers {
+    if name_key(walker.name) == name_key(office_name) { fail Violation.name_taken(walker.name) }
+  }
+
+  for _, park in agency.parks {
+    if name_key(park.name) == name_key(office_name) { fail Violation.name_taken(park.name) }
+  }
 }
 
 // The first record that has the same label as an earlier one.
