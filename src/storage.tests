@@ -1,6 +1,6 @@
 import sim
 import system { FakeDisk }
-import ./agency { DoorKey, Handover, KeyId, KeyMove }
+import ./agency { DogId, DoorKey, Handover, KeyId, KeyMove, StopId }
 import ./fixtures {
   agency_with, ana, ben, common, heath, lind, milo, okafor, okafor_key, on, pip, rex, walk,
 }
@@ -46,6 +46,15 @@ test "a file that was edited to break a rule isn't read" {
   io.save("board.json", json.encode(agency_with([walk(ana, :monday, "9:00", heath, [rex, milo])])))
   expect saved() fails Unreadable {
     reason: "Rex and Milo don't get along, so they can't both be on Ana's Mon 09:00 walk.",
+  }
+}
+
+test "a file that was edited to name a dog that isn't there says which stop to mend" {
+  var agency = copy with_ana
+  agency.stops[StopId(1)].dogs.push(DogId(9))
+  io.save("board.json", json.encode(agency))
+  expect saved() fails Unreadable {
+    reason: "Stop 1 names a walker, a park or a dog that isn't on the board, or is an office visit with dogs.",
   }
 }
 
