@@ -3,8 +3,9 @@ import ./fixtures {
   agency_with, ana, ben, cleo, common, heath, lind_key, milo, pip, rex, visit, walk,
 }
 
-fn verdict(stops: [Stop]) -> Text {
-  agency = agency_with(stops)
+fn verdict(stops: [Stop]) -> Text { verdict_on(agency_with(stops)) }
+
+fn verdict_on(agency: Agency) -> Text {
   enforce(agency) catch violation { return violation.explain(agency) }
   "fine"
 }
@@ -40,9 +41,10 @@ test "a dog can go out twice in a day, but not twice at once" {
     == "Rex is already on Ana's Mon 09:00 walk."
 }
 
-test "every id has to stand for a record" {
+test "every id has to stand for a record, and the message says which entry's doesn't" {
   var agency = agency_with([walk(ana, :monday, "9:00", heath, [rex])])
-  match each(0..8) {
+  mistake = each(0..8)
+  match mistake {
     0 => agency.dogs[pip].home = HomeId(9)
     1 => agency.feuds.push(Feud { dog: pip, rival: DogId(9) })
     2 => agency.keys[lind_key].home = HomeId(9)
@@ -53,5 +55,12 @@ test "every id has to stand for a record" {
     else => agency.stops[StopId(1)].dogs.push(DogId(9))
   }
 
-  expect enforce(agency) fails :broken_link
+  entry = match mistake {
+    0 => "Dog 2 "
+    1 => "The feud of dogs 2 and 9 "
+    2 | 3 => "Key 2 "
+    else => "Stop 1 "
+  }
+
+  expect verdict_on(agency).starts_with(entry)
 }
