@@ -4,7 +4,10 @@ import unicode { name_key }
 import ./agency { Agency, DogId, DoorKey, Feud, KeyId, Name, Stop, StopId, office_name }
 
 pub type Violation =
-  | broken_link
+  | broken_dog(DogId)
+  | broken_feud(Feud)
+  | broken_key(KeyId)
+  | broken_stop(StopId)
   | tag_taken(KeyId)
   | name_taken(Name)
   | feud(StopId, Feud)
@@ -12,6 +15,15 @@ pub type Violation =
   | dog_listed_twice(StopId, DogId)
   | walker_double_booked(StopId, StopId)
   | dog_double_booked(StopId, StopId, DogId)
+
+// Every id stands for a record, and only walks have dogs. The rest of the program relies on this
+// when it looks ids up.
+pub spec fn is_linked(agency: Agency) -> Bool {
+  agency.dogs.all((_, dog) => agency.homes.has(dog.home))
+    and agency.feuds.all(feud => agency.dogs.has(feud.dog) and agency.dogs.has(feud.rival))
+    and agency.keys.all((_, key) => is_key_linked(agency, key))
+    and agency.stops.all((_, stop) => is_stop_linked(agency, stop))
+}
 
 // On a sheet, a copy of a key is only known by its home and the number on its tag.
 pub spec fn tags_differ(agency: Agency) -> Bool {
@@ -77,7 +89,7 @@ pub spec fn follows_rules(agency: Agency) -> Bool {
 pub fn enforce(agency: Agency) {
   claim succeeds == follows_rules(agency)
 
-  if not is_linked(agency) { fail Violation.broken_link }
+  check_links(agency)
   check_tags(agency)
   check_names(agency)
   check_feuds(agency)
@@ -86,13 +98,26 @@ pub fn enforce(agency: Agency) {
   check_bookings(agency)
 }
 
-// Whether every id stands for a record, and only walks have dogs. The rest of the program relies on
-// this when it looks ids up.
-pub fn is_linked(agency: Agency) -> Bool {
-  agency.dogs.all((_, dog) => agency.homes.has(dog.home))
-    and agency.feuds.all(feud => agency.dogs.has(feud.dog) and agency.dogs.has(feud.rival))
-    and agency.keys.all((_, key) => is_key_linked(agency, key))
-    and agency.stops.all((_, stop) => is_stop_linked(agency, stop))
+fn check_links(agency: Agency) {
+  claim succeeds == is_linked(agency)
+
+  for id, dog in agency.dogs {
+    if not agency.homes.has(dog.home) { fail Violation.broken_dog(id) }
+  }
+
+  for feud in agency.feuds {
+    if not (agency.dogs.has(feud.dog) and agency.dogs.has(feud.rival)) {
+      fail Violation.broken_feud(feud)
+    }
+  }
+
+  for id, key in agency.keys {
+    if not is_key_linked(agency, key) { fail Violation.broken_key(id) }
+  }
+
+  for id, stop in agency.stops {
+    if not is_stop_linked(agency, stop) { fail Violation.broken_stop(id) }
+  }
 }
 
 fn is_key_linked(agency: Agency, key: DoorKey) -> Bool {
@@ -207,7 +232,12 @@ fn check_bookings(agency: Agency) {
 // `agency` is the one that broke the rule.
 pub fn Violation.explain(self, agency: Agency) -> Text {
   match self {
-    :broken_link => "An entry names something that isn't on the board, or an office visit has dogs."
+    // Only a file that was edited by hand has these, so they go by the ids that are in it.
+    :broken_dog(id) => "Dog {Int(id)} names a home that isn't on the board."
+    :broken_feud(feud) =>
+      "The feud of dogs {Int(feud.dog)} and {Int(feud.rival)} names one that isn't on the board."
+    :broken_key(id) => "Key {Int(id)} names a home or a walker that isn't on the board."
+    :broken_stop(id) => "Stop {Int(id)} names a walker, a park or a dog that isn't on the board, or is an office visit with dogs."
     :tag_taken(key) =>
       "Two copies are tagged {agency.key_name(key)}. Give each a number of its own."
     :name_taken(name) => "The name {name} is taken. Add something to tell the two apart."
