@@ -30,14 +30,18 @@ pub spec fn tags_differ(agency: Agency) -> Bool {
   all_differ(agency.keys, key => (key.home, key.number))
 }
 
-// A sheet only has names to tell two holders, places, homes or housemates apart by.
+// A sheet only has names to tell two walkers, parks, homes or housemates apart by.
 pub spec fn names_differ(agency: Agency) -> Bool {
   all_differ(agency.walkers, walker => name_key(walker.name))
     and all_differ(agency.parks, park => name_key(park.name))
     and all_differ(agency.homes, home => name_key(home.owner))
     and all_differ(agency.dogs, dog => (dog.home, name_key(dog.name)))
-    and (every _, walker in agency.walkers { name_key(walker.name) != name_key(office_name) })
-    and (every _, park in agency.parks { name_key(park.name) != name_key(office_name) })
+}
+
+// On a sheet, the office is both a holder of keys and a place.
+pub spec fn office_stands_out(agency: Agency) -> Bool {
+  (every _, walker in agency.walkers { name_key(walker.name) != name_key(office_name) })
+    and every _, park in agency.parks { name_key(park.name) != name_key(office_name) }
 }
 
 spec fn all_differ<K: Key, V, L: Key>(records: Map<K, V>, label: fn(V) -> L) -> Bool {
@@ -79,6 +83,7 @@ pub spec fn follows_rules(agency: Agency) -> Bool {
   is_linked(agency)
     and tags_differ(agency)
     and names_differ(agency)
+    and office_stands_out(agency)
     and keeps_rivals_apart(agency)
     and groups_fit(agency)
     and lists_dogs_once(agency)
@@ -92,6 +97,7 @@ pub fn enforce(agency: Agency) {
   check_links(agency)
   check_tags(agency)
   check_names(agency)
+  check_office_name(agency)
   check_feuds(agency)
   check_repeats(agency)
   check_group_sizes(agency)
@@ -160,6 +166,10 @@ fn check_names(agency: Agency) {
   if first_repeat(agency.dogs, dog => (dog.home, name_key(dog.name))) is some(id) {
     fail Violation.name_taken(agency.dogs[id].name)
   }
+}
+
+fn check_office_name(agency: Agency) {
+  claim succeeds == office_stands_out(agency)
 
   for _, walker in agency.walkers {
     if name_key(walker.name) == name_key(office_name) { fail Violation.name_taken(walker.name) }
