@@ -2,7 +2,7 @@
 // a handover that may have happened, then reviewed if it affects any key, then saved, and only then
 // shown. There are no ports here, so the caller says what time it is.
 import ./agency { Agency, KeyId, KeyMove }
-import ./board { Answers, Board }
+import ./board { Answers, Board, Pickup }
 import ./changes { Change, Refusal, Undo }
 import ./check_in { CheckIn }
 import ./impact { Impact }
@@ -73,12 +73,12 @@ spec fn Desk.goes_by(self, answers: Answers, now: LocalTime) -> Bool {
   }
 }
 
-// An edit that's about to be saved has a warning for each dog that it takes off a walk that's under
-// way at `now`.
-spec fn Desk.warns_of_dogs_out(self, now: LocalTime) -> Bool {
+// If an edit is about to be saved, each dog that it takes off a walk that's under way at `now` is
+// one that the manager was `warned` about.
+spec fn Desk.leaves_out_only(self, warned: [Pickup], now: LocalTime) -> Bool {
   :saving(made) = @stage else return true
   made.change is :check_in
-    or impact.lists_dogs_left_out(made.impact.interrupted, @board, made.board.agency, now.instant())
+    or impact.lists_dogs_left_out(warned, @board, made.board.agency, now.instant())
 }
 
 pub fn Desk.new(take board: Board) -> Desk {
@@ -88,7 +88,7 @@ pub fn Desk.new(take board: Board) -> Desk {
 
 pub fn Desk.propose(edit self, take change: Change, now: LocalTime, answers: Answers = Map()) {
   claim if succeeds { @goes_by(answers, now) }
-  claim if succeeds { @warns_of_dogs_out(now) }
+  claim if succeeds { @leaves_out_only([], now) }
 
   board = changes.applied(@board, change, now, answers)
   at_stake = @unanswered(board, now, answers)
@@ -161,7 +161,9 @@ pub fn Desk.answer(edit self, now: LocalTime) {
 // or leaves out a dog that has since been collected, the change is worked out again instead.
 pub fn Desk.accept(edit self, now: LocalTime) {
   claim if old @stage is :reviewing(reviewed) { @goes_by(reviewed.answers, now) }
-  claim if succeeds { @warns_of_dogs_out(now) }
+  claim if succeeds and old @stage is :reviewing(reviewed) {
+    @leaves_out_only(reviewed.impact.interrupted, now)
+  }
 
   :reviewing(proposal) = replace(edit @stage, :idle) else panic("there's nothing to accept")
   (change, answers) = (proposal.change, proposal.answers)
