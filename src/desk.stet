@@ -122,6 +122,7 @@ pub fn Desk.propose_undo(edit self, now: LocalTime) {
   }
 
   claim if succeeds { @goes_by(Map(), now) }
+  claim if succeeds { @leaves_out_only([], now) }
 
   undo = @history.last() else fail Refusal { reason: "There's nothing to undo." }
   @propose(:restore(undo), now)
@@ -146,6 +147,9 @@ pub fn Desk.fill_in(edit self, take list: CheckIn) {
 // Works the change out again, with the answers that were filled in.
 pub fn Desk.answer(edit self, now: LocalTime) {
   claim if old @stage is :asking(question) { @goes_by(question.list.answers(), now) }
+  claim if succeeds and old @stage is :asking(question) and question.change is not :check_in {
+    @leaves_out_only([], now)
+  }
 
   :asking(Question { change, list }) = replace(edit @stage, :idle) else panic("nothing was asked")
   answers = list.answers()
