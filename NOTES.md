@@ -1,13 +1,9 @@
 # Notes
 
 ## Open questions
-- Does an answer still count if the meeting ends before the change is accepted? It does, since one answer is enough for a change. So if the manager says no at 10:15, the walkers hand over at 10:20 and the change is accepted at 10:31, the key is recorded with the wrong one. It could ask again instead.
-- Should a handover from more than seven days after the last save start ticked in a check-in? It's listed, as rule 8 needs, but starts unticked, since it may never have been on a sheet. It may also have been printed, because printing saves nothing.
 - Should a handover start ticked if it was already over when it was saved? A check-in is worked out as of when it was opened, so one that's left open can plan such a handover. The next check-in starts with it ticked, though no walker was told of it.
 - Is two weeks long enough to trace keys for? After a longer absence a check-in lists only those two weeks, and any key that has moved since has to be put right on the Keys tab.
-- Should a key that an edit puts with a walker in the middle of a walk approve that walk's pickups? It does, since the edit is taken as a correction and the dog may be out. It could ask when the key arrived instead.
 - Should a check-in keep to the printed sheets when another plan is just as good? For a home with several copies, it may send another copy, or use another meeting, though every handover was made. The review shows that, but the sheets have to be printed again.
-- Should each board have sheets of its own? They're written to sheets/ in the working folder, so printing a second board there, such as the sample, replaces the first one's file for that day.
 
 ## Rules that must always hold
 1. Each copy of a key is in exactly one place at a time, and nobody is asked to hand over a key that they don't have.
@@ -31,11 +27,15 @@
 - When there aren't enough copies to go around, the earlier walk gets the key. A key that nobody else needs stays where it is.
 - On a walk that's under way, a pickup is approved if the walker has had the key since before setting out. Taking an approved dog off such a walk is warned about.
 - A key's recorded place only changes when the manager says that a handover happened, or edits it on the Keys tab. If an edit puts the key somewhere new, that stands, whichever handovers happened.
+- A key that an edit puts with a walker in mid-walk is a correction, and approves that walk.
 - A handover's time has passed once its minute is over, so from 09:31 for one at 09:30. It keeps that time on the sheets. A change alters it if the two would no longer be together at that time, or would part at another.
 - In a check-in, a handover starts unticked until its meeting is over. One that's left unticked during its meeting stays planned, and is asked about again. A tick also counts for that key's earlier handovers.
+- A handover from more than seven days after the last save starts unticked. If the board has followed the clock since that save, the days count from the time of its plan.
 - A change only asks about the keys that it affects. The answer is saved with the change, so going back from the review drops both, and the handover is asked about again.
+- An answer still counts if its meeting ends before the change is accepted.
 - Undo goes back to the start of the session, but not past a handover that the manager said had happened. Undoing an edit doesn't move a key that has been handed on since.
 - Today's sheet leaves out the stops that are over. A sheet warns of an incompatible dog in the same park, and none is printed while a check-in is needed.
+- Boards that are run from one folder share their sheets folder.
 - Suggested office visits last 15 minutes, between 07:00 and 19:00, and are as late as they can be. One that drops a key off ends before the one that fetches it, so a fix that needs both walkers there at once has to be added by hand.
 - A new home comes with one key, in the office. All of a home's dogs share its keys.
 - Names that differ only in case, or in spaces at either end, are the same name.
