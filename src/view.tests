@@ -5,7 +5,8 @@ import extra/tui { Frame }
 import ./agency { Agency, Park, ParkId, Stop, StopId }
 import ./board { Board, Pickup }
 import ./fixtures {
-  agency_with, ana, back_and_forth, ben, cleo, common, heath, okafor_key, on, pip, rex, visit, walk,
+  agency_with, ana, back_and_forth, ben, cleo, common, heath, lind_key, milo, okafor_key, on, pip,
+  rex, visit, walk,
 }
 import ./sample
 import ./week { Day, LocalTime }
@@ -526,4 +527,20 @@ test "a key that arrives during a walk doesn't approve its pickup, and is still 
   expect manager.press("").contains("Okafor key 1 reached Ben after")
   (_, bens) = manager.sheets()
   expect bens.contains("DO NOT COLLECT Rex") and bens.contains("Give Okafor key 1 to Cleo at 10:30")
+}
+
+// Ana gives Ben both homes' keys at 9:30.
+fn two_handovers() -> Agency {
+  var agency = Agency { ..friday(), feuds: [] }
+  agency.keys[lind_key].holder = :walker(ana)
+  agency.stops[bens_afternoon].dogs.push(milo)
+  agency
+}
+
+test "j and k move in a check-in" {
+  var manager = Manager.start(two_handovers(), "11:00")
+  (okafors, linds) = ("Fri 8 Jan 09:30  Okafor key 1", "Fri 8 Jan 09:30  Lind key 1")
+  screen = manager.press("cj ")
+  expect screen.contains("[x] {okafors}") and screen.contains("[ ] {linds}")
+  expect manager.press("k ").contains("[ ] {okafors}")
 }
