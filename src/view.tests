@@ -2,7 +2,7 @@
 import json
 import random
 import extra/tui { Frame }
-import ./agency { Agency, Park, ParkId, Stop, StopId }
+import ./agency { Agency, Dog, DogId, DoorKey, Home, HomeId, KeyId, Park, ParkId, Stop, StopId }
 import ./board { Board, Pickup }
 import ./fixtures {
   agency_with, ana, back_and_forth, ben, cleo, common, heath, lind_key, milo, okafor_key, on, pip,
@@ -12,6 +12,7 @@ import ./sample
 import ./week { Day, LocalTime }
 
 const escape = "\x1b"
+const up = "\x1b[A"
 const down = "\x1b[B"
 const right = "\x1b[C"
 const clear_field = "\x15"
@@ -543,4 +544,29 @@ test "j and k move in a check-in" {
   screen = manager.press("cj ")
   expect screen.contains("[x] {okafors}") and screen.contains("[ ] {linds}")
   expect manager.press("k ").contains("[ ] {okafors}")
+}
+
+test "in any list of handovers, j and k do just what the arrows do" (seed: u32) {
+  set_time_limit(120s)
+
+  // There are more rows than fit. They're listed by a check-in, or by removing Ben's first walk.
+  var agency = two_handovers(), rng = random.new(seed)
+  for number in 3..18 {
+    agency.homes[HomeId(number)] = Home { owner: "Owner{number}", address: "" }
+    agency.dogs[DogId(number + 1)] = Dog { name: "Dog{number}", home: HomeId(number) }
+    agency.keys[KeyId(number)] = DoorKey { home: HomeId(number), number: 1, holder: :walker(ana) }
+    agency.stops[bens_afternoon].dogs.push(DogId(number + 1))
+  }
+
+  agency.walkers[ben].max_dogs = 20
+  var by_letters = Manager.start(agency, "10:15"), by_arrows = Manager.start(agency, "10:15")
+  opening = ["c", "{page_down}x"][rng.below(2)]
+  expect by_letters.press(opening).contains(question)
+    and by_arrows.press(opening).contains(question)
+  for _ in 0..6 {
+    (letter, arrow) = [("j", down), ("k", up)][rng.below(2)]
+    times = 1 + rng.below(20)
+    expect by_letters.press("{letter.repeat(times)} ") == by_arrows.press("{arrow.repeat(times)} ")
+    expect by_letters.selection() == by_arrows.selection()
+  }
 }
