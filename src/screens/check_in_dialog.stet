@@ -46,5 +46,7 @@ fn ticks(edit list: CheckIn, agency: Agency) {
     ui.text("[{if due.has_happened { "x" } else { " " }}] {wording.key_move(agency, due.move)}")
   })
 
+  if list.selected > 0 and ui.is_pressed(:char('k')) { list.selected -= 1 }
+  if list.selected + 1 < list.moves.size and ui.is_pressed(:char('j')) { list.selected += 1 }
   if ui.is_pressed(:char(' '), help: "tick or untick") { list.toggle() }
 }
