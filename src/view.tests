@@ -1,6 +1,7 @@
 // These type into the sample agency's board, with no terminal.
 import json
 import random
+import time { Date }
 import extra/tui { Frame }
 import ./agency { Agency, Dog, DogId, DoorKey, Home, HomeId, KeyId, Park, ParkId, Stop, StopId }
 import ./board { Board, Pickup }
@@ -569,4 +570,25 @@ test "in any list of handovers, j and k do just what the arrows do" (seed: u32) 
     expect by_letters.press("{letter.repeat(times)} ") == by_arrows.press("{arrow.repeat(times)} ")
     expect by_letters.selection() == by_arrows.selection()
   }
+}
+
+// The words in the dialog that's open, however they're wrapped.
+fn dialog_text(screen: Str) -> Text {
+  screen.lines().flat_map(line => (line.split_text("│").get(1) else "").words().list()).join(" ")
+}
+
+fn says_it_stops_at(screen: Str, time: Str) -> Bool {
+  dialog_text(screen)
+    .contains("Handovers after {time} aren't listed. Check where each key is on the Keys tab.")
+}
+
+test "a check-in after more than two weeks says that it doesn't list everything" {
+  (now, is_cut_short) =
+    each((on(:friday, "7:00"), true), (on(:tuesday, "7:00"), false), (on(:tuesday, "7:01"), true))
+  as_of = LocalTime { date: Date { year: 2026, month: 12, day: 22 }, minute: 7 * 60 }
+  var manager = Manager { ..Manager(), app: App(Board(Agency { ..back_and_forth, as_of })), now }
+  screen = manager.press("c")
+  expect screen.count("Okafor key 1:") == 4
+  expect screen.contains("[x] Tue 22 Dec 09:30") and screen.contains("[ ] Thu 31 Dec 09:30")
+  expect says_it_stops_at(screen, "Tue 5 Jan 07:00") == is_cut_short
 }
