@@ -9,6 +9,7 @@ import ./fixtures {
   agency_with, ana, back_and_forth, ben, cleo, common, heath, lind_key, milo, okafor_key, on, pip,
   rex, visit, walk,
 }
+import ./generated { any_agency, minutes_after }
 import ./sample
 import ./week { Day, LocalTime }
 
@@ -591,4 +592,24 @@ test "a check-in after more than two weeks says that it doesn't list everything"
   expect screen.count("Okafor key 1:") == 4
   expect screen.contains("[x] Tue 22 Dec 09:30") and screen.contains("[ ] Thu 31 Dec 09:30")
   expect says_it_stops_at(screen, "Tue 5 Jan 07:00") == is_cut_short
+}
+
+test "any check-in that outlasts its plan says where its list stops, however long that is" (
+  seed: u32,
+) {
+  set_time_limit(120s)
+  var rng = random.new(seed), agency = any_agency(edit rng)
+  if rng.below(3) == 0 { agency.keys.clear() }
+
+  fortnight = 14 * 24 * 60
+  away = fortnight + [0, 1, -rng.below(fortnight), rng.below(fortnight)][rng.below(4)]
+  now = minutes_after(agency.as_of, away)
+  var manager = Manager { ..Manager(), app: App(Board(agency)), now }
+  manager.press("c")
+
+  // It goes by when the check-in was opened.
+  manager.now = minutes_after(now, 5)
+  screen = manager.press("")
+  expect says_it_stops_at(screen, week.instant_text(agency.now() + fortnight)) == (away > fortnight)
+  expect screen.contains("aren't listed") == (away > fortnight) and screen.contains("go ahead")
 }
