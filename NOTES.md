@@ -2,7 +2,6 @@
 
 ## Open questions
 - Should a handover start ticked if it was already over when it was saved? A check-in is worked out as of when it was opened, so one that's left open can plan such a handover. The next check-in starts with it ticked, though no walker was told of it.
-- Is two weeks long enough to trace keys for? After a longer absence a check-in lists only those two weeks, and any key that has moved since has to be put right on the Keys tab.
 - Should a check-in keep to the printed sheets when another plan is just as good? For a home with several copies, it may send another copy, or use another meeting, though every handover was made. The review shows that, but the sheets have to be printed again.
 
 ## Rules that must always hold
@@ -31,6 +30,7 @@
 - A handover's time has passed once its minute is over, so from 09:31 for one at 09:30. It keeps that time on the sheets. A change alters it if the two would no longer be together at that time, or would part at another.
 - In a check-in, a handover starts unticked until its meeting is over. One that's left unticked during its meeting stays planned, and is asked about again. A tick also counts for that key's earlier handovers.
 - A handover from more than seven days after the last save starts unticked. If the board has followed the clock since that save, the days count from the time of its plan.
+- A check-in that's opened more than 14 days after the time of its plan says when its list stops, and to check the Keys tab, even if none are due. A board with no handovers catches up with the clock by itself, and its check-in still says so if it skipped more than 14 days to do that, until the next save.
 - A change only asks about the keys that it affects. The answer is saved with the change, so going back from the review drops both, and the handover is asked about again.
 - An answer still counts if its meeting ends before the change is accepted.
 - Undo goes back to the start of the session, but not past a handover that the manager said had happened. Undoing an edit doesn't move a key that has been handed on since.

@@ -7,6 +7,7 @@ import ./changes { Change, Refusal, Undo }
 import ./check_in { CheckIn }
 import ./impact { Impact }
 import ./rescue
+import ./routes
 import ./week { Instant, LocalTime }
 
 // The answers are saved with the change, or else dropped with it.
@@ -22,6 +23,8 @@ pub type Desk {
   pub readonly stage: Stage = :idle,
   // The board that a restart would begin with. `board` may have followed the clock since.
   saved: Frozen<Board>,
+  // Keys have been traced without a gap from the last save up to this time.
+  pub readonly traced_until: Instant,
   // What undo goes back to, with the latest last.
   history: List<Undo> = [],
 }
@@ -83,7 +86,7 @@ spec fn Desk.leaves_out_only(self, warned: [Pickup], now: LocalTime) -> Bool {
 
 pub fn Desk.new(take board: Board) -> Desk {
   saved = Frozen.of(board)
-  Desk { board: saved, saved }
+  Desk { board: saved, saved, traced_until: routes.horizon(saved.agency) }
 }
 
 pub fn Desk.propose(edit self, take change: Change, now: LocalTime, answers: Answers = Map()) {
@@ -215,6 +218,7 @@ pub fn Desk.finish_saving(edit self) {
 
   @board = Frozen.of(proposal.board)
   @saved = @board
+  @traced_until = routes.horizon(@board.agency)
 }
 
 // Traces the keys from `now`. Returns false instead if that needs the manager's attention, because
@@ -233,6 +237,7 @@ pub fn Desk.keep_time(edit self, now: LocalTime) -> Bool {
   if Impact(@board, later).needs_review() or @outruns_saved(later) { return false }
   if not @unanswered(later, now, Map()).is_empty() { return false }
   @board = Frozen.of(later)
+  if now.instant() <= @traced_until { @traced_until = routes.horizon(@board.agency) }
   true
 }
 

@@ -7,6 +7,9 @@ import ./week { Instant, minutes_per_week }
 // The second week is traced so that the first one's handovers send each key back for it.
 pub const weeks_traced = 2
 
+// No handover is planned for this time or later.
+pub fn horizon(agency: Agency) -> Instant { agency.now() + weeks_traced * minutes_per_week }
+
 // An agency's meetings, listed under each holder who's there.
 pub type Network { pub readonly agency: read Agency, meetings: Map<Holder, List<Meeting>> }
   claim every _, attended in @meetings {
@@ -30,7 +33,7 @@ pub fn Network.new(agency: Agency) -> Network {
 pub fn Network.routes_from(self, origin: Holder, since: Instant) -> List<Trail> {
   claim every route in result { route.is_possible(@agency) }
 
-  horizon = @agency.now() + weeks_traced * minutes_per_week
+  end = horizon(@agency)
   var routes: List<Trail> = [Trail.new(origin, since)], explored = 0
   var earliest = Map.of_pairs([(origin, since)])
   while explored < routes.size {
@@ -38,7 +41,7 @@ pub fn Network.routes_from(self, origin: Holder, since: Instant) -> List<Trail> 
     explored += 1
     for meeting in @meetings[route.last_holder()] {
       handover = next_handover(meeting, route.last_holder(), route.last_moved()) else continue
-      if handover.at >= (earliest.get(handover.to) else horizon) { continue }
+      if handover.at >= (earliest.get(handover.to) else end) { continue }
 
       earliest[handover.to] = handover.at
       var longer = copy route

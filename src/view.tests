@@ -613,3 +613,13 @@ test "any check-in that outlasts its plan says where its list stops, however lon
   expect says_it_stops_at(screen, week.instant_text(agency.now() + fortnight)) == (away > fortnight)
   expect screen.contains("aren't listed") == (away > fortnight) and screen.contains("go ahead")
 }
+
+test "a board that has kept up with the clock for weeks has no gap to warn of" {
+  var manager = Manager.start(friday(rex_is_on: anas_afternoon), "7:00")
+  for weeks in 1..=3 {
+    manager.now = on(:friday, "7:00", weeks_later: weeks)
+    screen = manager.press("c")
+    expect screen.contains("None are due") and not screen.contains("aren't listed")
+    manager.press(escape)
+  }
+}
