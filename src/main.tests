@@ -6,7 +6,7 @@ import extra/tui
 import server/scenarios {
   HostProcess, becomes_true, read_file, run_command, start_command, write_file,
 }
-import ./fixtures { agency_with, ana, ben, heath, rex, walk }
+import ./fixtures { agency_with, ana, ben, heath, pip, rex, walk }
 
 fn screen(program: HostProcess) -> Text {
   var pane = tui.Pane.new(80, 24, 0)
@@ -139,5 +139,23 @@ test "a handover whose time has passed is asked about after a save and a kill" w
     expect screen(second)
       .lines()
       .any(line => line.words().list() == ["Okafor", "key", "1", "Ben", "0"])
+  })
+}
+
+test "a misspelled field is named, with the stop that it's in" with scenarios {
+  scenarios.run(main, autostart: false, () => {
+    (right, wrong, message) = each(
+      (`"feuds"`, `"fueds"`, `"fueds": isn't known`),
+      (`"dogs":[2]`, `"dgos":[2]`, `Stop 2, at "stops[1][1].dgos": isn't known`),
+    )
+    agency = agency_with([
+      walk(ana, :monday, "9:00", heath, [rex]),
+      walk(ben, :friday, "9:00", heath, [pip]),
+    ])
+    edited = json.encode(agency).replace(right, wrong)
+    write_file("dogwalks.json", edited)
+    result = run_command("")
+    expect result.exit_code == 1 and result.stderr.contains(message)
+    expect read_file("dogwalks.json") == edited
   })
 }
