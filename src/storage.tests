@@ -1,3 +1,4 @@
+import random
 import sim
 import system { FakeDisk }
 import ./agency { DogId, DoorKey, Handover, KeyId, KeyMove, StopId }
@@ -130,4 +131,42 @@ test "a save that succeeds survives a power cut, and one that doesn't leaves a w
 
   Disk.restart(Sim.below(9))
   expect saved() == with_ben or (saved() == with_ana and not has_succeeded)
+}
+
+test "whichever name in a file is misspelled, the message shows it safely, and says where" (
+  seed: u32,
+) {
+  var rng = random.new(seed)
+  agency = any_board(seed).agency
+
+  // Each name ends where one of these pieces does.
+  var pieces = json.encode(agency).split_text(`":`).map(piece => "{piece}")
+  at = rng.below(pieces.size - 1)
+  name = pieces[at].cut_last('"').1 else panic("a name is in quotes")
+  (slip, shown) = [
+    ("x", "x"),
+    (" é.[0]", " é.[0]"),
+    (`\u001b[2J\n`, `\u001b[2J\n`),
+    ("\u{9b}2J\u{7f}\u{202e}", "\u{fffd}2J\u{fffd}\u{fffd}"),
+  ][rng.below(4)]
+  misspelled = "{name}{shown}"
+  pieces[at].add(slip)
+  edited = pieces.join(`":`)
+  io.save("board.json", edited)
+  reason = {
+    _ = saved()
+    ""
+  } catch Unreadable(refusal) {
+    refusal.reason
+  }
+
+  expect reason.contains("{misspelled}\"") and not reason.chars.any(c => c.is_unsafe_to_print())
+
+  doc = json.parse(edited)
+  for (table, kind) in [("stops", "Stop"), ("keys", "Key"), ("dogs", "Dog"), ("homes", "Home")] {
+    for entry in doc.at(table).as_list() else continue {
+      is_at_fault = not json.encode(agency).contains(entry.json())
+      expect reason.starts_with("{kind} {entry.item(0).int()}, ") == is_at_fault
+    }
+  }
 }
