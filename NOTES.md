@@ -39,6 +39,6 @@
 - Suggested office visits last 15 minutes, between 07:00 and 19:00, and are as late as they can be. One that drops a key off ends before the one that fetches it, so a fix that needs both walkers there at once has to be added by hand.
 - A new home comes with one key, in the office. All of a home's dogs share its keys.
 - Names that differ only in case, or in spaces at either end, are the same name.
-- A file that was edited by hand to break a rule isn't opened, and the message says what to mend.
+- A file that was edited by hand to break a rule isn't opened, and the message says what to mend. A misspelled field is given as it's spelled, with its place and its record's id, and with any control characters replaced.
 - A walker, a park or a home can't be removed while a stop, a dog or a key outside the office depends on it. Removing a dog takes it off its walks.
 - If another window has changed the file, a save or a printout is refused, and the newer board is loaded.

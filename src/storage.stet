@@ -2,6 +2,7 @@
 import file_changes { Snapshot }
 import io
 import json
+import printf
 import ./agency { Agency }
 import ./board { Board }
 import ./changes
@@ -36,6 +37,35 @@ pub fn BoardFile.has_changed(self) -> Bool fails io.Error {
 }
 
 fn decode(bytes: [u8]) -> Board {
-  agency = json.decode_saved<Agency>(bytes) catch e { fail Unreadable { reason: "{e}" } }
+  agency = json.decode_saved<Agency>(bytes) catch e {
+    fail Unreadable { reason: explain(e, bytes) }
+  }
+
   changes.checked(agency) catch refusal { fail Unreadable { reason: refusal.reason } }
+}
+
+// An error's own text is meant for a log, so it hides the names that only the file has.
+fn explain(error: json.Error, bytes: [u8]) -> Text {
+  if error.path.is_empty() { return "{error}" }
+  record = record_at(error.path, bytes).map(name => "{name}, at ") else ""
+  printf.replace_control_chars("{record}\"{error.path}\": {error.reason}")
+}
+
+// As in "Stop 7". A path such as stops[1][1].dogs only has the record's position in its list.
+fn record_at(path: Str, bytes: [u8]) -> Text? {
+  (list, some(rest)) = path.cut('[') else return none
+  kind = try kind_in(list)
+  position = try rest.cut(']').0.to_int()
+  doc = json.parse(bytes) catch _ { return none }
+  "{kind} {try doc.at(list).item(position).item(0).as_int()}"
+}
+
+table kind_in(list: Str) -> Str? {
+  "walkers" => "Walker"
+  "parks"   => "Park"
+  "homes"   => "Home"
+  "dogs"    => "Dog"
+  "keys"    => "Key"
+  "stops"   => "Stop"
+  else      => none
 }
