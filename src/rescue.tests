@@ -33,3 +33,10 @@ test "no visit helps if the key is in use, or the time has gone" {
   )
   expect suggested(stops) fails Refusal { .. }
 }
+
+test "both walkers go to the office at once, if there's no time for one after the other" {
+  stops = [walk(ben, :monday, "11:15", common, [rex]), walk(ana, :monday, "9:00", heath, [rex])]
+  expect suggested(stops) == ["Mon 4 Jan 11:00  Ana", "Mon 4 Jan 11:00  Ben"]
+  expect suggested(stops + [visit(ben, :monday, "11:00")]) == ["Mon 4 Jan 11:00  Ana"]
+  expect suggested(stops + [visit(ana, :monday, "11:00")]) == ["Mon 4 Jan 11:00  Ben"]
+}

@@ -623,3 +623,16 @@ test "a board that has kept up with the clock for weeks has no gap to warn of" {
     manager.press(escape)
   }
 }
+
+test "f sends both walkers to the office at once, and both pickups are then approved" {
+  var manager = Manager.start(
+    friday_with([
+      walk(ana, :friday, "9:00", heath, [rex]),
+      walk(ben, :friday, "11:15", common, [rex]),
+    ]),
+    "7:00",
+  )
+  screen = manager.press("nf")
+  expect screen.contains("Fri 8 Jan 11:00  Ana") and screen.contains("Fri 8 Jan 11:00  Ben")
+  expect manager.press("\r").contains("Saved.") and manager.app.board().approved.size == 2
+}
