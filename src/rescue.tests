@@ -1,5 +1,8 @@
-import ./agency { StopId }
-import ./fixtures { agency_with, ana, ben, common, heath, milo, pip, rex, visit, walk }
+import random
+import ./agency { DogId, Site, StopId }
+import ./fixtures {
+  agency_with, ana, ben, cleo, common, heath, milo, okafor, okafor_key, pip, rex, visit, walk,
+}
 import ./wording
 
 // The visits that are suggested for the first dog on the first stop.
@@ -39,4 +42,58 @@ test "both walkers go to the office at once, if there's no time for one after th
   expect suggested(stops) == ["Mon 4 Jan 11:00  Ana", "Mon 4 Jan 11:00  Ben"]
   expect suggested(stops + [visit(ben, :monday, "11:00")]) == ["Mon 4 Jan 11:00  Ana"]
   expect suggested(stops + [visit(ana, :monday, "11:00")]) == ["Mon 4 Jan 11:00  Ben"]
+}
+
+// Ana has the key, and everyone is busy for most of a short Monday morning.
+fn any_morning(seed: u32) -> Board {
+  var rng = random.new(seed), stops = List<Stop>()
+  for (walker, dog) in [(ana, rex), (ben, pip), (cleo, milo)] {
+    var start = 7 * 60 + [0, 15][rng.below(2)]
+    while start < 9 * 60 {
+      stay = [5, 10, 15, 15, 30, 45][rng.below(6)]
+      site = [Site.office, :park(heath), :park(common), :park(common)][rng.below(4)]
+      dogs: List<DogId> = if site != :office and rng.below(2) == 0 { [dog] } else { [] }
+      stops.push(Stop { walker, day: :monday, start, travel: 0, stay, site, dogs })
+      start += stay + [0, 0, 15, 15, 20][rng.below(5)]
+    }
+  }
+
+  var agency = Agency { ..agency_with(stops), feuds: [] }
+  agency.dogs[milo].home = okafor
+  Board(agency)
+}
+
+// The last quarter hour at which it would help for the pickup's walker, someone who carries the
+// key, or both together, to go to the office.
+fn last_helpful_time(board: Board, pickup: Pickup) -> Int? {
+  (walk, trail) = (board.agency.stops[pickup.stop], board.trails[okafor_key])
+  for start in reverse 7 * 4..=walk.start / 15 {
+    for giver in [ana, ben, cleo] {
+      if giver != ana and not trail.handovers.any(step => step.to == :walker(giver)) { continue }
+      parties: List<List<WalkerId>> = [[giver], [walk.walker], [giver, walk.walker]]
+      for goers in parties {
+        visits = goers.map(goer => Stop.office_visit(goer, :monday, start * 15))
+        outcome = changes.applied(board, :add_stops(visits, pickup), board.agency.as_of) catch _ {
+          continue
+        }
+
+        if outcome.approved.has(pickup) { return start * 15 }
+      }
+    }
+  }
+
+  none
+}
+
+test "whenever office visits at some quarter hour would help, a fix is found" (seed: u32) {
+  set_time_limit(120s)
+  board = any_morning(seed)
+  for pickup in board.stranded() {
+    latest = last_helpful_time(board, pickup) else continue
+    change = suggest(board, pickup, board.agency.as_of)
+    expect changes.applied(board, change, board.agency.as_of).approved.has(pickup)
+    if change is :add_stops([one, other], _) and one.start == other.start {
+      expect one.start == latest
+    }
+  }
 }
