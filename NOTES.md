@@ -36,7 +36,7 @@
 - Undo goes back to the start of the session, but not past a handover that the manager said had happened. Undoing an edit doesn't move a key that has been handed on since.
 - Today's sheet leaves out the stops that are over. A sheet warns of an incompatible dog in the same park, and none is printed while a check-in is needed.
 - Boards that are run from one folder share their sheets folder.
-- Suggested office visits last 15 minutes, between 07:00 and 19:00, and are as late as they can be. One that drops a key off ends before the one that fetches it, so a fix that needs both walkers there at once has to be added by hand.
+- Suggested office visits last 15 minutes, start on a quarter hour between 07:00 and 19:00, and are as late as they can be. One that drops a key off ends before the one that fetches it. Only if no such visits would help are both walkers sent there at once, and one of those two visits may be on the board already. A fix that needs a third walker to pass the key on may have to be added by hand.
 - A new home comes with one key, in the office. All of a home's dogs share its keys.
 - Names that differ only in case, or in spaces at either end, are the same name.
 - A file that was edited by hand to break a rule isn't opened, and the message says what to mend. A misspelled field is given as it's spelled, with its place and its record's id, and with any control characters replaced.

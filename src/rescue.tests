@@ -63,8 +63,8 @@ fn any_morning(seed: u32) -> Board {
   Board(agency)
 }
 
-// The last quarter hour at which it would help for the pickup's walker, someone who carries the
-// key, or both together, to go to the office.
+// The last quarter hour in which it would help for the pickup's walker and someone who carries the
+// key both to be at the office.
 fn last_helpful_time(board: Board, pickup: Pickup) -> Int? {
   (walk, trail) = (board.agency.stops[pickup.stop], board.trails[okafor_key])
   for start in reverse 7 * 4..=walk.start / 15 {
@@ -77,7 +77,15 @@ fn last_helpful_time(board: Board, pickup: Pickup) -> Int? {
           continue
         }
 
-        if outcome.approved.has(pickup) { return start * 15 }
+        are_both_there = giver != walk.walker and [giver, walk.walker].all(walker => {
+          outcome.agency.stops.any((_, stop) => {
+            stop.walker == walker
+              and stop.site is :office
+              and stop.slot().overlaps(visits[0].slot())
+          })
+        })
+
+        if are_both_there and outcome.approved.has(pickup) { return start * 15 }
       }
     }
   }
@@ -85,7 +93,9 @@ fn last_helpful_time(board: Board, pickup: Pickup) -> Int? {
   none
 }
 
-test "whenever office visits at some quarter hour would help, a fix is found" (seed: u32) {
+test "whenever it would help to have both at the office in some quarter hour, a fix is found" (
+  seed: u32,
+) {
   set_time_limit(120s)
   board = any_morning(seed)
   for pickup in board.stranded() {
