@@ -636,3 +636,41 @@ test "f sends both walkers to the office at once, and both pickups are then appr
   expect screen.contains("Fri 8 Jan 11:00  Ana") and screen.contains("Fri 8 Jan 11:00  Ben")
   expect manager.press("\r").contains("Saved.") and manager.app.board().approved.size == 2
 }
+
+// Ana and Ben are at the Heath from 8:00 to 8:30, and from 9:00 to 9:05. The first handover was
+// missed, and the check-in that plans the second is only saved when that's over.
+fn after_slow_check_in(later_stops: [Stop]) -> Manager {
+  meetings = [ana, ben].flat_map(walker => [("8:00", 30), ("9:00", 5)].map(((clock, stay)) => {
+    Stop { ..walk(walker, :friday, clock, heath, []), travel: 0, stay }
+  }))
+
+  var manager = Manager.start(friday_with(meetings + later_stops), "8:59")
+  expect manager.press("c ").contains("[ ] Fri 8 Jan 08:00")
+  manager.wait_until("9:06")
+  expect manager.press("\r").contains(review_title) and manager.press("\r").contains("Saved.")
+  manager
+}
+
+test "a handover that was over when it was first saved starts unticked, and can be ticked" {
+  var manager = after_slow_check_in([walk(ben, :friday, "13:00", common, [rex])])
+  if each(true, false) { manager.restart("9:10") }
+  screen = manager.press("c")
+  expect screen.contains("[ ] Fri 8 Jan 09:00  Okafor key 1: Ana → Ben")
+    and not screen.contains("[x]")
+
+  (keys, holder, mark) = each(("\r\r", "Ana", "✗ Rex"), (" \r", "Ben", "✓ Rex"))
+  manager.press(keys)
+  expect manager.key_holder() == holder and manager.rex_on_board() == mark
+}
+
+test "a later handover doesn't start ticked, and so vouch for one that nobody was told of" {
+  var manager = after_slow_check_in([
+    visit(ben, :friday, "10:00"),
+    visit(cleo, :friday, "10:30"),
+    walk(cleo, :friday, "13:00", common, [rex]),
+  ])
+  manager.restart("11:00")
+  expect manager.press("c").count("[ ] Fri 8 Jan") == 3
+  manager.press("\r\r")
+  expect manager.key_holder() == "Ana"
+}
