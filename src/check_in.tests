@@ -1,5 +1,6 @@
+import json
 import random
-import ./agency { Holder }
+import ./agency { Agency, Holder }
 import ./changes
 import ./desk { Desk }
 import ./fixtures { ana, back_and_forth, ben, okafor_key, on, say_of_all }
@@ -75,5 +76,47 @@ test "when the walkers do as their sheets say, a check-in changes no pickup's ap
     }
 
     board = later
+  }
+}
+
+test "a handover starts off as made just if it's over, and the key's steps were saved in time" (
+  seed: u32,
+) {
+  set_time_limit(120s)
+  var desk = Desk(any_board(seed)), rng = random.new(seed), now = desk.board.agency.as_of
+  var file = json.encode(desk.board.agency), too_late = Set<KeyMove>()
+  for _ in 0..6 {
+    now = minutes_after(now, rng.below(6))
+    if rng.below(2) == 0 { desk = Desk(Board(json.decode_saved<Agency>(file))) }
+    _ = desk.keep_time(now)
+
+    var list = CheckIn(desk.board, now), doubtful = Set<KeyId>()
+    for due in list.moves {
+      if too_late.has(due.move) { doubtful.add(due.move.key) }
+      expect due.has_happened
+        == (due.move.handover.until <= now.instant() and not doubtful.has(due.move.key))
+    }
+
+    expect not list.answers().any((move, has_happened) => has_happened and too_late.has(move))
+
+    // Some were missed, and the manager takes a while over each dialog.
+    for row in 0..list.moves.size {
+      list.selected = row
+      if list.moves[row].has_happened and rng.below(2) == 0 { list.toggle() }
+    }
+
+    now = minutes_after(now, rng.below(12))
+    desk.check_in(list, now)
+    while desk.stage is :asking(_) | :reviewing(_) {
+      now = minutes_after(now, rng.below(6))
+      if desk.stage is :asking(_) { desk.answer(now) } else { desk.accept(now) }
+    }
+
+    earlier = desk.board.key_moves()
+    desk.finish_saving()
+    file = json.encode(desk.board.agency)
+    too_late.extend(desk.board.key_moves().filter(move => {
+      move.handover.until <= now.instant() and not earlier.has(move)
+    }))
   }
 }
