@@ -1,7 +1,6 @@
 # Notes
 
 ## Open questions
-- Should a handover start ticked if it was already over when it was saved? A check-in is worked out as of when it was opened, so one that's left open can plan such a handover. The next check-in starts with it ticked, though no walker was told of it.
 - Should a check-in keep to the printed sheets when another plan is just as good? For a home with several copies, it may send another copy, or use another meeting, though every handover was made. The review shows that, but the sheets have to be printed again.
 
 ## Rules that must always hold
@@ -14,6 +13,7 @@
 7. A change that the screen shows as made is never lost.
 8. A handover whose time has passed is never called off or altered until the manager has said whether it happened.
 9. No two copies of a home's key have the same tag, and no two walkers, parks, owners or dogs of one home have the same name. No walker or park is named "the office".
+10. A handover that was over before it was ever saved is recorded as made only if the manager ticks it.
 
 ## Other rules
 - The board repeats every week, so a move stays until it's moved back.
@@ -30,6 +30,7 @@
 - A handover's time has passed once its minute is over, so from 09:31 for one at 09:30. It keeps that time on the sheets. A change alters it if the two would no longer be together at that time, or would part at another.
 - In a check-in, a handover starts unticked until its meeting is over. One that's left unticked during its meeting stays planned, and is asked about again. A tick also counts for that key's earlier handovers.
 - A handover from more than seven days after the last save starts unticked. If the board has followed the clock since that save, the days count from the time of its plan.
+- A handover whose meeting was over when it was first saved starts unticked, after a restart too. So do that key's later ones, since a tick on them would count for it. A new sample's handovers count as saved from when it's opened.
 - A check-in that's opened more than 14 days after the time of its plan says when its list stops, and to check the Keys tab, even if none are due. A board with no handovers catches up with the clock by itself, and its check-in still says so if it skipped more than 14 days to do that, until the next save.
 - A change only asks about the keys that it affects. The answer is saved with the change, so going back from the review drops both, and the handover is asked about again.
 - An answer still counts if its meeting ends before the change is accepted.

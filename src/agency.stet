@@ -65,6 +65,8 @@ pub data Agency {
   // The handovers that may have happened, since their time on the sheets is before `as_of`. Each
   // keeps that time for as long as the plan has it.
   unconfirmed: List<KeyMove> = [],
+  // The handovers that no walker was told of, since their meeting was over when they were saved.
+  untold: List<KeyMove> = [],
 }
 
 pub Agency is Json { is_saved = true }

@@ -168,6 +168,23 @@ pub fn Board.passed(self, now: Instant) -> List<KeyMove> {
   moves.sorted_by(move => move.handover.at)
 }
 
+// Whether the walkers could have had this handover on their sheets in time to make it.
+pub fn Board.has_told_of(self, move: KeyMove) -> Bool {
+  @trails.get(move.key) is some(trail)
+    and trail.handovers.has(move.handover)
+    and move.handover.at < @agency.now() + week.minutes_per_week
+    and not @agency.untold.has(move)
+}
+
+// The board to save in place of `before`, if that's only done at `now`.
+pub fn Board.saved_at(self, now: Instant, before: Board) -> Board {
+  claim identical(result.trails, @trails)
+  claim identical(result.agency, Agency { ..@agency, untold: result.agency.untold })
+
+  late = @passed(now).filter(move => move.handover.until <= now and not before.has_told_of(move))
+  Board { ..self, agency: Agency { ..@agency, untold: @agency.untold + late } }
+}
+
 // Whether the chance for a handover has passed, so that a key may not be where the board says.
 pub fn Board.has_overdue(self, now: Instant, answers: Answers = Map()) -> Bool {
   @trails.any((key, trail) => {

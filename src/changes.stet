@@ -107,6 +107,7 @@ pub fn applied(board: Board, change: Change, now: LocalTime, answers: Answers = 
     move.handover.until > now.instant() and answers.get(move) != true
   })
 
+  draft.untold = board.agency.untold.filter(move => move.handover.until > now.instant())
   checked(draft)
 }
 

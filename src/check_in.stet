@@ -45,20 +45,20 @@ spec fn CheckIn.has_tick_from(self, first: Int, key: KeyId) -> Bool {
 }
 
 // A handover starts off with its earlier answer. Without one, it's ticked if its meeting is over,
-// unless the key has missed a step, or it was too far off to be on the board's sheets.
+// unless the key has missed a step, or nobody was told of this step or an earlier one.
 pub fn CheckIn.new(board: Board, now: LocalTime, earlier: Answers = Map()) -> CheckIn {
   claim result.as_of == now and result.lists_passed(board)
   claim every i in 1..result.moves.size {
     result.moves[i - 1].move.handover.at <= result.moves[i].move.handover.at
   }
 
-  missed = Set.of(earlier.keys().filter(move => not earlier[move]).map(move => move.key))
-  moves = board.passed(now.instant()).map(move => {
-    is_likely = move.handover.until <= now.instant()
-      and move.handover.at < board.agency.now() + week.minutes_per_week
-      and not missed.has(move.key)
-    DueMove { move, has_happened: earlier.get(move) else is_likely }
-  })
+  var in_doubt = Set.of(earlier.keys().filter(move => not earlier[move]).map(move => move.key))
+  var moves = List<DueMove>()
+  for move in board.passed(now.instant()) {
+    if not earlier.has(move) and not board.has_told_of(move) { in_doubt.add(move.key) }
+    is_likely = move.handover.until <= now.instant() and not in_doubt.has(move.key)
+    moves.push(DueMove { move, has_happened: earlier.get(move) else is_likely })
+  }
 
   CheckIn { as_of: now, moves }
 }

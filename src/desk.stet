@@ -188,7 +188,8 @@ pub fn Desk.accept(edit self, now: LocalTime) {
     return @propose(change, now, answers)
   }
 
-  @stage = :saving(proposal)
+  board = proposal.board.saved_at(now.instant(), @board)
+  @stage = :saving(Frozen.of(Proposal { ..proposal, board }))
 }
 
 pub fn Desk.discard(edit self) { @stage = :idle }
