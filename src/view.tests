@@ -6,11 +6,12 @@ import extra/tui { Frame }
 import ./agency { Agency, Dog, DogId, DoorKey, Home, HomeId, KeyId, Park, ParkId, Stop, StopId }
 import ./board { Board, Pickup }
 import ./fixtures {
-  agency_with, ana, back_and_forth, ben, cleo, common, heath, lind_key, milo, okafor_key, on, pip,
-  rex, visit, walk,
+  agency_with, ana, back_and_forth, ben, cleo, common, heath, lind_key, milo, okafor, okafor_key,
+  on, pip, rex, visit, walk,
 }
 import ./generated { any_agency, minutes_after }
 import ./sample
+import ./sheet
 import ./week { Day, LocalTime }
 
 const escape = "\x1b"
@@ -673,4 +674,58 @@ test "a later handover doesn't start ticked, and so vouch for one that nobody wa
   expect manager.press("c").count("[ ] Fri 8 Jan") == 3
   manager.press("\r\r")
   expect manager.key_holder() == "Ana"
+}
+
+// The rest of this file is about keeping to the sheets. Ana has both copies of Rex's key.
+
+fn with_two_copies(stops: [Stop]) -> Manager {
+  var agency = friday_with(stops)
+  agency.keys[KeyId(3)] = DoorKey { home: okafor, number: 2, holder: :walker(ana) }
+  Manager.start(agency, "7:00")
+}
+
+fn one_copy_goes_to_ben() -> Manager {
+  with_two_copies([
+    walk(ana, :friday, "9:00", heath, [rex]),
+    visit(ana, :friday, "13:00"),
+    visit(ben, :friday, "13:00"),
+    walk(ben, :monday, "9:00", heath, [rex]),
+  ])
+}
+
+// Everyone's sheet for a day in January.
+fn Manager.printout(self, day: Int) -> Text {
+  sheet.printout(@app.board(), Date { year: 2027, month: 1, day })
+}
+
+fn Manager.sends_key_2_to_ben(self) -> Bool {
+  @printout(8).contains("Get Okafor key 2 from the office at 13:00")
+    and @printout(11).contains("Collect Rex (Okafor, 12 Elm Row) with Okafor key 2")
+}
+
+test "a check-in, or a change to something else, sends the same copy" {
+  var manager = one_copy_goes_to_ben()
+  expect manager.sends_key_2_to_ben()
+  manager.restart("12:00")
+  keys: Text = each("c\r", "{Tab.parks.key}aQuarry\r", "{page_down}{page_down}o15:00\r")
+  expect manager.press(keys).contains("Saved.") and manager.sends_key_2_to_ben()
+  manager.restart("12:30")
+  expect manager.sends_key_2_to_ben() and not manager.app.needs_check_in()
+}
+
+test "a check-in with everything ticked uses the same meeting" {
+  var manager = with_two_copies([
+    visit(ana, :friday, "9:00"),
+    visit(ben, :friday, "13:00"),
+    walk(ben, :monday, "9:00", heath, [rex]),
+    walk(ben, :monday, "13:00", heath, []),
+    walk(cleo, :monday, "9:00", heath, []),
+    walk(cleo, :monday, "13:00", heath, []),
+    walk(cleo, :tuesday, "13:00", heath, [rex]),
+  ])
+  (monday, tuesday) = (manager.printout(11), manager.printout(12))
+  expect monday.contains("Give Okafor key 1 to Cleo at 13:30")
+  manager.restart("15:30")
+  expect not manager.press("c").contains("[ ]") and manager.press("\r").contains("Saved.")
+  expect manager.printout(11) == monday and manager.printout(12) == tuesday
 }
