@@ -1,6 +1,6 @@
 // Compares the board with a slow model, which goes through two weeks a minute at a time, and keeps
 // every way in which a home's keys could be shared out by then. It works out its own times.
-import ./agency { Agency, Holder, HomeId, Site, Stop, StopId }
+import ./agency { Agency, Holder, HomeId, KeyId, KeyMove, Site, Stop, StopId }
 import ./board { Board, Pickup }
 import ./generated { any_board, homes }
 
@@ -8,13 +8,26 @@ const day = 24 * 60
 const week = 7 * day
 
 // Every time here is in minutes from the board's now, so a walk that's under way starts below 0.
-data Outing { stop: StopId, holder: Holder, start: Int, end: Int, is_next: Bool }
+pub data Outing { stop: StopId, holder: Holder, start: Int, end: Int, is_next: Bool }
 
 // Where the walkers who have arrived somewhere are, in each minute.
 type Whereabouts = Map<Int, Map<Holder, Site>>
 
 // How many copies each holder has, in the order of `agency.holders()`.
 type Shares = List<Int>
+
+// The part of a home's plan that a search has to leave as it is. These times are the clock's own.
+pub data Promises {
+  moves: List<KeyMove> = [],
+  // The copy for the walk on that stop that starts at that time.
+  copies: Map<(StopId, Int), KeyId> = Map(),
+  // No other handover may come before this.
+  quiet_until: Int = 0,
+}
+
+// A copy is free to move from this minute on. If it only arrives then, it's too late for a walk
+// that starts in that minute.
+data Release { holder: Holder, minute: Int, is_arriving: Bool = false }
 
 // When the stop next starts, or when it started if it isn't over.
 fn next_start(agency: Agency, stop: Stop) -> Int {
@@ -85,22 +98,63 @@ fn pass_around(edit fewest: Map<Shares, Int>, pairs: [(Size, Size)], in_use: Sha
   }
 }
 
+fn release(agency: Agency, id: KeyId, promises: Promises, wanted: [Outing]) -> Release {
+  var last = Release { holder: agency.keys[id].holder, minute: 0 }
+  for move in promises.moves.filter(move => move.key == id) {
+    minute = max(move.handover.at - agency.now(), 0)
+    last = Release { holder: move.handover.to, minute, is_arriving: true }
+  }
+
+  for outing in wanted {
+    if promises.copies.get((outing.stop, agency.now() + outing.start)) == id
+        and outing.end > last.minute {
+      last = Release { holder: outing.holder, minute: outing.end }
+    }
+  }
+
+  last
+}
+
+fn add_copies(edit fewest: Map<Shares, Int>, holders: [Holder], freed: [Release]) {
+  if freed.is_empty() { return }
+  fewest = Map.of(fewest.keys(), shares => {
+    more =
+      List.filled_by(shares.size, i => shares[i] + freed.count(one => one.holder == holders[i]))
+    (more, fewest[shares])
+  })
+}
+
 // Returns the outings that get a key, and the fewest handovers with which they all can.
-fn search(agency: Agency, home: HomeId) -> (List<Outing>, Int) {
+pub fn search(
+  agency: Agency,
+  home: HomeId,
+  promises: Promises = Promises {},
+) -> (List<Outing>, Int) {
   (holders, present, wanted) = (agency.holders(), whereabouts(agency), outings(agency, home))
-  at_first =
-    holders.map(holder => agency.keys.count((_, key) => key.home == home and key.holder == holder))
-  var fewest: Map<Shares, Int> = Map.of_pairs([(at_first, 0)]), served = List<Outing>()
-  minutes = Set.of(present.keys() + wanted.map(outing => max(outing.start, 0))).keys().sorted()
-  for minute in minutes.filter(minute => 0 <= minute < 2 * week) {
+  releases = agency.keys_of(home).map(id => release(agency, id, promises, wanted))
+  var fewest: Map<Shares, Int> = Map.of_pairs([(holders.map(_ => 0), promises.moves.size)])
+  var served = List<Outing>(), searched = List<Outing>()
+  moments =
+    present.keys() + wanted.map(outing => max(outing.start, 0)) + releases.map(one => one.minute)
+  for minute in Set.of(moments).keys().sorted().filter(minute => 0 <= minute < 2 * week) {
+    freed = releases.filter(one => one.minute == minute)
+    add_copies(edit fewest, holders, freed.filter(one => not one.is_arriving))
     for outing in wanted.filter(outing => max(outing.start, 0) == minute) {
+      if promises.copies.has((outing.stop, agency.now() + outing.start)) {
+        served.push(outing)
+        continue
+      }
+
       walker = holders.find(outing.holder) else panic("a walker is a holder")
       if outing.start < 0 and not set_out_with_key(agency, home, outing) { continue }
       if not fewest.any((shares, _) => shares[walker] > 0) { continue }
       fewest.retain((shares, _) => shares[walker] > 0)
       served.push(outing)
+      searched.push(outing)
     }
 
+    add_copies(edit fewest, holders, freed.filter(one => one.is_arriving))
+    if agency.now() + minute < promises.quiet_until { continue }
     here = present.get(minute) else continue
     var pairs = List<(Size, Size)>()
     for from, giver in holders {
@@ -109,7 +163,7 @@ fn search(agency: Agency, home: HomeId) -> (List<Outing>, Int) {
       }
     }
 
-    in_use = holders.map(holder => served.count(out => out.holder == holder and minute < out.end))
+    in_use = holders.map(holder => searched.count(out => out.holder == holder and minute < out.end))
     pass_around(edit fewest, pairs, in_use)
   }
 

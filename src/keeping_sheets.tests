@@ -1,0 +1,107 @@
+// Plays out weeks in which every handover is made as printed. The manager restarts, checks in and
+// changes things that have nothing to do with any key, and prints the sheets whenever that's
+// allowed.
+import json
+import random { Rng }
+import ./agency { Agency, HomeId, KeyId, KeyMove, Park, ParkId, StopId }
+import ./board { Board }
+import ./changes
+import ./check_in { CheckIn }
+import ./desk { Desk }
+import ./full_search { Promises, search }
+import ./generated { any_board, homes, minutes_after }
+import ./week { Instant, LocalTime, minutes_per_day, minutes_per_week }
+
+// What a board's sheets say about a home, for the time before `until`.
+fn sheets(board: Board, home: HomeId, until: Instant) -> Promises {
+  agency = board.agency
+  var copies = Map<(StopId, Int), KeyId>()
+  for pickup, key in board.approved {
+    start = agency.period(pickup.stop).start
+    if agency.keys[key].home == home and start < until { copies[(pickup.stop, start)] = key }
+  }
+
+  moves = agency.keys_of(home).flat_map(key => {
+    board.key_moves().filter(move => move.key == key and move.handover.at < until)
+  })
+
+  Promises { moves, copies }
+}
+
+// The part of some sheets that's still to be done when `later` is the board.
+fn still_ahead(printed: Promises, later: Board, made: Set<KeyMove>) -> Promises {
+  var copies = copy printed.copies
+  copies.retain(((stop, start), _) => later.agency.period(stop).start == start)
+  Promises { moves: printed.moves.filter(move => not made.has(move)), copies }
+}
+
+fn has_new_walk(before: Agency, after: Agency, home: HomeId) -> Bool {
+  after.stops.any((id, stop) => {
+    stop.dogs.any(dog => after.dogs[dog].home == home) and after.period(id) != before.period(id)
+  })
+}
+
+// `printed` is the board that the walkers' sheets came from. Only a walk that has come within two
+// weeks since the time of `known` is a reason for them to change.
+fn expect_same_sheets(known: Agency, printed: Board, later: Board, made: Set<KeyMove>) {
+  until = week.midnight(printed.agency.as_of.date) + minutes_per_week
+  for home in homes {
+    promised = still_ahead(sheets(printed, home, until), later, made)
+    shown = sheets(later, home, until)
+    if shown == promised { continue }
+
+    expect has_new_walk(known, later.agency, home)
+    served = search(later.agency, home).0
+    is_kept = shown.copies == promised.copies and promised.moves.all(move => shown.moves.has(move))
+    allowed = if is_kept { Promises { ..promised, quiet_until: until } } else { promised }
+    expect search(later.agency, home, allowed).0 != served
+  }
+}
+
+// A few minutes, or else until about the same time on a day that has walks.
+fn any_wait(edit rng: Rng, now: LocalTime) -> LocalTime {
+  if rng.below(3) > 0 { return minutes_after(now, 1 + rng.below(15)) }
+  rushes = [0, 2 * minutes_per_day + 9 * 60, minutes_per_week - 40]
+  target = rushes[rng.below(3)] + rng.below(40)
+  minutes_after(now, (target - now.instant()).floor_mod(minutes_per_week))
+}
+
+test "when every handover is made as printed, the sheets only change to get a new walk a key" (
+  seed: u32,
+) {
+  set_time_limit(120s)
+  var rng = random.new(seed), desk = Desk(any_board(seed)), made = Set<KeyMove>()
+  var printed = copy desk.board, saved = copy desk.board.agency, now = saved.as_of
+  for step in 0..8 {
+    now = any_wait(edit rng, now)
+    if rng.below(2) == 0 {
+      desk = Desk(Board(json.decode_saved<Agency>(json.encode(saved))))
+    }
+
+    is_current = desk.keep_time(now)
+    if is_current and rng.below(2) == 0 {
+      // Without a save, they can't change at all.
+      expect_same_sheets(desk.board.agency, printed, desk.board, made)
+      printed = desk.board
+      continue
+    }
+
+    // A handover whose meeting is still on may be left for next time.
+    var list = CheckIn(desk.board, now), ticks_all = rng.below(2) == 0
+    for edit due in list.moves {
+      due.has_happened = ticks_all or due.move.handover.until <= now.instant()
+    }
+
+    made.extend(changes.confirmed(list.answers()))
+    if is_current and rng.below(2) == 0 {
+      desk.propose(:set_park(ParkId(10 + step), Park { name: "Park {step}" }), now, list.answers())
+    } else {
+      desk.check_in(list, now)
+    }
+
+    if desk.stage is :reviewing(_) { desk.accept(now) }
+    desk.finish_saving()
+    expect_same_sheets(saved, printed, desk.board, made)
+    (printed, saved) = (desk.board, desk.board.agency)
+  }
+}
