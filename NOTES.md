@@ -1,7 +1,7 @@
 # Notes
 
 ## Open questions
-- Should a check-in keep to the printed sheets when another plan is just as good? For a home with several copies, it may send another copy, or use another meeting, though every handover was made. The review shows that, but the sheets have to be printed again.
+None.
 
 ## Rules that must always hold
 1. Each copy of a key is in exactly one place at a time, and nobody is asked to hand over a key that they don't have.
@@ -14,6 +14,7 @@
 8. A handover whose time has passed is never called off or altered until the manager has said whether it happened.
 9. No two copies of a home's key have the same tag, and no two walkers, parks, owners or dogs of one home have the same name. No walker or park is named "the office".
 10. A handover that was over before it was ever saved is recorded as made only if the manager ticks it.
+11. When every handover is made as printed, no printed pickup or handover changes, unless the manager changed something that bears on it, or a pickup would otherwise have no key.
 
 ## Other rules
 - The board repeats every week, so a move stays until it's moved back.
@@ -23,6 +24,9 @@
 - Walkers who are at the office together pass a key through the office, as two handovers.
 - Each pickup is judged for the next time that its walk happens, by the computer's clock. Keys are traced for two weeks, so that each is sent back for the week after, and a change is warned about if one can't be.
 - The passing of time saves nothing. If it changes the sheets, or brings a handover onto them that the saved board doesn't have, a check-in is needed. That goes for a clock that's set back too.
+- While no handover of a home's keys has been missed, its sheets keep the same copy for each pickup, and the same handovers at the same times. That outranks having the fewest handovers. Printing saves nothing, so all of the next seven days count as printed. After a miss, that home's keys are traced afresh.
+- A walk that comes within the two weeks gets its key without a new handover on the sheets if it can. It alters the sheets only if a pickup would otherwise have no key, and then they're kept from the earliest entry on, for as long as each copy can be. A handover is called off rather than kept by handing the key straight back.
+- A change bears on a home if it alters that home's keys or walks, takes away a meeting on its sheets, or alters the fewest handovers that it can do with. Even then the sheets are kept, if they still work and take no more handovers than a new plan.
 - When there aren't enough copies to go around, the earlier walk gets the key. A key that nobody else needs stays where it is.
 - On a walk that's under way, a pickup is approved if the walker has had the key since before setting out. Taking an approved dog off such a walk is warned about.
 - A key's recorded place only changes when the manager says that a handover happened, or edits it on the Keys tab. If an edit puts the key somewhere new, that stands, whichever handovers happened.

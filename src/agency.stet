@@ -39,6 +39,16 @@ pub data Handover { from: Holder, to: Holder, site: Site, at: Instant, until: In
 
 pub data KeyMove { key: KeyId, handover: Handover }
 
+// A walker has to have one of a home's keys for all of this period.
+pub data Need { holder: Holder, period: Period }
+
+// Something that the sheets say a copy of a key will do.
+pub type Task = pass(Handover) | serve(Need)
+pub data Promise { key: KeyId, task: Task }
+
+// All that the sheets say about one home's keys before `until`, in order of time.
+pub data Promises { list: List<Promise>, until: Instant }
+
 // An entry in a walker's week: a group walk if it's at a park, and otherwise an office visit. The
 // walker collects `dogs` in order for `travel` minutes, spends `stay` minutes at the site, and
 // takes `travel` minutes more to bring them home.
@@ -67,6 +77,8 @@ pub data Agency {
   unconfirmed: List<KeyMove> = [],
   // The handovers that no walker was told of, since their meeting was over when they were saved.
   untold: List<KeyMove> = [],
+  // For each home whose sheets would change if its keys were traced afresh, what to keep to.
+  promised: Map<HomeId, Promises> = Map(),
 }
 
 pub Agency is Json { is_saved = true }
@@ -77,6 +89,13 @@ pub const usual_visit_minutes = 15
 // Such a key is too late for the walk, since the pickups come first.
 pub fn DoorKey.came_during(self, walk: Period) -> Bool {
   @received_at is some(at) and walk.start <= at < walk.end
+}
+
+pub fn Task.start(self) -> Instant {
+  match self {
+    :pass(handover) => handover.at
+    :serve(need) => need.period.start
+  }
 }
 
 pub fn Stop.office_visit(walker: WalkerId, day: Day, start: Minute) -> Stop {

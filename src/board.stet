@@ -1,10 +1,12 @@
 // An agency that follows the rules, with its keys traced and its pickups decided. The screen, the
 // sheets and the saved file all come from a Board, so the claims here hold for all of them.
-import ./agency { Agency, DogId, Handover, Holder, KeyId, KeyMove, StopId, WalkerId }
+import ./agency {
+  Agency, DogId, Handover, Holder, HomeId, KeyId, KeyMove, Need, Promise, Promises, StopId,
+}
 import ./rules
 import ./tracing
 import ./trail { Trail, key_is_in_one_place }
-import ./week { Instant, Period }
+import ./week { Instant }
 
 // A dog that's to be collected for a walk.
 pub data Pickup { stop: StopId, dog: DogId }
@@ -60,15 +62,28 @@ pub fn Board.new(take agency: Agency) -> Board {
   Board { agency, trails, approved }
 }
 
+// The board that would come of these promises. Only their homes are traced again.
+pub fn Board.keeping_to(self, take promised: Map<HomeId, Promises>) -> Board {
+  require @agency.promised.is_empty()
+  claim identical(result.agency, Agency { ..@agency, promised: old promised })
+
+  agency = Agency { ..@agency, promised }
+  var others = copy @trails
+  others.retain((id, _) => not agency.promised.has(agency.keys[id].home))
+  trails = tracing.trace_keys(agency, others)
+  approved = approve_pickups(agency, trails)
+  Board { agency, trails, approved }
+}
+
 // Approval goes by where the trails put each key, and not by what the tracing meant to achieve.
 fn approve_pickups(agency: Agency, trails: Map<KeyId, Trail>) -> Map<Pickup, KeyId> {
   claim every pickup, key in result { opens_door(agency, trails, pickup, key) }
 
   var approved = Map<Pickup, KeyId>()
   for stop_id, stop in agency.stops {
-    period = agency.period(stop_id)
+    need = Need { holder: :walker(stop.walker), period: agency.period(stop_id) }
     for dog in stop.dogs {
-      key = key_in_hand(agency, trails, stop.walker, dog, period) else continue
+      key = key_in_hand(agency, trails, agency.dogs[dog].home, need) else continue
       approved[Pickup { stop: stop_id, dog }] = key
     }
   }
@@ -76,20 +91,22 @@ fn approve_pickups(agency: Agency, trails: Map<KeyId, Trail>) -> Map<Pickup, Key
   approved
 }
 
-fn key_in_hand(
-  agency: Agency,
-  trails: Map<KeyId, Trail>,
-  walker: WalkerId,
-  dog: DogId,
-  period: Period,
-) -> KeyId? {
-  home = agency.dogs[dog].home
+// If the walker has several copies, it's the one that was promised, or else the first.
+fn key_in_hand(agency: Agency, trails: Map<KeyId, Trail>, home: HomeId, need: Need) -> KeyId? {
+  var found: KeyId? = none
   for id, key in agency.keys {
-    if key.home != home or key.came_during(period) { continue }
-    if trails[id].stays_with(:walker(walker), period) { return id }
+    if key.home != home or key.came_during(need.period) { continue }
+    if not trails[id].stays_with(need.holder, need.period) { continue }
+    is_promised = agency.promised.get(home) is some(promises)
+      and promises.list.has(Promise { key: id, task: :serve(need) })
+    if found is none or is_promised { found = id }
   }
 
-  none
+  found
+}
+
+pub fn Board.key_for(self, home: HomeId, need: Need) -> KeyId? {
+  key_in_hand(@agency, @trails, home, need)
 }
 
 // The handovers that a pickup's key goes through before the walk, or none if it isn't approved.
@@ -115,11 +132,9 @@ pub fn Board.stranded(self) -> List<Pickup> {
 pub fn Board.stranded_later(self) -> List<Pickup> {
   var found = List<Pickup>()
   for id, stop in @agency.stops {
-    period = @agency.period(id).weeks_later(1)
+    need = Need { holder: :walker(stop.walker), period: @agency.period(id).weeks_later(1) }
     for dog in stop.dogs {
-      if key_in_hand(@agency, @trails, stop.walker, dog, period) is none {
-        found.push(Pickup { stop: id, dog })
-      }
+      if @key_for(@agency.dogs[dog].home, need) is none { found.push(Pickup { stop: id, dog }) }
     }
   }
 

@@ -5,6 +5,7 @@ import ./agency {
   Stop, StopId, Walker, WalkerId,
 }
 import ./board { Answers, Board, Pickup }
+import ./promises
 import ./week { LocalTime }
 
 // Each `set_` case adds a record if its id is new. All other ids have to be on the board.
@@ -100,6 +101,12 @@ pub fn applied(board: Board, change: Change, now: LocalTime, answers: Answers = 
 
   if board.has_overdue(now.instant(), answers) { fail Refusal { reason: check_in_first } }
 
+  fresh = checked(drafted(board, change, now, answers))
+  promises.keep(fresh, board, drafted(board, :check_in, now, answers), answers)
+}
+
+// The agency with the change made, and with no sheets to keep to.
+pub fn drafted(board: Board, change: Change, now: LocalTime, answers: Answers) -> Agency {
   var draft = Agency { ..board.agency, as_of: now }
   apply(edit draft, change)
   settle_keys(edit draft, board, change, answers)
@@ -108,7 +115,8 @@ pub fn applied(board: Board, change: Change, now: LocalTime, answers: Answers = 
   })
 
   draft.untold = board.agency.untold.filter(move => move.handover.until > now.instant())
-  checked(draft)
+  draft.promised.clear()
+  draft
 }
 
 fn settle_keys(edit draft: Agency, before: Board, change: Change, answers: Answers) {

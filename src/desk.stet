@@ -6,6 +6,7 @@ import ./board { Answers, Board, Pickup }
 import ./changes { Change, Refusal, Undo }
 import ./check_in { CheckIn }
 import ./impact { Impact }
+import ./promises
 import ./rescue
 import ./routes
 import ./week { Instant, LocalTime }
@@ -237,6 +238,9 @@ pub fn Desk.keep_time(edit self, now: LocalTime) -> Bool {
 
   if Impact(@board, later).needs_review() or @outruns_saved(later) { return false }
   if not @unanswered(later, now, Map()).is_empty() { return false }
+
+  // These sheets may be printed, and a restart would keep to the saved board's.
+  if not promises.are_kept(@saved, later) { return false }
   @board = Frozen.of(later)
   if now.instant() <= @traced_until { @traced_until = routes.horizon(@board.agency) }
   true

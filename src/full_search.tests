@@ -1,5 +1,6 @@
 // Compares the board with a slow model, which goes through two weeks a minute at a time, and keeps
 // every way in which a home's keys could be shared out by then. It works out its own times.
+import time { Date }
 import ./agency { Agency, Holder, HomeId, KeyId, KeyMove, Site, Stop, StopId }
 import ./board { Board, Pickup }
 import ./generated { any_board, homes }
@@ -31,7 +32,8 @@ data Release { holder: Holder, minute: Int, is_arriving: Bool = false }
 
 // When the stop next starts, or when it started if it isn't over.
 fn next_start(agency: Agency, stop: Stop) -> Int {
-  now = (agency.as_of.date.day - 4) * day + agency.as_of.minute
+  monday = Date { year: 2027, month: 1, day: 4 }
+  now = (agency.as_of.date.day_number() - monday.day_number()) * day + agency.as_of.minute
   var start = Int(stop.day) * day + stop.start - now
   while start + 2 * stop.travel + stop.stay <= 0 { start += week }
   start
@@ -180,6 +182,9 @@ test "at any minute, the board approves what a full search does, with as few han
   set_time_limit(120s)
   board = any_board(seed)
   agency = board.agency
+
+  // Keeping to the sheets can take more handovers. keeping_sheets.tests says how many.
+  afresh = Board(Agency { ..agency, promised: Map() })
   for home in homes {
     (served, fewest) = search(agency, home)
     expect stops_for(agency, home, board.approved.keys())
@@ -189,7 +194,8 @@ test "at any minute, the board approves what a full search does, with as few han
       outings(agency, home).filter(outing => not outing.is_next and not served.has(outing))
     expect stops_for(agency, home, board.stranded_later())
       == Set.of(unserved_later.map(outing => outing.stop))
-    expect agency.keys_of(home).sum(key => board.trails[key].handovers.size) == fewest
+    counted = if agency.promised.has(home) { afresh } else { board }
+    expect agency.keys_of(home).sum(key => counted.trails[key].handovers.size) == fewest
   }
 }
 

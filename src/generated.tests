@@ -7,7 +7,7 @@ import ./changes
 import ./fixtures { agency_with, ana, ben, cleo, common, heath, lind, okafor, on }
 import ./week { Day, LocalTime, minutes_per_day }
 
-const dev = WalkerId(4)
+pub const dev = WalkerId(4)
 const walkers = [ana, ben, cleo, dev]
 pub const homes = [okafor, lind]
 

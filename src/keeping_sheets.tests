@@ -3,14 +3,14 @@
 // allowed.
 import json
 import random { Rng }
-import ./agency { Agency, HomeId, KeyId, KeyMove, Park, ParkId, StopId }
+import ./agency { Agency, HomeId, KeyId, KeyMove, Need, Park, ParkId, StopId }
 import ./board { Board }
 import ./changes
 import ./check_in { CheckIn }
 import ./desk { Desk }
 import ./full_search { Promises, search }
 import ./generated { any_board, homes, minutes_after }
-import ./week { Instant, LocalTime, minutes_per_day, minutes_per_week }
+import ./week { Instant, LocalTime, Period, minutes_per_day, minutes_per_week }
 
 // What a board's sheets say about a home, for the time before `until`.
 fn sheets(board: Board, home: HomeId, until: Instant) -> Promises {
@@ -35,6 +35,14 @@ fn still_ahead(printed: Promises, later: Board, made: Set<KeyMove>) -> Promises 
   Promises { moves: printed.moves.filter(move => not made.has(move)), copies }
 }
 
+// Handing a key straight back doesn't count as keeping to the sheets. So these promises only let go
+// of a key once its meeting is over.
+fn for_good(promised: Promises) -> Promises {
+  var held = copy promised
+  for edit move in held.moves { move.handover.at = move.handover.until }
+  held
+}
+
 fn has_new_walk(before: Agency, after: Agency, home: HomeId) -> Bool {
   after.stops.any((id, stop) => {
     stop.dogs.any(dog => after.dogs[dog].home == home) and after.period(id) != before.period(id)
@@ -48,13 +56,36 @@ fn expect_same_sheets(known: Agency, printed: Board, later: Board, made: Set<Key
   for home in homes {
     promised = still_ahead(sheets(printed, home, until), later, made)
     shown = sheets(later, home, until)
-    if shown == promised { continue }
+    expect shown == promised or has_new_walk(known, later.agency, home)
+    if shown.copies == promised.copies and promised.moves.all(move => shown.moves.has(move)) {
+      continue
+    }
 
-    expect has_new_walk(known, later.agency, home)
-    served = search(later.agency, home).0
-    is_kept = shown.copies == promised.copies and promised.moves.all(move => shown.moves.has(move))
-    allowed = if is_kept { Promises { ..promised, quiet_until: until } } else { promised }
-    expect search(later.agency, home, allowed).0 != served
+    expect search(later.agency, home, for_good(promised)).0 != search(later.agency, home).0
+  }
+}
+
+// The sheets cost no walk its key, and the week after them has no handover to spare. If some had to
+// be added to the sheets, the first aim was to add few, so that's left to the next board.
+fn expect_no_waste(before: Board, board: Board) {
+  agency = board.agency
+  until = agency.now() + minutes_per_week
+  for home in homes {
+    served = search(agency, home).0
+    for outing in served {
+      period = Period { start: agency.now() + outing.start, end: agency.now() + outing.end }
+      expect board.key_for(home, Need { holder: outing.holder, period }) is not none
+    }
+
+    shown = sheets(board, home, until)
+    is_added = shown.moves.any(move => not before.trails[move.key].handovers.has(move.handover))
+
+    // The search would hand a key straight back in a meeting that outlasts the sheets.
+    is_cut = shown.moves.any(move => move.handover.until > until)
+    if (is_added or is_cut) and agency.promised.has(home) { continue }
+
+    fewest = search(agency, home, Promises { ..shown, quiet_until: until }).1
+    expect agency.keys_of(home).sum(key => board.trails[key].handovers.size) == fewest
   }
 }
 
@@ -100,8 +131,11 @@ test "when every handover is made as printed, the sheets only change to get a ne
     }
 
     if desk.stage is :reviewing(_) { desk.accept(now) }
+    before = copy desk.board
     desk.finish_saving()
     expect_same_sheets(saved, printed, desk.board, made)
+    expect_no_waste(before, desk.board)
+    expect Board(desk.board.agency).trails == desk.board.trails
     (printed, saved) = (desk.board, desk.board.agency)
   }
 }

@@ -10,7 +10,10 @@ const closes = 19 * 60
 
 // Both walkers are only sent to the office at once if one after the other wouldn't help.
 pub fn suggest(board: Board, pickup: Pickup, now: LocalTime, answers: Answers = Map()) -> Change {
-  settled = changes.applied(board, :check_in, now, answers).agency
+  if board.has_overdue(now.instant(), answers) { fail Refusal { reason: changes.check_in_first } }
+
+  // Keeping to the sheets never costs a pickup its key, so they can be left out of this.
+  settled = changes.drafted(board, :check_in, now, answers)
   if best_of(plans(board, pickup, now.instant()), settled, pickup) is some(visits) {
     return :add_stops(visits, pickup)
   }

@@ -29,8 +29,14 @@ pub fn Network.new(agency: Agency) -> Network {
 }
 
 // Returns the routes that are worth taking for a key that `origin` can spare from `since`, with the
-// fewest handovers first. A longer route to a holder is only listed if it arrives sooner.
-pub fn Network.routes_from(self, origin: Holder, since: Instant) -> List<Trail> {
+// fewest handovers first. A longer route to a holder is only listed if it arrives sooner. If the
+// key has just come by `arrival`, it isn't handed straight back, which would only undo that.
+pub fn Network.routes_from(
+  self,
+  origin: Holder,
+  since: Instant,
+  arrival: Handover? = none,
+) -> List<Trail> {
   claim every route in result { route.is_possible(@agency) }
 
   end = horizon(@agency)
@@ -42,6 +48,9 @@ pub fn Network.routes_from(self, origin: Holder, since: Instant) -> List<Trail> 
     for meeting in @meetings[route.last_holder()] {
       handover = next_handover(meeting, route.last_holder(), route.last_moved()) else continue
       if handover.at >= (earliest.get(handover.to) else end) { continue }
+      if arrival is some(last) and handover.to == last.from and handover.at < last.until {
+        continue
+      }
 
       earliest[handover.to] = handover.at
       var longer = copy route
@@ -66,6 +75,16 @@ pub fn Network.allows(self, handover: Handover) -> Bool {
       and meeting.site == handover.site
       and meeting.slot.covers(handover.at)
   })
+}
+
+// Returns the handover with the time at which its two now part, if they're still together for it.
+pub fn Network.renew(self, handover: Handover) -> Handover? {
+  for meeting in @meetings[handover.from] {
+    chance = next_handover(meeting, handover.from, handover.at) else continue
+    if chance == Handover { ..handover, until: chance.until } { return chance }
+  }
+
+  none
 }
 
 // Returns the first chance that the meeting gives `holder` to pass on a key, from `ready` onward.

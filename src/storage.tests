@@ -1,12 +1,12 @@
 import random
 import sim
 import system { FakeDisk }
-import ./agency { DogId, DoorKey, Handover, KeyId, KeyMove, StopId }
+import ./agency { DogId, DoorKey, Handover, KeyId, KeyMove, Need, Promise, Promises, StopId }
 import ./fixtures {
   agency_with, ana, ben, common, heath, lind, milo, okafor, okafor_key, on, pip, rex, walk,
 }
-import ./generated { any_board }
-import ./week
+import ./generated { any_board, homes }
+import ./week { Period }
 
 with Fs, Disk, FileInfo, FileControl = FakeDisk.new()
 
@@ -169,4 +169,31 @@ test "whichever name in a file is misspelled, the message shows it safely, and s
       expect reason.starts_with("{kind} {entry.item(0).int()}, ") == is_at_fault
     }
   }
+}
+
+test "promises that were edited by hand can't cost a pickup its key" (
+  seed: u32,
+  at: Int,
+  until: Int,
+) {
+  var rng = random.new(seed)
+  board = any_board(seed)
+  var agency = copy board.agency, list = List<Promise>()
+  for move in board.key_moves() {
+    key = if rng.below(8) == 0 { KeyId(rng.below(8)) } else { move.key }
+    handover = if rng.below(8) == 0 { Handover { ..move.handover, at } } else { move.handover }
+    if rng.below(8) > 0 { list.push(Promise { key, task: :pass(handover) }) }
+  }
+
+  need = Need { holder: :walker(ana), period: Period { start: at, end: until } }
+  if rng.below(4) == 0 { list.push(Promise { key: KeyId(0), task: :serve(need) }) }
+  for home in homes {
+    own = list.filter(promise => (agency.keys.get(promise.key)?.home else home) == home)
+    agency.promised[home] = Promises { list: own, until }
+  }
+
+  io.save("board.json", json.encode(agency))
+  reopened = open("board.json").1 else panic("it was saved")
+  expect reopened.stranded() == board.stranded()
+  expect reopened.stranded_later() == board.stranded_later()
 }

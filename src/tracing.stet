@@ -1,12 +1,15 @@
 // Decides which copy of a home's key serves each walk, and so how every copy travels.
-import ./agency { Agency, Handover, Holder, HomeId, KeyId, KeyMove }
+import ./agency { Agency, Handover, Holder, HomeId, KeyId, KeyMove, Need, Promises }
 import ./matching { Matching }
 import ./routes { Network }
 import ./trail { Trail }
-import ./week { Period }
+import ./week { Instant }
 
-// A walker has to have one of the home's keys for all of this period.
-data Need { holder: Holder, period: Period }
+// As far as a copy's trail has been promised. After that it's free to go anywhere.
+data Start { key: KeyId, trail: Trail, free_from: Instant }
+
+// How a home's keys travel, and the walks that none of them gets to.
+data Plan { trails: Map<KeyId, Trail>, unserved: List<Need> }
 
 // The trail starts from the key's recorded place, and can really be followed. Nothing new is
 // planned for a time that has passed.
@@ -19,12 +22,13 @@ pub spec fn is_trail_of(agency: Agency, id: KeyId, trail: Trail) -> Bool {
     }
 }
 
-pub fn trace_keys(agency: Agency) -> Map<KeyId, Trail> {
+// `trails` has the homes that are traced already.
+pub fn trace_keys(agency: Agency, take trails: Map<KeyId, Trail> = Map()) -> Map<KeyId, Trail> {
+  proved require every id, trail in trails { is_trail_of(agency, id, trail) }
   claim every id, _ in agency.keys { result.has(id) }
   claim every id, trail in result { is_trail_of(agency, id, trail) }
 
   network = Network.new(agency)
-  var trails = Map<KeyId, Trail>()
   for id, key in agency.keys {
     if trails.has(id) { continue }
     for traced, trail in trace_home(network, key.home) {
@@ -61,10 +65,8 @@ fn has_only_slid(network: Network, earlier: Handover, handover: Handover) -> Boo
   earlier.at < now and handover == Handover { ..earlier, at: now } and network.allows(earlier)
 }
 
-// Each walk gets its key either from where a copy is now, or from the end of an earlier walk. Each
-// of those sources can supply one walk, so this is a matching. The copies are the first sources,
-// and the walks that are served follow them. A walk goes without only if serving it would take the
-// key from an earlier one.
+// Keeps to what was promised, unless that would leave a walk without a key. Then it keeps each
+// promise that it can, earliest first.
 pub fn trace_home(network: Network, home: HomeId) -> Map<KeyId, Trail> {
   claim every id, key in network.agency.keys {
     if key.home == home { result.has(id) }
@@ -72,45 +74,145 @@ pub fn trace_home(network: Network, home: HomeId) -> Map<KeyId, Trail> {
 
   claim every id, trail in result { is_trail_of(network.agency, id, trail) }
 
+  promises = network.agency.promised.get(home) else return afresh(network, home).trails
+  whole = keeping_to(network, home, promises) else return afresh(network, home).trails
+  if whole.unserved.is_empty() { return whole.trails }
+  free = afresh(network, home)
+  if whole.unserved == free.unserved { return whole.trails }
+
+  var kept = Promises { list: [], until: promises.until }, best = free.trails
+  var released = Set<KeyId>()
+  for promise in promises.list {
+    if released.has(promise.key) { continue }
+    kept.list.push(promise)
+    if keeping_to(network, home, kept) is some(plan) and plan.unserved == free.unserved {
+      best = plan.trails
+    } else {
+      _ = kept.list.pop()
+      released.add(promise.key)
+    }
+  }
+
+  best
+}
+
+fn afresh(network: Network, home: HomeId) -> Plan {
   agency = network.agency
-  copies = agency.keys_of(home)
-  var sources = copies.map(id => network.routes_from(agency.keys[id].holder, agency.now()))
-  var matching = Matching.new(), served = List<Need>()
-  for need in needs_of(agency, home) {
+  share_out(network, home, agency.keys_of(home).map(id => Start.new(agency, id)), agency.now())
+}
+
+// This is none if the promises can't be followed, as when one of their meetings has gone.
+fn keeping_to(network: Network, home: HomeId, promises: Promises) -> Plan? {
+  agency = network.agency
+  needs = needs_of(agency, home)
+  var starts = agency.keys_of(home).map(id => Start.new(agency, id))
+  for promise in promises.list {
+    edit start = try starts.first_where(one => one.key == promise.key)
+    match promise.task {
+      :pass(handover) => {
+        // One that's unconfirmed gets its own time back from `with_sheet_times`.
+        due = Handover { ..handover, at: max(handover.at, agency.now()) }
+        is_possible = due.from == start.trail.last_holder()
+          and start.free_from <= due.at < min(due.until, routes.horizon(agency))
+        if not is_possible { return none }
+        start.trail.add(try network.renew(due))
+        start.free_from = due.at
+      }
+      :serve(need) => {
+        if not (needs.has(need) and start.holds_for(agency, need)) { return none }
+        start.free_from = max(start.free_from, need.period.end)
+      }
+    }
+  }
+
+  share_out(network, home, starts, min(promises.until, routes.horizon(agency)))
+}
+
+fn Start.new(agency: Agency, key: KeyId) -> Start {
+  Start { key, trail: Trail.new(agency.keys[key].holder, agency.now()), free_from: agency.now() }
+}
+
+fn Start.holds_for(self, agency: Agency, need: Need) -> Bool {
+  @trail.stays_with(need.holder, need.period) and not agency.keys[@key].came_during(need.period)
+}
+
+// Each walk gets its key either from where a copy starts, or from the end of an earlier walk. Each
+// of those sources can supply one walk, so this is a matching. The copies are the first sources,
+// and the walks that are served follow them. A walk goes without only if serving it would take the
+// key from an earlier one. A handover before `quiet_until` is a last resort.
+fn share_out(network: Network, home: HomeId, starts: [Start], quiet_until: Instant) -> Plan {
+  agency = network.agency
+  needs = needs_of(agency, home).filter(need => {
+    not starts.any(start => start.free_from >= need.period.end and start.holds_for(agency, need))
+  })
+
+  // No route comes to a holder twice, so this is more than any plan's number of handovers.
+  surcharge = needs.size * agency.walkers.size + 1
+  var sources = starts.map(start => {
+    quiet_first(
+      network,
+      start.trail.last_holder(),
+      start.free_from,
+      quiet_until,
+      start.trail.handovers.last(),
+    )
+  })
+
+  var matching = Matching.new(), served = List<Need>(), unserved = List<Need>()
+  for need in needs {
     invariant every source in sources {
       every route in source { route.is_possible(agency) }
     }
 
-    var costs = sources.map(source => handover_count(source, need))
-    for source, id in copies {
-      if agency.keys[id].came_during(need.period) { costs[source] = none }
+    var costs = sources.map(source => route_to(source, need).map(route => {
+      route.handovers.size + surcharge * route.handovers.count(step => step.at < quiet_until)
+    }))
+
+    for source, start in starts {
+      is_late = start.trail.handovers.any(handover => handover.at >= need.period.start)
+      if is_late or agency.keys[start.key].came_during(need.period) { costs[source] = none }
     }
 
     if matching.admit(costs) {
       served.push(need)
-      sources.push(network.routes_from(need.holder, need.period.end))
+      sources.push(quiet_first(network, need.holder, need.period.end, quiet_until))
+    } else {
+      unserved.push(need)
     }
   }
 
   var trails = Map<KeyId, Trail>()
-  for first, id in copies {
-    var trail = Trail.new(agency.keys[id].holder, agency.now()), source = first
+  for first, start in starts {
+    var trail = start.trail, source = first
     while matching.taker_of(source) is some(walk) {
-      invariant is_trail_of(agency, id, trail)
+      invariant is_trail_of(agency, start.key, trail)
 
       leg = route_to(sources[source], served[walk]) else panic("a matched source has a route")
       for handover in leg.handovers { trail.add(handover) }
-      source = copies.size + walk
+      source = starts.size + walk
     }
 
-    trails[id] = trail
+    trails[start.key] = trail
   }
 
-  trails
+  Plan { trails, unserved }
+}
+
+// The routes that wait for `quiet_until`, and then the ones that don't.
+fn quiet_first(
+  network: Network,
+  origin: Holder,
+  since: Instant,
+  quiet_until: Instant,
+  arrival: Handover? = none,
+) -> List<Trail> {
+  soonest = network.routes_from(origin, since, arrival)
+  if since >= quiet_until { return soonest }
+  network.routes_from(origin, quiet_until, arrival) + soonest
 }
 
 // In order of time.
-fn needs_of(agency: Agency, home: HomeId) -> List<Need> {
+pub fn needs_of(agency: Agency, home: HomeId) -> List<Need> {
   residents = agency.dogs_of(home)
   var needs = List<Need>()
   for id, stop in agency.stops {
@@ -128,8 +230,4 @@ fn needs_of(agency: Agency, home: HomeId) -> List<Need> {
 
 fn route_to(source: [Trail], need: Need) -> read Trail? {
   routes.shortest(source, need.holder, need.period.start)
-}
-
-fn handover_count(source: [Trail], need: Need) -> Int? {
-  (try route_to(source, need)).handovers.size
 }

@@ -3,13 +3,15 @@ import json
 import random
 import time { Date }
 import extra/tui { Frame }
-import ./agency { Agency, Dog, DogId, DoorKey, Home, HomeId, KeyId, Park, ParkId, Stop, StopId }
+import ./agency {
+  Agency, Dog, DogId, DoorKey, Home, HomeId, KeyId, Park, ParkId, Stop, StopId, Walker, WalkerId,
+}
 import ./board { Board, Pickup }
 import ./fixtures {
   agency_with, ana, back_and_forth, ben, cleo, common, heath, lind_key, milo, okafor, okafor_key,
   on, pip, rex, visit, walk,
 }
-import ./generated { any_agency, minutes_after }
+import ./generated { any_agency, dev, minutes_after }
 import ./sample
 import ./sheet
 import ./week { Day, LocalTime }
@@ -728,4 +730,58 @@ test "a check-in with everything ticked uses the same meeting" {
   manager.restart("15:30")
   expect not manager.press("c").contains("[ ]") and manager.press("\r").contains("Saved.")
   expect manager.printout(11) == monday and manager.printout(12) == tuesday
+}
+
+// It takes a key eight days to get from Ana to Cleo, whose third Monday walk comes within two weeks
+// at 10:00. Ana gives key 1 to Ben on Tuesday, and Dev could give him one too.
+fn with_far_walk(key_2_is_with: WalkerId) -> Manager {
+  var agency = agency_with([
+    walk(cleo, :monday, "8:00", common, [rex]),
+    visit(ana, :thursday, "8:00"),
+    visit(cleo, :tuesday, "8:00"),
+    walk(ana, :tuesday, "9:00", heath, []),
+    walk(ben, :tuesday, "9:00", heath, []),
+    walk(ben, :tuesday, "13:00", heath, []),
+    walk(dev, :tuesday, "13:00", heath, []),
+    walk(ben, :wednesday, "9:00", heath, [rex]),
+  ])
+  agency.walkers[dev] = Walker { name: "Dev", max_dogs: 1 }
+  agency.keys[KeyId(3)] = DoorKey { home: okafor, number: 2, holder: :walker(key_2_is_with) }
+  var manager = Manager { ..Manager(), app: App(Board(agency)), now: on(:monday, "11:00") }
+  expect manager.press("").contains("Press c")
+  expect manager.printout(5).contains("Give Okafor key 1 to Ben at 09:30")
+  manager
+}
+
+test "a walk that comes within two weeks adds handovers, and leaves the others alone" {
+  var manager = with_far_walk(key_2_is_with: ana)
+  screen = manager.press("c\r")
+  expect screen.contains("Thu 7 Jan 08:00  Okafor key 2: Ana → the office")
+  expect screen.count("Okafor key") == 1 and not screen.contains("called off")
+}
+
+test "it alters one on the sheets if it would otherwise have no key" {
+  var manager = with_far_walk(key_2_is_with: dev)
+  (added, some(called_off)) = manager.press("c\r").cut_text("called off") else panic("none was")
+  expect added.contains("Thu 7 Jan 08:00  Okafor key 1: Ana → the office")
+  expect added.contains("Tue 5 Jan 13:30  Okafor key 2: Dev → Ben")
+  expect called_off.contains("Tue 5 Jan 09:30  Okafor key 1: Ana → Ben")
+}
+
+test "a change to the home's own walks keeps to the sheets if that takes no more handovers" {
+  var manager = one_copy_goes_to_ben()
+  manager.restart("12:00")
+  manager.app.propose(:set_stop(StopId(5), walk(ana, :tuesday, "9:00", heath, [pip])), manager.now)
+  expect not manager.press("").contains(review_title) and manager.sends_key_2_to_ben()
+  expect manager.app.agency().stops.has(StopId(5))
+}
+
+test "a new chance to pass the key is taken if it saves a handover" {
+  var manager = one_copy_goes_to_ben()
+  manager.restart("12:00")
+  meeting = [ana, ben].map(walker => walk(walker, :saturday, "9:00", heath, []))
+  for i, stop in meeting {
+    manager.app.propose(:set_stop(StopId(5 + i), stop), manager.now)
+    expect manager.press("").contains("Ana → Ben at Heath") == (i == 1)
+  }
 }

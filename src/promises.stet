@@ -1,0 +1,94 @@
+// Keeps a new board to the sheets that the walkers may be carrying. Each board is first traced
+// afresh, and a home is only held to its old plan if the two would differ on the sheets.
+import ./agency { Agency, HomeId, KeyMove, Promise, Promises }
+import ./board { Answers, Board }
+import ./routes { Network }
+import ./tracing
+import ./week { Instant, minutes_per_week }
+
+// Returns `fresh`, kept to the sheets of `before`. `unchanged` is its agency without the change.
+pub fn keep(fresh: Board, before: Board, unchanged: Agency, answers: Answers) -> Board {
+  claim identical(result.agency, Agency { ..fresh.agency, promised: result.agency.promised })
+
+  until = printed_until(before, fresh.agency.now())
+  var promised = Map<HomeId, Promises>()
+  for home, _ in fresh.agency.homes {
+    promises =
+      outstanding(made_by(before, fresh.agency, home, until), fresh.agency, answers) else continue
+    if promises != made_by(fresh, fresh.agency, home, until) { promised[home] = promises }
+  }
+
+  // A change that bears on a home can call off its sheets, if that saves a handover.
+  kept = fresh.keeping_to(promised)
+  promised.retain((home, _) => {
+    handover_count(kept, home) <= handover_count(fresh, home)
+      or not bears_on(home, unchanged, fresh)
+  })
+
+  if promised.size == kept.agency.promised.size { kept } else { fresh.keeping_to(promised) }
+}
+
+// Whether the sheets of `later` say just what `board` had planned for those days.
+pub fn are_kept(board: Board, later: Board) -> Bool {
+  until = later.agency.now() + minutes_per_week
+  later.agency.homes.all((home, _) => {
+    made_by(board, later.agency, home, until) == made_by(later, later.agency, home, until)
+  })
+}
+
+// Printing saves nothing, so the board may have been printed at any time until a handover was
+// overdue. Its whole plan counts as printed as it comes within a week, so that it needs no review.
+fn printed_until(board: Board, now: Instant) -> Instant {
+  overdue = board.trails.values().flat_map(trail => trail.handovers.map(step => step.until)).min()
+  last_chance = max(board.agency.now() + minutes_per_week, overdue else now)
+  now.clamp(board.agency.now(), last_chance) + minutes_per_week
+}
+
+// A board's handovers for a home before `until`, and the copies that it has for `agency`'s walks.
+fn made_by(board: Board, agency: Agency, home: HomeId, until: Instant) -> Promises {
+  var list = List<Promise>()
+  for key in board.agency.keys_of(home) {
+    for handover in board.trails[key].handovers {
+      list.push(Promise { key, task: :pass(handover) })
+    }
+  }
+
+  for need in tracing.needs_of(agency, home) {
+    if board.key_for(home, need) is some(key) { list.push(Promise { key, task: :serve(need) }) }
+  }
+
+  list.retain(promise => promise.task.start() < until)
+  Promises { list: list.sorted_by(promise => promise.task.start()), until }
+}
+
+// What's left to do at `agency`'s time, or none if a handover was missed.
+fn outstanding(promises: Promises, agency: Agency, answers: Answers) -> Promises? {
+  list = promises.list.filter(promise => match promise.task {
+    :pass(handover) => answers.get(KeyMove { key: promise.key, handover }) != true
+    :serve(need) => need.period.end > agency.now()
+  })
+
+  if list.any(promise => promise.task is :pass(handover) and handover.until <= agency.now()) {
+    return none
+  }
+
+  Promises { ..promises, list }
+}
+
+fn handover_count(board: Board, home: HomeId) -> Int {
+  board.agency.keys_of(home).sum(key => board.trails[key].handovers.size)
+}
+
+// Whether a change alters a home's keys or walks, or the fewest handovers that they can do with.
+fn bears_on(home: HomeId, unchanged: Agency, fresh: Board) -> Bool {
+  changed = fresh.agency
+  copies = changed.keys_of(home)
+  if copies != unchanged.keys_of(home)
+      or copies.any(key => changed.keys[key].holder != unchanged.keys[key].holder)
+      or tracing.needs_of(changed, home) != tracing.needs_of(unchanged, home) {
+    return true
+  }
+
+  trails = tracing.trace_home(Network.new(unchanged), home)
+  trails.values().sum(trail => trail.handovers.size) != handover_count(fresh, home)
+}
