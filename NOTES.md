@@ -38,7 +38,7 @@ None.
 - A check-in that's opened more than 14 days after the time of its plan says when its list stops, and to check the Keys tab, even if none are due. A board with no handovers catches up with the clock by itself, and its check-in still says so if it skipped more than 14 days to do that, until the next save.
 - A change only asks about the keys that it affects. The answer is saved with the change, so going back from the review drops both, and the handover is asked about again.
 - An answer still counts if its meeting ends before the change is accepted.
-- Undo goes back to the start of the session, but not past a handover that the manager said had happened. Undoing an edit doesn't move a key that has been handed on since.
+- Undo goes back to the start of the session, but not past a handover that the manager said had happened. Undoing an edit doesn't move a key that has been handed on since. Undo brings back the sheets that the change altered, if none of their handovers has been missed.
 - Today's sheet leaves out the stops that are over. A sheet warns of an incompatible dog in the same park, and none is printed while a check-in is needed.
 - Boards that are run from one folder share their sheets folder.
 - Suggested office visits last 15 minutes, start on a quarter hour between 07:00 and 19:00, and are as late as they can be. One that drops a key off ends before the one that fetches it. Only if no such visits would help are both walkers sent there at once, and one of those two visits may be on the board already. A fix that needs a third walker to pass the key on may have to be added by hand.

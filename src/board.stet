@@ -68,9 +68,8 @@ pub fn Board.keeping_to(self, take promised: Map<HomeId, Promises>) -> Board {
   claim identical(result.agency, Agency { ..@agency, promised: old promised })
 
   agency = Agency { ..@agency, promised }
-  var others = copy @trails
-  others.retain((id, _) => not agency.promised.has(agency.keys[id].home))
-  trails = tracing.trace_keys(agency, others)
+  var trails = copy @trails
+  tracing.retrace_promised(agency, edit trails)
   approved = approve_pickups(agency, trails)
   Board { agency, trails, approved }
 }

@@ -2,7 +2,7 @@
 // the board if it follows the rules.
 import ./agency {
   Agency, Count, Dog, DogId, DoorKey, Feud, Holder, Home, HomeId, KeyId, KeyMove, Park, ParkId,
-  Stop, StopId, Walker, WalkerId,
+  Promises, Stop, StopId, Walker, WalkerId,
 }
 import ./board { Answers, Board, Pickup }
 import ./promises
@@ -31,8 +31,9 @@ pub type Change =
   | check_in
   | restore(Undo)
 
-// The agency as it was before a change, and the key that the change edited, if any.
-pub data Undo { earlier: Frozen<Agency>, edited_key: KeyId? }
+// The agency as it was before a change, the key that the change edited, if any, and the sheets that
+// it altered.
+pub data Undo { earlier: Frozen<Agency>, edited_key: KeyId?, sheets: Map<HomeId, Promises> }
 
 pub data Refusal { reason: Text }
 
@@ -102,6 +103,7 @@ pub fn applied(board: Board, change: Change, now: LocalTime, answers: Answers = 
   if board.has_overdue(now.instant(), answers) { fail Refusal { reason: check_in_first } }
 
   fresh = checked(drafted(board, change, now, answers))
+  if change is :restore(undo) { return promises.restore(fresh, board, undo.sheets, answers) }
   promises.keep(fresh, board, drafted(board, :check_in, now, answers), answers)
 }
 
@@ -166,13 +168,13 @@ pub spec fn Undo.is_for(self, before: Board, change: Change, answers: Answers) -
 }
 
 // Undoing a change doesn't take back the answers that were given with it.
-pub fn Undo.new(board: Board, change: Change, answers: Answers) -> Undo {
+pub fn Undo.new(board: Board, after: Board, change: Change, answers: Answers) -> Undo {
   claim result.is_for(board, change, answers)
 
   edited_key = if change is :set_key(id, _, _) { some(id) } else { none }
   var earlier = copy board.agency
   settle_keys(edit earlier, board, :check_in, answers)
-  Undo { earlier: Frozen.of(earlier), edited_key }
+  Undo { earlier: Frozen.of(earlier), edited_key, sheets: promises.altered(board, after, answers) }
 }
 
 // The handovers that happened.

@@ -215,7 +215,7 @@ pub fn Desk.finish_saving(edit self) {
   match proposal.change {
     :restore(_) => _ = @history.pop()
     :check_in => {}
-    else => @history.push(Undo.new(@board, proposal.change, proposal.answers))
+    else => @history.push(Undo.new(@board, proposal.board, proposal.change, proposal.answers))
   }
 
   @board = Frozen.of(proposal.board)

@@ -5,7 +5,7 @@ import json
 import random { Rng }
 import ./agency { Agency, HomeId, KeyId, KeyMove, Need, Park, ParkId, StopId }
 import ./board { Board }
-import ./changes
+import ./changes { Change }
 import ./check_in { CheckIn }
 import ./desk { Desk }
 import ./full_search { Promises, search }
@@ -135,7 +135,38 @@ test "when every handover is made as printed, the sheets only change to get a ne
     desk.finish_saving()
     expect_same_sheets(saved, printed, desk.board, made)
     expect_no_waste(before, desk.board)
-    expect Board(desk.board.agency).trails == desk.board.trails
+    expect Board(desk.board.agency).trails.entry_list() == desk.board.trails.entry_list()
     (printed, saved) = (desk.board, desk.board.agency)
   }
+}
+
+test "whatever a change does to the sheets, its undo puts them back" (seed: u32) {
+  set_time_limit(120s)
+  var rng = random.new(seed), desk = Desk(any_board(seed))
+  (before, now) = (copy desk.board, desk.board.agency.as_of)
+  (stops, keys) = (before.agency.stops.keys(), before.agency.keys.keys())
+  for _ in 0..2 {
+    change: Change = match rng.below(3) {
+      0 => :remove_key(keys[rng.below(keys.size)])
+      else => :remove_stop(stops[rng.below(stops.size)])
+    }
+
+    desk.propose(change, now)
+    desk.go_ahead(now)
+  }
+
+  for _ in 0..2 {
+    desk.propose_undo(now)
+    desk.go_ahead(now)
+  }
+
+  // A handover whose time has passed isn't put back in the past.
+  if not before.passed(now.instant()).is_empty() { return }
+  expect desk.board.key_moves() == before.key_moves() and desk.board.approved == before.approved
+}
+
+fn Desk.go_ahead(edit self, now: LocalTime) {
+  if @stage is :asking(_) { @answer(now) }
+  if @stage is :reviewing(_) { @accept(now) }
+  @finish_saving()
 }

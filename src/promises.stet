@@ -10,13 +10,7 @@ import ./week { Instant, minutes_per_week }
 pub fn keep(fresh: Board, before: Board, unchanged: Agency, answers: Answers) -> Board {
   claim identical(result.agency, Agency { ..fresh.agency, promised: result.agency.promised })
 
-  until = printed_until(before, fresh.agency.now())
-  var promised = Map<HomeId, Promises>()
-  for home, _ in fresh.agency.homes {
-    promises =
-      outstanding(made_by(before, fresh.agency, home, until), fresh.agency, answers) else continue
-    if promises != made_by(fresh, fresh.agency, home, until) { promised[home] = promises }
-  }
+  var promised = to_hold(fresh, on_sheets(before, fresh.agency), answers)
 
   // A change that bears on a home can call off its sheets, if that saves a handover.
   kept = fresh.keeping_to(promised)
@@ -28,12 +22,41 @@ pub fn keep(fresh: Board, before: Board, unchanged: Agency, answers: Answers) ->
   if promised.size == kept.agency.promised.size { kept } else { fresh.keeping_to(promised) }
 }
 
+// The same for an undo, which goes back to the sheets that its change had `altered`.
+pub fn restore(
+  fresh: Board,
+  before: Board,
+  altered: Map<HomeId, Promises>,
+  answers: Answers,
+) -> Board {
+  claim identical(result.agency, Agency { ..fresh.agency, promised: result.agency.promised })
+
+  var sheets = on_sheets(before, fresh.agency)
+  for home, promises in altered { sheets[home] = promises }
+  fresh.keeping_to(to_hold(fresh, sheets, answers))
+}
+
+// What was left to do on the sheets of `before`, for each home where `after` says otherwise.
+pub fn altered(before: Board, after: Board, answers: Answers) -> Map<HomeId, Promises> {
+  departures(
+    after,
+    on_sheets(before, Agency { ..before.agency, as_of: after.agency.as_of }),
+    answers,
+  )
+}
+
 // Whether the sheets of `later` say just what `board` had planned for those days.
 pub fn are_kept(board: Board, later: Board) -> Bool {
   until = later.agency.now() + minutes_per_week
   later.agency.homes.all((home, _) => {
     made_by(board, later.agency, home, until) == made_by(later, later.agency, home, until)
   })
+}
+
+// What a board's sheets may have said about each of `agency`'s homes, by that agency's time.
+fn on_sheets(board: Board, agency: Agency) -> Map<HomeId, Promises> {
+  until = printed_until(board, agency.now())
+  Map.of(agency.homes.keys(), home => (home, made_by(board, agency, home, until)))
 }
 
 // Printing saves nothing, so the board may have been printed at any time until a handover was
@@ -61,18 +84,34 @@ fn made_by(board: Board, agency: Agency, home: HomeId, until: Instant) -> Promis
   Promises { list: list.sorted_by(promise => promise.task.start()), until }
 }
 
-// What's left to do at `agency`'s time, or none if a handover was missed.
-fn outstanding(promises: Promises, agency: Agency, answers: Answers) -> Promises? {
-  list = promises.list.filter(promise => match promise.task {
-    :pass(handover) => answers.get(KeyMove { key: promise.key, handover }) != true
-    :serve(need) => need.period.end > agency.now()
-  })
+// What's left to do on the sheets, for each home where `board` says otherwise.
+fn departures(
+  board: Board,
+  sheets: Map<HomeId, Promises>,
+  answers: Answers,
+) -> Map<HomeId, Promises> {
+  var found = Map<HomeId, Promises>()
+  for home, promises in sheets {
+    list = promises.list.filter(promise => match promise.task {
+      :pass(handover) => answers.get(KeyMove { key: promise.key, handover }) != true
+      :serve(need) => need.period.end > board.agency.now()
+    })
 
-  if list.any(promise => promise.task is :pass(handover) and handover.until <= agency.now()) {
-    return none
+    left = Promises { ..promises, list }
+    if left != made_by(board, board.agency, home, left.until) { found[home] = left }
   }
 
-  Promises { ..promises, list }
+  found
+}
+
+// A home isn't held to its sheets once one of its handovers has been missed.
+fn to_hold(fresh: Board, sheets: Map<HomeId, Promises>, answers: Answers) -> Map<HomeId, Promises> {
+  var held = departures(fresh, sheets, answers)
+  held.retain((_, promises) => not promises.list.any(promise => {
+    promise.task is :pass(handover) and handover.until <= fresh.agency.now()
+  }))
+
+  held
 }
 
 fn handover_count(board: Board, home: HomeId) -> Int {

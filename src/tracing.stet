@@ -22,13 +22,12 @@ pub spec fn is_trail_of(agency: Agency, id: KeyId, trail: Trail) -> Bool {
     }
 }
 
-// `trails` has the homes that are traced already.
-pub fn trace_keys(agency: Agency, take trails: Map<KeyId, Trail> = Map()) -> Map<KeyId, Trail> {
-  proved require every id, trail in trails { is_trail_of(agency, id, trail) }
+pub fn trace_keys(agency: Agency) -> Map<KeyId, Trail> {
   claim every id, _ in agency.keys { result.has(id) }
   claim every id, trail in result { is_trail_of(agency, id, trail) }
 
   network = Network.new(agency)
+  var trails = Map<KeyId, Trail>()
   for id, key in agency.keys {
     if trails.has(id) { continue }
     for traced, trail in trace_home(network, key.home) {
@@ -37,6 +36,20 @@ pub fn trace_keys(agency: Agency, take trails: Map<KeyId, Trail> = Map()) -> Map
   }
 
   trails
+}
+
+// Traces the homes that have promises again. The trails stay in the order that `trace_keys` gave.
+pub fn retrace_promised(agency: Agency, edit trails: Map<KeyId, Trail>) {
+  proved require every id, trail in trails { is_trail_of(agency, id, trail) }
+  claim every id, _ in old trails { trails.has(id) }
+  claim every id, trail in trails { is_trail_of(agency, id, trail) }
+
+  network = Network.new(agency)
+  for home, _ in agency.promised {
+    for traced, trail in trace_home(network, home) {
+      trails[traced] = with_sheet_times(network, traced, trail)
+    }
+  }
 }
 
 // Routes are searched from now, which would slide a handover along with the clock while its meeting

@@ -7,6 +7,7 @@ import ./agency {
   Agency, Dog, DogId, DoorKey, Home, HomeId, KeyId, Park, ParkId, Stop, StopId, Walker, WalkerId,
 }
 import ./board { Board, Pickup }
+import ./changes { Change }
 import ./fixtures {
   agency_with, ana, back_and_forth, ben, cleo, common, heath, lind_key, milo, okafor, okafor_key,
   on, pip, rex, visit, walk,
@@ -784,4 +785,14 @@ test "a new chance to pass the key is taken if it saves a handover" {
     manager.app.propose(:set_stop(StopId(5 + i), stop), manager.now)
     expect manager.press("").contains("Ana → Ben at Heath") == (i == 1)
   }
+}
+
+test "undo brings back the sheets that a change called off" {
+  var manager = one_copy_goes_to_ben()
+  manager.restart("12:00")
+  change = each(Change.remove_stop(StopId(3)), :remove_dog(rex), :remove_key(KeyId(3)))
+  manager.app.propose(change, manager.now)
+  expect manager.press("\r").contains("Saved.") and not manager.sends_key_2_to_ben()
+  manager.wait_until("12:10")
+  expect manager.press("u\r").contains("Undone.") and manager.sends_key_2_to_ben()
 }
