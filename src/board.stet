@@ -92,6 +92,14 @@ fn approve_pickups(agency: Agency, trails: Map<KeyId, Trail>) -> Map<Pickup, Key
 
 // If the walker has several copies, it's the one that was promised, or else the first.
 fn key_in_hand(agency: Agency, trails: Map<KeyId, Trail>, home: HomeId, need: Need) -> KeyId? {
+  claim if result is some(id) {
+    agency.keys.get(id) is some(key)
+      and key.home == home
+      and not key.came_during(need.period)
+      and trails.get(id) is some(trail)
+      and trail.stays_with(need.holder, need.period)
+  }
+
   var found: KeyId? = none
   for id, key in agency.keys {
     if key.home != home or key.came_during(need.period) { continue }
@@ -190,8 +198,22 @@ pub fn Board.has_told_of(self, move: KeyMove) -> Bool {
     and not @agency.untold.has(move)
 }
 
+// Each handover whose meeting is over is marked as untold, unless `before` had it unmarked.
+pub spec fn Board.marks_untold(self, before: Board, now: Instant) -> Bool {
+  every key, trail in @trails {
+    every handover in trail.handovers {
+      if handover.at < handover.until <= now and not @agency.untold.has(KeyMove { key, handover }) {
+        before.trails.get(key) is some(known)
+          and known.handovers.has(handover)
+          and not before.agency.untold.has(KeyMove { key, handover })
+      }
+    }
+  }
+}
+
 // The board to save in place of `before`, if that's only done at `now`.
 pub fn Board.saved_at(self, now: Instant, before: Board) -> Board {
+  claim result.marks_untold(before, now)
   claim identical(result.trails, @trails)
   claim identical(result.agency, Agency { ..@agency, untold: result.agency.untold })
 

@@ -52,9 +52,30 @@ pub fn CheckIn.new(board: Board, now: LocalTime, earlier: Answers = Map()) -> Ch
     result.moves[i - 1].move.handover.at <= result.moves[i].move.handover.at
   }
 
+  // Only the manager's own tick can say that a handover which nobody was told of was made.
+  claim every i, due in result.moves {
+    if board.agency.untold.has(due.move) and not earlier.has(due.move) {
+      every later in i..result.moves.size {
+        if result.moves[later].move.key == due.move.key and result.moves[later].has_happened {
+          earlier.get(result.moves[later].move) == true
+        }
+      }
+    }
+  }
+
   var in_doubt = Set.of(earlier.keys().filter(move => not earlier[move]).map(move => move.key))
   var moves = List<DueMove>()
   for move in board.passed(now.instant()) {
+    invariant every i, due in moves {
+      if board.agency.untold.has(due.move) and not earlier.has(due.move) {
+        in_doubt.has(due.move.key) and every later in i..moves.size {
+          if moves[later].move.key == due.move.key and moves[later].has_happened {
+            earlier.get(moves[later].move) == true
+          }
+        }
+      }
+    }
+
     if not earlier.has(move) and not board.has_told_of(move) { in_doubt.add(move.key) }
     is_likely = move.handover.until <= now.instant() and not in_doubt.has(move.key)
     moves.push(DueMove { move, has_happened: earlier.get(move) else is_likely })

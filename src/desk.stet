@@ -85,6 +85,12 @@ spec fn Desk.leaves_out_only(self, warned: [Pickup], now: LocalTime) -> Bool {
     or impact.lists_dogs_left_out(warned, @board, made.board.agency, now.instant())
 }
 
+// If a check-in is about to be saved at `now`, it marks the handovers that it plans too late.
+spec fn Desk.marks_untold(self, now: LocalTime) -> Bool {
+  :saving(made) = @stage else return true
+  made.change is not :check_in or made.board.marks_untold(@board, now.instant())
+}
+
 pub fn Desk.new(take board: Board) -> Desk {
   saved = Frozen.of(board)
   Desk { board: saved, saved, traced_until: routes.horizon(saved.agency) }
@@ -135,6 +141,7 @@ pub fn Desk.propose_undo(edit self, now: LocalTime) {
 // The check-in is worked out as of when it was opened, but more handovers may have passed by `now`.
 pub fn Desk.check_in(edit self, list: CheckIn, now: LocalTime) {
   claim if succeeds { @goes_by(list.answers(), now) }
+  claim if succeeds { @marks_untold(now) }
 
   @propose(:check_in, list.as_of, list.answers())
   if copy @stage is :saving(proposal) {
@@ -169,6 +176,7 @@ pub fn Desk.answer(edit self, now: LocalTime) {
 // or leaves out a dog that has since been collected, the change is worked out again instead.
 pub fn Desk.accept(edit self, now: LocalTime) {
   claim if old @stage is :reviewing(reviewed) { @goes_by(reviewed.answers, now) }
+  claim if succeeds { @marks_untold(now) }
   claim if succeeds and old @stage is :reviewing(reviewed) {
     @leaves_out_only(reviewed.impact.interrupted, now)
   }

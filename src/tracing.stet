@@ -22,6 +22,24 @@ pub spec fn is_trail_of(agency: Agency, id: KeyId, trail: Trail) -> Bool {
     }
 }
 
+// Each of the home's keys has such a trail.
+spec fn traces_home(agency: Agency, home: HomeId, trails: Map<KeyId, Trail>) -> Bool {
+  (every id, key in agency.keys {
+    if key.home == home { trails.has(id) }
+  }) and every id, trail in trails { is_trail_of(agency, id, trail) }
+}
+
+spec fn are_starts_of(agency: Agency, home: HomeId, starts: [Start]) -> Bool {
+  (every id, key in agency.keys {
+    if key.home == home {
+      any start in starts { start.key == id }
+    }
+  })
+    and every start in starts {
+      start.trail.since == agency.now() and is_trail_of(agency, start.key, start.trail)
+    }
+}
+
 pub fn trace_keys(agency: Agency) -> Map<KeyId, Trail> {
   claim every id, _ in agency.keys { result.has(id) }
   claim every id, trail in result { is_trail_of(agency, id, trail) }
@@ -81,11 +99,7 @@ fn has_only_slid(network: Network, earlier: Handover, handover: Handover) -> Boo
 // Keeps to what was promised, unless that would leave a walk without a key. Then it keeps each
 // promise that it can, earliest first.
 pub fn trace_home(network: Network, home: HomeId) -> Map<KeyId, Trail> {
-  claim every id, key in network.agency.keys {
-    if key.home == home { result.has(id) }
-  }
-
-  claim every id, trail in result { is_trail_of(network.agency, id, trail) }
+  claim traces_home(network.agency, home, result)
 
   promises = network.agency.promised.get(home) else return afresh(network, home).trails
   whole = keeping_to(network, home, promises) else return afresh(network, home).trails
@@ -96,6 +110,8 @@ pub fn trace_home(network: Network, home: HomeId) -> Map<KeyId, Trail> {
   var kept = Promises { list: [], until: promises.until }, best = free.trails
   var released = Set<KeyId>()
   for promise in promises.list {
+    invariant traces_home(network.agency, home, best)
+
     if released.has(promise.key) { continue }
     kept.list.push(promise)
     if keeping_to(network, home, kept) is some(plan) and plan.unserved == free.unserved {
@@ -110,16 +126,21 @@ pub fn trace_home(network: Network, home: HomeId) -> Map<KeyId, Trail> {
 }
 
 fn afresh(network: Network, home: HomeId) -> Plan {
-  agency = network.agency
-  share_out(network, home, agency.keys_of(home).map(id => Start.new(agency, id)), agency.now())
+  claim traces_home(network.agency, home, result.trails)
+
+  share_out(network, home, starts_of(network.agency, home), network.agency.now())
 }
 
 // This is none if the promises can't be followed, as when one of their meetings has gone.
 fn keeping_to(network: Network, home: HomeId, promises: Promises) -> Plan? {
+  claim if result is some(plan) { traces_home(network.agency, home, plan.trails) }
+
   agency = network.agency
   needs = needs_of(agency, home)
-  var starts = agency.keys_of(home).map(id => Start.new(agency, id))
+  var starts = starts_of(agency, home)
   for promise in promises.list {
+    invariant are_starts_of(agency, home, starts)
+
     edit start = try starts.first_where(one => one.key == promise.key)
     match promise.task {
       :pass(handover) => {
@@ -141,8 +162,13 @@ fn keeping_to(network: Network, home: HomeId, promises: Promises) -> Plan? {
   share_out(network, home, starts, min(promises.until, routes.horizon(agency)))
 }
 
-fn Start.new(agency: Agency, key: KeyId) -> Start {
-  Start { key, trail: Trail.new(agency.keys[key].holder, agency.now()), free_from: agency.now() }
+// Each copy is free to go from where it's recorded.
+fn starts_of(agency: Agency, home: HomeId) -> List<Start> {
+  claim are_starts_of(agency, home, result)
+
+  now = agency.now()
+  agency.keys_of(home)
+    .map(key => Start { key, trail: Trail.new(agency.keys[key].holder, now), free_from: now })
 }
 
 fn Start.holds_for(self, agency: Agency, need: Need) -> Bool {
@@ -154,6 +180,9 @@ fn Start.holds_for(self, agency: Agency, need: Need) -> Bool {
 // and the walks that are served follow them. A walk goes without only if serving it would take the
 // key from an earlier one. A handover before `quiet_until` is a last resort.
 fn share_out(network: Network, home: HomeId, starts: [Start], quiet_until: Instant) -> Plan {
+  proved require are_starts_of(network.agency, home, starts)
+  claim traces_home(network.agency, home, result.trails)
+
   agency = network.agency
   needs = needs_of(agency, home).filter(need => {
     not starts.any(start => start.free_from >= need.period.end and start.holds_for(agency, need))
@@ -198,7 +227,7 @@ fn share_out(network: Network, home: HomeId, starts: [Start], quiet_until: Insta
   for first, start in starts {
     var trail = start.trail, source = first
     while matching.taker_of(source) is some(walk) {
-      invariant is_trail_of(agency, start.key, trail)
+      invariant trail.since == agency.now() and is_trail_of(agency, start.key, trail)
 
       leg = route_to(sources[source], served[walk]) else panic("a matched source has a route")
       for handover in leg.handovers { trail.add(handover) }
