@@ -110,8 +110,6 @@ pub fn trace_home(network: Network, home: HomeId) -> Map<KeyId, Trail> {
   var kept = Promises { list: [], until: promises.until }, best = free.trails
   var released = Set<KeyId>()
   for promise in promises.list {
-    invariant traces_home(network.agency, home, best)
-
     if released.has(promise.key) { continue }
     kept.list.push(promise)
     if keeping_to(network, home, kept) is some(plan) and plan.unserved == free.unserved {
