@@ -26,7 +26,7 @@ None.
 - The passing of time saves nothing. If it changes the sheets, or brings a handover onto them that the saved board doesn't have, a check-in is needed. That goes for a clock that's set back too.
 - While no handover of a home's keys has been missed, its sheets keep the same copy for each pickup, and the same handovers at the same times. That outranks having the fewest handovers. Printing saves nothing, so all of the next seven days count as printed. After a miss, that home's keys are traced afresh.
 - A walk that comes within the two weeks gets its key without a new handover on the sheets if it can. It alters the sheets only if a pickup would otherwise have no key, and then they're kept from the earliest entry on, for as long as each copy can be. A handover is called off rather than kept by handing the key straight back.
-- A change bears on a home if it alters that home's keys or walks, takes away a meeting on its sheets, or alters the fewest handovers that it can do with. Even then the sheets are kept, if they still work and take no more handovers than a new plan.
+- A change bears on a home if it alters that home's keys or walks, takes away a meeting on its sheets, or alters the fewest handovers that it can do with. That home is traced afresh, but if the new plan would alter its sheets, they're kept so long as they still work and take no more handovers.
 - When there aren't enough copies to go around, the earlier walk gets the key. A key that nobody else needs stays where it is.
 - On a walk that's under way, a pickup is approved if the walker has had the key since before setting out. Taking an approved dog off such a walk is warned about.
 - A key's recorded place only changes when the manager says that a handover happened, or edits it on the Keys tab. If an edit puts the key somewhere new, that stands, whichever handovers happened.

@@ -1,7 +1,7 @@
-import ./agency { StopId }
+import ./agency { Stop, StopId }
 import ./changes { Change }
 import ./fixtures { agency_with, ana, ben, cleo, heath, on, rex, walk }
-import ./week { LocalTime }
+import ./week { Day, LocalTime }
 import ./wording
 
 const with_ana = Pickup { stop: StopId(3), dog: rex }
@@ -63,4 +63,20 @@ test "a move at the end of the week warns that its key has no way back" {
   agency.stops[StopId(5)] = walk(ana, :sunday, "9:00", heath, [])
   agency.stops[StopId(6)] = walk(ben, :sunday, "9:00", heath, [])
   expect impact_of(Board(agency), change, agency.as_of).stranded_later.is_empty()
+}
+
+test "a move that alters nothing on the sheets still shows its key's way back" {
+  meetings = [(Day.tuesday, "9:00"), (Day.thursday, "9:00"), (Day.friday, "13:00")].flat_map(
+    ((day, clock)) => [ana, ben].map(walker => walk(walker, day, clock, heath, []))
+  )
+  walks: List<Stop> = [
+    walk(ben, :saturday, "9:00", heath, []),
+    walk(ana, :friday, "9:00", heath, [rex]),
+  ]
+  agency = Agency { ..agency_with(walks + meetings), as_of: on(:wednesday, "7:00") }
+  impact = impact_of(Board(agency), :add_pickup(Pickup { stop: StopId(1), dog: rex }), agency.as_of)
+  expect impact.added.map(move => wording.key_move(agency, move)) == [
+    "Fri 8 Jan 13:30  Okafor key 1: Ana → Ben at Heath",
+    "Tue 12 Jan 09:30  Okafor key 1: Ben → Ana at Heath",
+  ]
 }

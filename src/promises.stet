@@ -12,11 +12,13 @@ pub fn keep(fresh: Board, before: Board, unchanged: Agency, answers: Answers) ->
 
   var promised = to_hold(fresh, on_sheets(before, fresh.agency), answers)
 
-  // A change that bears on a home can call off its sheets, if that saves a handover.
+  // If the change bears on a home, the fresh plan stands when it's shorter or breaks no promise.
   kept = fresh.keeping_to(promised)
-  promised.retain((home, _) => {
-    handover_count(kept, home) <= handover_count(fresh, home)
-      or not bears_on(home, unchanged, fresh)
+  promised.retain((home, promises) => {
+    planned = made_by(fresh, fresh.agency, home, promises.until).list
+    is_fresh_better = handover_count(fresh, home) < handover_count(kept, home)
+      or promises.list.all(promise => planned.has(promise))
+    not (is_fresh_better and bears_on(home, unchanged, fresh))
   })
 
   if promised.size == kept.agency.promised.size { kept } else { fresh.keeping_to(promised) }
