@@ -8,6 +8,7 @@ import ./board { Board }
 import ./changes { Change }
 import ./check_in { CheckIn }
 import ./desk { Desk }
+import ./fixtures { lind, okafor }
 import ./full_search { Promises, search }
 import ./generated { any_board, homes, minutes_after }
 import ./week { Instant, LocalTime, Period, minutes_per_day, minutes_per_week }
@@ -169,4 +170,20 @@ fn Desk.go_ahead(edit self, now: LocalTime) {
   if @stage is :asking(_) { @answer(now) }
   if @stage is :reviewing(_) { @accept(now) }
   @finish_saving()
+}
+
+test "a change to one home's dogs or keys leaves the other's sheets alone" (seed: u32) {
+  set_time_limit(120s)
+  var rng = random.new(seed)
+  board = any_board(seed)
+  agency = board.agency
+  (dogs, keys, holders) = (agency.dogs_of(lind), agency.keys_of(lind), agency.holders())
+  change: Change = [
+    Change.remove_dog(dogs[rng.below(dogs.size)]),
+    :remove_key(keys[rng.below(keys.size)]),
+    :set_key(KeyId(rng.below(2) * 99 + Int(keys[0])), lind, holders[rng.below(holders.size)]),
+  ][rng.below(3)]
+  later = changes.applied(board, change, agency.as_of)
+  until = agency.now() + minutes_per_week
+  expect sheets(later, okafor, until) == sheets(board, okafor, until)
 }
