@@ -1,7 +1,8 @@
 # Notes
 
 ## Open questions
-None.
+- Should `--sample` save its board at once? It isn't saved until its first change, yet its handovers start ticked like a saved board's, since they were on the sheets from the start. Read strictly, rule 10 would have them unticked.
+- Should a board with no handovers warn after a long absence? It catches up with the clock by itself, so its plan is for today. Its check-in warns all the same, since the ticket says "even if none are due".
 
 ## Rules that must always hold
 1. Each copy of a key is in exactly one place at a time, and nobody is asked to hand over a key that they don't have.
@@ -34,7 +35,7 @@ None.
 - A handover's time has passed once its minute is over, so from 09:31 for one at 09:30. It keeps that time on the sheets. A change alters it if the two would no longer be together at that time, or would part at another.
 - In a check-in, a handover starts unticked until its meeting is over. One that's left unticked during its meeting stays planned, and is asked about again. A tick also counts for that key's earlier handovers.
 - A handover from more than seven days after the last save starts unticked. If the board has followed the clock since that save, the days count from the time of its plan.
-- A handover whose meeting was over when it was first saved starts unticked, after a restart too. So do that key's later ones, since a tick on them would count for it. A new sample's handovers count as saved from when it's opened.
+- A handover whose meeting was over when it was first saved starts unticked, after a restart too. So do that key's later ones, since a tick on them would count for it.
 - A check-in that's opened more than 14 days after the time of its plan says when its list stops, and to check the Keys tab, even if none are due. A board with no handovers catches up with the clock by itself, and its check-in still says so if it skipped more than 14 days to do that, until the next save.
 - A change only asks about the keys that it affects. The answer is saved with the change, so going back from the review drops both, and the handover is asked about again.
 - An answer still counts if its meeting ends before the change is accepted.
@@ -45,5 +46,6 @@ None.
 - A new home comes with one key, in the office. All of a home's dogs share its keys.
 - Names that differ only in case, or in spaces at either end, are the same name.
 - A file that was edited by hand to break a rule isn't opened, and the message says what to mend. A misspelled field is given as it's spelled, with its place and its record's id, and with any control characters replaced.
+- The file records the sheets that a home is being kept to. If a hand edit makes them impossible, that home is traced afresh.
 - A walker, a park or a home can't be removed while a stop, a dog or a key outside the office depends on it. Removing a dog takes it off its walks.
 - If another window has changed the file, a save or a printout is refused, and the newer board is loaded.
