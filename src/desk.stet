@@ -162,6 +162,10 @@ pub fn Desk.answer(edit self, now: LocalTime) {
     @leaves_out_only([], now)
   }
 
+  claim if succeeds and old @stage is :asking(question) and question.change is :check_in {
+    @marks_untold(now)
+  }
+
   :asking(Question { change, list }) = replace(edit @stage, :idle) else panic("nothing was asked")
   answers = list.answers()
   match change {
