@@ -1,8 +1,8 @@
 # Notes
 
 ## Open questions
-- Should `--sample` save its board at once? It isn't saved until its first change, yet its handovers start ticked like a saved board's, since they were on the sheets from the start. Read strictly, rule 10 would have them unticked.
-- Should a board with no handovers warn after a long absence? It catches up with the clock by itself, so its plan is for today. Its check-in warns all the same, since the ticket says "even if none are due".
+- Should `r` take back both ends of a move between two dates? It only puts back the cursor's date, since a change may not alter any other. So the dog or the stop is then on both dates, or on neither, until `r` is pressed on the other one too.
+- When a weekly stop moves to another day, should what was set for its old date follow it? It stays with that date, and the new day is as usual. So in that one week the stop may happen on both days, and the review names the old one.
 
 ## Rules that must always hold
 1. Each copy of a key is in exactly one place at a time, and nobody is asked to hand over a key that they don't have.
@@ -16,14 +16,30 @@
 9. No two copies of a home's key have the same tag, and no two walkers, parks, owners or dogs of one home have the same name. No walker or park is named "the office".
 10. A handover that was over before it was ever saved is recorded as made only if the manager ticks it.
 11. When every handover is made as printed, no printed pickup or handover changes, unless the manager changed something that bears on it, or a pickup would otherwise have no key.
+12. A change for some dates never alters the usual week, or who walks which dog, when and where, on any other date.
+13. No sheet has a walker collect a dog or pass a key while away, or has anyone collect a dog that's away.
+14. Each of these rules holds on every date as it really is. Rules 4 to 6 hold in the usual week too.
 
 ## Other rules
-- The board repeats every week, so a move stays until it's moved back.
+- A move in "Every week" stays until it's moved back. One in "By date" lapses with its date, and an absence after its last date.
+- A dog that's moved, added or taken off by date keeps all of that date's walks as they were left, whatever happens to it in the usual week. It only loses one if that weekly stop goes, and the dog wasn't put on it by date.
+- What's set for a date stands even if it's the same as the usual week, as after a move there and back. It isn't marked then, and `r` clears it.
+- A stop that's moved or edited by date still gains and loses dogs with its weekly stop, on whichever date it's now on.
+- If a weekly walk moves to another day, it stays on a date when a dog was put on it, with only the dogs that were set for that date.
+- A stop that's over can't be changed by date, and none can be given a time that's over. `r` leaves such stops as they were. They never stand in the way of a weekly change.
+- A dog that's away stays off a walk that's moved to one of its dates, and is back on one that's moved to another date.
+- A walker who's away can still have a stop's time or park edited, or its dogs put in order. Their walks still count for limits, incompatible dogs and double booking.
+- An absence may have begun before today. Removing a dog or a walker removes their absences.
+- In "Every week", a pickup whose walk only has another time or park next time is judged as it really is. One whose walker is away shows `!`.
+- The status line counts the pickups with no key in the next seven days. While any of the 14 dates is changed or has an absence, it adds the later ones that aren't repeats of those. In "By date", `n` goes to every one.
+- The review of a dated change or an absence lists two weeks of handovers, and the dogs that now need cover. It looks a third week ahead, to warn of a usual walk that a key can't get back for.
+- A dog that comes to need cover as the days pass is counted, but calls for no check-in.
+- In "Every week", `f` suggests weekly visits that clash with no changed date. No visit is suggested for a walker who's away.
 - A move that no key can follow is allowed after a warning. The pickup isn't approved until a key can get there.
 - Incompatible dogs may be in one park on different walks.
 - A walk is some minutes of pickups, a stay in one park, and as many minutes of drop-offs. Keys only pass during the stay. Nothing runs past midnight, and no travel time is added between a walker's stops.
 - Walkers who are at the office together pass a key through the office, as two handovers.
-- Each pickup is judged for the next time that its walk happens, by the computer's clock. Keys are traced for two weeks, so that each is sent back for the week after, and a change is warned about if one can't be.
+- In "Every week", each pickup is judged for the next time that its walk happens, by the computer's clock. Keys are traced for two weeks, so that each is sent back for the week after, and a change is warned about if one can't be.
 - The passing of time saves nothing. If it changes the sheets, or brings a handover onto them that the saved board doesn't have, a check-in is needed. That goes for a clock that's set back too.
 - While no handover of a home's keys has been missed, its sheets keep the same copy for each pickup, and the same handovers at the same times. That outranks having the fewest handovers. Printing saves nothing, so all of the next seven days count as printed. After a miss, that home's keys are traced afresh.
 - A walk that comes within the two weeks gets its key without a new handover on the sheets if it can. It alters the sheets only if a pickup would otherwise have no key, and then they're kept from the earliest entry on, for as long as each copy can be. A handover is called off rather than kept by handing the key straight back.
@@ -36,6 +52,7 @@
 - In a check-in, a handover starts unticked until its meeting is over. One that's left unticked during its meeting stays planned, and is asked about again. A tick also counts for that key's earlier handovers.
 - A handover from more than seven days after the last save starts unticked. If the board has followed the clock since that save, the days count from the time of its plan.
 - A handover whose meeting was over when it was first saved starts unticked, after a restart too. So do that key's later ones, since a tick on them would count for it.
+- A `--sample` board isn't saved until its first change, but its handovers start ticked like a saved board's.
 - A check-in that's opened more than 14 days after the time of its plan says when its list stops, and to check the Keys tab, even if none are due. A board with no handovers catches up with the clock by itself, and its check-in still says so if it skipped more than 14 days to do that, until the next save.
 - A change only asks about the keys that it affects. The answer is saved with the change, so going back from the review drops both, and the handover is asked about again.
 - An answer still counts if its meeting ends before the change is accepted.
@@ -47,5 +64,5 @@
 - Names that differ only in case, or in spaces at either end, are the same name.
 - A file that was edited by hand to break a rule isn't opened, and the message says what to mend. A misspelled field is given as it's spelled, with its place and its record's id, and with any control characters replaced.
 - The file records the sheets that a home is being kept to. If a hand edit makes them impossible, that home is traced afresh.
-- A walker, a park or a home can't be removed while a stop, a dog or a key outside the office depends on it. Removing a dog takes it off its walks.
+- A walker, a park or a home can't be removed while a stop, a dog or a key outside the office depends on it. That includes a dated stop that isn't over. Removing a dog takes it off its walks, on every date.
 - If another window has changed the file, a save or a printout is refused, and the newer board is loaded.
