@@ -1,6 +1,7 @@
 // Everything that the manager has entered. This is plain data, which may break the agency's rules
 // while a change is being tried out. rules.stet judges it.
 import json { Json }
+import time { Date }
 import unicode
 import ./week { Day, Instant, LocalTime, Minute, Period, Slot, minutes_per_day }
 
@@ -62,6 +63,9 @@ pub data Stop {
   dogs: List<DogId> = [],
 } where stay > 0 and start + 2 * travel + stay <= minutes_per_day
 
+// One date's occurrence of a stop.
+pub data Outing { date: Date, stop: StopId }
+
 pub data Agency {
   // When each key was with its `holder`. Keys are traced from then on.
   as_of: LocalTime,
@@ -108,24 +112,33 @@ pub fn Stop.slot(self) -> Slot {
   Slot { start, end: start + 2 * @travel + @stay }
 }
 
+// The same on one date.
+pub fn Stop.period(self, date: Date) -> Period {
+  start = week.midnight(date) + @start
+  Period { start, end: start + 2 * @travel + @stay }
+}
+
 // The part that's spent at the park or the office.
-pub fn Stop.slot_on_site(self) -> Slot {
-  start = Int(@day) * minutes_per_day + @start + @travel
-  Slot { start, end: start + @stay }
+pub fn Stop.on_site(self, date: Date) -> Period {
+  start = week.midnight(date) + @start + @travel
+  Period { start, end: start + @stay }
+}
+
+// A walker's stops among those of one day, in order.
+pub fn day_plan(stops: Map<StopId, Stop>, walker: WalkerId) -> List<StopId> {
+  stops.keys().filter(id => stops[id].walker == walker).sorted_by(id => stops[id].start)
 }
 
 pub fn Agency.now(self) -> Instant { @as_of.instant() }
 
-// When a stop next happens. It may be under way.
-pub fn Agency.period(self, stop: StopId) -> Period { @stops[stop].slot().next(@now()) }
+// The usual week's stops on one day.
+pub fn Agency.usual_day(self, day: Day) -> Map<StopId, Stop> {
+  var found = Map<StopId, Stop>()
+  for id, stop in @stops {
+    if stop.day == day { found[id] = stop }
+  }
 
-// A walker's stops on one day, in order.
-pub fn Agency.day_plan(self, walker: WalkerId, day: Day) -> List<StopId> {
-  ids = @stops.filter_map((id, stop) => {
-    if stop.walker == walker and stop.day == day { some(id) } else { none }
-  })
-
-  ids.sorted_by(id => @stops[id].start)
+  found
 }
 
 pub fn Agency.keys_of(self, home: HomeId) -> List<KeyId> {

@@ -1,9 +1,10 @@
-import ./fixtures { agency_with, ana, ben, common, heath, milo, pip, rex, visit, walk }
+import ./fixtures { agency_with, ana, ben, common, heath, milo, on, pip, rex, visit, walk }
 
 test "a walk is at the park between collecting its dogs and bringing them home" {
   stop = walk(ana, :tuesday, "9:00", heath, [rex])
   expect stop.slot() == Slot { start: 33 * 60, end: 35 * 60 }
-  expect stop.slot_on_site() == Slot { start: 33 * 60 + 30, end: 34 * 60 + 30 }
+  expect stop.on_site(on(:tuesday, "0:00").date)
+    == Period { start: on(:tuesday, "9:30").instant(), end: on(:tuesday, "10:30").instant() }
 }
 
 test "a day's plan has one walker's stops in order" {
@@ -13,7 +14,7 @@ test "a day's plan has one walker's stops in order" {
     visit(ana, :monday, "8:00"),
     visit(ana, :tuesday, "8:00"),
   ])
-  names = agency.day_plan(ana, :monday).map(id => agency.stop_name(id))
+  names = day_plan(agency.usual_day(:monday), ana).map(id => agency.stop_name(id))
   expect names == ["Ana's Mon 08:00 office visit", "Ana's Mon 09:00 walk"]
 }
 

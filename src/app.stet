@@ -161,7 +161,7 @@ fn row_of<Id: Equal>(ids: [Id], id: Id) -> Size { ids.find(id) else panic("it wa
 pub fn App.point_at(edit self, entry: Entry) { @cursor = Cursor.on(@agency(), entry) }
 
 pub fn App.point_at_next_stranded(edit self) {
-  stranded = @board().stranded().map(pickup => Entry.dog(pickup))
+  stranded = @board().stranded_in(0).map(pickup => Entry.dog(Pickup.of(pickup)))
   if stranded.is_empty() { return }
   here = @cursor.entry(@agency())
   next = stranded.find_where(entry => entry == here).map(at => (at + 1) % stranded.size)

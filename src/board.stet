@@ -3,12 +3,14 @@
 import ./agency {
   Agency, DogId, Handover, Holder, HomeId, KeyId, KeyMove, Need, Promise, Promises, StopId,
 }
+import ./calendar { Calendar, DatedPickup }
+import ./dates
 import ./rules
 import ./tracing
 import ./trail { Trail, key_is_in_one_place }
 import ./week { Instant }
 
-// A dog that's to be collected for a walk.
+// A dog that's to be collected for a walk in the usual week.
 pub data Pickup { stop: StopId, dog: DogId }
 
 // What the manager has said about some handovers: whether each one happened.
@@ -16,40 +18,50 @@ pub type Answers = Map<KeyMove, Bool>
 
 pub type Board {
   pub readonly agency: Agency,
+  pub readonly calendar: Calendar,
   pub readonly trails: Map<KeyId, Trail>,
   // The key for each pickup that's approved.
-  pub readonly approved: Map<Pickup, KeyId>,
+  pub readonly approved: Map<DatedPickup, KeyId>,
 }
   claim rules.follows_rules(@agency)
   claim every id, _ in @agency.keys { @trails.has(id) }
-  claim every id, trail in @trails { tracing.is_trail_of(@agency, id, trail) }
-  claim every pickup, key in @approved { opens_door(@agency, @trails, pickup, key) }
+  claim every id, trail in @trails { tracing.is_trail_of(@agency, @calendar, id, trail) }
+  claim every pickup, key in @approved { opens_door(@agency, @calendar, @trails, pickup, key) }
 
 // The key is for the dog's home, and the walker has it at every minute of the walk. A trail starts
 // from now, so the minutes that have passed go by when the key was received.
-spec fn opens_door(agency: Agency, trails: Map<KeyId, Trail>, pickup: Pickup, id: KeyId) -> Bool {
-  stop = agency.stops.get(pickup.stop) else return false
+spec fn opens_door(
+  agency: Agency,
+  calendar: Calendar,
+  trails: Map<KeyId, Trail>,
+  pickup: DatedPickup,
+  id: KeyId,
+) -> Bool {
+  stop = calendar.find(pickup.outing) else return false
   dog = agency.dogs.get(pickup.dog) else return false
   key = agency.keys.get(id) else return false
   trail = trails.get(id) else return false
-  period = stop.slot().next(agency.now())
+  period = stop.period(pickup.outing.date)
   key.home == dog.home
     and every at in period.start..=period.end { trail.holder_at(at) == :walker(stop.walker) }
     and every at in period.start..period.end { key.received_at != at }
 }
 
 // Two walkers who are out at the same time are never both counting on one copy of a key.
-pub proof fn no_key_is_promised_twice(board: Board, one: Pickup, other: Pickup, at: Instant) {
+pub proof fn no_key_is_promised_twice(
+  board: Board,
+  one: DatedPickup,
+  other: DatedPickup,
+  at: Instant,
+) {
   require board.approved.has(one) and board.approved.get(one) == board.approved.get(other)
-  claim if is_out_at(board.agency, one, at) and is_out_at(board.agency, other, at) {
-    board.agency.stops[one.stop].walker == board.agency.stops[other.stop].walker
+  claim if is_out_at(board.calendar, one, at) and is_out_at(board.calendar, other, at) {
+    board.calendar.find(one.outing)?.walker == board.calendar.find(other.outing)?.walker
   }
 }
 
-spec fn is_out_at(agency: Agency, pickup: Pickup, at: Instant) -> Bool {
-  stop = agency.stops.get(pickup.stop) else return false
-  period = stop.slot().next(agency.now())
-  period.start <= at < period.end
+spec fn is_out_at(calendar: Calendar, pickup: DatedPickup, at: Instant) -> Bool {
+  calendar.find(pickup.outing) is some(stop) and stop.period(pickup.outing.date).covers(at)
 }
 
 pub fn Board.new(take agency: Agency) -> Board {
@@ -57,9 +69,10 @@ pub fn Board.new(take agency: Agency) -> Board {
   claim if succeeds { identical(result.agency, agency) }
 
   rules.enforce(agency)
-  trails = tracing.trace_keys(agency)
-  approved = approve_pickups(agency, trails)
-  Board { agency, trails, approved }
+  calendar = Calendar(agency)
+  trails = tracing.trace_keys(agency, calendar)
+  approved = approve_pickups(agency, calendar, trails)
+  Board { agency, calendar, trails, approved }
 }
 
 // The board that would come of these promises. Only their homes are traced again.
@@ -69,22 +82,25 @@ pub fn Board.keeping_to(self, take promised: Map<HomeId, Promises>) -> Board {
 
   agency = Agency { ..@agency, promised }
   var trails = copy @trails
-  tracing.retrace_promised(agency, edit trails)
-  approved = approve_pickups(agency, trails)
-  Board { agency, trails, approved }
+  tracing.retrace_promised(agency, @calendar, edit trails)
+  approved = approve_pickups(agency, @calendar, trails)
+  Board { agency, calendar: @calendar, trails, approved }
 }
 
 // Approval goes by where the trails put each key, and not by what the tracing meant to achieve.
-fn approve_pickups(agency: Agency, trails: Map<KeyId, Trail>) -> Map<Pickup, KeyId> {
-  claim every pickup, key in result { opens_door(agency, trails, pickup, key) }
+fn approve_pickups(
+  agency: Agency,
+  calendar: Calendar,
+  trails: Map<KeyId, Trail>,
+) -> Map<DatedPickup, KeyId> {
+  claim every pickup, key in result { opens_door(agency, calendar, trails, pickup, key) }
 
-  var approved = Map<Pickup, KeyId>()
-  for stop_id, stop in agency.stops {
-    need = Need { holder: :walker(stop.walker), period: agency.period(stop_id) }
-    for dog in stop.dogs {
-      key = key_in_hand(agency, trails, agency.dogs[dog].home, need) else continue
-      approved[Pickup { stop: stop_id, dog }] = key
-    }
+  var approved = Map<DatedPickup, KeyId>()
+  for pickup in calendar.pickups {
+    stop = calendar.stop(pickup.outing)
+    need = Need { holder: :walker(stop.walker), period: stop.period(pickup.outing.date) }
+    key = key_in_hand(agency, trails, agency.dogs[pickup.dog].home, need) else continue
+    approved[pickup] = key
   }
 
   approved
@@ -117,35 +133,28 @@ pub fn Board.key_for(self, home: HomeId, need: Need) -> KeyId? {
 }
 
 // The handovers that a pickup's key goes through before the walk, or none if it isn't approved.
-pub fn Board.route_to(self, pickup: Pickup) -> List<Handover>? {
-  start = @agency.period(pickup.stop).start
+pub fn Board.route_to(self, pickup: DatedPickup) -> List<Handover>? {
+  start = @calendar.period(pickup.outing).start
   @trails[try @approved.get(pickup)].handovers.filter(handover => handover.at < start)
 }
 
 // The pickups that no key can reach, soonest first.
-pub fn Board.stranded(self) -> List<Pickup> {
-  var found = List<Pickup>()
-  for id, stop in @agency.stops {
-    for dog in stop.dogs {
-      pickup = Pickup { stop: id, dog }
-      if not @approved.has(pickup) { found.push(pickup) }
-    }
-  }
-
-  found.sorted_by(pickup => @agency.period(pickup.stop).start)
+pub fn Board.stranded(self) -> List<DatedPickup> {
+  @calendar.pickups.filter(pickup => not @approved.has(pickup))
 }
 
-// The pickups that no key can reach the time after next, as when a key has no way back.
-pub fn Board.stranded_later(self) -> List<Pickup> {
-  var found = List<Pickup>()
-  for id, stop in @agency.stops {
-    need = Need { holder: :walker(stop.walker), period: @agency.period(id).weeks_later(1) }
-    for dog in stop.dogs {
-      if @key_for(@agency.dogs[dog].home, need) is none { found.push(Pickup { stop: id, dog }) }
-    }
-  }
+// Those of one week, where the next seven days are week 0.
+pub fn Board.stranded_in(self, weeks_ahead: Int) -> List<DatedPickup> {
+  @stranded().filter(pickup => @calendar.weeks_ahead(pickup.outing) == weeks_ahead)
+}
 
-  found
+// The next time that the usual week has this pickup.
+pub fn Pickup.next_time(self, agency: Agency) -> DatedPickup {
+  DatedPickup { outing: dates.next_outing(agency, @stop), dog: @dog }
+}
+
+pub fn Pickup.of(dated: DatedPickup) -> Pickup {
+  Pickup { stop: dated.outing.stop, dog: dated.dog }
 }
 
 // A key's handovers in the next seven days. Those after that aren't on any sheet yet.

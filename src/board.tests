@@ -1,28 +1,28 @@
 import random
 import ./agency { DoorKey, Holder, Site, Stop }
 import ./fixtures {
-  agency_with, ana, ben, cleo, common, heath, lind_key, milo, okafor, okafor_key, on, pip, rex,
-  visit, walk,
+  agency_with, ana, approved, ben, cleo, common, heath, lind_key, milo, okafor, okafor_key, on, pip,
+  rex, stranded, visit, walk,
 }
 import ./week { Day }
 
 test "a pickup is approved once its walker can fetch the key" {
   outing = walk(ben, :monday, "9:00", heath, [milo])
   pickup = Pickup { stop: StopId(1), dog: milo }
-  expect Board(agency_with([outing, visit(ben, :monday, "11:00")])).stranded() == [pickup]
-  expect Board(agency_with([outing, visit(ben, :monday, "8:45")])).approved.get(pickup) == lind_key
+  expect stranded(Board(agency_with([outing, visit(ben, :monday, "11:00")]))) == [pickup]
+  expect approved(Board(agency_with([outing, visit(ben, :monday, "8:45")]))).get(pickup) == lind_key
 }
 
 test "one key serves two dogs on one walk, but not on two walks at once" {
-  expect Board(agency_with([walk(ana, :monday, "9:00", heath, [rex, pip])])).stranded().is_empty()
+  expect stranded(Board(agency_with([walk(ana, :monday, "9:00", heath, [rex, pip])]))).is_empty()
   apart = [walk(ana, :monday, "9:00", heath, [rex]), walk(ben, :monday, "9:45", heath, [pip])]
-  expect Board(agency_with(apart)).stranded() == [Pickup { stop: StopId(2), dog: pip }]
+  expect stranded(Board(agency_with(apart))) == [Pickup { stop: StopId(2), dog: pip }]
 }
 
 test "a home with no key has no pickups approved" {
   var agency = agency_with([walk(ana, :monday, "9:00", heath, [rex])])
   agency.keys.swap_remove(okafor_key)
-  expect Board(agency).approved.is_empty()
+  expect approved(Board(agency)).is_empty()
 }
 
 test "a walk that's under way keeps its key" {
@@ -32,15 +32,15 @@ test "a walk that's under way keeps its key" {
     walk(ben, :tuesday, "9:00", heath, [rex]),
   ])
   agency.as_of = on(:monday, "9:45")
-  expect Board(agency).stranded() == [Pickup { stop: StopId(3), dog: rex }]
+  expect stranded(Board(agency)) == [Pickup { stop: StopId(3), dog: rex }]
 }
 
 test "Friday's visit fetches the key for next Monday" {
   var agency =
     agency_with([walk(ben, :monday, "9:00", heath, [milo]), visit(ben, :friday, "16:00")])
-  expect Board(agency).stranded().size == 1
+  expect stranded(Board(agency)).size == 1
   agency.as_of = on(:monday, "11:00")
-  expect Board(agency).stranded().is_empty()
+  expect stranded(Board(agency)).is_empty()
 }
 
 // The rest of this file compares the board with a slow model. Its week has two short days. It steps
@@ -157,9 +157,9 @@ test "the board approves what a full search does, with as few handovers" (seed: 
 
   board = Board(agency_for(timetable, starts))
   this_week = served.filter(outing => outing.hour < hours)
-  expect board.approved.keys().map(pickup => pickup.stop) == this_week.map(stop_id)
-  pickups = board.approved.size + board.stranded().size
-  expect pickups - board.stranded_later().size == served.size - this_week.size
+  expect approved(board).keys().map(pickup => pickup.stop) == this_week.map(stop_id)
+  pickups = approved(board).size + stranded(board).size
+  expect pickups - stranded(board, weeks_ahead: 1).size == served.size - this_week.size
   expect board.trails.values().sum(trail => trail.handovers.size)
     == fewest(timetable, starts, served)
 }

@@ -1,6 +1,6 @@
 import ./fixtures {
-  agency_with, ana, ben, cleo, common, heath, lind, milo, okafor, okafor_key, on, pip, rex,
-  say_of_all, walk,
+  agency_with, ana, approved, ben, cleo, common, heath, lind, milo, okafor, okafor_key, on, pip,
+  rex, say_of_all, stranded, walk,
 }
 
 const anas_walk = StopId(1)
@@ -110,7 +110,7 @@ test "once a handover is due, the manager has to say whether it happened" {
   }
 
   done = applied(board, :check_in, now, say_of_all(board.key_moves(), true))
-  expect done.agency.keys[okafor_key].holder == :walker(ben) and done.stranded().is_empty()
+  expect done.agency.keys[okafor_key].holder == :walker(ben) and stranded(done).is_empty()
   missed = applied(board, :check_in, now, say_of_all(board.key_moves(), false))
-  expect missed.agency.keys[okafor_key].holder == :walker(ana) and missed.approved.is_empty()
+  expect missed.agency.keys[okafor_key].holder == :walker(ana) and approved(missed).is_empty()
 }

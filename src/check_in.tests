@@ -3,7 +3,9 @@ import random
 import ./agency { Agency, Holder }
 import ./changes
 import ./desk { Desk }
-import ./fixtures { ana, back_and_forth, ben, okafor_key, on, say_of_all }
+import ./fixtures {
+  ana, approved, back_and_forth, ben, next_period, okafor_key, on, say_of_all, stranded,
+}
 import ./generated { any_board, minutes_after }
 import ./wording
 
@@ -70,9 +72,9 @@ test "when the walkers do as their sheets say, a check-in changes no pickup's ap
   for _ in 0..10 {
     now = minutes_after(board.agency.as_of, 3)
     later = changes.applied(board, :check_in, now, say_of_all(board.passed(now.instant()), true))
-    for pickup in board.approved.keys() + board.stranded() {
-      is_over = board.agency.period(pickup.stop).end <= now.instant()
-      expect is_over or later.approved.has(pickup) == board.approved.has(pickup)
+    for pickup in approved(board).keys() + stranded(board) {
+      is_over = next_period(board.agency, pickup.stop).end <= now.instant()
+      expect is_over or approved(later).has(pickup) == approved(board).has(pickup)
     }
 
     board = later

@@ -2,13 +2,13 @@
 // a handover that may have happened, then reviewed if it affects any key, then saved, and only then
 // shown. There are no ports here, so the caller says what time it is.
 import ./agency { Agency, KeyId, KeyMove }
-import ./board { Answers, Board, Pickup }
+import ./board { Answers, Board }
+import ./calendar { DatedPickup }
 import ./changes { Change, Refusal, Undo }
 import ./check_in { CheckIn }
 import ./impact { Impact }
 import ./promises
 import ./rescue
-import ./routes
 import ./week { Instant, LocalTime }
 
 // The answers are saved with the change, or else dropped with it.
@@ -79,10 +79,10 @@ spec fn Desk.goes_by(self, answers: Answers, now: LocalTime) -> Bool {
 
 // If an edit is about to be saved, each dog that it takes off a walk that's under way at `now` is
 // one that the manager was `warned` about.
-spec fn Desk.leaves_out_only(self, warned: [Pickup], now: LocalTime) -> Bool {
+spec fn Desk.leaves_out_only(self, warned: [DatedPickup], now: LocalTime) -> Bool {
   :saving(made) = @stage else return true
   made.change is :check_in
-    or impact.lists_dogs_left_out(warned, @board, made.board.agency, now.instant())
+    or impact.lists_dogs_left_out(warned, @board, made.board.calendar, now.instant())
 }
 
 // If a check-in is about to be saved at `now`, it marks the handovers that it plans too late.
@@ -93,7 +93,7 @@ spec fn Desk.marks_untold(self, now: LocalTime) -> Bool {
 
 pub fn Desk.new(take board: Board) -> Desk {
   saved = Frozen.of(board)
-  Desk { board: saved, saved, traced_until: routes.horizon(saved.agency) }
+  Desk { board: saved, saved, traced_until: saved.calendar.horizon }
 }
 
 pub fn Desk.propose(edit self, take change: Change, now: LocalTime, answers: Answers = Map()) {
@@ -196,7 +196,7 @@ pub fn Desk.accept(edit self, now: LocalTime) {
   } else if has_question
       or @board.has_overdue(now.instant(), answers)
       or proposal.board.has_overdue(now.instant())
-      or impact.dogs_left_out(@board, proposal.board.agency, now.instant())
+      or impact.dogs_left_out(@board, proposal.board.calendar, now.instant())
         .any(pickup => not proposal.impact.interrupted.has(pickup)) {
     return @propose(change, now, answers)
   }
@@ -232,7 +232,7 @@ pub fn Desk.finish_saving(edit self) {
 
   @board = Frozen.of(proposal.board)
   @saved = @board
-  @traced_until = routes.horizon(@board.agency)
+  @traced_until = @board.calendar.horizon
 }
 
 // Traces the keys from `now`. Returns false instead if that needs the manager's attention, because
@@ -254,7 +254,7 @@ pub fn Desk.keep_time(edit self, now: LocalTime) -> Bool {
   // These sheets may be printed, and a restart would keep to the saved board's.
   if not promises.are_kept(@saved, later) { return false }
   @board = Frozen.of(later)
-  if now.instant() <= @traced_until { @traced_until = routes.horizon(@board.agency) }
+  if now.instant() <= @traced_until { @traced_until = @board.calendar.horizon }
   true
 }
 

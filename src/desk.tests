@@ -4,8 +4,8 @@ import ./agency { Agency, DoorKey, Holder, KeyId, KeyMove, Stop, StopId }
 import ./board { Pickup }
 import ./check_in { CheckIn }
 import ./fixtures {
-  agency_with, ana, back_and_forth, ben, cleo, common, heath, lind, milo, okafor, okafor_key, on,
-  pip, rex, say_of_all, visit, walk,
+  agency_with, ana, approved, back_and_forth, ben, cleo, common, heath, lind, milo, okafor,
+  okafor_key, on, pip, rex, say_of_all, stranded, visit, walk,
 }
 import ./sample
 import ./wording
@@ -230,7 +230,7 @@ test "a key that came too late for a walk stays too late, through an edit and it
   desk.propose(:set_key(okafor_key, okafor, :walker(ben)), mid_meeting)
   desk.say(true, mid_meeting)
   desk.agree_and_save(mid_meeting)
-  expect desk.holder() == :walker(ben) and desk.board.approved.is_empty()
+  expect desk.holder() == :walker(ben) and approved(desk.board).is_empty()
 
   desk.propose(
     each(Change.set_key(okafor_key, okafor, :walker(cleo)), :remove_key(okafor_key)),
@@ -239,7 +239,7 @@ test "a key that came too late for a walk stays too late, through an edit and it
   desk.agree_and_save(mid_meeting)
   desk.propose_undo(mid_meeting)
   desk.agree_and_save(mid_meeting)
-  expect desk.holder() == :walker(ben) and desk.board.approved.is_empty()
+  expect desk.holder() == :walker(ben) and approved(desk.board).is_empty()
 }
 
 test "undo brings a removed key back to whoever really had it" {
@@ -333,7 +333,7 @@ test "visits are suggested again from the key's new holder" {
   parted = on(:monday, "10:30")
   desk.say(each(false, true), parted)
   desk.agree_and_save(parted)
-  expect desk.board.approved.has(pickup)
+  expect approved(desk.board).has(pickup)
 }
 
 // The rest of this file plays out a morning. Walkers do most of what their sheets say, and the
@@ -387,7 +387,7 @@ fn Morning.wait(edit self, minutes: Int) {
 fn Morning.any_change(edit self) -> Change {
   stops = @desk.board.agency.stops
   id = stops.keys()[@rng.below(stops.size)]
-  pickups = @desk.board.approved.keys() + @desk.board.stranded()
+  pickups = approved(@desk.board).keys() + stranded(@desk.board)
   match @rng.below(6) {
     0 => :set_stop(id, Stop { ..stops[id], stay: 5 + @rng.below(70) })
     // This one arrives later, but leaves when it did.

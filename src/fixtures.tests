@@ -4,8 +4,8 @@ import ./agency {
   Agency, Dog, DogId, DoorKey, Feud, Home, HomeId, KeyId, KeyMove, Park, ParkId, Stop, StopId,
   Walker, WalkerId,
 }
-import ./board { Answers }
-import ./week { Day, LocalTime, Minute }
+import ./board { Answers, Board, Pickup }
+import ./week { Day, LocalTime, Minute, Period }
 
 pub const ana = WalkerId(1)
 pub const ben = WalkerId(2)
@@ -90,4 +90,19 @@ pub const back_and_forth = agency_with([
 // The same answer about each of these handovers.
 pub fn say_of_all(moves: [KeyMove], has_happened: Bool) -> Answers {
   Map.of(moves, move => (move, has_happened))
+}
+
+// When a weekly stop next happens, going by its slot alone.
+pub fn next_period(agency: Agency, stop: StopId) -> Period {
+  agency.stops[stop].slot().next(agency.now())
+}
+
+// The pickups of the next seven days that are approved, each with its key.
+pub fn approved(board: Board) -> Map<Pickup, KeyId> {
+  soon = board.approved.keys().filter(pickup => board.calendar.weeks_ahead(pickup.outing) == 0)
+  Map.of(soon, pickup => (Pickup.of(pickup), board.approved[pickup]))
+}
+
+pub fn stranded(board: Board, weeks_ahead: Int = 0) -> List<Pickup> {
+  board.stranded_in(weeks_ahead).map(pickup => Pickup.of(pickup))
 }

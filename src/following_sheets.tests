@@ -1,6 +1,7 @@
 // Plays out a week in which all the walkers do just what their printed pages say, in that order.
 // Everything goes by its name on the page, and the office holds keys as a walker does.
 import ./board { Board }
+import ./fixtures { approved, next_period, stranded }
 import ./generated { any_board }
 import ./sheet
 import ./week { clock_text, minutes_per_day }
@@ -142,11 +143,11 @@ fn pickup_text(walker: Str, dog: Str, start: Int, end: Int, key: Text?) -> Text 
 
 fn pickups_on(board: Board, morning: Int) -> List<Text> {
   agency = board.agency
-  (board.approved.keys() + board.stranded()).filter_map(pickup => {
-    period = agency.period(pickup.stop)
+  (approved(board).keys() + stranded(board)).filter_map(pickup => {
+    period = next_period(agency, pickup.stop)
     if not (morning <= period.start < morning + minutes_per_day) { return none }
     walker = agency.walkers[agency.stops[pickup.stop].walker].name
-    key = board.approved.get(pickup).map(id => agency.key_name(id))
+    key = approved(board).get(pickup).map(id => agency.key_name(id))
     pickup_text(walker, agency.dogs[pickup.dog].name, period.start, period.end, key)
   })
 }

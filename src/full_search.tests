@@ -3,6 +3,7 @@
 import time { Date }
 import ./agency { Agency, Holder, HomeId, KeyId, KeyMove, Site, Stop, StopId }
 import ./board { Board, Pickup }
+import ./fixtures { approved, stranded }
 import ./generated { any_board, homes }
 
 const day = 24 * 60
@@ -187,12 +188,12 @@ test "at any minute, the board approves what a full search does, with as few han
   afresh = Board(Agency { ..agency, promised: Map() })
   for home in homes {
     (served, fewest) = search(agency, home)
-    expect stops_for(agency, home, board.approved.keys())
+    expect stops_for(agency, home, approved(board).keys())
       == Set.of(served.filter(outing => outing.is_next).map(outing => outing.stop))
 
     unserved_later =
       outings(agency, home).filter(outing => not outing.is_next and not served.has(outing))
-    expect stops_for(agency, home, board.stranded_later())
+    expect stops_for(agency, home, stranded(board, weeks_ahead: 1))
       == Set.of(unserved_later.map(outing => outing.stop))
     counted = if agency.promised.has(home) { afresh } else { board }
     expect agency.keys_of(home).sum(key => counted.trails[key].handovers.size) == fewest

@@ -4,7 +4,9 @@ import random { Rng }
 import ./agency { Agency, Dog, DogId, DoorKey, Holder, HomeId, KeyId, Site, Stop, Walker, WalkerId }
 import ./board { Board }
 import ./changes
-import ./fixtures { agency_with, ana, ben, cleo, common, heath, lind, okafor, on }
+import ./fixtures {
+  agency_with, ana, approved, ben, cleo, common, heath, lind, next_period, okafor, on, stranded,
+}
 import ./week { Day, LocalTime, minutes_per_day }
 
 pub const dev = WalkerId(4)
@@ -83,9 +85,9 @@ pub fn minutes_after(time: LocalTime, minutes: Int) -> LocalTime {
 test "the generated boards have the cases that they're for" {
   boards = List.filled_by(40, seed => any_board(u32(seed)))
   under_way = boards.flat_map(board => {
-    (board.approved.keys() + board.stranded())
-      .filter(pickup => board.agency.period(pickup.stop).start < board.agency.now())
-      .map(pickup => board.approved.has(pickup))
+    (approved(board).keys() + stranded(board))
+      .filter(pickup => next_period(board.agency, pickup.stop).start < board.agency.now())
+      .map(pickup => approved(board).has(pickup))
   })
 
   expect under_way.has(true) and under_way.has(false)

@@ -1,5 +1,5 @@
 // The board as a grid, with a row for each walker and a column for each day, and a cursor on it.
-import ./agency { Agency, StopId, WalkerId }
+import ./agency { Agency, StopId, WalkerId, day_plan }
 import ./board { Pickup }
 import ./week { Day }
 
@@ -19,7 +19,7 @@ pub fn Entry.stop_id(self) -> StopId {
 // Each stop is followed by its dogs.
 pub fn cell(agency: Agency, walker: WalkerId, day: Day) -> List<Entry> {
   var entries = List<Entry>()
-  for stop in agency.day_plan(walker, day) {
+  for stop in day_plan(agency.usual_day(day), walker) {
     entries.push(:stop(stop))
     for dog in agency.stops[stop].dogs { entries.push(:dog(Pickup { stop, dog })) }
   }

@@ -1,63 +1,70 @@
 // What a change means for keys and pickups, so that the manager can see it before agreeing to it.
-import ./agency { Agency, DogId, Handover, KeyMove, WalkerId }
+import ./agency { Handover, KeyMove, WalkerId }
 import ./board { Board, Pickup }
+import ./calendar { Calendar, DatedPickup }
 import ./week { Instant }
 
 pub data Impact {
   // These are on the new board.
-  stranded: List<Pickup>,
+  stranded: List<DatedPickup>,
   stranded_later: List<Pickup>,
-  rescued: List<Pickup>,
+  rescued: List<DatedPickup>,
   added: List<KeyMove>,
   // These are on the old one.
   canceled: List<KeyMove>,
   // Dogs that are out now, on a walk that the new board doesn't hold a key for.
-  interrupted: List<Pickup>,
+  interrupted: List<DatedPickup>,
 }
 
 // A dog that's out at `now` with a key is still on a walk with that walker, or else it's listed.
 pub spec fn lists_dogs_left_out(
-  listed: [Pickup],
+  listed: [DatedPickup],
   before: Board,
-  after: Agency,
+  after: Calendar,
   now: Instant,
 ) -> Bool {
   every pickup, _ in before.approved {
-    if before.agency.stops.get(pickup.stop) is some(walk) and walk.slot().covers(now) {
-      listed.has(pickup) or any _, kept in after.stops {
-        kept.walker == walk.walker and kept.dogs.has(pickup.dog) and kept.slot().covers(now)
-      }
+    date = pickup.outing.date
+    if before.calendar.find(pickup.outing) is some(walk) and walk.period(date).covers(now) {
+      listed.has(pickup)
+        or after.days.get(date) is some(stops) and any _, kept in stops {
+          kept.walker == walk.walker and kept.dogs.has(pickup.dog) and kept.period(date).covers(now)
+        }
     }
   }
 }
 
 // A handover that has `happened` leaves the board too, but it isn't called off.
 pub fn Impact.new(before: Board, after: Board, happened: [KeyMove] = []) -> Impact {
-  claim lists_dogs_left_out(result.interrupted, before, after.agency, after.agency.now())
+  claim lists_dogs_left_out(result.interrupted, before, after.calendar, after.agency.now())
 
-  was_stranded = Set.of(before.stranded())
-  was_stranded_later = Set.of(before.stranded_later())
+  was_stranded = Set.of(before.stranded_in(0).map(pickup => Pickup.of(pickup)))
+  was_stranded_later = Set.of(stranded_later(before))
   now = after.agency.now()
   Impact {
-    stranded: after.stranded().filter(pickup => not was_stranded.has(pickup)),
-    stranded_later: after.stranded_later().filter(pickup => {
-      after.approved.has(pickup) and not was_stranded_later.has(pickup)
+    stranded: after.stranded_in(0).filter(pickup => not was_stranded.has(Pickup.of(pickup))),
+    stranded_later: stranded_later(after).filter(pickup => {
+      after.approved.has(pickup.next_time(after.agency)) and not was_stranded_later.has(pickup)
     }),
-    rescued: was_stranded.keys().filter(pickup => after.approved.has(pickup)),
+    rescued: after.calendar.pickups.filter(pickup => {
+      after.calendar.weeks_ahead(pickup.outing) == 0
+        and was_stranded.has(Pickup.of(pickup))
+        and after.approved.has(pickup)
+    }),
     added: moves_only_in(after, before),
     canceled: moves_only_in(before, after)
       .filter(move => { move.handover.until > now and not happened.has(move) }),
-    interrupted: dogs_left_out(before, after.agency, now),
+    interrupted: dogs_left_out(before, after.calendar, now),
   }
 }
 
 // The approved pickups whose dog is out at `now`, but isn't with that walker in `after`.
-pub fn dogs_left_out(before: Board, after: Agency, now: Instant) -> List<Pickup> {
+pub fn dogs_left_out(before: Board, after: Calendar, now: Instant) -> List<DatedPickup> {
   claim lists_dogs_left_out(result, before, after, now)
 
   before.approved.keys().filter(pickup => {
-    stop = before.agency.stops[pickup.stop]
-    stop.slot().covers(now) and not is_out(after, pickup.dog, stop.walker, now)
+    stop = before.calendar.stop(pickup.outing)
+    stop.period(pickup.outing.date).covers(now) and not is_out(after, pickup, stop.walker, now)
   })
 }
 
@@ -82,8 +89,18 @@ fn is_same_handover(one: Handover, other: Handover) -> Bool {
   one == Handover { ..other, at: one.at }
 }
 
-fn is_out(agency: Agency, dog: DogId, walker: WalkerId, now: Instant) -> Bool {
-  agency.stops.any(
-    (_, stop) => stop.walker == walker and stop.dogs.has(dog) and stop.slot().covers(now)
-  )
+fn is_out(calendar: Calendar, pickup: DatedPickup, walker: WalkerId, now: Instant) -> Bool {
+  date = pickup.outing.date
+  stops = calendar.days.get(date) else return false
+  stops.any((_, stop) => {
+    stop.walker == walker and stop.dogs.has(pickup.dog) and stop.period(date).covers(now)
+  })
+}
+
+// The weekly pickups that no key can reach the time after next, as when a key has no way back.
+fn stranded_later(board: Board) -> List<Pickup> {
+  stranded = Set.of(board.stranded_in(1).map(pickup => Pickup.of(pickup)))
+  board.agency.stops.keys()
+    .flat_map(stop => board.agency.stops[stop].dogs.map(dog => Pickup { stop, dog }))
+    .filter(pickup => stranded.has(pickup))
 }

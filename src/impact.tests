@@ -1,4 +1,4 @@
-import ./agency { Stop, StopId }
+import ./agency { Agency, Stop, StopId }
 import ./changes { Change }
 import ./fixtures { agency_with, ana, ben, cleo, heath, on, rex, walk }
 import ./week { Day, LocalTime }
@@ -30,7 +30,7 @@ test "a move shows the handover that it takes, and the later pickup that loses t
   there = Impact(usual_week(), moved)
   expect there.added.map(move => wording.key_move(moved.agency, move))
     == ["Mon 4 Jan 09:30  Okafor key 1: Ana → Ben at Heath"]
-  expect there.stranded.map(pickup => wording.pickup(moved.agency, pickup))
+  expect there.stranded.map(pickup => wording.pickup(moved, pickup))
     == ["Wed 6 Jan 09:00  Rex with Ana"]
 
   back = Impact(moved, usual_week())
@@ -44,7 +44,7 @@ test "the passing of time isn't a change" {
 
 test "taking a dog off a walk that's under way needs a second look" {
   expect impact_of(usual_week(), :remove_pickup(with_ana), on(:tuesday, "10:00")).interrupted
-    == [with_ana]
+    == [with_ana.next_time(usual_week().agency)]
   expect not impact_of(usual_week(), :remove_pickup(with_ana), on(:tuesday, "11:00")).needs_review()
 }
 

@@ -8,7 +8,7 @@ import ./board { Board }
 import ./changes { Change }
 import ./check_in { CheckIn }
 import ./desk { Desk }
-import ./fixtures { lind, okafor }
+import ./fixtures { approved, lind, next_period, okafor }
 import ./full_search { Promises, search }
 import ./generated { any_board, homes, minutes_after }
 import ./week { Instant, LocalTime, Period, minutes_per_day, minutes_per_week }
@@ -17,8 +17,8 @@ import ./week { Instant, LocalTime, Period, minutes_per_day, minutes_per_week }
 fn sheets(board: Board, home: HomeId, until: Instant) -> Promises {
   agency = board.agency
   var copies = Map<(StopId, Int), KeyId>()
-  for pickup, key in board.approved {
-    start = agency.period(pickup.stop).start
+  for pickup, key in approved(board) {
+    start = next_period(agency, pickup.stop).start
     if agency.keys[key].home == home and start < until { copies[(pickup.stop, start)] = key }
   }
 
@@ -32,7 +32,7 @@ fn sheets(board: Board, home: HomeId, until: Instant) -> Promises {
 // The part of some sheets that's still to be done when `later` is the board.
 fn still_ahead(printed: Promises, later: Board, made: Set<KeyMove>) -> Promises {
   var copies = copy printed.copies
-  copies.retain(((stop, start), _) => later.agency.period(stop).start == start)
+  copies.retain(((stop, start), _) => next_period(later.agency, stop).start == start)
   Promises { moves: printed.moves.filter(move => not made.has(move)), copies }
 }
 
@@ -46,7 +46,8 @@ fn for_good(promised: Promises) -> Promises {
 
 fn has_new_walk(before: Agency, after: Agency, home: HomeId) -> Bool {
   after.stops.any((id, stop) => {
-    stop.dogs.any(dog => after.dogs[dog].home == home) and after.period(id) != before.period(id)
+    stop.dogs.any(dog => after.dogs[dog].home == home)
+      and next_period(after, id) != next_period(before, id)
   })
 }
 
@@ -163,7 +164,7 @@ test "whatever a change does to the sheets, its undo puts them back" (seed: u32)
 
   // A handover whose time has passed isn't put back in the past.
   if not before.passed(now.instant()).is_empty() { return }
-  expect desk.board.key_moves() == before.key_moves() and desk.board.approved == before.approved
+  expect desk.board.key_moves() == before.key_moves() and approved(desk.board) == approved(before)
 }
 
 fn Desk.go_ahead(edit self, now: LocalTime) {

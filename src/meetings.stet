@@ -1,55 +1,70 @@
-// The chances in a week for a key to change hands.
-import ./agency { Agency, Holder, Site, Stop }
-import ./week { Instant, Slot }
+// The chances for a key to change hands.
+import time { Date }
+import ./agency { Holder, Outing, Site, Stop }
+import ./calendar { Calendar }
+import ./week { Instant, Period }
 
-// Two holders are together for all of `slot`, and a key can pass either way.
-pub data Meeting { one: Holder, other: Holder, site: Site, slot: Slot }
+// Two holders are together for all of `period`, and a key can pass either way.
+pub data Meeting { one: Holder, other: Holder, site: Site, period: Period }
 
 // Whether the board puts a holder at a site at that time.
-pub spec fn is_at(agency: Agency, holder: Holder, site: Site, at: Instant) -> Bool {
+pub spec fn is_at(calendar: Calendar, holder: Holder, site: Site, at: Instant) -> Bool {
   match holder {
     :office => site is :office
-    :walker(id) => any _, stop in agency.stops {
-      stop.walker == id and stop.site == site and stop.slot_on_site().covers(at)
+    :walker(id) => any date, stops in calendar.days {
+      any _, stop in stops {
+        stop.walker == id and stop.site == site and stop.on_site(date).covers(at)
+      }
     }
   }
 }
 
-pub spec fn Meeting.is_real(self, agency: Agency) -> Bool {
+pub spec fn Meeting.is_real(self, calendar: Calendar) -> Bool {
   every at: Instant {
-    if @slot.covers(at) {
-      is_at(agency, @one, @site, at) and is_at(agency, @other, @site, at)
+    if @period.covers(at) {
+      is_at(calendar, @one, @site, at) and is_at(calendar, @other, @site, at)
     }
   }
 }
 
-// Returns every office visit, and every time that two walkers share a park.
-pub fn find(agency: Agency) -> List<Meeting> {
-  claim every meeting in result { meeting.is_real(agency) }
+// Returns every office visit on a date, and every time that two walkers share a park.
+pub fn find(calendar: Calendar, date: Date) -> List<Meeting> {
+  require calendar.days.has(date)
+  claim every meeting in result { meeting.is_real(calendar) }
 
+  stops = calendar.days[date]
   var found = List<Meeting>()
-  for id, stop in agency.stops {
+  for id, stop in stops {
     if stop.site is :office {
-      slot = stop.slot_on_site()
-      found.push(Meeting { one: :walker(stop.walker), other: :office, site: :office, slot })
+      period = stop.on_site(date)
+      found.push(Meeting { one: :walker(stop.walker), other: :office, site: :office, period })
       continue
     }
 
-    for other_id, other in agency.stops {
-      if id < other_id and in_park(stop, other) is some(meeting) { found.push(meeting) }
+    for other_id, other in stops {
+      if id < other_id and in_park(stop, other, date) is some(meeting) { found.push(meeting) }
     }
   }
 
   found
 }
 
-// Returns the time that two walks spend in one park together.
-pub fn in_park(stop: Stop, other: Stop) -> Meeting? {
+// Returns the time that two of a date's walks spend in one park together.
+pub fn in_park(stop: Stop, other: Stop, date: Date) -> Meeting? {
   if stop.site is :office or stop.site != other.site { return none }
-  (stay, other_stay) = (stop.slot_on_site(), other.slot_on_site())
+  (stay, other_stay) = (stop.on_site(date), other.on_site(date))
   (start, end) = (max(stay.start, other_stay.start), min(stay.end, other_stay.end))
   if start >= end { return none }
 
-  slot = Slot { start, end }
-  Meeting { one: :walker(stop.walker), other: :walker(other.walker), site: stop.site, slot }
+  period = Period { start, end }
+  Meeting { one: :walker(stop.walker), other: :walker(other.walker), site: stop.site, period }
+}
+
+// The other walks that a walk meets in its park, with each meeting.
+pub fn company(calendar: Calendar, outing: Outing) -> List<(Stop, Meeting)> {
+  stop = calendar.stop(outing)
+  calendar.days[outing.date].filter_map((id, other) => {
+    if id == outing.stop { return none }
+    (copy other, try in_park(stop, other, outing.date))
+  })
 }

@@ -2,9 +2,10 @@ import ./fixtures { agency_with, ana, ben, common, heath, visit, walk }
 
 fn described(stops: [Stop]) -> List<Text> {
   agency = agency_with(stops)
-  find(agency).map(meeting => {
+  calendar = Calendar(agency)
+  calendar.days.keys()[..7].flat_map(date => find(calendar, date)).map(meeting => {
     who = "{agency.holder_name(meeting.one)} and {agency.holder_name(meeting.other)}"
-    "{who} {week.clock_text(meeting.slot.start)}-{week.clock_text(meeting.slot.end)}"
+    "{who} {week.clock_text(meeting.period.start)}-{week.clock_text(meeting.period.end)}"
   })
 }
 

@@ -2,6 +2,7 @@
 // afresh, and a home is only held to its old plan if the two would differ on the sheets.
 import ./agency { Agency, HomeId, KeyMove, Promise, Promises }
 import ./board { Answers, Board }
+import ./calendar { Calendar }
 import ./routes { Network }
 import ./tracing
 import ./week { Instant, minutes_per_week }
@@ -10,12 +11,12 @@ import ./week { Instant, minutes_per_week }
 pub fn keep(fresh: Board, before: Board, unchanged: Agency, answers: Answers) -> Board {
   claim identical(result.agency, Agency { ..fresh.agency, promised: result.agency.promised })
 
-  var promised = to_hold(fresh, on_sheets(before, fresh.agency), answers)
+  var promised = to_hold(fresh, on_sheets(before, fresh.agency, fresh.calendar), answers)
 
   // If the change bears on a home, the fresh plan stands when it's shorter or breaks no promise.
   kept = fresh.keeping_to(promised)
   promised.retain((home, promises) => {
-    planned = made_by(fresh, fresh.agency, home, promises.until).list
+    planned = made_by(fresh, fresh.calendar, home, promises.until).list
     is_fresh_better = handover_count(fresh, home) < handover_count(kept, home)
       or promises.list.all(promise => planned.has(promise))
     not (is_fresh_better and bears_on(home, unchanged, fresh))
@@ -33,32 +34,29 @@ pub fn restore(
 ) -> Board {
   claim identical(result.agency, Agency { ..fresh.agency, promised: result.agency.promised })
 
-  var sheets = on_sheets(before, fresh.agency)
+  var sheets = on_sheets(before, fresh.agency, fresh.calendar)
   for home, promises in altered { sheets[home] = promises }
   fresh.keeping_to(to_hold(fresh, sheets, answers))
 }
 
 // What was left to do on the sheets of `before`, for each home where `after` says otherwise.
 pub fn altered(before: Board, after: Board, answers: Answers) -> Map<HomeId, Promises> {
-  departures(
-    after,
-    on_sheets(before, Agency { ..before.agency, as_of: after.agency.as_of }),
-    answers,
-  )
+  unchanged = Agency { ..before.agency, as_of: after.agency.as_of }
+  departures(after, on_sheets(before, unchanged, Calendar(unchanged)), answers)
 }
 
 // Whether the sheets of `later` say just what `board` had planned for those days.
 pub fn are_kept(board: Board, later: Board) -> Bool {
   until = later.agency.now() + minutes_per_week
   later.agency.homes.all((home, _) => {
-    made_by(board, later.agency, home, until) == made_by(later, later.agency, home, until)
+    made_by(board, later.calendar, home, until) == made_by(later, later.calendar, home, until)
   })
 }
 
 // What a board's sheets may have said about each of `agency`'s homes, by that agency's time.
-fn on_sheets(board: Board, agency: Agency) -> Map<HomeId, Promises> {
+fn on_sheets(board: Board, agency: Agency, calendar: Calendar) -> Map<HomeId, Promises> {
   until = printed_until(board, agency.now())
-  Map.of(agency.homes.keys(), home => (home, made_by(board, agency, home, until)))
+  Map.of(agency.homes.keys(), home => (home, made_by(board, calendar, home, until)))
 }
 
 // Printing saves nothing, so the board may have been printed at any time until a handover was
@@ -69,8 +67,8 @@ fn printed_until(board: Board, now: Instant) -> Instant {
   now.clamp(board.agency.now(), last_chance) + minutes_per_week
 }
 
-// A board's handovers for a home before `until`, and the copies that it has for `agency`'s walks.
-fn made_by(board: Board, agency: Agency, home: HomeId, until: Instant) -> Promises {
+// A board's handovers for a home before `until`, and the copies that it has for `calendar`'s walks.
+fn made_by(board: Board, calendar: Calendar, home: HomeId, until: Instant) -> Promises {
   var list = List<Promise>()
   for key in board.agency.keys_of(home) {
     for handover in board.trails[key].handovers {
@@ -78,7 +76,7 @@ fn made_by(board: Board, agency: Agency, home: HomeId, until: Instant) -> Promis
     }
   }
 
-  for need in tracing.needs_of(agency, home) {
+  for need in calendar.needs_of(home) {
     if board.key_for(home, need) is some(key) { list.push(Promise { key, task: :serve(need) }) }
   }
 
@@ -100,7 +98,7 @@ fn departures(
     })
 
     left = Promises { ..promises, list }
-    if left != made_by(board, board.agency, home, left.until) { found[home] = left }
+    if left != made_by(board, board.calendar, home, left.until) { found[home] = left }
   }
 
   found
@@ -123,13 +121,14 @@ fn handover_count(board: Board, home: HomeId) -> Int {
 // Whether a change alters a home's keys or walks, or the fewest handovers that they can do with.
 fn bears_on(home: HomeId, unchanged: Agency, fresh: Board) -> Bool {
   changed = fresh.agency
+  calendar = Calendar(unchanged)
   copies = changed.keys_of(home)
   if copies != unchanged.keys_of(home)
       or copies.any(key => changed.keys[key].holder != unchanged.keys[key].holder)
-      or tracing.needs_of(changed, home) != tracing.needs_of(unchanged, home) {
+      or fresh.calendar.needs_of(home) != calendar.needs_of(home) {
     return true
   }
 
-  trails = tracing.trace_home(Network.new(unchanged), home)
+  trails = tracing.trace_home(Network.new(unchanged, calendar), home)
   trails.values().sum(trail => trail.handovers.size) != handover_count(fresh, home)
 }

@@ -19,7 +19,7 @@ pub fn suggest(board: Board, pickup: Pickup, now: LocalTime, answers: Answers = 
   }
 
   // The visit that drops the key off may go on after the walk has set out.
-  last_start = settled.period(pickup.stop).start - 1
+  last_start = settled.stops[pickup.stop].slot().next(now.instant()).start - 1
   for at in visit_times(now.instant(), last_start + usual_visit_minutes) {
     visits = best_of(plans_at_once(board, pickup, at), settled, pickup) else continue
     return :add_stops(visits, pickup)
@@ -39,8 +39,8 @@ fn best_of(candidates: [List<Stop>], agency: Agency, pickup: Pickup) -> List<Sto
 
   var working = List<(Size, List<Stop>)>()
   for visits in candidates {
-    if with_visits(one_home, visits).approved.has(pickup) {
-      working.push((with_visits(agency, visits).stranded().size, visits))
+    if with_visits(one_home, visits).approved.has(pickup.next_time(agency)) {
+      working.push((with_visits(agency, visits).stranded_in(0).size, visits))
     }
   }
 

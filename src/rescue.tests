@@ -1,7 +1,8 @@
 import random
 import ./agency { DogId, Site, StopId }
 import ./fixtures {
-  agency_with, ana, ben, cleo, common, heath, milo, okafor, okafor_key, pip, rex, visit, walk,
+  agency_with, ana, approved, ben, cleo, common, heath, milo, okafor, okafor_key, pip, rex,
+  stranded, visit, walk,
 }
 import ./wording
 
@@ -85,7 +86,7 @@ fn last_helpful_time(board: Board, pickup: Pickup) -> Int? {
           })
         })
 
-        if are_both_there and outcome.approved.has(pickup) { return start * 15 }
+        if are_both_there and approved(outcome).has(pickup) { return start * 15 }
       }
     }
   }
@@ -98,10 +99,10 @@ test "whenever it would help to have both at the office in some quarter hour, a 
 ) {
   set_time_limit(120s)
   board = any_morning(seed)
-  for pickup in board.stranded() {
+  for pickup in stranded(board) {
     latest = last_helpful_time(board, pickup) else continue
     change = suggest(board, pickup, board.agency.as_of)
-    expect changes.applied(board, change, board.agency.as_of).approved.has(pickup)
+    expect approved(changes.applied(board, change, board.agency.as_of)).has(pickup)
     if change is :add_stops([one, other], _) and one.start == other.start {
       expect one.start == latest
     }

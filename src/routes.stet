@@ -1,31 +1,50 @@
 // Finds how a key can get from one holder to another in time, with the fewest handovers.
 import ./agency { Agency, Handover, Holder }
+import ./calendar { Calendar }
 import ./meetings { Meeting, is_at }
 import ./trail { Trail }
-import ./week { Instant, minutes_per_week }
+import ./week { Instant, Period, minutes_per_week }
 
-// The second week is traced so that the first one's handovers send each key back for it.
-pub const weeks_traced = 2
+// The dates on which two holders meet at one place and time of the week, latest first.
+type Series = List<Meeting>
 
-// No handover is planned for this time or later.
-pub fn horizon(agency: Agency) -> Instant { agency.now() + weeks_traced * minutes_per_week }
-
-// An agency's meetings, listed under each holder who's there.
-pub type Network { pub readonly agency: read Agency, meetings: Map<Holder, List<Meeting>> }
+// A calendar's meetings, listed under each holder who's there.
+pub type Network {
+  pub readonly agency: read Agency,
+  pub readonly calendar: read Calendar,
+  meetings: Map<Holder, List<Series>>,
+}
   claim every _, attended in @meetings {
-    every meeting in attended { meeting.is_real(@agency) }
+    every series in attended {
+      every meeting in series { meeting.is_real(@calendar) }
+    }
   }
 
-pub fn Network.new(agency: Agency) -> Network {
-  claim identical(result.agency, agency)
+pub fn Network.new(agency: Agency, calendar: Calendar) -> Network {
+  claim identical(result.agency, agency) and identical(result.calendar, calendar)
 
-  all = meetings.find(agency).sorted_by(meeting => meeting.slot.start)
-  var by_holder = Map<Holder, List<Meeting>>()
+  // Of two routes with as many handovers, the one that's earlier from Monday is taken. Starting
+  // from the last date keeps that order the same when some of today's meetings are over.
+  dated = calendar.days.keys().reversed().flat_map(date => meetings.find(calendar, date))
+  all = dated
+    .group_by(meeting => in_any_week(meeting))
+    .values()
+    .sorted_by(series => in_any_week(series[0]).period.start)
+  var by_holder = Map<Holder, List<Series>>()
   for holder in agency.holders() {
-    by_holder[holder] = all.filter(meeting => meeting.one == holder or meeting.other == holder)
+    by_holder[holder] = all.filter(series => series[0].one == holder or series[0].other == holder)
   }
 
-  Network { agency, meetings: by_holder }
+  Network { agency, calendar, meetings: by_holder }
+}
+
+// The meeting, with its times counted from the start of its Monday.
+fn in_any_week(meeting: Meeting) -> Meeting {
+  start = meeting.period.start.floor_mod(minutes_per_week)
+  Meeting {
+    ..meeting,
+    period: Period { start, end: start + meeting.period.end - meeting.period.start },
+  }
 }
 
 // Returns the routes that are worth taking for a key that `origin` can spare from `since`, with the
@@ -37,16 +56,16 @@ pub fn Network.routes_from(
   since: Instant,
   arrival: Handover? = none,
 ) -> List<Trail> {
-  claim every route in result { route.is_possible(@agency) }
+  claim every route in result { route.is_possible(@calendar) }
 
-  end = horizon(@agency)
+  end = @calendar.horizon
   var routes: List<Trail> = [Trail.new(origin, since)], explored = 0
   var earliest = Map.of_pairs([(origin, since)])
   while explored < routes.size {
     route = routes[explored]
     explored += 1
-    for meeting in @meetings[route.last_holder()] {
-      handover = next_handover(meeting, route.last_holder(), route.last_moved()) else continue
+    for series in @meetings[route.last_holder()] {
+      handover = next_handover(series, route.last_holder(), route.last_moved()) else continue
       if handover.at >= (earliest.get(handover.to) else end) { continue }
       if arrival is some(last) and handover.to == last.from and handover.at < last.until {
         continue
@@ -65,33 +84,34 @@ pub fn Network.routes_from(
 // Whether one of the meetings brings the two together at the handover's place and time.
 pub fn Network.allows(self, handover: Handover) -> Bool {
   claim if result {
-    is_at(@agency, handover.from, handover.site, handover.at)
-      and is_at(@agency, handover.to, handover.site, handover.at)
+    is_at(@calendar, handover.from, handover.site, handover.at)
+      and is_at(@calendar, handover.to, handover.site, handover.at)
   }
 
   hands = (handover.from, handover.to)
-  @meetings[handover.from].any(meeting => {
+  @meetings[handover.from].any(series => series.any(meeting => {
     ((meeting.one, meeting.other) == hands or (meeting.other, meeting.one) == hands)
       and meeting.site == handover.site
-      and meeting.slot.covers(handover.at)
-  })
+      and meeting.period.covers(handover.at)
+  }))
 }
 
 // Returns the handover with the time at which its two now part, if they're still together for it.
 pub fn Network.renew(self, handover: Handover) -> Handover? {
-  for meeting in @meetings[handover.from] {
-    chance = next_handover(meeting, handover.from, handover.at) else continue
+  for series in @meetings[handover.from] {
+    chance = next_handover(series, handover.from, handover.at) else continue
     if chance == Handover { ..handover, until: chance.until } { return chance }
   }
 
   none
 }
 
-// Returns the first chance that the meeting gives `holder` to pass on a key, from `ready` onward.
-fn next_handover(meeting: Meeting, holder: Holder, ready: Instant) -> Handover? {
+// Returns the first chance that the series gives `holder` to pass on a key, from `ready` onward.
+fn next_handover(series: [Meeting], holder: Holder, ready: Instant) -> Handover? {
+  meeting = try series.last_where(one => one.period.end > ready)
   if holder != meeting.one and holder != meeting.other { return none }
   to = if holder == meeting.one { meeting.other } else { meeting.one }
-  period = meeting.slot.next(ready)
+  period = meeting.period
   Handover { from: holder, to, site: meeting.site, at: max(period.start, ready), until: period.end }
 }
 

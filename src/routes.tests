@@ -5,7 +5,8 @@ import ./week { LocalTime }
 // Describes how a key that Ana has at `now` gets to Ben.
 fn route_to_ben(stops: [Stop], deadline: Instant, now: LocalTime = on(:monday, "7:00")) -> Text {
   agency = Agency { ..agency_with(stops), as_of: now }
-  routes = Network.new(agency).routes_from(:walker(ana), agency.now())
+  calendar = Calendar(agency)
+  routes = Network.new(agency, calendar).routes_from(:walker(ana), agency.now())
   route = shortest(routes, :walker(ben), deadline) else return "none"
   steps = route.handovers.map(step => {
     "{agency.holder_name(step.to)} {week.day_of(step.at).title} {week.clock_text(step.at)}"

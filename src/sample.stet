@@ -119,5 +119,5 @@ fn minute(clock: Str) -> Minute { week.parse_minute(clock) else panic("not a tim
 test "every pickup is approved, at any hour of the week" {
   date = time.Date { year: 2027, month: 1, day: each(4..11) }
   board = board_at(LocalTime { date, minute: each(0..24) * 60 })
-  expect board.stranded().is_empty() and not board.key_moves().is_empty()
+  expect board.stranded_in(0).is_empty() and not board.key_moves().is_empty()
 }

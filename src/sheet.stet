@@ -1,8 +1,9 @@
 // A walker's sheet for one day: the dogs to collect, and the keys to hand over.
 import printf
 import time { Date }
-import ./agency { Agency, KeyMove, StopId, WalkerId }
-import ./board { Board, Pickup }
+import ./agency { Agency, KeyMove, Outing, WalkerId, day_plan }
+import ./board { Board }
+import ./calendar { DatedPickup }
 import ./meetings
 import ./week { Instant, clock_text }
 import ./wording
@@ -25,15 +26,17 @@ pub fn lines(board: Board, walker: WalkerId, date: Date) -> List<Line> {
   agency = board.agency
   morning = week.midnight(date)
   night = morning + week.minutes_per_day
-  stops =
-    agency.day_plan(walker, week.day_of(morning)).filter(id => agency.period(id).start < night)
+  stops = day_plan(board.calendar.days[date], walker)
   since = if agency.now() > morning { ", from {clock_text(agency.now())}" } else { "" }
 
   var sheet: List<Line> = [
     Line { kind: :title, text: "{agency.walkers[walker].name}, {week.date_text(morning)}{since}" },
     Line { kind: :detail, text: "Start with: {keys_held(board, walker, morning)}" },
   ]
-  for id in stops { sheet += [blank] + stop_lines(board, id) }
+  for id in stops {
+    sheet += [blank] + stop_lines(board, Outing { date, stop: id })
+  }
+
   closing = if stops.is_empty() {
     "No walks or office visits."
   } else {
@@ -58,10 +61,10 @@ fn keys_held(board: Board, walker: WalkerId, at: Instant) -> Text {
   if held.is_empty() { "no keys" } else { held.map(key => board.agency.key_name(key)).join(", ") }
 }
 
-fn stop_lines(board: Board, id: StopId) -> List<Line> {
+fn stop_lines(board: Board, outing: Outing) -> List<Line> {
   agency = board.agency
-  (stop, period) = (agency.stops[id], agency.period(id))
-  stay = stop.slot_on_site()
+  (stop, period) = (board.calendar.stop(outing), board.calendar.period(outing))
+  stay = stop.on_site(outing.date)
   moves = board.key_moves().filter(move => {
     period.start <= move.handover.at < period.end
       and [move.handover.from, move.handover.to].has(:walker(stop.walker))
@@ -69,11 +72,11 @@ fn stop_lines(board: Board, id: StopId) -> List<Line> {
 
   on_site = [heading(stay.start, "At {agency.site_name(stop.site)} until {clock_text(stay.end)}")]
     + moves.map(move => handover_line(agency, stop.walker, move))
-    + rival_warnings(agency, id)
+    + rival_warnings(board, outing)
   if stop.dogs.is_empty() { return on_site }
 
   [heading(period.start, "Pickups")]
-    + stop.dogs.map(dog => pickup_line(board, Pickup { stop: id, dog }))
+    + stop.dogs.map(dog => pickup_line(board, DatedPickup { outing, dog }))
     + on_site
     + [heading(stay.end, "Take the dogs home by {clock_text(period.end)}")]
 }
@@ -84,7 +87,7 @@ fn heading(at: Instant, text: Str) -> Line {
 
 fn item(kind: LineKind, text: Str) -> Line { Line { kind, text: "{indent}{text}" } }
 
-fn pickup_line(board: Board, pickup: Pickup) -> Line {
+fn pickup_line(board: Board, pickup: DatedPickup) -> Line {
   dog = board.agency.dogs[pickup.dog]
   who = "{dog.name} ({wording.home(board.agency, dog.home)})"
   key = board.approved.get(pickup) else return item(:warning, "DO NOT COLLECT {who}: no key")
@@ -103,11 +106,11 @@ fn handover_line(agency: Agency, walker: WalkerId, move: KeyMove) -> Line {
 }
 
 // Dogs that don't get along can still end up in one park, with different walkers.
-fn rival_warnings(agency: Agency, id: StopId) -> List<Line> {
-  stop = agency.stops[id]
+fn rival_warnings(board: Board, outing: Outing) -> List<Line> {
+  agency = board.agency
+  stop = board.calendar.stop(outing)
   var warnings = List<Line>()
-  for other_id, other in agency.stops {
-    if other_id == id or meetings.in_park(stop, other) is none { continue }
+  for (other, _) in meetings.company(board.calendar, outing) {
     for dog in stop.dogs {
       rivals = agency.rivals_of(dog).filter(rival => other.dogs.has(rival))
       if rivals.is_empty() { continue }

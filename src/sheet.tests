@@ -1,5 +1,7 @@
 import ./changes { Change }
-import ./fixtures { agency_with, ana, ben, heath, milo, on, pip, rex, visit, walk }
+import ./fixtures {
+  agency_with, ana, approved, ben, heath, milo, on, pip, rex, stranded, visit, walk,
+}
 import ./sample
 import ./week { Day }
 
@@ -88,7 +90,7 @@ test "walkers who follow their sheets always have the keys that they need" (
   now = on(today, "9:50")
   var board = sample.board_at(now)
   for (from, to) in moves {
-    pickups = board.approved.keys() + board.stranded()
+    pickups = approved(board).keys() + stranded(board)
     stops = board.agency.stops.keys()
     change = Change.move_dog(pickups[from % pickups.size], stops[to % stops.size], 0)
     board = changes.applied(board, change, now) catch _ { continue }

@@ -3,7 +3,8 @@ import sim
 import system { FakeDisk }
 import ./agency { DogId, DoorKey, Handover, KeyId, KeyMove, Need, Promise, Promises, StopId }
 import ./fixtures {
-  agency_with, ana, ben, common, heath, lind, milo, okafor, okafor_key, on, pip, rex, walk,
+  agency_with, ana, approved, ben, common, heath, lind, milo, okafor, okafor_key, on, pip, rex,
+  stranded, walk,
 }
 import ./generated { any_board, homes }
 import ./week { Period }
@@ -32,7 +33,7 @@ test "any board reads back with the same handovers and approvals" (seed: u32) {
   board = any_board(seed)
   open_and_save(board.agency)
   reopened = open("board.json").1 else panic("it was saved")
-  expect reopened.agency == board.agency and reopened.approved == board.approved
+  expect reopened.agency == board.agency and approved(reopened) == approved(board)
   expect reopened.key_moves() == board.key_moves()
 }
 
@@ -194,6 +195,6 @@ test "promises that were edited by hand can't cost a pickup its key" (
 
   io.save("board.json", json.encode(agency))
   reopened = open("board.json").1 else panic("it was saved")
-  expect reopened.stranded() == board.stranded()
-  expect reopened.stranded_later() == board.stranded_later()
+  expect stranded(reopened) == stranded(board)
+  expect stranded(reopened, weeks_ahead: 1) == stranded(board, weeks_ahead: 1)
 }

@@ -1,5 +1,6 @@
 // Decides which copy of a home's key serves each walk, and so how every copy travels.
 import ./agency { Agency, Handover, Holder, HomeId, KeyId, KeyMove, Need, Promises }
+import ./calendar { Calendar }
 import ./matching { Matching }
 import ./routes { Network }
 import ./trail { Trail }
@@ -13,38 +14,43 @@ data Plan { trails: Map<KeyId, Trail>, unserved: List<Need> }
 
 // The trail starts from the key's recorded place, and can really be followed. Nothing new is
 // planned for a time that has passed.
-pub spec fn is_trail_of(agency: Agency, id: KeyId, trail: Trail) -> Bool {
+pub spec fn is_trail_of(agency: Agency, calendar: Calendar, id: KeyId, trail: Trail) -> Bool {
   agency.keys.get(id) is some(key)
     and trail.origin == key.holder
-    and trail.is_possible(agency)
+    and trail.is_possible(calendar)
     and every handover in trail.handovers {
       handover.at >= agency.now() or agency.unconfirmed.has(KeyMove { key: id, handover })
     }
 }
 
 // Each of the home's keys has such a trail.
-spec fn traces_home(agency: Agency, home: HomeId, trails: Map<KeyId, Trail>) -> Bool {
+spec fn traces_home(
+  agency: Agency,
+  calendar: Calendar,
+  home: HomeId,
+  trails: Map<KeyId, Trail>,
+) -> Bool {
   (every id, key in agency.keys {
     if key.home == home { trails.has(id) }
-  }) and every id, trail in trails { is_trail_of(agency, id, trail) }
+  }) and every id, trail in trails { is_trail_of(agency, calendar, id, trail) }
 }
 
-spec fn are_starts_of(agency: Agency, home: HomeId, starts: [Start]) -> Bool {
+spec fn are_starts_of(agency: Agency, calendar: Calendar, home: HomeId, starts: [Start]) -> Bool {
   (every id, key in agency.keys {
     if key.home == home {
       any start in starts { start.key == id }
     }
   })
     and every start in starts {
-      start.trail.since == agency.now() and is_trail_of(agency, start.key, start.trail)
+      start.trail.since == agency.now() and is_trail_of(agency, calendar, start.key, start.trail)
     }
 }
 
-pub fn trace_keys(agency: Agency) -> Map<KeyId, Trail> {
+pub fn trace_keys(agency: Agency, calendar: Calendar) -> Map<KeyId, Trail> {
   claim every id, _ in agency.keys { result.has(id) }
-  claim every id, trail in result { is_trail_of(agency, id, trail) }
+  claim every id, trail in result { is_trail_of(agency, calendar, id, trail) }
 
-  network = Network.new(agency)
+  network = Network.new(agency, calendar)
   var trails = Map<KeyId, Trail>()
   for id, key in agency.keys {
     if trails.has(id) { continue }
@@ -57,12 +63,12 @@ pub fn trace_keys(agency: Agency) -> Map<KeyId, Trail> {
 }
 
 // Traces the homes that have promises again. The trails stay in the order that `trace_keys` gave.
-pub fn retrace_promised(agency: Agency, edit trails: Map<KeyId, Trail>) {
-  proved require every id, trail in trails { is_trail_of(agency, id, trail) }
+pub fn retrace_promised(agency: Agency, calendar: Calendar, edit trails: Map<KeyId, Trail>) {
+  proved require every id, trail in trails { is_trail_of(agency, calendar, id, trail) }
   claim every id, _ in old trails { trails.has(id) }
-  claim every id, trail in trails { is_trail_of(agency, id, trail) }
+  claim every id, trail in trails { is_trail_of(agency, calendar, id, trail) }
 
-  network = Network.new(agency)
+  network = Network.new(agency, calendar)
   for home, _ in agency.promised {
     for traced, trail in trace_home(network, home) {
       trails[traced] = with_sheet_times(network, traced, trail)
@@ -73,8 +79,8 @@ pub fn retrace_promised(agency: Agency, edit trails: Map<KeyId, Trail>) {
 // Routes are searched from now, which would slide a handover along with the clock while its meeting
 // is on. This gives each one that's unconfirmed its own time back.
 fn with_sheet_times(network: Network, id: KeyId, trail: Trail) -> Trail {
-  proved require is_trail_of(network.agency, id, trail)
-  claim is_trail_of(network.agency, id, result)
+  proved require is_trail_of(network.agency, network.calendar, id, trail)
+  claim is_trail_of(network.agency, network.calendar, id, result)
 
   agency = network.agency
   unconfirmed = agency.unconfirmed.filter(move => move.key == id).map(move => move.handover)
@@ -99,7 +105,7 @@ fn has_only_slid(network: Network, earlier: Handover, handover: Handover) -> Boo
 // Keeps to what was promised, unless that would leave a walk without a key. Then it keeps each
 // promise that it can, earliest first.
 pub fn trace_home(network: Network, home: HomeId) -> Map<KeyId, Trail> {
-  claim traces_home(network.agency, home, result)
+  claim traces_home(network.agency, network.calendar, home, result)
 
   promises = network.agency.promised.get(home) else return afresh(network, home).trails
   whole = keeping_to(network, home, promises) else return afresh(network, home).trails
@@ -124,20 +130,23 @@ pub fn trace_home(network: Network, home: HomeId) -> Map<KeyId, Trail> {
 }
 
 fn afresh(network: Network, home: HomeId) -> Plan {
-  claim traces_home(network.agency, home, result.trails)
+  claim traces_home(network.agency, network.calendar, home, result.trails)
 
-  share_out(network, home, starts_of(network.agency, home), network.agency.now())
+  share_out(network, home, starts_of(network, home), network.agency.now())
 }
 
 // This is none if the promises can't be followed, as when one of their meetings has gone.
 fn keeping_to(network: Network, home: HomeId, promises: Promises) -> Plan? {
-  claim if result is some(plan) { traces_home(network.agency, home, plan.trails) }
+  claim if result is some(plan) {
+    traces_home(network.agency, network.calendar, home, plan.trails)
+  }
 
   agency = network.agency
-  needs = needs_of(agency, home)
-  var starts = starts_of(agency, home)
+  calendar = network.calendar
+  needs = calendar.needs_of(home)
+  var starts = starts_of(network, home)
   for promise in promises.list {
-    invariant are_starts_of(agency, home, starts)
+    invariant are_starts_of(agency, calendar, home, starts)
 
     edit start = try starts.first_where(one => one.key == promise.key)
     match promise.task {
@@ -145,7 +154,7 @@ fn keeping_to(network: Network, home: HomeId, promises: Promises) -> Plan? {
         // One that's unconfirmed gets its own time back from `with_sheet_times`.
         due = Handover { ..handover, at: max(handover.at, agency.now()) }
         is_possible = due.from == start.trail.last_holder()
-          and start.free_from <= due.at < min(due.until, routes.horizon(agency))
+          and start.free_from <= due.at < min(due.until, calendar.horizon)
         if not is_possible { return none }
         start.trail.add(try network.renew(due))
         start.free_from = due.at
@@ -157,13 +166,14 @@ fn keeping_to(network: Network, home: HomeId, promises: Promises) -> Plan? {
     }
   }
 
-  share_out(network, home, starts, min(promises.until, routes.horizon(agency)))
+  share_out(network, home, starts, min(promises.until, calendar.horizon))
 }
 
 // Each copy is free to go from where it's recorded.
-fn starts_of(agency: Agency, home: HomeId) -> List<Start> {
-  claim are_starts_of(agency, home, result)
+fn starts_of(network: Network, home: HomeId) -> List<Start> {
+  claim are_starts_of(network.agency, network.calendar, home, result)
 
+  agency = network.agency
   now = agency.now()
   agency.keys_of(home)
     .map(key => Start { key, trail: Trail.new(agency.keys[key].holder, now), free_from: now })
@@ -178,11 +188,12 @@ fn Start.holds_for(self, agency: Agency, need: Need) -> Bool {
 // and the walks that are served follow them. A walk goes without only if serving it would take the
 // key from an earlier one. A handover before `quiet_until` is a last resort.
 fn share_out(network: Network, home: HomeId, starts: [Start], quiet_until: Instant) -> Plan {
-  proved require are_starts_of(network.agency, home, starts)
-  claim traces_home(network.agency, home, result.trails)
+  proved require are_starts_of(network.agency, network.calendar, home, starts)
+  claim traces_home(network.agency, network.calendar, home, result.trails)
 
   agency = network.agency
-  needs = needs_of(agency, home).filter(need => {
+  calendar = network.calendar
+  needs = calendar.needs_of(home).filter(need => {
     not starts.any(start => start.free_from >= need.period.end and start.holds_for(agency, need))
   })
 
@@ -201,7 +212,7 @@ fn share_out(network: Network, home: HomeId, starts: [Start], quiet_until: Insta
   var matching = Matching.new(), served = List<Need>(), unserved = List<Need>()
   for need in needs {
     invariant every source in sources {
-      every route in source { route.is_possible(agency) }
+      every route in source { route.is_possible(calendar) }
     }
 
     var costs = sources.map(source => route_to(source, need).map(route => {
@@ -225,7 +236,7 @@ fn share_out(network: Network, home: HomeId, starts: [Start], quiet_until: Insta
   for first, start in starts {
     var trail = start.trail, source = first
     while matching.taker_of(source) is some(walk) {
-      invariant trail.since == agency.now() and is_trail_of(agency, start.key, trail)
+      invariant trail.since == agency.now() and is_trail_of(agency, calendar, start.key, trail)
 
       leg = route_to(sources[source], served[walk]) else panic("a matched source has a route")
       for handover in leg.handovers { trail.add(handover) }
@@ -249,23 +260,6 @@ fn quiet_first(
   soonest = network.routes_from(origin, since, arrival)
   if since >= quiet_until { return soonest }
   network.routes_from(origin, quiet_until, arrival) + soonest
-}
-
-// In order of time.
-pub fn needs_of(agency: Agency, home: HomeId) -> List<Need> {
-  residents = agency.dogs_of(home)
-  var needs = List<Need>()
-  for id, stop in agency.stops {
-    if not stop.dogs.any(dog => residents.has(dog)) { continue }
-    for weeks in 0..routes.weeks_traced {
-      needs.push(Need {
-        holder: :walker(stop.walker),
-        period: agency.period(id).weeks_later(weeks),
-      })
-    }
-  }
-
-  needs.sorted_by(need => need.period.start)
 }
 
 fn route_to(source: [Trail], need: Need) -> read Trail? {

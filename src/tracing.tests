@@ -11,7 +11,7 @@ fn with_spare(take agency: Agency, holder: Holder) -> Agency {
 }
 
 fn path(agency: Agency, key: KeyId) -> Text {
-  steps = trace_keys(agency)[key].handovers.map(step => {
+  steps = trace_keys(agency, Calendar(agency))[key].handovers.map(step => {
     "{agency.holder_name(step.to)} {week.day_of(step.at).title} {week.clock_text(step.at)}"
   })
 

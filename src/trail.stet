@@ -1,5 +1,6 @@
 // The path of one copy of a key, from hand to hand.
-import ./agency { Agency, Handover, Holder }
+import ./agency { Handover, Holder }
+import ./calendar { Calendar }
 import ./meetings { is_at }
 import ./week { Instant, Period }
 
@@ -46,10 +47,10 @@ pub fn Trail.stays_with(self, holder: Holder, period: Period) -> Bool {
 }
 
 // At every handover, the giver and the receiver are both on the spot.
-pub spec fn Trail.is_possible(self, agency: Agency) -> Bool {
+pub spec fn Trail.is_possible(self, calendar: Calendar) -> Bool {
   every handover in @handovers {
-    is_at(agency, handover.from, handover.site, handover.at)
-      and is_at(agency, handover.to, handover.site, handover.at)
+    is_at(calendar, handover.from, handover.site, handover.at)
+      and is_at(calendar, handover.to, handover.site, handover.at)
   }
 }
 

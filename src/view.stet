@@ -88,7 +88,7 @@ fn summary(app: App) {
     )
   }
 
-  stranded = app.board().stranded().size
+  stranded = app.board().stranded_in(0).size
   if stranded > 0 {
     return ui.label(
       "✗ {stranded.with_noun("pickup has", "pickups have")} no key. On the board, n goes to the next.",
@@ -96,7 +96,10 @@ fn summary(app: App) {
     )
   }
 
-  pickups = app.board().approved.size.with_noun("pickup", "pickups")
+  calendar = app.board().calendar
+  pickups = calendar.pickups
+    .count(pickup => calendar.weeks_ahead(pickup.outing) == 0)
+    .with_noun("pickup", "pickups")
   handovers = app.board().key_moves().size.with_noun("handover", "handovers")
   ui.label("✓ {pickups} approved, with {handovers} to come", style: styles.good)
 }

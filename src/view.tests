@@ -9,8 +9,8 @@ import ./agency {
 import ./board { Board, Pickup }
 import ./changes { Change }
 import ./fixtures {
-  agency_with, ana, back_and_forth, ben, cleo, common, heath, lind_key, milo, okafor, okafor_key,
-  on, pip, rex, visit, walk,
+  agency_with, ana, approved, back_and_forth, ben, cleo, common, heath, lind_key, milo, okafor,
+  okafor_key, on, pip, rex, visit, walk,
 }
 import ./generated { any_agency, dev, minutes_after }
 import ./sample
@@ -638,7 +638,7 @@ test "f sends both walkers to the office at once, and both pickups are then appr
   )
   screen = manager.press("nf")
   expect screen.contains("Fri 8 Jan 11:00  Ana") and screen.contains("Fri 8 Jan 11:00  Ben")
-  expect manager.press("\r").contains("Saved.") and manager.app.board().approved.size == 2
+  expect manager.press("\r").contains("Saved.") and approved(manager.app.board()).size == 2
 }
 
 // Ana and Ben are at the Heath from 8:00 to 8:30, and from 9:00 to 9:05. The first handover was

@@ -35,7 +35,7 @@ pub LocalTime is Json
 // A part of every week, in minutes since the start of Monday. It doesn't include `end`.
 pub data Slot { start: Int, end: Int } where 0 <= start < end <= minutes_per_week
 
-// One week's occurrence of a Slot.
+// A stretch of time, such as one week's occurrence of a Slot. It doesn't include `end`.
 pub data Period { start: Instant, end: Instant }
 
 pub fn LocalTime.instant(self) -> Instant { midnight(@date) + @minute }
@@ -47,6 +47,15 @@ pub fn date_of(at: Instant) -> Date {
 }
 
 pub fn day_of(at: Instant) -> Day { Day.all[at.floor_mod(minutes_per_week) / minutes_per_day] }
+
+pub fn weekday(date: Date) -> Day { day_of(midnight(date)) }
+
+pub fn days_after(date: Date, days: Int) -> Date { Date.from_day_number(date.day_number() + days) }
+
+// The first date from `today` on that's this day of the week.
+pub fn next_date(day: Day, today: Date) -> Date {
+  days_after(today, (Int(day) - Int(weekday(today))).floor_mod(7))
+}
 
 pub fn Slot.covers(self, at: Instant) -> Bool { @start <= at.floor_mod(minutes_per_week) < @end }
 
@@ -67,9 +76,7 @@ pub fn Slot.next(self, now: Instant) -> Period {
   Period { start: monday + @start, end: monday + @end }
 }
 
-pub fn Period.weeks_later(self, weeks: Int) -> Period {
-  Period { start: @start + weeks * minutes_per_week, end: @end + weeks * minutes_per_week }
-}
+pub fn Period.covers(self, at: Instant) -> Bool { @start <= at < @end }
 
 // Reads a time on the 24-hour clock, such as "9:30" or "14:00".
 pub fn parse_minute(text: Str) -> Minute? {

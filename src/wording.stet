@@ -1,12 +1,14 @@
 // How pickups and handovers are put into words.
 import ./agency { Agency, DogId, Handover, HomeId, KeyMove, Stop }
-import ./board { Pickup }
-import ./week { Slot, clock_text, day_of, instant_text }
+import ./board { Board }
+import ./calendar { DatedPickup }
+import ./week { Period, clock_text, day_of, instant_text }
 
 // As in "Wed 6 Jan 09:00  Rex with Ana".
-pub fn pickup(agency: Agency, which: Pickup) -> Text {
-  walker = agency.walkers[agency.stops[which.stop].walker]
-  "{instant_text(agency.period(which.stop).start)}  {agency.dogs[which.dog].name} with {walker.name}"
+pub fn pickup(board: Board, which: DatedPickup) -> Text {
+  walker = board.agency.walkers[board.calendar.stop(which.outing).walker]
+  start = instant_text(board.calendar.period(which.outing).start)
+  "{start}  {board.agency.dogs[which.dog].name} with {walker.name}"
 }
 
 // As in "Tue 5 Jan 08:45  Ben".
@@ -49,4 +51,4 @@ pub fn dogs(agency: Agency, ids: [DogId]) -> Text {
 }
 
 // As in "09:30–10:30".
-pub fn slot(times: Slot) -> Text { "{clock_text(times.start)}–{clock_text(times.end)}" }
+pub fn period(times: Period) -> Text { "{clock_text(times.start)}–{clock_text(times.end)}" }

@@ -36,7 +36,9 @@ pub fn show(edit app: App, now: LocalTime) {
 
 fn entry_keys(edit app: App, entry: Entry, now: LocalTime) {
   if ui.is_pressed(:char(' '), help: "move") { app.carried = entry }
-  if entry is :dog(pickup) and not app.board().approved.has(pickup) and ui.is_pressed(:char('f')) {
+  if entry is :dog(pickup)
+      and not app.board().approved.has(pickup.next_time(app.agency()))
+      and ui.is_pressed(:char('f')) {
     app.suggest_visits(pickup, now)
   }
 

@@ -1,7 +1,9 @@
 // The lines below the board, which explain whatever the cursor is on.
 import extra/term_ui as ui
-import /src/agency { StopId }
-import /src/board { Board, Pickup }
+import /src/agency { Outing }
+import /src/board { Board }
+import /src/calendar { DatedPickup }
+import /src/dates
 import /src/grid { Entry }
 import /src/meetings
 import /src/week { clock_text, date_text }
@@ -11,19 +13,19 @@ import ./styles
 pub fn show(board: Board, entry: Entry?) {
   ui.separator()
   ui.column(height: :fixed(4), () => match entry {
-    some(:dog(pickup)) => pickup_details(board, pickup)
-    some(:stop(id)) => stop_details(board, id)
+    some(:dog(pickup)) => pickup_details(board, pickup.next_time(board.agency))
+    some(:stop(id)) => stop_details(board, dates.next_outing(board.agency, id))
     none => ui.label("Nothing is planned on this day.", style: styles.muted)
   })
 }
 
-fn pickup_details(board: Board, pickup: Pickup) {
+fn pickup_details(board: Board, pickup: DatedPickup) {
   agency = board.agency
   home = agency.dogs[pickup.dog].home
   rivals = agency.rivals_of(pickup.dog)
   feuds = if rivals.is_empty() { "" } else { " · never with {wording.dogs(agency, rivals)}" }
   ui.label(
-    "{wording.pickup(agency, pickup)} · {wording.home(agency, home)}{feuds}",
+    "{wording.pickup(board, pickup)} · {wording.home(agency, home)}{feuds}",
     style: styles.heading,
   )
 
@@ -40,14 +42,14 @@ fn pickup_details(board: Board, pickup: Pickup) {
   ui.text(wording.route(agency, route))
 }
 
-fn refusal_details(board: Board, pickup: Pickup) {
+fn refusal_details(board: Board, pickup: DatedPickup) {
   agency = board.agency
   copies = agency.keys_of(agency.dogs[pickup.dog].home)
   if copies.is_empty() {
     return ui.label("✗ Not approved. This home has no key.", style: styles.bad)
   }
 
-  period = agency.period(pickup.stop)
+  period = board.calendar.period(pickup.outing)
   places = copies.map(key => {
     holder = agency.holder_name(board.trails[key].holder_at(period.start))
     if agency.keys[key].came_during(period) {
@@ -61,20 +63,18 @@ fn refusal_details(board: Board, pickup: Pickup) {
   ui.text("Press f to find office visits that would fix it. {places.join(" ")}")
 }
 
-fn stop_details(board: Board, id: StopId) {
+fn stop_details(board: Board, outing: Outing) {
   agency = board.agency
-  (stop, period) = (agency.stops[id], agency.period(id))
+  (stop, period) = (board.calendar.stop(outing), board.calendar.period(outing))
   walker = agency.walkers[stop.walker]
   times = "{date_text(period.start)} {clock_text(period.start)}–{clock_text(period.end)}"
   ui.label("{times}  {walker.name} at {agency.site_name(stop.site)}", style: styles.heading)
   if stop.site is :office { return ui.label("Keys can be left and fetched.") }
 
-  in_park = wording.slot(stop.slot_on_site())
+  in_park = wording.period(stop.on_site(outing.date))
   ui.label("{stop.dogs.size} of {walker.max_dogs} places taken. In the park {in_park}.")
-  company = agency.stops.filter_map((other_id, other) => {
-    if other_id == id { return none }
-    meeting = try meetings.in_park(stop, other)
-    some("{agency.walkers[other.walker].name} {wording.slot(meeting.slot)}")
+  company = meetings.company(board.calendar, outing).map(((other, meeting)) => {
+    "{agency.walkers[other.walker].name} {wording.period(meeting.period)}"
   })
 
   if not company.is_empty() { ui.text("Meets {company.join(", ")}.") }

@@ -17,12 +17,12 @@ pub fn show(edit app: App, proposal: Proposal, now: LocalTime) {
     section(
       "Out now, and no key will be kept for taking them home",
       styles.bad,
-      impact.interrupted.map(pickup => wording.pickup(before, pickup)),
+      impact.interrupted.map(pickup => wording.pickup(app.board(), pickup)),
     )
     section(
       "Not approved, because no key can get there",
       styles.bad,
-      impact.stranded.map(pickup => wording.pickup(after, pickup)),
+      impact.stranded.map(pickup => wording.pickup(proposal.board, pickup)),
     )
     section(
       "Approved next time, but no key gets back for the week after",
@@ -34,7 +34,7 @@ pub fn show(edit app: App, proposal: Proposal, now: LocalTime) {
     section(
       "Now approved",
       styles.good,
-      impact.rescued.map(pickup => wording.pickup(after, pickup)),
+      impact.rescued.map(pickup => wording.pickup(proposal.board, pickup)),
     )
     section(
       "New handovers",

@@ -114,7 +114,8 @@ fn entry_run(board: Board, entry: Entry) -> Run {
     }
     :dog(pickup) => {
       name = agency.dogs[pickup.dog].name
-      route = board.route_to(pickup) else return Run { text: " ✗ {name}", style: styles.bad }
+      route = board.route_to(pickup.next_time(agency))
+        else return Run { text: " ✗ {name}", style: styles.bad }
       if route.is_empty() { return Run { text: " ✓ {name}", style: styles.good } }
       Run { text: " ⇄ {name}", style: styles.handover }
     }

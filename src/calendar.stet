@@ -1,0 +1,77 @@
+// The stops that aren't over yet, date by date, for as far ahead as keys are traced.
+import time { Date }
+import ./agency { Agency, DogId, HomeId, Need, Outing, Stop, StopId }
+import ./dates
+import ./week { Instant, Period, minutes_per_week }
+
+// The second week is traced so that the first one's handovers send each key back for it.
+pub const weeks_traced = 2
+
+// A dog that's to be collected for a walk on one date.
+pub data DatedPickup { outing: Outing, dog: DogId }
+
+pub type Calendar {
+  pub readonly now: Instant,
+  // No handover is planned for this time or later, and no walk that ends after it is judged.
+  pub readonly horizon: Instant,
+  // In order of date.
+  pub readonly days: Map<Date, Map<StopId, Stop>>,
+  // The pickups up to the horizon, soonest first.
+  pub readonly pickups: List<DatedPickup>,
+  needs: Map<HomeId, List<Need>>,
+}
+
+pub fn Calendar.new(agency: Agency) -> Calendar {
+  now = agency.now()
+  horizon = now + weeks_traced * minutes_per_week
+  var days = Map<Date, Map<StopId, Stop>>()
+  for date in agency.as_of.date.through(week.date_of(horizon)) {
+    var stops = dates.stops_on(agency, date)
+    stops.retain((_, stop) => stop.period(date).end > now)
+    days[date] = stops
+  }
+
+  (pickups, needs) = list_pickups(agency, days, horizon)
+  Calendar { now, horizon, days, pickups, needs }
+}
+
+fn list_pickups(
+  agency: Agency,
+  days: Map<Date, Map<StopId, Stop>>,
+  horizon: Instant,
+) -> (List<DatedPickup>, Map<HomeId, List<Need>>) {
+  var pickups = List<DatedPickup>(), needs = Map<HomeId, List<Need>>()
+  for date, stops in days {
+    for id in stops.keys().sorted_by(id => stops[id].start) {
+      stop = stops[id]
+      need = Need { holder: :walker(stop.walker), period: stop.period(date) }
+      if need.period.end > horizon { continue }
+      for dog in stop.dogs {
+        pickups.push(DatedPickup { outing: Outing { date, stop: id }, dog })
+
+        // One key does for all of a home's dogs on a walk.
+        edit listed = needs.get_or_insert(agency.dogs[dog].home, [])
+        if listed.last() != need { listed.push(need) }
+      }
+    }
+  }
+
+  (pickups, needs)
+}
+
+// This is none if there's no such stop, or it's over.
+pub fn Calendar.find(self, outing: Outing) -> read Stop? {
+  (try @days.get(outing.date)).get(outing.stop)
+}
+
+pub fn Calendar.stop(self, outing: Outing) -> read Stop { @days[outing.date][outing.stop] }
+
+pub fn Calendar.period(self, outing: Outing) -> Period { @stop(outing).period(outing.date) }
+
+// 0 if it ends within seven days, 1 if it ends in the seven after that, and so on.
+pub fn Calendar.weeks_ahead(self, outing: Outing) -> Int {
+  (@period(outing).end - 1 - @now) / minutes_per_week
+}
+
+// The walks that need one of a home's keys, in order of time.
+pub fn Calendar.needs_of(self, home: HomeId) -> [Need] { @needs.get(home) else return [] }
