@@ -66,6 +66,12 @@ pub data Stop {
 // One date's occurrence of a stop.
 pub data Outing { date: Date, stop: StopId }
 
+pub type Absentee = dog(DogId) | walker(WalkerId)
+
+// Both dates are included.
+pub data Absence { who: Absentee, first: Date, last: Date }
+  where first.day_number() <= last.day_number(), "can't end before it starts"
+
 pub data Agency {
   // When each key was with its `holder`. Keys are traced from then on.
   as_of: LocalTime,
@@ -76,6 +82,7 @@ pub data Agency {
   feuds: List<Feud> = [],
   keys: Map<KeyId, DoorKey> = Map(),
   stops: Map<StopId, Stop> = Map(),
+  absences: List<Absence> = [],
   // The handovers that may have happened, since their time on the sheets is before `as_of`. Each
   // keeps that time for as long as the plan has it.
   unconfirmed: List<KeyMove> = [],
@@ -122,6 +129,13 @@ pub fn Stop.period(self, date: Date) -> Period {
 pub fn Stop.on_site(self, date: Date) -> Period {
   start = week.midnight(date) + @start + @travel
   Period { start, end: start + @stay }
+}
+
+pub fn is_away(absences: [Absence], who: Absentee, date: Date) -> Bool {
+  absences.any(absence => {
+    absence.who == who
+      and absence.first.day_number() <= date.day_number() <= absence.last.day_number()
+  })
 }
 
 // A walker's stops among those of one day, in order.
@@ -186,6 +200,13 @@ pub fn Agency.holder_name(self, holder: Holder) -> Str {
 
 pub fn Agency.site_name(self, site: Site) -> Str {
   if site is :park(id) { @parks[id].name } else { office_name }
+}
+
+pub fn Agency.absentee_name(self, who: Absentee) -> Str {
+  match who {
+    :dog(id) => @dogs[id].name
+    :walker(id) => @walkers[id].name
+  }
 }
 
 // As in "Okafor key 1".

@@ -1,11 +1,14 @@
 // The stops that aren't over yet, date by date, for as far ahead as keys are traced.
 import time { Date }
-import ./agency { Agency, DogId, HomeId, Need, Outing, Stop, StopId }
+import ./agency { Absence, Agency, DogId, HomeId, Need, Outing, Stop, StopId, WalkerId, is_away }
 import ./dates
 import ./week { Instant, Period, minutes_per_week }
 
 // The second week is traced so that the first one's handovers send each key back for it.
 pub const weeks_traced = 2
+
+// How many dates, from today, the manager can see and change.
+pub const dates_shown = 14
 
 // A dog that's to be collected for a walk on one date.
 pub data DatedPickup { outing: Outing, dog: DogId }
@@ -16,9 +19,12 @@ pub type Calendar {
   pub readonly horizon: Instant,
   // In order of date.
   pub readonly days: Map<Date, Map<StopId, Stop>>,
-  // The pickups up to the horizon, soonest first.
-  pub readonly pickups: List<DatedPickup>,
-  needs: Map<HomeId, List<Need>>,
+  absences: List<Absence>,
+  // The pickups that need a key, up to the horizon, soonest first.
+  pub readonly pickups: List<DatedPickup> = [],
+  // The same for those whose walker is away, on the dates that are shown.
+  pub readonly uncovered: List<DatedPickup> = [],
+  needs: Map<HomeId, List<Need>> = Map(),
 }
 
 pub fn Calendar.new(agency: Agency) -> Calendar {
@@ -31,32 +37,40 @@ pub fn Calendar.new(agency: Agency) -> Calendar {
     days[date] = stops
   }
 
-  (pickups, needs) = list_pickups(agency, days, horizon)
-  Calendar { now, horizon, days, pickups, needs }
+  var calendar = Calendar { now, horizon, days, absences: agency.absences }
+  calendar.list_pickups(agency)
+  calendar
 }
 
-fn list_pickups(
-  agency: Agency,
-  days: Map<Date, Map<StopId, Stop>>,
-  horizon: Instant,
-) -> (List<DatedPickup>, Map<HomeId, List<Need>>) {
-  var pickups = List<DatedPickup>(), needs = Map<HomeId, List<Need>>()
-  for date, stops in days {
+fn Calendar.list_pickups(edit self, agency: Agency) {
+  for date, stops in @days {
     for id in stops.keys().sorted_by(id => stops[id].start) {
       stop = stops[id]
-      need = Need { holder: :walker(stop.walker), period: stop.period(date) }
-      if need.period.end > horizon { continue }
-      for dog in stop.dogs {
-        pickups.push(DatedPickup { outing: Outing { date, stop: id }, dog })
+      pickups = stop.dogs.map(dog => DatedPickup { outing: Outing { date, stop: id }, dog })
+      if is_away(@absences, :walker(stop.walker), date) {
+        if is_shown(agency, date) { @uncovered += pickups }
+        continue
+      }
 
-        // One key does for all of a home's dogs on a walk.
-        edit listed = needs.get_or_insert(agency.dogs[dog].home, [])
+      need = Need { holder: :walker(stop.walker), period: stop.period(date) }
+      if need.period.end > @horizon { continue }
+      @pickups += pickups
+
+      // One key does for all of a home's dogs on a walk.
+      for dog in stop.dogs {
+        edit listed = @needs.get_or_insert(agency.dogs[dog].home, [])
         if listed.last() != need { listed.push(need) }
       }
     }
   }
+}
 
-  (pickups, needs)
+pub fn is_shown(agency: Agency, date: Date) -> Bool {
+  0 <= date.day_number() - agency.as_of.date.day_number() < dates_shown
+}
+
+pub fn Calendar.is_working(self, walker: WalkerId, date: Date) -> Bool {
+  not is_away(@absences, :walker(walker), date)
 }
 
 // This is none if there's no such stop, or it's over.

@@ -1,8 +1,8 @@
 // Everything that the manager can do to an agency. A change is made to a copy, which only becomes
 // the board if it follows the rules.
 import ./agency {
-  Agency, Count, Dog, DogId, DoorKey, Feud, Holder, Home, HomeId, KeyId, KeyMove, Park, ParkId,
-  Promises, Stop, StopId, Walker, WalkerId,
+  Absence, Agency, Count, Dog, DogId, DoorKey, Feud, Holder, Home, HomeId, KeyId, KeyMove, Park,
+  ParkId, Promises, Stop, StopId, Walker, WalkerId,
 }
 import ./board { Answers, Board, Pickup }
 import ./promises
@@ -27,6 +27,8 @@ pub type Change =
   | remove_key(KeyId)
   | remove_stop(StopId)
   | remove_pickup(Pickup)
+  | add_absence(Absence)
+  | remove_absence(Absence)
   // This changes nothing but what its answers say.
   | check_in
   | restore(Undo)
@@ -110,6 +112,9 @@ pub fn applied(board: Board, change: Change, now: LocalTime, answers: Answers = 
 // The agency with the change made, and with no sheets to keep to.
 pub fn drafted(board: Board, change: Change, now: LocalTime, answers: Answers) -> Agency {
   var draft = Agency { ..board.agency, as_of: now }
+
+  // The passing of time forgets nothing, in case the clock is wrong.
+  if change is not :check_in { forget_past_dates(edit draft) }
   apply(edit draft, change)
   settle_keys(edit draft, board, change, answers)
   draft.unconfirmed = board.passed(now.instant()).filter(move => {
@@ -217,9 +222,23 @@ fn apply(edit agency: Agency, change: Change) {
     :remove_key(id) => agency.keys.retain((other, _) => other != id)
     :remove_stop(id) => agency.stops.retain((other, _) => other != id)
     :remove_pickup(pickup) => remove_pickup(edit agency, pickup)
+    :add_absence(absence) => add_absence(edit agency, absence)
+    :remove_absence(absence) => if agency.absences.find(absence) is some(at) {
+      _ = agency.absences.remove(at)
+    }
     :check_in => {}
     :restore(undo) => agency = Agency { ..undo.earlier, as_of: agency.as_of }
   }
+}
+
+fn forget_past_dates(edit agency: Agency) {
+  today = agency.as_of.date
+  agency.absences.retain(absence => absence.last >= today)
+}
+
+fn add_absence(edit agency: Agency, absence: Absence) {
+  if absence.last < agency.as_of.date { fail Refusal { reason: "It can't end before today." } }
+  agency.absences.push(absence)
 }
 
 // A new client leaves one key at the office.
@@ -262,6 +281,7 @@ fn remove_walker(edit agency: Agency, id: WalkerId) {
     if stop.walker == id { fail still_booked(agency, stop_id) }
   }
 
+  agency.absences.retain(absence => absence.who != :walker(id))
   agency.walkers.swap_remove(id)
 }
 
@@ -290,6 +310,7 @@ fn remove_home(edit agency: Agency, id: HomeId) {
 fn remove_dog(edit agency: Agency, id: DogId) {
   for stop in agency.stops.keys() { remove_pickup(edit agency, Pickup { stop, dog: id }) }
   agency.feuds.retain(feud => feud.dog != id and feud.rival != id)
+  agency.absences.retain(absence => absence.who != :dog(id))
   agency.dogs.swap_remove(id)
 }
 

@@ -1,8 +1,8 @@
 // A small agency for the other tests to add stops to.
 import time { Date }
 import ./agency {
-  Agency, Dog, DogId, DoorKey, Feud, Home, HomeId, KeyId, KeyMove, Park, ParkId, Stop, StopId,
-  Walker, WalkerId,
+  Absence, Absentee, Agency, Dog, DogId, DoorKey, Feud, Home, HomeId, KeyId, KeyMove, Park, ParkId,
+  Stop, StopId, Walker, WalkerId,
 }
 import ./board { Answers, Board, Pickup }
 import ./week { Day, LocalTime, Minute, Period }
@@ -86,6 +86,42 @@ pub const back_and_forth = agency_with([
   walk(ben, :thursday, "9:00", heath, []),
   walk(ana, :friday, "9:00", heath, [rex]),
 ])
+
+pub const novak = HomeId(3)
+pub const anas_monday = StopId(1)
+pub const bens_monday = StopId(2)
+pub const cleos_monday = StopId(3)
+pub const anas_friday = StopId(4)
+
+pub fn january(day: Int) -> Date { Date { year: 2027, month: 1, day } }
+
+// A time on a date in January 2027.
+pub fn at_time(day: Int, clock: Str) -> LocalTime {
+  LocalTime { date: january(day), minute: minute(clock) }
+}
+
+pub fn away(who: Absentee, first: Int, last: Int) -> Absence {
+  Absence { who, first: january(first), last: january(last) }
+}
+
+// It's early on Friday 8 January. Each dog has a home of its own, with one key. Ana has Rex's, and
+// Ben has the others. They only meet on Fridays.
+pub fn three_homes() -> Agency {
+  var agency = agency_with([
+    walk(ana, :monday, "9:00", heath, [rex]),
+    walk(ben, :monday, "9:00", common, [pip]),
+    walk(cleo, :monday, "13:00", common, []),
+    walk(ana, :friday, "13:00", heath, []),
+    walk(ben, :friday, "13:00", heath, []),
+  ])
+  for _, edit walker in agency.walkers { walker.max_dogs = 3 }
+  agency.homes[novak] = Home { owner: "Novak", address: "5 Orchard Close" }
+  agency.dogs[pip].home = lind
+  agency.dogs[milo].home = novak
+  agency.keys[lind_key].holder = :walker(ben)
+  agency.keys[KeyId(3)] = DoorKey { home: novak, number: 1, holder: :walker(ben) }
+  Agency { ..agency, as_of: at_time(8, "7:00"), feuds: [] }
+}
 
 // The same answer about each of these handovers.
 pub fn say_of_all(moves: [KeyMove], has_happened: Bool) -> Answers {

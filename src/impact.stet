@@ -28,7 +28,10 @@ pub spec fn lists_dogs_left_out(
     if before.calendar.find(pickup.outing) is some(walk) and walk.period(date).covers(now) {
       listed.has(pickup)
         or after.days.get(date) is some(stops) and any _, kept in stops {
-          kept.walker == walk.walker and kept.dogs.has(pickup.dog) and kept.period(date).covers(now)
+          kept.walker == walk.walker
+            and kept.dogs.has(pickup.dog)
+            and kept.period(date).covers(now)
+            and after.is_working(kept.walker, date)
         }
     }
   }
@@ -92,7 +95,7 @@ fn is_same_handover(one: Handover, other: Handover) -> Bool {
 fn is_out(calendar: Calendar, pickup: DatedPickup, walker: WalkerId, now: Instant) -> Bool {
   date = pickup.outing.date
   stops = calendar.days.get(date) else return false
-  stops.any((_, stop) => {
+  calendar.is_working(walker, date) and stops.any((_, stop) => {
     stop.walker == walker and stop.dogs.has(pickup.dog) and stop.period(date).covers(now)
   })
 }

@@ -12,7 +12,7 @@ pub spec fn is_at(calendar: Calendar, holder: Holder, site: Site, at: Instant) -
   match holder {
     :office => site is :office
     :walker(id) => any date, stops in calendar.days {
-      any _, stop in stops {
+      calendar.is_working(id, date) and any _, stop in stops {
         stop.walker == id and stop.site == site and stop.on_site(date).covers(at)
       }
     }
@@ -32,7 +32,8 @@ pub fn find(calendar: Calendar, date: Date) -> List<Meeting> {
   require calendar.days.has(date)
   claim every meeting in result { meeting.is_real(calendar) }
 
-  stops = calendar.days[date]
+  var stops = copy calendar.days[date]
+  stops.retain((_, stop) => calendar.is_working(stop.walker, date))
   var found = List<Meeting>()
   for id, stop in stops {
     if stop.site is :office {
@@ -64,7 +65,9 @@ pub fn in_park(stop: Stop, other: Stop, date: Date) -> Meeting? {
 pub fn company(calendar: Calendar, outing: Outing) -> List<(Stop, Meeting)> {
   stop = calendar.stop(outing)
   calendar.days[outing.date].filter_map((id, other) => {
-    if id == outing.stop { return none }
+    are_working =
+      [stop.walker, other.walker].all(walker => calendar.is_working(walker, outing.date))
+    if id == outing.stop or not are_working { return none }
     (copy other, try in_park(stop, other, outing.date))
   })
 }

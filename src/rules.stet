@@ -1,13 +1,16 @@
 // The rules that every week's arrangement has to follow. Each is stated once for the prover, and
 // has a check that says what breaks it.
 import unicode { name_key }
-import ./agency { Agency, DogId, DoorKey, Feud, KeyId, Name, Stop, StopId, office_name }
+import ./agency {
+  Absence, Absentee, Agency, DogId, DoorKey, Feud, KeyId, Name, Stop, StopId, office_name,
+}
 
 pub type Violation =
   | broken_dog(DogId)
   | broken_feud(Feud)
   | broken_key(KeyId)
   | broken_stop(StopId)
+  | broken_absence(Absence)
   | tag_taken(KeyId)
   | name_taken(Name)
   | feud(StopId, Feud)
@@ -23,6 +26,7 @@ pub spec fn is_linked(agency: Agency) -> Bool {
     and agency.feuds.all(feud => agency.dogs.has(feud.dog) and agency.dogs.has(feud.rival))
     and agency.keys.all((_, key) => is_key_linked(agency, key))
     and agency.stops.all((_, stop) => is_stop_linked(agency, stop))
+    and agency.absences.all(absence => is_on_board(agency, absence.who))
 }
 
 // On a sheet, a copy of a key is only known by its home and the number on its tag.
@@ -123,6 +127,17 @@ fn check_links(agency: Agency) {
 
   for id, stop in agency.stops {
     if not is_stop_linked(agency, stop) { fail Violation.broken_stop(id) }
+  }
+
+  for absence in agency.absences {
+    if not is_on_board(agency, absence.who) { fail Violation.broken_absence(absence) }
+  }
+}
+
+fn is_on_board(agency: Agency, who: Absentee) -> Bool {
+  match who {
+    :dog(id) => agency.dogs.has(id)
+    :walker(id) => agency.walkers.has(id)
   }
 }
 
@@ -248,6 +263,7 @@ pub fn Violation.explain(self, agency: Agency) -> Text {
       "The feud of dogs {Int(feud.dog)} and {Int(feud.rival)} names one that isn't on the board."
     :broken_key(id) => "Key {Int(id)} names a home or a walker that isn't on the board."
     :broken_stop(id) => "Stop {Int(id)} names a walker, a park or a dog that isn't on the board, or is an office visit with dogs."
+    :broken_absence(absence) => "The absence from {absence.first} to {absence.last} names a dog or a walker that isn't on the board."
     :tag_taken(key) =>
       "Two copies are tagged {agency.key_name(key)}. Give each a number of its own."
     :name_taken(name) => "The name {name} is taken. Add something to tell the two apart."

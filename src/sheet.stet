@@ -33,6 +33,10 @@ pub fn lines(board: Board, walker: WalkerId, date: Date) -> List<Line> {
     Line { kind: :title, text: "{agency.walkers[walker].name}, {week.date_text(morning)}{since}" },
     Line { kind: :detail, text: "Start with: {keys_held(board, walker, morning)}" },
   ]
+  if not board.calendar.is_working(walker, date) {
+    return sheet + [blank, Line { kind: :heading, text: "Away" }]
+  }
+
   for id in stops {
     sheet += [blank] + stop_lines(board, Outing { date, stop: id })
   }
