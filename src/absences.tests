@@ -1,19 +1,13 @@
 import ./agency { Absentee, Agency, DogId, WalkerId }
 import ./board { Board }
-import ./changes { Change, Refusal }
+import ./changes { Refusal }
 import ./fixtures {
-  ana, anas_monday, at_time, away, ben, bens_monday, cleo, cleos_monday, january, pip, rex,
-  three_homes,
+  after_all, ana, anas_monday, at_time, away, ben, bens_monday, cleo, cleos_monday, january, pip,
+  rex, three_homes,
 }
 import ./impact { Impact }
 import ./sheet
 import ./wording
-
-fn after(steps: [Change], agency: Agency = three_homes()) -> Board {
-  var board = Board(agency)
-  for change in steps { board = changes.applied(board, change, agency.as_of) }
-  board
-}
 
 fn approvals(board: Board) -> List<Text> {
   board.approved.keys().map(pickup => wording.pickup(board, pickup))
@@ -24,13 +18,13 @@ test "a dog that's away is off its walks on those dates, and needs no key" {
   agency.stops[bens_monday].dogs.push(rex)
   agency.stops[bens_monday].start = 15 * 60
   board =
-    after([:add_absence(away(:dog(rex), 1, 11)), :add_absence(away(:dog(rex), 11, 18))], agency)
+    after_all([:add_absence(away(:dog(rex), 1, 11)), :add_absence(away(:dog(rex), 11, 18))], agency)
   expect approvals(board) == ["Mon 11 Jan 15:00  Pip with Ben", "Mon 18 Jan 15:00  Pip with Ben"]
   expect board.stranded().is_empty() and not sheet.printout(board, january(11)).contains("Rex")
 }
 
 test "a walker who's away keeps their keys, and their dogs need cover" {
-  board = after([:add_absence(away(:walker(ana), 11, 15))])
+  board = after_all([:add_absence(away(:walker(ana), 11, 15))])
   expect board.calendar.uncovered.map(pickup => wording.pickup(board, pickup))
     == ["Mon 11 Jan 09:00  Rex with Ana"]
   expect approvals(board).filter(line => line.contains("Rex")) == ["Mon 18 Jan 09:00  Rex with Ana"]
@@ -43,7 +37,7 @@ test "a walker who's away meets nobody, so a key waits for the week after" {
   var agency = three_homes()
   agency.stops[anas_monday].dogs = [pip]
   agency.stops[bens_monday].dogs = []
-  board = after([:add_absence(away(:walker(each(ana, ben)), 8, 8))], agency)
+  board = after_all([:add_absence(away(:walker(each(ana, ben)), 8, 8))], agency)
   expect approvals(board) == ["Mon 18 Jan 09:00  Pip with Ana"]
   expect board.key_moves().is_empty()
 }
@@ -56,16 +50,16 @@ test "an absence that starts during a walk says that its dog is out" {
 }
 
 test "an absence can't end before today" {
-  expect after([:add_absence(away(:dog(pip), 1, 7))]) fails Refusal {
+  expect after_all([:add_absence(away(:dog(pip), 1, 7))]) fails Refusal {
     reason: "It can't end before today.",
   }
 
-  expect after([:add_absence(away(:dog(pip), 1, 8))]).agency.absences.size == 1
+  expect after_all([:add_absence(away(:dog(pip), 1, 8))]).agency.absences.size == 1
 }
 
 test "of two absences that are the same, one is removed at a time" {
   absence = away(:dog(pip), 11, 11)
-  expect after([
+  expect after_all([
     :add_absence(absence),
     :add_absence(absence),
     :remove_absence(absence),
@@ -73,7 +67,7 @@ test "of two absences that are the same, one is removed at a time" {
 }
 
 test "a dog or a walker takes their absences with them" {
-  board = after([
+  board = after_all([
     :add_absence(away(:dog(pip), 11, 11)),
     :add_absence(away(:walker(cleo), 11, 11)),
     :remove_dog(pip),

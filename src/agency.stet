@@ -66,6 +66,27 @@ pub data Stop {
 // One date's occurrence of a stop.
 pub data Outing { date: Date, stop: StopId }
 
+// A stop that something has been set for on one date.
+pub data DatedStop {
+  // As the manager left it, with any dogs that are away.
+  stop: Stop,
+  // The weekly stop that it follows, and the date that it has that on. It's none if it was added.
+  origin: Outing? = none,
+  // Whether its walker, times and site were set. If not, they're the weekly stop's.
+  is_edited: Bool = false,
+  // The dogs that were put on it or taken off it. The others come and go with the weekly stop.
+  set_dogs: List<DogId> = [],
+}
+
+// All that has been set for one date. A stop that was added or moved here has an id of its own.
+pub data DatePlan {
+  stops: Map<StopId, DatedStop> = Map(),
+  // The weekly stops that were removed, or moved to another date.
+  removed: List<StopId> = [],
+  // These dogs are only on the stops above that list them, whatever the usual week says.
+  set_dogs: List<DogId> = [],
+}
+
 pub type Absentee = dog(DogId) | walker(WalkerId)
 
 // Both dates are included.
@@ -82,6 +103,7 @@ pub data Agency {
   feuds: List<Feud> = [],
   keys: Map<KeyId, DoorKey> = Map(),
   stops: Map<StopId, Stop> = Map(),
+  dated: Map<Date, DatePlan> = Map(),
   absences: List<Absence> = [],
   // The handovers that may have happened, since their time on the sheets is before `as_of`. Each
   // keeps that time for as long as the plan has it.
@@ -215,8 +237,9 @@ pub fn Agency.key_name(self, id: KeyId) -> Text {
 }
 
 // As in "Ana's Mon 09:00 walk".
-pub fn Agency.stop_name(self, id: StopId) -> Text {
-  stop = @stops[id]
+pub fn Agency.stop_name(self, id: StopId) -> Text { @name_of(@stops[id]) }
+
+pub fn Agency.name_of(self, stop: Stop) -> Text {
   kind = if stop.site is :office { "office visit" } else { "walk" }
   "{@walkers[stop.walker].name}'s {stop.day.title} {week.clock_text(stop.start)} {kind}"
 }

@@ -23,7 +23,7 @@ pub type Board {
   // The key for each pickup that's approved.
   pub readonly approved: Map<DatedPickup, KeyId>,
 }
-  claim rules.follows_rules(@agency)
+  claim rules.follows_rules(@agency) and rules.follows_rules_by_date(@agency, @calendar)
   claim every id, _ in @agency.keys { @trails.has(id) }
   claim every id, trail in @trails { tracing.is_trail_of(@agency, @calendar, id, trail) }
   claim every pickup, key in @approved { opens_door(@agency, @calendar, @trails, pickup, key) }
@@ -65,11 +65,13 @@ spec fn is_out_at(calendar: Calendar, pickup: DatedPickup, at: Instant) -> Bool 
 }
 
 pub fn Board.new(take agency: Agency) -> Board {
-  claim succeeds == rules.follows_rules(agency)
+  claim succeeds
+    == (rules.follows_rules(agency) and rules.follows_rules_by_date(agency, Calendar(agency)))
   claim if succeeds { identical(result.agency, agency) }
 
   rules.enforce(agency)
   calendar = Calendar(agency)
+  rules.enforce_by_date(agency, calendar)
   trails = tracing.trace_keys(agency, calendar)
   approved = approve_pickups(agency, calendar, trails)
   Board { agency, calendar, trails, approved }

@@ -31,7 +31,11 @@ pub fn Calendar.new(agency: Agency) -> Calendar {
   now = agency.now()
   horizon = now + weeks_traced * minutes_per_week
   var days = Map<Date, Map<StopId, Stop>>()
-  for date in agency.as_of.date.through(week.date_of(horizon)) {
+  last = week.date_of(horizon)
+
+  // A later date may have been changed before the clock was set back, and has to follow the rules.
+  later = agency.dated.keys().filter(date => date > last).sorted()
+  for date in agency.as_of.date.through(last) + later {
     var stops = dates.stops_on(agency, date)
     stops.retain((_, stop) => stop.period(date).end > now)
     days[date] = stops

@@ -5,6 +5,7 @@ import ./agency {
   ParkId, Promises, Stop, StopId, Walker, WalkerId,
 }
 import ./board { Answers, Board, Pickup }
+import ./date_changes { DateChange }
 import ./promises
 import ./week { LocalTime }
 
@@ -27,6 +28,7 @@ pub type Change =
   | remove_key(KeyId)
   | remove_stop(StopId)
   | remove_pickup(Pickup)
+  | by_date(DateChange)
   | add_absence(Absence)
   | remove_absence(Absence)
   // This changes nothing but what its answers say.
@@ -196,8 +198,10 @@ pub fn first_free(is_taken: fn(Int) -> Bool) -> Count {
   number
 }
 
+// No stop has this id, in the usual week or on any date.
 pub fn new_stop_id(agency: Agency) -> StopId {
-  StopId(first_free(n => agency.stops.has(StopId(n))))
+  dated = Set.of(agency.dated.values().flat_map(plan => plan.stops.keys() + plan.removed))
+  StopId(first_free(n => agency.stops.has(StopId(n)) or dated.has(StopId(n))))
 }
 
 fn apply(edit agency: Agency, change: Change) {
@@ -222,6 +226,7 @@ fn apply(edit agency: Agency, change: Change) {
     :remove_key(id) => agency.keys.retain((other, _) => other != id)
     :remove_stop(id) => agency.stops.retain((other, _) => other != id)
     :remove_pickup(pickup) => remove_pickup(edit agency, pickup)
+    :by_date(dated) => date_changes.apply(edit agency, dated)
     :add_absence(absence) => add_absence(edit agency, absence)
     :remove_absence(absence) => if agency.absences.find(absence) is some(at) {
       _ = agency.absences.remove(at)
@@ -233,6 +238,7 @@ fn apply(edit agency: Agency, change: Change) {
 
 fn forget_past_dates(edit agency: Agency) {
   today = agency.as_of.date
+  agency.dated.retain((date, _) => date >= today)
   agency.absences.retain(absence => absence.last >= today)
 }
 

@@ -1,12 +1,13 @@
-// What the agency has planned for each date.
+// Each date as it really is: the usual week, with what's been set for that date, and without the
+// dogs that are away.
 import time { Date }
-import ./agency { Agency, Outing, Stop, StopId, is_away }
-import ./week
+import ./agency { Agency, DatePlan, DatedStop, Outing, Stop, StopId, is_away }
+import ./week { Day }
 
 // A date's stops, including those that are over. A dog that's away is on none of them, but a walker
 // who's away still has theirs.
 pub fn stops_on(agency: Agency, date: Date) -> Map<StopId, Stop> {
-  var stops = agency.usual_day(week.weekday(date))
+  var stops = planned_on(agency, date)
   for _, edit stop in stops {
     stop.dogs.retain(dog => not is_away(agency.absences, :dog(dog), date))
   }
@@ -14,10 +15,58 @@ pub fn stops_on(agency: Agency, date: Date) -> Map<StopId, Stop> {
   stops
 }
 
-// When a weekly stop next happens. It may be under way.
+// The same, if nobody were away.
+pub fn planned_on(agency: Agency, date: Date) -> Map<StopId, Stop> {
+  day = week.weekday(date)
+  var stops = agency.usual_day(day)
+  plan = agency.dated.get(date) else return stops
+  stops.retain((id, _) => not plan.removed.has(id))
+  for _, edit stop in stops { stop.dogs.retain(dog => not plan.set_dogs.has(dog)) }
+  for id, dated in plan.stops {
+    if as_it_stands(agency.stops, plan, dated, day) is some(stop) { stops[id] = stop }
+  }
+
+  stops
+}
+
+// What was set, and the rest from the weekly stop. If that has moved to another day, this one only
+// stays for what was set.
+fn as_it_stands(weekly: Map<StopId, Stop>, plan: DatePlan, dated: DatedStop, day: Day) -> Stop? {
+  left = Stop { ..dated.stop, day }
+  origin = dated.origin else return left
+  usual = weekly.get(origin.stop) else return left
+  is_here = dated.is_edited or usual.day == day
+  if not is_here and not has_dog_put_on(dated) { return none }
+
+  set_dogs = plan.set_dogs + dated.set_dogs
+  var dogs = usual.dogs.filter(dog => is_here and not set_dogs.has(dog))
+  for position, dog in left.dogs {
+    if set_dogs.has(dog) { dogs.insert(min(position, dogs.size), dog) }
+  }
+
+  if is_here and not dated.is_edited { Stop { ..usual, dogs } } else { Stop { ..left, dogs } }
+}
+
+pub fn has_dog_put_on(dated: DatedStop) -> Bool {
+  dated.stop.dogs.any(dog => dated.set_dogs.has(dog))
+}
+
+pub fn is_over(agency: Agency, stop: Stop, date: Date) -> Bool {
+  stop.period(date).end <= agency.now()
+}
+
+// When a weekly stop next happens, or would if it weren't off. It may be under way.
 pub fn next_outing(agency: Agency, id: StopId) -> Outing {
   usual = agency.stops[id]
   date = week.next_date(usual.day, agency.as_of.date)
-  is_over = usual.period(date).end <= agency.now()
-  Outing { date: if is_over { week.days_after(date, 7) } else { date }, stop: id }
+  stop = if agency.dated.get(date)?.stops.get(id) is some(dated) and dated.is_edited {
+    dated.stop
+  } else {
+    usual
+  }
+
+  Outing {
+    date: if is_over(agency, stop, date) { week.days_after(date, 7) } else { date },
+    stop: id,
+  }
 }

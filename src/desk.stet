@@ -244,9 +244,8 @@ pub fn Desk.keep_time(edit self, now: LocalTime) -> Bool {
   if @board.agency.as_of == now { return true }
   if @board.has_overdue(now.instant()) { return false }
 
-  later = changes.applied(@board, :check_in, now) catch refusal {
-    panic("only the time has changed: {refusal.reason}")
-  }
+  // If the clock is set back, a stop that was over may break a rule. The check-in then says which.
+  later = changes.applied(@board, :check_in, now) catch _ { return false }
 
   if Impact(@board, later).needs_review() or @outruns_saved(later) { return false }
   if not @unanswered(later, now, Map()).is_empty() { return false }

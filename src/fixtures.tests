@@ -1,10 +1,13 @@
 // A small agency for the other tests to add stops to.
 import time { Date }
 import ./agency {
-  Absence, Absentee, Agency, Dog, DogId, DoorKey, Feud, Home, HomeId, KeyId, KeyMove, Park, ParkId,
-  Stop, StopId, Walker, WalkerId,
+  Absence, Absentee, Agency, Outing, Dog, DogId, DoorKey, Feud, Home, HomeId, KeyId, KeyMove, Park,
+  ParkId, Stop, StopId, Walker, WalkerId,
 }
 import ./board { Answers, Board, Pickup }
+import ./calendar { DatedPickup }
+import ./changes { Change }
+import ./dates
 import ./week { Day, LocalTime, Minute, Period }
 
 pub const ana = WalkerId(1)
@@ -121,6 +124,34 @@ pub fn three_homes() -> Agency {
   agency.keys[lind_key].holder = :walker(ben)
   agency.keys[KeyId(3)] = DoorKey { home: novak, number: 1, holder: :walker(ben) }
   Agency { ..agency, as_of: at_time(8, "7:00"), feuds: [] }
+}
+
+pub fn outing_on(day: Int, stop: StopId) -> Outing { Outing { date: january(day), stop } }
+
+pub fn pickup_on(day: Int, stop: StopId, dog: DogId) -> DatedPickup {
+  DatedPickup { outing: outing_on(day, stop), dog }
+}
+
+pub const rex_to_ben =
+  Change.by_date(:move_dog(pickup_on(11, anas_monday, rex), outing_on(11, bens_monday), 1))
+
+// The board that these changes lead to, with no time passing.
+pub fn after_all(steps: [Change], agency: Agency = three_homes()) -> Board {
+  var board = changes.checked(agency)
+  for change in steps { board = changes.applied(board, change, agency.as_of) }
+  board
+}
+
+// A date's stops, as in "Ana 09:00 Heath Rex Pip", by walker and time.
+pub fn stops_of(board: Board, day: Int) -> List<Text> {
+  agency = board.agency
+  dates.stops_on(agency, january(day))
+    .values()
+    .map(stop => {
+      dogs = stop.dogs.map(dog => " {agency.dogs[dog].name}").join("")
+      "{agency.walkers[stop.walker].name} {week.clock_text(stop.start)} {agency.site_name(stop.site)}{dogs}"
+    })
+    .sorted()
 }
 
 // The same answer about each of these handovers.

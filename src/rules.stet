@@ -1,9 +1,13 @@
-// The rules that every week's arrangement has to follow. Each is stated once for the prover, and
-// has a check that says what breaks it.
+// The rules that the usual week and every date have to follow. Each is stated once for the prover,
+// and has a check that says what breaks it.
+import time { Date }
 import unicode { name_key }
 import ./agency {
   Absence, Absentee, Agency, DogId, DoorKey, Feud, KeyId, Name, Stop, StopId, office_name,
 }
+import ./calendar { Calendar }
+import ./dates
+import ./week
 
 pub type Violation =
   | broken_dog(DogId)
@@ -18,6 +22,11 @@ pub type Violation =
   | dog_listed_twice(StopId, DogId)
   | walker_double_booked(StopId, StopId)
   | dog_double_booked(StopId, StopId, DogId)
+  // The ids are those of that date's stops.
+  | on_date(Date, Violation)
+
+// The usual week's stops, or one date's.
+type Stops = Map<StopId, Stop>
 
 // Every id stands for a record, and only walks have dogs. The rest of the program relies on this
 // when it looks ids up.
@@ -25,8 +34,15 @@ pub spec fn is_linked(agency: Agency) -> Bool {
   agency.dogs.all((_, dog) => agency.homes.has(dog.home))
     and agency.feuds.all(feud => agency.dogs.has(feud.dog) and agency.dogs.has(feud.rival))
     and agency.keys.all((_, key) => is_key_linked(agency, key))
-    and agency.stops.all((_, stop) => is_stop_linked(agency, stop))
+    and are_linked(agency, agency.stops)
+    and agency.dated.all(
+      (_, plan) => plan.stops.all((_, dated) => is_stop_linked(agency, dated.stop))
+    )
     and agency.absences.all(absence => is_on_board(agency, absence.who))
+}
+
+spec fn are_linked(agency: Agency, stops: Stops) -> Bool {
+  stops.all((_, stop) => is_stop_linked(agency, stop))
 }
 
 // On a sheet, a copy of a key is only known by its home and the number on its tag.
@@ -54,28 +70,28 @@ spec fn all_differ<K: Key, V, L: Key>(records: Map<K, V>, label: fn(V) -> L) -> 
   }
 }
 
-pub spec fn keeps_rivals_apart(agency: Agency) -> Bool {
-  every _, stop in agency.stops {
+pub spec fn keeps_rivals_apart(agency: Agency, stops: Stops) -> Bool {
+  every _, stop in stops {
     every feud in agency.feuds { not (stop.dogs.has(feud.dog) and stop.dogs.has(feud.rival)) }
   }
 }
 
-pub spec fn groups_fit(agency: Agency) -> Bool {
-  every _, stop in agency.stops {
+pub spec fn groups_fit(agency: Agency, stops: Stops) -> Bool {
+  every _, stop in stops {
     agency.walkers.get(stop.walker) is some(walker) and stop.dogs.size <= walker.max_dogs
   }
 }
 
-pub spec fn lists_dogs_once(agency: Agency) -> Bool {
-  every _, stop in agency.stops {
+pub spec fn lists_dogs_once(stops: Stops) -> Bool {
+  every _, stop in stops {
     every dog in stop.dogs { stop.dogs.count(listed => listed == dog) == 1 }
   }
 }
 
 // Two stops that are ever under way together have neither a walker nor a dog in common.
-pub spec fn books_nobody_twice(agency: Agency) -> Bool {
-  every id, stop in agency.stops {
-    every other_id, other in agency.stops {
+pub spec fn books_nobody_twice(stops: Stops) -> Bool {
+  every id, stop in stops {
+    every other_id, other in stops {
       if id != other_id and stop.slot().overlaps(other.slot()) {
         stop.walker != other.walker and every dog in stop.dogs { not other.dogs.has(dog) }
       }
@@ -88,10 +104,18 @@ pub spec fn follows_rules(agency: Agency) -> Bool {
     and tags_differ(agency)
     and names_differ(agency)
     and office_stands_out(agency)
-    and keeps_rivals_apart(agency)
-    and groups_fit(agency)
-    and lists_dogs_once(agency)
-    and books_nobody_twice(agency)
+    and are_allowed(agency, agency.stops)
+}
+
+spec fn are_allowed(agency: Agency, stops: Stops) -> Bool {
+  keeps_rivals_apart(agency, stops)
+    and groups_fit(agency, stops)
+    and lists_dogs_once(stops)
+    and books_nobody_twice(stops)
+}
+
+pub spec fn follows_rules_by_date(agency: Agency, calendar: Calendar) -> Bool {
+  every _, stops in calendar.days { are_linked(agency, stops) and are_allowed(agency, stops) }
 }
 
 // Fails with the first rule that the agency breaks.
@@ -102,10 +126,38 @@ pub fn enforce(agency: Agency) {
   check_tags(agency)
   check_names(agency)
   check_office_name(agency)
-  check_feuds(agency)
-  check_repeats(agency)
-  check_group_sizes(agency)
-  check_bookings(agency)
+  check_stops(agency, agency.stops)
+}
+
+// The same for the dates, soonest first.
+pub fn enforce_by_date(agency: Agency, calendar: Calendar) {
+  claim succeeds == follows_rules_by_date(agency, calendar)
+
+  for date, stops in calendar.days {
+    {
+      check_stop_links(agency, stops)
+      check_stops(agency, stops)
+    } catch violation {
+      fail Violation.on_date(date, violation)
+    }
+  }
+}
+
+fn check_stops(agency: Agency, stops: Stops) {
+  claim succeeds == are_allowed(agency, stops)
+
+  check_feuds(agency, stops)
+  check_repeats(stops)
+  check_group_sizes(agency, stops)
+  check_bookings(stops)
+}
+
+fn check_stop_links(agency: Agency, stops: Stops) {
+  claim succeeds == are_linked(agency, stops)
+
+  for id, stop in stops {
+    if not is_stop_linked(agency, stop) { fail Violation.broken_stop(id) }
+  }
 }
 
 fn check_links(agency: Agency) {
@@ -125,8 +177,11 @@ fn check_links(agency: Agency) {
     if not is_key_linked(agency, key) { fail Violation.broken_key(id) }
   }
 
-  for id, stop in agency.stops {
-    if not is_stop_linked(agency, stop) { fail Violation.broken_stop(id) }
+  check_stop_links(agency, agency.stops)
+  for date, plan in agency.dated {
+    for id, dated in plan.stops {
+      if not is_stop_linked(agency, dated.stop) { fail Violation.on_date(date, :broken_stop(id)) }
+    }
   }
 
   for absence in agency.absences {
@@ -212,39 +267,39 @@ fn first_repeat<K: Key + Copy, V, L: Key + Copy>(records: Map<K, V>, label: fn(V
   none
 }
 
-fn check_feuds(agency: Agency) {
-  claim succeeds == keeps_rivals_apart(agency)
+fn check_feuds(agency: Agency, stops: Stops) {
+  claim succeeds == keeps_rivals_apart(agency, stops)
 
-  for id, stop in agency.stops {
+  for id, stop in stops {
     for feud in agency.feuds {
       if stop.dogs.has(feud.dog) and stop.dogs.has(feud.rival) { fail Violation.feud(id, feud) }
     }
   }
 }
 
-fn check_repeats(agency: Agency) {
-  claim succeeds == lists_dogs_once(agency)
+fn check_repeats(stops: Stops) {
+  claim succeeds == lists_dogs_once(stops)
 
-  for id, stop in agency.stops {
+  for id, stop in stops {
     for dog in stop.dogs {
       if stop.dogs.count(listed => listed == dog) > 1 { fail Violation.dog_listed_twice(id, dog) }
     }
   }
 }
 
-fn check_group_sizes(agency: Agency) {
-  claim succeeds == groups_fit(agency)
+fn check_group_sizes(agency: Agency, stops: Stops) {
+  claim succeeds == groups_fit(agency, stops)
 
-  for id, stop in agency.stops {
+  for id, stop in stops {
     if stop.dogs.size > agency.walkers[stop.walker].max_dogs { fail Violation.too_many_dogs(id) }
   }
 }
 
-fn check_bookings(agency: Agency) {
-  claim succeeds == books_nobody_twice(agency)
+fn check_bookings(stops: Stops) {
+  claim succeeds == books_nobody_twice(stops)
 
-  for id, stop in agency.stops {
-    for other_id, other in agency.stops {
+  for id, stop in stops {
+    for other_id, other in stops {
       if id == other_id or not stop.slot().overlaps(other.slot()) { continue }
       if stop.walker == other.walker { fail Violation.walker_double_booked(id, other_id) }
       if stop.dogs.first_where(dog => other.dogs.has(dog)) is some(shared) {
@@ -282,6 +337,10 @@ pub fn Violation.explain(self, agency: Agency) -> Text {
     :dog_double_booked(stop, other, dog) => {
       both = "{agency.stop_name(stop)} and {agency.stop_name(other)}"
       "{agency.dogs[dog].name} can't be on {both} at once."
+    }
+    :on_date(date, violation) => {
+      that_day = Agency { ..agency, stops: dates.stops_on(agency, date) }
+      "{week.day_text(date)}: {violation.explain(that_day)}"
     }
   }
 }
