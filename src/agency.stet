@@ -141,7 +141,12 @@ pub fn Stop.slot(self) -> Slot {
   Slot { start, end: start + 2 * @travel + @stay }
 }
 
-// The same on one date.
+// Whether the two have the same walker, day, times and site.
+pub fn Stop.is_placed_like(self, other: Stop) -> Bool {
+  Stop { ..self, dogs: [] } == Stop { ..other, dogs: [] }
+}
+
+// From the first pickup until the last dog is home, on one date.
 pub fn Stop.period(self, date: Date) -> Period {
   start = week.midnight(date) + @start
   Period { start, end: start + 2 * @travel + @stay }

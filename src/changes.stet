@@ -7,6 +7,7 @@ import ./agency {
 import ./board { Answers, Board, Pickup }
 import ./date_changes { DateChange }
 import ./promises
+import ./set_dates
 import ./week { LocalTime }
 
 // Each `set_` case adds a record if its id is new. All other ids have to be on the board.
@@ -211,7 +212,10 @@ fn apply(edit agency: Agency, change: Change) {
     :set_home(id, home) => set_home(edit agency, id, home)
     :set_dog(id, dog) => agency.dogs[id] = dog
     :set_key(id, home, holder) => set_key(edit agency, id, home, holder)
-    :set_stop(id, stop) => agency.stops[id] = stop
+    :set_stop(id, stop) => {
+      set_dates.refresh(edit agency)
+      agency.stops[id] = stop
+    }
     :add_stops(stops, _) => for stop in stops { agency.stops[new_stop_id(agency)] = stop }
     :toggle_feud(feud) => toggle_feud(edit agency.feuds, feud)
     :add_pickup(pickup) => agency.stops[pickup.stop].dogs.push(pickup.dog)
@@ -224,7 +228,10 @@ fn apply(edit agency: Agency, change: Change) {
     :remove_home(id) => remove_home(edit agency, id)
     :remove_dog(id) => remove_dog(edit agency, id)
     :remove_key(id) => agency.keys.retain((other, _) => other != id)
-    :remove_stop(id) => agency.stops.retain((other, _) => other != id)
+    :remove_stop(id) => {
+      set_dates.release_stop(edit agency, id)
+      agency.stops.retain((other, _) => other != id)
+    }
     :remove_pickup(pickup) => remove_pickup(edit agency, pickup)
     :by_date(dated) => date_changes.apply(edit agency, dated)
     :add_absence(absence) => add_absence(edit agency, absence)
@@ -287,6 +294,7 @@ fn remove_walker(edit agency: Agency, id: WalkerId) {
     if stop.walker == id { fail still_booked(agency, stop_id) }
   }
 
+  set_dates.release(edit agency, stop => stop.walker == id)
   agency.absences.retain(absence => absence.who != :walker(id))
   agency.walkers.swap_remove(id)
 }
@@ -296,6 +304,7 @@ fn remove_park(edit agency: Agency, id: ParkId) {
     if stop.site == :park(id) { fail still_booked(agency, stop_id) }
   }
 
+  set_dates.release(edit agency, stop => stop.site == :park(id))
   agency.parks.swap_remove(id)
 }
 
@@ -316,6 +325,7 @@ fn remove_home(edit agency: Agency, id: HomeId) {
 fn remove_dog(edit agency: Agency, id: DogId) {
   for stop in agency.stops.keys() { remove_pickup(edit agency, Pickup { stop, dog: id }) }
   agency.feuds.retain(feud => feud.dog != id and feud.rival != id)
+  set_dates.release_dog(edit agency, id)
   agency.absences.retain(absence => absence.who != :dog(id))
   agency.dogs.swap_remove(id)
 }

@@ -51,6 +51,17 @@ pub fn has_dog_put_on(dated: DatedStop) -> Bool {
   dated.stop.dogs.any(dog => dated.set_dogs.has(dog))
 }
 
+// Where a weekly stop went, if it was moved from that date to another.
+pub fn moved_to(agency: Agency, origin: Outing) -> Outing? {
+  for date, plan in agency.dated {
+    for id, dated in plan.stops {
+      if date != origin.date and dated.origin == origin { return Outing { date, stop: id } }
+    }
+  }
+
+  none
+}
+
 pub fn is_over(agency: Agency, stop: Stop, date: Date) -> Bool {
   stop.period(date).end <= agency.now()
 }
