@@ -3,7 +3,7 @@
 import ./agency {
   Agency, DogId, Handover, Holder, HomeId, KeyId, KeyMove, Need, Promise, Promises, StopId,
 }
-import ./calendar { Calendar, DatedPickup }
+import ./calendar { Calendar, DatedPickup, weeks_traced }
 import ./dates
 import ./rules
 import ./tracing
@@ -148,6 +148,29 @@ pub fn Board.stranded(self) -> List<DatedPickup> {
 // Those of one week, where the next seven days are week 0.
 pub fn Board.stranded_in(self, weeks_ahead: Int) -> List<DatedPickup> {
   @stranded().filter(pickup => @calendar.weeks_ahead(pickup.outing) == weeks_ahead)
+}
+
+// Whether it's still to be made, and just as the usual week has it.
+pub fn Board.is_usual(self, pickup: DatedPickup) -> Bool {
+  stop = @calendar.find(pickup.outing) else return false
+  stop.dogs.has(pickup.dog)
+    and dates.is_usual(@agency, pickup.outing.stop, stop, pickup.dog)
+    and @calendar.is_working(stop.walker, pickup.outing.date)
+}
+
+// The pickup that this one repeats, if both are as usual.
+pub fn Board.week_before(self, pickup: DatedPickup) -> DatedPickup? {
+  earlier = pickup.days_later(-7)
+  if @is_usual(pickup) and @is_usual(earlier) { earlier } else { none }
+}
+
+// The pickups that no key would reach in the week after those that a board traces.
+pub fn stranded_afterward(agency: Agency) -> List<DatedPickup> {
+  calendar = Calendar(agency, weeks_traced + 1)
+  approved = approve_pickups(agency, calendar, tracing.trace_keys(agency, calendar))
+  calendar.pickups.filter(pickup => {
+    calendar.weeks_ahead(pickup.outing) == weeks_traced and not approved.has(pickup)
+  })
 }
 
 // The next time that the usual week has this pickup.

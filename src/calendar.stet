@@ -27,9 +27,13 @@ pub type Calendar {
   needs: Map<HomeId, List<Need>> = Map(),
 }
 
-pub fn Calendar.new(agency: Agency) -> Calendar {
+pub fn DatedPickup.days_later(self, days: Int) -> DatedPickup {
+  DatedPickup { ..self, outing: Outing { ..@outing, date: week.days_after(@outing.date, days) } }
+}
+
+pub fn Calendar.new(agency: Agency, weeks: Int = weeks_traced) -> Calendar {
   now = agency.now()
-  horizon = now + weeks_traced * minutes_per_week
+  horizon = now + weeks * minutes_per_week
   var days = Map<Date, Map<StopId, Stop>>()
   last = week.date_of(horizon)
 

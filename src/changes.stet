@@ -38,11 +38,22 @@ pub type Change =
 
 // The agency as it was before a change, the key that the change edited, if any, and the sheets that
 // it altered.
-pub data Undo { earlier: Frozen<Agency>, edited_key: KeyId?, sheets: Map<HomeId, Promises> }
+pub data Undo {
+  earlier: Frozen<Agency>,
+  edited_key: KeyId?,
+  sheets: Map<HomeId, Promises>,
+  is_dated: Bool,
+}
 
 pub data Refusal { reason: Text }
 
 pub const check_in_first = "Some handovers are due. Check the keys in first."
+
+// Whether it's only for some dates.
+pub fn Change.is_dated(self) -> Bool {
+  self is :by_date(_) | :add_absence(_) | :remove_absence(_)
+    or (self is :restore(undo) and undo.is_dated)
+}
 
 // Each key that's on both boards is with the last one who really got it. Only an edit of that key
 // can put it anywhere else, or else the undo of such an edit, if it hasn't changed hands since.
@@ -182,7 +193,12 @@ pub fn Undo.new(board: Board, after: Board, change: Change, answers: Answers) ->
   edited_key = if change is :set_key(id, _, _) { some(id) } else { none }
   var earlier = copy board.agency
   settle_keys(edit earlier, board, :check_in, answers)
-  Undo { earlier: Frozen.of(earlier), edited_key, sheets: promises.altered(board, after, answers) }
+  Undo {
+    earlier: Frozen.of(earlier),
+    edited_key,
+    sheets: promises.altered(board, after, answers),
+    is_dated: change.is_dated(),
+  }
 }
 
 // The handovers that happened.

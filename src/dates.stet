@@ -1,7 +1,7 @@
 // Each date as it really is: the usual week, with what's been set for that date, and without the
 // dogs that are away.
 import time { Date }
-import ./agency { Agency, DatePlan, DatedStop, Outing, Stop, StopId, is_away }
+import ./agency { Agency, DatePlan, DatedStop, DogId, Outing, Stop, StopId, is_away }
 import ./week { Day }
 
 // A date's stops, including those that are over. A dog that's away is on none of them, but a walker
@@ -60,6 +60,11 @@ pub fn moved_to(agency: Agency, origin: Outing) -> Outing? {
   }
 
   none
+}
+
+// Whether the usual week has that dog on that stop, with the same walker, day, times and park.
+pub fn is_usual(agency: Agency, id: StopId, stop: Stop, dog: DogId) -> Bool {
+  agency.stops.get(id) is some(usual) and usual.dogs.has(dog) and usual.is_placed_like(stop)
 }
 
 pub fn is_over(agency: Agency, stop: Stop, date: Date) -> Bool {

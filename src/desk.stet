@@ -111,7 +111,7 @@ pub fn Desk.propose(edit self, take change: Change, now: LocalTime, answers: Ans
     return
   }
 
-  impact = Impact(@board, board, changes.confirmed(answers))
+  impact = Impact(@board, board, changes.confirmed(answers), change.is_dated())
   proposal = Frozen.of(Proposal { change, answers, board, impact })
   @stage = if proposal.impact.needs_review() { :reviewing(proposal) } else { :saving(proposal) }
 }
@@ -177,7 +177,8 @@ pub fn Desk.answer(edit self, now: LocalTime) {
 }
 
 // If the review was left open so long that it counts on a handover that's now past, calls one off,
-// or leaves out a dog that has since been collected, the change is worked out again instead.
+// leaves out a dog that has since been collected, or changes a stop that's over, the change is
+// worked out again instead.
 pub fn Desk.accept(edit self, now: LocalTime) {
   claim if old @stage is :reviewing(reviewed) { @goes_by(reviewed.answers, now) }
   claim if succeeds { @marks_untold(now) }
@@ -196,6 +197,7 @@ pub fn Desk.accept(edit self, now: LocalTime) {
   } else if has_question
       or @board.has_overdue(now.instant(), answers)
       or proposal.board.has_overdue(now.instant())
+      or @is_too_late_for(proposal, now)
       or impact.dogs_left_out(@board, proposal.board.calendar, now.instant())
         .any(pickup => not proposal.impact.interrupted.has(pickup)) {
     return @propose(change, now, answers)
@@ -203,6 +205,12 @@ pub fn Desk.accept(edit self, now: LocalTime) {
 
   board = proposal.board.saved_at(now.instant(), @board)
   @stage = :saving(Frozen.of(Proposal { ..proposal, board }))
+}
+
+fn Desk.is_too_late_for(self, proposal: Proposal, now: LocalTime) -> Bool {
+  if not proposal.change.is_dated() { return false }
+  draft = changes.drafted(@board, proposal.change, now, proposal.answers) catch _ { return true }
+  draft.dated != proposal.board.agency.dated
 }
 
 pub fn Desk.discard(edit self) { @stage = :idle }

@@ -1,20 +1,31 @@
 // What a change means for keys and pickups, so that the manager can see it before agreeing to it.
-import ./agency { Handover, KeyMove, WalkerId }
+import time { Date }
+import ./agency { Agency, Handover, KeyMove, WalkerId }
 import ./board { Board, Pickup }
 import ./calendar { Calendar, DatedPickup }
+import ./set_dates
 import ./week { Instant }
 
 pub data Impact {
   // These are on the new board.
   stranded: List<DatedPickup>,
   stranded_later: List<Pickup>,
+  // These come after the two weeks that it traces.
+  stranded_afterward: List<DatedPickup>,
+  uncovered: List<DatedPickup>,
   rescued: List<DatedPickup>,
   added: List<KeyMove>,
   // These are on the old one.
   canceled: List<KeyMove>,
   // Dogs that are out now, on a walk that the new board doesn't hold a key for.
   interrupted: List<DatedPickup>,
+  // The dates that a weekly change doesn't fully reach.
+  held_back: List<Date>,
 }
+
+// What a pickup is known by from one board to the next. A usual one has no date, so that it's still
+// the same a week on, or when its weekly stop has moved.
+data Identity { pickup: Pickup, weeks_ahead: Int, date: Date? }
 
 // A dog that's out at `now` with a key is still on a walk with that walker, or else it's listed.
 pub spec fn lists_dogs_left_out(
@@ -37,28 +48,68 @@ pub spec fn lists_dogs_left_out(
   }
 }
 
-// A handover that has `happened` leaves the board too, but it isn't called off.
-pub fn Impact.new(before: Board, after: Board, happened: [KeyMove] = []) -> Impact {
+// A handover that has `happened` leaves the board too, but it isn't called off. A weekly change
+// shows itself in the first week, but one that `is_dated` may only do so in the second.
+pub fn Impact.new(
+  before: Board,
+  after: Board,
+  happened: [KeyMove] = [],
+  is_dated: Bool = false,
+) -> Impact {
   claim lists_dogs_left_out(result.interrupted, before, after.calendar, after.agency.now())
 
-  was_stranded = Set.of(before.stranded_in(0).map(pickup => Pickup.of(pickup)))
-  was_stranded_later = Set.of(stranded_later(before))
+  was_stranded = Set.of(before.stranded().map(pickup => identity(before, pickup)))
+  stranded = after.stranded().filter(pickup => not was_stranded.has(identity(after, pickup)))
+  was_uncovered = Set.of(before.calendar.uncovered)
   now = after.agency.now()
   Impact {
-    stranded: after.stranded_in(0).filter(pickup => not was_stranded.has(Pickup.of(pickup))),
-    stranded_later: stranded_later(after).filter(pickup => {
-      after.approved.has(pickup.next_time(after.agency)) and not was_stranded_later.has(pickup)
+    stranded: stranded.filter(pickup => is_dated or after.week_before(pickup) is none),
+    stranded_later: if is_dated { [] } else { with_no_way_back(after, stranded) },
+    stranded_afterward: if is_dated { newly_stranded_afterward(before, after) } else { [] },
+    uncovered: after.calendar.uncovered.filter(pickup => {
+      calendar.is_shown(before.agency, pickup.outing.date) and not was_uncovered.has(pickup)
     }),
-    rescued: after.calendar.pickups.filter(pickup => {
-      after.calendar.weeks_ahead(pickup.outing) == 0
-        and was_stranded.has(Pickup.of(pickup))
-        and after.approved.has(pickup)
+    rescued: after.approved.keys().filter(pickup => {
+      (is_dated or after.calendar.weeks_ahead(pickup.outing) == 0)
+        and was_stranded.has(identity(after, pickup))
     }),
-    added: moves_only_in(after, before),
-    canceled: moves_only_in(before, after)
+    added: moves_only_in(after, before, is_dated),
+    canceled: moves_only_in(before, after, is_dated)
       .filter(move => { move.handover.until > now and not happened.has(move) }),
     interrupted: dogs_left_out(before, after.calendar, now),
+    held_back: set_dates.held_back(before.agency, after.agency),
   }
+}
+
+fn identity(board: Board, pickup: DatedPickup) -> Identity {
+  Identity {
+    pickup: Pickup.of(pickup),
+    weeks_ahead: board.calendar.weeks_ahead(pickup.outing),
+    date: if board.is_usual(pickup) { none } else { pickup.outing.date },
+  }
+}
+
+// The weekly pickups that are approved next time, and `stranded` the time after.
+fn with_no_way_back(board: Board, stranded: [DatedPickup]) -> List<Pickup> {
+  next_times = stranded.filter_map(pickup => board.week_before(pickup))
+  found = Set.of(next_times.filter(next => board.approved.has(next)).map(next => Pickup.of(next)))
+  board.agency.stops.keys()
+    .flat_map(stop => board.agency.stops[stop].dogs.map(dog => Pickup { stop, dog }))
+    .filter(pickup => found.has(pickup))
+}
+
+// A change in the second week can leave a key with no way back for its usual walk in the third.
+fn newly_stranded_afterward(before: Board, after: Board) -> List<DatedPickup> {
+  changed = Agency { ..after.agency, promised: Map() }
+  already = Set.of(after.stranded())
+  found = board.stranded_afterward(changed).filter(pickup => {
+    changed.stops.has(pickup.outing.stop) and not already.has(pickup.days_later(-7))
+  })
+
+  if found.is_empty() { return [] }
+  unchanged = Agency { ..changed, dated: before.agency.dated, absences: before.agency.absences }
+  anyway = Set.of(board.stranded_afterward(unchanged))
+  found.filter(pickup => not anyway.has(pickup))
 }
 
 // The approved pickups whose dog is out at `now`, but isn't with that walker in `after`.
@@ -74,14 +125,18 @@ pub fn dogs_left_out(before: Board, after: Calendar, now: Instant) -> List<Dated
 pub fn Impact.needs_review(self) -> Bool {
   not (@stranded.is_empty()
     and @stranded_later.is_empty()
+    and @stranded_afterward.is_empty()
+    and @uncovered.is_empty()
+    and @held_back.is_empty()
     and @added.is_empty()
     and @canceled.is_empty()
     and @interrupted.is_empty())
 }
 
 // A handover isn't new just because it has come within seven days, so all of `other` is searched.
-fn moves_only_in(board: Board, other: Board) -> List<KeyMove> {
-  board.key_moves().filter(move => {
+fn moves_only_in(board: Board, other: Board, is_dated: Bool) -> List<KeyMove> {
+  moves = if is_dated { board.passed(board.calendar.horizon) } else { board.key_moves() }
+  moves.filter(move => {
     trail = other.trails.get(move.key) else return true
     not trail.handovers.any(handover => is_same_handover(handover, move.handover))
   })
@@ -98,12 +153,4 @@ fn is_out(calendar: Calendar, pickup: DatedPickup, walker: WalkerId, now: Instan
   calendar.is_working(walker, date) and stops.any((_, stop) => {
     stop.walker == walker and stop.dogs.has(pickup.dog) and stop.period(date).covers(now)
   })
-}
-
-// The weekly pickups that no key can reach the time after next, as when a key has no way back.
-fn stranded_later(board: Board) -> List<Pickup> {
-  stranded = Set.of(board.stranded_in(1).map(pickup => Pickup.of(pickup)))
-  board.agency.stops.keys()
-    .flat_map(stop => board.agency.stops[stop].dogs.map(dog => Pickup { stop, dog }))
-    .filter(pickup => stranded.has(pickup))
 }

@@ -1,6 +1,11 @@
 import ./agency { Agency, Stop, StopId }
 import ./changes { Change }
-import ./fixtures { agency_with, ana, ben, cleo, heath, on, rex, walk }
+import ./date_changes
+import ./desk { Desk }
+import ./fixtures {
+  after_all, agency_with, ana, anas_friday, anas_monday, at_time, away, ben, bens_monday, cleo,
+  cleos_monday, heath, january, on, outing_on, pickup_on, rex, rex_to_ben, three_homes, walk,
+}
 import ./week { Day, LocalTime }
 import ./wording
 
@@ -79,4 +84,66 @@ test "a move that alters nothing on the sheets still shows its key's way back" {
     "Fri 8 Jan 13:30  Okafor key 1: Ana → Ben at Heath",
     "Tue 12 Jan 09:30  Okafor key 1: Ben → Ana at Heath",
   ]
+}
+
+// The rest of this file is about changes for some dates.
+
+const rex_to_ben_later =
+  Change.by_date(:move_dog(pickup_on(18, anas_monday, rex), outing_on(18, bens_monday), 1))
+
+// What the review of the last change has.
+fn review_of(earlier: [Change], change: Change) -> Impact {
+  var desk = Desk(after_all(earlier))
+  desk.propose(change, desk.board.agency.as_of)
+  :reviewing(proposal) = desk.stage else panic("there's no review")
+  proposal.impact
+}
+
+test "a change in the second week shows its handovers, and so does its undo" {
+  var desk = Desk(after_all([]))
+  now = desk.board.agency.as_of
+  desk.propose(rex_to_ben_later, now)
+  :reviewing(there) = copy desk.stage else panic("there's no review")
+  expect there.impact.added.map(move => wording.key_move(there.board.agency, move))
+    == ["Fri 15 Jan 13:30  Okafor key 1: Ana → Ben at Heath"]
+  expect there.impact.stranded_afterward.is_empty()
+
+  desk.accept(now)
+  desk.finish_saving()
+  desk.propose_undo(now)
+  expect desk.stage is :reviewing(back) and back.impact.canceled == there.impact.added
+}
+
+test "a dated change warns of the usual walk that its key can't get back for" {
+  expect review_of([:add_absence(away(:walker(ana), 15, 15))], rex_to_ben).stranded
+    == [pickup_on(18, anas_monday, rex)]
+  expect review_of([:add_absence(away(:walker(ana), 22, 22))], rex_to_ben_later).stranded_afterward
+    == [pickup_on(25, anas_monday, rex)]
+}
+
+test "a weekly change warns of a dated pickup that it leaves with no key, in either week" {
+  impact = review_of([rex_to_ben_later], :remove_stop(anas_friday))
+  expect impact.stranded == [pickup_on(18, bens_monday, rex)] and impact.stranded_later.is_empty()
+}
+
+test "a weekly change is reviewed if a date holds it back, even if no key is affected" {
+  off = Change.by_date(:remove_stop(outing_on(18, cleos_monday)))
+  expect review_of(
+    [off],
+    :set_stop(cleos_monday, walk(cleo, :monday, "14:00", heath, [])),
+  ).held_back == [january(18)]
+}
+
+test "an absence shows the dogs that need cover, but those that come into view need no check-in" {
+  holiday = Change.add_absence(away(:walker(ana), 18, 25))
+  expect review_of([], holiday).uncovered == [pickup_on(18, anas_monday, rex)]
+
+  var desk = Desk(after_all([holiday]))
+  expect desk.keep_time(at_time(12, "7:00")) and desk.board.calendar.uncovered.size == 2
+}
+
+test "a review that's left open until its stop is over can't change it" {
+  var desk = Desk(Board(Agency { ..three_homes(), as_of: at_time(11, "10:00") }))
+  desk.propose(:by_date(:remove_stop(outing_on(11, anas_monday))), at_time(11, "10:00"))
+  expect desk.accept(at_time(11, "11:00")) fails changes.Refusal { reason: date_changes.over }
 }

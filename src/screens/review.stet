@@ -15,6 +15,11 @@ pub fn show(edit app: App, proposal: Proposal, now: LocalTime) {
     }
 
     section(
+      "What you set for these dates stands, and holds this change back",
+      styles.accent,
+      impact.held_back.map(date => week.day_text(date)),
+    )
+    section(
       "Out now, and no key will be kept for taking them home",
       styles.bad,
       impact.interrupted.map(pickup => wording.pickup(app.board(), pickup)),
@@ -30,6 +35,19 @@ pub fn show(edit app: App, proposal: Proposal, now: LocalTime) {
       impact.stranded_later.map(
         pickup => "{after.dogs[pickup.dog].name} on {after.stop_name(pickup.stop)}"
       ),
+    )
+    section(
+      "No key gets back for the usual walk afterward",
+      styles.bad,
+      impact.stranded_afterward.map(pickup => {
+        walk = after.stop_name(pickup.outing.stop)
+        "{week.day_text(pickup.outing.date)}  {after.dogs[pickup.dog].name} on {walk}"
+      }),
+    )
+    section(
+      "Needs cover, because the walker is away",
+      styles.bad,
+      impact.uncovered.map(pickup => wording.pickup(proposal.board, pickup)),
     )
     section(
       "Now approved",
