@@ -62,6 +62,9 @@ pub fn App.tick(edit self, now: LocalTime) {
   if now == @last_tick or @dialog is not :closed or @desk.stage is not :idle { return }
   @last_tick = now
   _ = @desk.keep_time(now)
+
+  // At midnight, the cursor's column can turn into another date.
+  @cursor.settle(@desk.board.agency)
 }
 
 // The board can be ahead of the clock too, if that was set back.

@@ -2,7 +2,6 @@
 import json
 import random
 import time { Date }
-import extra/tui { Frame }
 import ./agency {
   Agency, Dog, DogId, DoorKey, Home, HomeId, KeyId, Park, ParkId, Stop, StopId, Walker, WalkerId,
 }
@@ -13,43 +12,9 @@ import ./fixtures {
   okafor_key, on, pip, rex, visit, walk,
 }
 import ./generated { any_agency, dev, minutes_after }
-import ./sample
+import ./manager { Manager, clear_field, down, escape, page_down, right, up }
 import ./sheet
 import ./week { Day, LocalTime }
-
-const escape = "\x1b"
-const up = "\x1b[A"
-const down = "\x1b[B"
-const right = "\x1b[C"
-const clear_field = "\x15"
-const page_down = "\x1b[6~"
-
-data Manager { app: App, session: ui.Session, now: LocalTime, file: Text = "" }
-
-// It's early on Monday.
-fn Manager.new(size: (Int, Int) = (80, 24)) -> Manager {
-  now = on(:monday, "7:00")
-  Manager { app: App(sample.board_at(now)), session: ui.Session.new(size), now }
-}
-
-// Every save succeeds.
-fn Manager.render(edit self) -> Frame {
-  @session.render((edit provider) => with ui.View = edit provider {
-    show(edit @app, @now)
-    if @app.desk.stage is :saving(proposal) {
-      @file = json.encode(proposal.board.agency)
-      @app.finish_saving(proposal.change)
-    }
-  })
-}
-
-// Returns the screen that the keys lead to.
-fn Manager.press(edit self, keys: Str) -> ignorable Text {
-  @session.send_keys(keys, uses_alt: false)
-  @render().text()
-}
-
-fn Manager.selection(edit self) -> Text { ui.highlighted_text(@render()).trim() }
 
 test "the board shows each walker's week, and which pickups wait on a handover" {
   var manager = Manager()

@@ -6,9 +6,12 @@ import ./week { Period, clock_text, day_of, instant_text }
 
 // As in "Wed 6 Jan 09:00  Rex with Ana".
 pub fn pickup(board: Board, which: DatedPickup) -> Text {
-  walker = board.agency.walkers[board.calendar.stop(which.outing).walker]
-  start = instant_text(board.calendar.period(which.outing).start)
-  "{start}  {board.agency.dogs[which.dog].name} with {walker.name}"
+  pickup_on(board.agency, board.calendar.stop(which.outing), which)
+}
+
+pub fn pickup_on(agency: Agency, walk: Stop, which: DatedPickup) -> Text {
+  start = instant_text(walk.period(which.outing.date).start)
+  "{start}  {agency.dogs[which.dog].name} with {agency.walkers[walk.walker].name}"
 }
 
 // As in "Tue 5 Jan 08:45  Ben".
@@ -28,13 +31,12 @@ pub fn key_move(agency: Agency, move: KeyMove) -> Text {
 }
 
 // As in "Ana → Ben (Heath, Mon 09:30) → the office (Tue 16:00)".
-pub fn route(agency: Agency, steps: [Handover]) -> Text {
+pub fn route(agency: Agency, steps: [Handover], with_dates: Bool = false) -> Text {
   var text: Text = agency.holder_name(steps.first()?.from else return "")
   for step in steps {
     park = if step.site is :office { "" } else { "{agency.site_name(step.site)}, " }
-    text.add(
-      " → {agency.holder_name(step.to)} ({park}{day_of(step.at).title} {clock_text(step.at)})"
-    )
+    day: Text = if with_dates { week.date_text(step.at) } else { day_of(step.at).title }
+    text.add(" → {agency.holder_name(step.to)} ({park}{day} {clock_text(step.at)})")
   }
 
   text

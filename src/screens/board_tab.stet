@@ -1,10 +1,12 @@
-// The weekly board and its keys.
+// The board, for every week or by date, and its keys.
 import extra/term_ui as ui
 import /src/app { App }
 import /src/forms
 import /src/grid { Entry }
+import /src/standing
 import /src/week { LocalTime }
 import ./details
+import ./styles
 import ./week_grid
 
 const welcome = """
@@ -22,8 +24,10 @@ pub fn show(edit app: App, now: LocalTime) {
   }
 
   ui.canvas((edit frame) => week_grid.draw(edit frame, app.board(), app.cursor, app.carried))
-  details.show(app.board(), app.cursor.entry(app.agency()))
+  mode_line(app)
+  details.show(app.board(), app.cursor)
   cursor_keys(edit app)
+  if app.cursor.page is not none { return }
   if app.carried is some(carried) {
     if ui.is_pressed(:char(' '), help: "put down here") { app.put_down(carried, now) }
     if ui.is_pressed(:escape, help: "put back") { app.carried = none }
@@ -34,10 +38,27 @@ pub fn show(edit app: App, now: LocalTime) {
   cell_keys(edit app, now)
 }
 
+// The line below the grid says which of the two it shows, and has the keys for that.
+fn mode_line(app: App) {
+  (title, keys) = if app.cursor.page is some(page) {
+    first = week.days_after(app.agency().as_of.date, 7 * page)
+    span = "{week.day_text(first)} to {week.day_text(week.days_after(first, 6))}"
+    ("By date, {span}", if page == 0 { "d switch  ] next seven" } else { "d switch  [ back" })
+  } else {
+    ("Every week", "d switch")
+  }
+
+  ui.canvas(height: :fixed(1), (edit frame) => {
+    frame.put(0, 0, "─".repeat(frame.columns), styles.muted)
+    frame.put(1, 0, " {title} ", styles.accent)
+    frame.put(title.size + 4, 0, " {keys} ", styles.muted)
+  })
+}
+
 fn entry_keys(edit app: App, entry: Entry, now: LocalTime) {
   if ui.is_pressed(:char(' '), help: "move") { app.carried = entry }
   if entry is :dog(pickup)
-      and not app.board().approved.has(pickup.next_time(app.agency()))
+      and standing.of(app.board(), pickup, none) is :no_key
       and ui.is_pressed(:char('f')) {
     app.suggest_visits(pickup, now)
   }
@@ -80,5 +101,15 @@ fn cursor_keys(edit app: App) {
   if ui.is_pressed(:right) or ui.is_pressed(:char('l')) { app.cursor.move_by_days(agency, 1) }
   if ui.is_pressed(:page_up) { app.cursor.move_by_walkers(agency, -1) }
   if ui.is_pressed(:page_down) { app.cursor.move_by_walkers(agency, 1) }
+  if ui.is_pressed(:char('d')) {
+    app.carried = none
+    app.cursor.turn_to(agency, if app.cursor.page is none { 0 } else { none })
+  }
+
+  if app.cursor.page is not none {
+    if ui.is_pressed(:char(']')) { app.cursor.turn_to(agency, 1) }
+    if ui.is_pressed(:char('[')) { app.cursor.turn_to(agency, 0) }
+  }
+
   if ui.is_pressed(:char('n')) { app.point_at_next_stranded() }
 }

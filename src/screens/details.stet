@@ -1,36 +1,84 @@
 // The lines below the board, which explain whatever the cursor is on.
+import time { Date }
 import extra/term_ui as ui
-import /src/agency { Outing }
-import /src/board { Board }
+import /src/agency { Outing, Stop, is_away }
+import /src/board { Board, Pickup }
 import /src/calendar { DatedPickup }
 import /src/dates
-import /src/grid { Entry }
+import /src/grid { Cursor }
 import /src/meetings
-import /src/week { clock_text, date_text }
+import /src/standing
+import /src/week { day_text }
 import /src/wording
 import ./styles
 
-pub fn show(board: Board, entry: Entry?) {
-  ui.separator()
-  ui.column(height: :fixed(4), () => match entry {
-    some(:dog(pickup)) => pickup_details(board, pickup.next_time(board.agency))
-    some(:stop(id)) => stop_details(board, dates.next_outing(board.agency, id))
-    none => ui.label("Nothing is planned on this day.", style: styles.muted)
+pub fn show(board: Board, cursor: Cursor) {
+  agency = board.agency
+  (stops, date) = (cursor.stops(agency), cursor.date(agency))
+  ui.column(height: :fixed(4), () => match cursor.entry(agency) {
+    some(:dog(pickup)) => pickup_details(board, pickup, stops[pickup.stop], date)
+    some(:stop(id)) => if date is some(known) {
+      outing = Outing { date: known, stop: id }
+      stop_details(board, outing, stops[id])
+      note(standing.differences(agency, outing, stops[id]))
+    } else {
+      outing = dates.next_outing(agency, id)
+      stop_details(board, outing, stops[id])
+      note(standing.what_became_of(agency, outing))
+    }
+    none => empty_details(board, cursor)
   })
 }
 
-fn pickup_details(board: Board, pickup: DatedPickup) {
+fn note(text: Str) {
+  if not text.is_empty() { ui.text(text, style: styles.accent) }
+}
+
+fn empty_details(board: Board, cursor: Cursor) {
   agency = board.agency
+  ui.label("Nothing is planned on this day.", style: styles.muted)
+  (some(date), some(walker)) = (cursor.date(agency), cursor.walker(agency)) else return
+  if is_away(agency.absences, :walker(walker), date) {
+    note("{agency.walkers[walker].name} is away on {day_text(date)}.")
+  }
+
+  for stop in standing.missing(agency, cursor.stops(agency), walker, date) {
+    note(standing.what_became_of(agency, Outing { date, stop }))
+  }
+}
+
+// `shown` is its walk as the grid has it.
+fn pickup_details(board: Board, pickup: Pickup, shown: Stop, date: Date?) {
+  agency = board.agency
+  dated = standing.judged(agency, pickup, date)
+  state = standing.of(board, pickup, date)
+  walk = if state is :off_next_time | :over { shown } else { board.calendar.stop(dated.outing) }
   home = agency.dogs[pickup.dog].home
   rivals = agency.rivals_of(pickup.dog)
   feuds = if rivals.is_empty() { "" } else { " · never with {wording.dogs(agency, rivals)}" }
   ui.label(
-    "{wording.pickup(board, pickup)} · {wording.home(agency, home)}{feuds}",
+    "{wording.pickup_on(agency, walk, dated)} · {wording.home(agency, home)}{feuds}",
     style: styles.heading,
   )
 
-  route = board.route_to(pickup) else return refusal_details(board, pickup)
-  key = agency.key_name(board.approved[pickup])
+  match state {
+    :in_hand | :on_its_way => approval_details(board, dated, with_dates: date is not none)
+    :no_key => refusal_details(board, dated)
+    :needs_cover => {
+      ui.label(
+        "! Not approved. {agency.walkers[walk.walker].name} is away, so {agency.dogs[pickup.dog].name} needs cover.",
+        style: styles.bad,
+      )
+      ui.text("Move the dog, or its whole walk, to another walker by date.")
+    }
+    :off_next_time => ui.text("– {standing.why_off(board, dated)}")
+    :over => ui.label("This walk is over.", style: styles.muted)
+  }
+}
+
+fn approval_details(board: Board, pickup: DatedPickup, with_dates: Bool) {
+  route = board.route_to(pickup) else panic("it's approved")
+  key = board.agency.key_name(board.approved[pickup])
   if route.is_empty() {
     return ui.label("✓ Approved. {key} is already in hand.", style: styles.good)
   }
@@ -39,7 +87,7 @@ fn pickup_details(board: Board, pickup: DatedPickup) {
     "⇄ Approved. {key} gets there by {route.size.with_noun("handover", "handovers")}:",
     style: styles.handover,
   )
-  ui.text(wording.route(agency, route))
+  ui.text(wording.route(board.agency, route, with_dates))
 }
 
 fn refusal_details(board: Board, pickup: DatedPickup) {
@@ -63,16 +111,28 @@ fn refusal_details(board: Board, pickup: DatedPickup) {
   ui.text("Press f to find office visits that would fix it. {places.join(" ")}")
 }
 
-fn stop_details(board: Board, outing: Outing) {
+// In "Every week", `stop` is the usual one, and it only has company if it's there next time.
+fn stop_details(board: Board, outing: Outing, stop: Stop) {
   agency = board.agency
-  (stop, period) = (board.calendar.stop(outing), board.calendar.period(outing))
   walker = agency.walkers[stop.walker]
-  times = "{date_text(period.start)} {clock_text(period.start)}–{clock_text(period.end)}"
+  times = "{day_text(outing.date)} {wording.period(stop.period(outing.date))}"
   ui.label("{times}  {walker.name} at {agency.site_name(stop.site)}", style: styles.heading)
-  if stop.site is :office { return ui.label("Keys can be left and fetched.") }
+  if stop.site is :office {
+    ui.label("Keys can be left and fetched.")
+  } else {
+    in_park = wording.period(stop.on_site(outing.date))
+    ui.label("{stop.dogs.size} of {walker.max_dogs} places taken. In the park {in_park}.")
+  }
 
-  in_park = wording.period(stop.on_site(outing.date))
-  ui.label("{stop.dogs.size} of {walker.max_dogs} places taken. In the park {in_park}.")
+  if not board.calendar.is_working(stop.walker, outing.date) {
+    return ui.label(
+      "{walker.name} is away on {day_text(outing.date)}, and meets nobody.",
+      style: styles.bad,
+    )
+  }
+
+  real = board.calendar.find(outing) else return
+  if not real.is_placed_like(stop) { return }
   company = meetings.company(board.calendar, outing).map(((other, meeting)) => {
     "{agency.walkers[other.walker].name} {wording.period(meeting.period)}"
   })
