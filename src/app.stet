@@ -1,12 +1,14 @@
 // The state of the interface. There are no ports here, so the caller says what time it is.
 import time { Date }
-import ./agency { Agency, DogId, Stop, StopId }
+import ./agency { Agency, DogId, Outing, Stop, StopId }
 import ./board { Board, Pickup }
+import ./calendar
 import ./changes { Change }
 import ./check_in { CheckIn }
+import ./dates
 import ./desk { Desk }
 import ./forms { Form }
-import ./grid { Cursor, Entry }
+import ./grid { Carried, Cursor, Entry }
 import ./rescue
 import ./week { LocalTime }
 
@@ -32,7 +34,7 @@ pub data App {
   roster_row: Size = 0,
   cursor: Cursor,
   // The dog or the stop that's being moved.
-  carried: Entry? = none,
+  carried: Carried? = none,
   dialog: Dialog = :closed,
   // The selection in a dialog that picks a dog.
   picked_row: Size = 0,
@@ -117,21 +119,60 @@ pub fn App.undo(edit self, now: LocalTime) {
 
 // A stop keeps its time in its new cell. A dog takes the place of the one under the cursor, or is
 // collected last if the cursor is on the walk itself.
-pub fn App.put_down(edit self, carried: Entry, now: LocalTime) {
+pub fn App.put_down(edit self, carried: Carried, now: LocalTime) {
   agency = @agency()
-  change: Change = match (carried, @cursor.entry(agency)) {
-    (:stop(id), _) => {
+  dates_concerned = (carried.date, @cursor.date(agency))
+  change: Change = match carried.entry {
+    :stop(id) => {
       walker = @cursor.walker(agency) else panic("a board with a stop has a walker")
-      :set_stop(id, Stop { ..agency.stops[id], walker, day: @cursor.day })
+      if dates_concerned is (some(from), some(to)) {
+        stop = Stop { ..dates.stops_on(agency, from)[id], walker }
+        :by_date(:edit_stop(Outing { date: from, stop: id }, to, stop))
+      } else {
+        :set_stop(id, Stop { ..agency.stops[id], walker, day: @cursor.day })
+      }
     }
-    (:dog(pickup), some(:dog(other))) => {
-      position = agency.stops[other.stop].dogs.find(other.dog) else panic("the dog is on its walk")
-      :move_dog(pickup, other.stop, position)
+    :dog(pickup) => {
+      (stop, position) =
+        @place_for(pickup.dog) else return @complain("A dog has to be put down on a walk.")
+      if dates_concerned is (some(from), some(to)) {
+        :by_date(:move_dog(pickup.on(from), Outing { date: to, stop }, position))
+      } else {
+        :move_dog(pickup, stop, position)
+      }
     }
-    (:dog(pickup), some(:stop(id))) if agency.stops[id].site is :park(_) => {
-      :move_dog(pickup, id, agency.stops[id].dogs.count(dog => dog != pickup.dog))
-    }
-    else => return @complain("A dog has to be put down on a walk.")
+  }
+
+  @propose(change, now)
+}
+
+// The walk under the cursor, and where a dog would go among its dogs, counting any that are away.
+fn App.place_for(self, dog: DogId) -> (StopId, Size)? {
+  agency = @agency()
+  entry = try @cursor.entry(agency)
+  stops = if @cursor.date(agency) is some(date) {
+    dates.planned_on(agency, date)
+  } else {
+    @cursor.stops(agency)
+  }
+
+  walk = stops[entry.stop_id()]
+  if walk.site is :office { return none }
+  position = match entry {
+    :dog(other) => walk.dogs.find(other.dog) else panic("the dog is on its walk")
+    :stop(_) => walk.dogs.count(other => other != dog)
+  }
+
+  (entry.stop_id(), position)
+}
+
+// In "By date", it's only removed for the cursor's date.
+pub fn App.remove(edit self, entry: Entry, now: LocalTime) {
+  change: Change = match (entry, @cursor.date(@agency())) {
+    (:stop(id), none) => :remove_stop(id)
+    (:dog(pickup), none) => :remove_pickup(pickup)
+    (:stop(id), some(date)) => :by_date(:remove_stop(Outing { date, stop: id }))
+    (:dog(pickup), some(date)) => :by_date(:remove_pickup(pickup.on(date)))
   }
 
   @propose(change, now)
@@ -150,6 +191,10 @@ fn App.select_changed(edit self, change: Change) {
     :set_stop(id, _) => @point_at(:stop(id))
     :add_pickup(pickup) => @point_at(:dog(pickup))
     :move_dog(pickup, to, _) => @point_at(:dog(Pickup { ..pickup, stop: to }))
+    :by_date(:add_stop(date, stop) | :edit_stop(_, date, stop)) => @point_at_stop(stop, date)
+    :by_date(:add_pickup(pickup)) => @point_at(:dog(Pickup.of(pickup)), pickup.outing.date)
+    :by_date(:move_dog(pickup, to, _)) =>
+      @point_at(:dog(Pickup { stop: to.stop, dog: pickup.dog }), to.date)
     :set_key(id, _, _) => @roster_row = row_of(@agency().keys_by_name(), id)
     :set_dog(id, _) => @roster_row = row_of(@agency().dogs_by_name(), id)
     :set_home(id, _) => @roster_row = row_of(@agency().homes_by_name(), id)
@@ -161,7 +206,19 @@ fn App.select_changed(edit self, change: Change) {
 
 fn row_of<Id: Equal>(ids: [Id], id: Id) -> Size { ids.find(id) else panic("it was just saved") }
 
-pub fn App.point_at(edit self, entry: Entry) { @cursor = Cursor.on(@agency(), entry) }
+// If the clock was set back, the date may no longer be shown.
+pub fn App.point_at(edit self, entry: Entry, date: Date? = none) {
+  if date is some(known) and not calendar.is_shown(@agency(), known) { return }
+  @cursor = Cursor.on(@agency(), entry, date)
+}
+
+fn App.point_at_stop(edit self, stop: Stop, date: Date) {
+  stops = dates.stops_on(@agency(), date)
+  id = stops.keys()
+      .first_where(id => stops[id].walker == stop.walker and stops[id].start == stop.start)
+    else panic("it was just saved")
+  @point_at(:stop(id), date)
+}
 
 pub fn App.point_at_next_stranded(edit self) {
   stranded = @board().stranded_in(0).map(pickup => Entry.dog(Pickup.of(pickup)))

@@ -1,5 +1,6 @@
 // An agency that follows the rules, with its keys traced and its pickups decided. The screen, the
 // sheets and the saved file all come from a Board, so the claims here hold for all of them.
+import time { Date }
 import ./agency {
   Agency, DogId, Handover, Holder, HomeId, KeyId, KeyMove, Need, Promise, Promises, StopId,
 }
@@ -176,6 +177,10 @@ pub fn stranded_afterward(agency: Agency) -> List<DatedPickup> {
 // The next time that the usual week has this pickup.
 pub fn Pickup.next_time(self, agency: Agency) -> DatedPickup {
   DatedPickup { outing: dates.next_outing(agency, @stop), dog: @dog }
+}
+
+pub fn Pickup.on(self, date: Date) -> DatedPickup {
+  DatedPickup { outing: agency.Outing { date, stop: @stop }, dog: @dog }
 }
 
 pub fn Pickup.of(dated: DatedPickup) -> Pickup {

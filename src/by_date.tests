@@ -1,14 +1,16 @@
 // These type into a board with three homes, early on Friday 8 January.
 import json
-import ./agency { Agency }
-import ./app { App }
+import ./agency { Agency, Holder, WalkerId }
+import ./app { App, Tab }
 import ./board { Board }
 import ./changes { Change }
 import ./fixtures {
-  after_all, ana, anas_monday, at_time, away, cleo, heath, january, outing_on, pip, rex, rex_to_ben,
-  three_homes, walk,
+  after_all, ben, bens_monday, milo, okafor_key, stops_of, ana, anas_monday, at_time, away, cleo,
+  heath, january, outing_on, pip, rex, rex_to_ben, three_homes, walk,
 }
-import ./manager { Manager, page_down }
+import ./manager { Manager, clear_field, escape, page_down, page_up, right }
+import ./sheet
+import ./week { LocalTime }
 
 fn start(agency: Agency = three_homes()) -> Manager {
   var manager = Manager {
@@ -90,4 +92,141 @@ test "the dates show who's away" {
   manager.press("d")
   expect manager.press("").count("*Away") == 2 and manager.selection() == "! Rex"
   expect manager.press("j").contains("Usually with Pip (away).")
+}
+
+const review = "What this means for the keys"
+const there = "Fri 8 Jan 13:30  Okafor key 1: Ana → Ben at Heath"
+
+// From the start, these move Monday's Rex to Ben's walk by date.
+const move_rex = "dlllj {page_down} "
+
+fn Manager.stops(self, day: Int) -> List<Text> { stops_of(@app.board(), day) }
+
+fn Manager.sheet(self, walker: WalkerId, day: Int) -> Text {
+  sheet.lines(@app.board(), walker, january(day)).map(line => line.text[..]).join("\n")
+}
+
+fn Manager.collects(self, walker: WalkerId, day: Int) -> List<Text> {
+  @sheet(walker, day).lines().filter_map(line => {
+    rest = try line.cut_text("] Collect ").1
+    "{rest.cut(' ').0}"
+  })
+}
+
+fn Manager.restart(edit self, now: LocalTime) {
+  (@app, @now) = (App(Board(json.decode_saved<Agency>(@file))), now)
+  @press("")
+}
+
+fn Manager.key_holder(self) -> Holder { @app.agency().keys[okafor_key].holder }
+
+// It's back in every week, with the cursor on Ben's Monday walk.
+fn after_moving_rex(agency: Agency = three_homes()) -> Manager {
+  var manager = start(agency)
+  expect manager.press(move_rex).contains(there) and manager.press("\r").contains("Saved.")
+  expect manager.selection() == "*⇄ Rex"
+  manager.press("kkd")
+  manager
+}
+
+test "a dog is moved for one date, and its key goes there and back" {
+  var manager = after_moving_rex()
+  expect manager.collects(ben, 11) == ["Pip", "Rex"] and manager.collects(ana, 11).is_empty()
+  expect manager.press("k").contains("Every week") and manager.selection() == "– Rex"
+  expect manager.press("d]j").contains("Mon 18 Jan 09:00  Rex with Ana")
+    and manager.selection() == "⇄ Rex"
+
+  manager.restart(at_time(9, "7:00"))
+  expect manager.press("c").contains("[x] {there}") and manager.press("\r").contains("Saved.")
+  expect manager.sheet(ben, 15).contains("Give Okafor key 1 to Ana at 13:30")
+  expect manager.sheet(ana, 15).contains("Get Okafor key 1 from Ben at 13:30")
+}
+
+test "a weekly change is checked against a changed date, reaches it, and leaves what was set" {
+  var manager = after_moving_rex()
+  expect manager.press("{Tab.dogs.key}jjip\r").contains("Mon 11 Jan: Rex and Pip don't get along")
+  expect manager.press("{escape}{Tab.board.key}x").contains("Mon 11 Jan has changes to Ben's")
+  expect manager.press("am\r").contains("Saved.")
+  expect manager.collects(ben, 11) == ["Pip", "Rex", "Milo"]
+
+  screen = manager.press("kkk {page_down}{page_down} ")
+  expect screen.contains("holds this change back") and screen.contains("  Mon 11 Jan  ")
+  manager.press("\r")
+  expect manager.stops(11)
+    == ["Ana 09:00 Heath", "Ben 09:00 Common Pip Rex Milo", "Cleo 13:00 Common"]
+  expect manager.stops(18)
+    == ["Ana 09:00 Heath", "Ben 09:00 Common Pip Milo", "Cleo 13:00 Common Rex"]
+}
+
+test "a weekly change that a changed date has no room for is refused" {
+  var agency = three_homes()
+  agency.walkers[ben].max_dogs = 2
+  var manager = after_moving_rex(agency)
+  expect manager.press("am\r").contains("Mon 11 Jan: Ben's Mon 09:00 walk would be over its limit")
+}
+
+test "r asks about a handover that may have happened, and undo doesn't take that back" {
+  var manager = after_moving_rex()
+  manager.now = at_time(8, "13:45")
+  expect manager.press("dr").contains("[ ] {there}")
+  expect manager.press(" \r\r").contains("Saved.") and manager.key_holder() == :walker(ben)
+  expect manager.sheet(ben, 8).contains("Give Okafor key 1 to Ana at 13:45")
+  expect manager.collects(ana, 11) == ["Rex"]
+  expect manager.press("u\r").contains("Undone.") and manager.key_holder() == :walker(ben)
+  expect manager.collects(ben, 11) == ["Pip", "Rex"]
+  expect manager.press("u").contains("There's nothing to undo.")
+}
+
+test "a walk that's moved for a date keeps its walker and time, and it's all undone in turn" {
+  var manager = start()
+  screen = manager.press("dlll {page_down}{page_down} ")
+  expect screen.contains("Not approved") and screen.contains("Mon 11 Jan 09:00  Rex with Cleo")
+  expect manager.press("\r").contains("*walk off") and manager.selection() == "*09:00 Heath"
+  manager.press("d{page_up}{page_up}am\r\r")
+  expect manager.press("e{clear_field}9:30\r").contains("holds this change back")
+  manager.press("\r")
+  expect manager.stops(11)
+    == ["Ben 09:00 Common Pip", "Cleo 09:00 Heath Rex Milo", "Cleo 13:00 Common"]
+  expect manager.stops(18).has("Ana 09:30 Heath Rex Milo")
+
+  for _ in 0..3 {
+    if manager.press("u").contains(review) { manager.press("\r") }
+  }
+
+  expect manager.app.agency() == three_homes()
+}
+
+test "by date, a walk is added, given a dog, edited onto another date and removed" {
+  var manager = start()
+  manager.press("dlw10:00\r")
+  expect manager.selection() == "*10:00 Common" and manager.stops(16).is_empty()
+  expect manager.press("a").contains("Add a dog to Ana's Sat 10:00 walk on Sat 9 Jan")
+  manager.press("r\r")
+  expect manager.selection() == "*✓ Rex"
+  manager.press("e\t\t\t\t\t{right.repeat(8)}\r")
+  expect manager.stops(9).is_empty() and manager.stops(17) == ["Ana 10:00 Common Rex"]
+  expect manager.press("o8:00\r").contains("Fri 15 Jan to")
+    and manager.selection() == "*08:00 Office"
+  manager.press("xjx")
+  expect manager.stops(17) == ["Ana 10:00 Common"]
+    and manager.app.agency().stops == three_homes().stops
+  expect not manager.press("r").contains("*")
+}
+
+test "a dog is carried to the next seven dates, and goes in its place among dogs that are away" {
+  var agency = three_homes()
+  agency.stops[bens_monday].dogs = [milo, pip]
+  var manager = start(after_all([:add_absence(away(:dog(milo), 18, 18))], agency).agency)
+  expect manager.press("dlllj ").contains("»") and not manager.press("]").contains("»")
+  manager.press("{page_down}j ")
+  expect manager.press("").contains("Mon 18 Jan: Rex can't be on")
+  manager.press("{escape}kkx[j ]{page_down}j \r")
+  expect manager.stops(11).has("Ana 09:00 Heath")
+    and manager.stops(18).has("Ben 09:00 Common Rex Pip")
+}
+
+test "a stop that's over is shown, but can't be picked up or changed" {
+  var manager = start(Agency { ..three_homes(), as_of: at_time(11, "11:00") })
+  expect manager.press("d{each("", "j")}{each(" ", "a", "e", "x")}").contains("That stop is over")
+  expect manager.app.carried is none and manager.app.dialog is :closed
 }

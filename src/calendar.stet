@@ -73,6 +73,10 @@ fn Calendar.list_pickups(edit self, agency: Agency) {
   }
 }
 
+pub fn shown_dates(agency: Agency) -> List<Date> {
+  List.filled_by(dates_shown, days => week.days_after(agency.as_of.date, days))
+}
+
 pub fn is_shown(agency: Agency, date: Date) -> Bool {
   0 <= date.day_number() - agency.as_of.date.day_number() < dates_shown
 }

@@ -1,11 +1,13 @@
 // What's been typed into a form so far, and the change that it asks for. Each `_form` function
 // starts from the record with that id, or starts a new record if the id is none.
+import time { Date }
 import unicode
 import ./agency {
-  Agency, Count, Dog, DogId, Holder, Home, HomeId, KeyId, Name, Park, ParkId, Site, Stop, StopId,
-  Walker, WalkerId, usual_visit_minutes,
+  Agency, Count, Dog, DogId, Holder, Home, HomeId, KeyId, Name, Outing, Park, ParkId, Site, Stop,
+  StopId, Walker, WalkerId, usual_visit_minutes,
 }
 import ./changes { Change, Refusal, first_free, new_stop_id }
+import ./dates
 import ./week { Day, Minute }
 
 pub data WalkerForm { id: WalkerId, name: Text = "", max_dogs: Text = "4" }
@@ -23,6 +25,9 @@ pub data StopForm {
   travel: Text = "30",
   stay: Text = "60",
   dogs: List<DogId> = [],
+  // By date, this is chosen in place of `day`, and a stop that's being edited `was_on` one.
+  date: Date? = none,
+  was_on: Date? = none,
 }
 
 pub type Form =
@@ -67,20 +72,37 @@ fn newest_home(agency: Agency) -> HomeId {
   agency.homes.keys().last() else fail Refusal { reason: "Add a home first." }
 }
 
-pub fn new_walk(agency: Agency, walker: WalkerId, day: Day) -> Form {
+pub fn new_walk(agency: Agency, walker: WalkerId, day: Day, date: Date? = none) -> Form {
   park = agency.parks_by_name().first() else fail Refusal { reason: "Add a park first." }
-  :stop(StopForm { id: new_stop_id(agency), walker, day, site: :park(park) })
+  :stop(StopForm { id: new_stop_id(agency), walker, day, site: :park(park), date })
 }
 
-pub fn new_visit(agency: Agency, walker: WalkerId, day: Day) -> Form {
+pub fn new_visit(agency: Agency, walker: WalkerId, day: Day, date: Date? = none) -> Form {
   stay = "{usual_visit_minutes}"
-  :stop(StopForm { id: new_stop_id(agency), walker, day, site: :office, travel: "0", stay })
+  :stop(StopForm { id: new_stop_id(agency), walker, day, site: :office, travel: "0", stay, date })
 }
 
-pub fn edit_stop(agency: Agency, id: StopId) -> Form {
-  Stop { walker, day, start, travel, stay, site, dogs } = agency.stops[id]
+pub fn edit_stop(agency: Agency, id: StopId, date: Date? = none) -> Form {
+  stop = if date is some(known) {
+    copy dates.stops_on(agency, known)[id]
+  } else {
+    copy agency.stops[id]
+  }
+
+  Stop { walker, day, start, travel, stay, site, dogs } = stop
   clock = week.clock_text(start)
-  :stop(StopForm { id, walker, day, site, start: clock, travel: "{travel}", stay: "{stay}", dogs })
+  :stop(StopForm {
+    id,
+    walker,
+    day,
+    site,
+    start: clock,
+    travel: "{travel}",
+    stay: "{stay}",
+    dogs,
+    date,
+    was_on: date,
+  })
 }
 
 pub fn Form.change(self) -> Change {
@@ -95,8 +117,14 @@ pub fn Form.change(self) -> Change {
     }
     :dog(form) => :set_dog(form.id, Dog { name: read_name(form.name), home: form.home })
     :key(form) => :set_key(form.id, form.home, form.holder)
-    :stop(form) => :set_stop(form.id, form.stop())
+    :stop(form) => form.change()
   }
+}
+
+fn StopForm.change(self) -> Change {
+  date = @date else return :set_stop(@id, @stop())
+  was_on = @was_on else return :by_date(:add_stop(date, @stop()))
+  :by_date(:edit_stop(Outing { date: was_on, stop: @id }, date, @stop()))
 }
 
 fn StopForm.stop(self) -> Stop {

@@ -8,6 +8,9 @@ import ./week { Day }
 // One line of a cell.
 pub type Entry = stop(StopId) | dog(Pickup)
 
+// An entry that's being moved, and the date that it's from. There's none in "Every week".
+pub data Carried { entry: Entry, date: Date? }
+
 // The seven dates from today, or the seven after those.
 pub type Page = Int where 0 <= it <= 1
 

@@ -13,6 +13,7 @@ pub const up = "\x1b[A"
 pub const down = "\x1b[B"
 pub const right = "\x1b[C"
 pub const clear_field = "\x15"
+pub const page_up = "\x1b[5~"
 pub const page_down = "\x1b[6~"
 
 pub data Manager { app: App, session: ui.Session, now: LocalTime, file: Text = "" }

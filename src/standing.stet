@@ -18,8 +18,7 @@ pub table Standing | mark: Str {
 
 // With no date, as in "Every week", a pickup is judged for the next time.
 pub fn judged(agency: Agency, pickup: Pickup, date: Date?) -> DatedPickup {
-  known = date else return pickup.next_time(agency)
-  DatedPickup { outing: Outing { date: known, stop: pickup.stop }, dog: pickup.dog }
+  pickup.on(date else return pickup.next_time(agency))
 }
 
 pub fn of(board: Board, pickup: Pickup, date: Date?) -> Standing {

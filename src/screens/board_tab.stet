@@ -1,8 +1,10 @@
 // The board, for every week or by date, and its keys.
 import extra/term_ui as ui
 import /src/app { App }
+import /src/date_changes
+import /src/dates
 import /src/forms
-import /src/grid { Entry }
+import /src/grid { Carried, Entry }
 import /src/standing
 import /src/week { LocalTime }
 import ./details
@@ -27,7 +29,6 @@ pub fn show(edit app: App, now: LocalTime) {
   mode_line(app)
   details.show(app.board(), app.cursor)
   cursor_keys(edit app)
-  if app.cursor.page is not none { return }
   if app.carried is some(carried) {
     if ui.is_pressed(:char(' '), help: "put down here") { app.put_down(carried, now) }
     if ui.is_pressed(:escape, help: "put back") { app.carried = none }
@@ -43,7 +44,7 @@ fn mode_line(app: App) {
   (title, keys) = if app.cursor.page is some(page) {
     first = week.days_after(app.agency().as_of.date, 7 * page)
     span = "{week.day_text(first)} to {week.day_text(week.days_after(first, 6))}"
-    ("By date, {span}", if page == 0 { "d switch  ] next seven" } else { "d switch  [ back" })
+    ("By date, {span}", "d switch  {if page == 0 { "] next" } else { "[ back" }}  r usual day")
   } else {
     ("Every week", "d switch")
   }
@@ -56,32 +57,37 @@ fn mode_line(app: App) {
 }
 
 fn entry_keys(edit app: App, entry: Entry, now: LocalTime) {
-  if ui.is_pressed(:char(' '), help: "move") { app.carried = entry }
+  date = app.cursor.date(app.agency())
+  stop = copy app.cursor.stops(app.agency())[entry.stop_id()]
+  if date is some(known) and dates.is_over(app.agency(), stop, known) {
+    if " aex".chars.any(key => ui.is_pressed(:char(key))) { app.complain(date_changes.over) }
+    return
+  }
+
+  if ui.is_pressed(:char(' '), help: "move") { app.carried = Carried { entry, date } }
   if entry is :dog(pickup)
-      and standing.of(app.board(), pickup, none) is :no_key
+      and date is none
+      and standing.of(app.board(), pickup, date) is :no_key
       and ui.is_pressed(:char('f')) {
     app.suggest_visits(pickup, now)
   }
 
-  is_walk = app.agency().stops[entry.stop_id()].site is :park(_)
-  if is_walk and ui.is_pressed(:char('a'), help: "dog") { app.open(:add_dog(entry.stop_id()), now) }
+  if stop.site is :park(_) and ui.is_pressed(:char('a'), help: "dog") {
+    app.open(:add_dog(entry.stop_id()), now)
+  }
 
   if ui.is_pressed(:char('e'), help: "edit") {
-    app.open(:form(forms.edit_stop(app.agency(), entry.stop_id())), now)
+    app.open(:form(forms.edit_stop(app.agency(), entry.stop_id(), date)), now)
   }
 
-  if ui.is_pressed(:char('x'), help: "remove") {
-    match entry {
-      :stop(id) => app.propose(:remove_stop(id), now)
-      :dog(pickup) => app.propose(:remove_pickup(pickup), now)
-    }
-  }
+  if ui.is_pressed(:char('x'), help: "remove") { app.remove(entry, now) }
 }
 
 fn cell_keys(edit app: App, now: LocalTime) {
   walker = app.cursor.walker(app.agency()) else panic("the board has a walker")
+  date = app.cursor.date(app.agency())
   if ui.is_pressed(:char('w'), help: "walk") {
-    form = forms.new_walk(app.agency(), walker, app.cursor.day) catch refusal {
+    form = forms.new_walk(app.agency(), walker, app.cursor.day, date) catch refusal {
       return app.complain(refusal.reason)
     }
 
@@ -89,8 +95,10 @@ fn cell_keys(edit app: App, now: LocalTime) {
   }
 
   if ui.is_pressed(:char('o'), help: "office") {
-    app.open(:form(forms.new_visit(app.agency(), walker, app.cursor.day)), now)
+    app.open(:form(forms.new_visit(app.agency(), walker, app.cursor.day, date)), now)
   }
+
+  if date is some(known) and ui.is_pressed(:char('r')) { app.propose(:by_date(:reset(known)), now) }
 }
 
 fn cursor_keys(edit app: App) {

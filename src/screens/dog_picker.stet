@@ -7,12 +7,18 @@ import /src/week { LocalTime }
 import ./form_dialog { jump_by_letter }
 import ./styles
 
+// The walk is in the cursor's column.
 pub fn show_for_walk(edit app: App, stop: StopId, now: LocalTime) {
-  title = "Add a dog to {app.agency().stop_name(stop)}"
-  dogs = app.agency().dogs_by_name().filter(dog => not app.agency().stops[stop].dogs.has(dog))
-  if pick(edit app, title, "add", dogs, marked: []) is some(dog) {
-    app.propose(:add_pickup(Pickup { stop, dog }), now)
-  }
+  (walk, date) = (copy app.cursor.stops(app.agency())[stop], app.cursor.date(app.agency()))
+  when = date.map(known => " on {week.day_text(known)}") else ""
+  title = "Add a dog to {app.agency().name_of(walk)}{when}"
+  dogs = app.agency().dogs_by_name().filter(dog => not walk.dogs.has(dog))
+  dog = pick(edit app, title, "add", dogs, marked: []) else return
+  pickup = Pickup { stop, dog }
+  app.propose(
+    if date is some(known) { :by_date(:add_pickup(pickup.on(known))) } else { :add_pickup(pickup) },
+    now,
+  )
 }
 
 pub fn show_for_feud(edit app: App, dog: DogId, now: LocalTime) {

@@ -4,6 +4,7 @@ import extra/term_ui as ui
 import extra/tui { Style }
 import /src/agency { Agency, Holder, HomeId, Site }
 import /src/app { App }
+import /src/calendar
 import /src/forms { Form, StopForm }
 import /src/week { Day, LocalTime }
 import /src/wording
@@ -83,7 +84,11 @@ fn stop_fields(edit stop: StopForm, agency: Agency) {
   }
 
   choice_field("Walker", edit stop.walker, agency.walkers_by_name(), id => agency.walkers[id].name)
-  choice_field("Day", edit stop.day, Day.all, day => day.title)
+  if edit stop.date is some(date) {
+    choice_field("Date", edit date, calendar.shown_dates(agency), option => week.day_text(option))
+  } else {
+    choice_field("Day", edit stop.day, Day.all, day => day.title)
+  }
 }
 
 fn home_field(edit home: HomeId, agency: Agency) {

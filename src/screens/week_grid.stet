@@ -5,7 +5,7 @@ import extra/tui { Frame, Run, Style }
 import /src/agency { Agency, Stop, StopId, WalkerId, is_away }
 import /src/board { Board }
 import /src/dates
-import /src/grid { Cursor, Entry }
+import /src/grid { Carried, Cursor, Entry }
 import /src/standing { Standing }
 import /src/week { Day }
 import ./styles
@@ -30,7 +30,7 @@ table style_of(state: Standing) -> Style {
   :off_next_time or :over => styles.muted
 }
 
-pub fn draw(edit frame: Frame, board: Board, cursor: Cursor, carried: Entry?) {
+pub fn draw(edit frame: Frame, board: Board, cursor: Cursor, carried: Carried?) {
   columns = lay_out_days(board.agency, cursor, frame.columns)
   (bands, height) = lay_out_walkers(board.agency, columns)
 
@@ -46,7 +46,8 @@ pub fn draw(edit frame: Frame, board: Board, cursor: Cursor, carried: Entry?) {
       cell = band.cells[at]
       runs = cell.entries.map(entry => {
         run = entry_run(board, column, entry)
-        if carried == entry { Run { text: "»{run.text}", style: styles.accent } } else { run }
+        is_carried = carried == Carried { entry, date: column.date }
+        if is_carried { Run { text: "»{run.text}", style: styles.accent } } else { run }
       })
 
       notes = cell.notes.map(text => Run { text, style: styles.muted })
