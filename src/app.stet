@@ -89,7 +89,10 @@ pub fn App.submit(edit self, form: Form, now: LocalTime) {
 }
 
 pub fn App.suggest_visits(edit self, pickup: Pickup, now: LocalTime) {
-  change = rescue.suggest(@board(), pickup, now) catch refusal { return @complain(refusal.reason) }
+  change = rescue.suggest(@board(), pickup, now, date: @cursor.date(@agency())) catch refusal {
+    return @complain(refusal.reason)
+  }
+
   @propose(change, now)
 }
 
@@ -192,7 +195,8 @@ fn App.select_changed(edit self, change: Change) {
     :add_pickup(pickup) => @point_at(:dog(pickup))
     :move_dog(pickup, to, _) => @point_at(:dog(Pickup { ..pickup, stop: to }))
     :by_date(:add_stop(date, stop) | :edit_stop(_, date, stop)) => @point_at_stop(stop, date)
-    :by_date(:add_pickup(pickup)) => @point_at(:dog(Pickup.of(pickup)), pickup.outing.date)
+    :by_date(:add_pickup(pickup) | :add_visits(_, pickup)) =>
+      @point_at(:dog(Pickup.of(pickup)), pickup.outing.date)
     :by_date(:move_dog(pickup, to, _)) =>
       @point_at(:dog(Pickup { stop: to.stop, dog: pickup.dog }), to.date)
     :set_key(id, _, _) => @roster_row = row_of(@agency().keys_by_name(), id)

@@ -183,6 +183,11 @@ pub fn Pickup.on(self, date: Date) -> DatedPickup {
   DatedPickup { outing: agency.Outing { date, stop: @stop }, dog: @dog }
 }
 
+// With no date, as in "Every week", a pickup is judged for the next time.
+pub fn Pickup.judged_for(self, agency: Agency, date: Date?) -> DatedPickup {
+  @on(date else return @next_time(agency))
+}
+
 pub fn Pickup.of(dated: DatedPickup) -> Pickup {
   Pickup { stop: dated.outing.stop, dog: dated.dog }
 }

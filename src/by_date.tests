@@ -1,12 +1,12 @@
 // These type into a board with three homes, early on Friday 8 January.
 import json
-import ./agency { Agency, Holder, WalkerId }
+import ./agency { Agency, DoorKey, Holder, KeyId, WalkerId }
 import ./app { App, Tab }
 import ./board { Board }
 import ./changes { Change }
 import ./fixtures {
-  after_all, ben, bens_monday, milo, okafor_key, stops_of, ana, anas_monday, at_time, away, cleo,
-  heath, january, outing_on, pip, rex, rex_to_ben, three_homes, walk,
+  after_all, ben, bens_monday, milo, okafor, okafor_key, stops_of, ana, anas_monday, at_time, away,
+  cleo, heath, january, outing_on, pip, rex, rex_to_ben, three_homes, walk,
 }
 import ./manager { Manager, clear_field, escape, page_down, page_up, right }
 import ./sheet
@@ -229,4 +229,61 @@ test "a stop that's over is shown, but can't be picked up or changed" {
   var manager = start(Agency { ..three_homes(), as_of: at_time(11, "11:00") })
   expect manager.press("d{each("", "j")}{each(" ", "a", "e", "x")}").contains("That stop is over")
   expect manager.app.carried is none and manager.app.dialog is :closed
+}
+
+// Ana is away for a week. Ben has Rex on the Monday, and f gets the key back for the one after.
+fn after_covering_for_ana() -> Manager {
+  var manager = start_after([:add_absence(away(:walker(ana), 11, 15))])
+  screen = manager.press(move_rex)
+  expect screen.contains(there) and screen.contains("Mon 18 Jan 09:00  Rex with Ana")
+  manager.press("\r")
+  expect manager.selection() == "*⇄ Rex"
+
+  manager.press("]{page_up}j")
+  expect manager.selection() == "✗ Rex"
+  visits = manager.press("f")
+  expect visits.contains("Mon 18 Jan 08:30  Ben") and visits.contains("Mon 18 Jan 08:45  Ana")
+  manager.press("\r")
+  manager
+}
+
+test "f mends one date with visits that aren't in the usual week" {
+  var manager = after_covering_for_ana()
+  expect manager.selection() == "⇄ Rex" and not manager.press("d").contains("Office")
+}
+
+test "dated changes lapse, but a late check-in still lists their handovers" {
+  var manager = after_covering_for_ana()
+  manager.restart(at_time(19, "7:00"))
+  screen = manager.press("c")
+  expect screen.count("Okafor key 1:") == 3 and screen.contains("[x] {there}")
+  expect screen.contains("[ ] Mon 18 Jan 08:30  Okafor key 1: Ben → the office")
+  expect screen.contains("[ ] Mon 18 Jan 08:45  Okafor key 1: the office → Ana")
+  expect manager.press("jj \r").contains("Saved.") and manager.key_holder() == :walker(ana)
+  expect not manager.press("d").contains("*") and not manager.press("]").contains("*")
+  expect manager.press("[lllj").contains("Mon 25 Jan 09:00  Rex with Ana")
+    and manager.selection() == "✓ Rex"
+}
+
+test "a walker who's away today keeps the key, so only a spare helps" {
+  var agency = Agency { ..three_homes(), as_of: at_time(11, "7:00") }
+  has_spare = each(false, true)
+  if has_spare {
+    agency.keys[KeyId(4)] = DoorKey { home: okafor, number: 2, holder: :office }
+  }
+
+  var manager = start(after_all([:add_absence(away(:walker(ana), 11, 11))], agency).agency)
+  manager.press("dj {page_down} \r")
+  expect manager.selection() == "*✗ Rex"
+
+  screen = manager.press("f")
+  if has_spare {
+    expect screen.contains("Mon 11 Jan 08:45  Ben") and not screen.contains("  Ana")
+    manager.press("\r")
+    expect manager.selection() == "*⇄ Rex"
+  } else {
+    expect screen.contains("No office visit was found")
+  }
+
+  expect manager.press("k {page_up} ").contains("Ana is away on Mon 11 Jan.")
 }

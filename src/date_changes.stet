@@ -10,6 +10,7 @@ import ./week { day_text }
 // dogs that are away too.
 pub type DateChange =
   | add_stop(Date, Stop)
+  | add_visits(List<Visit>, to_approve: DatedPickup)
   | edit_stop(Outing, to: Date, Stop)
   | remove_stop(Outing)
   | add_pickup(DatedPickup)
@@ -17,11 +18,14 @@ pub type DateChange =
   | remove_pickup(DatedPickup)
   | reset(Date)
 
+pub data Visit { date: Date, stop: Stop }
+
 pub const over = "That stop is over, so it can't be changed."
 
 pub fn apply(edit agency: Agency, change: DateChange) {
   match change {
     :add_stop(date, stop) => add_stop(edit agency, date, stop)
+    :add_visits(visits, _) => for visit in visits { add_stop(edit agency, visit.date, visit.stop) }
     :edit_stop(outing, to, stop) => edit_stop(edit agency, outing, to, stop)
     :remove_stop(outing) => {
       _ = changeable(agency, outing)

@@ -2,7 +2,7 @@
 // a handover that may have happened, then reviewed if it affects any key, then saved, and only then
 // shown. There are no ports here, so the caller says what time it is.
 import ./agency { Agency, KeyId, KeyMove }
-import ./board { Answers, Board }
+import ./board { Answers, Board, Pickup }
 import ./calendar { DatedPickup }
 import ./changes { Change, Refusal, Undo }
 import ./check_in { CheckIn }
@@ -172,6 +172,10 @@ pub fn Desk.answer(edit self, now: LocalTime) {
     :check_in => @check_in(list, now)
     // The visits were chosen for where the key was thought to be.
     :add_stops(_, pickup) => @propose(rescue.suggest(@board, pickup, now, answers), now, answers)
+    :by_date(:add_visits(_, pickup)) => {
+      visits = rescue.suggest(@board, Pickup.of(pickup), now, answers, pickup.outing.date)
+      @propose(visits, now, answers)
+    }
     else => @propose(change, now, answers)
   }
 }

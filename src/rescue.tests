@@ -1,8 +1,8 @@
 import random
 import ./agency { DogId, Site, StopId }
 import ./fixtures {
-  agency_with, ana, approved, ben, cleo, common, heath, milo, okafor, okafor_key, pip, rex,
-  stranded, visit, walk,
+  after_all, anas_friday, anas_monday, away, bens_monday, january, three_homes, agency_with, ana,
+  approved, ben, cleo, common, heath, milo, okafor, okafor_key, pip, rex, stranded, visit, walk,
 }
 import ./wording
 
@@ -107,4 +107,43 @@ test "whenever it would help to have both at the office in some quarter hour, a 
       expect one.start == latest
     }
   }
+}
+
+// Ben has Rex every Monday, and never meets Ana, who has the key.
+fn with_rex_stranded() -> Agency {
+  var agency = three_homes()
+  agency.stops[anas_monday].dogs = []
+  agency.stops[bens_monday].dogs = [rex]
+  agency.stops.swap_remove(anas_friday)
+  agency
+}
+
+fn visits_after(steps: [Change], date: Date?) -> List<Text> {
+  board = after_all(steps, with_rex_stranded())
+  change = suggest(board, Pickup { stop: bens_monday, dog: rex }, board.agency.as_of, date: date)
+  match change {
+    :add_stops(visits, _) => visits.map(stop => "weekly {wording.stop(board.agency, stop)}")
+    :by_date(:add_visits(visits, _)) =>
+      visits.map(visit => wording.stop_on(board.agency, visit.stop, visit.date))
+    else => panic("it only adds visits")
+  }
+}
+
+test "no visit is suggested for a walker who's away" {
+  holiday = Change.add_absence(away(:walker(ana), 10, 25))
+  expect visits_after([holiday], january(18)) == ["Sat 9 Jan 18:45  Ana", "Mon 18 Jan 08:45  Ben"]
+  expect visits_after([holiday], none)
+    == ["weekly Sat 9 Jan 18:45  Ana", "weekly Mon 11 Jan 08:45  Ben"]
+}
+
+test "a weekly visit keeps clear of what's set for any date, and a dated one of its own date" {
+  early = Change.by_date(:add_stop(january(18), walk(ana, :monday, "7:00", heath, [])))
+  expect visits_after([early], none)
+    == ["weekly Sun 10 Jan 18:45  Ana", "weekly Mon 11 Jan 08:45  Ben"]
+  expect visits_after([early], january(11)) == ["Mon 11 Jan 08:30  Ana", "Mon 11 Jan 08:45  Ben"]
+}
+
+test "a visit that was added for a date is used" {
+  fetch = Change.by_date(:add_stop(january(14), visit(ben, :thursday, "12:00")))
+  expect visits_after([fetch], january(18)) == ["Thu 14 Jan 11:45  Ana"]
 }

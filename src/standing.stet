@@ -16,13 +16,8 @@ pub table Standing | mark: Str {
   over             | " "
 }
 
-// With no date, as in "Every week", a pickup is judged for the next time.
-pub fn judged(agency: Agency, pickup: Pickup, date: Date?) -> DatedPickup {
-  pickup.on(date else return pickup.next_time(agency))
-}
-
 pub fn of(board: Board, pickup: Pickup, date: Date?) -> Standing {
-  dated = judged(board.agency, pickup, date)
+  dated = pickup.judged_for(board.agency, date)
   stop = board.calendar.find(dated.outing)
     else return if date is none { :off_next_time } else { :over }
   is_elsewhere = date is none and stop.walker != board.agency.stops[pickup.stop].walker

@@ -1,4 +1,5 @@
 // How pickups and handovers are put into words.
+import time { Date }
 import ./agency { Agency, DogId, Handover, HomeId, KeyMove, Stop }
 import ./board { Board }
 import ./calendar { DatedPickup }
@@ -15,8 +16,13 @@ pub fn pickup_on(agency: Agency, walk: Stop, which: DatedPickup) -> Text {
 }
 
 // As in "Tue 5 Jan 08:45  Ben".
+pub fn stop_on(agency: Agency, which: Stop, date: Date) -> Text {
+  "{instant_text(which.period(date).start)}  {agency.walkers[which.walker].name}"
+}
+
+// The same for the next time that a weekly stop happens.
 pub fn stop(agency: Agency, which: Stop) -> Text {
-  "{instant_text(which.slot().next(agency.now()).start)}  {agency.walkers[which.walker].name}"
+  stop_on(agency, which, week.date_of(which.slot().next(agency.now()).start))
 }
 
 // As in "Ana → Ben at Heath".

@@ -66,7 +66,6 @@ fn entry_keys(edit app: App, entry: Entry, now: LocalTime) {
 
   if ui.is_pressed(:char(' '), help: "move") { app.carried = Carried { entry, date } }
   if entry is :dog(pickup)
-      and date is none
       and standing.of(app.board(), pickup, date) is :no_key
       and ui.is_pressed(:char('f')) {
     app.suggest_visits(pickup, now)

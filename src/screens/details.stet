@@ -50,7 +50,7 @@ fn empty_details(board: Board, cursor: Cursor) {
 // `shown` is its walk as the grid has it.
 fn pickup_details(board: Board, pickup: Pickup, shown: Stop, date: Date?) {
   agency = board.agency
-  dated = standing.judged(agency, pickup, date)
+  dated = pickup.judged_for(agency, date)
   state = standing.of(board, pickup, date)
   walk = if state is :off_next_time | :over { shown } else { board.calendar.stop(dated.outing) }
   home = agency.dogs[pickup.dog].home

@@ -14,6 +14,11 @@ pub fn show(edit app: App, proposal: Proposal, now: LocalTime) {
       section("New office visits", styles.accent, visits.map(visit => wording.stop(after, visit)))
     }
 
+    if proposal.change is :by_date(:add_visits(visits, _)) {
+      lines = visits.map(visit => wording.stop_on(after, visit.stop, visit.date))
+      section("New office visits, for these dates only", styles.accent, lines)
+    }
+
     section(
       "What you set for these dates stands, and holds this change back",
       styles.accent,

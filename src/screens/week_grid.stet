@@ -10,7 +10,8 @@ import /src/standing { Standing }
 import /src/week { Day }
 import ./styles
 
-// A day with no stops only needs room for its name, or its name and number.
+// A day with no stops only needs room for its name, or its name and number. Today's date has a dot
+// too, so it counts as busy.
 const quiet_day_width = 5
 const quiet_date_width = 7
 
@@ -82,7 +83,9 @@ fn lay_out_days(agency: Agency, cursor: Cursor, width: Int) -> List<Column> {
 
   columns.sort_by_int(column => column.date?.day_number() else 0)
   is_busy = columns.map(column => {
-    not column.stops.is_empty() or agency.stops.any((_, stop) => stop.day == column.day)
+    column.date == agency.as_of.date
+      or not column.stops.is_empty()
+      or agency.stops.any((_, stop) => stop.day == column.day)
   })
 
   busy_days = is_busy.count(busy => busy)
