@@ -202,6 +202,13 @@ pub fn Agency.rivals_of(self, dog: DogId) -> List<DogId> {
   })
 }
 
+// Those that aren't over, soonest first.
+pub fn Agency.absences_of(self, who: Absentee) -> List<Absence> {
+  @absences
+    .filter(absence => absence.who == who and absence.last >= @as_of.date)
+    .sorted_by(absence => (absence.first, absence.last))
+}
+
 pub fn Agency.walkers_by_name(self) -> List<WalkerId> { by_name(@walkers, walker => walker.name) }
 pub fn Agency.parks_by_name(self) -> List<ParkId> { by_name(@parks, park => park.name) }
 pub fn Agency.homes_by_name(self) -> List<HomeId> { by_name(@homes, home => home.owner) }

@@ -1,6 +1,6 @@
 // The state of the interface. There are no ports here, so the caller says what time it is.
 import time { Date }
-import ./agency { Agency, DogId, Outing, Stop, StopId }
+import ./agency { Absentee, Agency, DogId, Outing, Stop, StopId }
 import ./board { Board, Pickup }
 import ./calendar
 import ./changes { Change }
@@ -25,7 +25,14 @@ pub table Tab | key: Char | title: Str {
 // A message that lasts until the next key.
 pub type Notice = news(Text) | problem(Text)
 
-pub type Dialog = closed | help | check_in(CheckIn) | form(Form) | add_dog(StopId) | feud(DogId)
+pub type Dialog =
+  | closed
+  | help
+  | check_in(CheckIn)
+  | form(Form)
+  | add_dog(StopId)
+  | feud(DogId)
+  | absences(Absentee)
 
 pub data App {
   desk: Desk,
@@ -36,7 +43,7 @@ pub data App {
   // The dog or the stop that's being moved.
   carried: Carried? = none,
   dialog: Dialog = :closed,
-  // The selection in a dialog that picks a dog.
+  // The selection in a dialog that picks a dog or an absence.
   picked_row: Size = 0,
   notice: Notice? = none,
   // The day whose sheets are waiting to be written to a file.
@@ -82,6 +89,11 @@ pub fn App.propose(edit self, take change: Change, now: LocalTime) {
 pub fn App.open(edit self, take dialog: Dialog, now: LocalTime) {
   if @board().has_overdue(now.instant()) { return @complain(changes.check_in_first) }
   (@dialog, @picked_row) = (dialog, 0)
+}
+
+// An absence's form goes back to the list that it was opened from.
+pub fn App.close_form(edit self) {
+  @dialog = if @dialog is :form(:absence(form)) { :absences(form.who) } else { :closed }
 }
 
 pub fn App.submit(edit self, form: Form, now: LocalTime) {
@@ -199,6 +211,10 @@ fn App.select_changed(edit self, change: Change) {
       @point_at(:dog(Pickup.of(pickup)), pickup.outing.date)
     :by_date(:move_dog(pickup, to, _)) =>
       @point_at(:dog(Pickup { stop: to.stop, dog: pickup.dog }), to.date)
+    :add_absence(absence) | :remove_absence(absence) => {
+      @dialog = :absences(absence.who)
+      @picked_row = @agency().absences_of(absence.who).find(absence) else 0
+    }
     :set_key(id, _, _) => @roster_row = row_of(@agency().keys_by_name(), id)
     :set_dog(id, _) => @roster_row = row_of(@agency().dogs_by_name(), id)
     :set_home(id, _) => @roster_row = row_of(@agency().homes_by_name(), id)

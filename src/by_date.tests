@@ -287,3 +287,57 @@ test "a walker who's away today keeps the key, so only a spare helps" {
 
   expect manager.press("k {page_up} ").contains("Ana is away on Mon 11 Jan.")
 }
+
+fn Manager.mark_away(edit self, first: Str, last: Str) -> ignorable Text {
+  @press("va{first}\t{last}\r")
+}
+
+test "an absence frees a dog's place, and can't be removed once that's taken" {
+  var agency = three_homes()
+  agency.walkers[ben].max_dogs = 1
+  var manager = start(agency)
+  manager.press("{Tab.dogs.key}j")
+  expect manager.mark_away("2027-01-11", "2027-01-11").contains("When is Pip away?")
+  manager.press("{escape}{Tab.board.key}{move_rex}\r")
+  expect manager.collects(ben, 11) == ["Rex"]
+
+  expect manager.press("{Tab.dogs.key}jvx")
+    .contains("Mon 11 Jan: Ben's Mon 09:00 walk would be over")
+  screen = manager.press("{escape}{Tab.board.key}]{page_up}j {page_down} ")
+  expect screen.contains("Mon 18 Jan: Ben's Mon 09:00 walk would be over")
+}
+
+test "an absence needs real dates, in order, that aren't over" {
+  (first, last, message) = each(
+    ("2027-01-12", "2027-01-11", "It can't end before it starts."),
+    ("2027-01-01", "2027-01-07", "It can't end before today."),
+    ("2027-02-30", "2027-03-01", "Each has to be a real date"),
+    ("2027-01-11", "", "Each has to be a real date"),
+  )
+  var manager = start()
+  manager.press("{each(Tab.dogs, Tab.walkers).key}")
+  expect manager.mark_away(first, last).contains(message)
+  expect manager.press(escape).contains("There are no absences.")
+}
+
+test "absences may overlap and be far ahead, outlast a restart, and are listed until they end" {
+  var manager = start()
+  manager.press("{Tab.walkers.key}jj")
+  manager.mark_away("2027-03-01", "2027-03-14")
+  manager.press("a0001-01-01\t9999-12-31\ra2027-01-09\t2027-01-09\r")
+  manager.restart(at_time(10, "7:00"))
+  screen = manager.press("{Tab.walkers.key}jjv")
+  expect screen.contains("2027-03-01 to 2027-03-14") and not screen.contains("2027-01-09")
+  expect not manager.press("jx").contains("2027-03-01")
+    and manager.selection().contains("9999-12-31")
+  expect manager.press("{escape}uv").contains("2027-03-01")
+}
+
+test "a walker's absence is reviewed, and their sheet says so" {
+  var manager = start()
+  manager.press("{Tab.walkers.key}")
+  screen = manager.mark_away("2027-01-11", "2027-01-15")
+  expect screen.contains("Needs cover") and screen.contains("Mon 11 Jan 09:00  Rex with Ana")
+  sheet_shown = manager.press("\r{escape}{Tab.sheets.key}lll")
+  expect sheet_shown.contains("Ana, Mon 11 Jan") and sheet_shown.contains("Away")
+}

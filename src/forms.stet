@@ -3,8 +3,8 @@
 import time { Date }
 import unicode
 import ./agency {
-  Agency, Count, Dog, DogId, Holder, Home, HomeId, KeyId, Name, Outing, Park, ParkId, Site, Stop,
-  StopId, Walker, WalkerId, usual_visit_minutes,
+  Absence, Absentee, Agency, Count, Dog, DogId, Holder, Home, HomeId, KeyId, Name, Outing, Park,
+  ParkId, Site, Stop, StopId, Walker, WalkerId, usual_visit_minutes,
 }
 import ./changes { Change, Refusal, first_free, new_stop_id }
 import ./dates
@@ -15,6 +15,8 @@ pub data ParkForm { id: ParkId, name: Text = "" }
 pub data HomeForm { id: HomeId, owner: Text = "", address: Text = "" }
 pub data DogForm { id: DogId, name: Text = "", home: HomeId }
 pub data KeyForm { id: KeyId, home: HomeId, holder: Holder = :office }
+
+pub data AbsenceForm { who: Absentee, first: Text = "", last: Text = "" }
 
 pub data StopForm {
   id: StopId,
@@ -37,6 +39,7 @@ pub type Form =
   | dog(DogForm)
   | key(KeyForm)
   | stop(StopForm)
+  | absence(AbsenceForm)
 
 pub fn walker_form(agency: Agency, existing: WalkerId?) -> Form {
   id = existing else WalkerId(first_free(n => agency.walkers.has(WalkerId(n))))
@@ -118,6 +121,11 @@ pub fn Form.change(self) -> Change {
     :dog(form) => :set_dog(form.id, Dog { name: read_name(form.name), home: form.home })
     :key(form) => :set_key(form.id, form.home, form.holder)
     :stop(form) => form.change()
+    :absence(form) => {
+      (first, last) = (read_date(form.first), read_date(form.last))
+      if last < first { fail Refusal { reason: "It can't end before it starts." } }
+      :add_absence(Absence { who: form.who, first, last })
+    }
   }
 }
 
@@ -147,6 +155,11 @@ fn read_name(typed: Str) -> Name {
   name = unicode.trim(typed)
   if name.is_blank() { fail Refusal { reason: "It needs a name." } }
   name
+}
+
+fn read_date(typed: Str) -> Date {
+  Date.parse(typed.trim())
+    else fail Refusal { reason: "Each has to be a real date, written as 2027-01-11." }
 }
 
 fn read_limit(typed: Str) -> Count {

@@ -3,6 +3,7 @@ import extra/term_ui as ui
 import extra/tui { Style }
 import ./app { App, Tab }
 import ./check_in { CheckIn }
+import ./screens/absence_list
 import ./screens/board_tab
 import ./screens/check_in_dialog
 import ./screens/dog_picker
@@ -40,6 +41,7 @@ pub fn show(edit app: App, now: LocalTime) {
     :form(form) => form_dialog.show(edit app, form, now)
     :add_dog(stop) => dog_picker.show_for_walk(edit app, stop, now)
     :feud(dog) => dog_picker.show_for_feud(edit app, dog, now)
+    :absences(who) => absence_list.show(edit app, who, now)
   }
 
   if copy app.desk.stage is :asking(asked) { check_in_dialog.ask(edit app, asked.list, now) }

@@ -13,7 +13,7 @@ import ./styles
 const label_width = ui.Length.fixed(24)
 
 pub fn show(edit app: App, take form: Form, now: LocalTime) {
-  heading = title(form)
+  heading = title(form, app.agency())
   ui.dialog("form", heading, width: styles.dialog_width, gap: 1, () => {
     ui.column(() => fields(edit form, app.agency()))
     app.dialog = :form(form)
@@ -27,13 +27,13 @@ pub fn show(edit app: App, take form: Form, now: LocalTime) {
       })
     }
 
-    if ui.is_pressed(:escape) { app.dialog = :closed }
+    if ui.is_pressed(:escape) { app.close_form() }
     if app.notice is some(:problem(message)) { ui.text(message, style: styles.bad) }
     ui.text("tab next field  ←→ or a letter choose  enter save  escape cancel", style: styles.muted)
   })
 }
 
-fn title(form: Form) -> Text {
+fn title(form: Form, agency: Agency) -> Text {
   match form {
     :walker(_) => "Walker"
     :park(_) => "Park"
@@ -41,6 +41,7 @@ fn title(form: Form) -> Text {
     :dog(_) => "Dog"
     :key(_) => "Key"
     :stop(stop) => if stop.site is :office { "Office visit" } else { "Walk" }
+    :absence(absence) => "{agency.absentee_name(absence.who)} is away"
   }
 }
 
@@ -69,6 +70,10 @@ fn fields(edit form: Form, agency: Agency) {
       home_field(edit key.home, agency)
     }
     :stop(stop) => stop_fields(edit stop, agency)
+    :absence(absence) => {
+      text_field("First date (YYYY-MM-DD)", edit absence.first)
+      text_field("Last date (YYYY-MM-DD)", edit absence.last)
+    }
   }
 }
 

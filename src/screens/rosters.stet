@@ -1,6 +1,6 @@
 // The tabs that list the agency's keys, dogs, homes, walkers and parks.
 import extra/term_ui as ui
-import /src/agency { Agency, KeyId }
+import /src/agency { Absentee, Agency, KeyId }
 import /src/app { App }
 import /src/board { Board }
 import /src/changes { Change, Refusal }
@@ -48,6 +48,8 @@ pub fn dogs(edit app: App, agency: Agency, now: LocalTime) {
   if selected is some(dog) and ui.is_pressed(:char('i'), help: "incompatible with") {
     app.open(:feud(dog), now)
   }
+
+  if selected is some(dog) { absence_key(edit app, :dog(dog), now) }
 }
 
 pub fn homes(edit app: App, agency: Agency, now: LocalTime) {
@@ -76,6 +78,11 @@ pub fn walkers(edit app: App, agency: Agency, now: LocalTime) {
     id => forms.walker_form(agency, id),
     id => :remove_walker(id),
   )
+  if selected is some(walker) { absence_key(edit app, :walker(walker), now) }
+}
+
+fn absence_key(edit app: App, who: Absentee, now: LocalTime) {
+  if ui.is_pressed(:char('v'), help: "away") { app.open(:absences(who), now) }
 }
 
 pub fn parks(edit app: App, agency: Agency, now: LocalTime) {

@@ -1,0 +1,42 @@
+// The dialog that lists a dog's or a walker's absences.
+import extra/term_ui as ui
+import /src/agency { Absentee }
+import /src/app { App }
+import /src/forms { AbsenceForm }
+import /src/week { LocalTime, day_text }
+import ./styles
+
+pub fn show(edit app: App, who: Absentee, now: LocalTime) {
+  absences = app.agency().absences_of(who)
+  title = "When is {app.agency().absentee_name(who)} away?"
+  ui.dialog("absences", title, width: styles.dialog_width, gap: 1, () => {
+    if ui.is_pressed(:char('a'), help: "add") {
+      app.open(:form(:absence(AbsenceForm { who })), now)
+    }
+
+    if absences.is_empty() {
+      ui.text("There are no absences.")
+    } else {
+      app.picked_row = ui.list(
+        "absences",
+        absences.size,
+        app.picked_row,
+        height: :at_most(12),
+        i => {
+          (first, last) = (absences[i].first, absences[i].last)
+          ui.label("{first} to {last}  ({day_text(first)} to {day_text(last)})")
+        },
+      )
+
+      if app.picked_row > 0 and ui.is_pressed(:char('k')) { app.picked_row -= 1 }
+      if app.picked_row + 1 < absences.size and ui.is_pressed(:char('j')) { app.picked_row += 1 }
+      if ui.is_pressed(:char('x'), help: "remove") {
+        app.propose(:remove_absence(absences[app.picked_row]), now)
+      }
+    }
+
+    if ui.is_pressed(:escape, help: "close") { app.dialog = :closed }
+    if app.notice is some(:problem(message)) { ui.text(message, style: styles.bad) }
+    ui.key_help()
+  })
+}
