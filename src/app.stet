@@ -10,6 +10,7 @@ import ./desk { Desk }
 import ./forms { Form }
 import ./grid { Carried, Cursor, Entry }
 import ./rescue
+import ./standing
 import ./week { LocalTime }
 
 pub table Tab | key: Char | title: Str {
@@ -240,10 +241,28 @@ fn App.point_at_stop(edit self, stop: Stop, date: Date) {
   @point_at(:stop(id), date)
 }
 
-pub fn App.point_at_next_stranded(edit self) {
-  stranded = @board().stranded_in(0).map(pickup => Entry.dog(Pickup.of(pickup)))
-  if stranded.is_empty() { return }
-  here = @cursor.entry(@agency())
-  next = stranded.find_where(entry => entry == here).map(at => (at + 1) % stranded.size)
-  @point_at(stranded[next else 0])
+// Goes to the next pickup that has no key or needs cover, by date if "Every week" doesn't show it.
+pub fn App.point_at_next_to_mend(edit self) {
+  board = copy @desk.board
+  date = @cursor.date(board.agency)
+  pickups = standing.to_mend(board, is_by_date: date is not none)
+  if pickups.is_empty() { return }
+
+  here = @cursor.entry(board.agency)
+  at = pickups.find_where(pickup => {
+    here == :dog(Pickup.of(pickup))
+      and if date is none {
+        standing.is_shown_weekly(board, pickup)
+      } else {
+        date == pickup.outing.date
+      }
+  })
+
+  next = pickups[at.map(position => (position + 1) % pickups.size) else 0]
+  if date is none and standing.is_shown_weekly(board, next) {
+    return @point_at(:dog(Pickup.of(next)))
+  }
+
+  if date is none { @carried = none }
+  @point_at(:dog(Pickup.of(next)), next.outing.date)
 }

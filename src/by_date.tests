@@ -341,3 +341,36 @@ test "a walker's absence is reviewed, and their sheet says so" {
   sheet_shown = manager.press("\r{escape}{Tab.sheets.key}lll")
   expect sheet_shown.contains("Ana, Mon 11 Jan") and sheet_shown.contains("Away")
 }
+
+test "the status line counts the dogs that need cover on all 14 dates, and n goes round them" {
+  var manager = start_after([:add_absence(away(:walker(ana), 11, 25))])
+  expect manager.press("").contains("! 1 dog needs cover for 2 pickups.")
+  screen = manager.press("n")
+  expect screen.contains("Every week") and screen.contains("Mon 11 Jan 09:00  Rex with Ana")
+  expect manager.selection() == "! Rex"
+  expect manager.press(" n").contains("By date, Fri 15 Jan") and manager.selection() == "! Rex"
+  expect manager.app.carried is none
+  expect manager.press("n").contains("By date, Fri 8 Jan") and manager.selection() == "! Rex"
+}
+
+test "it counts a pickup that a date leaves with no key, in either week, and n switches to it" {
+  day = each(11, 18)
+  to_cleo = Change.by_date(
+    :edit_stop(outing_on(day, anas_monday), january(day), walk(cleo, :monday, "9:00", heath, []))
+  )
+  var manager = start_after([to_cleo, :add_absence(away(:walker(ben), 18, 18))])
+  expect manager.press("").contains("✗ 1 pickup has no key. ! 1 dog needs cover.")
+  screen = manager.press("n")
+  expect screen.contains("By date") and screen.contains("Mon {day} Jan 09:00  Rex with Cleo")
+  expect manager.press("n").contains("Ben is away, so Pip needs cover.")
+}
+
+test "a weekly pickup with no key is counted once, and n only goes to its repeat by date" {
+  var agency = three_homes()
+  agency.keys[okafor_key].holder = :office
+  if each(false, true) { agency.absences.push(away(:dog(pip), 11, 11)) }
+  var manager = start(agency)
+  screen = manager.press("nn")
+  expect screen.contains("1 pickup has no key") and screen.contains("Every week")
+  expect manager.press("dn").contains("Mon 18 Jan 09:00  Rex with Ana")
+}

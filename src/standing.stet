@@ -27,6 +27,44 @@ pub fn of(board: Board, pickup: Pickup, date: Date?) -> Standing {
   if route.is_empty() { :in_hand } else { :on_its_way }
 }
 
+// The pickups with no key that the status line counts. While the weeks are all alike, those of the
+// first will do.
+pub fn counted_without_key(board: Board) -> List<DatedPickup> {
+  agency = board.agency
+  shown = calendar.shown_dates(agency)
+  has_dates = shown.any(date => {
+    agency.dated.has(date) or agency.absences.any(absence => absence.first <= date <= absence.last)
+  })
+
+  if not has_dates { return board.stranded_in(0) }
+  board.stranded().filter(pickup => {
+    is_repeat = board.week_before(pickup) is some(earlier) and not board.approved.has(earlier)
+    calendar.is_shown(agency, pickup.outing.date) and not is_repeat
+  })
+}
+
+// The pickups that have no key or need cover, soonest first.
+pub fn to_mend(board: Board, is_by_date: Bool) -> List<DatedPickup> {
+  without_key = if is_by_date {
+    board.stranded().filter(pickup => calendar.is_shown(board.agency, pickup.outing.date))
+  } else {
+    counted_without_key(board)
+  }
+
+  (without_key + board.calendar.uncovered).sorted_by(
+    pickup => board.calendar.period(pickup.outing).start
+  )
+}
+
+// Whether "Every week" shows how this very pickup stands.
+pub fn is_shown_weekly(board: Board, pickup: DatedPickup) -> Bool {
+  weekly = Pickup.of(pickup)
+  board.agency.stops.get(weekly.stop) is some(usual)
+    and usual.dogs.has(weekly.dog)
+    and weekly.next_time(board.agency) == pickup
+    and of(board, weekly, none) is not :off_next_time
+}
+
 // Why a weekly pickup is off or elsewhere on its date, and where that dog goes by date.
 pub fn why_off(board: Board, pickup: DatedPickup) -> Text {
   agency = board.agency

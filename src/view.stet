@@ -13,6 +13,7 @@ import ./screens/review
 import ./screens/rosters
 import ./screens/sheets_tab
 import ./screens/styles
+import ./standing
 import ./week { LocalTime }
 
 pub fn show(edit app: App, now: LocalTime) {
@@ -90,12 +91,24 @@ fn summary(app: App) {
     )
   }
 
-  stranded = app.board().stranded_in(0).size
+  stranded = standing.counted_without_key(app.board()).size
+  no_key = "✗ {stranded.with_noun("pickup has", "pickups have")} no key. "
+  uncovered = app.board().calendar.uncovered
+  if not uncovered.is_empty() {
+    dogs = Set.of(uncovered.map(pickup => pickup.dog)).size
+    times = if uncovered.size > dogs { " for {uncovered.size} pickups" } else { "" }
+    cover = "! {dogs.with_noun("dog needs", "dogs need")} cover{times}."
+    line = if stranded > 0 {
+      "{no_key}{cover} Press n."
+    } else {
+      "{cover} On the board, n goes to the next."
+    }
+
+    return ui.label(line, style: styles.bad)
+  }
+
   if stranded > 0 {
-    return ui.label(
-      "✗ {stranded.with_noun("pickup has", "pickups have")} no key. On the board, n goes to the next.",
-      style: styles.bad,
-    )
+    return ui.label("{no_key}On the board, n goes to the next.", style: styles.bad)
   }
 
   calendar = app.board().calendar

@@ -118,5 +118,5 @@ fn cursor_keys(edit app: App) {
     if ui.is_pressed(:char('[')) { app.cursor.turn_to(agency, 0) }
   }
 
-  if ui.is_pressed(:char('n')) { app.point_at_next_stranded() }
+  if ui.is_pressed(:char('n')) { app.point_at_next_to_mend() }
 }
