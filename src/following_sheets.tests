@@ -1,8 +1,10 @@
 // Plays out a week in which all the walkers do just what their printed pages say, in that order.
 // Everything goes by its name on the page, and the office holds keys as a walker does.
-import ./board { Board }
-import ./fixtures { approved, next_period, stranded }
-import ./generated { any_board }
+import time { Date }
+import ./agency { Agency }
+import ./board { Board, Pickup }
+import ./dates
+import ./generated { any_board, any_dated_board }
 import ./sheet
 import ./week { clock_text, minutes_per_day }
 
@@ -63,7 +65,7 @@ fn read_page(text: Str) -> Page {
         }
       }
       ["Finish", ..] => page.ends_with = key_names(line.trim_prefix("Finish with: "))
-      [] | ["No", "walks", ..] => {}
+      [] | ["No", "walks", ..] | ["Away"] => {}
       else => panic("a walker can't follow {line}")
     }
   }
@@ -141,15 +143,26 @@ fn pickup_text(walker: Str, dog: Str, start: Int, end: Int, key: Text?) -> Text 
   "{walker} {dog} {clock_text(start)}-{clock_text(end)} {key else "not approved"}"
 }
 
-fn pickups_on(board: Board, morning: Int) -> List<Text> {
+fn pickups_on(board: Board, date: Date) -> List<Text> {
   agency = board.agency
-  (approved(board).keys() + stranded(board)).filter_map(pickup => {
-    period = next_period(agency, pickup.stop)
-    if not (morning <= period.start < morning + minutes_per_day) { return none }
-    walker = agency.walkers[agency.stops[pickup.stop].walker].name
-    key = approved(board).get(pickup).map(id => agency.key_name(id))
-    pickup_text(walker, agency.dogs[pickup.dog].name, period.start, period.end, key)
-  })
+  var found = List<Text>()
+  for id, stop in dates.planned_on(agency, date) {
+    period = stop.period(date)
+    walker = agency.walkers[stop.walker].name
+    if period.end <= agency.now() or away_on(agency, date).has(walker) { continue }
+    for dog in stop.dogs.filter(dog => not away_on(agency, date).has(agency.dogs[dog].name)) {
+      key = board.approved.get(Pickup { stop: id, dog }.on(date)).map(key => agency.key_name(key))
+      found.push(pickup_text(walker, agency.dogs[dog].name, period.start, period.end, key))
+    }
+  }
+
+  found
+}
+
+fn away_on(agency: Agency, date: Date) -> List<Text> {
+  agency.absences
+    .filter(one => one.first <= date <= one.last)
+    .map(one => "{agency.absentee_name(one.who)}")
 }
 
 fn holders_at(board: Board, at: Int) -> Map<Text, Text> {
@@ -160,7 +173,24 @@ fn holders_at(board: Board, at: Int) -> Map<Text, Text> {
 
 test "the pages can be followed together, and leave each key where the board says" (seed: u32) {
   set_time_limit(120s)
-  board = any_board(seed)
+  follow_for_a_week(any_board(seed))
+}
+
+test "so can those of changed dates, which ask nothing of anyone who's away" (seed: u32) {
+  set_time_limit(120s)
+  board = any_dated_board(seed)
+  follow_for_a_week(board)
+  for date in sheet.dates(board.agency) {
+    away = away_on(board.agency, date)
+    for page in sheet.printout(board, date).split('\x0c') {
+      is_away = away.has(page.cut(',').0)
+      expect page.ends_with("\nAway\n") == is_away and not (is_away and page.contains("[ ]"))
+      expect page.lines()[1..].all(line => away.all(name => not line.contains(name)))
+    }
+  }
+}
+
+fn follow_for_a_week(board: Board) {
   agency = board.agency
   var world = World {
     holders: Map.of(agency.keys.keys(), id => {
@@ -171,7 +201,7 @@ test "the pages can be followed together, and leave each key where the board say
   for date in sheet.dates(agency) {
     world.follow(sheet.printout(board, date))
     morning = week.midnight(date)
-    expect replace(edit world.pickups, []).sorted() == pickups_on(board, morning).sorted()
+    expect replace(edit world.pickups, []).sorted() == pickups_on(board, date).sorted()
     expect world.holders == holders_at(board, morning + minutes_per_day)
   }
 }

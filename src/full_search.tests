@@ -3,8 +3,9 @@
 import time { Date }
 import ./agency { Agency, Holder, HomeId, KeyId, KeyMove, Site, Stop, StopId }
 import ./board { Board, Pickup }
+import ./dates
 import ./fixtures { approved, stranded }
-import ./generated { any_board, homes }
+import ./generated { any_board, any_dated_board, homes }
 
 const day = 24 * 60
 const week = 7 * day
@@ -31,23 +32,33 @@ pub data Promises {
 // that starts in that minute.
 data Release { holder: Holder, minute: Int, is_arriving: Bool = false }
 
-// When the stop next starts, or when it started if it isn't over.
-fn next_start(agency: Agency, stop: Stop) -> Int {
+// Each stop that its walker is there for, with the dogs that aren't away and the minute that it
+// starts, from today until three weeks from now. What's been set for a date is checked elsewhere.
+fn real_stops(agency: Agency) -> List<(StopId, Stop, Int)> {
   monday = Date { year: 2027, month: 1, day: 4 }
-  now = (agency.as_of.date.day_number() - monday.day_number()) * day + agency.as_of.minute
-  var start = Int(stop.day) * day + stop.start - now
-  while start + 2 * stop.travel + stop.stay <= 0 { start += week }
-  start
+  var found = List<(StopId, Stop, Int)>()
+  for days in 0..21 {
+    date = agency.as_of.date.plus_days(days) else panic("it's not the end of time")
+    away = agency.absences.filter(one => one.first <= date <= one.last).map(one => one.who)
+    is_set = agency.dated.has(date)
+    for id, stop in if is_set { dates.planned_on(agency, date) } else { copy agency.stops } {
+      is_that_day =
+        is_set or Int(stop.day) == (date.day_number() - monday.day_number()).floor_mod(7)
+      if not is_that_day or away.has(:walker(stop.walker)) { continue }
+      dogs = stop.dogs.filter(dog => not away.has(:dog(dog)))
+      found.push((id, Stop { ..stop, dogs }, days * day + stop.start - agency.as_of.minute))
+    }
+  }
+
+  found
 }
 
 fn whereabouts(agency: Agency) -> Whereabouts {
   var found: Whereabouts = Map()
-  for _, stop in agency.stops {
-    for weeks in 0..3 {
-      arrival = next_start(agency, stop) + weeks * week + stop.travel
-      for minute in arrival..arrival + stop.stay {
-        found.get_or_insert(minute, Map()).put(:walker(stop.walker), stop.site)
-      }
+  for (_, stop, start) in real_stops(agency) {
+    arrival = start + stop.travel
+    for minute in arrival..arrival + stop.stay {
+      found.get_or_insert(minute, Map()).put(:walker(stop.walker), stop.site)
     }
   }
 
@@ -61,15 +72,19 @@ fn can_pass(present: Map<Holder, Site>, from: Holder, to: Holder) -> Bool {
   }
 }
 
-// The next two times that each walk with one of the home's dogs goes out, earliest first.
+// The walks with one of the home's dogs that end in the next two weeks, earliest first.
 fn outings(agency: Agency, home: HomeId) -> List<Outing> {
   var found = List<Outing>()
-  for id, stop in agency.stops {
-    if not stop.dogs.any(dog => agency.dogs[dog].home == home) { continue }
-    for weeks in 0..2 {
-      start = next_start(agency, stop) + weeks * week
-      end = start + 2 * stop.travel + stop.stay
-      found.push(Outing { stop: id, holder: :walker(stop.walker), start, end, is_next: weeks == 0 })
+  for (id, stop, start) in real_stops(agency) {
+    end = start + 2 * stop.travel + stop.stay
+    if 0 < end <= 2 * week and stop.dogs.any(dog => agency.dogs[dog].home == home) {
+      found.push(Outing {
+        stop: id,
+        holder: :walker(stop.walker),
+        start,
+        end,
+        is_next: end <= week,
+      })
     }
   }
 
@@ -181,7 +196,15 @@ test "at any minute, the board approves what a full search does, with as few han
   seed: u32,
 ) {
   set_time_limit(120s)
-  board = any_board(seed)
+  expect_same_as_search(any_board(seed))
+}
+
+test "so it does with changed dates and absences" (seed: u32) {
+  set_time_limit(120s)
+  expect_same_as_search(any_dated_board(seed))
+}
+
+fn expect_same_as_search(board: Board) {
   agency = board.agency
 
   // Keeping to the sheets can take more handovers. keeping_sheets.tests says how many.
@@ -195,6 +218,12 @@ test "at any minute, the board approves what a full search does, with as few han
       outings(agency, home).filter(outing => not outing.is_next and not served.has(outing))
     expect stops_for(agency, home, stranded(board, weeks_ahead: 1))
       == Set.of(unserved_later.map(outing => outing.stop))
+    expect board.approved.count((pickup, _) => agency.dogs[pickup.dog].home == home)
+      == real_stops(agency).sum(((id, stop, start)) => {
+        is_served = served.any(outing => outing.stop == id and outing.start == start)
+        stop.dogs.count(dog => is_served and agency.dogs[dog].home == home)
+      })
+
     counted = if agency.promised.has(home) { afresh } else { board }
     expect agency.keys_of(home).sum(key => counted.trails[key].handovers.size) == fewest
   }
@@ -203,15 +232,15 @@ test "at any minute, the board approves what a full search does, with as few han
 test "a handover can be made from its time until one of the two walkers' stays is over" (
   seed: u32,
 ) {
-  board = any_board(seed)
+  board = each(any_board(seed), any_dated_board(seed))
   (agency, present) = (board.agency, whereabouts(board.agency))
   for handover in board.trails.values().flat_map(trail => trail.handovers) {
     (at, until) = (handover.at - agency.now(), handover.until - agency.now())
     expect at < until
     for minute in at..until { expect can_pass(present[minute], handover.from, handover.to) }
-    expect agency.stops.any((_, stop) => {
+    expect real_stops(agency).any(((_, stop, start)) => {
       [handover.from, handover.to].has(:walker(stop.walker))
-        and (until - next_start(agency, stop)).floor_mod(week) == stop.travel + stop.stay
+        and until - start == stop.travel + stop.stay
     })
   }
 }

@@ -1,12 +1,20 @@
 // Small, crowded agencies for tests to be run on. Stops start on any minute and are of any length,
 // so they often overlap by a minute, touch, or just miss each other.
 import random { Rng }
-import ./agency { Agency, Dog, DogId, DoorKey, Holder, HomeId, KeyId, Site, Stop, Walker, WalkerId }
+import time { Date }
+import ./agency {
+  Absence, Absentee, Agency, Dog, DogId, DoorKey, Holder, HomeId, KeyId, Outing, Site, Stop, Walker,
+  WalkerId,
+}
 import ./board { Board }
+import ./calendar { DatedPickup }
 import ./changes
+import ./date_changes { DateChange }
+import ./dates
 import ./fixtures {
   agency_with, ana, approved, ben, cleo, common, heath, lind, next_period, okafor, on, stranded,
 }
+import ./rules
 import ./week { Day, LocalTime, minutes_per_day }
 
 pub const dev = WalkerId(4)
@@ -70,7 +78,77 @@ pub fn any_agency(edit rng: Rng) -> Agency {
 // The keys have just been checked in, and any handover whose meeting is still on was left open.
 pub fn any_board(seed: u32) -> Board {
   var rng = random.new(seed)
-  board = Board(any_agency(edit rng))
+  checked_in(edit rng, Board(any_agency(edit rng)))
+}
+
+// The same, with changes and absences on the days of the rushes.
+pub fn any_dated_board(seed: u32) -> Board {
+  var rng = random.new(seed), agency = any_agency(edit rng)
+  for _ in 0..rng.below(4) { agency.absences.push(any_absence(edit rng, agency)) }
+  for _ in 0..20 {
+    var draft = copy agency
+    date_changes.apply(edit draft, any_date_change(edit rng, agency)) catch _ { continue }
+    rules.enforce_by_date(draft, calendar.Calendar(draft)) catch _ { continue }
+    agency = draft
+  }
+
+  checked_in(edit rng, Board(agency))
+}
+
+pub fn pick<T: Copy>(edit rng: Rng, options: [T]) -> T { options[rng.below(options.size)] }
+
+fn any_rush_date(edit rng: Rng, agency: Agency) -> Date {
+  pick(
+    edit rng,
+    calendar.shown_dates(agency).filter(date => rushes.any(rush => rush.0 == week.weekday(date))),
+  )
+}
+
+pub fn any_absence(edit rng: Rng, agency: Agency) -> Absence {
+  who = if rng.below(2) == 0 {
+    Absentee.walker(pick(edit rng, walkers))
+  } else {
+    :dog(pick(edit rng, agency.dogs.keys()))
+  }
+
+  first = any_rush_date(edit rng, agency)
+  Absence { who, first, last: week.days_after(first, pick(edit rng, [0, 0, 1, 2, 9])) }
+}
+
+// It's about stops and dogs that are on the board, but may well be refused.
+pub fn any_date_change(edit rng: Rng, agency: Agency) -> DateChange {
+  date = any_rush_date(edit rng, agency)
+  other_date = if rng.below(3) == 0 { any_rush_date(edit rng, agency) } else { date }
+  (stops, others) = (dates.planned_on(agency, date), dates.planned_on(agency, other_date))
+  if stops.is_empty() or others.is_empty() or rng.below(12) == 0 { return :reset(date) }
+
+  with_dogs = stops.keys().filter(id => not stops[id].dogs.is_empty())
+  id = pick(
+    edit rng,
+    if with_dogs.is_empty() or rng.below(3) == 0 { stops.keys() } else { with_dogs },
+  )
+  (outing, target) = (Outing { date, stop: id }, pick(edit rng, others.keys()))
+  present = copy dates.stops_on(agency, date)[id].dogs
+
+  // It's often at the same time as another walker's, so that the two meet.
+  placed = Stop { ..others[target], walker: pick(edit rng, walkers), dogs: [] }
+  match rng.below(8) {
+    0 => :add_stop(other_date, placed)
+    1 => :remove_stop(outing)
+    2 | 3 if (placed.site is :office) == (stops[id].site is :office) =>
+      :edit_stop(outing, other_date, placed)
+    4 if not present.is_empty() =>
+      :remove_pickup(DatedPickup { outing, dog: pick(edit rng, present) })
+    5 | 6 if not present.is_empty() => {
+      dog = pick(edit rng, present)
+      position = rng.below(others[target].dogs.count(other => other != dog) + 1)
+      :move_dog(DatedPickup { outing, dog }, Outing { date: other_date, stop: target }, position)
+    }
+    else => :add_pickup(DatedPickup { outing, dog: pick(edit rng, agency.dogs.keys()) })
+  }
+}
+
+fn checked_in(edit rng: Rng, board: Board) -> Board {
   now = minutes_after(board.agency.as_of, rng.below(8))
   answers =
     Map.of(board.passed(now.instant()), move => (move, move.handover.until <= now.instant()))
@@ -95,4 +173,17 @@ test "the generated boards have the cases that they're for" {
   expect boards.any(board => board.trails.any((_, trail) => {
     trail.handovers.chunks_by(handover => handover.at).any(chain => chain.size > 1)
   }))
+}
+
+test "and so do the dated ones" {
+  boards = List.filled_by(20, seed => any_dated_board(u32(seed)))
+  set = boards.flat_map(board => board.agency.dated.keys().flat_map(date => {
+    board.agency.dated[date].stops.values()
+      .map(dated => dated.origin.map(origin => origin.date == date))
+  }))
+
+  expect set.has(none) and set.has(true) and set.has(false)
+  expect boards.any(board => not board.calendar.uncovered.is_empty())
+  expect boards.any(board => board.approved.keys()
+    .any(pickup => { not board.is_usual(pickup) and board.route_to(pickup) != [] }))
 }

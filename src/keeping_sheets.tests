@@ -3,23 +3,27 @@
 // allowed.
 import json
 import random { Rng }
-import ./agency { Agency, HomeId, KeyId, KeyMove, Need, Park, ParkId, StopId }
+import ./agency { Agency, HomeId, KeyId, KeyMove, Need, Outing, Park, ParkId, StopId }
 import ./board { Board }
+import ./calendar { Calendar }
 import ./changes { Change }
 import ./check_in { CheckIn }
 import ./desk { Desk }
-import ./fixtures { approved, lind, next_period, okafor }
+import ./fixtures { approved, lind, okafor }
 import ./full_search { Promises, search }
-import ./generated { any_board, homes, minutes_after }
+import ./generated {
+  any_absence, any_board, any_date_change, any_dated_board, homes, minutes_after,
+}
 import ./week { Instant, LocalTime, Period, minutes_per_day, minutes_per_week }
 
 // What a board's sheets say about a home, for the time before `until`.
 fn sheets(board: Board, home: HomeId, until: Instant) -> Promises {
   agency = board.agency
   var copies = Map<(StopId, Int), KeyId>()
-  for pickup, key in approved(board) {
-    start = next_period(agency, pickup.stop).start
-    if agency.keys[key].home == home and start < until { copies[(pickup.stop, start)] = key }
+  for pickup, key in board.approved {
+    if board.calendar.weeks_ahead(pickup.outing) > 0 { continue }
+    start = board.calendar.period(pickup.outing).start
+    if agency.keys[key].home == home and start < until { copies[(pickup.outing.stop, start)] = key }
   }
 
   moves = agency.keys_of(home).flat_map(key => {
@@ -32,7 +36,10 @@ fn sheets(board: Board, home: HomeId, until: Instant) -> Promises {
 // The part of some sheets that's still to be done when `later` is the board.
 fn still_ahead(printed: Promises, later: Board, made: Set<KeyMove>) -> Promises {
   var copies = copy printed.copies
-  copies.retain(((stop, start), _) => next_period(later.agency, stop).start == start)
+  copies.retain(((stop, start), _) => {
+    later.calendar.find(Outing { date: week.date_of(start), stop }) is not none
+  })
+
   Promises { moves: printed.moves.filter(move => not made.has(move)), copies }
 }
 
@@ -45,10 +52,8 @@ fn for_good(promised: Promises) -> Promises {
 }
 
 fn has_new_walk(before: Agency, after: Agency, home: HomeId) -> Bool {
-  after.stops.any((id, stop) => {
-    stop.dogs.any(dog => after.dogs[dog].home == home)
-      and next_period(after, id) != next_period(before, id)
-  })
+  (known, later) = (Calendar(before), Calendar(after))
+  later.needs_of(home).any(need => not known.needs_of(home).has(need))
 }
 
 // `printed` is the board that the walkers' sheets came from. Only a walk that has come within two
@@ -103,7 +108,16 @@ test "when every handover is made as printed, the sheets only change to get a ne
   seed: u32,
 ) {
   set_time_limit(120s)
-  var rng = random.new(seed), desk = Desk(any_board(seed)), made = Set<KeyMove>()
+  play_out(any_board(seed), seed)
+}
+
+test "the same goes for changed dates and absences, as they come and lapse" (seed: u32) {
+  set_time_limit(120s)
+  play_out(any_dated_board(seed), seed)
+}
+
+fn play_out(board: Board, seed: u32) {
+  var rng = random.new(seed), desk = Desk(board), made = Set<KeyMove>()
   var printed = copy desk.board, saved = copy desk.board.agency, now = saved.as_of
   for step in 0..8 {
     now = any_wait(edit rng, now)
@@ -163,6 +177,32 @@ test "whatever a change does to the sheets, its undo puts them back" (seed: u32)
   }
 
   // A handover whose time has passed isn't put back in the past.
+  if not before.passed(now.instant()).is_empty() { return }
+  expect desk.board.key_moves() == before.key_moves() and approved(desk.board) == approved(before)
+}
+
+test "so does the undo of a dated change or an absence" (seed: u32) {
+  set_time_limit(120s)
+  var rng = random.new(seed), desk = Desk(any_dated_board(seed)), made = 0
+  (before, now) = (copy desk.board, desk.board.agency.as_of)
+  for _ in 0..4 {
+    change: Change = if rng.below(3) == 0 {
+      :add_absence(any_absence(edit rng, desk.board.agency))
+    } else {
+      :by_date(any_date_change(edit rng, desk.board.agency))
+    }
+
+    desk.propose(change, now) catch _ { continue }
+    desk.go_ahead(now)
+    made += 1
+  }
+
+  for _ in 0..made {
+    desk.propose_undo(now)
+    desk.go_ahead(now)
+  }
+
+  expect desk.board.calendar.days == before.calendar.days
   if not before.passed(now.instant()).is_empty() { return }
   expect desk.board.key_moves() == before.key_moves() and approved(desk.board) == approved(before)
 }

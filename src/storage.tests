@@ -3,10 +3,10 @@ import sim
 import system { FakeDisk }
 import ./agency { DogId, DoorKey, Handover, KeyId, KeyMove, Need, Promise, Promises, StopId }
 import ./fixtures {
-  agency_with, ana, approved, ben, common, heath, lind, milo, okafor, okafor_key, on, pip, rex,
-  stranded, walk,
+  agency_with, ana, ben, common, heath, lind, milo, okafor, okafor_key, on, pip, rex, stranded,
+  walk,
 }
-import ./generated { any_board, homes }
+import ./generated { any_board, any_dated_board, homes }
 import ./week { Period }
 
 with Fs, Disk, FileInfo, FileControl = FakeDisk.new()
@@ -30,10 +30,10 @@ test "a board reads back as it was last saved" {
 }
 
 test "any board reads back with the same handovers and approvals" (seed: u32) {
-  board = any_board(seed)
+  board = each(any_board(seed), any_dated_board(seed))
   open_and_save(board.agency)
   reopened = open("board.json").1 else panic("it was saved")
-  expect reopened.agency == board.agency and approved(reopened) == approved(board)
+  expect reopened.agency == board.agency and reopened.approved == board.approved
   expect reopened.key_moves() == board.key_moves()
 }
 
@@ -138,7 +138,7 @@ test "whichever name in a file is misspelled, the message shows it safely, and s
   seed: u32,
 ) {
   var rng = random.new(seed)
-  agency = any_board(seed).agency
+  agency = each(any_board(seed), any_dated_board(seed)).agency
 
   // Each name ends where one of these pieces does.
   var pieces = json.encode(agency).split_text(`":`).map(piece => "{piece}")
