@@ -374,3 +374,11 @@ test "a weekly pickup with no key is counted once, and n only goes to its repeat
   expect screen.contains("1 pickup has no key") and screen.contains("Every week")
   expect manager.press("dn").contains("Mon 18 Jan 09:00  Rex with Ana")
 }
+
+test "the help has the keys for dates, and scrolls to the rules" {
+  var manager = start()
+  screen = manager.press("?")
+  expect screen.contains("By date") and screen.contains("absences") and screen.contains("quit (")
+  expect manager.press(page_down).contains("typed as 2027-01-11")
+  expect manager.press(escape).contains("─ Every week")
+}

@@ -50,11 +50,6 @@ pub fn show(edit app: App, proposal: Proposal, now: LocalTime) {
       }),
     )
     section(
-      "Needs cover, because the walker is away",
-      styles.bad,
-      impact.uncovered.map(pickup => wording.pickup(proposal.board, pickup)),
-    )
-    section(
       "Now approved",
       styles.good,
       impact.rescued.map(pickup => wording.pickup(proposal.board, pickup)),
@@ -68,6 +63,13 @@ pub fn show(edit app: App, proposal: Proposal, now: LocalTime) {
       "Handovers called off",
       styles.handover,
       impact.canceled.map(move => wording.key_move(before, move)),
+    )
+
+    // This can be long, so it comes last.
+    section(
+      "Needs cover, because the walker is away",
+      styles.bad,
+      impact.uncovered.map(pickup => wording.pickup(proposal.board, pickup)),
     )
 
     if ui.is_pressed(:enter, help: "go ahead") { app.accept(now) }
