@@ -60,6 +60,7 @@ pub fn Impact.new(
 
   was_stranded = Set.of(before.stranded().map(pickup => identity(before, pickup)))
   stranded = after.stranded().filter(pickup => not was_stranded.has(identity(after, pickup)))
+  approved = Map.of(after.approved.keys(), pickup => (identity(after, pickup), pickup))
   was_uncovered = Set.of(before.calendar.uncovered)
   now = after.agency.now()
   Impact {
@@ -69,9 +70,8 @@ pub fn Impact.new(
     uncovered: after.calendar.uncovered.filter(pickup => {
       calendar.is_shown(before.agency, pickup.outing.date) and not was_uncovered.has(pickup)
     }),
-    rescued: after.approved.keys().filter(pickup => {
-      (is_dated or after.calendar.weeks_ahead(pickup.outing) == 0)
-        and was_stranded.has(identity(after, pickup))
+    rescued: was_stranded.keys().filter_map(known => {
+      if is_dated or known.weeks_ahead == 0 { approved.get(known) } else { none }
     }),
     added: moves_only_in(after, before, is_dated),
     canceled: moves_only_in(before, after, is_dated)

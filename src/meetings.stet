@@ -1,7 +1,8 @@
 // The chances for a key to change hands.
 import time { Date }
-import ./agency { Holder, Outing, Site, Stop }
+import ./agency { Agency, Holder, Outing, Site, Stop, is_away }
 import ./calendar { Calendar }
+import ./dates
 import ./week { Instant, Period }
 
 // Two holders are together for all of `period`, and a key can pass either way.
@@ -61,13 +62,13 @@ pub fn in_park(stop: Stop, other: Stop, date: Date) -> Meeting? {
   Meeting { one: :walker(stop.walker), other: :walker(other.walker), site: stop.site, period }
 }
 
-// The other walks that a walk meets in its park, with each meeting.
-pub fn company(calendar: Calendar, outing: Outing) -> List<(Stop, Meeting)> {
-  stop = calendar.stop(outing)
-  calendar.days[outing.date].filter_map((id, other) => {
-    are_working =
-      [stop.walker, other.walker].all(walker => calendar.is_working(walker, outing.date))
-    if id == outing.stop or not are_working { return none }
-    (copy other, try in_park(stop, other, outing.date))
+// The other walks that a walk meets in its park, with each meeting, even if that's over.
+pub fn company(agency: Agency, outing: Outing) -> List<(Stop, Meeting)> {
+  var stops = dates.stops_on(agency, outing.date)
+  stops.retain((_, stop) => not is_away(agency.absences, :walker(stop.walker), outing.date))
+  walk = stops.get(outing.stop) else return []
+  stops.filter_map((id, other) => {
+    if id == outing.stop { return none }
+    (copy other, try in_park(walk, other, outing.date))
   })
 }

@@ -114,7 +114,7 @@ fn rival_warnings(board: Board, outing: Outing) -> List<Line> {
   agency = board.agency
   stop = board.calendar.stop(outing)
   var warnings = List<Line>()
-  for (other, _) in meetings.company(board.calendar, outing) {
+  for (other, _) in meetings.company(agency, outing) {
     for dog in stop.dogs {
       rivals = agency.rivals_of(dog).filter(rival => other.dogs.has(rival))
       if rivals.is_empty() { continue }

@@ -1,3 +1,4 @@
+import ./agency { Stop }
 import ./changes { Change }
 import ./fixtures {
   agency_with, ana, approved, ben, heath, milo, on, pip, rex, stranded, visit, walk,
@@ -103,4 +104,12 @@ test "walkers who follow their sheets always have the keys that they need" (
     carried = pockets.values().flat_map(pocket => pocket.keys())
     expect Set.of(carried).size == carried.size
   }
+}
+
+test "a walk that's under way still warns of a rival whose own walk is over" {
+  agency = agency_with([
+    Stop { ..walk(ana, :monday, "9:00", heath, [rex]), stay: 120 },
+    walk(ben, :monday, "9:00", heath, [milo]),
+  ])
+  expect text_of(Agency { ..agency, as_of: on(:monday, "11:00") }, ana).contains("Keep Rex away")
 }

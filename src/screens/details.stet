@@ -133,7 +133,7 @@ fn stop_details(board: Board, outing: Outing, stop: Stop) {
 
   real = board.calendar.find(outing) else return
   if not real.is_placed_like(stop) { return }
-  company = meetings.company(board.calendar, outing).map(((other, meeting)) => {
+  company = meetings.company(agency, outing).map(((other, meeting)) => {
     "{agency.walkers[other.walker].name} {wording.period(meeting.period)}"
   })
 
