@@ -1,5 +1,6 @@
 #!/usr/bin/env python3
 """Types into the built program, $PROGRAM, on a pseudo-terminal, and checks the files it writes."""
+import datetime
 import fcntl
 import glob
 import json
@@ -104,6 +105,24 @@ def test_a_large_agency_during_its_office_visits():
         assert sum(key["holder"] != "office" for key in saved("visits.json", "keys")) == moved
 
 
+def test_a_large_agency_by_date():
+    set_clock(3, 0)
+    with open("dates.json", "w") as file:
+        json.dump(large_agency(walkers=30), file)
+
+    # One dog is taken off a walk in each week, and its walker is away for a year from tomorrow.
+    tomorrow = datetime.date.today() + datetime.timedelta(days=1)
+    last = tomorrow + datetime.timedelta(days=365)
+    started = time.monotonic()
+    run(["dates.json"], f"djjx\r]x\r6va{tomorrow}\t{last}\r\r\x1b1nq")
+    print(f"two dated changes and an absence took {time.monotonic() - started:.1f} s")
+    with open("dates.json") as file:
+        agency = json.load(file)
+
+    assert len(agency["dated"]) == 2
+    assert [absence["last"] for absence in agency["absences"]] == [str(last)]
+
+
 def set_clock(hour, minute):
     """Picks a time zone in which it's that time now."""
     utc = time.gmtime()
@@ -117,3 +136,4 @@ if __name__ == "__main__":
     test_a_change_outlasts_the_program()
     test_a_large_agency()
     test_a_large_agency_during_its_office_visits()
+    test_a_large_agency_by_date()
