@@ -2,9 +2,10 @@
 // sheets and the saved file all come from a Board, so the claims here hold for all of them.
 import time { Date }
 import ./agency {
-  Agency, DogId, Handover, Holder, HomeId, KeyId, KeyMove, Need, Promise, Promises, StopId,
+  Absence, Agency, DogId, Handover, Holder, HomeId, KeyId, KeyMove, Need, Promise, Promises, StopId,
+  WalkerId,
 }
-import ./calendar { Calendar, DatedPickup, weeks_traced }
+import ./calendar { Calendar, DatedPickup, is_walked, weeks_traced }
 import ./dates
 import ./rules
 import ./tracing
@@ -23,7 +24,13 @@ pub type Board {
   pub readonly trails: Map<KeyId, Trail>,
   // The key for each pickup that's approved.
   pub readonly approved: Map<DatedPickup, KeyId>,
+  // The agency before it was marked, or kept to any other sheets.
+  source: ProofOnly<Agency>,
 }
+  // The calendar is this agency's own.
+  claim identical(@calendar, Calendar(@source))
+  claim identical(@agency, Agency { ..@source, untold: @agency.untold, promised: @agency.promised })
+  claim identical(@calendar.absences, @agency.absences)
   claim rules.follows_rules(@agency) and rules.follows_rules_by_date(@agency, @calendar)
   claim every id, _ in @agency.keys { @trails.has(id) }
   claim every id, trail in @trails { tracing.is_trail_of(@agency, @calendar, id, trail) }
@@ -44,6 +51,7 @@ spec fn opens_door(
   trail = trails.get(id) else return false
   period = stop.period(pickup.outing.date)
   key.home == dog.home
+    and is_walked(calendar.days, calendar.absences, pickup)
     and every at in period.start..=period.end { trail.holder_at(at) == :walker(stop.walker) }
     and every at in period.start..period.end { key.received_at != at }
 }
@@ -65,6 +73,31 @@ spec fn is_out_at(calendar: Calendar, pickup: DatedPickup, at: Instant) -> Bool 
   calendar.find(pickup.outing) is some(stop) and stop.period(pickup.outing.date).covers(at)
 }
 
+// No pickup is approved for a dog or a walker on any date of their absence.
+pub proof fn nobody_is_sent_while_away(board: Board, pickup: DatedPickup, absence: Absence) {
+  require board.approved.has(pickup) and board.agency.absences.has(absence)
+  require absence.first.day_number() <= pickup.outing.date.day_number() <= absence.last.day_number()
+  claim absence.who != :dog(pickup.dog)
+  claim board.calendar.find(pickup.outing) is some(stop) and absence.who != :walker(stop.walker)
+}
+
+// A walker neither gives nor gets a key from the start of their first day away to the end of the
+// last.
+pub proof fn no_key_is_passed_while_away(
+  board: Board,
+  key: KeyId,
+  handover: Handover,
+  walker: WalkerId,
+  absence: Absence,
+) {
+  require board.trails.get(key) is some(trail) and trail.handovers.has(handover)
+  require board.agency.absences.has(absence) and absence.who == :walker(walker)
+  require week.midnight(absence.first)
+    <= handover.at
+    < week.midnight(absence.last) + week.minutes_per_day
+  claim handover.from != :walker(walker) and handover.to != :walker(walker)
+}
+
 pub fn Board.new(take agency: Agency) -> Board {
   claim succeeds
     == (rules.follows_rules(agency) and rules.follows_rules_by_date(agency, Calendar(agency)))
@@ -75,7 +108,7 @@ pub fn Board.new(take agency: Agency) -> Board {
   rules.enforce_by_date(agency, calendar)
   trails = tracing.trace_keys(agency, calendar)
   approved = approve_pickups(agency, calendar, trails)
-  Board { agency, calendar, trails, approved }
+  Board { source: proof_only(agency), agency, calendar, trails, approved }
 }
 
 // The board that would come of these promises. Only their homes are traced again.
@@ -87,7 +120,7 @@ pub fn Board.keeping_to(self, take promised: Map<HomeId, Promises>) -> Board {
   var trails = copy @trails
   tracing.retrace_promised(agency, @calendar, edit trails)
   approved = approve_pickups(agency, @calendar, trails)
-  Board { agency, calendar: @calendar, trails, approved }
+  Board { source: @source, agency, calendar: @calendar, trails, approved }
 }
 
 // Approval goes by where the trails put each key, and not by what the tracing meant to achieve.

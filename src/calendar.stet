@@ -19,12 +19,27 @@ pub type Calendar {
   pub readonly horizon: Instant,
   // In order of date.
   pub readonly days: Map<Date, Map<StopId, Stop>>,
-  absences: List<Absence>,
+  pub readonly absences: List<Absence>,
   // The pickups that need a key, up to the horizon, soonest first.
   pub readonly pickups: List<DatedPickup> = [],
   // The same for those whose walker is away, on the dates that are shown.
   pub readonly uncovered: List<DatedPickup> = [],
   needs: Map<HomeId, List<Need>> = Map(),
+}
+  claim every date, stops in @days {
+    every _, stop in stops { dates.has_no_dog_away(@absences, stop, date) }
+  }
+  claim every pickup in @pickups { is_walked(@days, @absences, pickup) }
+
+// The dog is on that walk, and its walker isn't away.
+pub spec fn is_walked(
+  days: Map<Date, Map<StopId, Stop>>,
+  absences: [Absence],
+  pickup: DatedPickup,
+) -> Bool {
+  stops = days.get(pickup.outing.date) else return false
+  stop = stops.get(pickup.outing.stop) else return false
+  stop.dogs.has(pickup.dog) and not is_away(absences, :walker(stop.walker), pickup.outing.date)
 }
 
 pub fn DatedPickup.days_later(self, days: Int) -> DatedPickup {
@@ -32,6 +47,8 @@ pub fn DatedPickup.days_later(self, days: Int) -> DatedPickup {
 }
 
 pub fn Calendar.new(agency: Agency, weeks: Int = weeks_traced) -> Calendar {
+  claim identical(result.absences, agency.absences)
+
   now = agency.now()
   horizon = now + weeks * minutes_per_week
   var days = Map<Date, Map<StopId, Stop>>()

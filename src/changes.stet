@@ -1,5 +1,6 @@
 // Everything that the manager can do to an agency. A change is made to a copy, which only becomes
 // the board if it follows the rules.
+import time { Date }
 import ./agency {
   Absence, Agency, Count, Dog, DogId, DoorKey, Feud, Holder, Home, HomeId, KeyId, KeyMove, Park,
   ParkId, Promises, Stop, StopId, Walker, WalkerId,
@@ -91,6 +92,31 @@ spec fn is_rightly_held(
   before.got_last(holder, id, answers)
 }
 
+// A dated change or an absence leaves the usual week as it was. On each other date from today, it
+// leaves all that was set, and who's away.
+spec fn keeps_to_its_dates(before: Agency, after: Agency, change: Change) -> Bool {
+  if change is not (:by_date(_) | :add_absence(_) | :remove_absence(_)) { return true }
+  identical(after.stops, before.stops) and every date: Date {
+    if date >= after.as_of.date and not change.concerns(date) { is_date_alike(before, after, date) }
+  }
+}
+
+spec fn is_date_alike(before: Agency, after: Agency, date: Date) -> Bool {
+  identical(after.dated.get(date), before.dated.get(date)) and every absence: Absence {
+    if absence.first <= date <= absence.last {
+      after.absences.has(absence) == before.absences.has(absence)
+    }
+  }
+}
+
+spec fn Change.concerns(self, date: Date) -> Bool {
+  match self {
+    :by_date(dated) => dated.concerns(date)
+    :add_absence(absence) | :remove_absence(absence) => absence.first <= date <= absence.last
+    else => true
+  }
+}
+
 // Returns the board with the change made, and with its keys traced from `now`. A key starts from
 // its new holder if the answers say that it was handed over.
 pub fn applied(board: Board, change: Change, now: LocalTime, answers: Answers = Map()) -> Board {
@@ -116,6 +142,8 @@ pub fn applied(board: Board, change: Change, now: LocalTime, answers: Answers = 
     }
   }
 
+  claim if succeeds { keeps_to_its_dates(board.agency, result.agency, change) }
+
   if board.has_overdue(now.instant(), answers) { fail Refusal { reason: check_in_first } }
 
   fresh = checked(drafted(board, change, now, answers))
@@ -125,6 +153,8 @@ pub fn applied(board: Board, change: Change, now: LocalTime, answers: Answers = 
 
 // The agency with the change made, and with no sheets to keep to.
 pub fn drafted(board: Board, change: Change, now: LocalTime, answers: Answers) -> Agency {
+  claim if succeeds { keeps_to_its_dates(board.agency, result, change) }
+
   var draft = Agency { ..board.agency, as_of: now }
 
   // The passing of time forgets nothing, in case the clock is wrong.
@@ -142,7 +172,7 @@ pub fn drafted(board: Board, change: Change, now: LocalTime, answers: Answers) -
 
 fn settle_keys(edit draft: Agency, before: Board, change: Change, answers: Answers) {
   claim keeps_real_holders(before, draft, change, answers)
-  claim draft.as_of == (old draft).as_of
+  claim identical(draft, Agency { ..old draft, keys: draft.keys })
   claim every id: KeyId { draft.keys.has(id) == (old draft).keys.has(id) }
   claim every id: KeyId {
     before.agency.keys.has(id) or draft.keys.get(id) == (old draft).keys.get(id)
@@ -222,6 +252,8 @@ pub fn new_stop_id(agency: Agency) -> StopId {
 }
 
 fn apply(edit agency: Agency, change: Change) {
+  claim keeps_to_its_dates(old agency, agency, change) and agency.as_of == (old agency).as_of
+
   match change {
     :set_walker(id, walker) => agency.walkers[id] = walker
     :set_park(id, park) => agency.parks[id] = park
@@ -260,6 +292,11 @@ fn apply(edit agency: Agency, change: Change) {
 }
 
 fn forget_past_dates(edit agency: Agency) {
+  claim identical(agency, Agency { ..old agency, dated: agency.dated, absences: agency.absences })
+  claim every date: Date {
+    if date >= agency.as_of.date { is_date_alike(old agency, agency, date) }
+  }
+
   today = agency.as_of.date
   agency.dated.retain((date, _) => date >= today)
   agency.absences.retain(absence => absence.last >= today)

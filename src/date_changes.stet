@@ -22,7 +22,23 @@ pub data Visit { date: Date, stop: Stop }
 
 pub const over = "That stop is over, so it can't be changed."
 
+pub spec fn DateChange.concerns(self, date: Date) -> Bool {
+  match self {
+    :add_stop(only, _) | :reset(only) => date == only
+    :add_visits(visits, _) => any visit in visits { visit.date == date }
+    :edit_stop(from, to, _) => date == from.date or date == to
+    :remove_stop(outing) => date == outing.date
+    :add_pickup(pickup) | :remove_pickup(pickup) => date == pickup.outing.date
+    :move_dog(pickup, to, _) => date == pickup.outing.date or date == to.date
+  }
+}
+
 pub fn apply(edit agency: Agency, change: DateChange) {
+  claim identical(agency, Agency { ..old agency, dated: agency.dated })
+  claim every date: Date {
+    change.concerns(date) or identical(agency.dated.get(date), (old agency).dated.get(date))
+  }
+
   match change {
     :add_stop(date, stop) => add_stop(edit agency, date, stop)
     :add_visits(visits, _) => for visit in visits { add_stop(edit agency, visit.date, visit.stop) }

@@ -1,12 +1,18 @@
 // Each date as it really is: the usual week, with what's been set for that date, and without the
 // dogs that are away.
 import time { Date }
-import ./agency { Agency, DatePlan, DatedStop, DogId, Outing, Stop, StopId, is_away }
+import ./agency { Absence, Agency, DatePlan, DatedStop, DogId, Outing, Stop, StopId, is_away }
 import ./week { Day }
+
+pub spec fn has_no_dog_away(absences: [Absence], stop: Stop, date: Date) -> Bool {
+  every dog in stop.dogs { not is_away(absences, :dog(dog), date) }
+}
 
 // A date's stops, including those that are over. A dog that's away is on none of them, but a walker
 // who's away still has theirs.
 pub fn stops_on(agency: Agency, date: Date) -> Map<StopId, Stop> {
+  claim every _, stop in result { has_no_dog_away(agency.absences, stop, date) }
+
   var stops = planned_on(agency, date)
   for _, edit stop in stops {
     stop.dogs.retain(dog => not is_away(agency.absences, :dog(dog), date))

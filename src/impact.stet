@@ -35,16 +35,23 @@ pub spec fn lists_dogs_left_out(
   now: Instant,
 ) -> Bool {
   every pickup, _ in before.approved {
-    date = pickup.outing.date
-    if before.calendar.find(pickup.outing) is some(walk) and walk.period(date).covers(now) {
-      listed.has(pickup)
-        or after.days.get(date) is some(stops) and any _, kept in stops {
-          kept.walker == walk.walker
-            and kept.dogs.has(pickup.dog)
-            and kept.period(date).covers(now)
-            and after.is_working(kept.walker, date)
-        }
+    if before.calendar.find(pickup.outing) is some(walk)
+        and walk.period(pickup.outing.date).covers(now) {
+      listed.has(pickup) or is_still_out(after, pickup, walk.walker, now)
     }
+  }
+}
+
+spec fn is_still_out(
+  calendar: Calendar,
+  pickup: DatedPickup,
+  walker: WalkerId,
+  now: Instant,
+) -> Bool {
+  date = pickup.outing.date
+  stops = calendar.days.get(date) else return false
+  calendar.is_working(walker, date) and any _, kept in stops {
+    kept.walker == walker and kept.dogs.has(pickup.dog) and kept.period(date).covers(now)
   }
 }
 
@@ -116,10 +123,15 @@ fn newly_stranded_afterward(before: Board, after: Board) -> List<DatedPickup> {
 pub fn dogs_left_out(before: Board, after: Calendar, now: Instant) -> List<DatedPickup> {
   claim lists_dogs_left_out(result, before, after, now)
 
-  before.approved.keys().filter(pickup => {
+  var found = List<DatedPickup>()
+  for pickup, _ in before.approved {
     stop = before.calendar.stop(pickup.outing)
-    stop.period(pickup.outing.date).covers(now) and not is_out(after, pickup, stop.walker, now)
-  })
+    if stop.period(pickup.outing.date).covers(now) and not is_out(after, pickup, stop.walker, now) {
+      found.push(pickup)
+    }
+  }
+
+  found
 }
 
 pub fn Impact.needs_review(self) -> Bool {
@@ -148,6 +160,8 @@ fn is_same_handover(one: Handover, other: Handover) -> Bool {
 }
 
 fn is_out(calendar: Calendar, pickup: DatedPickup, walker: WalkerId, now: Instant) -> Bool {
+  claim result == is_still_out(calendar, pickup, walker, now)
+
   date = pickup.outing.date
   stops = calendar.days.get(date) else return false
   calendar.is_working(walker, date) and stops.any((_, stop) => {

@@ -7,6 +7,7 @@ import ./week { Instant, Period }
 
 // Two holders are together for all of `period`, and a key can pass either way.
 pub data Meeting { one: Holder, other: Holder, site: Site, period: Period }
+  where period.start < period.end
 
 // Whether the board puts a holder at a site at that time.
 pub spec fn is_at(calendar: Calendar, holder: Holder, site: Site, at: Instant) -> Bool {
@@ -33,10 +34,12 @@ pub fn find(calendar: Calendar, date: Date) -> List<Meeting> {
   require calendar.days.has(date)
   claim every meeting in result { meeting.is_real(calendar) }
 
-  var stops = copy calendar.days[date]
-  stops.retain((_, stop) => calendar.is_working(stop.walker, date))
+  stops = calendar.days[date]
   var found = List<Meeting>()
   for id, stop in stops {
+    invariant every meeting in found { meeting.is_real(calendar) }
+
+    if not calendar.is_working(stop.walker, date) { continue }
     if stop.site is :office {
       period = stop.on_site(date)
       found.push(Meeting { one: :walker(stop.walker), other: :office, site: :office, period })
@@ -44,7 +47,11 @@ pub fn find(calendar: Calendar, date: Date) -> List<Meeting> {
     }
 
     for other_id, other in stops {
-      if id < other_id and in_park(stop, other, date) is some(meeting) { found.push(meeting) }
+      invariant every meeting in found { meeting.is_real(calendar) }
+
+      if id >= other_id { continue }
+      meeting = in_park(stop, other, date) else continue
+      if calendar.is_working(other.walker, date) { found.push(meeting) }
     }
   }
 

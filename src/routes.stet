@@ -15,27 +15,42 @@ pub type Network {
   meetings: Map<Holder, List<Series>>,
 }
   claim every _, attended in @meetings {
-    every series in attended {
-      every meeting in series { meeting.is_real(@calendar) }
-    }
+    every series in attended { are_real(series, @calendar) }
   }
+
+spec fn are_real(listed: [Meeting], calendar: Calendar) -> Bool {
+  every meeting in listed { meeting.is_real(calendar) }
+}
 
 pub fn Network.new(agency: Agency, calendar: Calendar) -> Network {
   claim identical(result.agency, agency) and identical(result.calendar, calendar)
 
   // Of two routes with as many handovers, the one that's earlier from Monday is taken. Starting
   // from the last date keeps that order the same when some of today's meetings are over.
-  dated = calendar.days.keys().reversed().flat_map(date => meetings.find(calendar, date))
-  all = dated
-    .group_by(meeting => in_any_week(meeting))
-    .values()
-    .sorted_by(series => in_any_week(series[0]).period.start)
+  var grouped = Map<Meeting, Series>()
+  for meeting in latest_first(calendar) {
+    invariant every _, series in grouped { are_real(series, calendar) }
+
+    grouped.get_or_insert(in_any_week(meeting), []).push(meeting)
+  }
+
+  all = grouped.values().sorted_by(series => in_any_week(series[0]).period.start)
+  prove every series in all { are_real(series, calendar) }
+
   var by_holder = Map<Holder, List<Series>>()
   for holder in agency.holders() {
     by_holder[holder] = all.filter(series => series[0].one == holder or series[0].other == holder)
   }
 
   Network { agency, calendar, meetings: by_holder }
+}
+
+fn latest_first(calendar: Calendar) -> List<Meeting> {
+  claim are_real(result, calendar)
+
+  var found = List<Meeting>()
+  for date in calendar.days.keys().reversed() { found += meetings.find(calendar, date) }
+  found
 }
 
 // The meeting, with its times counted from the start of its Monday.
@@ -98,6 +113,12 @@ pub fn Network.allows(self, handover: Handover) -> Bool {
 
 // Returns the handover with the time at which its two now part, if they're still together for it.
 pub fn Network.renew(self, handover: Handover) -> Handover? {
+  claim if result is some(kept) {
+    kept == Handover { ..handover, until: kept.until }
+      and is_at(@calendar, kept.from, kept.site, kept.at)
+      and is_at(@calendar, kept.to, kept.site, kept.at)
+  }
+
   for series in @meetings[handover.from] {
     chance = next_handover(series, handover.from, handover.at) else continue
     if chance == Handover { ..handover, until: chance.until } { return chance }

@@ -3,7 +3,7 @@
 import time { Date }
 import unicode { name_key }
 import ./agency {
-  Absence, Absentee, Agency, DogId, DoorKey, Feud, KeyId, Name, Stop, StopId, office_name,
+  Absence, Absentee, Agency, DatePlan, DogId, DoorKey, Feud, KeyId, Name, Stop, StopId, office_name,
 }
 import ./calendar { Calendar }
 import ./dates
@@ -35,14 +35,16 @@ pub spec fn is_linked(agency: Agency) -> Bool {
     and agency.feuds.all(feud => agency.dogs.has(feud.dog) and agency.dogs.has(feud.rival))
     and agency.keys.all((_, key) => is_key_linked(agency, key))
     and are_linked(agency, agency.stops)
-    and agency.dated.all(
-      (_, plan) => plan.stops.all((_, dated) => is_stop_linked(agency, dated.stop))
-    )
+    and agency.dated.all((_, plan) => is_plan_linked(agency, plan))
     and agency.absences.all(absence => is_on_board(agency, absence.who))
 }
 
 spec fn are_linked(agency: Agency, stops: Stops) -> Bool {
   stops.all((_, stop) => is_stop_linked(agency, stop))
+}
+
+spec fn is_plan_linked(agency: Agency, plan: DatePlan) -> Bool {
+  plan.stops.all((_, dated) => is_stop_linked(agency, dated.stop))
 }
 
 // On a sheet, a copy of a key is only known by its home and the number on its tag.
@@ -178,14 +180,18 @@ fn check_links(agency: Agency) {
   }
 
   check_stop_links(agency, agency.stops)
-  for date, plan in agency.dated {
-    for id, dated in plan.stops {
-      if not is_stop_linked(agency, dated.stop) { fail Violation.on_date(date, :broken_stop(id)) }
-    }
-  }
+  for date, plan in agency.dated { check_plan_links(agency, date, plan) }
 
   for absence in agency.absences {
     if not is_on_board(agency, absence.who) { fail Violation.broken_absence(absence) }
+  }
+}
+
+fn check_plan_links(agency: Agency, date: Date, plan: DatePlan) {
+  claim succeeds == is_plan_linked(agency, plan)
+
+  for id, dated in plan.stops {
+    if not is_stop_linked(agency, dated.stop) { fail Violation.on_date(date, :broken_stop(id)) }
   }
 }
 
