@@ -1,5 +1,6 @@
 // These type into a board with three homes, early on Friday 8 January.
 import json
+import random
 import ./agency { Agency, DoorKey, Holder, KeyId, WalkerId }
 import ./app { App, Tab }
 import ./board { Board }
@@ -8,6 +9,7 @@ import ./fixtures {
   after_all, ben, bens_monday, milo, okafor, okafor_key, stops_of, ana, anas_monday, at_time, away,
   cleo, heath, january, outing_on, pip, rex, rex_to_ben, three_homes, walk,
 }
+import ./generated { any_dated_board, minutes_after, pick }
 import ./manager { Manager, clear_field, escape, page_down, page_up, right }
 import ./sheet
 import ./week { LocalTime }
@@ -381,4 +383,37 @@ test "the help has the keys for dates, and scrolls to the rules" {
   expect screen.contains("By date") and screen.contains("absences") and screen.contains("quit (")
   expect manager.press(page_down).contains("typed as 2027-01-11")
   expect manager.press(escape).contains("─ Every week")
+}
+
+test "r on either end of a move between dates says that the other stays changed" {
+  var manager = start()
+  expect manager.press("dlll{each("", "j")} hhh ").contains("Saved.")
+  (keys, other) = each(("r", "  Mon 11 Jan  "), ("lllr", "  Fri 8 Jan  "))
+  screen = manager.press(keys)
+  expect screen.contains("These dates stay changed") and screen.contains(other)
+}
+
+test "no keys or waits on a board with changed dates cause a panic, or a stuck board" (seed: u32) {
+  set_time_limit(120s)
+  var rng = random.new(seed), manager = start(any_dated_board(seed).agency)
+  manager.press("d")
+  keys = "hjjkllnnd[]   rxfu\r\r\r2111".chars.map(key => "{key}")
+    + ["a\r", "e\r", "c\r", "w9:05\r", "4vx", "6vx", escape, escape, page_down]
+  for _ in 0..40 {
+    if rng.below(6) == 0 {
+      manager.now =
+        minutes_after(manager.now, pick(edit rng, [-30, 5, 15, 40, 24 * 60, 48 * 60 + 540]))
+    }
+
+    manager.press(pick(edit rng, keys))
+    var settled = copy manager.app.cursor
+    settled.settle(manager.app.agency())
+    expect settled == manager.app.cursor
+  }
+
+  // However long it's left, the keys can be checked in.
+  manager.press(escape.repeat(4))
+  manager.restart(minutes_after(manager.now, 30 + rng.below(20 * 24 * 60)))
+  manager.press("c\r\r")
+  expect not manager.app.needs_check_in()
 }

@@ -185,6 +185,9 @@ fn reset(edit agency: Agency, date: Date) {
   }
 
   if kept == DatePlan {} { agency.dated.swap_remove(date) } else { agency.dated[date] = kept }
+  for _, stop in dates.stops_on(agency, date) {
+    if not is_over(agency, stop, date) { check_time(agency, stop, date) }
+  }
 }
 
 // What's been set for a stop, if anything, with `stop` as how it's left.

@@ -122,6 +122,15 @@ test "putting today back leaves the stops that are over as they were" {
   expect stops_of(board, 11) == ["Ana 09:00 Heath", "Cleo 13:00 Common"]
 }
 
+test "today isn't put back if a walk would overlap a stop that's over" {
+  agency = after_all([
+    :by_date(:remove_stop(outing_on(11, anas_monday))),
+    :by_date(:add_stop(january(11), visit(ana, :monday, "9:30"))),
+  ]).agency
+  expect refusal([:by_date(:reset(january(11)))], Agency { ..agency, as_of: at_time(11, "10:00") })
+    == "Mon 11 Jan: Ana's Mon 09:00 walk would overlap Ana's Mon 09:30 office visit."
+}
+
 test "a stop that's over is no bar to a change, until the clock is set back" {
   agency = Agency { ..after_all([rex_to_ben]).agency, as_of: at_time(11, "11:00") }
   var desk = Desk(after_all([:set_walker(ben, Walker { name: "Ben", max_dogs: 1 })], agency))

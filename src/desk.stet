@@ -9,6 +9,7 @@ import ./check_in { CheckIn }
 import ./impact { Impact }
 import ./promises
 import ./rescue
+import ./set_dates
 import ./week { Instant, LocalTime }
 
 // The answers are saved with the change, or else dropped with it.
@@ -111,7 +112,11 @@ pub fn Desk.propose(edit self, take change: Change, now: LocalTime, answers: Ans
     return
   }
 
-  impact = Impact(@board, board, changes.confirmed(answers), change.is_dated())
+  var impact = Impact(@board, board, changes.confirmed(answers), change.is_dated())
+  if change is :by_date(:reset(date)) {
+    impact.left_as_set = set_dates.linked_to(@board.agency, date)
+  }
+
   proposal = Frozen.of(Proposal { change, answers, board, impact })
   @stage = if proposal.impact.needs_review() { :reviewing(proposal) } else { :saving(proposal) }
 }

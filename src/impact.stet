@@ -21,6 +21,8 @@ pub data Impact {
   interrupted: List<DatedPickup>,
   // The dates that a weekly change doesn't fully reach.
   held_back: List<Date>,
+  // The dates that stay changed for the same dogs or stops as one that's put back.
+  left_as_set: List<Date> = [],
 }
 
 // What a pickup is known by from one board to the next. A usual one has no date, so that it's still
@@ -140,6 +142,7 @@ pub fn Impact.needs_review(self) -> Bool {
     and @stranded_afterward.is_empty()
     and @uncovered.is_empty()
     and @held_back.is_empty()
+    and @left_as_set.is_empty()
     and @added.is_empty()
     and @canceled.is_empty()
     and @interrupted.is_empty())

@@ -1,6 +1,6 @@
 // How the dates that have been set stand up to a change to the usual week.
 import time { Date }
-import ./agency { Agency, DogId, Outing, Stop, StopId }
+import ./agency { Agency, DatePlan, DogId, Outing, Stop, StopId }
 import ./changes { Refusal }
 import ./date_changes
 import ./dates { is_over }
@@ -21,8 +21,14 @@ pub fn release_stop(edit agency: Agency, id: StopId) {
   for outing in still_to_come(agency) {
     dated = agency.dated[outing.date].stops[outing.stop]
     if dated.origin?.stop == id and (dated.is_edited or dates.has_dog_put_on(dated)) {
+      moved = if dated.origin is some(from) and from.date != outing.date {
+        " of {day_text(from.date)}"
+      } else {
+        ""
+      }
+
       fail Refusal {
-        reason: "{day_text(outing.date)} has changes to {agency.stop_name(id)}. Put that date back first.",
+        reason: "{day_text(outing.date)} has changes to {agency.stop_name(id)}{moved}. Put that date back first.",
       }
     }
   }
@@ -81,6 +87,34 @@ fn stops_ahead(agency: Agency, date: Date) -> Map<StopId, Stop> {
   var stops = dates.planned_on(agency, date)
   stops.retain((_, stop) => not is_over(agency, stop, date))
   stops
+}
+
+// The other dates that a dog or a stop may have been moved to or from, so that putting `date` back
+// would leave it on both or on neither.
+pub fn linked_to(agency: Agency, date: Date) -> List<Date> {
+  plan = agency.dated.get(date) else return []
+  agency.dated.keys().sorted().filter(other => {
+    others = agency.dated[other]
+    is_linked = plan.set_dogs.any(dog => {
+      others.set_dogs.has(dog)
+        and extra_walks(agency, dog, date) * extra_walks(agency, dog, other) < 0
+    })
+      or has_stop_from(others, date, plan)
+      or has_stop_from(plan, other, others)
+    other != date and other >= agency.as_of.date and is_linked
+  })
+}
+
+// How many more walks than usual a dog has on a date. It's negative if there are fewer.
+fn extra_walks(agency: Agency, dog: DogId, date: Date) -> Int {
+  walks_of(dog, dates.planned_on(agency, date)).size
+    - walks_of(dog, agency.usual_day(week.weekday(date))).size
+}
+
+fn has_stop_from(plan: DatePlan, date: Date, source: DatePlan) -> Bool {
+  plan.stops.any((_, dated) => {
+    dated.origin is some(origin) and origin.date == date and source.removed.has(origin.stop)
+  })
 }
 
 // The dates on which what was set keeps out some of a change to the usual week.

@@ -75,7 +75,7 @@ test "a weekly stop isn't removed while it's been moved, edited or given a dog f
   (dated, id, message) = each(
     (rex_to_ben, bens_monday, "Mon 11 Jan has changes to Ben's Mon 09:00 walk."),
     (walk_to_cleo, anas_monday, "Mon 11 Jan has changes to Ana's Mon 09:00 walk."),
-    (walk_to_tuesday, anas_monday, "Tue 12 Jan has changes to Ana's Mon 09:00 walk."),
+    (walk_to_tuesday, anas_monday, "Tue 12 Jan has changes to Ana's Mon 09:00 walk of Mon 11 Jan."),
   )
   expect after_all([dated, :remove_stop(id)]) fails Refusal {
     reason: "{message} Put that date back first.",

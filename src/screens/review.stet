@@ -25,6 +25,11 @@ pub fn show(edit app: App, proposal: Proposal, now: LocalTime) {
       impact.held_back.map(date => week.day_text(date)),
     )
     section(
+      "These dates stay changed for the same dogs or stops",
+      styles.accent,
+      impact.left_as_set.map(date => week.day_text(date)),
+    )
+    section(
       "Out now, and no key will be kept for taking them home",
       styles.bad,
       impact.interrupted.map(pickup => wording.pickup(app.board(), pickup)),
