@@ -1,7 +1,7 @@
 # Notes
 
 ## Open questions
-- Should `r` take back both ends of a move between two dates? It only puts back the cursor's date, since a change may not alter any other. So the dog or the stop is then on both dates, or on neither, until `r` is pressed on the other one too.
+- Should `r` take back both ends of a move between two dates? It only puts back the cursor's date, since a change may not alter any other. So the dog or the stop is then on both dates, or on neither, until `r` is pressed on the other one too. A review names that other date.
 - When a weekly stop moves to another day, should what was set for its old date follow it? It stays with that date, and the new day is as usual. So in that one week the stop may happen on both days, and the review names the old one.
 
 ## Rules that must always hold
@@ -22,18 +22,18 @@
 
 ## Other rules
 - A move in "Every week" stays until it's moved back. One in "By date" lapses with its date, and an absence after its last date.
-- A dog that's moved, added or taken off by date keeps all of that date's walks as they were left, whatever happens to it in the usual week. It only loses one if that weekly stop goes, and the dog wasn't put on it by date.
+- A dog that's moved, added or taken off by date keeps all of that date's walks as they were left, whatever happens to it in the usual week. It only loses one if that weekly stop is removed or moves to another day, and no dog was put on it by date.
 - What's set for a date stands even if it's the same as the usual week, as after a move there and back. It isn't marked then, and `r` clears it.
 - A stop that's moved or edited by date still gains and loses dogs with its weekly stop, on whichever date it's now on.
 - If a weekly walk moves to another day, it stays on a date when a dog was put on it, with only the dogs that were set for that date.
-- A stop that's over can't be changed by date, and none can be given a time that's over. `r` leaves such stops as they were. They never stand in the way of a weekly change.
+- A stop that's over can't be changed by date, and none can be given a time that's over. `r` leaves such stops as they were, and no dated change may overlap one. They never stand in the way of a weekly change or an undo.
 - A dog that's away stays off a walk that's moved to one of its dates, and is back on one that's moved to another date.
 - A walker who's away can still have a stop's time or park edited, or its dogs put in order. Their walks still count for limits, incompatible dogs and double booking.
 - An absence may have begun before today. Removing a dog or a walker removes their absences.
 - In "Every week", a pickup whose walk only has another time or park next time is judged as it really is. One whose walker is away shows `!`.
 - The status line counts the pickups with no key in the next seven days. While any of the 14 dates is changed or has an absence, it adds the later ones that aren't repeats of those. In "By date", `n` goes to every one.
 - The review of a dated change or an absence lists two weeks of handovers, and the dogs that now need cover. It looks a third week ahead, to warn of a usual walk that a key can't get back for.
-- A dog that comes to need cover as the days pass is counted, but calls for no check-in.
+- A dog that comes to need cover as the days pass is counted, but calls for no check-in. The status line counts each dog once, and adds the number of pickups if that's higher.
 - In "Every week", `f` suggests weekly visits that clash with no changed date. No visit is suggested for a walker who's away.
 - A move that no key can follow is allowed after a warning. The pickup isn't approved until a key can get there.
 - Incompatible dogs may be in one park on different walks.
@@ -57,6 +57,7 @@
 - A change only asks about the keys that it affects. The answer is saved with the change, so going back from the review drops both, and the handover is asked about again.
 - An answer still counts if its meeting ends before the change is accepted.
 - Undo goes back to the start of the session, but not past a handover that the manager said had happened. Undoing an edit doesn't move a key that has been handed on since. Undo brings back the sheets that the change altered, if none of their handovers has been missed.
+- There are only sheets for seven days. From the second seven dates, the Sheets tab opens on that day of the first.
 - Today's sheet leaves out the stops that are over. A sheet warns of an incompatible dog in the same park, and none is printed while a check-in is needed.
 - Boards that are run from one folder share their sheets folder.
 - Suggested office visits last 15 minutes, start on a quarter hour between 07:00 and 19:00, and are as late as they can be. One that drops a key off ends before the one that fetches it. Only if no such visits would help are both walkers sent there at once, and one of those two visits may be on the board already. A fix that needs a third walker to pass the key on may have to be added by hand.
