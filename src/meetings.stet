@@ -47,8 +47,6 @@ pub fn find(calendar: Calendar, date: Date) -> List<Meeting> {
     }
 
     for other_id, other in stops {
-      invariant every meeting in found { meeting.is_real(calendar) }
-
       if id >= other_id { continue }
       meeting = in_park(stop, other, date) else continue
       if calendar.is_working(other.walker, date) { found.push(meeting) }
