@@ -188,11 +188,21 @@ test "each date is as the model has it, and a change is refused just if the mode
   set_time_limit(120s)
   var rng = random.new(seed)
   now = on(:tuesday, "7:00")
-  var board = Board(Agency { ..any_agency(edit rng), as_of: now, keys: Map() })
+  var start = Agency { ..any_agency(edit rng), as_of: now, keys: Map() }
+
+  // With only a few stops, on one day, the changes often pile up on the same ones.
+  if rng.below(4) > 0 {
+    start.stops.retain((_, stop) => stop.day == :wednesday and stop.site is :park(_))
+    few = Set.of(start.stops.keys().first_items(4))
+    start.stops.retain((id, _) => few.has(id))
+  }
+
+  var board = Board(start)
   var diary =
     Map.of(calendar.shown_dates(board.agency), date => (date, usual_page(board.agency, date)))
   for _ in 0..40 {
     agency = copy board.agency
+    if agency.stops.all((_, stop) => stop.site is :office) { return }
     change = if rng.below(2) == 0 {
       Change.by_date(any_date_change(edit rng, agency))
     } else {

@@ -98,10 +98,8 @@ pub fn any_dated_board(seed: u32) -> Board {
 pub fn pick<T: Copy>(edit rng: Rng, options: [T]) -> T { options[rng.below(options.size)] }
 
 fn any_rush_date(edit rng: Rng, agency: Agency) -> Date {
-  pick(
-    edit rng,
-    calendar.shown_dates(agency).filter(date => rushes.any(rush => rush.0 == week.weekday(date))),
-  )
+  days = Set.of(agency.stops.values().map(stop => stop.day))
+  pick(edit rng, calendar.shown_dates(agency).filter(date => days.has(week.weekday(date))))
 }
 
 pub fn any_absence(edit rng: Rng, agency: Agency) -> Absence {
