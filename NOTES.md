@@ -1,8 +1,7 @@
 # Notes
 
 ## Open questions
-- Should `r` take back both ends of a move between two dates? It only puts back the cursor's date, since a change may not alter any other. So the dog or the stop is then on both dates, or on neither, until `r` is pressed on the other one too. A review names that other date.
-- When a weekly stop moves to another day, should what was set for its old date follow it? It stays with that date, and the new day is as usual. So in that one week the stop may happen on both days, and the review names the old one.
+None.
 
 ## Rules that must always hold
 1. Each copy of a key is in exactly one place at a time, and nobody is asked to hand over a key that they don't have.
@@ -19,12 +18,16 @@
 12. A change for some dates never alters the usual week, or who walks which dog, when and where, on any other date.
 13. No sheet has a walker collect a dog or pass a key while away, or has anyone collect a dog that's away.
 14. Each of these rules holds on every date as it really is. Rules 4 to 6 hold in the usual week too.
+15. All of a walker's keys are handed in, or none is.
+16. Handing keys in alters no walk, office visit or absence.
 
 ## Other rules
 - A move in "Every week" stays until it's moved back. One in "By date" lapses with its date, and an absence after its last date.
 - A dog that's moved, added or taken off by date keeps all of that date's walks as they were left, whatever happens to it in the usual week. It only loses one if that weekly stop is removed or moves to another day, and no dog was put on it by date.
 - What's set for a date stands even if it's the same as the usual week, as after a move there and back. It isn't marked then, and `r` clears it.
 - A stop that's moved or edited by date still gains and loses dogs with its weekly stop, on whichever date it's now on.
+- `r` takes back only one end of a move between two dates. The dog or the stop is then on both dates, or on neither, until `r` is pressed on the other one too. A review names that other date.
+- When a weekly stop moves to another day, what was set for its old date stays with that date, and the new day is as usual. So in that one week the stop may happen on both days, and the review names the old one.
 - If a weekly walk moves to another day, it stays on a date when a dog was put on it, with only the dogs that were set for that date.
 - A stop that's over can't be changed by date, and none can be given a time that's over. `r` leaves such stops as they were, and no dated change may overlap one. They never stand in the way of a weekly change or an undo.
 - A dog that's away stays off a walk that's moved to one of its dates, and is back on one that's moved to another date.
@@ -46,8 +49,10 @@
 - A change bears on a home if it alters that home's keys or walks, takes away a meeting on its sheets, or alters the fewest handovers that it can do with. That home is traced afresh, but if the new plan would alter its sheets, they're kept so long as they still work and take no more handovers.
 - When there aren't enough copies to go around, the earlier walk gets the key. A key that nobody else needs stays where it is.
 - On a walk that's under way, a pickup is approved if the walker has had the key since before setting out. Taking an approved dog off such a walk is warned about.
-- A key's recorded place only changes when the manager says that a handover happened, or edits it on the Keys tab. If an edit puts the key somewhere new, that stands, whichever handovers happened.
+- A key's recorded place only changes when the manager says that a handover happened, edits it on the Keys tab, or hands in its walker's keys. If an edit puts the key somewhere new, that stands, whichever handovers happened.
 - A key that an edit puts with a walker in mid-walk is a correction, and approves that walk.
+- Handing keys in goes by who really has them. It first asks about each handover to or from that walker whose time has passed, even if that's while its review is open. A key that they've passed on stays where it is, and one that they've been given is handed in. If that leaves them with none, the answers aren't saved either.
+- Keys may be handed in during a walk. Its pickups are then no longer approved, and the review says so.
 - A handover's time has passed once its minute is over, so from 09:31 for one at 09:30. It keeps that time on the sheets. A change alters it if the two would no longer be together at that time, or would part at another.
 - In a check-in, a handover starts unticked until its meeting is over. One that's left unticked during its meeting stays planned, and is asked about again. A tick also counts for that key's earlier handovers.
 - A handover from more than seven days after the last save starts unticked. If the board has followed the clock since that save, the days count from the time of its plan.
@@ -56,7 +61,7 @@
 - A check-in that's opened more than 14 days after the time of its plan says when its list stops, and to check the Keys tab, even if none are due. A board with no handovers catches up with the clock by itself, and its check-in still says so if it skipped more than 14 days to do that, until the next save.
 - A change only asks about the keys that it affects. The answer is saved with the change, so going back from the review drops both, and the handover is asked about again.
 - An answer still counts if its meeting ends before the change is accepted.
-- Undo goes back to the start of the session, but not past a handover that the manager said had happened. Undoing an edit doesn't move a key that has been handed on since. Undo brings back the sheets that the change altered, if none of their handovers has been missed.
+- Undo goes back to the start of the session, but not past a handover that the manager said had happened. Undoing an edit or a hand-in doesn't move a key that has been handed on since, though the hand-in's other keys go back to the walker. Undo brings back the sheets that the change altered, if none of their handovers has been missed.
 - There are only sheets for seven days. From the second seven dates, the Sheets tab opens on that day of the first.
 - Today's sheet leaves out the stops that are over. A sheet warns of an incompatible dog in the same park, and none is printed while a check-in is needed.
 - Boards that are run from one folder share their sheets folder.
