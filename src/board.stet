@@ -362,3 +362,8 @@ pub fn Board.real_holder(self, key: KeyId, answers: Answers) -> Holder {
 
   @last_confirmed(key, answers)?.to else @agency.keys[key].holder
 }
+
+// The keys that a walker has, going by the answers, in the order of the Keys tab.
+pub fn Board.keys_with(self, walker: WalkerId, answers: Answers) -> List<KeyId> {
+  @agency.keys_by_name().filter(key => @real_holder(key, answers) == :walker(walker))
+}

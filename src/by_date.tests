@@ -1,30 +1,14 @@
 // These type into a board with three homes, early on Friday 8 January.
-import json
 import random
 import ./agency { Agency, DoorKey, Holder, KeyId, WalkerId }
 import ./app { App, Tab }
-import ./board { Board }
 import ./changes { Change }
 import ./fixtures {
   after_all, ben, bens_monday, milo, okafor, okafor_key, stops_of, ana, anas_monday, at_time, away,
   cleo, heath, january, outing_on, pip, rex, rex_to_ben, three_homes, walk,
 }
 import ./generated { any_dated_board, minutes_after, pick }
-import ./manager { Manager, clear_field, escape, page_down, page_up, right }
-import ./sheet
-import ./week { LocalTime }
-
-fn start(agency: Agency = three_homes()) -> Manager {
-  var manager = Manager {
-    ..Manager(),
-    app: App(Board(agency)),
-    now: agency.as_of,
-    file: json.encode(agency),
-  }
-
-  manager.press("")
-  manager
-}
+import ./manager { Manager, clear_field, escape, page_down, page_up, right, start }
 
 fn start_after(steps: [Change]) -> Manager { start(after_all(steps).agency) }
 
@@ -104,20 +88,11 @@ const move_rex = "dlllj {page_down} "
 
 fn Manager.stops(self, day: Int) -> List<Text> { stops_of(@app.board(), day) }
 
-fn Manager.sheet(self, walker: WalkerId, day: Int) -> Text {
-  sheet.lines(@app.board(), walker, january(day)).map(line => line.text[..]).join("\n")
-}
-
 fn Manager.collects(self, walker: WalkerId, day: Int) -> List<Text> {
   @sheet(walker, day).lines().filter_map(line => {
     rest = try line.cut_text("] Collect ").1
     "{rest.cut(' ').0}"
   })
-}
-
-fn Manager.restart(edit self, now: LocalTime) {
-  (@app, @now) = (App(Board(json.decode_saved<Agency>(@file))), now)
-  @press("")
 }
 
 fn Manager.key_holder(self) -> Holder { @app.agency().keys[okafor_key].holder }
@@ -138,7 +113,7 @@ test "a dog is moved for one date, and its key goes there and back" {
   expect manager.press("d]j").contains("Mon 18 Jan 09:00  Rex with Ana")
     and manager.selection() == "⇄ Rex"
 
-  manager.restart(at_time(9, "7:00"))
+  manager.reopen(at_time(9, "7:00"))
   expect manager.press("c").contains("[x] {there}") and manager.press("\r").contains("Saved.")
   expect manager.sheet(ben, 15).contains("Give Okafor key 1 to Ana at 13:30")
   expect manager.sheet(ana, 15).contains("Get Okafor key 1 from Ben at 13:30")
@@ -256,7 +231,7 @@ test "f mends one date with visits that aren't in the usual week" {
 
 test "dated changes lapse, but a late check-in still lists their handovers" {
   var manager = after_covering_for_ana()
-  manager.restart(at_time(19, "7:00"))
+  manager.reopen(at_time(19, "7:00"))
   screen = manager.press("c")
   expect screen.count("Okafor key 1:") == 3 and screen.contains("[x] {there}")
   expect screen.contains("[ ] Mon 18 Jan 08:30  Okafor key 1: Ben → the office")
@@ -327,7 +302,7 @@ test "absences may overlap and be far ahead, outlast a restart, and are listed u
   manager.press("{Tab.walkers.key}jj")
   manager.mark_away("2027-03-01", "2027-03-14")
   manager.press("a0001-01-01\t9999-12-31\ra2027-01-09\t2027-01-09\r")
-  manager.restart(at_time(10, "7:00"))
+  manager.reopen(at_time(10, "7:00"))
   screen = manager.press("{Tab.walkers.key}jjv")
   expect screen.contains("2027-03-01 to 2027-03-14") and not screen.contains("2027-01-09")
   expect not manager.press("jx").contains("2027-03-01")
@@ -413,7 +388,7 @@ test "no keys or waits on a board with changed dates cause a panic, or a stuck b
 
   // However long it's left, the keys can be checked in.
   manager.press(escape.repeat(4))
-  manager.restart(minutes_after(manager.now, 30 + rng.below(20 * 24 * 60)))
+  manager.reopen(minutes_after(manager.now, 30 + rng.below(20 * 24 * 60)))
   manager.press("c\r\r")
   expect not manager.app.needs_check_in()
 }

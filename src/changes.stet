@@ -18,6 +18,8 @@ pub type Change =
   | set_home(HomeId, Home)
   | set_dog(DogId, Dog)
   | set_key(KeyId, HomeId, Holder)
+  // Puts every key that the walker really has in the office.
+  | hand_in_keys(WalkerId)
   | set_stop(StopId, Stop)
   | add_stops(List<Stop>, to_approve: Pickup)
   | toggle_feud(Feud)
@@ -37,11 +39,11 @@ pub type Change =
   | check_in
   | restore(Undo)
 
-// The agency as it was before a change, the key that the change edited, if any, and the sheets that
-// it altered.
+// The agency as it was before a change, the keys that the change edited or handed in, and the
+// sheets that it altered.
 pub data Undo {
   earlier: Frozen<Agency>,
-  edited_key: KeyId?,
+  edited_keys: List<KeyId>,
   sheets: Map<HomeId, Promises>,
   is_dated: Bool,
 }
@@ -57,7 +59,8 @@ pub fn Change.is_dated(self) -> Bool {
 }
 
 // Each key that's on both boards is with the last one who really got it. Only an edit of that key
-// can put it anywhere else, or else the undo of such an edit, if it hasn't changed hands since.
+// or a hand-in by that holder can put it anywhere else, or else the undo of one, if it hasn't
+// changed hands since. A hand-in puts all of the walker's keys in the office.
 pub spec fn keeps_real_holders(
   before: Board,
   after: Agency,
@@ -82,8 +85,12 @@ spec fn is_rightly_held(
     return holder == chosen
   }
 
+  if change is :hand_in_keys(walker) and before.got_last(:walker(walker), id, answers) {
+    return holder == :office
+  }
+
   if change is :restore(undo)
-      and undo.edited_key == id
+      and undo.edited_keys.has(id)
       and undo.earlier.keys.get(id) is some(earlier)
       and not before.has_changed_hands(id, answers) {
     return holder == earlier.holder
@@ -157,8 +164,8 @@ pub fn drafted(board: Board, change: Change, now: LocalTime, answers: Answers) -
 
   var draft = Agency { ..board.agency, as_of: now }
 
-  // The passing of time forgets nothing, in case the clock is wrong.
-  if change is not :check_in { forget_past_dates(edit draft) }
+  // The passing of time forgets nothing, in case the clock is wrong. Nor does handing keys in.
+  if change is not (:check_in | :hand_in_keys(_)) { forget_past_dates(edit draft) }
   apply(edit draft, change)
   settle_keys(edit draft, board, change, answers)
   draft.unconfirmed = board.passed(now.instant()).filter(move => {
@@ -191,41 +198,57 @@ fn settle_keys(edit draft: Agency, before: Board, change: Change, answers: Answe
     if key.holder == real_holder {
       key.received_at =
         before.last_confirmed(id, answers)?.at else before.agency.keys[id].received_at
+    } else if change is :hand_in_keys(_) {
+      key.received_at = none
     }
   }
 }
 
-// Where the change itself puts a key. An edit stands whichever handovers happened, but it can't be
-// undone once the key has been handed on.
+// Where the change itself puts a key. An edit stands whichever handovers happened, but a hand-in
+// goes by them. Neither can be undone once the key has been handed on.
 fn placed_by_hand(board: Board, change: Change, key: KeyId, answers: Answers) -> Holder? {
   match change {
     :set_key(id, _, holder) if id == key and holder != board.agency.keys[key].holder => holder
-    :restore(undo) if undo.edited_key == key and board.last_confirmed(key, answers) is none => {
+    :hand_in_keys(walker) if board.real_holder(key, answers) == :walker(walker) => Holder.office
+    :restore(undo) if undo.edited_keys.has(key) and board.last_confirmed(key, answers) is none => {
       undo.earlier.keys.get(key)?.holder
     }
     else => none
   }
 }
 
-// It has each key with its real holder just before the change, and only names a key that was
-// edited.
+// It has each key with its real holder just before the change, and names just the keys that
+// were edited or handed in.
 pub spec fn Undo.is_for(self, before: Board, change: Change, answers: Answers) -> Bool {
-  (@edited_key is none or change is :set_key(id, _, _) and @edited_key == id)
+  (every id: KeyId { @edited_keys.has(id) == change.places(id, before, answers) })
     and every id, _ in before.agency.keys {
       @earlier.keys.get(id) is some(key) and before.got_last(key.holder, id, answers)
     }
+}
+
+spec fn Change.places(self, key: KeyId, before: Board, answers: Answers) -> Bool {
+  match self {
+    :set_key(id, _, _) => id == key
+    :hand_in_keys(walker) => before.got_last(:walker(walker), key, answers)
+    else => false
+  }
 }
 
 // Undoing a change doesn't take back the answers that were given with it.
 pub fn Undo.new(board: Board, after: Board, change: Change, answers: Answers) -> Undo {
   claim result.is_for(board, change, answers)
 
-  edited_key = if change is :set_key(id, _, _) { some(id) } else { none }
+  edited_keys: List<KeyId> = match change {
+    :set_key(id, _, _) => [id]
+    :hand_in_keys(walker) => board.keys_with(walker, answers)
+    else => []
+  }
+
   var earlier = copy board.agency
   settle_keys(edit earlier, board, :check_in, answers)
   Undo {
     earlier: Frozen.of(earlier),
-    edited_key,
+    edited_keys,
     sheets: promises.altered(board, after, answers),
     is_dated: change.is_dated(),
   }
@@ -286,7 +309,8 @@ fn apply(edit agency: Agency, change: Change) {
     :remove_absence(absence) => if agency.absences.find(absence) is some(at) {
       _ = agency.absences.remove(at)
     }
-    :check_in => {}
+    // These only move keys, which `settle_keys` does.
+    :check_in | :hand_in_keys(_) => {}
     :restore(undo) => agency = Agency { ..undo.earlier, as_of: agency.as_of }
   }
 }

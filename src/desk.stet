@@ -117,6 +117,13 @@ pub fn Desk.propose(edit self, take change: Change, now: LocalTime, answers: Ans
     impact.left_as_set = set_dates.linked_to(@board.agency, date)
   }
 
+  if change is :hand_in_keys(walker) {
+    impact.handed_in = @board.keys_with(walker, answers)
+    if impact.handed_in.is_empty() {
+      fail Refusal { reason: "{@board.agency.walkers[walker].name} has no keys." }
+    }
+  }
+
   proposal = Frozen.of(Proposal { change, answers, board, impact })
   @stage = if proposal.impact.needs_review() { :reviewing(proposal) } else { :saving(proposal) }
 }

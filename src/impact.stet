@@ -1,6 +1,6 @@
 // What a change means for keys and pickups, so that the manager can see it before agreeing to it.
 import time { Date }
-import ./agency { Agency, Handover, KeyMove, WalkerId }
+import ./agency { Agency, Handover, KeyId, KeyMove, WalkerId }
 import ./board { Board, Pickup }
 import ./calendar { Calendar, DatedPickup }
 import ./set_dates
@@ -23,6 +23,8 @@ pub data Impact {
   held_back: List<Date>,
   // The dates that stay changed for the same dogs or stops as one that's put back.
   left_as_set: List<Date> = [],
+  // The keys that a walker hands in.
+  handed_in: List<KeyId> = [],
 }
 
 // What a pickup is known by from one board to the next. A usual one has no date, so that it's still
@@ -143,6 +145,7 @@ pub fn Impact.needs_review(self) -> Bool {
     and @uncovered.is_empty()
     and @held_back.is_empty()
     and @left_as_set.is_empty()
+    and @handed_in.is_empty()
     and @added.is_empty()
     and @canceled.is_empty()
     and @interrupted.is_empty())

@@ -2,9 +2,12 @@
 import json
 import extra/term_ui as ui
 import extra/tui { Frame }
+import ./agency { Agency, WalkerId }
 import ./app { App }
-import ./fixtures { on }
+import ./board { Board }
+import ./fixtures { january, on, three_homes }
 import ./sample
+import ./sheet
 import ./view
 import ./week { LocalTime }
 
@@ -22,6 +25,19 @@ pub data Manager { app: App, session: ui.Session, now: LocalTime, file: Text = "
 pub fn Manager.new(size: (Int, Int) = (80, 24)) -> Manager {
   now = on(:monday, "7:00")
   Manager { app: App(sample.board_at(now)), session: ui.Session.new(size), now }
+}
+
+// The board has just been saved and opened.
+pub fn start(agency: Agency = three_homes()) -> Manager {
+  var manager = Manager {
+    ..Manager(),
+    app: App(Board(agency)),
+    now: agency.as_of,
+    file: json.encode(agency),
+  }
+
+  manager.press("")
+  manager
 }
 
 // Every save succeeds.
@@ -42,3 +58,12 @@ pub fn Manager.press(edit self, keys: Str) -> ignorable Text {
 }
 
 pub fn Manager.selection(edit self) -> Text { ui.highlighted_text(@render()).trim() }
+
+pub fn Manager.sheet(self, walker: WalkerId, day: Int) -> Text {
+  sheet.lines(@app.board(), walker, january(day)).map(line => line.text[..]).join("\n")
+}
+
+pub fn Manager.reopen(edit self, now: LocalTime) {
+  (@app, @now) = (App(Board(json.decode_saved<Agency>(@file))), now)
+  @press("")
+}

@@ -10,6 +10,11 @@ import ./styles
 pub fn show(edit app: App, proposal: Proposal, now: LocalTime) {
   ui.dialog("review", "What this means for the keys", width: styles.dialog_width, gap: 1, () => {
     (before, after, impact) = (app.agency(), proposal.board.agency, proposal.impact)
+    if proposal.change is :hand_in_keys(walker) {
+      title = "{after.walkers[walker].name} hands these keys in to the office"
+      section(title, styles.accent, impact.handed_in.map(key => after.key_name(key)))
+    }
+
     if proposal.change is :add_stops(visits, _) {
       section("New office visits", styles.accent, visits.map(visit => wording.stop(after, visit)))
     }

@@ -78,7 +78,9 @@ pub fn walkers(edit app: App, agency: Agency, now: LocalTime) {
     id => forms.walker_form(agency, id),
     id => :remove_walker(id),
   )
-  if selected is some(walker) { absence_key(edit app, :walker(walker), now) }
+  walker = selected else return
+  absence_key(edit app, :walker(walker), now)
+  if ui.is_pressed(:char('b'), help: "keys back") { app.propose(:hand_in_keys(walker), now) }
 }
 
 fn absence_key(edit app: App, who: Absentee, now: LocalTime) {

@@ -1,0 +1,170 @@
+// These hand in a walker's keys with b, on a board with three homes.
+import json
+import ./agency { Agency, DoorKey, Holder, KeyId, StopId }
+import ./app { Tab }
+import ./fixtures {
+  ana, anas_monday, approved, at_time, away, ben, bens_monday, cleo, cleos_monday, lind_key, milo,
+  okafor, okafor_key, pip, rex, three_homes, visit,
+}
+import ./manager { Manager, escape, page_down, start }
+
+const bens_visit = StopId(6)
+
+// It's early on Friday 8 January. Ana has the keys for Rex and Pip, and Ben has Milo's. He visits
+// the office at noon, and they meet at the Heath from 13:30.
+fn ticket_board() -> Agency {
+  var agency = three_homes()
+  agency.stops.retain((id, _) => id != cleos_monday)
+  agency.stops[anas_monday].dogs = [rex, pip]
+  agency.stops[bens_monday].dogs = [milo]
+  agency.stops[bens_visit] = visit(ben, :friday, "12:00")
+  agency.keys[lind_key].holder = :walker(ana)
+  agency
+}
+
+const on_ana = "{Tab.walkers.key}"
+const on_cleo = "{Tab.walkers.key}jj"
+
+// The lines of the dialog that's open, without the blank ones.
+fn dialog(screen: Str) -> List<Text> {
+  screen.lines()
+    .filter_map(line => line.split_text("│").get(1).map(inside => "{inside.trim()}"))
+    .filter(line => not line.is_empty())
+}
+
+// As in "Lind key 1 Ana 0", with the number of handovers to come.
+fn Manager.keys_tab(edit self) -> List<Text> {
+  rows = @press("{Tab.keys.key}").lines()[2..][..@app.agency().keys.size].map(row => "{row}")
+  rows.map(row => row.words().list().join(" "))
+}
+
+const as_at_first: List<Text> = ["Lind key 1 Ana 0", "Novak key 1 Ben 0", "Okafor key 1 Ana 0"]
+
+test "a walker's keys go to the office, and are traced back for her walks" {
+  var manager = start(ticket_board())
+  expect manager.press(on_ana).contains("b keys back")
+  expect dialog(manager.press("b")) == [
+    "Ana hands these keys in to the office",
+    "Lind key 1",
+    "Okafor key 1",
+    "New handovers",
+    "Fri 8 Jan 12:00  Okafor key 1: the office → Ben",
+    "Fri 8 Jan 12:00  Lind key 1: the office → Ben",
+    "Fri 8 Jan 13:30  Okafor key 1: Ben → Ana at Heath",
+    "Fri 8 Jan 13:30  Lind key 1: Ben → Ana at Heath",
+    "enter go ahead  escape go back",
+  ]
+  expect manager.press("\r").contains("Saved.")
+  if each(false, true) { manager.reopen(manager.now) }
+
+  expect manager.keys_tab()
+    == ["Lind key 1 the office 2", "Novak key 1 Ben 0", "Okafor key 1 the office 2"]
+  expect manager.sheet(ana, 8).contains("Start with: no keys\n")
+  expect manager.sheet(ana, 8).ends_with("Finish with: Lind key 1, Okafor key 1")
+  expect approved(manager.app.board()).keys().map(pickup => pickup.dog) == [rex, pip, milo]
+}
+
+test "going back changes nothing, and one undo gives her all the keys again" {
+  var manager = start(ticket_board())
+  manager.press("{on_ana}b{escape}")
+  expect manager.keys_tab() == as_at_first and manager.file == json.encode(ticket_board())
+
+  expect manager.press("{on_ana}b\r").contains("Saved.")
+  expect manager.press("u").contains("Handovers called off")
+  expect manager.press("\r").contains("Undone.")
+  expect manager.keys_tab() == as_at_first and manager.file == json.encode(ticket_board())
+}
+
+test "the review warns of pickups that the keys can't get back for, and f finds a visit" {
+  var agency = ticket_board()
+  agency.stops.retain((id, _) => id != bens_visit)
+  var manager = start(agency)
+  expect dialog(manager.press("{on_ana}b"))[3..6] == [
+    "Not approved, because no key can get there",
+    "Mon 11 Jan 09:00  Rex with Ana",
+    "Mon 11 Jan 09:00  Pip with Ana",
+  ]
+  manager.press("\r")
+  expect manager.app.agency().stops == agency.stops
+
+  manager.press("{Tab.board.key}lllj")
+  expect manager.selection() == "✗ Rex"
+  expect dialog(manager.press("f"))[..5] == [
+    "New office visits",
+    "Mon 11 Jan 08:45  Ana",
+    "Now approved",
+    "Mon 11 Jan 09:00  Rex with Ana",
+    "Mon 11 Jan 09:00  Pip with Ana",
+  ]
+  expect manager.press("\r").contains("Saved.") and manager.app.board().stranded().is_empty()
+}
+
+test "a walker with no keys has nothing to review, save or undo" {
+  var manager = start(ticket_board())
+  screen = manager.press("{on_cleo}b")
+  expect screen.contains("Cleo has no keys.") and dialog(screen).is_empty()
+  expect manager.file == json.encode(ticket_board())
+  expect manager.press("u").contains("There's nothing to undo.")
+}
+
+test "a spare key is reviewed too, and its walker can then be removed" {
+  var agency = ticket_board()
+  agency.keys[KeyId(4)] = DoorKey { home: okafor, number: 2, holder: :walker(cleo) }
+  var manager = start(agency)
+  expect manager.press("{on_cleo}x").contains("Cleo still has Okafor key 2.")
+  expect dialog(manager.press("b"))
+    == ["Cleo hands these keys in to the office", "Okafor key 2", "enter go ahead  escape go back"]
+  manager.press("\r")
+  expect manager.keys_tab() == as_at_first + ["Okafor key 2 the office 0"]
+  expect manager.press("{on_cleo}x").contains("Saved.")
+  expect not manager.app.agency().walkers.has(cleo)
+}
+
+test "the keys of a walker who's away are handed in, so that another can cover for her" {
+  var manager = start(Agency { ..ticket_board(), as_of: at_time(11, "7:00") })
+  expect manager.press("{on_ana}va2027-01-11\t2027-01-11\r\r").contains("Saved.")
+  manager.press("{escape}{Tab.board.key}dj {page_down} \r")
+  expect manager.selection() == "*✗ Rex"
+
+  expect manager.press("{on_ana}b\r").contains("Saved.")
+  expect dialog(manager.press("{Tab.board.key}f"))[..4] == [
+    "New office visits, for these dates only",
+    "Mon 11 Jan 08:45  Ben",
+    "Now approved",
+    "Mon 11 Jan 09:00  Rex with Ben",
+  ]
+  manager.press("\r")
+  expect manager.selection() == "*⇄ Rex"
+  expect manager.app.board().calendar.uncovered.map(pickup => pickup.dog) == [pip]
+  expect manager.sheet(ana, 11) == "Ana, Mon 11 Jan, from 07:00\nStart with: no keys\n\nAway"
+}
+
+test "keys that are handed in during a walk no longer approve it" {
+  var manager = start(Agency { ..ticket_board(), as_of: at_time(11, "9:45") })
+  expect dialog(manager.press("{on_ana}b"))[3..6] == [
+    "Not approved, because no key can get there",
+    "Mon 11 Jan 09:00  Rex with Ana",
+    "Mon 11 Jan 09:00  Pip with Ana",
+  ]
+  manager.press("\r")
+  expect approved(manager.app.board()).keys().map(pickup => pickup.dog) == [milo]
+}
+
+test "a ring of keys that outgrows the screen is reviewed by scrolling" {
+  var agency = ticket_board()
+  for number in 2..=30 {
+    agency.keys[KeyId(10 + number)] = DoorKey { home: okafor, number, holder: :walker(ana) }
+  }
+
+  var manager = start(agency)
+  expect manager.press("{on_ana}b").contains("Ana hands these keys in")
+  expect manager.press(page_down.repeat(2)).contains("Lind key 1: Ben → Ana at Heath")
+  manager.press("\r")
+  expect manager.app.agency().keys.count((_, key) => key.holder == :office) == 31
+}
+
+test "b does nothing when there are no walkers" {
+  var manager = start(Agency { as_of: at_time(8, "7:00") })
+  screen = manager.press("{Tab.walkers.key}")
+  expect manager.press("b") == screen and not screen.contains("keys back")
+}
