@@ -102,7 +102,7 @@ pub fn Desk.propose(edit self, take change: Change, now: LocalTime, answers: Ans
   claim if succeeds { @leaves_out_only([], now) }
 
   board = changes.applied(@board, change, now, answers)
-  at_stake = @unanswered(board, now, answers)
+  at_stake = @unanswered(board, now, answers) + @in_doubt(change, now, answers)
   if not at_stake.is_empty() {
     var list = CheckIn(@board, now, answers)
     list.moves.retain(
@@ -135,6 +135,14 @@ fn Desk.unanswered(self, next: Board, now: LocalTime, answers: Answers) -> List<
   @board.passed(now.instant()).filter(move => {
     is_kept = next.trails.get(move.key) is some(trail) and trail.handovers.has(move.handover)
     not is_kept and not answers.has(move)
+  })
+}
+
+// A hand-in also waits for the handovers that may have changed which keys its walker has.
+fn Desk.in_doubt(self, change: Change, now: LocalTime, answers: Answers) -> List<KeyMove> {
+  :hand_in_keys(walker) = change else return []
+  @board.passed(now.instant()).filter(move => {
+    [move.handover.from, move.handover.to].has(:walker(walker)) and not answers.has(move)
   })
 }
 
@@ -193,8 +201,8 @@ pub fn Desk.answer(edit self, now: LocalTime) {
 }
 
 // If the review was left open so long that it counts on a handover that's now past, calls one off,
-// leaves out a dog that has since been collected, or changes a stop that's over, the change is
-// worked out again instead.
+// leaves out a dog that has since been collected or a key that may have been received, or changes a
+// stop that's over, the change is worked out again instead.
 pub fn Desk.accept(edit self, now: LocalTime) {
   claim if old @stage is :reviewing(reviewed) { @goes_by(reviewed.answers, now) }
   claim if succeeds { @marks_untold(now) }
@@ -211,6 +219,7 @@ pub fn Desk.accept(edit self, now: LocalTime) {
       return
     }
   } else if has_question
+      or not @in_doubt(change, now, answers).is_empty()
       or @board.has_overdue(now.instant(), answers)
       or proposal.board.has_overdue(now.instant())
       or @is_too_late_for(proposal, now)

@@ -168,3 +168,86 @@ test "b does nothing when there are no walkers" {
   screen = manager.press("{Tab.walkers.key}")
   expect manager.press("b") == screen and not screen.contains("keys back")
 }
+
+const question = "Which handovers happened?"
+
+// Ana has handed her keys in, and Ben has fetched them. They're together from 13:30 to 14:30.
+fn with_keys_on_their_way_back(clock: Str) -> Manager {
+  var manager = start(ticket_board())
+  manager.press("{on_ana}b\r")
+  manager.now = at_time(8, "12:30")
+  manager.press("c\r")
+  manager.now = at_time(8, clock)
+  manager.press("")
+  manager
+}
+
+fn Manager.holders(self) -> List<Holder> {
+  [lind_key, KeyId(3), okafor_key].map(key => @app.agency().keys[key].holder)
+}
+
+test "a key that the walker has just been given is handed in too, and undo gives it back to her" {
+  var manager = with_keys_on_their_way_back("13:45")
+  expect manager.press("b").contains("[ ] Fri 8 Jan 13:30  Okafor key 1: Ben → Ana at Heath")
+  expect dialog(manager.press(" \r"))[..3] == [
+    "Ana hands these keys in to the office",
+    "Okafor key 1",
+    "Not approved, because no key can get there",
+  ]
+  manager.press("\r")
+  expect manager.holders() == [:walker(ben), :walker(ben), :office]
+  expect manager.app.agency().keys[okafor_key].received_at is none
+
+  expect manager.press("u\r").contains("Undone.")
+  expect manager.holders() == [:walker(ben), :walker(ben), :walker(ana)]
+  expect manager.app.agency().keys[okafor_key].received_at == at_time(8, "13:30").instant()
+}
+
+test "she's only said to have no keys once those handovers are answered, and nothing is saved" {
+  var manager = with_keys_on_their_way_back("13:45")
+  saved = copy manager.file
+  expect manager.press("b").contains(question)
+  expect manager.press("\r").contains("Ana has no keys.") and manager.file == saved
+  expect manager.press("b").contains(question)
+}
+
+test "a key that the walker has just passed on isn't handed in" {
+  var manager = with_keys_on_their_way_back("13:45")
+  expect manager.press("jb").contains(question)
+  expect dialog(manager.press(" \r"))[..3]
+    == ["Ben hands these keys in to the office", "Lind key 1", "Novak key 1"]
+  manager.press("\r")
+  expect manager.holders() == [:office, :office, :walker(ana)]
+}
+
+test "other walkers' handovers aren't asked about" {
+  var manager = with_keys_on_their_way_back("13:45")
+  expect manager.press("jjb").contains("Cleo has no keys.")
+}
+
+test "keys that may have reached the walker while the review was open are asked about" {
+  var agency = copy with_keys_on_their_way_back("13:30").app.agency()
+  agency.keys[okafor_key].holder = :walker(ana)
+  var manager = start(agency)
+  expect dialog(manager.press("{on_ana}b"))[1] == "Okafor key 1"
+
+  manager.now = at_time(8, "13:31")
+  expect manager.press("\r").contains("[ ] Fri 8 Jan 13:30  Lind key 1: Ben → Ana at Heath")
+  expect dialog(manager.press(" \r"))[1..3] == ["Lind key 1", "Okafor key 1"]
+  manager.press("\r")
+  expect manager.holders() == [:office, :walker(ben), :office]
+}
+
+test "once a handover's meeting is over, the keys have to be checked in first" {
+  var manager = with_keys_on_their_way_back("14:30")
+  expect manager.press(each("b", "jb")).contains("Check the keys in first.")
+}
+
+test "undo leaves a key that has been fetched since, and gives the walker the rest" {
+  var manager = start(ticket_board())
+  manager.press("{on_ana}b\r")
+  manager.now = at_time(8, "12:05")
+  expect manager.press("u").contains("[ ] Fri 8 Jan 12:00  Okafor key 1: the office → Ben")
+  expect manager.press(" \r\r").contains("Undone.")
+  expect manager.holders() == [:walker(ana), :walker(ben), :walker(ben)]
+}
