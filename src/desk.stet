@@ -112,16 +112,10 @@ pub fn Desk.propose(edit self, take change: Change, now: LocalTime, answers: Ans
     return
   }
 
-  var impact = Impact(@board, board, changes.confirmed(answers), change.is_dated())
+  handed_in = @handed_in(change, answers)
+  var impact = Impact(@board, board, changes.confirmed(answers), change.is_dated(), handed_in)
   if change is :by_date(:reset(date)) {
     impact.left_as_set = set_dates.linked_to(@board.agency, date)
-  }
-
-  if change is :hand_in_keys(walker) {
-    impact.handed_in = @board.keys_with(walker, answers)
-    if impact.handed_in.is_empty() {
-      fail Refusal { reason: "{@board.agency.walkers[walker].name} has no keys." }
-    }
   }
 
   proposal = Frozen.of(Proposal { change, answers, board, impact })
@@ -144,6 +138,17 @@ fn Desk.in_doubt(self, change: Change, now: LocalTime, answers: Answers) -> List
   @board.passed(now.instant()).filter(move => {
     [move.handover.from, move.handover.to].has(:walker(walker)) and not answers.has(move)
   })
+}
+
+// The keys that a change hands in. A hand-in has to have some.
+fn Desk.handed_in(self, change: Change, answers: Answers) -> List<KeyId> {
+  :hand_in_keys(walker) = change else return []
+  keys = @board.keys_with(walker, answers)
+  if keys.is_empty() {
+    fail Refusal { reason: "{@board.agency.walkers[walker].name} has no keys." }
+  }
+
+  keys
 }
 
 pub fn Desk.propose_undo(edit self, now: LocalTime) {

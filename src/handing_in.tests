@@ -251,3 +251,10 @@ test "undo leaves a key that has been fetched since, and gives the walker the re
   expect manager.press(" \r\r").contains("Undone.")
   expect manager.holders() == [:walker(ana), :walker(ben), :walker(ben)]
 }
+
+test "a key that's handed in at the visit where it was fetched is a new handover to fetch again" {
+  var manager = start(ticket_board())
+  manager.press("{on_ana}b\r")
+  manager.now = at_time(8, "12:05")
+  expect manager.press("jb \r").contains("Fri 8 Jan 12:05  Okafor key 1: the office → Ben")
+}

@@ -24,7 +24,7 @@ pub data Impact {
   // The dates that stay changed for the same dogs or stops as one that's put back.
   left_as_set: List<Date> = [],
   // The keys that a walker hands in.
-  handed_in: List<KeyId> = [],
+  handed_in: List<KeyId>,
 }
 
 // What a pickup is known by from one board to the next. A usual one has no date, so that it's still
@@ -66,6 +66,7 @@ pub fn Impact.new(
   after: Board,
   happened: [KeyMove] = [],
   is_dated: Bool = false,
+  handed_in: [KeyId] = [],
 ) -> Impact {
   claim lists_dogs_left_out(result.interrupted, before, after.calendar, after.agency.now())
 
@@ -74,6 +75,9 @@ pub fn Impact.new(
   approved = Map.of(after.approved.keys(), pickup => (identity(after, pickup), pickup))
   was_uncovered = Set.of(before.calendar.uncovered)
   now = after.agency.now()
+
+  // A key that's handed in may have to be fetched again, at the very meeting where it just was.
+  made_in_vain = happened.filter(move => handed_in.has(move.key))
   Impact {
     stranded: stranded.filter(pickup => is_dated or after.week_before(pickup) is none),
     stranded_later: if is_dated { [] } else { with_no_way_back(after, stranded) },
@@ -84,11 +88,12 @@ pub fn Impact.new(
     rescued: was_stranded.keys().filter_map(known => {
       if is_dated or known.weeks_ahead == 0 { approved.get(known) } else { none }
     }),
-    added: moves_only_in(after, before, is_dated),
+    added: moves_only_in(after, before, is_dated, ignoring: made_in_vain),
     canceled: moves_only_in(before, after, is_dated)
       .filter(move => { move.handover.until > now and not happened.has(move) }),
     interrupted: dogs_left_out(before, after.calendar, now),
     held_back: set_dates.held_back(before.agency, after.agency),
+    handed_in: copy handed_in,
   }
 }
 
@@ -152,11 +157,18 @@ pub fn Impact.needs_review(self) -> Bool {
 }
 
 // A handover isn't new just because it has come within seven days, so all of `other` is searched.
-fn moves_only_in(board: Board, other: Board, is_dated: Bool) -> List<KeyMove> {
+fn moves_only_in(
+  board: Board,
+  other: Board,
+  is_dated: Bool,
+  ignoring: [KeyMove] = [],
+) -> List<KeyMove> {
   moves = if is_dated { board.passed(board.calendar.horizon) } else { board.key_moves() }
   moves.filter(move => {
     trail = other.trails.get(move.key) else return true
-    not trail.handovers.any(handover => is_same_handover(handover, move.handover))
+    not trail.handovers.any(handover => {
+      is_same_handover(handover, move.handover) and not ignoring.has(KeyMove { ..move, handover })
+    })
   })
 }
 
