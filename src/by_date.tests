@@ -373,7 +373,7 @@ test "no keys or waits on a board with changed dates cause a panic, or a stuck b
   var rng = random.new(seed), manager = start(any_dated_board(seed).agency)
   manager.press("d")
   keys = "hjjkllnnd[]   rxfu\r\r\r2111".chars.map(key => "{key}")
-    + ["a\r", "e\r", "c\r", "w9:05\r", "4vx", "6vx", escape, escape, page_down]
+    + ["a\r", "e\r", "c\r", "w9:05\r", "4vx", "6vx", "6b", escape, escape, page_down]
   for _ in 0..40 {
     if rng.below(6) == 0 {
       manager.now =

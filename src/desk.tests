@@ -1,6 +1,6 @@
 import json
 import random
-import ./agency { Agency, DoorKey, Holder, KeyId, KeyMove, Stop, StopId }
+import ./agency { Agency, DoorKey, Holder, KeyId, KeyMove, Stop, StopId, WalkerId }
 import ./board { Pickup }
 import ./check_in { CheckIn }
 import ./fixtures {
@@ -430,18 +430,69 @@ fn Morning.take_a_step(edit self) {
   @untold.retain((move, _) => not proposal.answers.has(move))
 }
 
+fn Morning.expect_keys_accounted_for(self) {
+  listed = CheckIn(@desk.board, @now).moves.map(due => due.move)
+  expect @untold.all((move, _) => listed.has(move))
+
+  for id, key in @desk.board.agency.keys {
+    last = listed.last_where(move => move.key == id and @untold.get(move) == true)
+    expect @pockets[id] == (last?.handover.to else key.holder)
+  }
+}
+
 test "a key is where the board says, or has left by handovers that the check-in lists" (seed: u32) {
   set_time_limit(120s)
   var morning = Morning(seed)
   while morning.now.minute < on(:monday, "9:30").minute {
     morning.take_a_step()
-    board = morning.desk.board
-    listed = CheckIn(board, morning.now).moves.map(due => due.move)
-    expect morning.untold.all((move, _) => listed.has(move))
+    morning.expect_keys_accounted_for()
+  }
+}
 
-    for id, key in board.agency.keys {
-      last = listed.last_where(move => move.key == id and morning.untold.get(move) == true)
-      expect morning.pockets[id] == (last?.handover.to else key.holder)
+// The walker's pockets are emptied as the hand-in is saved. Minutes pass at each dialog.
+fn Morning.hand_in(edit self, walker: WalkerId) {
+  @desk.propose(:hand_in_keys(walker), @now)
+  while @desk.stage is not :saving(_) {
+    @wait(@rng.below(4))
+    if copy @desk.stage is :asking(question) {
+      var list = copy question.list
+      @tell_the_truth(edit list)
+      @desk.fill_in(list)
+      @desk.answer(@now)
+    } else {
+      @desk.accept(@now)
     }
+  }
+
+  :saving(proposal) = copy @desk.stage else panic("the loop has ended")
+  expect Set.of(proposal.impact.handed_in) == Set.of(@keys_of(walker))
+  for key in @keys_of(walker) { @pockets[key] = :office }
+  @desk.finish_saving()
+  @untold.retain((move, _) => not proposal.answers.has(move))
+}
+
+fn Morning.keys_of(self, walker: WalkerId) -> List<KeyId> {
+  @pockets.keys().filter(key => @pockets[key] == :walker(walker))
+}
+
+test "a hand-in takes just the keys that are really in the walker's pocket" (seed: u32) {
+  set_time_limit(120s)
+  var morning = Morning(seed)
+  while morning.now.minute < on(:monday, "9:30").minute {
+    morning.take_a_step()
+    if morning.desk.stage is not :idle or morning.rng.below(4) > 0 { continue }
+
+    walker = [ana, ben, cleo][morning.rng.below(3)]
+    morning.hand_in(walker) catch refusal {
+      expect refusal.reason == changes.check_in_first or morning.keys_of(walker).is_empty()
+      continue
+    }
+
+    expect morning.desk.board.agency.keys.all((_, key) => key.holder != :walker(walker))
+    morning.expect_keys_accounted_for()
+
+    // A restart rules out an undo, which would put no key back in a real pocket.
+    morning.file = json.encode(morning.desk.board.agency)
+    morning.desk = Desk(Board(json.decode_saved<Agency>(morning.file)))
   }
 }

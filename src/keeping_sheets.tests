@@ -12,7 +12,7 @@ import ./desk { Desk }
 import ./fixtures { approved, lind, okafor }
 import ./full_search { Promises, search }
 import ./generated {
-  any_absence, any_board, any_date_change, any_dated_board, homes, minutes_after,
+  any_absence, any_board, any_date_change, any_dated_board, homes, minutes_after, pick,
 }
 import ./week { Instant, LocalTime, Period, minutes_per_day, minutes_per_week }
 
@@ -203,6 +203,36 @@ test "so does the undo of a dated change or an absence" (seed: u32) {
   }
 
   expect desk.board.calendar.days == before.calendar.days
+  if not before.passed(now.instant()).is_empty() { return }
+  expect desk.board.key_moves() == before.key_moves() and approved(desk.board) == approved(before)
+}
+
+test "a hand-in approves as much as editing each key would, and its undo puts all back" (
+  seed: u32,
+) {
+  set_time_limit(120s)
+  var rng = random.new(seed), desk = Desk(any_dated_board(seed))
+  (before, now) = (copy desk.board, desk.board.agency.as_of)
+  holders = before.agency.keys.values().map(key => key.holder).filter(holder => holder != :office)
+  if holders.is_empty() { return }
+  :walker(walker) = pick(edit rng, holders) else panic("the office was left out")
+
+  var one_by_one = copy before
+  for id, key in before.agency.keys {
+    if key.holder != :walker(walker) { continue }
+    one_by_one = Frozen.of(changes.applied(one_by_one, :set_key(id, key.home, :office), now))
+  }
+
+  desk.propose(:hand_in_keys(walker), now)
+  desk.go_ahead(now)
+  after = copy desk.board
+  expect after.agency.keys == one_by_one.agency.keys and after.stranded() == one_by_one.stranded()
+  expect after.calendar.days == before.calendar.days
+    and after.agency.absences == before.agency.absences
+
+  desk.propose_undo(now)
+  desk.go_ahead(now)
+  expect desk.board.agency.keys == before.agency.keys
   if not before.passed(now.instant()).is_empty() { return }
   expect desk.board.key_moves() == before.key_moves() and approved(desk.board) == approved(before)
 }

@@ -123,6 +123,23 @@ def test_a_large_agency_by_date():
     assert [absence["last"] for absence in agency["absences"]] == [str(last)]
 
 
+def test_a_large_ring_of_keys():
+    set_clock(3, 0)
+    agency = large_agency(walkers=30)
+    for _, key in agency["keys"][1:]:
+        key["holder"] = {"walker": 0}
+
+    agency["keys"][0][1]["holder"] = {"walker": 1}
+    with open("ring.json", "w") as file:
+        json.dump(agency, file)
+
+    started = time.monotonic()
+    run(["ring.json"], "6b\rq")
+    print(f"handing in 449 keys took {time.monotonic() - started:.1f} s")
+    holders = [key["holder"] for key in saved("ring.json", "keys")]
+    assert holders == [{"walker": 1}] + ["office"] * 449
+
+
 def set_clock(hour, minute):
     """Picks a time zone in which it's that time now."""
     utc = time.gmtime()
@@ -137,3 +154,4 @@ if __name__ == "__main__":
     test_a_large_agency()
     test_a_large_agency_during_its_office_visits()
     test_a_large_agency_by_date()
+    test_a_large_ring_of_keys()
