@@ -220,10 +220,14 @@ pub fn Agency.holders(self) -> List<Holder> {
 }
 
 pub fn Agency.keys_by_name(self) -> List<KeyId> {
+  claim every id: KeyId { result.has(id) == @keys.has(id) }
+
   by_name(@keys, key => "{@homes[key.home].owner} {key.number}")
 }
 
 fn by_name<K: Key + Copy, V>(records: Map<K, V>, name: fn(V) -> Text) -> List<K> {
+  claim every id: K { result.has(id) == records.has(id) }
+
   named = records.map((id, record) => (unicode.name_key(name(record)), id))
   named.sorted_by(entry => entry.0[..]).map(entry => entry.1)
 }

@@ -359,11 +359,16 @@ pub fn Board.last_confirmed(self, key: KeyId, answers: Answers) -> read Handover
 // Who has the key, going by the answers.
 pub fn Board.real_holder(self, key: KeyId, answers: Answers) -> Holder {
   claim @got_last(result, key, answers)
+  claim every holder: Holder {
+    if @got_last(holder, key, answers) { holder == result }
+  }
 
   @last_confirmed(key, answers)?.to else @agency.keys[key].holder
 }
 
 // The keys that a walker has, going by the answers, in the order of the Keys tab.
 pub fn Board.keys_with(self, walker: WalkerId, answers: Answers) -> List<KeyId> {
+  claim every key: KeyId { result.has(key) == @got_last(:walker(walker), key, answers) }
+
   @agency.keys_by_name().filter(key => @real_holder(key, answers) == :walker(walker))
 }

@@ -108,6 +108,14 @@ spec fn keeps_to_its_dates(before: Agency, after: Agency, change: Change) -> Boo
   }
 }
 
+// A hand-in alters no walk, office visit or absence, and neither adds a key nor loses one.
+spec fn only_moves_keys(before: Agency, after: Agency) -> Bool {
+  identical(after.stops, before.stops)
+    and identical(after.dated, before.dated)
+    and identical(after.absences, before.absences)
+    and every id: KeyId { after.keys.has(id) == before.keys.has(id) }
+}
+
 spec fn is_date_alike(before: Agency, after: Agency, date: Date) -> Bool {
   identical(after.dated.get(date), before.dated.get(date)) and every absence: Absence {
     if absence.first <= date <= absence.last {
@@ -150,6 +158,12 @@ pub fn applied(board: Board, change: Change, now: LocalTime, answers: Answers = 
   }
 
   claim if succeeds { keeps_to_its_dates(board.agency, result.agency, change) }
+  claim if succeeds and change is :hand_in_keys(_) { only_moves_keys(board.agency, result.agency) }
+
+  // No key is missed.
+  claim if succeeds and change is :hand_in_keys(walker) {
+    every _, key in result.agency.keys { key.holder != :walker(walker) }
+  }
 
   if board.has_overdue(now.instant(), answers) { fail Refusal { reason: check_in_first } }
 

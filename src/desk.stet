@@ -36,6 +36,12 @@ pub type Desk {
     changes.keeps_real_holders(@board, made.board.agency, made.change, made.answers)
       and keeps_passed(@board, made.board, made.board.agency.now(), made.answers)
   }
+  // A hand-in lists just the keys that its walker really has, and there are some.
+  claim if @stage is :reviewing(made) | :saving(made) and made.change is :hand_in_keys(walker) {
+    not made.impact.handed_in.is_empty() and every key: KeyId {
+      made.impact.handed_in.has(key) == @board.got_last(:walker(walker), key, made.answers)
+    }
+  }
   // Each handover on the sheets would still be asked about after a restart.
   claim every key, trail in @board.trails {
     every handover in trail.handovers {
@@ -86,6 +92,20 @@ spec fn Desk.leaves_out_only(self, warned: [DatedPickup], now: LocalTime) -> Boo
     or impact.lists_dogs_left_out(warned, @board, made.board.calendar, now.instant())
 }
 
+// If a hand-in is about to be saved at `now`, no key may have reached or left its walker unasked.
+spec fn Desk.knows_whose_keys(self, now: LocalTime) -> Bool {
+  :saving(made) = @stage else return true
+  :hand_in_keys(walker) = made.change else return true
+  every key, trail in @board.trails {
+    every handover in trail.handovers {
+      if handover.at < now.instant()
+          and (handover.from == :walker(walker) or handover.to == :walker(walker)) {
+        made.answers.has(KeyMove { key, handover })
+      }
+    }
+  }
+}
+
 // If a check-in is about to be saved at `now`, it marks the handovers that it plans too late.
 spec fn Desk.marks_untold(self, now: LocalTime) -> Bool {
   :saving(made) = @stage else return true
@@ -100,6 +120,9 @@ pub fn Desk.new(take board: Board) -> Desk {
 pub fn Desk.propose(edit self, take change: Change, now: LocalTime, answers: Answers = Map()) {
   claim if succeeds { @goes_by(answers, now) }
   claim if succeeds { @leaves_out_only([], now) }
+
+  // A hand-in is always reviewed, so only `accept` can pass it on to be saved.
+  claim if succeeds and @stage is :saving(made) { made.change is not :hand_in_keys(_) }
 
   board = changes.applied(@board, change, now, answers)
   at_stake = @unanswered(board, now, answers) + @in_doubt(change, now, answers)
@@ -191,6 +214,8 @@ pub fn Desk.answer(edit self, now: LocalTime) {
     @marks_untold(now)
   }
 
+  claim if succeeds and @stage is :saving(made) { made.change is not :hand_in_keys(_) }
+
   :asking(Question { change, list }) = replace(edit @stage, :idle) else panic("nothing was asked")
   answers = list.answers()
   match change {
@@ -211,6 +236,7 @@ pub fn Desk.answer(edit self, now: LocalTime) {
 pub fn Desk.accept(edit self, now: LocalTime) {
   claim if old @stage is :reviewing(reviewed) { @goes_by(reviewed.answers, now) }
   claim if succeeds { @marks_untold(now) }
+  claim if succeeds { @knows_whose_keys(now) }
   claim if succeeds and old @stage is :reviewing(reviewed) {
     @leaves_out_only(reviewed.impact.interrupted, now)
   }
