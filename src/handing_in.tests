@@ -258,3 +258,10 @@ test "a key that's handed in at the visit where it was fetched is a new handover
   manager.now = at_time(8, "12:05")
   expect manager.press("jb \r").contains("Fri 8 Jan 12:05  Okafor key 1: the office → Ben")
 }
+
+test "the help has the key, and says what it does" {
+  var manager = start(ticket_board())
+  expect manager.press("?").contains("b              keys back")
+  expect dialog(manager.press(page_down.repeat(2)))
+    .any(line => line.contains("On the Walkers tab, b"))
+}

@@ -20,6 +20,7 @@ const help = """
 
   1 to 7         switch tabs
   v              list, add and remove a dog's or a walker's absences
+  b              keys back: hand in all of a walker's keys (tab 6)
   c              check in the handovers that were due
   u              undo
   q              quit (every change is already saved)
@@ -28,7 +29,9 @@ const help = """
 
   A weekly change reaches changed dates too, but what you set for a date stands, and the review names that date. A change that would break a rule on any date is refused.
 
-  An absence has a first and a last date, typed as 2027-01-11, and includes both. A dog that's away is off its walks. A walker who's away meets nobody and keeps their keys, and their dogs need cover until you move them by date.
+  An absence has a first and a last date, typed as 2027-01-11, and includes both. A dog that's away is off its walks. A walker who's away meets nobody and keeps their keys unless you hand them in, and their dogs need cover until you move them by date.
+
+  On the Walkers tab, b records that the walker has just handed in every key that they have. It needs no office visit. The keys are traced on from the office, so the walker may get some back.
   """
 
 pub fn show(edit app: App) {
