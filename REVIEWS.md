@@ -38,3 +38,48 @@ These look deliberate, but each was tried and could hurt.
 - **A long ring of keys hides the warnings.** With 20 keys on a 24-line screen, the review shows only keys and a scroll bar. "Not approved" needs Page Down. The ticket asks for the keys first. Should the top of the review say that there are warnings?
 - **A dog can be moved onto a walk that's nearly over.** At 10:50, Rex was moved from Ana's 15:00 walk to her 09:00 one, which had left the park. He was approved with no review, and her sheet says to collect him at 09:00. Should that be warned about?
 - **Printing the sample replaces the real board's sheets** for that day, without asking, if it's run from the same folder. README.md warns of this, but its first two commands share a folder. Should each board have its own sheets?
+
+## 9 Jan 2027, at cde028c
+Five more bugs were found. None breaks a rule of SPEC.md. The code hasn't changed since the review above, so its bugs still stand.
+
+### What was tried
+All of it was in the built program, in a terminal.
+- Weekly changes on top of dated ones, one move on top of another, changes that only show in the second week, and opening the board on a later day.
+- 240 boards, each opened at five times of one day for 150 random steps. Half had a value edited or deleted by hand before each restart, mostly in their dates, absences and remembered handovers. Each file was either opened or refused with a message, and nothing panicked or hung.
+- 30 walkers and 450 dogs: check-ins after a day, a week, two weeks and seven months, each followed by changes and an undo. Each took under a second. `f` took up to 6 s where it found a fix.
+- Pasting on the board, pasting control characters into a form, a window of 1 by 1, a board whose folder is missing, and a file named sheets. Nothing went wrong, and a private board's file stayed private.
+
+### Bugs, worst first
+Unless the case says otherwise, each board is saved on Fri 8 Jan 2027 at 07:00, and it's that time. Rex lives with Okafor and Pip with Lind, and each home has one key. A walk has 30 minutes each way and an hour in the park. There are no stops but those given.
+
+**1. A weekly move takes away a dog's next walk with no review, if its new walk was brought forward and is over.**
+- Input: on Mondays at 09:00, Ana walks Pip at Heath, and Ben walks Rex at Common. Ana has the Lind key, and each has an Okafor key. By date, move Ana's walk from Mon 11 Jan to today. At 12:00, in "Every week", move Rex to Ana's walk.
+- Right answer: a review names Mon 11 Jan, since Rex now has no walk that week. README.md says that "the review names each date where that holds a weekly change back". The same move on Sat 9 Jan does name it.
+- What it did: it says "Saved." at once. Rex is on no walk on Monday, and "By date" shows him on this morning's, which he never went on.
+
+**2. A check-in doesn't warn that a missed handover leaves the next pickup without a key, if the one before had none.**
+- Input: the board is saved on Fri 1 Jan at 07:00. Ben has Rex's key, and Ana walks Rex on Mondays at 09:00 at Common. On Wednesdays at 13:00, both have a walk with no dogs at Heath. So Rex isn't approved on 4 Jan, but is on 11 Jan. Open the board on Fri 8 Jan, press `c`, and untick Wednesday's handover.
+- Right answer: the review warns that Rex isn't approved on Mon 11 Jan. README.md says that you first see "any pickup that it leaves without one". It does warn if the board was saved on Tue 5 Jan instead.
+- What it did: the review only lists a new handover on Wed 13 Jan, as if that made up for the miss. Afterward Rex shows ✗ on Monday. This is like bug 2 above, but here it's the very next pickup that's lost.
+
+**3. `r` doesn't name the other end of a dog's move, if the walk that it joined has moved too.**
+- Input: Ana has Rex's key. At 09:00 she walks him on Mondays, and has a walk with no dogs on Tuesdays. By date, move Rex from Mon 11 Jan to Tuesday's walk, and then move that walk to Wed 13 Jan. Press `r` on Monday. Or else press it on Wednesday, and then on Tuesday.
+- Right answer: a review names Wednesday in the first case, and Monday in the second. NOTES.md says that the dog is then "on both dates, or on neither", and that "a review names that other date".
+- What it did: in the first case it says "Saved." at once, and Rex is walked on both days. In the second, Wednesday's review names only Tuesday, and Tuesday has no review. Rex is left with no walk that week.
+
+**4. A change that isn't by date adds a handover with no review, if that's more than seven days off.**
+- Input: on Mondays at 09:00, Ana walks Rex at Heath, and Ben has a walk with no dogs at Common. On Fridays at 13:00, both have one at Heath. Ana has Okafor key 1, and Ben has key 2. By date, move Rex to Ben's walk on Mon 18 Jan. Then remove key 2 on the Keys tab.
+- Right answer: a review lists the handover that this takes. README.md says that if a change affects a key, "you first see the handovers that it takes".
+- What it did: it says "Saved." at once, and that key 1 "stays where it is" for seven days. The next day, Ana's sheet for Fri 15 Jan has "Give Okafor key 1 to Ben at 13:30", still with no review or check-in. A weekly move whose first handover is on 15 Jan isn't reviewed either.
+
+**5. The board opens on the weekday of its last save, so the morning's printout is for the wrong day.**
+- Input: Ana has both keys, and walks Rex on Fridays and Pip on Saturdays. Open the board on Sat 9 Jan at 07:00, and press `2` and `p`.
+- Right answer: today's sheets, as when the board is opened on the day that it was saved. No document says so, but the day of the last save means nothing to the manager.
+- What it did: it shows the sheet for Fri 15 Jan, and writes sheets/2027-01-15.txt. The date is on the sheet, but nothing else points it out.
+
+### For the owner to decide
+These look deliberate, but each was tried and could hurt.
+- **A weekly change of time can drop or repeat today's walk.** At 12:00 on Friday, changing Friday's walk from 15:00 to 09:00 takes it off today's sheet. Changing it from 09:00 to 15:00 sends Ana to collect Rex a second time. Neither has a review. Should it warn, or start next week?
+- **Removing an empty weekly walk can cost a dog a walk.** Rex goes out with Ana at 09:00 and 15:00 on Mondays, and is taken off the first on 11 Jan. A weekly move to Ben's 15:00 walk leaves him on Ana's for that date, as its review says. Removing her walk, which now looks empty, leaves him with none that day, and has no review. NOTES.md allows the loss. Should it be refused or reviewed?
+- **While a dog is away for two weeks, a weekly move isn't checked for keys.** With Rex away from 9 to 22 Jan, moving him to a walker whom no key can ever reach says "Saved.". Should it look as far as his first walk back?
+- **Two walkers can have names that look the same.** "Ana" followed by a zero-width space, as a paste may have, is accepted beside "Ana". Should invisible characters be ignored?
