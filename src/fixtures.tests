@@ -126,6 +126,15 @@ pub fn three_homes() -> Agency {
   Agency { ..agency, as_of: at_time(8, "7:00"), feuds: [] }
 }
 
+// The same morning, with only these stops. Rex lives with Okafor and Pip with Lind, and Ana has the
+// one key to each.
+pub fn two_homes(stops: [Stop]) -> Agency {
+  var agency = Agency { ..agency_with(stops), as_of: at_time(8, "7:00"), feuds: [] }
+  agency.dogs[pip].home = lind
+  agency.keys[lind_key].holder = :walker(ana)
+  agency
+}
+
 pub fn outing_on(day: Int, stop: StopId) -> Outing { Outing { date: january(day), stop } }
 
 pub fn pickup_on(day: Int, stop: StopId, dog: DogId) -> DatedPickup {
