@@ -118,6 +118,22 @@ test "a window doesn't print sheets from a board that another has changed" with 
   })
 }
 
+test "a board from another day prints today's sheets, whether it's opened or loaded again"
+    with scenarios {
+  scenarios.run(main, autostart: false, () => {
+    today = time.date(Clock.now())
+    as_of = LocalTime { date: week.days_after(today, each(-1, 3)), minute: 7 * 60 }
+    agency = agency_with([walk(ana, :monday, "13:00", heath, [rex])])
+    running = if each(false, true) { some(start_sample()) } else { none }
+    write_file("dogwalks.json", json.encode(Agency { ..agency, as_of }))
+    if running is some(window) { press(window, "2p", "changed elsewhere") }
+
+    program = running else start_sample()
+    press(program, "c\r", "Saved.")
+    press(program, "2p", "sheets/{today}.txt")
+  })
+}
+
 test "a handover whose time has passed is asked about after a save and a kill" with scenarios {
   scenarios.run(main, autostart: false, () => {
     agency = agency_with([

@@ -1,7 +1,10 @@
-// These open a board on a later day than it was saved.
+// These open a board on another day than it was saved.
+import random
 import ./app { Tab }
 import ./fixtures { ana, at_time, ben, heath, january, pip, rex, two_homes, walk }
+import ./generated { any_dated_board, minutes_after }
 import ./manager { start }
+import ./week
 
 const print = "{Tab.sheets.key}p"
 
@@ -29,4 +32,14 @@ test "Friday's board opens on Saturday's sheets, even if a handover has to be ch
   screen = manager.press(print)
   expect screen.contains("Ana, Sat 9 Jan") and screen.contains("Collect Pip")
   expect manager.app.printout == january(9)
+}
+
+test "whenever a board was saved, it opens on today's sheets" (seed: u32) {
+  set_time_limit(120s)
+  var rng = random.new(seed), manager = start(any_dated_board(seed).agency)
+  manager.reopen(minutes_after(manager.now, rng.below(4 * week.minutes_per_week)))
+  if manager.app.needs_check_in() { manager.press("c\r") }
+  if manager.app.desk.stage is :reviewing(_) { manager.press("\r") }
+  manager.press(print)
+  expect manager.app.printout == manager.now.date
 }
