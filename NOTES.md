@@ -62,6 +62,7 @@ None.
 - A change only asks about the keys that it affects. The answer is saved with the change, so going back from the review drops both, and the handover is asked about again.
 - An answer still counts if its meeting ends before the change is accepted.
 - Undo goes back to the start of the session, but not past a handover that the manager said had happened. Undoing an edit or a hand-in doesn't move a key that has been handed on since, though the hand-in's other keys go back to the walker. Undo brings back the sheets that the change altered, if none of their handovers has been missed.
+- A board that's loaded again, after another window changed it, opens on today too. One that's left open overnight keeps its cursor on the same day of the week.
 - There are only sheets for seven days. From the second seven dates, the Sheets tab opens on that day of the first.
 - Today's sheet leaves out the stops that are over. A sheet warns of an incompatible dog in the same park, and none is printed while a check-in is needed.
 - Boards that are run from one folder share their sheets folder.

@@ -53,8 +53,9 @@ pub data App {
   last_tick: LocalTime,
 }
 
-pub fn App.new(take board: Board) -> App {
-  cursor = Cursor { day: week.day_of(board.agency.now()) }
+// The cursor starts on today, however long ago the board was saved.
+pub fn App.new(take board: Board, now: LocalTime) -> App {
+  cursor = Cursor { day: week.weekday(now.date) }
   App { cursor, last_tick: board.agency.as_of, desk: Desk(board) }
 }
 

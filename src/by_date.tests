@@ -238,7 +238,7 @@ test "dated changes lapse, but a late check-in still lists their handovers" {
   expect screen.contains("[ ] Mon 18 Jan 08:45  Okafor key 1: the office → Ana")
   expect manager.press("jj \r").contains("Saved.") and manager.key_holder() == :walker(ana)
   expect not manager.press("d").contains("*") and not manager.press("]").contains("*")
-  expect manager.press("[lllj").contains("Mon 25 Jan 09:00  Rex with Ana")
+  expect manager.press("[hj").contains("Mon 25 Jan 09:00  Rex with Ana")
     and manager.selection() == "✓ Rex"
 }
 

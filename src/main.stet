@@ -45,7 +45,7 @@ fn first_board(wants_sample: Bool, now: LocalTime) -> Board {
   if wants_sample { sample.board_at(now) } else { changes.checked(Agency { as_of: now }) }
 }
 
-fn save_change(edit state: State) {
+fn save_change(edit state: State, now: LocalTime) {
   // The board that's about to be shown is the one that has just been saved.
   claim before Desk.finish_saving(desk) {
     last BoardFile.save(_, saved) returned _
@@ -57,7 +57,7 @@ fn save_change(edit state: State) {
   state.file.save(proposal.board) catch e {
     state.app.desk.discard()
     return if e.reason is :changed {
-      reload(edit state)
+      reload(edit state, now)
     } else {
       state.app.complain("Not saved: {e}")
     }
@@ -66,20 +66,20 @@ fn save_change(edit state: State) {
   state.app.finish_saving(proposal.change)
 }
 
-fn reload(edit state: State) {
+fn reload(edit state: State, now: LocalTime) {
   (file, saved) = storage.open(state.file.path) catch e {
     return state.app.complain("Not saved. The file has changed, and can't be read: {e.reason}")
   }
 
   state.file = file
-  if saved is some(board) { state.app = App(board) }
+  if saved is some(board) { state.app = App(board, now) }
   state.app.complain("Not saved, as the file was changed elsewhere. Look again, and then retry.")
 }
 
-fn write_printout(edit state: State) {
+fn write_printout(edit state: State, now: LocalTime) {
   date = state.app.printout.take() else return
   {
-    if state.file.has_changed() { return reload(edit state) }
+    if state.file.has_changed() { return reload(edit state, now) }
     io.make_folders("sheets")
     io.save("sheets/{date}.txt", sheet.printout(state.app.board(), date))
   } catch e {
@@ -93,9 +93,10 @@ fn run_on_screen(edit state: State, local_zone: Zone) -> ui.Ending {
   (ending, received) = terminal.full_screen(time_to_stop, screen => with ScreenIo = screen.io() {
     options = ui.Options { uses_alt: false, uses_mouse: false }
     ui.run(edit state, options, (edit draft, edit provider) => with ui.View = edit provider {
-      view.show(edit draft.app, local_now(local_zone))
-      save_change(edit draft)
-      write_printout(edit draft)
+      now = local_now(local_zone)
+      view.show(edit draft.app, now)
+      save_change(edit draft, now)
+      write_printout(edit draft, now)
     })
   })
 
@@ -112,11 +113,12 @@ fn main() -> u8 {
     return io.report(1, "dogwalks: can't read the board: {system.unquoted_line(e.reason)}")
   }
 
-  board = (saved else first_board(options.sample, local_now(local_zone))) catch refusal {
+  now = local_now(local_zone)
+  board = (saved else first_board(options.sample, now)) catch refusal {
     panic("a first board follows the rules: {refusal.reason}")
   }
 
-  var state = State { app: App(board), file }
+  var state = State { app: App(board, now), file }
   ending = run_on_screen(edit state, local_zone) catch e {
     return io.report(1, "dogwalks: can't use the terminal: {e}")
   }

@@ -24,14 +24,14 @@ pub data Manager { app: App, session: ui.Session, now: LocalTime, file: Text = "
 // It's early on Monday.
 pub fn Manager.new(size: (Int, Int) = (80, 24)) -> Manager {
   now = on(:monday, "7:00")
-  Manager { app: App(sample.board_at(now)), session: ui.Session.new(size), now }
+  Manager { app: App(sample.board_at(now), now), session: ui.Session.new(size), now }
 }
 
 // The board has just been saved and opened.
 pub fn start(agency: Agency = three_homes()) -> Manager {
   var manager = Manager {
     ..Manager(),
-    app: App(Board(agency)),
+    app: App(Board(agency), agency.as_of),
     now: agency.as_of,
     file: json.encode(agency),
   }
@@ -64,6 +64,6 @@ pub fn Manager.sheet(self, walker: WalkerId, day: Int) -> Text {
 }
 
 pub fn Manager.reopen(edit self, now: LocalTime) {
-  (@app, @now) = (App(Board(json.decode_saved<Agency>(@file))), now)
+  (@app, @now) = (App(Board(json.decode_saved<Agency>(@file)), now), now)
   @press("")
 }

@@ -113,7 +113,7 @@ test "a handover that falls due during a check-in is asked about afterward" {
 
 test "a check-in that's left open asks about a handover that it would call off unseen" {
   var manager = Manager()
-  manager.app = App(Board(back_and_forth))
+  manager.app = App(Board(back_and_forth), manager.now)
   manager.now = on(:tuesday, "9:20", weeks_later: 1)
   expect manager.press("c{down} ").contains("[ ] Thu 7 Jan 09:30  Okafor key 1: Ben → Ana")
   manager.now = on(:tuesday, "9:40", weeks_later: 1)
@@ -135,7 +135,12 @@ test "a handover that came onto the sheets after the last change is asked about 
     walk(cleo, :sunday, "9:00", heath, []),
   ])
   agency.keys[okafor_key].holder = :walker(cleo)
-  var manager = Manager { ..Manager(), app: App(Board(agency)), file: json.encode(agency) }
+  var manager = Manager {
+    ..Manager(),
+    app: App(Board(agency), agency.as_of),
+    file: json.encode(agency),
+  }
+
   for day in Day.all[..5] {
     manager.now = on(day, "7:00")
     if manager.press("").contains("Press c") { manager.press("c\r\r") }
@@ -144,8 +149,7 @@ test "a handover that came onto the sheets after the last change is asked about 
   screen = manager.press("{Tab.sheets.key}lll")
   expect screen.contains("Ana, Thu 14 Jan") and screen.contains("Give Okafor key 1 to Ben at 09:30")
 
-  manager.app = App(Board(json.decode_saved<Agency>(manager.file)))
-  manager.now = on(:friday, "7:00", weeks_later: 1)
+  manager.reopen(on(:friday, "7:00", weeks_later: 1))
   expect manager.press("c").contains("Thu 14 Jan 09:30  Okafor key 1: Ana → Ben")
 }
 
@@ -185,7 +189,7 @@ test "a dog is added to a walk, if it fits in and gets along" {
 
 test "an agency is built from nothing" {
   var manager = Manager()
-  manager.app = App(Board(Agency { as_of: manager.now }))
+  manager.app = App(Board(Agency { as_of: manager.now }), manager.now)
   expect manager.press("{Tab.dogs.key}a").contains("Add a home first.")
   manager.press("{Tab.walkers.key}aDev\r{Tab.parks.key}aQuarry\r")
   manager.press("{Tab.homes.key}aQuinn\t1 High Street\r{Tab.dogs.key}aAlfie\r")
@@ -225,8 +229,8 @@ test "sheets aren't printed from a plan that's out of date" {
 
 test "a plan from later than the clock isn't shown as today's, or printed" {
   var manager = Manager()
-  manager.app = App(Board(Agency { ..back_and_forth, as_of: on(:wednesday, "7:00") }))
   manager.now = on(:tuesday, "7:00")
+  manager.app = App(Board(Agency { ..back_and_forth, as_of: on(:wednesday, "7:00") }), manager.now)
   expect manager.press("").contains("This is the plan as of Wed 6 Jan 07:00.")
   expect manager.press("{Tab.sheets.key}p").contains("out of date") and manager.app.printout is none
   expect manager.press("c\r\r").contains("Saved.") and manager.app.agency().as_of == manager.now
@@ -303,11 +307,7 @@ fn Manager.start(agency: Agency, clock: Str) -> Manager {
   manager
 }
 
-fn Manager.restart(edit self, clock: Str) {
-  saved = json.decode_saved<Agency>(@file)
-  (@app, @now) = (App(Board(saved)), on(:friday, clock))
-  @press("")
-}
+fn Manager.restart(edit self, clock: Str) { @reopen(on(:friday, clock)) }
 
 // The program sees each minute go by.
 fn Manager.wait_until(edit self, clock: Str) {
@@ -556,7 +556,12 @@ test "a check-in after more than two weeks says that it doesn't list everything"
   (now, is_cut_short) =
     each((on(:friday, "7:00"), true), (on(:tuesday, "7:00"), false), (on(:tuesday, "7:01"), true))
   as_of = LocalTime { date: Date { year: 2026, month: 12, day: 22 }, minute: 7 * 60 }
-  var manager = Manager { ..Manager(), app: App(Board(Agency { ..back_and_forth, as_of })), now }
+  var manager = Manager {
+    ..Manager(),
+    app: App(Board(Agency { ..back_and_forth, as_of }), now),
+    now,
+  }
+
   screen = manager.press("c")
   expect screen.count("Okafor key 1:") == 4
   expect screen.contains("[x] Tue 22 Dec 09:30") and screen.contains("[ ] Thu 31 Dec 09:30")
@@ -573,7 +578,7 @@ test "any check-in that outlasts its plan says where its list stops, however lon
   fortnight = 14 * 24 * 60
   away = fortnight + [0, 1, -rng.below(fortnight), rng.below(fortnight)][rng.below(4)]
   now = minutes_after(agency.as_of, away)
-  var manager = Manager { ..Manager(), app: App(Board(agency)), now }
+  var manager = Manager { ..Manager(), app: App(Board(agency), now), now }
   manager.press("c")
 
   // It goes by when the check-in was opened.
@@ -713,7 +718,8 @@ fn with_far_walk(key_2_is_with: WalkerId) -> Manager {
   ])
   agency.walkers[dev] = Walker { name: "Dev", max_dogs: 1 }
   agency.keys[KeyId(3)] = DoorKey { home: okafor, number: 2, holder: :walker(key_2_is_with) }
-  var manager = Manager { ..Manager(), app: App(Board(agency)), now: on(:monday, "11:00") }
+  now = on(:monday, "11:00")
+  var manager = Manager { ..Manager(), app: App(Board(agency), now), now }
   expect manager.press("").contains("Press c")
   expect manager.printout(5).contains("Give Okafor key 1 to Ben at 09:30")
   manager
