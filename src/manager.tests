@@ -67,3 +67,12 @@ pub fn Manager.reopen(edit self, now: LocalTime) {
   (@app, @now) = (App(Board(json.decode_saved<Agency>(@file)), now), now)
   @press("")
 }
+
+// The lines of the review that's open, without the blank ones. Other dialogs may be behind it.
+pub fn Manager.review(edit self) -> List<Text> {
+  screen = @press("")
+  below_title = screen.cut_text("What this means for the keys").1 else return []
+  below_title.lines()
+    .filter_map(line => line.split_text("│").get(1).map(inside => "{inside.trim()}"))
+    .filter(line => not line.is_empty())
+}
