@@ -1,9 +1,14 @@
 // What a review has to warn of. Each board is saved early on Friday 8 January, unless it says so.
-import ./agency { Stop }
+import random { Rng }
+import ./agency { Absence, Absentee, Stop }
 import ./app { Tab }
-import ./fixtures { ana, ben, common, heath, rex, two_homes, walk }
+import ./board { Board }
+import ./changes { Change }
+import ./desk { Desk, Proposal }
+import ./fixtures { ana, ben, common, heath, rex, say_of_all, two_homes, walk }
+import ./generated { any_agency, any_date_change, minutes_after, pick }
 import ./manager { Manager, escape, start }
-import ./week { Day }
+import ./week { Day, LocalTime, minutes_per_week }
 
 // Ana and Ben are at the Heath from 13:30, with no dogs.
 fn meeting(day: Day) -> List<Stop> {
@@ -28,4 +33,69 @@ test "an absence that calls off the only handover for a dog's first walk back na
     "Fri 8 Jan 13:30  Okafor key 1: Ana → Ben at Heath",
     "enter go ahead  escape go back",
   ]
+}
+
+// The rest of this file draws boards and changes, and compares what's lost with what's named.
+
+// Takes a change as far as its review, or its save if it has none. Some handovers have been made.
+fn Desk.work_out(edit self, change: Change, now: LocalTime, edit rng: Rng) -> Frozen<Proposal>? {
+  @propose(change, now) catch _ { return none }
+  while copy @stage is :asking(question) {
+    var list = copy question.list
+    for edit due in list.moves { due.has_happened = rng.below(2) == 0 }
+    @fill_in(list)
+    @answer(now) catch _ { return none }
+  }
+
+  :reviewing(made) | :saving(made) = @stage else panic("it wasn't refused")
+  made
+}
+
+fn Desk.save(edit self, now: LocalTime) {
+  if @stage is :reviewing(_) { @accept(now) }
+  @finish_saving()
+}
+
+// The walkers have followed their sheets, and nobody has opened the board.
+fn a_week_on(board: Board) -> Board {
+  now = minutes_after(board.agency.as_of, minutes_per_week)
+  changes.applied(board, :check_in, now, say_of_all(board.passed(now.instant()), true))
+}
+
+// A dog is away for about two weeks, or a walker for about three.
+fn any_holiday(edit rng: Rng, board: Board) -> Absence {
+  agency = board.agency
+  walked = agency.stops.values().flat_map(stop => stop.dogs)
+  (who, days) = if rng.below(2) == 0 or walked.is_empty() {
+    (Absentee.walker(pick(edit rng, agency.walkers.keys())), 18)
+  } else {
+    (Absentee.dog(pick(edit rng, walked)), 12)
+  }
+
+  first = week.days_after(agency.as_of.date, rng.below(4))
+  Absence { who, first, last: week.days_after(first, days) }
+}
+
+test "a dated change names each walk in the third week that it turns out to cost its key" (
+  seed: u32,
+) {
+  set_time_limit(120s)
+  var rng = random.new(seed), desk = Desk(Board(any_agency(edit rng)))
+  now = desk.board.agency.as_of
+  for _ in 0..8 {
+    change: Change = if rng.below(4) == 0 {
+      :by_date(any_date_change(edit rng, desk.board.agency))
+    } else {
+      :add_absence(any_holiday(edit rng, desk.board))
+    }
+
+    made = desk.work_out(change, now, edit rng) else continue
+    (without, stranded) = (a_week_on(desk.board), a_week_on(made.board).stranded_in(1))
+    for pickup in stranded.filter(pickup => without.approved.has(pickup)) {
+      expect desk.stage is :reviewing(_) and made.impact.stranded_afterward.has(pickup)
+    }
+
+    expect made.impact.stranded_afterward.all(pickup => stranded.has(pickup))
+    desk.save(now)
+  }
 }
