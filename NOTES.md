@@ -35,7 +35,7 @@ None.
 - An absence may have begun before today. Removing a dog or a walker removes their absences.
 - In "Every week", a pickup whose walk only has another time or park next time is judged as it really is. One whose walker is away shows `!`.
 - The status line counts the pickups with no key in the next seven days. While any of the 14 dates is changed or has an absence, it adds the later ones that aren't repeats of those. In "By date", `n` goes to every one.
-- The review of a dated change or an absence lists two weeks of handovers, and the dogs that now need cover. It looks a third week ahead, to warn of a usual walk that a key can't get back for.
+- The review of a dated change or an absence lists two weeks of handovers, and the dogs that now need cover. It warns of each usual pickup in the third week that the change leaves with no key, and doesn't keep a handover for it. Such a pickup can only count on the next seven days' handovers if they're on the sheets anyway, so one that's named may still get a key once it comes within two weeks.
 - A dog that comes to need cover as the days pass is counted, but calls for no check-in. The status line counts each dog once, and adds the number of pickups if that's higher.
 - In "Every week", `f` suggests weekly visits that clash with no changed date. No visit is suggested for a walker who's away.
 - A move that no key can follow is allowed after a warning. The pickup isn't approved until a key can get there.

@@ -5,12 +5,12 @@ import ./agency {
   Absence, Agency, DogId, Handover, Holder, HomeId, KeyId, KeyMove, Need, Promise, Promises, StopId,
   WalkerId,
 }
-import ./calendar { Calendar, DatedPickup, is_walked, weeks_traced }
+import ./calendar { Calendar, DatedPickup, is_walked }
 import ./dates
 import ./rules
 import ./tracing
 import ./trail { Trail, key_is_in_one_place }
-import ./week { Instant }
+import ./week { Instant, LocalTime }
 
 // A dog that's to be collected for a walk in the usual week.
 pub data Pickup { stop: StopId, dog: DogId }
@@ -198,13 +198,24 @@ pub fn Board.week_before(self, pickup: DatedPickup) -> DatedPickup? {
   if @is_usual(pickup) and @is_usual(earlier) { earlier } else { none }
 }
 
-// The pickups that no key would reach in the week after those that a board traces.
-pub fn stranded_afterward(agency: Agency) -> List<DatedPickup> {
-  calendar = Calendar(agency, weeks_traced + 1)
+// The pickups that no key would reach in the last of these weeks, if the keys were traced so far.
+pub fn stranded_in_last(agency: Agency, weeks: Int) -> List<DatedPickup> {
+  calendar = Calendar(agency, weeks)
   approved = approve_pickups(agency, calendar, tracing.trace_keys(agency, calendar))
   calendar.pickups.filter(pickup => {
-    calendar.weeks_ahead(pickup.outing) == weeks_traced and not approved.has(pickup)
+    calendar.weeks_ahead(pickup.outing) == weeks - 1 and not approved.has(pickup)
   })
+}
+
+// The agency at a later time, if every handover until then is made as planned.
+pub fn Board.followed_until(self, later: LocalTime) -> Agency {
+  var agency = Agency { ..@agency, as_of: later, unconfirmed: [], promised: Map() }
+  for move in @passed(later.instant()) {
+    edit key = agency.keys[move.key]
+    (key.holder, key.received_at) = (move.handover.to, move.handover.at)
+  }
+
+  agency
 }
 
 // The next time that the usual week has this pickup.

@@ -2,9 +2,9 @@
 import time { Date }
 import ./agency { Agency, Handover, KeyId, KeyMove, WalkerId }
 import ./board { Board, Pickup }
-import ./calendar { Calendar, DatedPickup }
+import ./calendar { Calendar, DatedPickup, weeks_traced }
 import ./set_dates
-import ./week { Instant }
+import ./week { Instant, LocalTime }
 
 pub data Impact {
   // These are on the new board.
@@ -114,18 +114,34 @@ fn with_no_way_back(board: Board, stranded: [DatedPickup]) -> List<Pickup> {
     .filter(pickup => found.has(pickup))
 }
 
-// A change in the second week can leave a key with no way back for its usual walk in the third.
+// The usual pickups of the third week that a change leaves with no key. No handover is planned for
+// them yet, so they only count on those that the next seven days' sheets have anyway.
 fn newly_stranded_afterward(before: Board, after: Board) -> List<DatedPickup> {
-  changed = Agency { ..after.agency, promised: Map() }
-  already = Set.of(after.stranded())
-  found = board.stranded_afterward(changed).filter(pickup => {
-    changed.stops.has(pickup.outing.stop) and not already.has(pickup.days_later(-7))
-  })
+  now = after.agency.as_of
+  week_on = LocalTime { ..now, date: week.days_after(now.date, 7) }
+  found = board.stranded_in_last(after.followed_until(week_on), weeks_traced)
+    .filter(pickup => after.agency.stops.has(pickup.outing.stop))
+  anyway = stranded_among(found, before.followed_until(week_on), weeks_traced)
 
-  if found.is_empty() { return [] }
+  // The first of a walk's pickups to have no key may have had a handover still to be added for it.
+  already = Set.of(after.stranded())
+  changed = Agency { ..after.agency, promised: Map() }
   unchanged = Agency { ..changed, dated: before.agency.dated, absences: before.agency.absences }
-  anyway = Set.of(board.stranded_afterward(unchanged))
-  found.filter(pickup => not anyway.has(pickup))
+  firsts = anyway.filter(pickup => not already.has(pickup.days_later(-7)))
+  hopeless = stranded_among(firsts, changed, weeks_traced + 1)
+  var no_worse = Set.of(anyway).difference(Set.of(hopeless))
+  no_worse.extend(stranded_among(hopeless, unchanged, weeks_traced + 1))
+  found.filter(pickup => not no_worse.has(pickup))
+}
+
+// Those of `pickups` that no key would reach in the last of these weeks. Only their keys are
+// traced.
+fn stranded_among(pickups: [DatedPickup], take agency: Agency, weeks: Int) -> List<DatedPickup> {
+  if pickups.is_empty() { return [] }
+  homes = Set.of(pickups.map(pickup => agency.dogs[pickup.dog].home))
+  agency.keys.retain((_, key) => homes.has(key.home))
+  stranded = Set.of(board.stranded_in_last(agency, weeks))
+  pickups.filter(pickup => stranded.has(pickup))
 }
 
 // The approved pickups whose dog is out at `now`, but isn't with that walker in `after`.

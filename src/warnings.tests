@@ -5,7 +5,7 @@ import ./app { Tab }
 import ./board { Board }
 import ./changes { Change }
 import ./desk { Desk, Proposal }
-import ./fixtures { ana, ben, common, heath, rex, say_of_all, two_homes, walk }
+import ./fixtures { ana, away, ben, common, heath, rex, say_of_all, two_homes, walk }
 import ./generated { any_agency, any_date_change, minutes_after, pick }
 import ./manager { Manager, escape, start }
 import ./week { Day, LocalTime, minutes_per_week }
@@ -33,6 +33,17 @@ test "an absence that calls off the only handover for a dog's first walk back na
     "Fri 8 Jan 13:30  Okafor key 1: Ana → Ben at Heath",
     "enter go ahead  escape go back",
   ]
+}
+
+test "so does a change that takes away the last meeting at which its key could be passed" {
+  var agency = two_homes([walk(ben, :monday, "9:00", common, [rex])] + meeting(:wednesday))
+  agency.absences = [away(:walker(ana), 14, 31), away(:dog(rex), 9, 22)]
+  var manager = start(agency)
+  manager.press("dhhx")
+  expect manager.review().has("Mon 25 Jan  Rex on Ben's Mon 09:00 walk")
+
+  // It's only said by the change that's to blame.
+  expect manager.press("\rjx").contains("Saved.")
 }
 
 // The rest of this file draws boards and changes, and compares what's lost with what's named.
