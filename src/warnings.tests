@@ -1,11 +1,13 @@
 // What a review has to warn of. Each board is saved early on Friday 8 January, unless it says so.
 import random { Rng }
-import ./agency { Absence, Absentee, Stop }
+import ./agency { Absence, Absentee, Agency, Stop }
 import ./app { Tab }
 import ./board { Board }
 import ./changes { Change }
 import ./desk { Desk, Proposal }
-import ./fixtures { ana, away, ben, common, heath, rex, say_of_all, two_homes, walk }
+import ./fixtures {
+  ana, at_time, away, ben, common, heath, okafor_key, rex, say_of_all, two_homes, walk,
+}
 import ./generated { any_agency, any_date_change, minutes_after, pick }
 import ./manager { Manager, escape, start }
 import ./week { Day, LocalTime, minutes_per_week }
@@ -44,6 +46,36 @@ test "so does a change that takes away the last meeting at which its key could b
 
   // It's only said by the change that's to blame.
   expect manager.press("\rjx").contains("Saved.")
+}
+
+// Ben has Rex's key, and only gives it to Ana on Wednesday, which is too late for the first Monday.
+fn late_for_first_walk(as_of: LocalTime) -> Manager {
+  var agency = two_homes([walk(ana, :monday, "9:00", common, [rex])] + meeting(:wednesday))
+  agency.keys[okafor_key].holder = :walker(ben)
+  start(Agency { ..agency, as_of })
+}
+
+const no_key = "Not approved, because no key can get there"
+
+test "a check-in names the pickup that a miss costs its key, though the one before had none" {
+  var manager = late_for_first_walk(at_time(1, "7:00"))
+  manager.reopen(at_time(8, "7:00"))
+  expect manager.press("c ").contains("[ ] Wed 6 Jan 13:30")
+  manager.press("\r")
+  expect manager.review() == [
+    no_key,
+    "Mon 11 Jan 09:00  Rex with Ana",
+    "New handovers",
+    "Wed 13 Jan 13:30  Okafor key 1: Ben → Ana at Heath",
+    "enter go ahead  escape go back",
+  ]
+}
+
+test "a change names next week's pickup, though this week's has no key either" {
+  var manager = late_for_first_walk(at_time(8, "7:00"))
+  keys: Text = each("{Tab.walkers.key}jb", "hhx")
+  manager.press(keys)
+  expect manager.review().has(no_key) and manager.review().has("Mon 18 Jan 09:00  Rex with Ana")
 }
 
 // The rest of this file draws boards and changes, and compares what's lost with what's named.
