@@ -36,6 +36,10 @@ pub type Desk {
     changes.keeps_real_holders(@board, made.board.agency, made.change, made.answers)
       and keeps_passed(@board, made.board, made.board.agency.now(), made.answers)
   }
+  // Its review names each approved pickup that it takes the key from.
+  claim if @stage is :reviewing(made) | :saving(made) {
+    made.impact.names_lost_keys(@board, made.board)
+  }
   // A hand-in lists just the keys that its walker really has, and there are some.
   claim if @stage is :reviewing(made) | :saving(made) and made.change is :hand_in_keys(walker) {
     not made.impact.handed_in.is_empty() and every key: KeyId {
@@ -92,6 +96,13 @@ spec fn Desk.leaves_out_only(self, warned: [DatedPickup], now: LocalTime) -> Boo
     or impact.lists_dogs_left_out(warned, @board, made.board.calendar, now.instant())
 }
 
+// Whatever is about to be saved takes the key from no approved pickup. This is claimed of each way
+// to a save that skips the review.
+spec fn Desk.takes_no_key(self) -> Bool {
+  :saving(made) = @stage else return true
+  every pickup: DatedPickup { not impact.loses_key(@board, made.board, pickup) }
+}
+
 // If a hand-in is about to be saved at `now`, no key may have reached or left its walker unasked.
 spec fn Desk.knows_whose_keys(self, now: LocalTime) -> Bool {
   :saving(made) = @stage else return true
@@ -119,7 +130,7 @@ pub fn Desk.new(take board: Board) -> Desk {
 
 pub fn Desk.propose(edit self, take change: Change, now: LocalTime, answers: Answers = Map()) {
   claim if succeeds { @goes_by(answers, now) }
-  claim if succeeds { @leaves_out_only([], now) }
+  claim if succeeds { @leaves_out_only([], now) and @takes_no_key() }
 
   // A hand-in is always reviewed, so only `accept` can pass it on to be saved.
   claim if succeeds and @stage is :saving(made) { made.change is not :hand_in_keys(_) }
@@ -180,7 +191,7 @@ pub fn Desk.propose_undo(edit self, now: LocalTime) {
   }
 
   claim if succeeds { @goes_by(Map(), now) }
-  claim if succeeds { @leaves_out_only([], now) }
+  claim if succeeds { @leaves_out_only([], now) and @takes_no_key() }
 
   undo = @history.last() else fail Refusal { reason: "There's nothing to undo." }
   @propose(:restore(undo), now)
@@ -189,7 +200,7 @@ pub fn Desk.propose_undo(edit self, now: LocalTime) {
 // The check-in is worked out as of when it was opened, but more handovers may have passed by `now`.
 pub fn Desk.check_in(edit self, list: CheckIn, now: LocalTime) {
   claim if succeeds { @goes_by(list.answers(), now) }
-  claim if succeeds { @marks_untold(now) }
+  claim if succeeds { @marks_untold(now) and @takes_no_key() }
 
   @propose(:check_in, list.as_of, list.answers())
   if copy @stage is :saving(proposal) {
@@ -215,6 +226,7 @@ pub fn Desk.answer(edit self, now: LocalTime) {
   }
 
   claim if succeeds and @stage is :saving(made) { made.change is not :hand_in_keys(_) }
+  claim if succeeds { @takes_no_key() }
 
   :asking(Question { change, list }) = replace(edit @stage, :idle) else panic("nothing was asked")
   answers = list.answers()
@@ -304,6 +316,7 @@ pub fn Desk.finish_saving(edit self) {
 pub fn Desk.keep_time(edit self, now: LocalTime) -> Bool {
   require @stage is :idle
   claim keeps_passed(old @board, @board, now.instant(), Map())
+  claim every pickup: DatedPickup { not impact.loses_key(old @board, @board, pickup) }
 
   if @board.agency.as_of == now { return true }
   if @board.has_overdue(now.instant()) { return false }

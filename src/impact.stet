@@ -46,6 +46,24 @@ pub spec fn lists_dogs_left_out(
   }
 }
 
+// The pickup was approved, and is still to be made, but now has no key.
+pub spec fn loses_key(before: Board, after: Board, pickup: DatedPickup) -> Bool {
+  before.approved.has(pickup)
+    and after.calendar.pickups.has(pickup)
+    and not after.approved.has(pickup)
+}
+
+// Each such pickup is named by its date, or else as the second time of a weekly one.
+pub spec fn Impact.names_lost_keys(self, before: Board, after: Board) -> Bool {
+  every pickup: DatedPickup {
+    if loses_key(before, after, pickup) {
+      @stranded.has(pickup)
+        or (after.week_before(pickup) is some(earlier)
+          and (@stranded.has(earlier) or @stranded_later.has(Pickup.of(pickup))))
+    }
+  }
+}
+
 spec fn is_still_out(
   calendar: Calendar,
   pickup: DatedPickup,
@@ -69,6 +87,7 @@ pub fn Impact.new(
   handed_in: [KeyId] = [],
 ) -> Impact {
   claim lists_dogs_left_out(result.interrupted, before, after.calendar, after.agency.now())
+  claim result.names_lost_keys(before, after)
 
   was_stranded = Set.of(before.stranded().map(pickup => identity(before, pickup)))
   stranded = after.stranded().filter(pickup => not was_stranded.has(identity(after, pickup)))

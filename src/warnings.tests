@@ -2,15 +2,18 @@
 import random { Rng }
 import ./agency { Absence, Absentee, Agency, Stop }
 import ./app { Tab }
-import ./board { Board }
-import ./changes { Change }
+import ./board { Board, Pickup }
+import ./changes { Change, Refusal }
+import ./check_in { CheckIn }
 import ./desk { Desk, Proposal }
 import ./fixtures {
   ana, at_time, away, ben, common, heath, okafor_key, rex, say_of_all, two_homes, walk,
 }
-import ./generated { any_agency, any_date_change, minutes_after, pick }
+import ./generated {
+  any_absence, any_agency, any_date_change, any_dated_board, minutes_after, pick,
+}
 import ./manager { Manager, escape, start }
-import ./week { Day, LocalTime, minutes_per_week }
+import ./week { Day, LocalTime, minutes_per_day, minutes_per_week }
 
 // Ana and Ben are at the Heath from 13:30, with no dogs.
 fn meeting(day: Day) -> List<Stop> {
@@ -80,14 +83,16 @@ test "a change names next week's pickup, though this week's has no key either" {
 
 // The rest of this file draws boards and changes, and compares what's lost with what's named.
 
-// Takes a change as far as its review, or its save if it has none. Some handovers have been made.
-fn Desk.work_out(edit self, change: Change, now: LocalTime, edit rng: Rng) -> Frozen<Proposal>? {
-  @propose(change, now) catch _ { return none }
+fn with_any_ticks(take list: CheckIn, edit rng: Rng) -> CheckIn {
+  for edit due in list.moves { due.has_happened = rng.below(2) == 0 }
+  list
+}
+
+// Takes what was proposed as far as its review, or its save if it has none.
+fn Desk.answered(edit self, now: LocalTime, edit rng: Rng) -> Frozen<Proposal> {
   while copy @stage is :asking(question) {
-    var list = copy question.list
-    for edit due in list.moves { due.has_happened = rng.below(2) == 0 }
-    @fill_in(list)
-    @answer(now) catch _ { return none }
+    @fill_in(with_any_ticks(question.list, edit rng))
+    @answer(now)
   }
 
   :reviewing(made) | :saving(made) = @stage else panic("it wasn't refused")
@@ -132,7 +137,8 @@ test "a dated change names each walk in the third week that it turns out to cost
       :add_absence(any_holiday(edit rng, desk.board))
     }
 
-    made = desk.work_out(change, now, edit rng) else continue
+    desk.propose(change, now) catch _ { continue }
+    made = desk.answered(now, edit rng)
     (without, stranded) = (a_week_on(desk.board), a_week_on(made.board).stranded_in(1))
     for pickup in stranded.filter(pickup => without.approved.has(pickup)) {
       expect desk.stage is :reviewing(_) and made.impact.stranded_afterward.has(pickup)
@@ -141,4 +147,72 @@ test "a dated change names each walk in the third week that it turns out to cost
     expect made.impact.stranded_afterward.all(pickup => stranded.has(pickup))
     desk.save(now)
   }
+}
+
+// It's about what's on the board, but may well be refused. The stops stay within the rushes.
+fn any_change(edit rng: Rng, agency: Agency) -> Change {
+  ids = agency.stops.keys()
+  with_dogs = ids.filter(id => not agency.stops[id].dogs.is_empty())
+  id = pick(edit rng, if with_dogs.is_empty() or rng.below(3) == 0 { ids } else { with_dogs })
+  (stop, other, key) = (agency.stops[id], pick(edit rng, ids), pick(edit rng, agency.keys.keys()))
+  match rng.below(12) {
+    0 => :remove_stop(other)
+    1 => :set_stop(id, Stop { ..stop, day: pick(edit rng, Day.all) })
+    2 | 3 => :set_stop(id, Stop { ..stop, start: min(agency.stops[other].start, 23 * 60 + 20) })
+    4 | 5 if stop.dogs.first() is some(dog) => :move_dog(Pickup { stop: id, dog }, other, 0)
+    6 => :set_key(key, agency.keys[key].home, pick(edit rng, agency.holders()))
+    7 => :hand_in_keys(pick(edit rng, agency.walkers.keys()))
+    8 => :add_absence(any_absence(edit rng, agency))
+    else => :by_date(any_date_change(edit rng, agency))
+  }
+}
+
+// Makes changes, undoes them and checks keys in as time passes, and shows each to `inspect` with
+// the board before it and whether it's reviewed. Any handover may be missed.
+fn play(seed: u32, inspect: fn(Board, Proposal, Bool)) {
+  var rng = random.new(seed), desk = Desk(any_dated_board(seed)), now = desk.board.agency.as_of
+  for _ in 0..12 {
+    now = minutes_after(now, pick(edit rng, [0, 0, 0, 2, 5, 15, 3 * minutes_per_day]))
+    if rng.below(2) == 0 { _ = desk.keep_time(now) }
+    {
+      if desk.board.has_overdue(now.instant()) {
+        desk.check_in(with_any_ticks(CheckIn(desk.board, now), edit rng), now)
+      } else if rng.below(5) == 0 {
+        desk.propose_undo(now)
+      } else {
+        desk.propose(any_change(edit rng, desk.board.agency), now)
+      }
+
+      made = desk.answered(now, edit rng)
+      inspect(desk.board, made, desk.stage is :reviewing(_))
+      desk.save(now)
+    } catch Refusal(_) {}
+  }
+}
+
+test "a pickup that loses its approval is named, even if its walk has moved" (seed: u32) {
+  set_time_limit(120s)
+  play(seed, (before, made, is_reviewed) => {
+    (after, impact) = (made.board, made.impact)
+    named =
+      (impact.stranded + impact.uncovered).map(pickup => Pickup.of(pickup)) + impact.stranded_later
+    ahead = before.calendar.pickups.filter(pickup => {
+      before.calendar.period(pickup.outing).end > after.agency.now()
+    })
+
+    // A weekly walk that moves takes its first pickup to the first new date, and so on.
+    for pickup in after.stranded() + after.calendar.uncovered {
+      weekly = Pickup.of(pickup)
+      was = ahead.filter(other => Pickup.of(other) == weekly and before.is_usual(other))
+      is_moved_from_approved = after.is_usual(pickup) and was.any(other => {
+        weeks =
+          (before.calendar.period(other.outing).end - 1 - after.agency.now()) / minutes_per_week
+        before.approved.has(other) and weeks == after.calendar.weeks_ahead(pickup.outing)
+      })
+
+      if before.approved.has(pickup) or is_moved_from_approved {
+        expect is_reviewed and named.has(weekly)
+      }
+    }
+  })
 }
