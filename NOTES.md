@@ -20,6 +20,7 @@ None.
 14. Each of these rules holds on every date as it really is. Rules 4 to 6 hold in the usual week too.
 15. All of a walker's keys are handed in, or none is.
 16. Handing keys in alters no walk, office visit or absence.
+17. When a change or a check-in takes the key from an approved pickup on any of the 14 dates, the review warns of it, whether or not that dog's other pickups have a key. A weekly pickup that loses its key on both dates may be named once.
 
 ## Other rules
 - A move in "Every week" stays until it's moved back. One in "By date" lapses with its date, and an absence after its last date.

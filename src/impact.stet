@@ -53,15 +53,17 @@ pub spec fn loses_key(before: Board, after: Board, pickup: DatedPickup) -> Bool 
     and not after.approved.has(pickup)
 }
 
-// Each such pickup is named by its date, or else as the second time of a weekly one.
 pub spec fn Impact.names_lost_keys(self, before: Board, after: Board) -> Bool {
   every pickup: DatedPickup {
-    if loses_key(before, after, pickup) {
-      @stranded.has(pickup)
-        or (after.week_before(pickup) is some(earlier)
-          and (@stranded.has(earlier) or @stranded_later.has(Pickup.of(pickup))))
-    }
+    if loses_key(before, after, pickup) { is_named(after, @stranded, @stranded_later, pickup) }
   }
+}
+
+// It's named by its date, or else as the second time of a weekly pickup.
+spec fn is_named(board: Board, dated: [DatedPickup], later: [Pickup], pickup: DatedPickup) -> Bool {
+  dated.has(pickup)
+    or (board.week_before(pickup) is some(earlier)
+      and (dated.has(earlier) or later.has(Pickup.of(pickup))))
 }
 
 spec fn is_still_out(
@@ -89,20 +91,28 @@ pub fn Impact.new(
   claim lists_dogs_left_out(result.interrupted, before, after.calendar, after.agency.now())
   claim result.names_lost_keys(before, after)
 
-  was_stranded = Set.of(before.stranded().map(pickup => identity(before, pickup)))
-  stranded = after.stranded().filter(pickup => not was_stranded.has(identity(after, pickup)))
-  approved = Map.of(after.approved.keys(), pickup => (identity(after, pickup), pickup))
-  was_uncovered = Set.of(before.calendar.uncovered)
   now = after.agency.now()
+
+  // If time has passed, a pickup that had a key may have taken the place of one that had none.
+  had_key = Set.of(before.approved.keys().map(pickup => identity(before, pickup, now)))
+  was_stranded = Set.of(
+    before.stranded().map(pickup => identity(before, pickup, before.agency.now()))
+  ).difference(had_key)
+  stranded = newly_stranded(before, after, was_stranded)
+  stranded_later = if is_dated { [] } else { with_no_way_back(after, stranded) }
+  approved = Map.of(after.approved.keys(), pickup => (identity(after, pickup, now), pickup))
+  was_uncovered = Set.of(before.calendar.uncovered)
 
   // A key that's handed in may have to be fetched again, at the very meeting where it just was.
   made_in_vain = happened.filter(move => handed_in.has(move.key))
   Impact {
-    stranded: stranded.filter(pickup => is_dated or after.week_before(pickup) is none),
-    stranded_later: if is_dated { [] } else { with_no_way_back(after, stranded) },
+    stranded: if is_dated { stranded } else { named_once(after, stranded, stranded_later) },
+    stranded_later,
     stranded_afterward: if is_dated { newly_stranded_afterward(before, after) } else { [] },
     uncovered: after.calendar.uncovered.filter(pickup => {
-      calendar.is_shown(before.agency, pickup.outing.date) and not was_uncovered.has(pickup)
+      before.approved.has(pickup)
+        or had_key.has(identity(after, pickup, now))
+        or (calendar.is_shown(before.agency, pickup.outing.date) and not was_uncovered.has(pickup))
     }),
     rescued: was_stranded.keys().filter_map(known => {
       if is_dated or known.weeks_ahead == 0 { approved.get(known) } else { none }
@@ -116,12 +126,35 @@ pub fn Impact.new(
   }
 }
 
-fn identity(board: Board, pickup: DatedPickup) -> Identity {
+fn identity(board: Board, pickup: DatedPickup, now: Instant) -> Identity {
+  end = board.calendar.period(pickup.outing).end
   Identity {
     pickup: Pickup.of(pickup),
-    weeks_ahead: board.calendar.weeks_ahead(pickup.outing),
+    weeks_ahead: (end - 1 - now).floor_div(week.minutes_per_week),
     date: if board.is_usual(pickup) { none } else { pickup.outing.date },
   }
+}
+
+fn newly_stranded(before: Board, after: Board, was_stranded: Set<Identity>) -> List<DatedPickup> {
+  claim every pickup: DatedPickup {
+    if loses_key(before, after, pickup) { result.has(pickup) }
+  }
+
+  after.stranded().filter(pickup => {
+    before.approved.has(pickup) or not was_stranded.has(identity(after, pickup, after.agency.now()))
+  })
+}
+
+// Leaves out the second time of a weekly pickup, if the review has the first or names it as
+// `later`.
+fn named_once(board: Board, stranded: [DatedPickup], later: [Pickup]) -> List<DatedPickup> {
+  claim every pickup in stranded { is_named(board, result, later, pickup) }
+
+  firsts = Set.of(stranded.filter(pickup => board.week_before(pickup) is none))
+  stranded.filter(pickup => {
+    earlier = board.week_before(pickup) else return true
+    not (firsts.has(earlier) or later.has(Pickup.of(pickup)))
+  })
 }
 
 // The weekly pickups that are approved next time, and `stranded` the time after.
