@@ -1,19 +1,22 @@
 // What a review has to warn of. Each board is saved early on Friday 8 January, unless it says so.
 import random { Rng }
-import ./agency { Absence, Absentee, Agency, Stop }
+import ./agency { Absence, Absentee, Agency, DogId, DoorKey, KeyId, Stop, StopId }
 import ./app { Tab }
 import ./board { Board, Pickup }
 import ./changes { Change, Refusal }
 import ./check_in { CheckIn }
 import ./desk { Desk, Proposal }
 import ./fixtures {
-  ana, at_time, away, ben, common, heath, okafor_key, rex, say_of_all, two_homes, walk,
+  ana, at_time, away, ben, common, heath, okafor, okafor_key, pip, stops_of, rex, say_of_all,
+  two_homes, walk,
 }
 import ./generated {
   any_absence, any_agency, any_date_change, any_dated_board, minutes_after, pick,
 }
-import ./manager { Manager, escape, start }
+import ./manager { Manager, clear_field, escape, start }
 import ./week { Day, LocalTime, minutes_per_day, minutes_per_week }
+
+const go_ahead: Text = "enter go ahead  escape go back"
 
 // Ana and Ben are at the Heath from 13:30, with no dogs.
 fn meeting(day: Day) -> List<Stop> {
@@ -36,7 +39,7 @@ test "an absence that calls off the only handover for a dog's first walk back na
     "Mon 25 Jan  Rex on Ben's Mon 09:00 walk",
     "Handovers called off",
     "Fri 8 Jan 13:30  Okafor key 1: Ana → Ben at Heath",
-    "enter go ahead  escape go back",
+    go_ahead,
   ]
 }
 
@@ -70,7 +73,7 @@ test "a check-in names the pickup that a miss costs its key, though the one befo
     "Mon 11 Jan 09:00  Rex with Ana",
     "New handovers",
     "Wed 13 Jan 13:30  Okafor key 1: Ben → Ana at Heath",
-    "enter go ahead  escape go back",
+    go_ahead,
   ]
 }
 
@@ -79,6 +82,61 @@ test "a change names next week's pickup, though this week's has no key either" {
   keys: Text = each("{Tab.walkers.key}jb", "hhx")
   manager.press(keys)
   expect manager.review().has(no_key) and manager.review().has("Mon 18 Jan 09:00  Rex with Ana")
+}
+
+fn loses_walk_on(date: Str) -> List<Text> {
+  ["Walks that are lost", "Rex loses a walk on {date}", go_ahead]
+}
+
+const goes_out_again: List<Text> = [
+  "Walks that are repeated",
+  "Rex goes out again on Fri 8 Jan",
+  go_ahead,
+]
+
+// Ana has one walk, on Fridays, and the cursor is on it.
+fn with_friday_walk(clock: Str, dogs: [DogId], now: Str) -> Manager {
+  var manager = start(two_homes([walk(ana, :friday, clock, heath, dogs)]))
+  manager.reopen(at_time(8, now))
+  manager
+}
+
+fn Manager.start_at(edit self, clock: Str) -> ignorable Text { @press("e{clear_field}{clock}\r") }
+
+test "a weekly change of time says that it drops or repeats today's walk" {
+  (from, to, warning) =
+    each(("15:00", "09:00", loses_walk_on("Fri 8 Jan")), ("09:00", "15:00", goes_out_again))
+  var manager = with_friday_walk(from, [rex], now: "12:00")
+  saved = copy manager.file
+  manager.start_at(to)
+  expect manager.review() == warning
+  manager.press(escape)
+  expect manager.file == saved and stops_of(manager.app.board(), 8) == ["Ana {from} Heath Rex"]
+
+  expect manager.press("\r\r").contains("Saved.")
+  expect stops_of(manager.app.board(), each(8, 15)) == ["Ana {to} Heath Rex"]
+}
+
+test "it needs no review before either time, after both, or if the walk has no dogs" {
+  (from, to) = each(("15:00", "9:00"), ("9:00", "15:00"))
+  var manager = each(
+    with_friday_walk(from, [rex], now: "7:00"),
+    with_friday_walk(from, [rex], now: "17:00"),
+    with_friday_walk(from, [], now: "12:00"),
+  )
+  expect manager.start_at(to).contains("Saved.")
+}
+
+test "a weekly move to a walk that was brought forward, and is over, names the dog and its date" {
+  var agency =
+    two_homes([walk(ana, :monday, "9:00", heath, [pip]), walk(ben, :monday, "9:00", common, [rex])])
+  agency.keys[KeyId(3)] = DoorKey { home: okafor, number: 2, holder: :walker(ben) }
+  var manager = start(agency)
+  expect manager.press("dlll hhh ").contains("Saved.")
+  manager.reopen(each(at_time(8, "12:00"), at_time(9, "7:00")))
+  manager.app.propose(:move_dog(Pickup { stop: StopId(2), dog: rex }, StopId(1), 0), manager.now)
+  expect manager.review().has("Rex loses a walk on Mon 11 Jan")
+  expect not manager.press("").contains("Mon 18 Jan")
 }
 
 // The rest of this file draws boards and changes, and compares what's lost with what's named.
