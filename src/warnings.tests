@@ -1,10 +1,13 @@
 // What a review has to warn of. Each board is saved early on Friday 8 January, unless it says so.
 import random { Rng }
+import time { Date }
 import ./agency { Absence, Absentee, Agency, DogId, DoorKey, KeyId, Stop, StopId }
 import ./app { Tab }
 import ./board { Board, Pickup }
+import ./calendar
 import ./changes { Change, Refusal }
 import ./check_in { CheckIn }
+import ./dates
 import ./desk { Desk, Proposal }
 import ./fixtures {
   ana, at_time, away, ben, common, heath, okafor, okafor_key, pip, stops_of, rex, say_of_all,
@@ -271,6 +274,34 @@ test "a pickup that loses its approval is named, even if its walk has moved" (se
       if before.approved.has(pickup) or is_moved_from_approved {
         expect is_reviewed and named.has(weekly)
       }
+    }
+  })
+}
+
+// How many of a dog's walks on a date are over at `now`, and how many aren't.
+fn walks_on(agency: Agency, dog: DogId, date: Date, now: LocalTime) -> (Int, Int) {
+  walks = dates.stops_on(agency, date).values().filter(stop => stop.dogs.has(dog))
+  over = walks.count(walk => walk.period(date).end <= now.instant())
+  (over, walks.size - over)
+}
+
+test "no change trades a walk that's to come for one that's over, or back, without a review" (
+  seed: u32,
+) {
+  set_time_limit(120s)
+  play(seed, (board, made, is_reviewed) => {
+    (before, after, now) = (board.agency, made.board.agency, made.board.agency.as_of)
+    for dog, _ in after.dogs {
+      days = calendar.shown_dates(after)
+      was = days.map(date => walks_on(before, dog, date, now))
+      has = days.map(date => walks_on(after, dog, date, now))
+      if has[0].0 > was[0].0 and has.sum(walks => walks.1) < was.sum(walks => walks.1) {
+        expect is_reviewed
+      }
+
+      is_anyone_away =
+        after.walkers.keys().any(id => not made.board.calendar.is_working(id, now.date))
+      if has[0].0 < was[0].0 and has[0].1 > was[0].1 and not is_anyone_away { expect is_reviewed }
     }
   })
 }
