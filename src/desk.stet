@@ -1,6 +1,6 @@
 // The way from a change to a new board. A change is proposed, then asked about if it's at odds with
-// a handover that may have happened, then reviewed if it affects any key, then saved, and only then
-// shown. There are no ports here, so the caller says what time it is.
+// a handover that may have happened, then reviewed if it affects any key or costs a dog a walk,
+// then saved, and only then shown. There are no ports here, so the caller says what time it is.
 import ./agency { Agency, KeyId, KeyMove }
 import ./board { Answers, Board, Pickup }
 import ./calendar { DatedPickup }
@@ -10,6 +10,7 @@ import ./impact { Impact }
 import ./promises
 import ./rescue
 import ./set_dates
+import ./swaps
 import ./week { Instant, LocalTime }
 
 // The answers are saved with the change, or else dropped with it.
@@ -148,6 +149,7 @@ pub fn Desk.propose(edit self, take change: Change, now: LocalTime, answers: Ans
 
   handed_in = @handed_in(change, answers)
   var impact = Impact(@board, board, changes.confirmed(answers), change.is_dated(), handed_in)
+  impact.swaps = swaps.find(@board.agency, board.agency, change, now)
   if change is :by_date(:reset(date)) {
     impact.left_as_set = set_dates.linked_to(@board.agency, date)
   }
@@ -244,7 +246,7 @@ pub fn Desk.answer(edit self, now: LocalTime) {
 
 // If the review was left open so long that it counts on a handover that's now past, calls one off,
 // leaves out a dog that has since been collected or a key that may have been received, or changes a
-// stop that's over, the change is worked out again instead.
+// stop that's over or trades a walk for one, the change is worked out again instead.
 pub fn Desk.accept(edit self, now: LocalTime) {
   claim if old @stage is :reviewing(reviewed) { @goes_by(reviewed.answers, now) }
   claim if succeeds { @marks_untold(now) }
@@ -266,6 +268,8 @@ pub fn Desk.accept(edit self, now: LocalTime) {
       or @board.has_overdue(now.instant(), answers)
       or proposal.board.has_overdue(now.instant())
       or @is_too_late_for(proposal, now)
+      or swaps.find(@board.agency, proposal.board.agency, change, now)
+        .any(swap => not proposal.impact.swaps.has(swap))
       or impact.dogs_left_out(@board, proposal.board.calendar, now.instant())
         .any(pickup => not proposal.impact.interrupted.has(pickup)) {
     return @propose(change, now, answers)

@@ -4,6 +4,7 @@ import ./agency { Agency, Handover, KeyId, KeyMove, WalkerId }
 import ./board { Board, Pickup }
 import ./calendar { Calendar, DatedPickup, weeks_traced }
 import ./set_dates
+import ./swaps { Swap }
 import ./week { Instant, LocalTime }
 
 pub data Impact {
@@ -23,6 +24,8 @@ pub data Impact {
   held_back: List<Date>,
   // The dates that stay changed for the same dogs or stops as one that's put back.
   left_as_set: List<Date> = [],
+  // The walks that dogs lose or repeat, because another is over.
+  swaps: List<Swap> = [],
   // The keys that a walker hands in.
   handed_in: List<KeyId>,
 }
@@ -218,6 +221,7 @@ pub fn Impact.needs_review(self) -> Bool {
     and @uncovered.is_empty()
     and @held_back.is_empty()
     and @left_as_set.is_empty()
+    and @swaps.is_empty()
     and @handed_in.is_empty()
     and @added.is_empty()
     and @canceled.is_empty()

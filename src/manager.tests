@@ -68,11 +68,12 @@ pub fn Manager.reopen(edit self, now: LocalTime) {
   @press("")
 }
 
-// The lines of the review that's open, without the blank ones. Other dialogs may be behind it.
+// The lines of the review that's open, without the blank ones or its keys.
 pub fn Manager.review(edit self) -> List<Text> {
   screen = @press("")
   below_title = screen.cut_text("What this means for the keys").1 else return []
-  below_title.lines()
+  below_title.cut_text("enter go ahead").0
+    .lines()
     .filter_map(line => line.split_text("│").get(1).map(inside => "{inside.trim()}"))
     .filter(line => not line.is_empty())
 }

@@ -19,8 +19,6 @@ import ./generated {
 import ./manager { Manager, clear_field, escape, start }
 import ./week { Day, LocalTime, minutes_per_day, minutes_per_week }
 
-const go_ahead: Text = "enter go ahead  escape go back"
-
 // Ana and Ben are at the Heath from 13:30, with no dogs.
 fn meeting(day: Day) -> List<Stop> {
   [ana, ben].map(walker => walk(walker, day, "13:00", heath, []))
@@ -42,7 +40,6 @@ test "an absence that calls off the only handover for a dog's first walk back na
     "Mon 25 Jan  Rex on Ben's Mon 09:00 walk",
     "Handovers called off",
     "Fri 8 Jan 13:30  Okafor key 1: Ana → Ben at Heath",
-    go_ahead,
   ]
 }
 
@@ -76,7 +73,6 @@ test "a check-in names the pickup that a miss costs its key, though the one befo
     "Mon 11 Jan 09:00  Rex with Ana",
     "New handovers",
     "Wed 13 Jan 13:30  Okafor key 1: Ben → Ana at Heath",
-    go_ahead,
   ]
 }
 
@@ -87,15 +83,9 @@ test "a change names next week's pickup, though this week's has no key either" {
   expect manager.review().has(no_key) and manager.review().has("Mon 18 Jan 09:00  Rex with Ana")
 }
 
-fn loses_walk_on(date: Str) -> List<Text> {
-  ["Walks that are lost", "Rex loses a walk on {date}", go_ahead]
-}
+fn loses_walk_on(date: Str) -> List<Text> { ["Walks that are lost", "Rex loses a walk on {date}"] }
 
-const goes_out_again: List<Text> = [
-  "Walks that are repeated",
-  "Rex goes out again on Fri 8 Jan",
-  go_ahead,
-]
+const goes_out_again: List<Text> = ["Walks that are repeated", "Rex goes out again on Fri 8 Jan"]
 
 // Ana has one walk, on Fridays, and the cursor is on it.
 fn with_friday_walk(clock: Str, dogs: [DogId], now: Str) -> Manager {
@@ -140,6 +130,56 @@ test "a weekly move to a walk that was brought forward, and is over, names the d
   manager.app.propose(:move_dog(Pickup { stop: StopId(2), dog: rex }, StopId(1), 0), manager.now)
   expect manager.review().has("Rex loses a walk on Mon 11 Jan")
   expect not manager.press("").contains("Mon 18 Jan")
+}
+
+test "so does a weekly move of the dog, or of its walk to today" {
+  var manager = start(Agency {
+    ..two_homes([
+      walk(ana, :friday, "9:00", heath, []),
+      walk(ana, :friday, "15:00", heath, [rex]),
+      walk(ana, :saturday, "7:00", heath, [rex]),
+    ]),
+    as_of: at_time(8, "12:00"),
+  })
+
+  (keys, date) = each(("jj kk ", "Fri 8 Jan"), ("lj hk ", "Sat 9 Jan"), ("l h ", "Sat 9 Jan"))
+  manager.press(keys)
+  expect manager.review() == loses_walk_on(date)
+}
+
+test "so does an undo, even on the next day" {
+  var manager = start(two_homes([
+    walk(ana, :friday, "9:00", heath, [rex]),
+    walk(ana, :saturday, "15:00", heath, []),
+  ]))
+  (keys, now) = each(
+    ("e{clear_field}15:00\r", at_time(8, "12:00")),
+    ("de{clear_field}15:00\r", at_time(8, "12:00")),
+    ("d l ", at_time(9, "7:00")),
+    ("dj l ", at_time(9, "7:00")),
+  )
+  expect manager.press(keys).contains("Saved.")
+  manager.now = now
+  manager.press("u")
+  expect manager.review() == loses_walk_on(week.day_text(now.date))
+}
+
+test "a review that's left open until the new time is over is shown again, with the lost walk" {
+  var manager = with_friday_walk("15:00", [rex], now: "10:59")
+  manager.app.propose(:set_stop(StopId(1), walk(ben, :friday, "9:00", heath, [rex])), manager.now)
+  expect manager.review()[0] == no_key
+  manager.now = at_time(8, "11:00")
+  expect manager.press("\r").contains("Rex loses a walk on Fri 8 Jan")
+  expect manager.press("\r").contains("Saved.")
+}
+
+test "a dog whose walker was away hasn't been out, so a later walk isn't a repeat" {
+  var agency =
+    two_homes([walk(ben, :friday, "9:00", heath, [rex]), walk(ana, :friday, "15:00", heath, [])])
+  var manager =
+    start(Agency { ..agency, as_of: at_time(8, "12:00"), absences: [away(:walker(ben), 8, 8)] })
+  manager.app.propose(:move_dog(Pickup { stop: StopId(1), dog: rex }, StopId(2), 0), manager.now)
+  expect manager.review().is_empty() and manager.app.agency().stops[StopId(2)].dogs == [rex]
 }
 
 // The rest of this file draws boards and changes, and compares what's lost with what's named.
@@ -295,13 +335,22 @@ test "no change trades a walk that's to come for one that's over, or back, witho
       days = calendar.shown_dates(after)
       was = days.map(date => walks_on(before, dog, date, now))
       has = days.map(date => walks_on(after, dog, date, now))
+      named = made.impact.swaps.filter(swap => swap.dog == dog)
       if has[0].0 > was[0].0 and has.sum(walks => walks.1) < was.sum(walks => walks.1) {
-        expect is_reviewed
+        expect is_reviewed and named.any(swap => swap.outcome is :lost)
       }
 
       is_anyone_away =
         after.walkers.keys().any(id => not made.board.calendar.is_working(id, now.date))
-      if has[0].0 < was[0].0 and has[0].1 > was[0].1 and not is_anyone_away { expect is_reviewed }
+      if has[0].0 < was[0].0 and has[0].1 > was[0].1 and not is_anyone_away {
+        expect is_reviewed and named.any(swap => swap.outcome is :repeated)
+      }
+
+      // Each date that's named really has a walk less, or a walk more.
+      for swap in named {
+        day = days.find(swap.date) else panic("it's one of the 14 dates")
+        expect (has[day].1 - was[day].1).sign() == if swap.outcome is :lost { -1 } else { 1 }
+      }
     }
   })
 }

@@ -3,6 +3,7 @@ import time { Date }
 import ./agency { Agency, DogId, Handover, HomeId, KeyMove, Stop }
 import ./board { Board }
 import ./calendar { DatedPickup }
+import ./swaps { Swap }
 import ./week { Period, clock_text, day_of, instant_text }
 
 // As in "Wed 6 Jan 09:00  Rex with Ana".
@@ -46,6 +47,12 @@ pub fn route(agency: Agency, steps: [Handover], with_dates: Bool = false) -> Tex
   }
 
   text
+}
+
+// As in "Rex loses a walk on Fri 8 Jan".
+pub fn swap(agency: Agency, which: Swap) -> Text {
+  outcome = if which.outcome is :lost { "loses a walk" } else { "goes out again" }
+  "{agency.dogs[which.dog].name} {outcome} on {week.day_text(which.date)}"
 }
 
 // As in "Okafor, 12 Elm Row".

@@ -1,8 +1,10 @@
 // The dialog that shows what a change means for the keys, before it's made.
 import extra/term_ui as ui
 import extra/tui { Style }
+import /src/agency { Agency }
 import /src/app { App }
 import /src/desk { Proposal }
+import /src/swaps { Outcome, Swap }
 import /src/week { LocalTime }
 import /src/wording
 import ./styles
@@ -24,6 +26,8 @@ pub fn show(edit app: App, proposal: Proposal, now: LocalTime) {
       section("New office visits, for these dates only", styles.accent, lines)
     }
 
+    swap_section("Walks that are lost", :lost, impact.swaps, after)
+    swap_section("Walks that are repeated", :repeated, impact.swaps, after)
     section(
       "What you set for these dates stands, and holds this change back",
       styles.accent,
@@ -86,6 +90,11 @@ pub fn show(edit app: App, proposal: Proposal, now: LocalTime) {
     if ui.is_pressed(:escape, help: "go back") { app.desk.discard() }
     ui.key_help()
   })
+}
+
+fn swap_section(title: Str, outcome: Outcome, swaps: [Swap], agency: Agency) {
+  listed = swaps.filter(swap => swap.outcome == outcome)
+  section(title, styles.bad, listed.map(swap => wording.swap(agency, swap)))
 }
 
 fn section(title: Str, style: Style, lines: [Text]) {
