@@ -5,7 +5,7 @@ import ./app { App, Tab }
 import ./changes { Change }
 import ./fixtures {
   after_all, ben, bens_monday, milo, okafor, okafor_key, stops_of, ana, anas_monday, at_time, away,
-  cleo, heath, january, outing_on, pip, rex, rex_to_ben, three_homes, walk,
+  cleo, heath, january, outing_on, pip, rex, rex_to_ben, three_homes, two_homes, visit, walk,
 }
 import ./generated { any_dated_board, minutes_after, pick }
 import ./manager { Manager, clear_field, escape, page_down, page_up, right, start }
@@ -391,4 +391,30 @@ test "no keys or waits on a board with changed dates cause a panic, or a stuck b
   manager.reopen(minutes_after(manager.now, 30 + rng.below(20 * 24 * 60)))
   manager.press("c\r\r")
   expect not manager.app.needs_check_in()
+}
+
+// Today, Ana's 09:00 walk with Rex is put off until 15:00, and Ben's 16:00 visit until 17:00.
+fn with_today_put_off() -> Manager {
+  var manager =
+    start(two_homes([walk(ana, :friday, "9:00", heath, [rex]), visit(ben, :friday, "16:00")]))
+  manager.press("de{clear_field}15:00\r{page_down}e{clear_field}17:00\r")
+  expect manager.stops(8) == ["Ana 15:00 Heath Rex", "Ben 17:00 the office"]
+  manager
+}
+
+const stays = "Ana's Fri 15:00 walk stays, as its usual time is over."
+
+test "r leaves a walk whose usual time is over, says so, and puts the rest back" {
+  var manager = with_today_put_off()
+  manager.now = at_time(8, "12:00")
+  screen = manager.press("r")
+  expect manager.stops(8) == ["Ana 15:00 Heath Rex", "Ben 16:00 the office"]
+  expect screen.contains(stays) and manager.sheet(ana, 8).contains("15:00  Pickups")
+  expect manager.collects(ana, 8) == ["Rex"]
+}
+
+test "r puts both back while there's still time" {
+  var manager = with_today_put_off()
+  expect not manager.press("r").contains("stays")
+  expect manager.stops(8) == ["Ana 09:00 Heath Rex", "Ben 16:00 the office"]
 }
