@@ -1,3 +1,4 @@
+import random
 import ./agency { StopId, Walker }
 import ./board { Board }
 import ./changes { Change }
@@ -7,6 +8,7 @@ import ./fixtures {
   heath, january, milo, outing_on, pickup_on, pip, rex, rex_to_ben, stops_of, three_homes, visit,
   walk,
 }
+import ./generated { any_agency, any_date_change, minutes_after, pick }
 import ./wording
 
 const usual_monday: List<Text> = [
@@ -148,4 +150,38 @@ test "a clock that runs ahead for a while loses nothing that was set" {
   var desk = Desk(board)
   expect desk.keep_time(at_time(20, "7:00")) and desk.keep_time(board.agency.as_of)
   expect desk.board.agency == board.agency
+}
+
+// Today's stops that are over, with their dogs.
+fn over_today(agency: Agency) -> Map<StopId, Stop> {
+  var stops = dates.planned_on(agency, agency.as_of.date)
+  stops.retain((_, stop) => stop.period(agency.as_of.date).end <= agency.now())
+  stops
+}
+
+test "no dated change adds to the stops that are over, takes one away or alters one" (seed: u32) {
+  set_time_limit(120s)
+  var rng = random.new(seed), agency = any_agency(edit rng)
+  agency.stops.retain((_, stop) => stop.day == week.weekday(agency.as_of.date))
+  for _ in 0..40 {
+    agency.as_of = minutes_after(agency.as_of, rng.below(3))
+    (date, id) = (agency.as_of.date, pick(edit rng, agency.stops.keys()))
+    later = Stop {
+      ..agency.stops[id],
+      start: min(agency.stops[id].start + rng.below(20), 24 * 60 - 1),
+      stay: 1,
+      travel: 0,
+    }
+
+    change: DateChange = match rng.below(6) {
+      0 => :reset(date)
+      1 | 2 => :edit_stop(Outing { date, stop: id }, date, later)
+      else => any_date_change(edit rng, agency)
+    }
+
+    var changed = copy agency
+    apply(edit changed, change) catch _ { continue }
+    expect over_today(changed) == over_today(agency)
+    agency = changed
+  }
 }
