@@ -32,6 +32,7 @@ None.
 - When a weekly stop moves to another day, what was set for its old date stays with that date, and the new day is as usual. So in that one week the stop may happen on both days, and the review names the old one.
 - If a weekly walk moves to another day, it stays on a date when a dog was put on it, with only the dogs that were set for that date.
 - A stop that's over can't be changed by date, and none can be given a time that's over. `r` leaves such stops as they were, and no dated change may overlap one. They never stand in the way of a weekly change or an undo.
+- `r` leaves a stop that isn't over, with its dogs, if its usual time is over. That goes for one that was moved from an earlier date too. If it takes a dog off a walk and can't put it back on its own, the review says that the dog loses a walk.
 - A dog that's away stays off a walk that's moved to one of its dates, and is back on one that's moved to another date.
 - A walker who's away can still have a stop's time or park edited, or its dogs put in order. Their walks still count for limits, incompatible dogs and double booking.
 - An absence may have begun before today. Removing a dog or a walker removes their absences.

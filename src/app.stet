@@ -5,6 +5,7 @@ import ./board { Board, Pickup }
 import ./calendar
 import ./changes { Change }
 import ./check_in { CheckIn }
+import ./date_changes
 import ./dates
 import ./desk { Desk }
 import ./forms { Form }
@@ -198,9 +199,24 @@ pub fn App.remove(edit self, entry: Entry, now: LocalTime) {
 pub fn App.finish_saving(edit self, change: Change) {
   @desk.finish_saving()
   (@carried, @dialog) = (none, :closed)
-  @notice = :news(if change is :restore(_) { "Undone." } else { "Saved." })
+  @notice = :news(saved_message(@agency(), change))
   @cursor.settle(@desk.board.agency)
   @select_changed(change)
+}
+
+fn saved_message(agency: Agency, change: Change) -> Text {
+  match change {
+    :restore(_) => "Undone."
+    :by_date(:reset(date)) => {
+      names = date_changes.postponed(agency, date).values().map(stop => agency.name_of(stop))
+      match names {
+        [] => "Saved."
+        [name] => "Saved. {name} stays, as its usual time is over."
+        else => "Saved. These stay, as their usual times are over: {names.join(", ")}."
+      }
+    }
+    else => "Saved."
+  }
 }
 
 fn App.select_changed(edit self, change: Change) {

@@ -418,3 +418,37 @@ test "r puts both back while there's still time" {
   expect not manager.press("r").contains("stays")
   expect manager.stops(8) == ["Ana 09:00 Heath Rex", "Ben 16:00 the office"]
 }
+
+test "the rest isn't put back if it would overlap the walk that stays" {
+  var manager =
+    start(two_homes([walk(ana, :friday, "9:00", heath, [rex]), visit(ana, :friday, "16:00")]))
+  manager.press("djje{clear_field}18:00\rkke{clear_field}15:00\r")
+  manager.now = at_time(8, "12:00")
+  expect manager.press("r").contains("Fri 8 Jan: Ana's Fri 15:00 walk would overlap")
+  expect manager.stops(8) == ["Ana 15:00 Heath Rex", "Ana 18:00 the office"]
+}
+
+test "stops that were put off until a later date stay too, and each is named" {
+  var manager = with_today_put_off()
+  manager.press(" l hkk l ")
+  manager.reopen(at_time(9, "7:00"))
+  expect manager.press("dr").contains("These stay, as their usual times are over: Ben's Sat 17:00")
+  expect manager.stops(9) == ["Ana 15:00 Heath Rex", "Ben 17:00 the office"]
+}
+
+test "r names a dog that it takes off a walk, if it can't go back to its own" {
+  (keys, date) = each(
+    ("dj j ", "Fri 8 Jan"),
+    ("dj l ", "Sat 9 Jan"),
+    ("de{clear_field}13:00\rj j ", "Fri 8 Jan"),
+  )
+  var manager = start(two_homes([
+    walk(ana, :friday, "9:00", heath, [rex]),
+    walk(ana, :friday, "15:00", heath, []),
+    walk(ana, :saturday, "15:00", heath, []),
+  ]))
+  expect manager.press(keys).contains("Saved.")
+  manager.now = at_time(8, "12:00")
+  manager.press("r")
+  expect manager.review()[..2] == ["Walks that are lost", "Rex loses a walk on {date}"]
+}

@@ -1,6 +1,6 @@
 // Everything that the manager can set for a date. None of it touches the usual week.
 import time { Date }
-import ./agency { Absentee, Agency, DatePlan, DatedStop, DogId, Outing, Stop, is_away }
+import ./agency { Absentee, Agency, DatePlan, DatedStop, DogId, Outing, Stop, StopId, is_away }
 import ./calendar { DatedPickup }
 import ./changes { Refusal, new_stop_id }
 import ./dates { is_over }
@@ -168,7 +168,22 @@ fn set_dogs_on(edit agency: Agency, outing: Outing, dog: DogId, dogs: [DogId]) {
   agency.dated[outing.date] = plan
 }
 
-// The stops that are over stay as they were.
+// A date's stops that are still to come, but whose usual time is over, on this date or an earlier
+// one.
+pub fn postponed(agency: Agency, date: Date) -> Map<StopId, Stop> {
+  var stops = dates.planned_on(agency, date)
+  stops.retain((id, stop) => {
+    origin = agency.dated.get(date)?.stops.get(id)?.origin else return false
+    usual = agency.stops.get(origin.stop) else return false
+    usual.day == week.weekday(origin.date)
+      and is_over(agency, usual, origin.date)
+      and not is_over(agency, stop, date)
+  })
+
+  stops
+}
+
+// The stops that are over stay as they were, and so do those that it's too late to put back.
 fn reset(edit agency: Agency, date: Date) {
   plan = agency.dated.get(date)
     else fail Refusal { reason: "Nothing has been set for {day_text(date)}." }
@@ -178,8 +193,9 @@ fn reset(edit agency: Agency, date: Date) {
     ),
   }
 
+  staying = postponed(agency, date)
   for id, stop in dates.planned_on(agency, date) {
-    if not is_over(agency, stop, date) { continue }
+    if not (is_over(agency, stop, date) or staying.has(id)) { continue }
     kept.stops[id] =
       with_dates_dogs(agency, date, entry_for(agency, Outing { date, stop: id }, stop))
   }

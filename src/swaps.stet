@@ -32,6 +32,12 @@ fn newly_missing_out(before: Agency, after: Agency, change: Change) -> List<DogI
     has += gone_from_their_dates(after)
   }
 
+  // `r` takes a dog off the walk that it was moved to, even if it can't go back to its own.
+  if change is :by_date(:reset(date)) {
+    has += left_off(after, today, usual => is_over(after, usual, today))
+    has += left_off(after, date, _ => true)
+  }
+
   Set.of(has.filter(pickup => not had.has(pickup)).map(pickup => pickup.dog)).keys()
 }
 
@@ -51,6 +57,13 @@ fn gone_from_their_dates(agency: Agency) -> List<DatedPickup> {
   }
 
   found
+}
+
+// The usual pickups of these walks that a date doesn't have.
+fn left_off(agency: Agency, date: Date, is_wanted: fn(Stop) -> Bool) -> List<DatedPickup> {
+  kept = Set.of(pickups_on(agency, date, _ => true))
+  pickups_on(Agency { ..agency, dated: Map() }, date, is_wanted)
+    .filter(pickup => not kept.has(pickup))
 }
 
 // The dates on which these dogs lose a walk, unless they gain one in the same seven dates.

@@ -25,7 +25,7 @@ const help = """
   u              undo
   q              quit (every change is already saved)
 
-  By date, space, w, o, a, e, x and f change only the dates concerned, and the change lapses by itself. A dog or a stop may be moved to another date. A stop that's over can't be changed. r leaves absences and other dates as they are.
+  By date, space, w, o, a, e, x and f change only the dates concerned, and the change lapses by itself. A dog or a stop may be moved to another date. A stop that's over can't be changed. r leaves absences and other dates as they are, and any stop whose usual time is over.
 
   A weekly change reaches changed dates too, but what you set for a date stands, and the review names that date. A change that would break a rule on any date is refused.
 
