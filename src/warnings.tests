@@ -11,12 +11,12 @@ import ./dates
 import ./desk { Desk, Proposal }
 import ./fixtures {
   ana, at_time, away, ben, common, heath, okafor, okafor_key, pip, stops_of, rex, say_of_all,
-  two_homes, walk,
+  two_homes, visit, walk,
 }
 import ./generated {
   any_absence, any_agency, any_date_change, any_dated_board, minutes_after, pick,
 }
-import ./manager { Manager, clear_field, escape, start }
+import ./manager { Manager, clear_field, escape, page_down, start }
 import ./week { Day, LocalTime, minutes_per_day, minutes_per_week }
 
 // Ana and Ben are at the Heath from 13:30, with no dogs.
@@ -180,6 +180,35 @@ test "a dog whose walker was away hasn't been out, so a later walk isn't a repea
     start(Agency { ..agency, as_of: at_time(8, "12:00"), absences: [away(:walker(ben), 8, 8)] })
   manager.app.propose(:move_dog(Pickup { stop: StopId(1), dog: rex }, StopId(2), 0), manager.now)
   expect manager.review().is_empty() and manager.app.agency().stops[StopId(2)].dogs == [rex]
+}
+
+test "a key that's edited back to where it was just fetched from is a new handover" {
+  var manager = start(two_homes([
+    visit(ana, :friday, "8:00"),
+    visit(ben, :friday, "8:00"),
+    walk(ben, :friday, "9:00", heath, [rex]),
+  ]))
+  manager.reopen(at_time(8, "8:10"))
+  saved = copy manager.file
+  expect manager.press("{Tab.keys.key}jet\rj ").count("[x] Fri 8 Jan 08:00") == 2
+  manager.press("\r")
+  expect manager.review() == ["New handovers", "Fri 8 Jan 08:10  Okafor key 1: the office → Ben"]
+  manager.press(escape)
+  expect manager.file == saved
+
+  expect manager.press("\rj \r\r").contains("Saved.")
+  expect manager.app.agency().keys[okafor_key].holder == :office
+  expect manager.sheet(ben, 8).contains("[ ] Collect Rex")
+}
+
+test "a change that isn't by date shows a new handover that's more than seven days off" {
+  mondays = [walk(ana, :monday, "9:00", heath, [rex]), walk(ben, :monday, "9:00", common, [])]
+  var agency = two_homes(mondays + meeting(:friday))
+  agency.keys[KeyId(3)] = DoorKey { home: okafor, number: 2, holder: :walker(ben) }
+  var manager = start(agency)
+  expect manager.press("d]lllj {page_down} ").contains("Saved.")
+  manager.press("{Tab.keys.key}jjx")
+  expect manager.review() == ["New handovers", "Fri 15 Jan 13:30  Okafor key 1: Ana → Ben at Heath"]
 }
 
 // The rest of this file draws boards and changes, and compares what's lost with what's named.
