@@ -1,9 +1,11 @@
 // What a review has to warn of. Each board is saved early on Friday 8 January, unless it says so.
 import random { Rng }
 import time { Date }
-import ./agency { Absence, Absentee, Agency, DogId, DoorKey, KeyId, Stop, StopId }
+import ./agency {
+  Absence, Absentee, Agency, DogId, DoorKey, Handover, KeyId, KeyMove, Stop, StopId,
+}
 import ./app { Tab }
-import ./board { Board, Pickup }
+import ./board { Answers, Board, Pickup }
 import ./calendar
 import ./changes { Change, Refusal }
 import ./check_in { CheckIn }
@@ -380,6 +382,32 @@ test "no change trades a walk that's to come for one that's over, or back, witho
         day = days.find(swap.date) else panic("it's one of the 14 dates")
         expect (has[day].1 - was[day].1).sign() == if swap.outcome is :lost { -1 } else { 1 }
       }
+    }
+  })
+}
+
+// The handovers that are still to be made, each known by its meeting and not by its minute.
+fn to_be_made(board: Board, answers: Answers = Map()) -> List<KeyMove> {
+  moves = board.passed(board.calendar.horizon).filter(move => answers.get(move) != true)
+  moves.map(move => by_meeting(move))
+}
+
+fn by_meeting(move: KeyMove, days_earlier: Int = 0) -> KeyMove {
+  until = move.handover.until - days_earlier * minutes_per_day
+  KeyMove { ..move, handover: Handover { ..move.handover, at: 0, until } }
+}
+
+test "each handover that a change takes is in its review, or repeats one that is" (seed: u32) {
+  set_time_limit(120s)
+  play(seed, (before, made, is_reviewed) => {
+    if made.change is :check_in { return }
+
+    // Those that the passing of time would have brought anyway aren't the change's doing.
+    waited = changes.applied(before, :check_in, made.board.agency.as_of, made.answers)
+    known = to_be_made(before, made.answers) + to_be_made(waited)
+    listed = made.impact.added.map(move => by_meeting(move))
+    for move in to_be_made(made.board).filter(move => not known.has(move)) {
+      expect is_reviewed and (listed.has(move) or listed.has(by_meeting(move, days_earlier: 7)))
     }
   })
 }
