@@ -22,6 +22,7 @@ None.
 16. Handing keys in alters no walk, office visit or absence.
 17. When a change or a check-in takes the key from an approved pickup on any of the 14 dates, the review warns of it, whether or not that dog's other pickups have a key. A weekly pickup that loses its key on both dates may be named once.
 18. No change swaps a dog's walk that's still to come for one that's over, unless a review names the dog and the date.
+19. A change that takes a new handover is reviewed first.
 
 ## Other rules
 - A move in "Every week" stays until it's moved back. One in "By date" lapses with its date, and an absence after its last date.
@@ -39,6 +40,7 @@ None.
 - In "Every week", a pickup whose walk only has another time or park next time is judged as it really is. One whose walker is away shows `!`.
 - The status line counts the pickups with no key in the next seven days. While any of the 14 dates is changed or has an absence, it adds the later ones that aren't repeats of those. In "By date", `n` goes to every one.
 - The review of a dated change or an absence lists two weeks of handovers, and the dogs that now need cover. It warns of each usual pickup in the third week that the change leaves with no key, and doesn't keep a handover for it. Such a pickup can only count on the next seven days' handovers if they're on the sheets anyway, so one that's named may still get a key once it comes within two weeks.
+- The review of any other change lists a week of new handovers, and those of the second week that don't repeat them. A check-in's lists only a week. A handover that has been made, and has to be made again in the same meeting, is a new one.
 - A review says that a dog loses a walk if a change or an undo puts it on one that's over, and leaves it fewer in the same seven dates. That includes a weekly move to another day, and one to a walk that's off on that date.
 - It says that a dog goes out again if one of today's walks that's over becomes one that's to come, unless its walker is away. The board doesn't know which walks took place, so it says that of undoing a lost walk too.
 - A dog that comes to need cover as the days pass is counted, but calls for no check-in. The status line counts each dog once, and adds the number of pickups if that's higher.

@@ -150,12 +150,28 @@ pub fn Desk.propose(edit self, take change: Change, now: LocalTime, answers: Ans
   handed_in = @handed_in(change, answers)
   var impact = Impact(@board, board, changes.confirmed(answers), change.is_dated(), handed_in)
   impact.swaps = swaps.find(@board.agency, board.agency, change, now)
+  if not change.is_dated() and change is not :check_in {
+    impact.added += @added_later(board, impact.added, answers)
+  }
+
   if change is :by_date(:reset(date)) {
     impact.left_as_set = set_dates.linked_to(@board.agency, date)
   }
 
   proposal = Frozen.of(Proposal { change, answers, board, impact })
   @stage = if proposal.impact.needs_review() { :reviewing(proposal) } else { :saving(proposal) }
+}
+
+// The handovers that a change adds to the second week. That leaves out any for a walk that has come
+// within two weeks since the board last followed the clock.
+fn Desk.added_later(self, next: Board, added: [KeyMove], answers: Answers) -> List<KeyMove> {
+  now = next.agency.as_of
+  moves = impact.added_later(@board, next, added)
+  if moves.is_empty() or now == @board.agency.as_of { return moves }
+
+  // If the clock was set back, the board may break a rule without the change.
+  waited = changes.applied(@board, :check_in, now, answers) catch _ { return moves }
+  impact.not_in(waited, moves)
 }
 
 // The handovers that have to be asked about before `next` can take the board's place.

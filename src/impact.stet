@@ -5,7 +5,7 @@ import ./board { Board, Pickup }
 import ./calendar { Calendar, DatedPickup, weeks_traced }
 import ./set_dates
 import ./swaps { Swap }
-import ./week { Instant, LocalTime }
+import ./week { Instant, LocalTime, minutes_per_week }
 
 pub data Impact {
   // These are on the new board.
@@ -82,8 +82,8 @@ spec fn is_still_out(
   }
 }
 
-// A handover that has `happened` leaves the board too, but it isn't called off. A weekly change
-// shows itself in the first week, but one that `is_dated` may only do so in the second.
+// A handover that has `happened` leaves the board too, but it isn't called off, and it's a new one
+// if it has to be made again. This lists a week of handovers, or two for a change that `is_dated`.
 pub fn Impact.new(
   before: Board,
   after: Board,
@@ -106,8 +106,6 @@ pub fn Impact.new(
   approved = Map.of(after.approved.keys(), pickup => (identity(after, pickup, now), pickup))
   was_uncovered = Set.of(before.calendar.uncovered)
 
-  // A key that's handed in may have to be fetched again, at the very meeting where it just was.
-  made_in_vain = happened.filter(move => handed_in.has(move.key))
   Impact {
     stranded: if is_dated { stranded } else { named_once(after, stranded, stranded_later) },
     stranded_later,
@@ -120,7 +118,7 @@ pub fn Impact.new(
     rescued: was_stranded.keys().filter_map(known => {
       if is_dated or known.weeks_ahead == 0 { approved.get(known) } else { none }
     }),
-    added: moves_only_in(after, before, is_dated, ignoring: made_in_vain),
+    added: moves_only_in(after, before, is_dated, ignoring: happened),
     canceled: moves_only_in(before, after, is_dated)
       .filter(move => { move.handover.until > now and not happened.has(move) }),
     interrupted: dogs_left_out(before, after.calendar, now),
@@ -133,7 +131,7 @@ fn identity(board: Board, pickup: DatedPickup, now: Instant) -> Identity {
   end = board.calendar.period(pickup.outing).end
   Identity {
     pickup: Pickup.of(pickup),
-    weeks_ahead: (end - 1 - now).floor_div(week.minutes_per_week),
+    weeks_ahead: (end - 1 - now).floor_div(minutes_per_week),
     date: if board.is_usual(pickup) { none } else { pickup.outing.date },
   }
 }
@@ -228,25 +226,39 @@ pub fn Impact.needs_review(self) -> Bool {
     and @interrupted.is_empty())
 }
 
-// A handover isn't new just because it has come within seven days, so all of `other` is searched.
+// The second week's new handovers, apart from those that repeat one of the first week's `added`.
+pub fn added_later(before: Board, after: Board, added: [KeyMove]) -> List<KeyMove> {
+  repeats = Set.of(added.map(move => by_meeting(move, weeks_later: 1)))
+  moves_only_in(after, before, has_both_weeks: true).filter(move => {
+    move.handover.at >= after.agency.now() + minutes_per_week and not repeats.has(by_meeting(move))
+  })
+}
+
 fn moves_only_in(
   board: Board,
   other: Board,
-  is_dated: Bool,
+  has_both_weeks: Bool,
   ignoring: [KeyMove] = [],
 ) -> List<KeyMove> {
-  moves = if is_dated { board.passed(board.calendar.horizon) } else { board.key_moves() }
+  moves = if has_both_weeks { board.passed(board.calendar.horizon) } else { board.key_moves() }
+  not_in(other, moves, ignoring)
+}
+
+// A handover isn't new just because it has come within seven days, so all of `board` is searched.
+pub fn not_in(board: Board, moves: [KeyMove], ignoring: [KeyMove] = []) -> List<KeyMove> {
   moves.filter(move => {
-    trail = other.trails.get(move.key) else return true
+    trail = board.trails.get(move.key) else return true
     not trail.handovers.any(handover => {
-      is_same_handover(handover, move.handover) and not ignoring.has(KeyMove { ..move, handover })
+      known = KeyMove { ..move, handover }
+      by_meeting(known) == by_meeting(move) and not ignoring.has(known)
     })
   })
 }
 
-// Another minute of the same meeting isn't worth a review.
-fn is_same_handover(one: Handover, other: Handover) -> Bool {
-  one == Handover { ..other, at: one.at }
+// Another minute of the same meeting isn't worth a review, so a handover goes by when that ends.
+fn by_meeting(move: KeyMove, weeks_later: Int = 0) -> KeyMove {
+  until = move.handover.until + weeks_later * minutes_per_week
+  KeyMove { ..move, handover: Handover { ..move.handover, at: until, until } }
 }
 
 fn is_out(calendar: Calendar, pickup: DatedPickup, walker: WalkerId, now: Instant) -> Bool {

@@ -213,6 +213,20 @@ test "a change that isn't by date shows a new handover that's more than seven da
   expect manager.review() == ["New handovers", "Fri 15 Jan 13:30  Okafor key 1: Ana → Ben at Heath"]
 }
 
+test "a handover for a walk that came into view while a form was open calls for no review" {
+  walks = [walk(ben, :friday, "6:00", common, [rex]), walk(ana, :tuesday, "9:00", common, [rex])]
+  var manager = start(Agency {
+    ..two_homes(walks + meeting(:monday) + meeting(:wednesday)),
+    as_of: at_time(8, "7:59"),
+  })
+
+  planned = manager.app.board().trails[okafor_key].handovers.size
+  manager.press("{Tab.parks.key}aQuarry")
+  manager.now = at_time(8, "8:01")
+  expect manager.press("\r").contains("Saved.")
+  expect manager.app.board().trails[okafor_key].handovers.size == planned + 1
+}
+
 // The rest of this file draws boards and changes, and compares what's lost with what's named.
 
 fn with_any_ticks(take list: CheckIn, edit rng: Rng) -> CheckIn {
