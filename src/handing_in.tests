@@ -4,7 +4,7 @@ import ./agency { Agency, DoorKey, Holder, KeyId, StopId }
 import ./app { Tab }
 import ./fixtures {
   ana, anas_monday, approved, at_time, away, ben, bens_monday, cleo, cleos_monday, lind_key, milo,
-  okafor, okafor_key, pip, rex, three_homes, visit,
+  okafor, okafor_key, pip, rex, three_homes, visit, common, heath, two_homes, walk,
 }
 import ./manager { Manager, escape, page_down, start }
 
@@ -218,6 +218,32 @@ test "a key that the walker has just passed on isn't handed in" {
     == ["Ben hands these keys in to the office", "Lind key 1", "Novak key 1"]
   manager.press("\r")
   expect manager.holders() == [:office, :office, :walker(ana)]
+}
+
+// As in "Ana 2 1", where the last is the number of keys in hand.
+fn Manager.walkers_tab(edit self) -> List<Text> {
+  rows = @press("").lines()[2..4].map(row => "{row}")
+  rows.map(row => row.words().list().join(" "))
+}
+
+test "if she has passed on her last key, the tick is kept, and she isn't asked again" {
+  var agency = two_homes([
+    walk(ana, :friday, "9:00", heath, []),
+    walk(ben, :friday, "9:00", heath, []),
+    walk(ben, :friday, "13:00", common, [rex]),
+  ])
+  agency.keys[lind_key].holder = :office
+  var manager = start(agency)
+  manager.reopen(at_time(8, "10:00"))
+  expect manager.press("{on_ana}b").contains("[ ] Fri 8 Jan 09:30  Okafor key 1: Ana → Ben")
+  expect manager.press(" \r").contains("Ana has no keys.")
+  expect manager.walkers_tab() == ["Ana 2 0", "Ben 2 1"]
+
+  screen = manager.press("b")
+  expect screen.contains("Ana has no keys.") and not screen.contains(question)
+  expect manager.press("u").contains("There's nothing to undo.")
+  manager.reopen(at_time(8, "10:05"))
+  expect manager.app.agency().keys[okafor_key].holder == :walker(ben)
 }
 
 test "other walkers' handovers aren't asked about" {
