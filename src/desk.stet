@@ -133,6 +133,11 @@ pub fn Desk.propose(edit self, take change: Change, now: LocalTime, answers: Ans
   claim if succeeds { @goes_by(answers, now) }
   claim if succeeds { @leaves_out_only([], now) and @takes_no_key() }
 
+  // If a change can be made, no tick that was given for it is thrown away.
+  claim if fails and answers.any((_, has_happened) => has_happened) {
+    changes.applied(@board, change, now, answers) fails
+  }
+
   // A hand-in is always reviewed, so only `accept` can pass it on to be saved.
   claim if succeeds and @stage is :saving(made) { made.change is not :hand_in_keys(_) }
 

@@ -484,7 +484,11 @@ test "a hand-in takes just the keys that are really in the walker's pocket" (see
 
     walker = [ana, ben, cleo][morning.rng.below(3)]
     morning.hand_in(walker) catch refusal {
-      expect refusal.reason == changes.check_in_first or morning.keys_of(walker).is_empty()
+      if refusal.reason == changes.check_in_first { continue }
+
+      // She's only said to have no keys if the board shows none either.
+      expect morning.keys_of(walker).is_empty()
+      expect morning.desk.board.agency.keys.all((_, key) => key.holder != :walker(walker))
       continue
     }
 
