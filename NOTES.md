@@ -58,7 +58,7 @@ None.
 - On a walk that's under way, a pickup is approved if the walker has had the key since before setting out. Taking an approved dog off such a walk is warned about.
 - A key's recorded place only changes when the manager says that a handover happened, edits it on the Keys tab, or hands in its walker's keys. If an edit puts the key somewhere new, that stands, whichever handovers happened.
 - A key that an edit puts with a walker in mid-walk is a correction, and approves that walk.
-- Handing keys in goes by who really has them. It first asks about each handover to or from that walker whose time has passed, even if that's while its review is open. A key that they've passed on stays where it is, and one that they've been given is handed in. If that leaves them with none, the answers aren't saved either.
+- Handing keys in goes by who really has them. It first asks about each handover to or from that walker whose time has passed, even if that's while its review is open. A key that they've passed on stays where it is, and one that they've been given is handed in. If that leaves them with none, the answers are saved as a check-in's would be, with nothing to undo, so long as one is a tick.
 - Keys may be handed in during a walk. Its pickups are then no longer approved, and the review says so.
 - A handover's time has passed once its minute is over, so from 09:31 for one at 09:30. It keeps that time on the sheets. A change alters it if the two would no longer be together at that time, or would part at another.
 - In a check-in, a handover starts unticked until its meeting is over. One that's left unticked during its meeting stays planned, and is asked about again. A tick also counts for that key's earlier handovers.

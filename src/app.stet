@@ -7,12 +7,13 @@ import ./changes { Change }
 import ./check_in { CheckIn }
 import ./date_changes
 import ./dates
-import ./desk { Desk }
+import ./desk { Desk, Proposal }
 import ./forms { Form }
 import ./grid { Carried, Cursor, Entry }
 import ./rescue
 import ./standing
 import ./week { LocalTime }
+import ./wording
 
 pub table Tab | key: Char | title: Str {
   board       | '1'       | "Board"
@@ -196,17 +197,20 @@ pub fn App.remove(edit self, entry: Entry, now: LocalTime) {
   @propose(change, now)
 }
 
-pub fn App.finish_saving(edit self, change: Change) {
+pub fn App.finish_saving(edit self, proposal: Proposal) {
   @desk.finish_saving()
   (@carried, @dialog) = (none, :closed)
-  @notice = :news(saved_message(@agency(), change))
+  @notice = :news(saved_message(proposal))
   @cursor.settle(@desk.board.agency)
-  @select_changed(change)
+  @select_changed(proposal.change)
 }
 
-fn saved_message(agency: Agency, change: Change) -> Text {
-  match change {
+fn saved_message(proposal: Proposal) -> Text {
+  agency = proposal.board.agency
+  match proposal.change {
     :restore(_) => "Undone."
+    :hand_in_keys(walker) if proposal.impact.handed_in.is_empty() =>
+      "{wording.no_keys(agency, walker)} Your answers are saved."
     :by_date(:reset(date)) => {
       names = date_changes.postponed(agency, date).values().map(stop => agency.name_of(stop))
       match names {

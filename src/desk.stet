@@ -1,7 +1,7 @@
 // The way from a change to a new board. A change is proposed, then asked about if it's at odds with
 // a handover that may have happened, then reviewed if it affects any key or costs a dog a walk,
 // then saved, and only then shown. There are no ports here, so the caller says what time it is.
-import ./agency { Agency, KeyId, KeyMove }
+import ./agency { Agency, KeyId, KeyMove, WalkerId }
 import ./board { Answers, Board, Pickup }
 import ./calendar { DatedPickup }
 import ./changes { Change, Refusal, Undo }
@@ -12,6 +12,7 @@ import ./rescue
 import ./set_dates
 import ./swaps
 import ./week { Instant, LocalTime }
+import ./wording
 
 // The answers are saved with the change, or else dropped with it.
 pub data Proposal { change: Change, answers: Answers, board: Board, impact: Impact }
@@ -41,11 +42,9 @@ pub type Desk {
   claim if @stage is :reviewing(made) | :saving(made) {
     made.impact.names_lost_keys(@board, made.board)
   }
-  // A hand-in lists just the keys that its walker really has, and there are some.
+  // A hand-in lists just the keys that its walker really has.
   claim if @stage is :reviewing(made) | :saving(made) and made.change is :hand_in_keys(walker) {
-    not made.impact.handed_in.is_empty() and every key: KeyId {
-      made.impact.handed_in.has(key) == @board.got_last(:walker(walker), key, made.answers)
-    }
+    is_hand_in_of(made.impact.handed_in, @board, walker, made.answers)
   }
   // Each handover on the sheets would still be asked about after a restart.
   claim every key, trail in @board.trails {
@@ -61,6 +60,13 @@ pub type Desk {
       and identical(@saved, old @saved)
       and has_same_holders((old self).board.agency, @board.agency)
   }
+
+// If the walker has no keys, there has to be a tick to save.
+spec fn is_hand_in_of(keys: [KeyId], board: Board, walker: WalkerId, answers: Answers) -> Bool {
+  (not keys.is_empty() or has_tick(answers)) and every key: KeyId {
+    keys.has(key) == board.got_last(:walker(walker), key, answers)
+  }
+}
 
 spec fn has_same_holders(one: Agency, other: Agency) -> Bool {
   every id: KeyId { one.keys.get(id)?.holder == other.keys.get(id)?.holder }
@@ -104,6 +110,12 @@ spec fn Desk.takes_no_key(self) -> Bool {
   every pickup: DatedPickup { not impact.loses_key(@board, made.board, pickup) }
 }
 
+// Keys are only handed in after a review, so only `accept` can pass them on to be saved.
+spec fn Desk.hands_in_nothing(self) -> Bool {
+  :saving(made) = @stage else return true
+  made.change is not :hand_in_keys(_) or made.impact.handed_in.is_empty()
+}
+
 // If a hand-in is about to be saved at `now`, no key may have reached or left its walker unasked.
 spec fn Desk.knows_whose_keys(self, now: LocalTime) -> Bool {
   :saving(made) = @stage else return true
@@ -134,12 +146,9 @@ pub fn Desk.propose(edit self, take change: Change, now: LocalTime, answers: Ans
   claim if succeeds { @leaves_out_only([], now) and @takes_no_key() }
 
   // If a change can be made, no tick that was given for it is thrown away.
-  claim if fails and answers.any((_, has_happened) => has_happened) {
-    changes.applied(@board, change, now, answers) fails
-  }
+  claim if fails and has_tick(answers) { changes.applied(@board, change, now, answers) fails }
 
-  // A hand-in is always reviewed, so only `accept` can pass it on to be saved.
-  claim if succeeds and @stage is :saving(made) { made.change is not :hand_in_keys(_) }
+  claim if succeeds { @hands_in_nothing() and @knows_whose_keys(now) }
 
   board = changes.applied(@board, change, now, answers)
   at_stake = @unanswered(board, now, answers) + @in_doubt(change, now, answers)
@@ -152,19 +161,36 @@ pub fn Desk.propose(edit self, take change: Change, now: LocalTime, answers: Ans
     return
   }
 
+  impact = @impact_of(change, board, answers)
+  proposal = Frozen.of(Proposal { change, answers, board, impact })
+  @stage = if proposal.impact.needs_review() { :reviewing(proposal) } else { :saving(proposal) }
+}
+
+// All that the review of a change has, if `next` is the board that it leads to.
+fn Desk.impact_of(self, change: Change, next: Board, answers: Answers) -> Impact {
+  claim if succeeds { result.names_lost_keys(@board, next) }
+  claim if succeeds {
+    impact.lists_dogs_left_out(result.interrupted, @board, next.calendar, next.agency.now())
+  }
+
+  claim if succeeds and change is :hand_in_keys(walker) {
+    is_hand_in_of(result.handed_in, @board, walker, answers)
+  }
+
+  claim if fails { not has_tick(answers) }
+
   handed_in = @handed_in(change, answers)
-  var impact = Impact(@board, board, changes.confirmed(answers), change.is_dated(), handed_in)
-  impact.swaps = swaps.find(@board.agency, board.agency, change, now)
+  var impact = Impact(@board, next, changes.confirmed(answers), change.is_dated(), handed_in)
+  impact.swaps = swaps.find(@board.agency, next.agency, change, next.agency.as_of)
   if not change.is_dated() and change is not :check_in {
-    impact.added += @added_later(board, impact.added, answers)
+    impact.added += @added_later(next, impact.added, answers)
   }
 
   if change is :by_date(:reset(date)) {
     impact.left_as_set = set_dates.linked_to(@board.agency, date)
   }
 
-  proposal = Frozen.of(Proposal { change, answers, board, impact })
-  @stage = if proposal.impact.needs_review() { :reviewing(proposal) } else { :saving(proposal) }
+  impact
 }
 
 // The handovers that a change adds to the second week. That leaves out any for a walk that has come
@@ -197,16 +223,18 @@ fn Desk.in_doubt(self, change: Change, now: LocalTime, answers: Answers) -> List
   })
 }
 
-// The keys that a change hands in. A hand-in has to have some.
+// The keys that a change hands in. A hand-in with none only goes ahead to save its ticks.
 fn Desk.handed_in(self, change: Change, answers: Answers) -> List<KeyId> {
   :hand_in_keys(walker) = change else return []
   keys = @board.keys_with(walker, answers)
-  if keys.is_empty() {
-    fail Refusal { reason: "{@board.agency.walkers[walker].name} has no keys." }
+  if keys.is_empty() and not has_tick(answers) {
+    fail Refusal { reason: wording.no_keys(@board.agency, walker) }
   }
 
   keys
 }
+
+fn has_tick(answers: Answers) -> Bool { answers.any((_, has_happened) => has_happened) }
 
 pub fn Desk.propose_undo(edit self, now: LocalTime) {
   claim if succeeds and @stage is :reviewing(made) | :saving(made) {
@@ -248,7 +276,7 @@ pub fn Desk.answer(edit self, now: LocalTime) {
     @marks_untold(now)
   }
 
-  claim if succeeds and @stage is :saving(made) { made.change is not :hand_in_keys(_) }
+  claim if succeeds { @hands_in_nothing() and @knows_whose_keys(now) }
   claim if succeeds { @takes_no_key() }
 
   :asking(Question { change, list }) = replace(edit @stage, :idle) else panic("nothing was asked")
@@ -324,10 +352,11 @@ pub fn Desk.finish_saving(edit self) {
   :saving(proposal) = replace(edit @stage, :idle) else panic("nothing was being saved")
 
   // Undo mustn't put a key back in the hands of someone who has really passed it on.
-  if proposal.answers.any((_, has_happened) => has_happened) { @history.clear() }
+  if has_tick(proposal.answers) { @history.clear() }
   match proposal.change {
     :restore(_) => _ = @history.pop()
     :check_in => {}
+    :hand_in_keys(_) if proposal.impact.handed_in.is_empty() => {}
     else => @history.push(Undo.new(@board, proposal.board, proposal.change, proposal.answers))
   }
 

@@ -63,7 +63,7 @@ fn save_change(edit state: State, now: LocalTime) {
     }
   }
 
-  state.app.finish_saving(proposal.change)
+  state.app.finish_saving(proposal)
 }
 
 fn reload(edit state: State, now: LocalTime) {

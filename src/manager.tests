@@ -44,9 +44,9 @@ pub fn start(agency: Agency = three_homes()) -> Manager {
 pub fn Manager.render(edit self) -> Frame {
   @session.render((edit provider) => with ui.View = edit provider {
     view.show(edit @app, @now)
-    if @app.desk.stage is :saving(proposal) {
+    if copy @app.desk.stage is :saving(proposal) {
       @file = json.encode(proposal.board.agency)
-      @app.finish_saving(proposal.change)
+      @app.finish_saving(proposal)
     }
   })
 }

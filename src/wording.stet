@@ -1,6 +1,6 @@
 // How pickups and handovers are put into words.
 import time { Date }
-import ./agency { Agency, DogId, Handover, HomeId, KeyMove, Stop }
+import ./agency { Agency, DogId, Handover, HomeId, KeyMove, Stop, WalkerId }
 import ./board { Board }
 import ./calendar { DatedPickup }
 import ./swaps { Swap }
@@ -53,6 +53,10 @@ pub fn route(agency: Agency, steps: [Handover], with_dates: Bool = false) -> Tex
 pub fn swap(agency: Agency, which: Swap) -> Text {
   outcome = if which.outcome is :lost { "loses a walk" } else { "goes out again" }
   "{agency.dogs[which.dog].name} {outcome} on {week.day_text(which.date)}"
+}
+
+pub fn no_keys(agency: Agency, walker: WalkerId) -> Text {
+  "{agency.walkers[walker].name} has no keys."
 }
 
 // As in "Okafor, 12 Elm Row".
