@@ -300,6 +300,10 @@ pub fn Desk.accept(edit self, now: LocalTime) {
   claim if old @stage is :reviewing(reviewed) { @goes_by(reviewed.answers, now) }
   claim if succeeds { @marks_untold(now) }
   claim if succeeds { @knows_whose_keys(now) }
+  claim if succeeds and old @stage is :reviewing(reviewed) and @stage is :saving(made) {
+    reviewed.impact.names_lost_keys(@board, made.board)
+  }
+
   claim if succeeds and old @stage is :reviewing(reviewed) {
     @leaves_out_only(reviewed.impact.interrupted, now)
   }

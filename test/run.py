@@ -140,6 +140,21 @@ def test_a_large_ring_of_keys():
     assert holders == [{"walker": 1}] + ["office"] * 449
 
 
+def test_a_weekly_change_once_the_walks_are_over():
+    set_clock(17, 15)
+    agency = large_agency(walkers=30)
+    with open("evening.json", "w") as file:
+        json.dump(agency, file)
+
+    # Walker 0's first walk today moves to the evening. Her office visit may come before it.
+    visit = DAYS.index(time.strftime("%A").lower()) * 30 * 4
+    down = "j" if agency["stops"][visit][1]["start"] == 7 * 60 else ""
+    started = time.monotonic()
+    run(["evening.json"], f"{down}e\x1520:00\r\rq")
+    print(f"sending five dogs out again took {time.monotonic() - started:.1f} s")
+    assert saved("evening.json", "stops")[visit + 1]["start"] == 20 * 60
+
+
 def set_clock(hour, minute):
     """Picks a time zone in which it's that time now."""
     utc = time.gmtime()
@@ -155,3 +170,4 @@ if __name__ == "__main__":
     test_a_large_agency_during_its_office_visits()
     test_a_large_agency_by_date()
     test_a_large_ring_of_keys()
+    test_a_weekly_change_once_the_walks_are_over()
