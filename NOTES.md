@@ -29,7 +29,7 @@ None.
 - A dog that's moved, added or taken off by date keeps all of that date's walks as they were left, whatever happens to it in the usual week. It only loses one if that weekly stop is removed or moves to another day, and no dog was put on it by date.
 - What's set for a date stands even if it's the same as the usual week, as after a move there and back. It isn't marked then, and `r` clears it.
 - A stop that's moved or edited by date still gains and loses dogs with its weekly stop, on whichever date it's now on.
-- `r` takes back only one end of a move between two dates. The dog or the stop is then on both dates, or on neither, until `r` is pressed on the other one too. A review names that other date.
+- `r` takes back only one end of a move between two dates. The dog or the stop is then on both dates, or on neither, until `r` is pressed on the other one too. A review names that other date, unless the walk that a dog joined has moved too.
 - When a weekly stop moves to another day, what was set for its old date stays with that date, and the new day is as usual. So in that one week the stop may happen on both days, and the review names the old one.
 - If a weekly walk moves to another day, it stays on a date when a dog was put on it, with only the dogs that were set for that date.
 - A stop that's over can't be changed by date, and none can be given a time that's over. `r` leaves such stops as they were, and no dated change may overlap one. They never stand in the way of a weekly change or an undo.

@@ -1,4 +1,5 @@
 # Reviews
+The bugs below have been fixed, apart from bug 3 of 9 Jan. A weekly change of time is now reviewed, and the owner has settled the other questions as built. README.md lists the limits that remain.
 
 ## 8 Jan 2027, at fff8d19
 Four bugs were found. None breaks a rule of SPEC.md, but each leaves a pickup, a walk or a handover changed with no warning.
