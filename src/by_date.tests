@@ -80,6 +80,24 @@ test "the dates show who's away" {
   expect manager.press("j").contains("Usually with Pip (away).")
 }
 
+test "the details say which stops were moved, removed or added for a date" {
+  var manager =
+    start(two_homes([walk(ana, :monday, "9:00", heath, [rex]), visit(ben, :monday, "16:00")]))
+  expect manager.press("dlll l ")
+    .contains("Moved from Mon 11 Jan. Usually Ana's Mon 09:00 walk at Heath.")
+  screen = manager.press("h{page_down}x")
+  expect screen.contains("*visit off")
+    and screen.contains("On Mon 11 Jan, Ben's Mon 16:00 office visit is off.")
+  expect manager.press("o10:00\r").contains("Added for this date.")
+}
+
+test "from the second seven dates, the sheets are for that day of the first" {
+  var manager = start(two_homes([walk(ana, :monday, "9:00", heath, [rex])]))
+  expect manager.press("d]lll{Tab.sheets.key}p").contains("Ana, Mon 11 Jan")
+  expect manager.app.printout == january(11)
+  expect manager.press("{Tab.board.key}").contains("Mon 18 Jan 09:00–11:00  Ana at Heath")
+}
+
 const review = "What this means for the keys"
 const there = "Fri 8 Jan 13:30  Okafor key 1: Ana → Ben at Heath"
 
@@ -417,6 +435,14 @@ test "r puts both back while there's still time" {
   var manager = with_today_put_off()
   expect not manager.press("r").contains("stays")
   expect manager.stops(8) == ["Ana 09:00 Heath Rex", "Ben 16:00 the office"]
+}
+
+test "r says so if nothing has been set for the date, and saves nothing" {
+  var manager =
+    start(two_homes([walk(ana, :monday, "9:00", heath, [rex]), visit(ben, :monday, "16:00")]))
+  manager.file = "as it was"
+  expect manager.press("dlllr").contains("Nothing has been set for Mon 11 Jan.")
+  expect manager.file == "as it was"
 }
 
 test "the rest isn't put back if it would overlap the walk that stays" {

@@ -246,6 +246,26 @@ test "if she has passed on her last key, the tick is kept, and she isn't asked a
   expect manager.app.agency().keys[okafor_key].holder == :walker(ben)
 }
 
+test "a key that she was to get, and that isn't ticked, is still asked about afterward" {
+  var agency = two_homes([
+    walk(ana, :friday, "9:00", heath, []),
+    walk(ben, :friday, "9:00", heath, []),
+    walk(ben, :friday, "13:00", common, [rex]),
+    walk(ana, :friday, "13:00", common, [pip]),
+  ])
+  agency.keys[lind_key].holder = :walker(ben)
+  var manager = start(agency)
+  manager.reopen(at_time(8, "10:00"))
+  linds: Text = "[ ] Fri 8 Jan 09:30  Lind key 1: Ben → Ana at Heath"
+  expect dialog(manager.press("{on_ana}b")).filter(line => line.starts_with("["))
+    == ["[ ] Fri 8 Jan 09:30  Okafor key 1: Ana → Ben at Heath", linds]
+  expect manager.press(" \r").contains("Ana has no keys. Your answers are saved.")
+  expect manager.walkers_tab() == ["Ana 2 0", "Ben 2 2"]
+
+  expect dialog(manager.press("c")).filter(line => line.starts_with("[")) == [linds]
+  expect manager.press("{escape}u").contains("There's nothing to undo.")
+}
+
 test "other walkers' handovers aren't asked about" {
   var manager = with_keys_on_their_way_back("13:45")
   expect manager.press("jjb").contains("Cleo has no keys.")

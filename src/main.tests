@@ -108,6 +108,13 @@ test "a day's sheets are written to a file, with a page for each walker" with sc
   })
 }
 
+test "the sheets that are written from next week's date are for this week's" with scenarios {
+  scenarios.run(main, autostart: false, () => {
+    press(start_sample(), "d]lll2p", "sheets/2027-03-04.txt")
+    expect read_file("sheets/2027-03-04.txt") is some(pages) and pages.starts_with("Ana, Thu 4 Mar")
+  })
+}
+
 test "a window doesn't print sheets from a board that another has changed" with scenarios {
   scenarios.run(main, autostart: false, () => {
     (idle, busy) = (start_sample(), start_sample())

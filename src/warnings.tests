@@ -85,6 +85,35 @@ test "a change names next week's pickup, though this week's has no key either" {
   expect manager.review().has(no_key) and manager.review().has("Mon 18 Jan 09:00  Rex with Ana")
 }
 
+test "a weekly change names the pickup that its key can't get back for, above the handover" {
+  var manager = start(Agency {
+    ..two_homes([
+      walk(ana, :monday, "9:00", heath, [rex]),
+      walk(ana, :thursday, "9:00", heath, []),
+      walk(ben, :thursday, "9:00", heath, []),
+      walk(ben, :friday, "9:00", heath, []),
+    ]),
+    as_of: at_time(8, "12:00"),
+  })
+
+  manager.press("{page_down}ar\r")
+  expect manager.review() == [
+    "Approved next time, but no key gets back for the week after",
+    "Rex on Ana's Mon 09:00 walk",
+    "New handovers",
+    "Thu 14 Jan 09:30  Okafor key 1: Ana → Ben at Heath",
+  ]
+}
+
+test "removing a home's only key is warned of, and the details, f and the sheet all say so" {
+  var manager = start(two_homes([walk(ana, :monday, "9:00", heath, [rex])]))
+  manager.press("{Tab.keys.key}jx")
+  expect manager.review() == [no_key, "Mon 11 Jan 09:00  Rex with Ana"]
+  expect manager.press("\r{Tab.board.key}n").contains("✗ Not approved. This home has no key.")
+  expect manager.press("f").contains("No office visit was found that would help.")
+  expect manager.sheet(ana, 11).contains("DO NOT COLLECT Rex")
+}
+
 fn loses_walk_on(date: Str) -> List<Text> { ["Walks that are lost", "Rex loses a walk on {date}"] }
 
 const goes_out_again: List<Text> = ["Walks that are repeated", "Rex goes out again on Fri 8 Jan"]
@@ -110,6 +139,18 @@ test "a weekly change of time says that it drops or repeats today's walk" {
 
   expect manager.press("\r\r").contains("Saved.")
   expect stops_of(manager.app.board(), each(8, 15)) == ["Ana {to} Heath Rex"]
+}
+
+test "each dog that loses the walk is named in order, and the undo says that they go out again" {
+  var manager = with_friday_walk("15:00", [rex, pip], now: "12:00")
+  manager.start_at("09:00")
+  expect manager.review() == loses_walk_on("Fri 8 Jan") + ["Pip loses a walk on Fri 8 Jan"]
+  manager.press("\ru")
+  expect manager.review() == goes_out_again + ["Pip goes out again on Fri 8 Jan"]
+
+  screen = manager.press("\r")
+  expect screen.contains("Undone.") and screen.contains("✓ Rex") and screen.contains("✓ Pip")
+  expect stops_of(manager.app.board(), 8) == ["Ana 15:00 Heath Rex Pip"]
 }
 
 test "it needs no review before either time, after both, or if the walk has no dogs" {
