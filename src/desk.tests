@@ -47,7 +47,7 @@ test "a review that outlasts its handover is worked out again" {
   var desk = quiet_desk()
   desk.propose(give_rex_to_ben, early)
   desk.accept(on(:monday, "10:30"))
-  expect desk.stage is :reviewing(again) and again.impact.stranded.size == 1
+  expect desk.stage is :reviewing(again) and again.impact.stranded_in_either_week.size == 1
 }
 
 test "undo takes back a change, but not the time that has passed" {

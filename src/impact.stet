@@ -2,17 +2,18 @@
 import time { Date }
 import ./agency { Agency, Handover, KeyId, KeyMove, WalkerId }
 import ./board { Board, Pickup }
-import ./calendar { Calendar, DatedPickup, weeks_traced }
+import ./calendar { Calendar, DatedPickup }
 import ./set_dates
 import ./swaps { Swap }
-import ./week { Instant, LocalTime, minutes_per_week }
+import ./third_week
+import ./week { Instant, minutes_per_week }
 
 pub data Impact {
   // These are on the new board.
-  stranded: List<DatedPickup>,
-  stranded_later: List<Pickup>,
+  stranded_in_either_week: List<DatedPickup>,
+  stranded_in_second_week: List<Pickup>,
   // These come after the two weeks that it traces.
-  stranded_afterward: List<DatedPickup>,
+  stranded_in_third_week: List<DatedPickup>,
   uncovered: List<DatedPickup>,
   rescued: List<DatedPickup>,
   added: List<KeyMove>,
@@ -58,7 +59,9 @@ pub spec fn loses_key(before: Board, after: Board, pickup: DatedPickup) -> Bool 
 
 pub spec fn Impact.names_lost_keys(self, before: Board, after: Board) -> Bool {
   every pickup: DatedPickup {
-    if loses_key(before, after, pickup) { is_named(after, @stranded, @stranded_later, pickup) }
+    if loses_key(before, after, pickup) {
+      is_named(after, @stranded_in_either_week, @stranded_in_second_week, pickup)
+    }
   }
 }
 
@@ -102,14 +105,18 @@ pub fn Impact.new(
     before.stranded().map(pickup => identity(before, pickup, before.agency.now()))
   ).difference(had_key)
   stranded = newly_stranded(before, after, was_stranded)
-  stranded_later = if is_dated { [] } else { with_no_way_back(after, stranded) }
+  stranded_in_second_week = if is_dated { [] } else { with_no_way_back(after, stranded) }
   approved = Map.of(after.approved.keys(), pickup => (identity(after, pickup, now), pickup))
   was_uncovered = Set.of(before.calendar.uncovered)
 
   Impact {
-    stranded: if is_dated { stranded } else { named_once(after, stranded, stranded_later) },
-    stranded_later,
-    stranded_afterward: if is_dated { newly_stranded_afterward(before, after) } else { [] },
+    stranded_in_either_week: if is_dated {
+      stranded
+    } else {
+      named_once(after, stranded, stranded_in_second_week)
+    },
+    stranded_in_second_week: stranded_in_second_week,
+    stranded_in_third_week: if is_dated { third_week.newly_stranded(before, after) } else { [] },
     uncovered: after.calendar.uncovered.filter(pickup => {
       before.approved.has(pickup)
         or had_key.has(identity(after, pickup, now))
@@ -167,36 +174,6 @@ fn with_no_way_back(board: Board, stranded: [DatedPickup]) -> List<Pickup> {
     .filter(pickup => found.has(pickup))
 }
 
-// The usual pickups of the third week that a change leaves with no key. No handover is planned for
-// them yet, so they only count on those that the next seven days' sheets have anyway.
-fn newly_stranded_afterward(before: Board, after: Board) -> List<DatedPickup> {
-  now = after.agency.as_of
-  week_on = LocalTime { ..now, date: week.days_after(now.date, 7) }
-  found = board.stranded_in_last(after.followed_until(week_on), weeks_traced)
-    .filter(pickup => after.agency.stops.has(pickup.outing.stop))
-  anyway = stranded_among(found, before.followed_until(week_on), weeks_traced)
-
-  // The first of a walk's pickups to have no key may have had a handover still to be added for it.
-  already = Set.of(after.stranded())
-  changed = Agency { ..after.agency, promised: Map() }
-  unchanged = Agency { ..changed, dated: before.agency.dated, absences: before.agency.absences }
-  firsts = anyway.filter(pickup => not already.has(pickup.days_later(-7)))
-  hopeless = stranded_among(firsts, changed, weeks_traced + 1)
-  var no_worse = Set.of(anyway).difference(Set.of(hopeless))
-  no_worse.extend(stranded_among(hopeless, unchanged, weeks_traced + 1))
-  found.filter(pickup => not no_worse.has(pickup))
-}
-
-// Those of `pickups` that no key would reach in the last of these weeks. Only their keys are
-// traced.
-fn stranded_among(pickups: [DatedPickup], take agency: Agency, weeks: Int) -> List<DatedPickup> {
-  if pickups.is_empty() { return [] }
-  homes = Set.of(pickups.map(pickup => agency.dogs[pickup.dog].home))
-  agency.keys.retain((_, key) => homes.has(key.home))
-  stranded = Set.of(board.stranded_in_last(agency, weeks))
-  pickups.filter(pickup => stranded.has(pickup))
-}
-
 // The approved pickups whose dog is out at `now`, but isn't with that walker in `after`.
 pub fn dogs_left_out(before: Board, after: Calendar, now: Instant) -> List<DatedPickup> {
   claim lists_dogs_left_out(result, before, after, now)
@@ -213,9 +190,9 @@ pub fn dogs_left_out(before: Board, after: Calendar, now: Instant) -> List<Dated
 }
 
 pub fn Impact.needs_review(self) -> Bool {
-  not (@stranded.is_empty()
-    and @stranded_later.is_empty()
-    and @stranded_afterward.is_empty()
+  not (@stranded_in_either_week.is_empty()
+    and @stranded_in_second_week.is_empty()
+    and @stranded_in_third_week.is_empty()
     and @uncovered.is_empty()
     and @held_back.is_empty()
     and @left_as_set.is_empty()

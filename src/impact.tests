@@ -35,11 +35,11 @@ test "a move shows the handover that it takes, and the later pickup that loses t
   there = Impact(usual_week(), moved)
   expect there.added.map(move => wording.key_move(moved.agency, move))
     == ["Mon 4 Jan 09:30  Okafor key 1: Ana → Ben at Heath"]
-  expect there.stranded.map(pickup => wording.pickup(moved, pickup))
+  expect there.stranded_in_either_week.map(pickup => wording.pickup(moved, pickup))
     == ["Wed 6 Jan 09:00  Rex with Ana"]
 
   back = Impact(moved, usual_week())
-  expect back.canceled == there.added and back.rescued == there.stranded
+  expect back.canceled == there.added and back.rescued == there.stranded_in_either_week
 }
 
 test "the passing of time isn't a change" {
@@ -62,12 +62,12 @@ test "a move at the end of the week warns that its key has no way back" {
   ])
   change = Change.add_pickup(Pickup { stop: StopId(4), dog: rex })
   one_way = impact_of(Board(agency), change, agency.as_of)
-  expect one_way.stranded.is_empty()
-    and one_way.stranded_later == [Pickup { stop: StopId(1), dog: rex }]
+  expect one_way.stranded_in_either_week.is_empty()
+    and one_way.stranded_in_second_week == [Pickup { stop: StopId(1), dog: rex }]
 
   agency.stops[StopId(5)] = walk(ana, :sunday, "9:00", heath, [])
   agency.stops[StopId(6)] = walk(ben, :sunday, "9:00", heath, [])
-  expect impact_of(Board(agency), change, agency.as_of).stranded_later.is_empty()
+  expect impact_of(Board(agency), change, agency.as_of).stranded_in_second_week.is_empty()
 }
 
 test "a move that alters nothing on the sheets still shows its key's way back" {
@@ -106,7 +106,7 @@ test "a change in the second week shows its handovers, and so does its undo" {
   :reviewing(there) = copy desk.stage else panic("there's no review")
   expect there.impact.added.map(move => wording.key_move(there.board.agency, move))
     == ["Fri 15 Jan 13:30  Okafor key 1: Ana → Ben at Heath"]
-  expect there.impact.stranded_afterward.is_empty()
+  expect there.impact.stranded_in_third_week.is_empty()
 
   desk.accept(now)
   desk.finish_saving()
@@ -115,15 +115,18 @@ test "a change in the second week shows its handovers, and so does its undo" {
 }
 
 test "a dated change warns of the usual walk that its key can't get back for" {
-  expect review_of([:add_absence(away(:walker(ana), 15, 15))], rex_to_ben).stranded
+  expect review_of([:add_absence(away(:walker(ana), 15, 15))], rex_to_ben).stranded_in_either_week
     == [pickup_on(18, anas_monday, rex)]
-  expect review_of([:add_absence(away(:walker(ana), 22, 22))], rex_to_ben_later).stranded_afterward
-    == [pickup_on(25, anas_monday, rex)]
+  expect review_of(
+    [:add_absence(away(:walker(ana), 22, 22))],
+    rex_to_ben_later,
+  ).stranded_in_third_week == [pickup_on(25, anas_monday, rex)]
 }
 
 test "a weekly change warns of a dated pickup that it leaves with no key, in either week" {
   impact = review_of([rex_to_ben_later], :remove_stop(anas_friday))
-  expect impact.stranded == [pickup_on(18, bens_monday, rex)] and impact.stranded_later.is_empty()
+  expect impact.stranded_in_either_week == [pickup_on(18, bens_monday, rex)]
+    and impact.stranded_in_second_week.is_empty()
 }
 
 test "a weekly change is reviewed if a date holds it back, even if no key is affected" {

@@ -328,10 +328,10 @@ test "a dated change names each walk in the third week that it turns out to cost
     made = desk.answered(now, edit rng)
     (without, stranded) = (a_week_on(desk.board), a_week_on(made.board).stranded_in(1))
     for pickup in stranded.filter(pickup => without.approved.has(pickup)) {
-      expect desk.stage is :reviewing(_) and made.impact.stranded_afterward.has(pickup)
+      expect desk.stage is :reviewing(_) and made.impact.stranded_in_third_week.has(pickup)
     }
 
-    expect made.impact.stranded_afterward.all(pickup => stranded.has(pickup))
+    expect made.impact.stranded_in_third_week.all(pickup => stranded.has(pickup))
     desk.save(now)
   }
 }
@@ -381,8 +381,8 @@ test "a pickup that loses its approval is named, even if its walk has moved" (se
   set_time_limit(120s)
   play(seed, (before, made, is_reviewed) => {
     (after, impact) = (made.board, made.impact)
-    named =
-      (impact.stranded + impact.uncovered).map(pickup => Pickup.of(pickup)) + impact.stranded_later
+    named = (impact.stranded_in_either_week + impact.uncovered).map(pickup => Pickup.of(pickup))
+      + impact.stranded_in_second_week
     ahead = before.calendar.pickups.filter(pickup => {
       before.calendar.period(pickup.outing).end > after.agency.now()
     })

@@ -46,19 +46,19 @@ pub fn show(edit app: App, proposal: Proposal, now: LocalTime) {
     section(
       "Not approved, because no key can get there",
       styles.bad,
-      impact.stranded.map(pickup => wording.pickup(proposal.board, pickup)),
+      impact.stranded_in_either_week.map(pickup => wording.pickup(proposal.board, pickup)),
     )
     section(
       "Approved next time, but no key gets back for the week after",
       styles.bad,
-      impact.stranded_later.map(
+      impact.stranded_in_second_week.map(
         pickup => "{after.dogs[pickup.dog].name} on {after.stop_name(pickup.stop)}"
       ),
     )
     section(
       "No key gets back for the usual walk afterward",
       styles.bad,
-      impact.stranded_afterward.map(pickup => {
+      impact.stranded_in_third_week.map(pickup => {
         walk = after.stop_name(pickup.outing.stop)
         "{week.day_text(pickup.outing.date)}  {after.dogs[pickup.dog].name} on {walk}"
       }),
