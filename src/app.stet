@@ -198,18 +198,19 @@ pub fn App.remove(edit self, entry: Entry, now: LocalTime) {
 }
 
 pub fn App.finish_saving(edit self, proposal: Proposal) {
+  message = saved_message(@board(), proposal)
   @desk.finish_saving()
   (@carried, @dialog) = (none, :closed)
-  @notice = :news(saved_message(proposal))
+  @notice = :news(message)
   @cursor.settle(@desk.board.agency)
   @select_changed(proposal.change)
 }
 
-fn saved_message(proposal: Proposal) -> Text {
+fn saved_message(before: Board, proposal: Proposal) -> Text {
   agency = proposal.board.agency
   match proposal.change {
     :restore(_) => "Undone."
-    :hand_in_keys(walker) if proposal.impact.handed_in.is_empty() =>
+    :hand_in_keys(walker) if proposal.change.is_empty_hand_in(before, proposal.answers) =>
       "{wording.no_keys(agency, walker)} Your answers are saved."
     :by_date(:reset(date)) => {
       names = date_changes.postponed(agency, date).values().map(stop => agency.name_of(stop))

@@ -58,6 +58,12 @@ pub fn Change.is_dated(self) -> Bool {
     or (self is :restore(undo) and undo.is_dated)
 }
 
+// Whether it's a hand-in by a walker who has no keys, going by the answers. Like a check-in, that
+// changes nothing but what its answers say.
+pub fn Change.is_empty_hand_in(self, board: Board, answers: Answers) -> Bool {
+  self is :hand_in_keys(walker) and board.keys_with(walker, answers).is_empty()
+}
+
 // Each key that's on both boards is with the last one who really got it. Only an edit of that key
 // or a hand-in by that holder can put it anywhere else, or else the undo of one, if it hasn't
 // changed hands since. A hand-in puts all of the walker's keys in the office.

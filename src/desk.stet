@@ -161,6 +161,13 @@ pub fn Desk.propose(edit self, take change: Change, now: LocalTime, answers: Ans
     return
   }
 
+  // Without a tick, an empty hand-in has nothing to save.
+  if change is :hand_in_keys(walker)
+      and change.is_empty_hand_in(@board, answers)
+      and not has_tick(answers) {
+    fail Refusal { reason: wording.no_keys(@board.agency, walker) }
+  }
+
   impact = @impact_of(change, board, answers)
   proposal = Frozen.of(Proposal { change, answers, board, impact })
   @stage = if proposal.impact.needs_review() { :reviewing(proposal) } else { :saving(proposal) }
@@ -168,18 +175,15 @@ pub fn Desk.propose(edit self, take change: Change, now: LocalTime, answers: Ans
 
 // All that the review of a change has, if `next` is the board that it leads to.
 fn Desk.impact_of(self, change: Change, next: Board, answers: Answers) -> Impact {
-  claim if succeeds { result.names_lost_keys(@board, next) }
-  claim if succeeds {
-    impact.lists_dogs_left_out(result.interrupted, @board, next.calendar, next.agency.now())
+  claim result.names_lost_keys(@board, next)
+  claim impact.lists_dogs_left_out(result.interrupted, @board, next.calendar, next.agency.now())
+  claim if change is :hand_in_keys(walker) {
+    every key: KeyId {
+      result.handed_in.has(key) == @board.got_last(:walker(walker), key, answers)
+    }
   }
 
-  claim if succeeds and change is :hand_in_keys(walker) {
-    is_hand_in_of(result.handed_in, @board, walker, answers)
-  }
-
-  claim if fails { not has_tick(answers) }
-
-  handed_in = @handed_in(change, answers)
+  handed_in = if change is :hand_in_keys(walker) { @board.keys_with(walker, answers) } else { [] }
   var impact = Impact(@board, next, changes.confirmed(answers), change.is_dated(), handed_in)
   impact.swaps = swaps.find(@board.agency, next.agency, change, next.agency.as_of)
   if not change.is_dated() and change is not :check_in {
@@ -221,17 +225,6 @@ fn Desk.in_doubt(self, change: Change, now: LocalTime, answers: Answers) -> List
   @board.passed(now.instant()).filter(move => {
     [move.handover.from, move.handover.to].has(:walker(walker)) and not answers.has(move)
   })
-}
-
-// The keys that a change hands in. A hand-in with none only goes ahead to save its ticks.
-fn Desk.handed_in(self, change: Change, answers: Answers) -> List<KeyId> {
-  :hand_in_keys(walker) = change else return []
-  keys = @board.keys_with(walker, answers)
-  if keys.is_empty() and not has_tick(answers) {
-    fail Refusal { reason: wording.no_keys(@board.agency, walker) }
-  }
-
-  keys
 }
 
 fn has_tick(answers: Answers) -> Bool { answers.any((_, has_happened) => has_happened) }
@@ -354,14 +347,16 @@ pub fn Desk.finish_saving(edit self) {
   }
 
   :saving(proposal) = replace(edit @stage, :idle) else panic("nothing was being saved")
+  (change, answers) = (proposal.change, proposal.answers)
 
   // Undo mustn't put a key back in the hands of someone who has really passed it on.
-  if has_tick(proposal.answers) { @history.clear() }
-  match proposal.change {
-    :restore(_) => _ = @history.pop()
-    :check_in => {}
-    :hand_in_keys(_) if proposal.impact.handed_in.is_empty() => {}
-    else => @history.push(Undo.new(@board, proposal.board, proposal.change, proposal.answers))
+  if has_tick(answers) { @history.clear() }
+
+  only_saves_answers = change is :check_in or change.is_empty_hand_in(@board, answers)
+  if change is :restore(_) {
+    _ = @history.pop()
+  } else if not only_saves_answers {
+    @history.push(Undo.new(@board, proposal.board, change, answers))
   }
 
   @board = Frozen.of(proposal.board)
