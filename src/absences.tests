@@ -1,6 +1,6 @@
 import ./agency { Absentee, Agency, DogId, WalkerId }
 import ./board { Board }
-import ./changes { Refusal }
+import ./changes { Change, Refusal }
 import ./fixtures {
   after_all, ana, anas_monday, at_time, away, ben, bens_monday, cleo, cleos_monday, january, pip,
   rex, three_homes,
@@ -44,9 +44,9 @@ test "a walker who's away meets nobody, so a key waits for the week after" {
 
 test "an absence that starts during a walk says that its dog is out" {
   before = Board(Agency { ..three_homes(), as_of: at_time(11, "10:00") })
-  who = each(Absentee.dog(rex), :walker(ana))
-  board = changes.applied(before, :add_absence(away(who, 11, 11)), before.agency.as_of)
-  expect Impact(before, board).interrupted.map(pickup => pickup.dog) == [rex]
+  change = Change.add_absence(away(each(Absentee.dog(rex), :walker(ana)), 11, 11))
+  board = changes.applied(before, change, before.agency.as_of)
+  expect Impact(before, board, change).interrupted.map(pickup => pickup.dog) == [rex]
 }
 
 test "an absence can't end before today" {

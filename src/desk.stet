@@ -9,7 +9,6 @@ import ./check_in { CheckIn }
 import ./impact { Impact }
 import ./promises
 import ./rescue
-import ./set_dates
 import ./swaps
 import ./week { Instant, LocalTime }
 import ./wording
@@ -168,45 +167,9 @@ pub fn Desk.propose(edit self, take change: Change, now: LocalTime, answers: Ans
     fail Refusal { reason: wording.no_keys(@board.agency, walker) }
   }
 
-  impact = @impact_of(change, board, answers)
+  impact = Impact(@board, board, change, answers)
   proposal = Frozen.of(Proposal { change, answers, board, impact })
   @stage = if proposal.impact.needs_review() { :reviewing(proposal) } else { :saving(proposal) }
-}
-
-// All that the review of a change has, if `next` is the board that it leads to.
-fn Desk.impact_of(self, change: Change, next: Board, answers: Answers) -> Impact {
-  claim result.names_lost_keys(@board, next)
-  claim impact.lists_dogs_left_out(result.interrupted, @board, next.calendar, next.agency.now())
-  claim if change is :hand_in_keys(walker) {
-    every key: KeyId {
-      result.handed_in.has(key) == @board.got_last(:walker(walker), key, answers)
-    }
-  }
-
-  handed_in = if change is :hand_in_keys(walker) { @board.keys_with(walker, answers) } else { [] }
-  var impact = Impact(@board, next, changes.confirmed(answers), change.is_dated(), handed_in)
-  impact.swaps = swaps.find(@board.agency, next.agency, change, next.agency.as_of)
-  if not change.is_dated() and change is not :check_in {
-    impact.added += @added_later(next, impact.added, answers)
-  }
-
-  if change is :by_date(:reset(date)) {
-    impact.left_as_set = set_dates.linked_to(@board.agency, date)
-  }
-
-  impact
-}
-
-// The handovers that a change adds to the second week. That leaves out any for a walk that has come
-// within two weeks since the board last followed the clock.
-fn Desk.added_later(self, next: Board, added: [KeyMove], answers: Answers) -> List<KeyMove> {
-  now = next.agency.as_of
-  moves = impact.added_later(@board, next, added)
-  if moves.is_empty() or now == @board.agency.as_of { return moves }
-
-  // If the clock was set back, the board may break a rule without the change.
-  waited = changes.applied(@board, :check_in, now, answers) catch _ { return moves }
-  impact.not_in(waited, moves)
 }
 
 // The handovers that have to be asked about before `next` can take the board's place.
@@ -377,7 +340,7 @@ pub fn Desk.keep_time(edit self, now: LocalTime) -> Bool {
   // If the clock is set back, a stop that was over may break a rule. The check-in then says which.
   later = changes.applied(@board, :check_in, now) catch _ { return false }
 
-  if Impact(@board, later).needs_review() or @outruns_saved(later) { return false }
+  if Impact(@board, later, :check_in).needs_review() or @outruns_saved(later) { return false }
   if not @unanswered(later, now, Map()).is_empty() { return false }
 
   // These sheets may be printed, and a restart would keep to the saved board's.

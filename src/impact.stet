@@ -1,32 +1,36 @@
 // What a change means for keys and pickups, so that the manager can see it before agreeing to it.
 import time { Date }
 import ./agency { Agency, Handover, KeyId, KeyMove, WalkerId }
-import ./board { Board, Pickup }
+import ./board { Answers, Board, Pickup }
 import ./calendar { Calendar, DatedPickup }
+import ./changes { Change }
 import ./set_dates
 import ./swaps { Swap }
 import ./third_week
 import ./week { Instant, minutes_per_week }
 
+// The pickups and handovers are on the new board, unless they're said to be on the old one.
 pub data Impact {
-  // These are on the new board.
+  // The pickups that are left with no key, each by its date.
   stranded_in_either_week: List<DatedPickup>,
-  stranded_in_second_week: List<Pickup>,
-  // These come after the two weeks that it traces.
-  stranded_in_third_week: List<DatedPickup>,
+  // The weekly ones that have a key next time, but none the time after.
+  stranded_in_second_week: List<Pickup> = [],
+  // These come after the two weeks that the board traces.
+  stranded_in_third_week: List<DatedPickup> = [],
+  // The pickups that now need cover, and those that now have a key.
   uncovered: List<DatedPickup>,
   rescued: List<DatedPickup>,
-  added: List<KeyMove>,
-  // These are on the old one.
-  canceled: List<KeyMove>,
-  // Dogs that are out now, on a walk that the new board doesn't hold a key for.
+  // The new handovers, and those on the old board that are called off.
+  added: List<KeyMove> = [],
+  canceled: List<KeyMove> = [],
+  // Dogs that are out now, on a walk of the old board that the new one doesn't hold a key for.
   interrupted: List<DatedPickup>,
   // The dates that a weekly change doesn't fully reach.
-  held_back: List<Date>,
+  held_back: List<Date> = [],
   // The dates that stay changed for the same dogs or stops as one that's put back.
   left_as_set: List<Date> = [],
   // The walks that dogs lose or repeat, because another is over.
-  swaps: List<Swap> = [],
+  swaps: List<Swap>,
   // The keys that a walker hands in.
   handed_in: List<KeyId>,
 }
@@ -85,17 +89,15 @@ spec fn is_still_out(
   }
 }
 
-// A handover that has `happened` leaves the board too, but it isn't called off, and it's a new one
-// if it has to be made again. This lists a week of handovers, or two for a change that `is_dated`.
-pub fn Impact.new(
-  before: Board,
-  after: Board,
-  happened: [KeyMove] = [],
-  is_dated: Bool = false,
-  handed_in: [KeyId] = [],
-) -> Impact {
+// All that the review of a change has, if it leads from `before` to `after` with these answers.
+pub fn Impact.new(before: Board, after: Board, change: Change, answers: Answers = Map()) -> Impact {
   claim lists_dogs_left_out(result.interrupted, before, after.calendar, after.agency.now())
   claim result.names_lost_keys(before, after)
+  claim if change is :hand_in_keys(walker) {
+    every key: KeyId {
+      result.handed_in.has(key) == before.got_last(:walker(walker), key, answers)
+    }
+  }
 
   now = after.agency.now()
 
@@ -104,34 +106,72 @@ pub fn Impact.new(
   was_stranded = Set.of(
     before.stranded().map(pickup => identity(before, pickup, before.agency.now()))
   ).difference(had_key)
-  stranded = newly_stranded(before, after, was_stranded)
-  stranded_in_second_week = if is_dated { [] } else { with_no_way_back(after, stranded) }
-  approved = Map.of(after.approved.keys(), pickup => (identity(after, pickup, now), pickup))
-  was_uncovered = Set.of(before.calendar.uncovered)
 
-  Impact {
-    stranded_in_either_week: if is_dated {
-      stranded
-    } else {
-      named_once(after, stranded, stranded_in_second_week)
-    },
-    stranded_in_second_week: stranded_in_second_week,
-    stranded_in_third_week: if is_dated { third_week.newly_stranded(before, after) } else { [] },
-    uncovered: after.calendar.uncovered.filter(pickup => {
-      before.approved.has(pickup)
-        or had_key.has(identity(after, pickup, now))
-        or (calendar.is_shown(before.agency, pickup.outing.date) and not was_uncovered.has(pickup))
-    }),
-    rescued: was_stranded.keys().filter_map(known => {
-      if is_dated or known.weeks_ahead == 0 { approved.get(known) } else { none }
-    }),
-    added: moves_only_in(after, before, is_dated, ignoring: happened),
-    canceled: moves_only_in(before, after, is_dated)
-      .filter(move => { move.handover.until > now and not happened.has(move) }),
+  var impact = Impact {
+    stranded_in_either_week: newly_stranded(before, after, was_stranded),
+    uncovered: newly_uncovered(before, after, had_key),
+    rescued: newly_approved(after, was_stranded),
     interrupted: dogs_left_out(before, after.calendar, now),
-    held_back: set_dates.held_back(before.agency, after.agency),
-    handed_in: copy handed_in,
+    swaps: swaps.find(before.agency, after.agency, change, after.agency.as_of),
+    handed_in: if change is :hand_in_keys(walker) { before.keys_with(walker, answers) } else { [] },
   }
+
+  if change.is_dated() {
+    impact.complete_by_date(before, after, change, answers)
+  } else {
+    impact.complete_for_every_week(before, after, change, answers)
+  }
+
+  impact
+}
+
+// A change for some dates is told of both weeks in full, and warned about the third.
+fn Impact.complete_by_date(
+  edit self,
+  before: Board,
+  after: Board,
+  change: Change,
+  answers: Answers,
+) {
+  @stranded_in_third_week = third_week.newly_stranded(before, after)
+  @added = newly_planned(after.passed(after.calendar.horizon), before, answers)
+  @canceled = called_off(before.passed(before.calendar.horizon), after, answers)
+  if change is :by_date(:reset(date)) { @left_as_set = set_dates.linked_to(before.agency, date) }
+}
+
+// Any other change is told of the first week. The second mostly repeats it, so of that it's only
+// told the lost keys and new handovers that don't. A check-in isn't told those handovers.
+fn Impact.complete_for_every_week(
+  edit self,
+  before: Board,
+  after: Board,
+  change: Change,
+  answers: Answers,
+) {
+  @stranded_in_second_week = with_no_way_back(after, @stranded_in_either_week)
+  @stranded_in_either_week = named_once(after, @stranded_in_either_week, @stranded_in_second_week)
+  @rescued.retain(pickup => after.calendar.weeks_ahead(pickup.outing) == 0)
+  @added = newly_planned(after.key_moves(), before, answers)
+  if change is not :check_in {
+    @added += added_in_second_week(before, after, @added, answers)
+  }
+
+  @canceled = called_off(before.key_moves(), after, answers)
+  @held_back = set_dates.held_back(before.agency, after.agency)
+}
+
+pub fn Impact.needs_review(self) -> Bool {
+  not (@stranded_in_either_week.is_empty()
+    and @stranded_in_second_week.is_empty()
+    and @stranded_in_third_week.is_empty()
+    and @uncovered.is_empty()
+    and @held_back.is_empty()
+    and @left_as_set.is_empty()
+    and @swaps.is_empty()
+    and @handed_in.is_empty()
+    and @added.is_empty()
+    and @canceled.is_empty()
+    and @interrupted.is_empty())
 }
 
 fn identity(board: Board, pickup: DatedPickup, now: Instant) -> Identity {
@@ -151,6 +191,22 @@ fn newly_stranded(before: Board, after: Board, was_stranded: Set<Identity>) -> L
   after.stranded().filter(pickup => {
     before.approved.has(pickup) or not was_stranded.has(identity(after, pickup, after.agency.now()))
   })
+}
+
+// One that has only just come within the 14 dates isn't the change's doing.
+fn newly_uncovered(before: Board, after: Board, had_key: Set<Identity>) -> List<DatedPickup> {
+  was_uncovered = Set.of(before.calendar.uncovered)
+  after.calendar.uncovered.filter(pickup => {
+    before.approved.has(pickup)
+      or had_key.has(identity(after, pickup, after.agency.now()))
+      or (calendar.is_shown(before.agency, pickup.outing.date) and not was_uncovered.has(pickup))
+  })
+}
+
+fn newly_approved(after: Board, was_stranded: Set<Identity>) -> List<DatedPickup> {
+  now = after.agency.now()
+  approved = Map.of(after.approved.keys(), pickup => (identity(after, pickup, now), pickup))
+  was_stranded.keys().filter_map(known => approved.get(known))
 }
 
 // Leaves out the second time of a weekly pickup, if the review has the first or names it as
@@ -189,40 +245,51 @@ pub fn dogs_left_out(before: Board, after: Calendar, now: Instant) -> List<Dated
   found
 }
 
-pub fn Impact.needs_review(self) -> Bool {
-  not (@stranded_in_either_week.is_empty()
-    and @stranded_in_second_week.is_empty()
-    and @stranded_in_third_week.is_empty()
-    and @uncovered.is_empty()
-    and @held_back.is_empty()
-    and @left_as_set.is_empty()
-    and @swaps.is_empty()
-    and @handed_in.is_empty()
-    and @added.is_empty()
-    and @canceled.is_empty()
-    and @interrupted.is_empty())
-}
+fn is_out(calendar: Calendar, pickup: DatedPickup, walker: WalkerId, now: Instant) -> Bool {
+  claim result == is_still_out(calendar, pickup, walker, now)
 
-// The second week's new handovers, apart from those that repeat one of the first week's `added`.
-pub fn added_later(before: Board, after: Board, added: [KeyMove]) -> List<KeyMove> {
-  repeats = Set.of(added.map(move => by_meeting(move, weeks_later: 1)))
-  moves_only_in(after, before, has_both_weeks: true).filter(move => {
-    move.handover.at >= after.agency.now() + minutes_per_week and not repeats.has(by_meeting(move))
+  date = pickup.outing.date
+  stops = calendar.days.get(date) else return false
+  calendar.is_working(walker, date) and stops.any((_, stop) => {
+    stop.walker == walker and stop.dogs.has(pickup.dog) and stop.period(date).covers(now)
   })
 }
 
-fn moves_only_in(
-  board: Board,
-  other: Board,
-  has_both_weeks: Bool,
-  ignoring: [KeyMove] = [],
+// Those of `moves` that the old board lacks. One that has happened is new if it has to be made
+// again.
+fn newly_planned(moves: [KeyMove], before: Board, answers: Answers) -> List<KeyMove> {
+  not_in(before, moves, ignoring: changes.confirmed(answers))
+}
+
+// Those of `moves` that the new board lacks, unless they've happened or it's too late for them.
+fn called_off(moves: [KeyMove], after: Board, answers: Answers) -> List<KeyMove> {
+  not_in(after, moves)
+    .filter(move => move.handover.until > after.agency.now() and answers.get(move) != true)
+}
+
+// The second week's new handovers, apart from those that repeat one of the `first_week`'s.
+fn added_in_second_week(
+  before: Board,
+  after: Board,
+  first_week: [KeyMove],
+  answers: Answers,
 ) -> List<KeyMove> {
-  moves = if has_both_weeks { board.passed(board.calendar.horizon) } else { board.key_moves() }
-  not_in(other, moves, ignoring)
+  now = after.agency.as_of
+  repeats = Set.of(first_week.map(move => by_meeting(move, weeks_later: 1)))
+  moves = not_in(before, after.passed(after.calendar.horizon)).filter(move => {
+    move.handover.at >= now.instant() + minutes_per_week and not repeats.has(by_meeting(move))
+  })
+
+  if moves.is_empty() or now == before.agency.as_of { return moves }
+
+  // Some may be for a walk that has come within two weeks since `before` last followed the clock,
+  // and not the change's doing. If the clock was set back, there may be no board to tell that by.
+  waited = changes.applied(before, :check_in, now, answers) catch _ { return moves }
+  not_in(waited, moves)
 }
 
 // A handover isn't new just because it has come within seven days, so all of `board` is searched.
-pub fn not_in(board: Board, moves: [KeyMove], ignoring: [KeyMove] = []) -> List<KeyMove> {
+fn not_in(board: Board, moves: [KeyMove], ignoring: [KeyMove] = []) -> List<KeyMove> {
   moves.filter(move => {
     trail = board.trails.get(move.key) else return true
     not trail.handovers.any(handover => {
@@ -236,14 +303,4 @@ pub fn not_in(board: Board, moves: [KeyMove], ignoring: [KeyMove] = []) -> List<
 fn by_meeting(move: KeyMove, weeks_later: Int = 0) -> KeyMove {
   until = move.handover.until + weeks_later * minutes_per_week
   KeyMove { ..move, handover: Handover { ..move.handover, at: until, until } }
-}
-
-fn is_out(calendar: Calendar, pickup: DatedPickup, walker: WalkerId, now: Instant) -> Bool {
-  claim result == is_still_out(calendar, pickup, walker, now)
-
-  date = pickup.outing.date
-  stops = calendar.days.get(date) else return false
-  calendar.is_working(walker, date) and stops.any((_, stop) => {
-    stop.walker == walker and stop.dogs.has(pickup.dog) and stop.period(date).covers(now)
-  })
 }

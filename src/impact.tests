@@ -1,5 +1,4 @@
 import ./agency { Agency, Stop, StopId }
-import ./changes { Change }
 import ./date_changes
 import ./desk { Desk }
 import ./fixtures {
@@ -22,23 +21,23 @@ fn usual_week() -> Board {
   ]))
 }
 
-fn with_rex_moved() -> Board {
-  changes.applied(usual_week(), :move_dog(with_ana, StopId(4), 0), on(:monday, "7:00"))
-}
+const to_ben = Change.move_dog(with_ana, StopId(4), 0)
+
+fn with_rex_moved() -> Board { changes.applied(usual_week(), to_ben, on(:monday, "7:00")) }
 
 fn impact_of(board: Board, change: Change, now: LocalTime) -> Impact {
-  Impact(board, changes.applied(board, change, now))
+  Impact(board, changes.applied(board, change, now), change)
 }
 
 test "a move shows the handover that it takes, and the later pickup that loses the key" {
   moved = with_rex_moved()
-  there = Impact(usual_week(), moved)
+  there = Impact(usual_week(), moved, to_ben)
   expect there.added.map(move => wording.key_move(moved.agency, move))
     == ["Mon 4 Jan 09:30  Okafor key 1: Ana → Ben at Heath"]
   expect there.stranded_in_either_week.map(pickup => wording.pickup(moved, pickup))
     == ["Wed 6 Jan 09:00  Rex with Ana"]
 
-  back = Impact(moved, usual_week())
+  back = Impact(moved, usual_week(), :move_dog(Pickup { stop: StopId(4), dog: rex }, StopId(3), 0))
   expect back.canceled == there.added and back.rescued == there.stranded_in_either_week
 }
 

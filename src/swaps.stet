@@ -9,10 +9,12 @@ import ./week { LocalTime }
 pub type Outcome = lost | repeated
 pub data Swap { outcome: Outcome, dog: DogId, date: Date }
 
-// Both agencies are judged at `now`, so the passing of time swaps nothing.
-pub fn find(take before: Agency, take after: Agency, change: Change, now: LocalTime) -> List<Swap> {
-  (before.as_of, after.as_of) = (now, now)
-  lost(before, after, newly_missing_out(before, after, change)) + repeated(before, after)
+// Both agencies are judged at `now`, so the passing of time swaps nothing, and nor does a check-in.
+pub fn find(before: Agency, after: Agency, change: Change, now: LocalTime) -> List<Swap> {
+  if change is :check_in { return [] }
+  (unchanged, changed) = (Agency { ..before, as_of: now }, Agency { ..after, as_of: now })
+  lost(unchanged, changed, newly_missing_out(unchanged, changed, change))
+    + repeated(unchanged, changed)
 }
 
 // The dogs that the change puts down for a walk that they can no longer go on.
