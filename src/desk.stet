@@ -150,7 +150,7 @@ pub fn Desk.propose(edit self, take change: Change, now: LocalTime, answers: Ans
   claim if succeeds { @hands_in_nothing() and @knows_whose_keys(now) }
 
   board = changes.applied(@board, change, now, answers)
-  at_stake = @unanswered(board, now, answers) + @in_doubt(change, now, answers)
+  at_stake = @at_stake(change, board, now, answers)
   if not at_stake.is_empty() {
     var list = CheckIn(@board, now, answers)
     list.moves.retain(
@@ -172,7 +172,18 @@ pub fn Desk.propose(edit self, take change: Change, now: LocalTime, answers: Ans
   @stage = if proposal.impact.needs_review() { :reviewing(proposal) } else { :saving(proposal) }
 }
 
-// The handovers that have to be asked about before `next` can take the board's place.
+// The handovers that have to be asked about before a change can put `next` in the board's place.
+fn Desk.at_stake(
+  self,
+  change: Change,
+  next: Board,
+  now: LocalTime,
+  answers: Answers,
+) -> List<KeyMove> {
+  @unanswered(next, now, answers) + @in_doubt(change, now, answers)
+}
+
+// The handovers whose time has passed, and that `next` would lose with no answer about them.
 fn Desk.unanswered(self, next: Board, now: LocalTime, answers: Answers) -> List<KeyMove> {
   claim result.is_empty() == keeps_passed(@board, next, now.instant(), answers)
 
@@ -210,10 +221,9 @@ pub fn Desk.check_in(edit self, list: CheckIn, now: LocalTime) {
   claim if succeeds { @marks_untold(now) and @takes_no_key() }
 
   @propose(:check_in, list.as_of, list.answers())
-  if copy @stage is :saving(proposal) {
-    @stage = :reviewing(proposal)
-    @accept(now)
-  }
+
+  // One that needs no review never comes to `accept`, so it's brought up to `now` here.
+  if copy @stage is :saving(proposal) { @stage = @check_in_stage_at(proposal, now) }
 }
 
 pub fn Desk.fill_in(edit self, take list: CheckIn) {
@@ -249,9 +259,7 @@ pub fn Desk.answer(edit self, now: LocalTime) {
   }
 }
 
-// If the review was left open so long that it counts on a handover that's now past, calls one off,
-// leaves out a dog that has since been collected or a key that may have been received, or changes a
-// stop that's over or trades a walk for one, the change is worked out again instead.
+// Goes ahead with what was reviewed. If that review has gone stale, the change is worked out again.
 pub fn Desk.accept(edit self, now: LocalTime) {
   claim if old @stage is :reviewing(reviewed) { @goes_by(reviewed.answers, now) }
   claim if succeeds { @marks_untold(now) }
@@ -265,33 +273,66 @@ pub fn Desk.accept(edit self, now: LocalTime) {
   }
 
   :reviewing(proposal) = replace(edit @stage, :idle) else panic("there's nothing to accept")
-  (change, answers) = (proposal.change, proposal.answers)
-  has_question = not @unanswered(proposal.board, now, answers).is_empty()
-  if change is :check_in {
-    if has_question {
-      @stage = :asking(Question { change, list: CheckIn(@board, now, answers) })
-      return
-    }
-  } else if has_question
-      or not @in_doubt(change, now, answers).is_empty()
-      or @board.has_overdue(now.instant(), answers)
-      or proposal.board.has_overdue(now.instant())
-      or @is_too_late_for(proposal, now)
-      or swaps.find(@board.agency, proposal.board.agency, change, now)
-        .any(swap => not proposal.impact.swaps.has(swap))
-      or impact.dogs_left_out(@board, proposal.board.calendar, now.instant())
-        .any(pickup => not proposal.impact.interrupted.has(pickup)) {
-    return @propose(change, now, answers)
+  if proposal.change is :check_in {
+    @stage = @check_in_stage_at(proposal, now)
+  } else if @is_stale(proposal, now) {
+    @propose(proposal.change, now, proposal.answers)
+  } else {
+    @stage = @saving_stage_at(proposal, now)
   }
-
-  board = proposal.board.saved_at(now.instant(), @board)
-  @stage = :saving(Frozen.of(Proposal { ..proposal, board }))
 }
 
+// A check-in goes by when it was opened, so it never goes stale. But it has to ask about any
+// handover that it would lose, and whose time has passed since.
+fn Desk.check_in_stage_at(self, proposal: Proposal, now: LocalTime) -> Stage {
+  if @unanswered(proposal.board, now, proposal.answers).is_empty() {
+    return @saving_stage_at(proposal, now)
+  }
+
+  :asking(Question { change: :check_in, list: CheckIn(@board, now, proposal.answers) })
+}
+
+fn Desk.saving_stage_at(self, proposal: Proposal, now: LocalTime) -> Stage {
+  board = proposal.board.saved_at(now.instant(), @board)
+  :saving(Frozen.of(Proposal { ..proposal, board }))
+}
+
+// Whether a review was left open so long that it's no longer the whole truth at `now`.
+fn Desk.is_stale(self, proposal: Proposal, now: LocalTime) -> Bool {
+  @has_new_question(proposal, now)
+    or @has_outlasted_a_meeting(proposal, now)
+    or @is_too_late_for(proposal, now)
+    or @has_unlisted_swap(proposal, now)
+    or @has_unlisted_dog_out(proposal, now)
+}
+
+// The time has passed for a handover that the change has to ask about.
+fn Desk.has_new_question(self, proposal: Proposal, now: LocalTime) -> Bool {
+  not @at_stake(proposal.change, proposal.board, now, proposal.answers).is_empty()
+}
+
+// The chance for a handover is over, on the old board or on the new one.
+fn Desk.has_outlasted_a_meeting(self, proposal: Proposal, now: LocalTime) -> Bool {
+  @board.has_overdue(now.instant(), proposal.answers) or proposal.board.has_overdue(now.instant())
+}
+
+// A dated change would now be refused or come out another way, as when its stop is over.
 fn Desk.is_too_late_for(self, proposal: Proposal, now: LocalTime) -> Bool {
   if not proposal.change.is_dated() { return false }
   draft = changes.drafted(@board, proposal.change, now, proposal.answers) catch _ { return true }
   draft.dated != proposal.board.agency.dated
+}
+
+// A walk has ended, so that the change costs a dog a walk or repeats one.
+fn Desk.has_unlisted_swap(self, proposal: Proposal, now: LocalTime) -> Bool {
+  swaps.find(@board.agency, proposal.board.agency, proposal.change, now)
+    .any(swap => not proposal.impact.swaps.has(swap))
+}
+
+// A walk has set out with a dog that the change takes off it.
+fn Desk.has_unlisted_dog_out(self, proposal: Proposal, now: LocalTime) -> Bool {
+  impact.dogs_left_out(@board, proposal.board.calendar, now.instant())
+    .any(pickup => not proposal.impact.interrupted.has(pickup))
 }
 
 pub fn Desk.discard(edit self) { @stage = :idle }
