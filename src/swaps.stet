@@ -1,4 +1,6 @@
-// The walks that a change costs a dog, or gives it a second time, because another walk is over.
+// The walks that a change costs a dog, or gives it a second time, because another walk is over. A
+// dog that's simply taken off a walk is meant to have one fewer. So it only counts as losing one if
+// the change books it in vain, for a walk that it can't go on.
 import time { Date }
 import ./agency { Agency, DogId, Outing, Stop, is_away }
 import ./calendar { DatedPickup }
@@ -9,38 +11,58 @@ import ./week { LocalTime }
 pub type Outcome = lost | repeated
 pub data Swap { outcome: Outcome, dog: DogId, date: Date }
 
+// A way of booking dogs on walks.
+type Booking =
+  // The walks that a date has.
+  | on_date(Date)
+  // The usual week's walks, on every date.
+  | every_week
+  // The usual walks that `r` sends the dogs of a date back to.
+  | put_back(Date)
+
 // Both agencies are judged at `now`, so the passing of time swaps nothing, and nor does a check-in.
 pub fn find(before: Agency, after: Agency, change: Change, now: LocalTime) -> List<Swap> {
   if change is :check_in { return [] }
   (unchanged, changed) = (Agency { ..before, as_of: now }, Agency { ..after, as_of: now })
-  lost(unchanged, changed, newly_missing_out(unchanged, changed, change))
-    + repeated(unchanged, changed)
+  dogs = newly_booked_in_vain(unchanged, changed, change)
+  lost(unchanged, changed, dogs) + repeated(unchanged, changed)
 }
 
-// The dogs that the change puts down for a walk that they can no longer go on.
-fn newly_missing_out(before: Agency, after: Agency, change: Change) -> List<DogId> {
-  today = after.as_of.date
+fn newly_booked_in_vain(before: Agency, after: Agency, change: Change) -> List<DogId> {
+  bookings = bookings_by(change, before)
 
-  // Only an undo can alter a date that has passed.
+  // No dog has been put back before `r` is pressed.
+  existing = bookings.filter(booking => booking is not :put_back(_))
+  already = Set.of(existing.flat_map(booking => in_vain(before, booking)))
+  pickups =
+    bookings.flat_map(booking => in_vain(after, booking)).filter(pickup => not already.has(pickup))
+  Set.of(pickups.map(pickup => pickup.dog)).keys()
+}
+
+// The bookings that a change can make in vain. No date after today has a walk that's over, and only
+// an undo can alter one before it.
+fn bookings_by(change: Change, before: Agency) -> List<Booking> {
+  today = before.as_of.date
   past = before.dated.keys().filter(date => change is :restore(_) and date < today)
-  var had = Set<DatedPickup>(), has = List<DatedPickup>()
-  for date in past + [today] {
-    had.extend(pickups_on(before, date, stop => is_over(before, stop, date)))
-    has += pickups_on(after, date, stop => is_over(after, stop, date))
+  by_date = (past + [today]).map(date => Booking.on_date(date))
+  match change {
+    :by_date(:reset(date)) => by_date + [Booking.put_back(date)]
+    _ if change.is_dated() => by_date
+    else => by_date + [Booking.every_week]
   }
+}
 
-  if not change.is_dated() {
-    had.extend(gone_from_their_dates(before))
-    has += gone_from_their_dates(after)
+// The pickups of a booking that can't be made.
+fn in_vain(agency: Agency, booking: Booking) -> List<DatedPickup> {
+  today = agency.as_of.date
+  match booking {
+    :on_date(date) => pickups_on(agency, date, stop => is_over(agency, stop, date))
+    :every_week => gone_from_their_dates(agency)
+    // `r` takes a dog off the walk that it was moved to even if it can't go back to its own, which
+    // may be one of today's.
+    :put_back(date) => left_off(agency, today, usual => is_over(agency, usual, today))
+      + left_off(agency, date, _ => true)
   }
-
-  // `r` takes a dog off the walk that it was moved to, even if it can't go back to its own.
-  if change is :by_date(:reset(date)) {
-    has += left_off(after, today, usual => is_over(after, usual, today))
-    has += left_off(after, date, _ => true)
-  }
-
-  Set.of(has.filter(pickup => not had.has(pickup)).map(pickup => pickup.dog)).keys()
 }
 
 // The usual pickups whose walk was called off, or moved to a time that's over. The two can't be
@@ -75,9 +97,9 @@ fn lost(before: Agency, after: Agency, dogs: [DogId]) -> List<Swap> {
   for page in calendar.shown_dates(after).chunks(7) {
     had = page.flat_map(date => to_come(before, date))
     has = page.flat_map(date => to_come(after, date))
-    for dog in dogs.filter(dog => walks_of(dog, has) < walks_of(dog, had)) {
+    for dog in dogs.filter(dog => walk_count(dog, has) < walk_count(dog, had)) {
       for date in page {
-        if walks_of(dog, has, date) < walks_of(dog, had, date) {
+        if walk_count(dog, has, date) < walk_count(dog, had, date) {
           found.push(Swap { outcome: :lost, dog, date })
         }
       }
@@ -95,7 +117,8 @@ fn repeated(before: Agency, after: Agency) -> List<Swap> {
   Set.of(went.map(pickup => pickup.dog))
     .keys()
     .filter(dog => {
-      walks_of(dog, still_went) < walks_of(dog, went) and walks_of(dog, has) > walks_of(dog, had)
+      walk_count(dog, still_went) < walk_count(dog, went)
+        and walk_count(dog, has) > walk_count(dog, had)
     })
     .map(dog => Swap { outcome: :repeated, dog, date })
 }
@@ -121,6 +144,6 @@ fn pickups_on(agency: Agency, date: Date, is_wanted: fn(Stop) -> Bool) -> List<D
   found
 }
 
-fn walks_of(dog: DogId, pickups: [DatedPickup], date: Date? = none) -> Int {
+fn walk_count(dog: DogId, pickups: [DatedPickup], date: Date? = none) -> Int {
   pickups.count(pickup => pickup.dog == dog and (date is none or date == pickup.outing.date))
 }
