@@ -4,7 +4,7 @@ import ./agency { Absentee, Agency, DatePlan, DatedStop, DogId, Outing, Stop, St
 import ./calendar { DatedPickup }
 import ./changes { Refusal, new_stop_id }
 import ./dates { is_over }
-import ./week { day_text }
+import ./week { date_text }
 
 // A stop's day goes by its date, and an edit leaves its dogs as they are. A position counts the
 // dogs that are away too.
@@ -68,7 +68,7 @@ fn changeable(agency: Agency, outing: Outing) -> Stop {
 
 fn check_present(agency: Agency, who: Absentee, date: Date) {
   if is_away(agency.absences, who, date) {
-    fail Refusal { reason: "{agency.absentee_name(who)} is away on {day_text(date)}." }
+    fail Refusal { reason: "{agency.absentee_name(who)} is away on {date_text(date)}." }
   }
 }
 
@@ -81,7 +81,7 @@ fn check_can_join(agency: Agency, dog: DogId, walk: Stop, date: Date) {
 // The rules leave out the stops that are over, so a clash with one of those is caught here.
 fn check_time(agency: Agency, stop: Stop, date: Date) {
   if is_over(agency, stop, date) {
-    fail Refusal { reason: "That time on {day_text(date)} is already over." }
+    fail Refusal { reason: "That time on {date_text(date)} is already over." }
   }
 
   for _, other in dates.stops_on(agency, date) {
@@ -90,7 +90,7 @@ fn check_time(agency: Agency, stop: Stop, date: Date) {
         and is_over(agency, other, date)
         and other.period(date).end > stop.period(date).start {
       fail Refusal {
-        reason: "{day_text(date)}: {agency.name_of(stop)} would overlap {agency.name_of(other)}.",
+        reason: "{date_text(date)}: {agency.name_of(stop)} would overlap {agency.name_of(other)}.",
       }
     }
   }
@@ -186,7 +186,7 @@ pub fn postponed(agency: Agency, date: Date) -> Map<StopId, Stop> {
 // The stops that are over stay as they were, and so do those that it's too late to put back.
 fn reset(edit agency: Agency, date: Date) {
   plan = agency.dated.get(date)
-    else fail Refusal { reason: "Nothing has been set for {day_text(date)}." }
+    else fail Refusal { reason: "Nothing has been set for {date_text(date)}." }
   var kept = DatePlan {
     removed: plan.removed.filter(
       id => agency.stops.get(id) is some(stop) and is_over(agency, stop, date)

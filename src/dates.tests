@@ -222,7 +222,7 @@ test "each date is as the model has it, and a change is refused just if the mode
 
     broken = wanted.keys().filter(date => breaks_a_rule(usual, date, wanted[date]))
     board = changes.applied(board, change, now) catch refusal {
-      expect not is_fair or broken.any(date => refusal.reason.contains(week.day_text(date)))
+      expect not is_fair or broken.any(date => refusal.reason.contains(week.date_text(date)))
       continue
     }
 

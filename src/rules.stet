@@ -346,7 +346,7 @@ pub fn Violation.explain(self, agency: Agency) -> Text {
     }
     :on_date(date, violation) => {
       that_day = Agency { ..agency, stops: dates.stops_on(agency, date) }
-      "{week.day_text(date)}: {violation.explain(that_day)}"
+      "{week.date_text(date)}: {violation.explain(that_day)}"
     }
   }
 }

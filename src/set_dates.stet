@@ -4,7 +4,7 @@ import ./agency { Agency, DatePlan, DogId, Outing, Stop, StopId }
 import ./changes { Refusal }
 import ./date_changes
 import ./dates { is_over }
-import ./week { day_text }
+import ./week { date_text }
 
 // Records where each dated stop now is, so that it can stay if its weekly stop leaves that day.
 pub fn refresh(edit agency: Agency) {
@@ -22,13 +22,13 @@ pub fn release_stop(edit agency: Agency, id: StopId) {
     dated = agency.dated[outing.date].stops[outing.stop]
     if dated.origin?.stop == id and (dated.is_edited or dates.has_dog_put_on(dated)) {
       moved = if dated.origin is some(from) and from.date != outing.date {
-        " of {day_text(from.date)}"
+        " of {date_text(from.date)}"
       } else {
         ""
       }
 
       fail Refusal {
-        reason: "{day_text(outing.date)} has changes to {agency.stop_name(id)}{moved}. Put that date back first.",
+        reason: "{date_text(outing.date)} has changes to {agency.stop_name(id)}{moved}. Put that date back first.",
       }
     }
   }
@@ -46,7 +46,7 @@ pub fn release(edit agency: Agency, is_used: fn(Stop) -> Bool) {
     stop = agency.dated[outing.date].stops[outing.stop].stop
     if is_used(stop) {
       fail Refusal {
-        reason: "{day_text(outing.date)}: Change or remove {agency.name_of(stop)} first.",
+        reason: "{date_text(outing.date)}: Change or remove {agency.name_of(stop)} first.",
       }
     }
   }

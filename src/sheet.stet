@@ -30,7 +30,7 @@ pub fn lines(board: Board, walker: WalkerId, date: Date) -> List<Line> {
   since = if agency.now() > morning { ", from {clock_text(agency.now())}" } else { "" }
 
   var sheet: List<Line> = [
-    Line { kind: :title, text: "{agency.walkers[walker].name}, {week.date_text(morning)}{since}" },
+    Line { kind: :title, text: "{agency.walkers[walker].name}, {week.date_text(date)}{since}" },
     Line { kind: :detail, text: "Start with: {keys_held(board, walker, morning)}" },
   ]
   if not board.calendar.is_working(walker, date) {

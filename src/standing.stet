@@ -4,7 +4,7 @@ import ./agency { Agency, Outing, Stop, StopId, WalkerId, day_plan, is_away }
 import ./board { Board, Pickup }
 import ./calendar { DatedPickup }
 import ./dates
-import ./week { day_text }
+import ./week { date_text }
 import ./wording
 
 pub table Standing | mark: Str {
@@ -70,12 +70,12 @@ pub fn why_off(board: Board, pickup: DatedPickup) -> Text {
   agency = board.agency
   (name, date) = (agency.dogs[pickup.dog].name, pickup.outing.date)
   if is_away(agency.absences, :dog(pickup.dog), date) {
-    return "{name} is away on {day_text(date)}."
+    return "{name} is away on {date_text(date)}."
   }
 
   is_taken_off = board.calendar.find(pickup.outing) is some(stop) and not stop.dogs.has(pickup.dog)
   reason = if is_taken_off {
-    "{name} is off this walk on {day_text(date)}."
+    "{name} is off this walk on {date_text(date)}."
   } else {
     what_became_of(agency, pickup.outing)
   }
@@ -97,10 +97,10 @@ pub fn why_off(board: Board, pickup: DatedPickup) -> Text {
 // What's become of a weekly stop on one of its dates. It's empty if it's as usual, dogs aside.
 pub fn what_became_of(agency: Agency, outing: Outing) -> Text {
   usual = agency.stops[outing.stop]
-  subject = "On {day_text(outing.date)}, {agency.name_of(usual)}"
+  subject = "On {date_text(outing.date)}, {agency.name_of(usual)}"
   stop = copy dates.stops_on(agency, outing.date).get(outing.stop) else {
     moved = dates.moved_to(agency, outing) else return "{subject} is off."
-    return "{subject} is moved to {day_text(moved.date)}."
+    return "{subject} is moved to {date_text(moved.date)}."
   }
 
   if stop.is_placed_like(usual) { return "" }
@@ -129,7 +129,7 @@ pub fn differences(agency: Agency, outing: Outing, stop: Stop) -> Text {
 
   var notes = List<Text>()
   if origin is some(from) and from.date != outing.date {
-    notes.push("Moved from {day_text(from.date)}.")
+    notes.push("Moved from {date_text(from.date)}.")
   }
 
   if not stop.is_placed_like(usual) {

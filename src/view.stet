@@ -57,7 +57,7 @@ fn tab_bar(edit app: App, now: LocalTime) {
       if ui.is_pressed(:char(tab.key)) { (app.tab, app.roster_row, app.carried) = (tab, 0, none) }
     }
 
-    ui.label(week.date_text(now.instant()), align: :right, width: :fill)
+    ui.label(week.date_text(now.date), align: :right, width: :fill)
   })
 }
 

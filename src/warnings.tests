@@ -204,7 +204,7 @@ test "so does an undo, even on the next day" {
   expect manager.press(keys).contains("Saved.")
   manager.now = now
   manager.press("u")
-  expect manager.review() == loses_walk_on(week.day_text(now.date))
+  expect manager.review() == loses_walk_on(week.date_text(now.date))
 }
 
 test "a review that's left open until the new time is over is shown again, with the lost walk" {

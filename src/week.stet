@@ -94,13 +94,9 @@ pub fn clock_text(at: Instant) -> Text {
 }
 
 // As in "Fri 8 Jan".
-pub fn date_text(at: Instant) -> Text {
-  date = date_of(at)
-  "{day_of(at).title} {date.day} {time.month_names[date.month - 1].first_bytes(3)}"
+pub fn date_text(date: Date) -> Text {
+  "{weekday(date).title} {date.day} {time.month_names[date.month - 1].first_bytes(3)}"
 }
 
-// The same for a Date.
-pub fn day_text(date: Date) -> Text { date_text(midnight(date)) }
-
 // As in "Fri 8 Jan 09:30".
-pub fn instant_text(at: Instant) -> Text { "{date_text(at)} {clock_text(at)}" }
+pub fn instant_text(at: Instant) -> Text { "{date_text(date_of(at))} {clock_text(at)}" }

@@ -42,7 +42,12 @@ pub fn route(agency: Agency, steps: [Handover], with_dates: Bool = false) -> Tex
   var text: Text = agency.holder_name(steps.first()?.from else return "")
   for step in steps {
     park = if step.site is :office { "" } else { "{agency.site_name(step.site)}, " }
-    day: Text = if with_dates { week.date_text(step.at) } else { day_of(step.at).title }
+    day: Text = if with_dates {
+      week.date_text(week.date_of(step.at))
+    } else {
+      day_of(step.at).title
+    }
+
     text.add(" → {agency.holder_name(step.to)} ({park}{day} {clock_text(step.at)})")
   }
 
@@ -52,7 +57,7 @@ pub fn route(agency: Agency, steps: [Handover], with_dates: Bool = false) -> Tex
 // As in "Rex loses a walk on Fri 8 Jan".
 pub fn swap(agency: Agency, which: Swap) -> Text {
   outcome = if which.outcome is :lost { "loses a walk" } else { "goes out again" }
-  "{agency.dogs[which.dog].name} {outcome} on {week.day_text(which.date)}"
+  "{agency.dogs[which.dog].name} {outcome} on {week.date_text(which.date)}"
 }
 
 pub fn no_keys(agency: Agency, walker: WalkerId) -> Text {

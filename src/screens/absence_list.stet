@@ -3,7 +3,7 @@ import extra/term_ui as ui
 import /src/agency { Absentee }
 import /src/app { App }
 import /src/forms { AbsenceForm }
-import /src/week { LocalTime, day_text }
+import /src/week { LocalTime, date_text }
 import ./styles
 
 pub fn show(edit app: App, who: Absentee, now: LocalTime) {
@@ -24,7 +24,7 @@ pub fn show(edit app: App, who: Absentee, now: LocalTime) {
         height: :at_most(12),
         i => {
           (first, last) = (absences[i].first, absences[i].last)
-          ui.label("{first} to {last}  ({day_text(first)} to {day_text(last)})")
+          ui.label("{first} to {last}  ({date_text(first)} to {date_text(last)})")
         },
       )
 

@@ -43,7 +43,7 @@ pub fn show(edit app: App, now: LocalTime) {
 fn mode_line(app: App) {
   (title, keys) = if app.cursor.page is some(page) {
     first = week.days_after(app.agency().as_of.date, 7 * page)
-    span = "{week.day_text(first)} to {week.day_text(week.days_after(first, 6))}"
+    span = "{week.date_text(first)} to {week.date_text(week.days_after(first, 6))}"
     ("By date, {span}", "d switch  {if page == 0 { "] next" } else { "[ back" }}  r reset date")
   } else {
     ("Every week", "d switch")

@@ -8,7 +8,7 @@ import /src/dates
 import /src/grid { Cursor }
 import /src/meetings
 import /src/standing
-import /src/week { day_text }
+import /src/week { date_text }
 import /src/wording
 import ./styles
 
@@ -39,7 +39,7 @@ fn empty_details(board: Board, cursor: Cursor) {
   ui.label("Nothing is planned on this day.", style: styles.muted)
   (some(date), some(walker)) = (cursor.date(agency), cursor.walker(agency)) else return
   if is_away(agency.absences, :walker(walker), date) {
-    note("{agency.walkers[walker].name} is away on {day_text(date)}.")
+    note("{agency.walkers[walker].name} is away on {date_text(date)}.")
   }
 
   for stop in standing.missing(agency, cursor.stops(agency), walker, date) {
@@ -115,7 +115,7 @@ fn refusal_details(board: Board, pickup: DatedPickup) {
 fn stop_details(board: Board, outing: Outing, stop: Stop) {
   agency = board.agency
   walker = agency.walkers[stop.walker]
-  times = "{day_text(outing.date)} {wording.period(stop.period(outing.date))}"
+  times = "{date_text(outing.date)} {wording.period(stop.period(outing.date))}"
   ui.label("{times}  {walker.name} at {agency.site_name(stop.site)}", style: styles.heading)
   if stop.site is :office {
     ui.label("Keys can be left and fetched.")
@@ -126,7 +126,7 @@ fn stop_details(board: Board, outing: Outing, stop: Stop) {
 
   if not board.calendar.is_working(stop.walker, outing.date) {
     return ui.label(
-      "{walker.name} is away on {day_text(outing.date)}, and meets nobody.",
+      "{walker.name} is away on {date_text(outing.date)}, and meets nobody.",
       style: styles.bad,
     )
   }

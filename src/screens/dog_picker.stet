@@ -10,7 +10,7 @@ import ./styles
 // The walk is in the cursor's column.
 pub fn show_for_walk(edit app: App, stop: StopId, now: LocalTime) {
   (walk, date) = (copy app.cursor.stops(app.agency())[stop], app.cursor.date(app.agency()))
-  when = date.map(known => " on {week.day_text(known)}") else ""
+  when = date.map(known => " on {week.date_text(known)}") else ""
   title = "Add a dog to {app.agency().name_of(walk)}{when}"
   dogs = app.agency().dogs_by_name().filter(dog => not walk.dogs.has(dog))
   dog = pick(edit app, title, "add", dogs, marked: []) else return

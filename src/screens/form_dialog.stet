@@ -90,7 +90,7 @@ fn stop_fields(edit stop: StopForm, agency: Agency) {
 
   choice_field("Walker", edit stop.walker, agency.walkers_by_name(), id => agency.walkers[id].name)
   if edit stop.date is some(date) {
-    choice_field("Date", edit date, calendar.shown_dates(agency), option => week.day_text(option))
+    choice_field("Date", edit date, calendar.shown_dates(agency), option => week.date_text(option))
   } else {
     choice_field("Day", edit stop.day, Day.all, day => day.title)
   }

@@ -31,12 +31,12 @@ pub fn show(edit app: App, proposal: Proposal, now: LocalTime) {
     section(
       "What you set for these dates stands, and holds this change back",
       styles.accent,
-      impact.held_back.map(date => week.day_text(date)),
+      impact.held_back.map(date => week.date_text(date)),
     )
     section(
       "These dates stay changed for the same dogs or stops",
       styles.accent,
-      impact.left_as_set.map(date => week.day_text(date)),
+      impact.left_as_set.map(date => week.date_text(date)),
     )
     section(
       "Out now, and no key will be kept for taking them home",
@@ -60,7 +60,7 @@ pub fn show(edit app: App, proposal: Proposal, now: LocalTime) {
       styles.bad,
       impact.stranded_in_third_week.map(pickup => {
         walk = after.stop_name(pickup.outing.stop)
-        "{week.day_text(pickup.outing.date)}  {after.dogs[pickup.dog].name} on {walk}"
+        "{week.date_text(pickup.outing.date)}  {after.dogs[pickup.dog].name} on {walk}"
       }),
     )
     section(

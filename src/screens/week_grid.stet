@@ -143,7 +143,7 @@ fn draw_days(edit frame: Frame, columns: [Column], today: Date) {
 
 fn title(column: Column) -> Text {
   date = column.date else return column.day.title
-  full = week.day_text(date)
+  full = week.date_text(date)
   if full.size < column.width { full } else { "{column.day.title} {date.day}" }
 }
 
