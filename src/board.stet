@@ -5,7 +5,7 @@ import ./agency {
   Absence, Agency, DogId, Handover, Holder, HomeId, KeyId, KeyMove, Need, Promise, Promises, StopId,
   WalkerId,
 }
-import ./calendar { Calendar, DatedPickup, is_walked }
+import ./calendar { Calendar, DatedPickup, end_of_sheets, is_walked }
 import ./dates
 import ./rules
 import ./tracing
@@ -238,7 +238,7 @@ pub fn Pickup.of(dated: DatedPickup) -> Pickup {
 
 // A key's handovers in the next seven days. Those after that aren't on any sheet yet.
 pub fn Board.handovers_of(self, key: KeyId) -> List<Handover> {
-  end = @agency.now() + week.minutes_per_week
+  end = end_of_sheets(@agency.now())
   @trails[key].handovers.filter(handover => handover.at < end)
 }
 
@@ -282,7 +282,7 @@ pub fn Board.passed(self, now: Instant) -> List<KeyMove> {
 pub fn Board.has_told_of(self, move: KeyMove) -> Bool {
   @trails.get(move.key) is some(trail)
     and trail.handovers.has(move.handover)
-    and move.handover.at < @agency.now() + week.minutes_per_week
+    and move.handover.at < end_of_sheets(@agency.now())
     and not @agency.untold.has(move)
 }
 

@@ -10,6 +10,9 @@ pub const weeks_traced = 2
 // How many dates, from today, the manager can see and change.
 pub const dates_shown = 14
 
+// How many days, from now, the walkers have sheets for.
+pub const days_on_sheets = 7
+
 // A dog that's to be collected for a walk on one date.
 pub data DatedPickup { outing: Outing, dog: DogId }
 
@@ -89,6 +92,9 @@ fn Calendar.list_pickups(edit self, agency: Agency) {
     }
   }
 }
+
+// Sheets that are printed at `now` have no handover from this time on.
+pub fn end_of_sheets(now: Instant) -> Instant { now + days_on_sheets * week.minutes_per_day }
 
 pub fn shown_dates(agency: Agency) -> List<Date> {
   List.filled_by(dates_shown, days => week.days_after(agency.as_of.date, days))

@@ -277,7 +277,7 @@ fn added_in_second_week(
   now = after.agency.as_of
   repeats = Set.of(first_week.map(move => by_meeting(move, weeks_later: 1)))
   moves = not_in(before, after.passed(after.calendar.horizon)).filter(move => {
-    move.handover.at >= now.instant() + minutes_per_week and not repeats.has(by_meeting(move))
+    move.handover.at >= calendar.end_of_sheets(now.instant()) and not repeats.has(by_meeting(move))
   })
 
   if moves.is_empty() or now == before.agency.as_of { return moves }

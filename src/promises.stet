@@ -2,10 +2,10 @@
 // afresh, and a home is only held to its old plan if the two would differ on the sheets.
 import ./agency { Agency, HomeId, KeyMove, Promise, Promises }
 import ./board { Answers, Board }
-import ./calendar { Calendar }
+import ./calendar { Calendar, end_of_sheets }
 import ./routes { Network }
 import ./tracing
-import ./week { Instant, minutes_per_week }
+import ./week { Instant }
 
 // Returns `fresh`, kept to the sheets of `before`. `unchanged` is its agency without the change.
 pub fn keep(fresh: Board, before: Board, unchanged: Agency, answers: Answers) -> Board {
@@ -47,7 +47,7 @@ pub fn altered(before: Board, after: Board, answers: Answers) -> Map<HomeId, Pro
 
 // Whether the sheets of `later` say just what `board` had planned for those days.
 pub fn are_kept(board: Board, later: Board) -> Bool {
-  until = later.agency.now() + minutes_per_week
+  until = end_of_sheets(later.agency.now())
   later.agency.homes.all((home, _) => {
     made_by(board, later.calendar, home, until) == made_by(later, later.calendar, home, until)
   })
@@ -63,8 +63,8 @@ fn on_sheets(board: Board, agency: Agency, calendar: Calendar) -> Map<HomeId, Pr
 // overdue. Its whole plan counts as printed as it comes within a week, so that it needs no review.
 fn printed_until(board: Board, now: Instant) -> Instant {
   overdue = board.trails.values().flat_map(trail => trail.handovers.map(step => step.until)).min()
-  last_chance = max(board.agency.now() + minutes_per_week, overdue else now)
-  now.clamp(board.agency.now(), last_chance) + minutes_per_week
+  last_chance = max(end_of_sheets(board.agency.now()), overdue else now)
+  end_of_sheets(now.clamp(board.agency.now(), last_chance))
 }
 
 // A board's handovers for a home before `until`, and the copies that it has for `calendar`'s walks.

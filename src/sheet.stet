@@ -3,7 +3,7 @@ import printf
 import time { Date }
 import ./agency { Agency, KeyMove, Outing, WalkerId, day_plan }
 import ./board { Board }
-import ./calendar { DatedPickup }
+import ./calendar { DatedPickup, days_on_sheets }
 import ./meetings
 import ./week { Instant, clock_text }
 import ./wording
@@ -18,7 +18,7 @@ const indent = "       "
 
 // The days that have sheets, from the board's today.
 pub fn dates(agency: Agency) -> List<Date> {
-  List.filled_by(7, days => week.date_of(agency.now() + days * week.minutes_per_day))
+  List.filled_by(days_on_sheets, days => week.date_of(agency.now() + days * week.minutes_per_day))
 }
 
 // Today's sheet leaves out the stops that are over.
