@@ -4,6 +4,7 @@ import /src/agency { Absentee }
 import /src/app { App }
 import /src/forms { AbsenceForm }
 import /src/week { LocalTime, date_text }
+import ./controls
 import ./styles
 
 pub fn show(edit app: App, who: Absentee, now: LocalTime) {
@@ -28,15 +29,14 @@ pub fn show(edit app: App, who: Absentee, now: LocalTime) {
         },
       )
 
-      if app.picked_row > 0 and ui.is_pressed(:char('k')) { app.picked_row -= 1 }
-      if app.picked_row + 1 < absences.size and ui.is_pressed(:char('j')) { app.picked_row += 1 }
+      controls.move_by_j_and_k(edit app.picked_row, absences.size)
       if ui.is_pressed(:char('x'), help: "remove") {
         app.propose(:remove_absence(absences[app.picked_row]), now)
       }
     }
 
     if ui.is_pressed(:escape, help: "close") { app.dialog = :closed }
-    if app.notice is some(:problem(message)) { ui.text(message, style: styles.bad) }
+    controls.problem_line(app.notice)
     ui.key_help()
   })
 }

@@ -5,6 +5,7 @@ import /src/app { App }
 import /src/check_in { CheckIn }
 import /src/week { Instant, LocalTime }
 import /src/wording
+import ./controls
 import ./styles
 
 const title = "Which handovers happened?"
@@ -22,7 +23,7 @@ pub fn show(edit app: App, now: LocalTime) {
 
     if ui.is_pressed(:enter, help: "go ahead") { app.check_in(copy list, now) }
     if ui.is_pressed(:escape, help: "not now") { app.dialog = :closed }
-    if app.notice is some(:problem(message)) { ui.text(message, style: styles.bad) }
+    controls.problem_line(app.notice)
     ui.key_help()
   })
 }
@@ -57,7 +58,6 @@ fn ticks(edit list: CheckIn, agency: Agency) {
     ui.text("[{if due.has_happened { "x" } else { " " }}] {wording.key_move(agency, due.move)}")
   })
 
-  if list.selected > 0 and ui.is_pressed(:char('k')) { list.selected -= 1 }
-  if list.selected + 1 < list.moves.size and ui.is_pressed(:char('j')) { list.selected += 1 }
+  controls.move_by_j_and_k(edit list.selected, list.moves.size)
   if ui.is_pressed(:char(' '), help: "tick or untick") { list.toggle() }
 }

@@ -4,7 +4,7 @@ import /src/agency { DogId, Feud, StopId }
 import /src/app { App }
 import /src/board { Pickup }
 import /src/week { LocalTime }
-import ./form_dialog { jump_by_letter }
+import ./controls
 import ./styles
 
 // The walk is in the cursor's column.
@@ -45,12 +45,13 @@ fn pick(edit app: App, title: Str, action: Str, dogs: [DogId], marked: [DogId]) 
         ui.label("{mark} {dog.name} ({agency.homes[dog.home].owner})")
       })
 
-      app.picked_row = jump_by_letter(app.picked_row, dogs.size, i => agency.dogs[dogs[i]].name)
+      app.picked_row =
+        controls.jump_by_letter(app.picked_row, dogs.size, i => agency.dogs[dogs[i]].name)
       if ui.is_pressed(:enter, help: action) { chosen = dogs[app.picked_row] }
     }
 
     if ui.is_pressed(:escape, help: "cancel") { app.dialog = :closed }
-    if app.notice is some(:problem(message)) { ui.text(message, style: styles.bad) }
+    controls.problem_line(app.notice)
     ui.key_help()
   })
 

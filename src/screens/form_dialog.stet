@@ -1,5 +1,4 @@
 // The dialog for adding or editing a record.
-import unicode
 import extra/term_ui as ui
 import extra/tui { Style }
 import /src/agency { Agency, Holder, HomeId, Site }
@@ -8,6 +7,7 @@ import /src/calendar
 import /src/forms { Form, StopForm }
 import /src/week { Day, LocalTime }
 import /src/wording
+import ./controls
 import ./styles
 
 const label_width = ui.Length.fixed(24)
@@ -28,7 +28,7 @@ pub fn show(edit app: App, take form: Form, now: LocalTime) {
     }
 
     if ui.is_pressed(:escape) { app.close_form() }
-    if app.notice is some(:problem(message)) { ui.text(message, style: styles.bad) }
+    controls.problem_line(app.notice)
     ui.text("tab next field  ←→ or a letter choose  enter save  escape cancel", style: styles.muted)
   })
 }
@@ -120,27 +120,7 @@ fn choice_field<T: Copy + Equal + Owned>(
       var at = options.find(value) else panic("a form starts with one of its options")
       if ui.is_pressed(:left) { at = (at - 1).floor_mod(options.size) }
       if ui.is_pressed(:right) { at = (at + 1) % options.size }
-      value = options[jump_by_letter(at, options.size, i => name(options[i]))]
+      value = options[controls.jump_by_letter(at, options.size, i => name(options[i]))]
     })
   })
-}
-
-// Returns the position of the next name that starts with the letter just typed, or else `current`.
-pub fn jump_by_letter(current: Size, count: Size, name: fn(Size) -> Text) -> Size {
-  var chosen = current
-  ui.on_event(event => {
-    :key(:char(letter), :plain) = event else return false
-    initial = unicode.lower("{letter}")
-    for step in 1..=count {
-      candidate = (current + step) % count
-      if unicode.lower(name(candidate)).starts_with(initial) {
-        chosen = candidate
-        return true
-      }
-    }
-
-    false
-  })
-
-  chosen
 }

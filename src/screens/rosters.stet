@@ -7,6 +7,7 @@ import /src/changes { Change, Refusal }
 import /src/forms { Form }
 import /src/week { LocalTime }
 import /src/wording
+import ./controls
 import ./styles
 
 pub fn keys(edit app: App, board: Board, now: LocalTime) {
@@ -102,8 +103,7 @@ fn roster<Id: Plain>(edit app: App, titles: [Str], ids: [Id], cells: fn(Id) -> L
     ui.label(cells(ids[row])[column])
   })
 
-  if app.roster_row > 0 and ui.is_pressed(:char('k')) { app.roster_row -= 1 }
-  if app.roster_row + 1 < ids.size and ui.is_pressed(:char('j')) { app.roster_row += 1 }
+  controls.move_by_j_and_k(edit app.roster_row, ids.size)
   ids.get(app.roster_row)
 }
 
