@@ -3,6 +3,7 @@ import random
 import ./agency { Agency, Holder }
 import ./changes
 import ./desk { Desk }
+import ./desk_steps { save }
 import ./fixtures {
   ana, approved, back_and_forth, ben, next_period, okafor_key, on, say_of_all, stranded,
 }
@@ -59,8 +60,7 @@ test "a manager who has been away ticks what happened, and every key is then whe
 
   var desk = Desk(board)
   desk.check_in(list, now)
-  if desk.stage is :reviewing(_) { desk.accept(now) }
-  desk.finish_saving()
+  save(edit desk, now)
   expect desk.board.agency.keys.all((id, key) => key.holder == pockets[id])
 }
 

@@ -3,6 +3,7 @@ import random
 import ./agency { Agency, DoorKey, Holder, KeyId, KeyMove, Stop, StopId, WalkerId }
 import ./board { Pickup }
 import ./check_in { CheckIn }
+import ./desk_steps { answer_with, save, with_ticks }
 import ./fixtures {
   agency_with, ana, approved, back_and_forth, ben, cleo, common, heath, lind, milo, okafor,
   okafor_key, on, pip, rex, say_of_all, stranded, visit, walk,
@@ -23,15 +24,10 @@ fn quiet_desk() -> Desk {
   ])))
 }
 
-fn Desk.agree_and_save(edit self, now: LocalTime) {
-  if @stage is :reviewing(_) { @accept(now) }
-  @finish_saving()
-}
-
 fn desk_with_handover() -> Desk {
   var desk = quiet_desk()
   desk.propose(give_rex_to_ben, early)
-  desk.agree_and_save(early)
+  save(edit desk, early)
   desk
 }
 
@@ -54,7 +50,7 @@ test "undo takes back a change, but not the time that has passed" {
   var desk = desk_with_handover()
   later = on(:monday, "8:00")
   desk.propose_undo(later)
-  desk.agree_and_save(later)
+  save(edit desk, later)
   expect desk.board.agency == Agency { ..quiet_desk().board.agency, as_of: later }
   expect desk.propose_undo(later) fails Refusal { reason: "There's nothing to undo." }
 }
@@ -63,7 +59,7 @@ test "undo can't take back a handover that has happened" {
   var desk = desk_with_handover()
   noon = on(:monday, "12:00")
   desk.propose(:check_in, noon, say_of_all(desk.board.key_moves(), true))
-  desk.agree_and_save(noon)
+  save(edit desk, noon)
   expect desk.propose_undo(noon) fails Refusal { reason: "There's nothing to undo." }
   expect desk.board.agency.keys[okafor_key].holder == :walker(ben)
 }
@@ -104,14 +100,6 @@ fn Desk.asked(self) -> List<Text> {
 
 const ana_to_ben: Text = "Mon 4 Jan 09:30  Okafor key 1: Ana → Ben at Heath"
 
-fn Desk.say(edit self, has_happened: Bool, now: LocalTime) {
-  :asking(question) = copy @stage else panic("nothing was asked")
-  var list = copy question.list
-  for edit due in list.moves { due.has_happened = has_happened }
-  @fill_in(list)
-  @answer(now)
-}
-
 fn Desk.holder(self) -> Holder { @board.agency.keys[okafor_key].holder }
 
 test "a change asks first, however it would call off or alter the handover" {
@@ -132,7 +120,8 @@ test "a change asks first, however it would call off or alter the handover" {
   var desk = desk_with_handover()
   desk.propose(change, mid_meeting)
   expect desk.asked() == [ana_to_ben]
-  desk.say(each(false, true), mid_meeting)
+  has_happened = each(false, true)
+  answer_with(edit desk, mid_meeting, _ => has_happened)
   expect desk.stage is :reviewing(_) | :saving(_)
 }
 
@@ -161,7 +150,7 @@ test "a review that's accepted after the handover's time asks first" {
 test "an answer is dropped if the manager goes back" {
   var desk = desk_with_handover()
   desk.propose(:remove_stop(StopId(2)), mid_meeting)
-  desk.say(false, mid_meeting)
+  answer_with(edit desk, mid_meeting, _ => false)
   desk.discard()
   desk.propose(:remove_stop(StopId(2)), mid_meeting)
   expect desk.asked() == [ana_to_ben]
@@ -170,10 +159,10 @@ test "an answer is dropped if the manager goes back" {
 test "undo takes back a change that was asked about, but not the handover" {
   var desk = desk_with_handover()
   desk.propose(take_rex_back, mid_meeting)
-  desk.say(true, mid_meeting)
-  desk.agree_and_save(mid_meeting)
+  answer_with(edit desk, mid_meeting, _ => true)
+  save(edit desk, mid_meeting)
   desk.propose_undo(mid_meeting)
-  desk.agree_and_save(mid_meeting)
+  save(edit desk, mid_meeting)
   expect desk.board.agency.stops[StopId(3)].dogs == [rex] and desk.holder() == :walker(ben)
   expect desk.propose_undo(mid_meeting) fails Refusal { reason: "There's nothing to undo." }
 }
@@ -185,8 +174,8 @@ test "a handover moves a key that's being edited, unless the edit puts it somewh
   )
   var desk = desk_with_handover()
   desk.propose(change, mid_meeting)
-  desk.say(true, mid_meeting)
-  desk.agree_and_save(mid_meeting)
+  answer_with(edit desk, mid_meeting, _ => true)
+  save(edit desk, mid_meeting)
   expect desk.holder() == expected
 }
 
@@ -198,13 +187,13 @@ test "an edit that puts a key somewhere new stands, even if the key has since pa
   ])))
   now = on(:monday, "8:10")
   desk.propose(:set_key(okafor_key, okafor, :office), now)
-  desk.say(true, now)
-  desk.agree_and_save(now)
+  answer_with(edit desk, now, _ => true)
+  save(edit desk, now)
   expect desk.holder() == :office
 
   // Undo takes back the edit, but not the two handovers.
   desk.propose_undo(now)
-  desk.agree_and_save(now)
+  save(edit desk, now)
   expect desk.holder() == :walker(ben)
 }
 
@@ -214,11 +203,11 @@ test "undo takes back an edit to a key's place, unless the key has been handed o
   agency.keys[okafor_key].holder = :walker(cleo)
   var desk = Desk(Board(agency))
   desk.propose(:set_key(okafor_key, okafor, :walker(ana)), early)
-  desk.agree_and_save(early)
+  save(edit desk, early)
   desk.propose_undo(mid_meeting)
   expect desk.asked() == [ana_to_ben]
-  desk.say(has_happened, mid_meeting)
-  desk.agree_and_save(mid_meeting)
+  answer_with(edit desk, mid_meeting, _ => has_happened)
+  save(edit desk, mid_meeting)
   expect desk.holder() == expected
 }
 
@@ -228,17 +217,17 @@ test "a key that came too late for a walk stays too late, through an edit and it
     walk(ben, :monday, "9:00", heath, [rex]),
   ])))
   desk.propose(:set_key(okafor_key, okafor, :walker(ben)), mid_meeting)
-  desk.say(true, mid_meeting)
-  desk.agree_and_save(mid_meeting)
+  answer_with(edit desk, mid_meeting, _ => true)
+  save(edit desk, mid_meeting)
   expect desk.holder() == :walker(ben) and approved(desk.board).is_empty()
 
   desk.propose(
     each(Change.set_key(okafor_key, okafor, :walker(cleo)), :remove_key(okafor_key)),
     mid_meeting,
   )
-  desk.agree_and_save(mid_meeting)
+  save(edit desk, mid_meeting)
   desk.propose_undo(mid_meeting)
-  desk.agree_and_save(mid_meeting)
+  save(edit desk, mid_meeting)
   expect desk.holder() == :walker(ben) and approved(desk.board).is_empty()
 }
 
@@ -246,10 +235,10 @@ test "undo brings a removed key back to whoever really had it" {
   (has_happened, expected) = each((false, Holder.walker(ana)), (true, Holder.walker(ben)))
   var desk = desk_with_handover()
   desk.propose(:remove_key(okafor_key), mid_meeting)
-  desk.say(has_happened, mid_meeting)
-  desk.agree_and_save(mid_meeting)
+  answer_with(edit desk, mid_meeting, _ => has_happened)
+  save(edit desk, mid_meeting)
   desk.propose_undo(mid_meeting)
-  desk.agree_and_save(mid_meeting)
+  save(edit desk, mid_meeting)
   expect desk.holder() == expected
 }
 
@@ -264,7 +253,7 @@ test "a check-in asks about a handover that it calls off, if that fell due in th
   desk.accept(on(:monday, "8:50"))
   expect desk.stage is :asking(question)
     and question.list.moves.map(due => due.has_happened) == [false, false]
-  desk.say(true, on(:monday, "8:50"))
+  answer_with(edit desk, on(:monday, "8:50"), _ => true)
   desk.finish_saving()
   expect desk.holder() == :walker(ben)
 }
@@ -312,8 +301,9 @@ test "an answer is about one key, and the others are still asked about later" {
     "Mon 4 Jan 08:00  Okafor key 1: Ana → the office",
     "Mon 4 Jan 08:00  Okafor key 1: the office → Ben",
   ]
-  desk.say(each(false, true), now)
-  desk.agree_and_save(now)
+  has_happened = each(false, true)
+  answer_with(edit desk, now, _ => has_happened)
+  save(edit desk, now)
   desk.propose(:remove_dog(milo), now)
   expect desk.asked() == ["Mon 4 Jan 08:00  Lind key 1: the office → Ben"]
 }
@@ -331,8 +321,9 @@ test "visits are suggested again from the key's new holder" {
 
   // By now it's too late for Ben to hand the key back to Ana.
   parted = on(:monday, "10:30")
-  desk.say(each(false, true), parted)
-  desk.agree_and_save(parted)
+  has_happened = each(false, true)
+  answer_with(edit desk, parted, _ => has_happened)
+  save(edit desk, parted)
   expect approved(desk.board).has(pickup)
 }
 
@@ -348,7 +339,7 @@ data Morning {
   pockets: Map<KeyId, Holder>,
   // The handovers whose time has passed, as the sheets had them, and whether each one happened.
   // One leaves this list when the manager's answer about it is saved.
-  untold: Map<KeyMove, Bool> = Map(),
+  unanswered: Map<KeyMove, Bool> = Map(),
 }
 
 // The visits and the first walks overlap, so that keys pass along chains.
@@ -376,7 +367,7 @@ fn Morning.wait(edit self, minutes: Int) {
     for move in @desk.board.key_moves().filter(move => move.handover.at == @now.instant()) {
       happens = @pockets[move.key] == move.handover.from and @rng.below(4) > 0
       if happens { @pockets[move.key] = move.handover.to }
-      @untold[move] = happens
+      @unanswered[move] = happens
     }
 
     @now.minute += 1
@@ -399,43 +390,42 @@ fn Morning.any_change(edit self) -> Change {
   }
 }
 
-fn Morning.tell_the_truth(self, edit list: CheckIn) {
-  for edit due in list.moves { due.has_happened = @untold.get(due.move) == true }
+fn Morning.answer_truthfully(edit self) {
+  answer_with(edit @desk, @now, move => @unanswered.get(move) == true)
 }
+
+fn Morning.save(edit self, proposal: Proposal) {
+  @file = json.encode(proposal.board.agency)
+  @desk.finish_saving()
+  @unanswered.retain((move, _) => not proposal.answers.has(move))
+}
+
+fn Morning.restart(edit self) { @desk = Desk(Board(json.decode_saved<Agency>(@file))) }
 
 fn Morning.take_a_step(edit self) {
   if @rng.below(2) == 0 { return @wait(1 + @rng.below(8)) }
   match (copy @desk.stage, @rng.below(10)) {
-    (:idle, 0) => @desk = Desk(Board(json.decode_saved<Agency>(@file)))
+    (:idle, 0) => @restart()
     (:idle, 1) => {
-      var list = CheckIn(@desk.board, @now)
-      @tell_the_truth(edit list)
+      list = with_ticks(CheckIn(@desk.board, @now), move => @unanswered.get(move) == true)
       @desk.check_in(list, @now)
     }
     (:idle, 2) => @desk.propose_undo(@now) catch _ {}
     (:idle, _) => @desk.propose(@any_change(), @now) catch _ {}
-    (:asking(question), 1..=9) => {
-      var list = copy question.list
-      @tell_the_truth(edit list)
-      @desk.fill_in(list)
-      @desk.answer(@now) catch _ {}
-    }
+    (:asking(_), 1..=9) => @answer_truthfully() catch _ {}
     (:reviewing(_), 1..=9) => @desk.accept(@now) catch _ {}
     else => @desk.discard()
   }
 
-  :saving(proposal) = copy @desk.stage else return
-  @file = json.encode(proposal.board.agency)
-  @desk.finish_saving()
-  @untold.retain((move, _) => not proposal.answers.has(move))
+  if copy @desk.stage is :saving(proposal) { @save(proposal) }
 }
 
 fn Morning.expect_keys_accounted_for(self) {
   listed = CheckIn(@desk.board, @now).moves.map(due => due.move)
-  expect @untold.all((move, _) => listed.has(move))
+  expect @unanswered.all((move, _) => listed.has(move))
 
   for id, key in @desk.board.agency.keys {
-    last = listed.last_where(move => move.key == id and @untold.get(move) == true)
+    last = listed.last_where(move => move.key == id and @unanswered.get(move) == true)
     expect @pockets[id] == (last?.handover.to else key.holder)
   }
 }
@@ -454,21 +444,13 @@ fn Morning.hand_in(edit self, walker: WalkerId) {
   @desk.propose(:hand_in_keys(walker), @now)
   while @desk.stage is not :saving(_) {
     @wait(@rng.below(4))
-    if copy @desk.stage is :asking(question) {
-      var list = copy question.list
-      @tell_the_truth(edit list)
-      @desk.fill_in(list)
-      @desk.answer(@now)
-    } else {
-      @desk.accept(@now)
-    }
+    if @desk.stage is :asking(_) { @answer_truthfully() } else { @desk.accept(@now) }
   }
 
   :saving(proposal) = copy @desk.stage else panic("the loop has ended")
   expect Set.of(proposal.impact.handed_in) == Set.of(@keys_of(walker))
   for key in @keys_of(walker) { @pockets[key] = :office }
-  @desk.finish_saving()
-  @untold.retain((move, _) => not proposal.answers.has(move))
+  @save(proposal)
 }
 
 fn Morning.keys_of(self, walker: WalkerId) -> List<KeyId> {
@@ -496,7 +478,6 @@ test "a hand-in takes just the keys that are really in the walker's pocket" (see
     morning.expect_keys_accounted_for()
 
     // A restart rules out an undo, which would put no key back in a real pocket.
-    morning.file = json.encode(morning.desk.board.agency)
-    morning.desk = Desk(Board(json.decode_saved<Agency>(morning.file)))
+    morning.restart()
   }
 }

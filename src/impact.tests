@@ -1,6 +1,7 @@
 import ./agency { Agency, Stop, StopId }
 import ./date_changes
 import ./desk { Desk }
+import ./desk_steps { save }
 import ./fixtures {
   after_all, agency_with, ana, anas_friday, anas_monday, at_time, away, ben, bens_monday, cleo,
   cleos_monday, heath, january, on, outing_on, pickup_on, rex, rex_to_ben, three_homes, walk,
@@ -107,8 +108,7 @@ test "a change in the second week shows its handovers, and so does its undo" {
     == ["Fri 15 Jan 13:30  Okafor key 1: Ana → Ben at Heath"]
   expect there.impact.stranded_in_third_week.is_empty()
 
-  desk.accept(now)
-  desk.finish_saving()
+  save(edit desk, now)
   desk.propose_undo(now)
   expect desk.stage is :reviewing(back) and back.impact.canceled == there.impact.added
 }

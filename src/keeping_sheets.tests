@@ -9,6 +9,7 @@ import ./calendar { Calendar }
 import ./changes { Change }
 import ./check_in { CheckIn }
 import ./desk { Desk }
+import ./desk_steps { save }
 import ./fixtures { approved, lind, okafor }
 import ./full_search { Promises, search }
 import ./generated {
@@ -146,9 +147,8 @@ fn play_out(board: Board, seed: u32) {
       desk.check_in(list, now)
     }
 
-    if desk.stage is :reviewing(_) { desk.accept(now) }
     before = copy desk.board
-    desk.finish_saving()
+    save(edit desk, now)
     expect_same_sheets(saved, printed, desk.board, made)
     expect_no_waste(before, desk.board)
     expect Board(desk.board.agency).trails.entry_list() == desk.board.trails.entry_list()
@@ -168,12 +168,12 @@ test "whatever a change does to the sheets, its undo puts them back" (seed: u32)
     }
 
     desk.propose(change, now)
-    desk.go_ahead(now)
+    save(edit desk, now, may_ask: true)
   }
 
   for _ in 0..2 {
     desk.propose_undo(now)
-    desk.go_ahead(now)
+    save(edit desk, now, may_ask: true)
   }
 
   // A handover whose time has passed isn't put back in the past.
@@ -193,13 +193,13 @@ test "so does the undo of a dated change or an absence" (seed: u32) {
     }
 
     desk.propose(change, now) catch _ { continue }
-    desk.go_ahead(now)
+    save(edit desk, now, may_ask: true)
     made += 1
   }
 
   for _ in 0..made {
     desk.propose_undo(now)
-    desk.go_ahead(now)
+    save(edit desk, now, may_ask: true)
   }
 
   expect desk.board.calendar.days == before.calendar.days
@@ -224,23 +224,17 @@ test "a hand-in approves as much as editing each key would, and its undo puts al
   }
 
   desk.propose(:hand_in_keys(walker), now)
-  desk.go_ahead(now)
+  save(edit desk, now, may_ask: true)
   after = copy desk.board
   expect after.agency.keys == one_by_one.agency.keys and after.stranded() == one_by_one.stranded()
   expect after.calendar.days == before.calendar.days
     and after.agency.absences == before.agency.absences
 
   desk.propose_undo(now)
-  desk.go_ahead(now)
+  save(edit desk, now, may_ask: true)
   expect desk.board.agency.keys == before.agency.keys
   if not before.passed(now.instant()).is_empty() { return }
   expect desk.board.key_moves() == before.key_moves() and approved(desk.board) == approved(before)
-}
-
-fn Desk.go_ahead(edit self, now: LocalTime) {
-  if @stage is :asking(_) { @answer(now) }
-  if @stage is :reviewing(_) { @accept(now) }
-  @finish_saving()
 }
 
 test "a change to one home's dogs or keys leaves the other's sheets alone" (seed: u32) {

@@ -11,6 +11,7 @@ import ./changes { Change, Refusal }
 import ./check_in { CheckIn }
 import ./dates
 import ./desk { Desk, Proposal }
+import ./desk_steps { answer_with, save, with_ticks }
 import ./fixtures {
   ana, at_time, away, ben, common, heath, okafor, okafor_key, pip, stops_of, rex, say_of_all,
   two_homes, visit, walk,
@@ -270,25 +271,11 @@ test "a handover for a walk that came into view while a form was open calls for 
 
 // The rest of this file draws boards and changes, and compares what's lost with what's named.
 
-fn with_any_ticks(take list: CheckIn, edit rng: Rng) -> CheckIn {
-  for edit due in list.moves { due.has_happened = rng.below(2) == 0 }
-  list
-}
-
 // Takes what was proposed as far as its review, or its save if it has none.
 fn Desk.answered(edit self, now: LocalTime, edit rng: Rng) -> Frozen<Proposal> {
-  while copy @stage is :asking(question) {
-    @fill_in(with_any_ticks(question.list, edit rng))
-    @answer(now)
-  }
-
+  while @stage is :asking(_) { answer_with(edit self, now, _ => rng.below(2) == 0) }
   :reviewing(made) | :saving(made) = @stage else panic("it wasn't refused")
   made
-}
-
-fn Desk.save(edit self, now: LocalTime) {
-  if @stage is :reviewing(_) { @accept(now) }
-  @finish_saving()
 }
 
 // The walkers have followed their sheets, and nobody has opened the board.
@@ -332,7 +319,7 @@ test "a dated change names each walk in the third week that it turns out to cost
     }
 
     expect made.impact.stranded_in_third_week.all(pickup => stranded.has(pickup))
-    desk.save(now)
+    save(edit desk, now)
   }
 }
 
@@ -363,7 +350,7 @@ fn play(seed: u32, inspect: fn(Board, Proposal, Bool)) {
     if rng.below(2) == 0 { _ = desk.keep_time(now) }
     {
       if desk.board.has_overdue(now.instant()) {
-        desk.check_in(with_any_ticks(CheckIn(desk.board, now), edit rng), now)
+        desk.check_in(with_ticks(CheckIn(desk.board, now), _ => rng.below(2) == 0), now)
       } else if rng.below(5) == 0 {
         desk.propose_undo(now)
       } else {
@@ -372,7 +359,7 @@ fn play(seed: u32, inspect: fn(Board, Proposal, Bool)) {
 
       made = desk.answered(now, edit rng)
       inspect(desk.board, made, desk.stage is :reviewing(_))
-      desk.save(now)
+      save(edit desk, now)
     } catch Refusal(_) {}
   }
 }
