@@ -8,7 +8,7 @@ import ./fixtures {
   cleo, heath, january, outing_on, pip, rex, rex_to_ben, three_homes, two_homes, visit, walk,
 }
 import ./generated { any_dated_board, minutes_after, pick }
-import ./manager { Manager, clear_field, escape, page_down, page_up, right, start }
+import ./manager { Manager, clear_field, escape, page_down, page_up, review_title, right, start }
 
 fn start_after(steps: [Change]) -> Manager { start(after_all(steps).agency) }
 
@@ -98,7 +98,6 @@ test "from the second seven dates, the sheets are for that day of the first" {
   expect manager.press("{Tab.board.key}").contains("Mon 18 Jan 09:00–11:00  Ana at Heath")
 }
 
-const review = "What this means for the keys"
 const there = "Fri 8 Jan 13:30  Okafor key 1: Ana → Ben at Heath"
 
 // From the start, these move Monday's Rex to Ben's walk by date.
@@ -112,8 +111,6 @@ fn Manager.collects(self, walker: WalkerId, day: Int) -> List<Text> {
     "{rest.cut(' ').0}"
   })
 }
-
-fn Manager.key_holder(self) -> Holder { @app.agency().keys[okafor_key].holder }
 
 // It's back in every week, with the cursor on Ben's Monday walk.
 fn after_moving_rex(agency: Agency = three_homes()) -> Manager {
@@ -164,10 +161,10 @@ test "r asks about a handover that may have happened, and undo doesn't take that
   var manager = after_moving_rex()
   manager.now = at_time(8, "13:45")
   expect manager.press("dr").contains("[ ] {there}")
-  expect manager.press(" \r\r").contains("Saved.") and manager.key_holder() == :walker(ben)
+  expect manager.press(" \r\r").contains("Saved.") and manager.key_holder() == "Ben"
   expect manager.sheet(ben, 8).contains("Give Okafor key 1 to Ana at 13:45")
   expect manager.collects(ana, 11) == ["Rex"]
-  expect manager.press("u\r").contains("Undone.") and manager.key_holder() == :walker(ben)
+  expect manager.press("u\r").contains("Undone.") and manager.key_holder() == "Ben"
   expect manager.collects(ben, 11) == ["Pip", "Rex"]
   expect manager.press("u").contains("There's nothing to undo.")
 }
@@ -185,7 +182,7 @@ test "a walk that's moved for a date keeps its walker and time, and it's all und
   expect manager.stops(18).has("Ana 09:30 Heath Rex Milo")
 
   for _ in 0..3 {
-    if manager.press("u").contains(review) { manager.press("\r") }
+    if manager.press("u").contains(review_title) { manager.press("\r") }
   }
 
   expect manager.app.agency() == three_homes()
@@ -254,7 +251,7 @@ test "dated changes lapse, but a late check-in still lists their handovers" {
   expect screen.count("Okafor key 1:") == 3 and screen.contains("[x] {there}")
   expect screen.contains("[ ] Mon 18 Jan 08:30  Okafor key 1: Ben → the office")
   expect screen.contains("[ ] Mon 18 Jan 08:45  Okafor key 1: the office → Ana")
-  expect manager.press("jj \r").contains("Saved.") and manager.key_holder() == :walker(ana)
+  expect manager.press("jj \r").contains("Saved.") and manager.key_holder() == "Ana"
   expect not manager.press("d").contains("*") and not manager.press("]").contains("*")
   expect manager.press("[hj").contains("Mon 25 Jan 09:00  Rex with Ana")
     and manager.selection() == "✓ Rex"
@@ -281,10 +278,6 @@ test "a walker who's away today keeps the key, so only a spare helps" {
   }
 
   expect manager.press("k {page_up} ").contains("Ana is away on Mon 11 Jan.")
-}
-
-fn Manager.mark_away(edit self, first: Str, last: Str) -> ignorable Text {
-  @press("va{first}\t{last}\r")
 }
 
 test "an absence frees a dog's place, and can't be removed once that's taken" {

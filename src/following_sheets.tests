@@ -28,7 +28,8 @@ fn end_minute(clock: Str) -> Int {
   if clock == "00:00" { minutes_per_day } else { minute(clock) }
 }
 
-fn key_names(list: Str) -> Set<Text> {
+// The keys in a sheet's "Start with" or "Finish with" line.
+pub fn key_names(list: Str) -> Set<Text> {
   if list == "no keys" { Set() } else { Set.of(list.split_text(", ").map(name => "{name}")) }
 }
 

@@ -6,7 +6,7 @@ import ./fixtures {
   ana, anas_monday, approved, at_time, away, ben, bens_monday, cleo, cleos_monday, lind_key, milo,
   okafor, okafor_key, pip, rex, three_homes, visit, common, heath, two_homes, walk,
 }
-import ./manager { Manager, escape, page_down, start }
+import ./manager { Manager, dialog, escape, page_down, question, start }
 
 const bens_visit = StopId(6)
 
@@ -24,13 +24,6 @@ fn ticket_board() -> Agency {
 
 const on_ana = "{Tab.walkers.key}"
 const on_cleo = "{Tab.walkers.key}jj"
-
-// The lines of the dialog that's open, without the blank ones.
-fn dialog(screen: Str) -> List<Text> {
-  screen.lines()
-    .filter_map(line => line.split_text("│").get(1).map(inside => "{inside.trim()}"))
-    .filter(line => not line.is_empty())
-}
 
 // As in "Lind key 1 Ana 0", with the number of handovers to come.
 fn Manager.keys_tab(edit self) -> List<Text> {
@@ -168,8 +161,6 @@ test "b does nothing when there are no walkers" {
   screen = manager.press("{Tab.walkers.key}")
   expect manager.press("b") == screen and not screen.contains("keys back")
 }
-
-const question = "Which handovers happened?"
 
 // Ana has handed her keys in, and Ben has fetched them. They're together from 13:30 to 14:30.
 fn with_keys_on_their_way_back(clock: Str) -> Manager {

@@ -3,7 +3,7 @@ import json
 import extra/term_ui as ui
 import extra/tui { Frame }
 import ./agency { Agency, WalkerId }
-import ./app { App }
+import ./app { App, Tab }
 import ./board { Board }
 import ./fixtures { january, on, three_homes }
 import ./sample
@@ -19,26 +19,33 @@ pub const clear_field = "\x15"
 pub const page_up = "\x1b[5~"
 pub const page_down = "\x1b[6~"
 
-pub data Manager { app: App, session: ui.Session, now: LocalTime, file: Text = "" }
+pub const question = "Which handovers happened?"
+pub const review_title = "What this means for the keys"
 
-// It's early on Monday.
-pub fn Manager.new(size: (Int, Int) = (80, 24)) -> Manager {
-  now = on(:monday, "7:00")
-  Manager { app: App(sample.board_at(now), now), session: ui.Session.new(size), now }
-}
+pub data Manager { app: App, session: ui.Session, now: LocalTime, file: Text }
 
-// The board has just been saved and opened.
-pub fn start(agency: Agency = three_homes()) -> Manager {
+// Opens a saved board, at the time when it was saved unless it's given another.
+pub fn start(
+  agency: Agency = three_homes(),
+  now: LocalTime? = none,
+  size: (Int, Int) = (80, 24),
+) -> Manager {
+  (file, opened) = (json.encode(agency), now else agency.as_of)
   var manager = Manager {
-    ..Manager(),
-    app: App(Board(agency), agency.as_of),
-    now: agency.as_of,
-    file: json.encode(agency),
+    app: loaded(file, opened),
+    session: ui.Session.new(size),
+    now: opened,
+    file,
   }
 
   manager.press("")
   manager
 }
+
+fn loaded(file: Str, now: LocalTime) -> App { App(Board(json.decode_saved<Agency>(file)), now) }
+
+// The sample, early on Monday 4 January.
+pub fn sample_agency() -> Agency { sample.board_at(on(:monday, "7:00")).agency }
 
 // Every save succeeds.
 pub fn Manager.render(edit self) -> Frame {
@@ -64,16 +71,34 @@ pub fn Manager.sheet(self, walker: WalkerId, day: Int) -> Text {
 }
 
 pub fn Manager.reopen(edit self, now: LocalTime) {
-  (@app, @now) = (App(Board(json.decode_saved<Agency>(@file)), now), now)
+  (@app, @now) = (loaded(@file, now), now)
   @press("")
 }
 
-// The lines of the review that's open, without the blank ones or its keys.
-pub fn Manager.review(edit self) -> List<Text> {
-  screen = @press("")
-  below_title = screen.cut_text("What this means for the keys").1 else return []
-  below_title.cut_text("enter go ahead").0
-    .lines()
+// The lines of the dialog that's open, without the blank ones.
+pub fn dialog(screen: Str) -> List<Text> {
+  screen.lines()
     .filter_map(line => line.split_text("│").get(1).map(inside => "{inside.trim()}"))
     .filter(line => not line.is_empty())
+}
+
+// Just the review's lines, without its keys or any form behind it. There are none if it isn't open.
+pub fn Manager.review(edit self) -> List<Text> {
+  screen = @press("")
+  below_title = screen.cut_text(review_title).1 else return []
+  dialog(below_title.cut_text("enter go ahead").0)
+}
+
+// Who has Rex's key, as the Keys tab says. It comes back to the tab that it was on.
+pub fn Manager.key_holder(edit self) -> Text {
+  tab = @app.tab
+  screen = @press("{Tab.keys.key}")
+  @press("{tab.key}")
+  row = screen.lines().first_where(line => line.contains("Okafor key 1")) else panic("no such key")
+  row.words().get(3) else panic("no holder")
+}
+
+// Adds an absence for the dog or the walker that's selected.
+pub fn Manager.mark_away(edit self, first: Str, last: Str) -> ignorable Text {
+  @press("va{first}\t{last}\r")
 }

@@ -3,6 +3,7 @@ import ./changes { Change }
 import ./fixtures {
   agency_with, ana, approved, ben, heath, milo, on, pip, rex, stranded, visit, walk,
 }
+import ./following_sheets { key_names }
 import ./sample
 import ./week { Day }
 
@@ -43,10 +44,6 @@ test "a pickup that isn't approved is ruled out on the sheet" {
 test "today's sheet doesn't show next week's stops" {
   evening = Agency { ..busy_monday, as_of: on(:monday, "18:00") }
   expect text_of(evening, ana).ends_with("No walks or office visits.")
-}
-
-fn key_names(list: Str) -> Set<Text> {
-  if list == "no keys" { Set() } else { Set.of(list.split_text(", ").map(name => "{name}")) }
 }
 
 // Does what a printed page says, knowing nothing else. `passed` counts each handover up for its

@@ -1,5 +1,4 @@
 // These type into the sample agency's board, with no terminal.
-import json
 import random
 import time { Date }
 import ./agency {
@@ -12,12 +11,15 @@ import ./fixtures {
   okafor_key, on, pip, rex, visit, walk,
 }
 import ./generated { any_agency, dev, minutes_after }
-import ./manager { Manager, clear_field, down, escape, page_down, right, up }
+import ./manager {
+  Manager, clear_field, dialog, down, escape, page_down, question, review_title, right,
+  sample_agency, start, up,
+}
 import ./sheet
 import ./week { Day, LocalTime }
 
 test "the board shows each walker's week, and which pickups wait on a handover" {
-  var manager = Manager()
+  var manager = start(sample_agency())
   screen = manager.press("")
   expect screen.contains("09:00 Heath   09:00 Common  08:00 Office  09:00 Heath   09:00 Heath   ·")
   expect screen.contains(" ✓ Rex         ⇄ Bear ")
@@ -26,7 +28,7 @@ test "the board shows each walker's week, and which pickups wait on a handover" 
 }
 
 test "a short screen scrolls to the cursor, and still says whose walks it shows" {
-  var manager = Manager((80, 19))
+  var manager = start(sample_agency(), size: (80, 19))
   screen = manager.press("j".repeat(20))
   expect manager.selection() == "14:00 Office"
   expect screen.contains("─ Ben ─") and screen.contains("Mon•") and not screen.contains("Rex")
@@ -34,7 +36,7 @@ test "a short screen scrolls to the cursor, and still says whose walks it shows"
 }
 
 test "moving a dog shows how its key follows, and undo takes the move back" {
-  var manager = Manager()
+  var manager = start(sample_agency())
   before = copy manager.app.agency()
 
   // Luna goes from Ben on Tuesday to Ana, who meets him at the Heath while he still needs the key.
@@ -48,7 +50,7 @@ test "moving a dog shows how its key follows, and undo takes the move back" {
 }
 
 test "a move that's reviewed can be dropped" {
-  var manager = Manager()
+  var manager = start(sample_agency())
   before = copy manager.app.agency()
   screen = manager.press("lj {page_down}{page_down} ")
   expect screen.contains("Handovers called off")
@@ -58,14 +60,14 @@ test "a move that's reviewed can be dropped" {
 }
 
 test "a dog that can't join a walk stays in hand" {
-  var manager = Manager()
+  var manager = start(sample_agency())
   expect manager.press("j {page_down} ").contains("Rex and Milo don't get along")
   expect manager.press("h ").contains("A dog has to be put down on a walk.")
   expect manager.press("h").contains("» ✓ Rex")
 }
 
 test "dogs are put in order within a walk, and a walk moves with its dogs" {
-  var manager = Manager()
+  var manager = start(sample_agency())
   manager.press("j jj kkk h ")
   expect manager.app.cursor.day == :sunday and manager.selection() == "09:00 Heath"
   manager.press("jjj")
@@ -73,7 +75,7 @@ test "dogs are put in order within a walk, and a walk moves with its dogs" {
 }
 
 test "the details explain a walk, and how a dog's key gets there" {
-  var manager = Manager()
+  var manager = start(sample_agency())
   screen = manager.press("")
   expect screen.contains("3 of 4 places taken. In the park 09:30–10:30.\nMeets Ben 09:45–10:30.")
   expect manager.press("j").contains("Rex with Ana · Okafor, 12 Elm Row · never with Milo")
@@ -81,13 +83,13 @@ test "the details explain a walk, and how a dog's key gets there" {
 }
 
 test "n finds a pickup with no key, and the details say where the key will be" {
-  var manager = Manager()
+  var manager = start(sample_agency())
   screen = manager.press("l{page_down}j kk \rhhjjn")
   expect manager.selection() == "✗ Luna" and screen.contains("Novak key 1 will be with Ben.")
 }
 
 test "handovers that are due are checked in, and the keys move" {
-  var manager = Manager()
+  var manager = start(sample_agency())
   manager.now = on(:monday, "17:00")
   expect manager.press("").contains("Press c to check the keys in.")
   expect manager.press("c").contains("[x] Mon 4 Jan 16:00  Haddad key 1: the office → Ana")
@@ -95,7 +97,7 @@ test "handovers that are due are checked in, and the keys move" {
 }
 
 test "a missed handover takes the later ones with it, and the pickup's approval" {
-  var manager = Manager()
+  var manager = start(sample_agency())
   manager.now = on(:monday, "17:00")
   expect manager.press("c ").contains("[ ] Mon 4 Jan 16:00  Haddad key 1: the office → Ana")
   expect manager.press("\r").contains("Tue 5 Jan 09:00  Bear with Ana")
@@ -104,7 +106,7 @@ test "a missed handover takes the later ones with it, and the pickup's approval"
 }
 
 test "a handover that falls due during a check-in is asked about afterward" {
-  var manager = Manager()
+  var manager = start(sample_agency())
   manager.now = on(:monday, "15:00")
   manager.press("c")
   manager.now = on(:monday, "17:00")
@@ -112,8 +114,7 @@ test "a handover that falls due during a check-in is asked about afterward" {
 }
 
 test "a check-in that's left open asks about a handover that it would call off unseen" {
-  var manager = Manager()
-  manager.app = App(Board(back_and_forth), manager.now)
+  var manager = start(back_and_forth)
   manager.now = on(:tuesday, "9:20", weeks_later: 1)
   expect manager.press("c{down} ").contains("[ ] Thu 7 Jan 09:30  Okafor key 1: Ben → Ana")
   manager.now = on(:tuesday, "9:40", weeks_later: 1)
@@ -135,12 +136,7 @@ test "a handover that came onto the sheets after the last change is asked about 
     walk(cleo, :sunday, "9:00", heath, []),
   ])
   agency.keys[okafor_key].holder = :walker(cleo)
-  var manager = Manager {
-    ..Manager(),
-    app: App(Board(agency), agency.as_of),
-    file: json.encode(agency),
-  }
-
+  var manager = start(agency)
   for day in Day.all[..5] {
     manager.now = on(day, "7:00")
     if manager.press("").contains("Press c") { manager.press("c\r\r") }
@@ -154,7 +150,7 @@ test "a handover that came onto the sheets after the last change is asked about 
 }
 
 test "a walk is added, edited and removed" {
-  var manager = Manager()
+  var manager = start(sample_agency())
   before = copy manager.app.agency()
   manager.press("hw10:00\tm\r")
   expect manager.selection() == "10:00 Marsh"
@@ -165,7 +161,7 @@ test "a walk is added, edited and removed" {
 }
 
 test "a form that's refused stays open to be corrected" {
-  var manager = Manager()
+  var manager = start(sample_agency())
   expect manager.press("o9:3\r").contains("Write the start as")
   expect manager.press("0\r").contains("would overlap")
   manager.press("{clear_field}12:00\r")
@@ -173,14 +169,14 @@ test "a form that's refused stays open to be corrected" {
 }
 
 test "an edit that breaks a key's route is reviewed over its form" {
-  var manager = Manager()
+  var manager = start(sample_agency())
   expect manager.press("jjjje{clear_field}13:00\r").contains("Tue 5 Jan 09:00  Bear with Ana")
   expect manager.press(escape).contains("Starts at")
   expect manager.press("\r\r").contains("✗ Bear")
 }
 
 test "a dog is added to a walk, if it fits in and gets along" {
-  var manager = Manager()
+  var manager = start(sample_agency())
   expect manager.press("am\r").contains("Rex and Milo don't get along")
   manager.press("o\r\r")
   expect manager.selection() == "✗ Otis"
@@ -188,8 +184,7 @@ test "a dog is added to a walk, if it fits in and gets along" {
 }
 
 test "an agency is built from nothing" {
-  var manager = Manager()
-  manager.app = App(Board(Agency { as_of: manager.now }), manager.now)
+  var manager = start(Agency { as_of: on(:monday, "7:00") })
   expect manager.press("{Tab.dogs.key}a").contains("Add a home first.")
   manager.press("{Tab.walkers.key}aDev\r{Tab.parks.key}aQuarry\r")
   manager.press("{Tab.homes.key}aQuinn\t1 High Street\r{Tab.dogs.key}aAlfie\r")
@@ -199,14 +194,14 @@ test "an agency is built from nothing" {
 }
 
 test "dogs are marked as incompatible, unless they already share a walk" {
-  var manager = Manager()
+  var manager = start(sample_agency())
   expect manager.press("{Tab.dogs.key}ip\r").contains("Bear and Pip don't get along, so they can't")
   expect manager.press("l\r").contains("Otis, Luna")
   expect not manager.press("io\r").contains("Otis, Luna")
 }
 
 test "a key's trail is shown, and a spare copy makes it needless" {
-  var manager = Manager()
+  var manager = start(sample_agency())
   expect manager.press("{Tab.keys.key}").contains("Cleo → the office (Mon 14:00) → Ana (Mon 16:00)")
   expect manager.press("aa\th\r").contains("Handovers called off")
   manager.press("\r")
@@ -215,29 +210,28 @@ test "a key's trail is shown, and a spare copy makes it needless" {
 }
 
 test "the sheets open on the board's walker and day" {
-  var manager = Manager()
+  var manager = start(sample_agency())
   expect manager.press("l{page_down}{Tab.sheets.key}").contains("Give Reyes key 1 to Cleo at 13:30")
   expect manager.press(" ").contains("Get Reyes key 1 from Ben at 13:30")
   expect manager.press(" hh").contains("Ana, Sun 10 Jan")
 }
 
 test "sheets aren't printed from a plan that's out of date" {
-  var manager = Manager()
+  var manager = start(sample_agency())
   manager.now = on(:tuesday, "7:00")
   expect manager.press("{Tab.sheets.key}p").contains("out of date") and manager.app.printout is none
 }
 
 test "a plan from later than the clock isn't shown as today's, or printed" {
-  var manager = Manager()
-  manager.now = on(:tuesday, "7:00")
-  manager.app = App(Board(Agency { ..back_and_forth, as_of: on(:wednesday, "7:00") }), manager.now)
+  var manager =
+    start(Agency { ..back_and_forth, as_of: on(:wednesday, "7:00") }, on(:tuesday, "7:00"))
   expect manager.press("").contains("This is the plan as of Wed 6 Jan 07:00.")
   expect manager.press("{Tab.sheets.key}p").contains("out of date") and manager.app.printout is none
   expect manager.press("c\r\r").contains("Saved.") and manager.app.agency().as_of == manager.now
 }
 
 test "f finds the office visits that get a key to a moved dog" {
-  var manager = Manager()
+  var manager = start(sample_agency())
   screen = manager.press("l{page_down}j kk \rf")
   expect screen.contains("New office visits") and screen.contains("Mon 4 Jan 15:45  Ben")
 
@@ -246,7 +240,7 @@ test "f finds the office visits that get a key to a moved dog" {
 }
 
 test "every tab's keys fit on one line, and ? explains the board" {
-  var manager = Manager()
+  var manager = start(sample_agency())
   expect manager.press("{each(Tab.all).key}").lines()[22].contains("pickups approved")
   expect manager.press("?").contains("key on its way")
 }
@@ -257,8 +251,8 @@ test "no keys, waits or screen sizes cause a panic or lose the cursor" (
   rows: u8,
 ) {
   set_time_limit(120s)
-  var manager = Manager((Int(columns) % 100, Int(rows) % 30)), rng = random.new(seed)
-  manager.press("")
+  var manager = start(sample_agency(), size: (Int(columns) % 100, Int(rows) % 30))
+  var rng = random.new(seed)
   for _ in 0..80 {
     if rng.below(20) == 0 {
       at = manager.now.instant() + rng.below(900) - 60
@@ -277,8 +271,6 @@ test "no keys, waits or screen sizes cause a panic or lose the cursor" (
 
 // The rest of this file is about a handover whose time has passed while its meeting is still on.
 
-const question = "Which handovers happened?"
-const review_title = "What this means for the keys"
 const marsh = ParkId(3)
 const anas_afternoon = StopId(3)
 const bens_afternoon = StopId(4)
@@ -300,14 +292,6 @@ fn friday_with(stops: [Stop]) -> Agency {
   agency.parks[marsh] = Park { name: "Marsh" }
   agency
 }
-
-fn Manager.start(agency: Agency, clock: Str) -> Manager {
-  var manager = Manager { ..Manager(), file: json.encode(agency) }
-  manager.restart(clock)
-  manager
-}
-
-fn Manager.restart(edit self, clock: Str) { @reopen(on(:friday, clock)) }
 
 // The program sees each minute go by.
 fn Manager.wait_until(edit self, clock: Str) {
@@ -336,13 +320,6 @@ fn Manager.rex_on_board(edit self) -> Text {
   @selection()
 }
 
-// Who has Rex's key, as the Keys tab says.
-fn Manager.key_holder(edit self) -> Text {
-  screen = @press("{Tab.keys.key}")
-  row = screen.lines().first_where(line => line.contains("Okafor key 1")) else panic("no such key")
-  row.words().get(3) else panic("no holder")
-}
-
 // Ana's sheet, and then Ben's.
 fn Manager.sheets(edit self) -> (Text, Text) {
   (@app.cursor.row, @app.cursor.line) = (0, 0)
@@ -350,7 +327,7 @@ fn Manager.sheets(edit self) -> (Text, Text) {
 }
 
 test "the check-in lists a handover while its meeting is on, and a tick moves the key" {
-  var manager = Manager.start(friday(), each("7:00", "10:15"))
+  var manager = start(friday(), on(:friday, each("7:00", "10:15")))
   manager.wait_until("10:15")
   screen = manager.press("c")
   expect screen.contains("[ ] Fri 8 Jan 09:30  Okafor key 1: Ana → Ben at Heath")
@@ -360,7 +337,7 @@ test "the check-in lists a handover while its meeting is on, and a tick moves th
 }
 
 test "a move is worked out from the new holder, if the handover happened" {
-  var manager = Manager.start(friday(), "10:15")
+  var manager = start(friday(), on(:friday, "10:15"))
   expect manager.move_rex(anas_afternoon).contains(question)
   screen = manager.press(" \r")
   expect screen.contains("Fri 8 Jan 10:15  Okafor key 1: Ben → Ana at Heath")
@@ -373,7 +350,7 @@ test "a move is worked out from the new holder, if the handover happened" {
 }
 
 test "a move goes ahead after one answer, if the handover didn't happen" {
-  var manager = Manager.start(friday(), "10:15")
+  var manager = start(friday(), on(:friday, "10:15"))
   expect manager.move_rex(anas_afternoon).contains(question)
   screen = manager.press("\r")
   expect screen.contains("called off") and screen.contains("Fri 8 Jan 09:30  Okafor key 1")
@@ -384,16 +361,16 @@ test "a move goes ahead after one answer, if the handover didn't happen" {
 }
 
 test "another change and a restart don't make it forget to ask" {
-  var manager = Manager.start(friday(), "10:15")
+  var manager = start(friday(), on(:friday, "10:15"))
   expect manager.press("{Tab.parks.key}aQuarry\r").contains("Saved.")
-  manager.restart(each("10:15", "10:20"))
+  manager.reopen(on(:friday, each("10:15", "10:20")))
   screen = manager.move_rex(anas_afternoon)
   expect screen.contains(question) and screen.contains("[ ] Fri 8 Jan 09:30  Okafor key 1")
   expect manager.app.agency().stops[bens_afternoon].dogs == [rex]
 }
 
 test "nothing is asked until the handover's minute has passed" {
-  var manager = Manager.start(friday(), each("9:29", "9:30"))
+  var manager = start(friday(), on(:friday, each("9:29", "9:30")))
   screen = manager.move_rex(anas_afternoon)
   expect screen.contains(review_title) and not screen.contains(question)
   expect screen.contains("called off") and screen.contains("Fri 8 Jan 09:30  Okafor key 1")
@@ -402,7 +379,7 @@ test "nothing is asked until the handover's minute has passed" {
 }
 
 test "an undo asks too, and doesn't put the key back" {
-  var manager = Manager.start(friday(rex_is_on: anas_afternoon), "7:00")
+  var manager = start(friday(rex_is_on: anas_afternoon), on(:friday, "7:00"))
   manager.move_rex(bens_afternoon)
   manager.press("\r")
   manager.now = on(:friday, "10:15")
@@ -421,7 +398,7 @@ test "a key that was fetched goes back to the office during the same visit" {
     walk(ben, :friday, "9:00", marsh, []),
   ])
   agency.keys[okafor_key].holder = :office
-  var manager = Manager.start(agency, "8:10")
+  var manager = start(agency, on(:friday, "8:10"))
   expect manager.move_rex(StopId(4)).contains("[ ] Fri 8 Jan 08:00  Okafor key 1: the office → Ana")
   manager.press(" \r\r")
   expect manager.rex_on_board() == "⇄ Rex"
@@ -431,9 +408,9 @@ test "a key that was fetched goes back to the office during the same visit" {
 }
 
 test "a handover keeps its time on the sheets, and a check-in that leaves it unticked keeps it open" {
-  var manager = Manager.start(friday(), "10:15")
+  var manager = start(friday(), on(:friday, "10:15"))
   expect manager.press("c\r").contains("Saved.")
-  manager.restart("10:20")
+  manager.reopen(on(:friday, "10:20"))
   (anas, bens) = manager.sheets()
   expect anas.contains("Give Okafor key 1 to Ben at 09:30")
   expect bens.contains("Get Okafor key 1 from Ana at 09:30")
@@ -442,13 +419,13 @@ test "a handover keeps its time on the sheets, and a check-in that leaves it unt
 }
 
 test "a later handover that's ticked vouches for an earlier one whose visit is still on" {
-  var manager = Manager.start(
+  var manager = start(
     friday_with([
       Stop { ..visit(ana, :friday, "8:00"), stay: 60 },
       visit(ben, :friday, "8:30"),
       walk(ben, :friday, "9:00", marsh, [rex]),
     ]),
-    "8:50",
+    on(:friday, "8:50"),
   )
   screen = manager.press("c")
   expect screen.contains("[ ] Fri 8 Jan 08:00") and screen.contains("[x] Fri 8 Jan 08:30")
@@ -456,13 +433,13 @@ test "a later handover that's ticked vouches for an earlier one whose visit is s
 }
 
 test "a review that's accepted after a walk has set out says that its dog is out" {
-  var manager = Manager.start(
+  var manager = start(
     friday_with([
       walk(ana, :friday, "9:00", heath, [rex]),
       walk(ben, :friday, "9:00", heath, []),
       walk(ben, :friday, "13:00", common, [pip]),
     ]),
-    "8:59",
+    on(:friday, "8:59"),
   )
   screen = manager.press("jx")
   expect screen.contains("09:30  Okafor key 1: Ana → Ben") and not screen.contains("Out now")
@@ -472,7 +449,7 @@ test "a review that's accepted after a walk has set out says that its dog is out
 }
 
 test "the question is asked over a form, and escape goes back to it" {
-  var manager = Manager.start(friday(), "10:15")
+  var manager = start(friday(), on(:friday, "10:15"))
   screen = manager.press("e{clear_field}11:00\r")
   expect screen.contains(question)
   screen_after = manager.press(escape)
@@ -482,19 +459,19 @@ test "the question is asked over a form, and escape goes back to it" {
 
 test "a key that arrives during a walk doesn't approve its pickup, and is still passed on" {
   // Ben sets out with no key, gets it from Ana at 9:30, and gives it to Cleo at 10:30.
-  var manager = Manager.start(
+  var manager = start(
     friday_with([
       Stop { ..walk(ana, :friday, "9:00", heath, []), stay: 20 },
       Stop { ..walk(ben, :friday, "9:00", heath, [rex]), stay: 90 },
       walk(cleo, :friday, "10:00", heath, []),
       walk(cleo, :friday, "13:00", common, [pip]),
     ]),
-    "9:55",
+    on(:friday, "9:55"),
   )
   expect manager.press("c").contains("[x] Fri 8 Jan 09:30  Okafor key 1: Ana → Ben at Heath")
   expect manager.press("\r").contains("Saved.")
 
-  manager.restart("10:00")
+  manager.reopen(on(:friday, "10:00"))
   expect manager.key_holder() == "Ben" and manager.rex_on_board() == "✗ Rex"
   expect manager.press("").contains("Okafor key 1 reached Ben after")
   (_, bens) = manager.sheets()
@@ -510,7 +487,7 @@ fn two_handovers() -> Agency {
 }
 
 test "j and k move in a check-in" {
-  var manager = Manager.start(two_handovers(), "11:00")
+  var manager = start(two_handovers(), on(:friday, "11:00"))
   (okafors, linds) = ("Fri 8 Jan 09:30  Okafor key 1", "Fri 8 Jan 09:30  Lind key 1")
   screen = manager.press("cj ")
   expect screen.contains("[x] {okafors}") and screen.contains("[ ] {linds}")
@@ -530,7 +507,8 @@ test "in any list of handovers, j and k do just what the arrows do" (seed: u32) 
   }
 
   agency.walkers[ben].max_dogs = 20
-  var by_letters = Manager.start(agency, "10:15"), by_arrows = Manager.start(agency, "10:15")
+  var by_letters = start(agency, on(:friday, "10:15"))
+  var by_arrows = start(agency, on(:friday, "10:15"))
   opening = ["c", "{page_down}x"][rng.below(2)]
   expect by_letters.press(opening).contains(question)
     and by_arrows.press(opening).contains(question)
@@ -542,13 +520,9 @@ test "in any list of handovers, j and k do just what the arrows do" (seed: u32) 
   }
 }
 
-// The words in the dialog that's open, however they're wrapped.
-fn dialog_text(screen: Str) -> Text {
-  screen.lines().flat_map(line => (line.split_text("│").get(1) else "").words().list()).join(" ")
-}
-
 fn says_it_stops_at(screen: Str, time: Str) -> Bool {
-  dialog_text(screen)
+  dialog(screen)
+    .join(" ")
     .contains("Handovers after {time} aren't listed. Check where each key is on the Keys tab.")
 }
 
@@ -556,12 +530,7 @@ test "a check-in after more than two weeks says that it doesn't list everything"
   (now, is_cut_short) =
     each((on(:friday, "7:00"), true), (on(:tuesday, "7:00"), false), (on(:tuesday, "7:01"), true))
   as_of = LocalTime { date: Date { year: 2026, month: 12, day: 22 }, minute: 7 * 60 }
-  var manager = Manager {
-    ..Manager(),
-    app: App(Board(Agency { ..back_and_forth, as_of }), now),
-    now,
-  }
-
+  var manager = start(Agency { ..back_and_forth, as_of }, now)
   screen = manager.press("c")
   expect screen.count("Okafor key 1:") == 4
   expect screen.contains("[x] Tue 22 Dec 09:30") and screen.contains("[ ] Thu 31 Dec 09:30")
@@ -578,7 +547,7 @@ test "any check-in that outlasts its plan says where its list stops, however lon
   fortnight = 14 * 24 * 60
   away = fortnight + [0, 1, -rng.below(fortnight), rng.below(fortnight)][rng.below(4)]
   now = minutes_after(agency.as_of, away)
-  var manager = Manager { ..Manager(), app: App(Board(agency), now), now }
+  var manager = start(agency, now)
   manager.press("c")
 
   // It goes by when the check-in was opened.
@@ -589,7 +558,7 @@ test "any check-in that outlasts its plan says where its list stops, however lon
 }
 
 test "a board that has kept up with the clock for weeks has no gap to warn of" {
-  var manager = Manager.start(friday(rex_is_on: anas_afternoon), "7:00")
+  var manager = start(friday(rex_is_on: anas_afternoon), on(:friday, "7:00"))
   for weeks in 1..=3 {
     manager.now = on(:friday, "7:00", weeks_later: weeks)
     screen = manager.press("c")
@@ -599,12 +568,12 @@ test "a board that has kept up with the clock for weeks has no gap to warn of" {
 }
 
 test "f sends both walkers to the office at once, and both pickups are then approved" {
-  var manager = Manager.start(
+  var manager = start(
     friday_with([
       walk(ana, :friday, "9:00", heath, [rex]),
       walk(ben, :friday, "11:15", common, [rex]),
     ]),
-    "7:00",
+    on(:friday, "7:00"),
   )
   screen = manager.press("nf")
   expect screen.contains("Fri 8 Jan 11:00  Ana") and screen.contains("Fri 8 Jan 11:00  Ben")
@@ -618,7 +587,7 @@ fn after_slow_check_in(later_stops: [Stop]) -> Manager {
     Stop { ..walk(walker, :friday, clock, heath, []), travel: 0, stay }
   }))
 
-  var manager = Manager.start(friday_with(meetings + later_stops), "8:59")
+  var manager = start(friday_with(meetings + later_stops), on(:friday, "8:59"))
   expect manager.press("c ").contains("[ ] Fri 8 Jan 08:00")
   manager.wait_until("9:06")
   expect manager.press("\r").contains(review_title) and manager.press("\r").contains("Saved.")
@@ -627,7 +596,7 @@ fn after_slow_check_in(later_stops: [Stop]) -> Manager {
 
 test "a handover that was over when it was first saved starts unticked, and can be ticked" {
   var manager = after_slow_check_in([walk(ben, :friday, "13:00", common, [rex])])
-  if each(true, false) { manager.restart("9:10") }
+  if each(true, false) { manager.reopen(on(:friday, "9:10")) }
   screen = manager.press("c")
   expect screen.contains("[ ] Fri 8 Jan 09:00  Okafor key 1: Ana → Ben")
     and not screen.contains("[x]")
@@ -643,7 +612,7 @@ test "a later handover doesn't start ticked, and so vouch for one that nobody wa
     visit(cleo, :friday, "10:30"),
     walk(cleo, :friday, "13:00", common, [rex]),
   ])
-  manager.restart("11:00")
+  manager.reopen(on(:friday, "11:00"))
   expect manager.press("c").count("[ ] Fri 8 Jan") == 3
   manager.press("\r\r")
   expect manager.key_holder() == "Ana"
@@ -654,7 +623,7 @@ test "a later handover doesn't start ticked, and so vouch for one that nobody wa
 fn with_two_copies(stops: [Stop]) -> Manager {
   var agency = friday_with(stops)
   agency.keys[KeyId(3)] = DoorKey { home: okafor, number: 2, holder: :walker(ana) }
-  Manager.start(agency, "7:00")
+  start(agency, on(:friday, "7:00"))
 }
 
 fn one_copy_goes_to_ben() -> Manager {
@@ -679,10 +648,10 @@ fn Manager.sends_key_2_to_ben(self) -> Bool {
 test "a check-in, or a change to something else, sends the same copy" {
   var manager = one_copy_goes_to_ben()
   expect manager.sends_key_2_to_ben()
-  manager.restart("12:00")
+  manager.reopen(on(:friday, "12:00"))
   keys: Text = each("c\r", "{Tab.parks.key}aQuarry\r", "{page_down}{page_down}o15:00\r")
   expect manager.press(keys).contains("Saved.") and manager.sends_key_2_to_ben()
-  manager.restart("12:30")
+  manager.reopen(on(:friday, "12:30"))
   expect manager.sends_key_2_to_ben() and not manager.app.needs_check_in()
 }
 
@@ -698,7 +667,7 @@ test "a check-in with everything ticked uses the same meeting" {
   ])
   (monday, tuesday) = (manager.printout(11), manager.printout(12))
   expect monday.contains("Give Okafor key 1 to Cleo at 13:30")
-  manager.restart("15:30")
+  manager.reopen(on(:friday, "15:30"))
   expect not manager.press("c").contains("[ ]") and manager.press("\r").contains("Saved.")
   expect manager.printout(11) == monday and manager.printout(12) == tuesday
 }
@@ -718,8 +687,7 @@ fn with_far_walk(key_2_is_with: WalkerId) -> Manager {
   ])
   agency.walkers[dev] = Walker { name: "Dev", max_dogs: 1 }
   agency.keys[KeyId(3)] = DoorKey { home: okafor, number: 2, holder: :walker(key_2_is_with) }
-  now = on(:monday, "11:00")
-  var manager = Manager { ..Manager(), app: App(Board(agency), now), now }
+  var manager = start(agency, on(:monday, "11:00"))
   expect manager.press("").contains("Press c")
   expect manager.printout(5).contains("Give Okafor key 1 to Ben at 09:30")
   manager
@@ -742,7 +710,7 @@ test "it alters one on the sheets if it would otherwise have no key" {
 
 test "a change to the home's own walks keeps to the sheets if that takes no more handovers" {
   var manager = one_copy_goes_to_ben()
-  manager.restart("12:00")
+  manager.reopen(on(:friday, "12:00"))
   manager.app.propose(:set_stop(StopId(5), walk(ana, :tuesday, "9:00", heath, [pip])), manager.now)
   expect not manager.press("").contains(review_title) and manager.sends_key_2_to_ben()
   expect manager.app.agency().stops.has(StopId(5))
@@ -750,7 +718,7 @@ test "a change to the home's own walks keeps to the sheets if that takes no more
 
 test "a new chance to pass the key is taken if it saves a handover" {
   var manager = one_copy_goes_to_ben()
-  manager.restart("12:00")
+  manager.reopen(on(:friday, "12:00"))
   meeting = [ana, ben].map(walker => walk(walker, :saturday, "9:00", heath, []))
   for i, stop in meeting {
     manager.app.propose(:set_stop(StopId(5 + i), stop), manager.now)
@@ -760,7 +728,7 @@ test "a new chance to pass the key is taken if it saves a handover" {
 
 test "undo brings back the sheets that a change called off" {
   var manager = one_copy_goes_to_ben()
-  manager.restart("12:00")
+  manager.reopen(on(:friday, "12:00"))
   change = each(Change.remove_stop(StopId(3)), :remove_dog(rex), :remove_key(KeyId(3)))
   manager.app.propose(change, manager.now)
   expect manager.press("\r").contains("Saved.") and not manager.sends_key_2_to_ben()

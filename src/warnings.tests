@@ -27,17 +27,12 @@ fn meeting(day: Day) -> List<Stop> {
   [ana, ben].map(walker => walk(walker, day, "13:00", heath, []))
 }
 
-// Marks the first walker away, who is Ana, or the last dog, who is Rex.
-fn Manager.mark_away(edit self, tab: Tab, first: Int, last: Int) -> ignorable Text {
-  row = if tab is :dogs { "jj" } else { "" }
-  @press("{tab.key}{row}va2027-01-{first.zero_pad(2)}\t2027-01-{last.zero_pad(2)}\r")
-}
-
 test "an absence that calls off the only handover for a dog's first walk back names that walk" {
   var manager = start(two_homes([walk(ben, :monday, "9:00", common, [rex])] + meeting(:friday)))
-  expect manager.mark_away(:walkers, 9, 31).contains("Saved.")
-  manager.press(escape)
-  manager.mark_away(:dogs, 9, 22)
+  manager.press("{Tab.walkers.key}")
+  expect manager.mark_away("2027-01-09", "2027-01-31").contains("Saved.")
+  manager.press("{escape}{Tab.dogs.key}jj")
+  manager.mark_away("2027-01-09", "2027-01-22")
   expect manager.review() == [
     "No key gets back for the usual walk afterward",
     "Mon 25 Jan  Rex on Ben's Mon 09:00 walk",
@@ -121,9 +116,7 @@ const goes_out_again: List<Text> = ["Walks that are repeated", "Rex goes out aga
 
 // Ana has one walk, on Fridays, and the cursor is on it.
 fn with_friday_walk(clock: Str, dogs: [DogId], now: Str) -> Manager {
-  var manager = start(two_homes([walk(ana, :friday, clock, heath, dogs)]))
-  manager.reopen(at_time(8, now))
-  manager
+  start(two_homes([walk(ana, :friday, clock, heath, dogs)]), at_time(8, now))
 }
 
 fn Manager.start_at(edit self, clock: Str) -> ignorable Text { @press("e{clear_field}{clock}\r") }
