@@ -26,7 +26,7 @@ pub const rex = DogId(1)
 pub const pip = DogId(2)
 pub const milo = DogId(3)
 
-fn minute(clock: Str) -> Minute { week.parse_minute(clock) else panic("not a time") }
+pub fn minute(clock: Str) -> Minute { week.parse_minute(clock) else panic("not a time") }
 
 // A time in the week of Monday 4 January 2027, or one of the next three.
 pub fn on(day: Day, clock: Str, weeks_later: Int = 0) -> LocalTime {
@@ -132,6 +132,29 @@ pub fn two_homes(stops: [Stop]) -> Agency {
   var agency = Agency { ..agency_with(stops), as_of: at_time(8, "7:00"), feuds: [] }
   agency.dogs[pip].home = lind
   agency.keys[lind_key].holder = :walker(ana)
+  agency
+}
+
+pub const marsh = ParkId(3)
+pub const anas_afternoon = StopId(3)
+pub const bens_afternoon = StopId(4)
+
+// The homes of `agency_with`, early on Friday 8 January, with a third park.
+pub fn friday_with(stops: [Stop]) -> Agency {
+  var agency = Agency { ..agency_with(stops), as_of: on(:friday, "7:00") }
+  agency.parks[marsh] = Park { name: "Marsh" }
+  agency
+}
+
+// Ana and Ben are at the Heath from 9:30 to 10:30, and each has another walk at 13:00.
+pub fn friday(rex_is_on: StopId = bens_afternoon) -> Agency {
+  var agency = friday_with([
+    walk(ana, :friday, "9:00", heath, []),
+    walk(ben, :friday, "9:00", heath, []),
+    walk(ana, :friday, "13:00", marsh, []),
+    walk(ben, :friday, "13:00", common, []),
+  ])
+  agency.stops[rex_is_on].dogs = [rex]
   agency
 }
 

@@ -4,8 +4,8 @@ import extra/term_ui as ui
 import extra/tui { Frame }
 import ./agency { Agency, WalkerId }
 import ./app { App, Tab }
-import ./board { Board }
-import ./fixtures { january, on, three_homes }
+import ./board { Board, Pickup }
+import ./fixtures { january, minute, on, rex, three_homes }
 import ./sample
 import ./sheet
 import ./view
@@ -101,4 +101,24 @@ pub fn Manager.key_holder(edit self) -> Text {
 // Adds an absence for the dog or the walker that's selected.
 pub fn Manager.mark_away(edit self, first: Str, last: Str) -> ignorable Text {
   @press("va{first}\t{last}\r")
+}
+
+// The program sees each minute go by, until this time of the same day.
+pub fn Manager.wait_until(edit self, clock: Str) {
+  while @now.minute < minute(clock) {
+    @now.minute += 1
+    @press("")
+  }
+}
+
+pub fn Manager.point_at_rex(edit self) {
+  stop = @app.agency().stops.keys().first_where(id => @app.agency().stops[id].dogs.has(rex))
+    else panic("Rex is on a walk")
+  @app.point_at(:dog(Pickup { stop, dog: rex }))
+}
+
+pub fn Manager.rex_on_board(edit self) -> Text {
+  @point_at_rex()
+  @press("{Tab.board.key}")
+  @selection()
 }

@@ -1,9 +1,11 @@
 import random
 import ./agency { DogId, Site, StopId }
 import ./fixtures {
-  after_all, anas_friday, anas_monday, away, bens_monday, january, three_homes, agency_with, ana,
-  approved, ben, cleo, common, heath, milo, okafor, okafor_key, pip, rex, stranded, visit, walk,
+  after_all, agency_with, ana, anas_friday, anas_monday, approved, away, ben, bens_monday, cleo,
+  common, friday_with, heath, january, milo, okafor, okafor_key, on, pip, rex, stranded,
+  three_homes, visit, walk,
 }
+import ./manager { start }
 import ./wording
 
 // The visits that are suggested for the first dog on the first stop.
@@ -146,4 +148,17 @@ test "a weekly visit keeps clear of what's set for any date, and a dated one of 
 test "a visit that was added for a date is used" {
   fetch = Change.by_date(:add_stop(january(14), visit(ben, :thursday, "12:00")))
   expect visits_after([fetch], january(18)) == ["Thu 14 Jan 11:45  Ana"]
+}
+
+test "f sends both walkers to the office at once, and both pickups are then approved" {
+  var manager = start(
+    friday_with([
+      walk(ana, :friday, "9:00", heath, [rex]),
+      walk(ben, :friday, "11:15", common, [rex]),
+    ]),
+    on(:friday, "7:00"),
+  )
+  screen = manager.press("nf")
+  expect screen.contains("Fri 8 Jan 11:00  Ana") and screen.contains("Fri 8 Jan 11:00  Ben")
+  expect manager.press("\r").contains("Saved.") and approved(manager.app.board()).size == 2
 }
