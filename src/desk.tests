@@ -1,8 +1,9 @@
 import ./agency { Holder, Stop, StopId }
+import ./date_changes
 import ./desk_steps { answer_with, save }
 import ./fixtures {
-  agency_with, ana, approved, back_and_forth, ben, cleo, common, heath, lind, milo, okafor,
-  okafor_key, on, pip, rex, say_of_all, visit, walk,
+  agency_with, ana, anas_monday, approved, at_time, back_and_forth, ben, cleo, common, heath, lind,
+  milo, okafor, okafor_key, on, outing_on, pip, rex, say_of_all, three_homes, visit, walk,
 }
 import ./sample
 
@@ -39,6 +40,12 @@ test "a review that outlasts its handover is worked out again" {
   desk.propose(give_rex_to_ben, early)
   desk.accept(on(:monday, "10:30"))
   expect desk.stage is :reviewing(again) and again.impact.stranded_in_either_week.size == 1
+}
+
+test "a review that's left open until its stop is over can't change it" {
+  var desk = Desk(Board(Agency { ..three_homes(), as_of: at_time(11, "10:00") }))
+  desk.propose(:by_date(:remove_stop(outing_on(11, anas_monday))), at_time(11, "10:00"))
+  expect desk.accept(at_time(11, "11:00")) fails changes.Refusal { reason: date_changes.over }
 }
 
 test "undo takes back a change, but not the time that has passed" {

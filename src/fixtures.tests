@@ -51,6 +51,11 @@ pub fn visit(walker: WalkerId, day: Day, clock: Str) -> Stop {
   Stop { walker, day, start: minute(clock), travel: 0, stay: 15, site: :office }
 }
 
+// Ana and Ben are at the Heath from 13:30, with no dogs.
+pub fn meeting(day: Day) -> List<Stop> {
+  [ana, ben].map(walker => walk(walker, day, "13:00", heath, []))
+}
+
 // Rex and Pip live at the Okafors', whose only key Ana has. Milo lives at the Linds', whose only
 // key is in the office, and he doesn't get along with Rex. The stops' ids count from 1.
 pub fn agency_with(stops: [Stop]) -> Agency {

@@ -1,12 +1,16 @@
-import ./agency { Agency, Stop, StopId }
-import ./date_changes
+// What a review says about keys and pickups. swaps.tests and third_week.tests have the rest of it.
+import ./agency { DoorKey, Stop, StopId }
+import ./app { Tab }
 import ./desk { Desk }
 import ./desk_steps { save }
+import ./drawn_changes { play }
 import ./fixtures {
   after_all, agency_with, ana, anas_friday, anas_monday, at_time, away, ben, bens_monday, cleo,
-  cleos_monday, heath, january, on, outing_on, pickup_on, rex, rex_to_ben, three_homes, walk,
+  cleos_monday, common, friday_with, heath, january, meeting, okafor, okafor_key, on, outing_on,
+  pickup_on, pip, rex, rex_to_ben, two_homes, visit, walk,
 }
-import ./week { Day, LocalTime }
+import ./manager { Manager, escape, no_key, page_down, start }
+import ./week { Day, LocalTime, minutes_per_day }
 import ./wording
 
 const with_ana = Pickup { stop: StopId(3), dog: rex }
@@ -53,6 +57,22 @@ test "taking a dog off a walk that's under way needs a second look" {
   expect not impact_of(usual_week(), :remove_pickup(with_ana), on(:tuesday, "11:00")).needs_review()
 }
 
+test "a review that's accepted after a walk has set out says that its dog is out" {
+  var manager = start(
+    friday_with([
+      walk(ana, :friday, "9:00", heath, [rex]),
+      walk(ben, :friday, "9:00", heath, []),
+      walk(ben, :friday, "13:00", common, [pip]),
+    ]),
+    on(:friday, "8:59"),
+  )
+  screen = manager.press("jx")
+  expect screen.contains("09:30  Okafor key 1: Ana → Ben") and not screen.contains("Out now")
+  manager.wait_until("9:10")
+  expect manager.press("\r").contains("Out now, and no key will be kept")
+  expect manager.press("\r").contains("Saved.")
+}
+
 test "a move at the end of the week warns that its key has no way back" {
   var agency = agency_with([
     walk(ana, :monday, "9:00", heath, [rex]),
@@ -85,8 +105,6 @@ test "a move that alters nothing on the sheets still shows its key's way back" {
     "Tue 12 Jan 09:30  Okafor key 1: Ben → Ana at Heath",
   ]
 }
-
-// The rest of this file is about changes for some dates.
 
 const rex_to_ben_later =
   Change.by_date(:move_dog(pickup_on(18, anas_monday, rex), outing_on(18, bens_monday), 1))
@@ -144,8 +162,154 @@ test "an absence shows the dogs that need cover, but those that come into view n
   expect desk.keep_time(at_time(12, "7:00")) and desk.board.calendar.uncovered.size == 2
 }
 
-test "a review that's left open until its stop is over can't change it" {
-  var desk = Desk(Board(Agency { ..three_homes(), as_of: at_time(11, "10:00") }))
-  desk.propose(:by_date(:remove_stop(outing_on(11, anas_monday))), at_time(11, "10:00"))
-  expect desk.accept(at_time(11, "11:00")) fails changes.Refusal { reason: date_changes.over }
+// Ben has Rex's key, and only gives it to Ana on Wednesday, which is too late for the first Monday.
+fn late_for_first_walk(as_of: LocalTime) -> Manager {
+  var agency = two_homes([walk(ana, :monday, "9:00", common, [rex])] + meeting(:wednesday))
+  agency.keys[okafor_key].holder = :walker(ben)
+  start(Agency { ..agency, as_of })
+}
+
+test "a check-in names the pickup that a miss costs its key, though the one before had none" {
+  var manager = late_for_first_walk(at_time(1, "7:00"))
+  manager.reopen(at_time(8, "7:00"))
+  expect manager.press("c ").contains("[ ] Wed 6 Jan 13:30")
+  manager.press("\r")
+  expect manager.review() == [
+    no_key,
+    "Mon 11 Jan 09:00  Rex with Ana",
+    "New handovers",
+    "Wed 13 Jan 13:30  Okafor key 1: Ben → Ana at Heath",
+  ]
+}
+
+test "a change names next week's pickup, though this week's has no key either" {
+  var manager = late_for_first_walk(at_time(8, "7:00"))
+  keys: Text = each("{Tab.walkers.key}jb", "hhx")
+  manager.press(keys)
+  expect manager.review().has(no_key) and manager.review().has("Mon 18 Jan 09:00  Rex with Ana")
+}
+
+test "a weekly change names the pickup that its key can't get back for, above the handover" {
+  var manager = start(Agency {
+    ..two_homes([
+      walk(ana, :monday, "9:00", heath, [rex]),
+      walk(ana, :thursday, "9:00", heath, []),
+      walk(ben, :thursday, "9:00", heath, []),
+      walk(ben, :friday, "9:00", heath, []),
+    ]),
+    as_of: at_time(8, "12:00"),
+  })
+
+  manager.press("{page_down}ar\r")
+  expect manager.review() == [
+    "Approved next time, but no key gets back for the week after",
+    "Rex on Ana's Mon 09:00 walk",
+    "New handovers",
+    "Thu 14 Jan 09:30  Okafor key 1: Ana → Ben at Heath",
+  ]
+}
+
+test "removing a home's only key is warned of, and the details, f and the sheet all say so" {
+  var manager = start(two_homes([walk(ana, :monday, "9:00", heath, [rex])]))
+  manager.press("{Tab.keys.key}jx")
+  expect manager.review() == [no_key, "Mon 11 Jan 09:00  Rex with Ana"]
+  expect manager.press("\r{Tab.board.key}n").contains("✗ Not approved. This home has no key.")
+  expect manager.press("f").contains("No office visit was found that would help.")
+  expect manager.sheet(ana, 11).contains("DO NOT COLLECT Rex")
+}
+
+test "a key that's edited back to where it was just fetched from is a new handover" {
+  var manager = start(two_homes([
+    visit(ana, :friday, "8:00"),
+    visit(ben, :friday, "8:00"),
+    walk(ben, :friday, "9:00", heath, [rex]),
+  ]))
+  manager.reopen(at_time(8, "8:10"))
+  saved = copy manager.file
+  expect manager.press("{Tab.keys.key}jet\rj ").count("[x] Fri 8 Jan 08:00") == 2
+  manager.press("\r")
+  expect manager.review() == ["New handovers", "Fri 8 Jan 08:10  Okafor key 1: the office → Ben"]
+  manager.press(escape)
+  expect manager.file == saved
+
+  expect manager.press("\rj \r\r").contains("Saved.")
+  expect manager.app.agency().keys[okafor_key].holder == :office
+  expect manager.sheet(ben, 8).contains("[ ] Collect Rex")
+}
+
+test "a change that isn't by date shows a new handover that's more than seven days off" {
+  mondays = [walk(ana, :monday, "9:00", heath, [rex]), walk(ben, :monday, "9:00", common, [])]
+  var agency = two_homes(mondays + meeting(:friday))
+  agency.keys[KeyId(3)] = DoorKey { home: okafor, number: 2, holder: :walker(ben) }
+  var manager = start(agency)
+  expect manager.press("d]lllj {page_down} ").contains("Saved.")
+  manager.press("{Tab.keys.key}jjx")
+  expect manager.review() == ["New handovers", "Fri 15 Jan 13:30  Okafor key 1: Ana → Ben at Heath"]
+}
+
+test "a handover for a walk that came into view while a form was open calls for no review" {
+  walks = [walk(ben, :friday, "6:00", common, [rex]), walk(ana, :tuesday, "9:00", common, [rex])]
+  var manager = start(Agency {
+    ..two_homes(walks + meeting(:monday) + meeting(:wednesday)),
+    as_of: at_time(8, "7:59"),
+  })
+
+  planned = manager.app.board().trails[okafor_key].handovers.size
+  manager.press("{Tab.parks.key}aQuarry")
+  manager.now = at_time(8, "8:01")
+  expect manager.press("\r").contains("Saved.")
+  expect manager.app.board().trails[okafor_key].handovers.size == planned + 1
+}
+
+test "a pickup that loses its approval is named, even if its walk has moved" (seed: u32) {
+  set_time_limit(120s)
+  play(seed, (before, made, is_reviewed) => {
+    (after, impact) = (made.board, made.impact)
+    named = (impact.stranded_in_either_week + impact.uncovered).map(pickup => Pickup.of(pickup))
+      + impact.stranded_in_second_week
+    ahead = before.calendar.pickups.filter(pickup => {
+      before.calendar.period(pickup.outing).end > after.agency.now()
+    })
+
+    // A weekly walk that moves takes its first pickup to the first new date, and so on.
+    for pickup in after.stranded() + after.calendar.uncovered {
+      weekly = Pickup.of(pickup)
+      was = ahead.filter(other => Pickup.of(other) == weekly and before.is_usual(other))
+      is_moved_from_approved = after.is_usual(pickup) and was.any(other => {
+        weeks =
+          (before.calendar.period(other.outing).end - 1 - after.agency.now()) / minutes_per_week
+        before.approved.has(other) and weeks == after.calendar.weeks_ahead(pickup.outing)
+      })
+
+      if before.approved.has(pickup) or is_moved_from_approved {
+        expect is_reviewed and named.has(weekly)
+      }
+    }
+  })
+}
+
+// The handovers that are still to be made, each known by its meeting and not by its minute.
+fn to_be_made(board: Board, answers: Answers = Map()) -> List<KeyMove> {
+  moves = board.passed(board.calendar.horizon).filter(move => answers.get(move) != true)
+  moves.map(move => without_minute(move))
+}
+
+fn without_minute(move: KeyMove, days_earlier: Int = 0) -> KeyMove {
+  until = move.handover.until - days_earlier * minutes_per_day
+  KeyMove { ..move, handover: Handover { ..move.handover, at: 0, until } }
+}
+
+test "each handover that a change takes is in its review, or repeats one that is" (seed: u32) {
+  set_time_limit(120s)
+  play(seed, (before, made, is_reviewed) => {
+    if made.change is :check_in { return }
+
+    // Those that the passing of time would have brought anyway aren't the change's doing.
+    waited = changes.applied(before, :check_in, made.board.agency.as_of, made.answers)
+    known = to_be_made(before, made.answers) + to_be_made(waited)
+    listed = made.impact.added.map(move => without_minute(move))
+    for move in to_be_made(made.board).filter(move => not known.has(move)) {
+      expect is_reviewed and (listed.has(move) or listed.has(without_minute(move, days_earlier: 7)))
+    }
+  })
 }

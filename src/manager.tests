@@ -21,6 +21,7 @@ pub const page_down = "\x1b[6~"
 
 pub const question = "Which handovers happened?"
 pub const review_title = "What this means for the keys"
+pub const no_key = "Not approved, because no key can get there"
 
 pub data Manager { app: App, session: ui.Session, now: LocalTime, file: Text }
 

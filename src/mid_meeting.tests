@@ -126,22 +126,6 @@ test "a later handover that's ticked vouches for an earlier one whose visit is s
   expect manager.press("\r").contains("Saved.") and manager.key_holder() == "Ben"
 }
 
-test "a review that's accepted after a walk has set out says that its dog is out" {
-  var manager = start(
-    friday_with([
-      walk(ana, :friday, "9:00", heath, [rex]),
-      walk(ben, :friday, "9:00", heath, []),
-      walk(ben, :friday, "13:00", common, [pip]),
-    ]),
-    on(:friday, "8:59"),
-  )
-  screen = manager.press("jx")
-  expect screen.contains("09:30  Okafor key 1: Ana → Ben") and not screen.contains("Out now")
-  manager.wait_until("9:10")
-  expect manager.press("\r").contains("Out now, and no key will be kept")
-  expect manager.press("\r").contains("Saved.")
-}
-
 test "the question is asked over a form, and escape goes back to it" {
   var manager = start(friday(), on(:friday, "10:15"))
   screen = manager.press("e{clear_field}11:00\r")
