@@ -1,4 +1,5 @@
 import ./agency { Absentee, Agency, DogId, WalkerId }
+import ./app { Tab }
 import ./board { Board }
 import ./changes { Change, Refusal }
 import ./fixtures {
@@ -6,6 +7,7 @@ import ./fixtures {
   rex, three_homes,
 }
 import ./impact { Impact }
+import ./manager { escape, start }
 import ./sheet
 import ./wording
 
@@ -82,4 +84,39 @@ test "an absence has to be for someone who's on the board" {
   expect changes.checked(Agency { ..three_homes(), absences }) fails Refusal {
     reason: "The absence from 2027-01-11 to 2027-01-12 names a dog or a walker that isn't on the board.",
   }
+}
+
+test "an absence needs real dates, in order, that aren't over" {
+  (first, last, message) = each(
+    ("2027-01-12", "2027-01-11", "It can't end before it starts."),
+    ("2027-01-01", "2027-01-07", "It can't end before today."),
+    ("2027-02-30", "2027-03-01", "Each has to be a real date"),
+    ("2027-01-11", "", "Each has to be a real date"),
+  )
+  var manager = start()
+  manager.press("{each(Tab.dogs, Tab.walkers).key}")
+  expect manager.mark_away(first, last).contains(message)
+  expect manager.press(escape).contains("There are no absences.")
+}
+
+test "absences may overlap and be far ahead, outlast a restart, and are listed until they end" {
+  var manager = start()
+  manager.press("{Tab.walkers.key}jj")
+  manager.mark_away("2027-03-01", "2027-03-14")
+  manager.press("a0001-01-01\t9999-12-31\ra2027-01-09\t2027-01-09\r")
+  manager.reopen(at_time(10, "7:00"))
+  screen = manager.press("{Tab.walkers.key}jjv")
+  expect screen.contains("2027-03-01 to 2027-03-14") and not screen.contains("2027-01-09")
+  expect not manager.press("jx").contains("2027-03-01")
+    and manager.selection().contains("9999-12-31")
+  expect manager.press("{escape}uv").contains("2027-03-01")
+}
+
+test "a walker's absence is reviewed, and their sheet says so" {
+  var manager = start()
+  manager.press("{Tab.walkers.key}")
+  screen = manager.mark_away("2027-01-11", "2027-01-15")
+  expect screen.contains("Needs cover") and screen.contains("Mon 11 Jan 09:00  Rex with Ana")
+  sheet_shown = manager.press("\r{escape}{Tab.sheets.key}lll")
+  expect sheet_shown.contains("Ana, Mon 11 Jan") and sheet_shown.contains("Away")
 }

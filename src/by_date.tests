@@ -1,11 +1,11 @@
 // These type into a board with three homes, early on Friday 8 January.
 import random
-import ./agency { Agency, DoorKey, Holder, KeyId, WalkerId }
-import ./app { App, Tab }
+import ./agency { Agency, DoorKey, KeyId }
+import ./app { Tab }
 import ./changes { Change }
 import ./fixtures {
-  after_all, ben, bens_monday, milo, okafor, okafor_key, stops_of, ana, anas_monday, at_time, away,
-  cleo, heath, january, outing_on, pip, rex, rex_to_ben, three_homes, two_homes, visit, walk,
+  after_all, ana, anas_monday, at_time, away, ben, bens_monday, cleo, heath, january, milo, okafor,
+  okafor_key, outing_on, pip, rex, rex_to_ben, three_homes, two_homes, visit, walk,
 }
 import ./generated { any_dated_board, minutes_after, pick }
 import ./manager { Manager, clear_field, escape, page_down, page_up, review_title, right, start }
@@ -98,24 +98,15 @@ test "from the second seven dates, the sheets are for that day of the first" {
   expect manager.press("{Tab.board.key}").contains("Mon 18 Jan 09:00–11:00  Ana at Heath")
 }
 
-const there = "Fri 8 Jan 13:30  Okafor key 1: Ana → Ben at Heath"
+pub const okafor_to_ben = "Fri 8 Jan 13:30  Okafor key 1: Ana → Ben at Heath"
 
 // From the start, these move Monday's Rex to Ben's walk by date.
 const move_rex = "dlllj {page_down} "
 
-fn Manager.stops(self, day: Int) -> List<Text> { stops_of(@app.board(), day) }
-
-fn Manager.collects(self, walker: WalkerId, day: Int) -> List<Text> {
-  @sheet(walker, day).lines().filter_map(line => {
-    rest = try line.cut_text("] Collect ").1
-    "{rest.cut(' ').0}"
-  })
-}
-
 // It's back in every week, with the cursor on Ben's Monday walk.
-fn after_moving_rex(agency: Agency = three_homes()) -> Manager {
+pub fn after_moving_rex(agency: Agency = three_homes()) -> Manager {
   var manager = start(agency)
-  expect manager.press(move_rex).contains(there) and manager.press("\r").contains("Saved.")
+  expect manager.press(move_rex).contains(okafor_to_ben) and manager.press("\r").contains("Saved.")
   expect manager.selection() == "*⇄ Rex"
   manager.press("kkd")
   manager
@@ -129,7 +120,8 @@ test "a dog is moved for one date, and its key goes there and back" {
     and manager.selection() == "⇄ Rex"
 
   manager.reopen(at_time(9, "7:00"))
-  expect manager.press("c").contains("[x] {there}") and manager.press("\r").contains("Saved.")
+  expect manager.press("c").contains("[x] {okafor_to_ben}")
+    and manager.press("\r").contains("Saved.")
   expect manager.sheet(ben, 15).contains("Give Okafor key 1 to Ana at 13:30")
   expect manager.sheet(ana, 15).contains("Get Okafor key 1 from Ben at 13:30")
 }
@@ -155,18 +147,6 @@ test "a weekly change that a changed date has no room for is refused" {
   agency.walkers[ben].max_dogs = 2
   var manager = after_moving_rex(agency)
   expect manager.press("am\r").contains("Mon 11 Jan: Ben's Mon 09:00 walk would be over its limit")
-}
-
-test "r asks about a handover that may have happened, and undo doesn't take that back" {
-  var manager = after_moving_rex()
-  manager.now = at_time(8, "13:45")
-  expect manager.press("dr").contains("[ ] {there}")
-  expect manager.press(" \r\r").contains("Saved.") and manager.key_holder() == "Ben"
-  expect manager.sheet(ben, 8).contains("Give Okafor key 1 to Ana at 13:45")
-  expect manager.collects(ana, 11) == ["Rex"]
-  expect manager.press("u\r").contains("Undone.") and manager.key_holder() == "Ben"
-  expect manager.collects(ben, 11) == ["Pip", "Rex"]
-  expect manager.press("u").contains("There's nothing to undo.")
 }
 
 test "a walk that's moved for a date keeps its walker and time, and it's all undone in turn" {
@@ -227,7 +207,7 @@ test "a stop that's over is shown, but can't be picked up or changed" {
 fn after_covering_for_ana() -> Manager {
   var manager = start_after([:add_absence(away(:walker(ana), 11, 15))])
   screen = manager.press(move_rex)
-  expect screen.contains(there) and screen.contains("Mon 18 Jan 09:00  Rex with Ana")
+  expect screen.contains(okafor_to_ben) and screen.contains("Mon 18 Jan 09:00  Rex with Ana")
   manager.press("\r")
   expect manager.selection() == "*⇄ Rex"
 
@@ -248,7 +228,7 @@ test "dated changes lapse, but a late check-in still lists their handovers" {
   var manager = after_covering_for_ana()
   manager.reopen(at_time(19, "7:00"))
   screen = manager.press("c")
-  expect screen.count("Okafor key 1:") == 3 and screen.contains("[x] {there}")
+  expect screen.count("Okafor key 1:") == 3 and screen.contains("[x] {okafor_to_ben}")
   expect screen.contains("[ ] Mon 18 Jan 08:30  Okafor key 1: Ben → the office")
   expect screen.contains("[ ] Mon 18 Jan 08:45  Okafor key 1: the office → Ana")
   expect manager.press("jj \r").contains("Saved.") and manager.key_holder() == "Ana"
@@ -295,41 +275,6 @@ test "an absence frees a dog's place, and can't be removed once that's taken" {
   expect screen.contains("Mon 18 Jan: Ben's Mon 09:00 walk would be over")
 }
 
-test "an absence needs real dates, in order, that aren't over" {
-  (first, last, message) = each(
-    ("2027-01-12", "2027-01-11", "It can't end before it starts."),
-    ("2027-01-01", "2027-01-07", "It can't end before today."),
-    ("2027-02-30", "2027-03-01", "Each has to be a real date"),
-    ("2027-01-11", "", "Each has to be a real date"),
-  )
-  var manager = start()
-  manager.press("{each(Tab.dogs, Tab.walkers).key}")
-  expect manager.mark_away(first, last).contains(message)
-  expect manager.press(escape).contains("There are no absences.")
-}
-
-test "absences may overlap and be far ahead, outlast a restart, and are listed until they end" {
-  var manager = start()
-  manager.press("{Tab.walkers.key}jj")
-  manager.mark_away("2027-03-01", "2027-03-14")
-  manager.press("a0001-01-01\t9999-12-31\ra2027-01-09\t2027-01-09\r")
-  manager.reopen(at_time(10, "7:00"))
-  screen = manager.press("{Tab.walkers.key}jjv")
-  expect screen.contains("2027-03-01 to 2027-03-14") and not screen.contains("2027-01-09")
-  expect not manager.press("jx").contains("2027-03-01")
-    and manager.selection().contains("9999-12-31")
-  expect manager.press("{escape}uv").contains("2027-03-01")
-}
-
-test "a walker's absence is reviewed, and their sheet says so" {
-  var manager = start()
-  manager.press("{Tab.walkers.key}")
-  screen = manager.mark_away("2027-01-11", "2027-01-15")
-  expect screen.contains("Needs cover") and screen.contains("Mon 11 Jan 09:00  Rex with Ana")
-  sheet_shown = manager.press("\r{escape}{Tab.sheets.key}lll")
-  expect sheet_shown.contains("Ana, Mon 11 Jan") and sheet_shown.contains("Away")
-}
-
 test "the status line counts the dogs that need cover on all 14 dates, and n goes round them" {
   var manager = start_after([:add_absence(away(:walker(ana), 11, 25))])
   expect manager.press("").contains("! 1 dog needs cover for 2 pickups.")
@@ -371,14 +316,6 @@ test "the help has the keys for dates, and scrolls to the rules" {
   expect manager.press(escape).contains("─ Every week")
 }
 
-test "r on either end of a move between dates says that the other stays changed" {
-  var manager = start()
-  expect manager.press("dlll{each("", "j")} hhh ").contains("Saved.")
-  (keys, other) = each(("r", "  Mon 11 Jan  "), ("lllr", "  Fri 8 Jan  "))
-  screen = manager.press(keys)
-  expect screen.contains("These dates stay changed") and screen.contains(other)
-}
-
 test "no keys or waits on a board with changed dates cause a panic, or a stuck board" (seed: u32) {
   set_time_limit(120s)
   var rng = random.new(seed), manager = start(any_dated_board(seed).agency)
@@ -402,72 +339,4 @@ test "no keys or waits on a board with changed dates cause a panic, or a stuck b
   manager.reopen(minutes_after(manager.now, 30 + rng.below(20 * 24 * 60)))
   manager.press("c\r\r")
   expect not manager.app.needs_check_in()
-}
-
-// Today, Ana's 09:00 walk with Rex is put off until 15:00, and Ben's 16:00 visit until 17:00.
-fn with_today_put_off() -> Manager {
-  var manager =
-    start(two_homes([walk(ana, :friday, "9:00", heath, [rex]), visit(ben, :friday, "16:00")]))
-  manager.press("de{clear_field}15:00\r{page_down}e{clear_field}17:00\r")
-  expect manager.stops(8) == ["Ana 15:00 Heath Rex", "Ben 17:00 the office"]
-  manager
-}
-
-const stays = "Ana's Fri 15:00 walk stays, as its usual time is over."
-
-test "r leaves a walk whose usual time is over, says so, and puts the rest back" {
-  var manager = with_today_put_off()
-  manager.now = at_time(8, "12:00")
-  screen = manager.press("r")
-  expect manager.stops(8) == ["Ana 15:00 Heath Rex", "Ben 16:00 the office"]
-  expect screen.contains(stays) and manager.sheet(ana, 8).contains("15:00  Pickups")
-  expect manager.collects(ana, 8) == ["Rex"]
-}
-
-test "r puts both back while there's still time" {
-  var manager = with_today_put_off()
-  expect not manager.press("r").contains("stays")
-  expect manager.stops(8) == ["Ana 09:00 Heath Rex", "Ben 16:00 the office"]
-}
-
-test "r says so if nothing has been set for the date, and saves nothing" {
-  var manager =
-    start(two_homes([walk(ana, :monday, "9:00", heath, [rex]), visit(ben, :monday, "16:00")]))
-  manager.file = "as it was"
-  expect manager.press("dlllr").contains("Nothing has been set for Mon 11 Jan.")
-  expect manager.file == "as it was"
-}
-
-test "the rest isn't put back if it would overlap the walk that stays" {
-  var manager =
-    start(two_homes([walk(ana, :friday, "9:00", heath, [rex]), visit(ana, :friday, "16:00")]))
-  manager.press("djje{clear_field}18:00\rkke{clear_field}15:00\r")
-  manager.now = at_time(8, "12:00")
-  expect manager.press("r").contains("Fri 8 Jan: Ana's Fri 15:00 walk would overlap")
-  expect manager.stops(8) == ["Ana 15:00 Heath Rex", "Ana 18:00 the office"]
-}
-
-test "stops that were put off until a later date stay too, and each is named" {
-  var manager = with_today_put_off()
-  manager.press(" l hkk l ")
-  manager.reopen(at_time(9, "7:00"))
-  expect manager.press("dr").contains("These stay, as their usual times are over: Ben's Sat 17:00")
-  expect manager.stops(9) == ["Ana 15:00 Heath Rex", "Ben 17:00 the office"]
-}
-
-test "r names a dog that it takes off a walk, if it can't go back to its own" {
-  (keys, date) = each(
-    ("dj j ", "Fri 8 Jan"),
-    ("dj l ", "Sat 9 Jan"),
-    ("de{clear_field}13:00\rj j ", "Fri 8 Jan"),
-  )
-  var manager = start(two_homes([
-    walk(ana, :friday, "9:00", heath, [rex]),
-    walk(ana, :friday, "15:00", heath, []),
-    walk(ana, :saturday, "15:00", heath, []),
-  ]))
-  expect manager.press(keys).contains("Saved.")
-  manager.now = at_time(8, "12:00")
-  manager.press("r")
-  expect manager.review()[..2] == ["Walks that are lost", "Rex loses a walk on {date}"]
 }

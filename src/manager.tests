@@ -5,7 +5,7 @@ import extra/tui { Frame }
 import ./agency { Agency, WalkerId }
 import ./app { App, Tab }
 import ./board { Board, Pickup }
-import ./fixtures { january, minute, on, rex, three_homes }
+import ./fixtures { january, minute, on, rex, stops_of, three_homes }
 import ./sample
 import ./sheet
 import ./view
@@ -69,6 +69,15 @@ pub fn Manager.selection(edit self) -> Text { ui.highlighted_text(@render()).tri
 
 pub fn Manager.sheet(self, walker: WalkerId, day: Int) -> Text {
   sheet.lines(@app.board(), walker, january(day)).map(line => line.text[..]).join("\n")
+}
+
+pub fn Manager.stops(self, day: Int) -> List<Text> { stops_of(@app.board(), day) }
+
+pub fn Manager.collects(self, walker: WalkerId, day: Int) -> List<Text> {
+  @sheet(walker, day).lines().filter_map(line => {
+    rest = try line.cut_text("] Collect ").1
+    "{rest.cut(' ').0}"
+  })
 }
 
 pub fn Manager.reopen(edit self, now: LocalTime) {
