@@ -1,5 +1,5 @@
 // Compares the dates with a slow model, which writes out every date's stops in full, and makes each
-// change to them as the ticket words it. No time passes, and none of the stops is over.
+// change to them as README.md and NOTES.md word it. No time passes, and none of the stops is over.
 import random { Rng }
 import ./agency { Absentee, Feud, Walker }
 import ./board { Board, Pickup }
@@ -211,7 +211,7 @@ test "each date is as the model has it, and a change is refused just if the mode
 
     if change is :by_date(:reset(date)) and not agency.dated.has(date) { continue }
 
-    // The usual week goes by the rules that it always had.
+    // The usual week is judged by itself, as if no date had been changed.
     var wanted = copy diary, usual = Agency { ..agency, dated: Map() }
     is_fair = if change is :by_date(dated) {
       change_dates(edit wanted, agency, dated)
@@ -241,7 +241,7 @@ test "each date is as the model has it, and a change is refused just if the mode
       if was_usual and change is not :by_date(_) { expect held.has(date) or is_usual_now }
       expect agency.dated.has(date) or not held.has(date)
 
-      // The ticket doesn't say where a weekly dog goes among those that were set.
+      // No rule says where a weekly dog goes among those that were set.
       for edit one in page.stops {
         one.stop = real.first_where(stop => stop.is_placed_like(one.stop)) else panic("it's there")
       }

@@ -12,7 +12,7 @@ const bens_visit = StopId(6)
 
 // It's early on Friday 8 January. Ana has the keys for Rex and Pip, and Ben has Milo's. He visits
 // the office at noon, and they meet at the Heath from 13:30.
-fn ticket_board() -> Agency {
+fn ana_with_two_keys() -> Agency {
   var agency = three_homes()
   agency.stops.retain((id, _) => id != cleos_monday)
   agency.stops[anas_monday].dogs = [rex, pip]
@@ -34,7 +34,7 @@ fn Manager.keys_tab(edit self) -> List<Text> {
 const as_at_first: List<Text> = ["Lind key 1 Ana 0", "Novak key 1 Ben 0", "Okafor key 1 Ana 0"]
 
 test "a walker's keys go to the office, and are traced back for her walks" {
-  var manager = start(ticket_board())
+  var manager = start(ana_with_two_keys())
   expect manager.press(on_ana).contains("b keys back")
   expect dialog(manager.press("b")) == [
     "Ana hands these keys in to the office",
@@ -58,18 +58,18 @@ test "a walker's keys go to the office, and are traced back for her walks" {
 }
 
 test "going back changes nothing, and one undo gives her all the keys again" {
-  var manager = start(ticket_board())
+  var manager = start(ana_with_two_keys())
   manager.press("{on_ana}b{escape}")
-  expect manager.keys_tab() == as_at_first and manager.file == json.encode(ticket_board())
+  expect manager.keys_tab() == as_at_first and manager.file == json.encode(ana_with_two_keys())
 
   expect manager.press("{on_ana}b\r").contains("Saved.")
   expect manager.press("u").contains("Handovers called off")
   expect manager.press("\r").contains("Undone.")
-  expect manager.keys_tab() == as_at_first and manager.file == json.encode(ticket_board())
+  expect manager.keys_tab() == as_at_first and manager.file == json.encode(ana_with_two_keys())
 }
 
 test "the review warns of pickups that the keys can't get back for, and f finds a visit" {
-  var agency = ticket_board()
+  var agency = ana_with_two_keys()
   agency.stops.retain((id, _) => id != bens_visit)
   var manager = start(agency)
   expect dialog(manager.press("{on_ana}b"))[3..6] == [
@@ -93,15 +93,15 @@ test "the review warns of pickups that the keys can't get back for, and f finds 
 }
 
 test "a walker with no keys has nothing to review, save or undo" {
-  var manager = start(ticket_board())
+  var manager = start(ana_with_two_keys())
   screen = manager.press("{on_cleo}b")
   expect screen.contains("Cleo has no keys.") and dialog(screen).is_empty()
-  expect manager.file == json.encode(ticket_board())
+  expect manager.file == json.encode(ana_with_two_keys())
   expect manager.press("u").contains("There's nothing to undo.")
 }
 
 test "a spare key is reviewed too, and its walker can then be removed" {
-  var agency = ticket_board()
+  var agency = ana_with_two_keys()
   agency.keys[KeyId(4)] = DoorKey { home: okafor, number: 2, holder: :walker(cleo) }
   var manager = start(agency)
   expect manager.press("{on_cleo}x").contains("Cleo still has Okafor key 2.")
@@ -114,7 +114,7 @@ test "a spare key is reviewed too, and its walker can then be removed" {
 }
 
 test "the keys of a walker who's away are handed in, so that another can cover for her" {
-  var manager = start(Agency { ..ticket_board(), as_of: at_time(11, "7:00") })
+  var manager = start(Agency { ..ana_with_two_keys(), as_of: at_time(11, "7:00") })
   expect manager.press("{on_ana}va2027-01-11\t2027-01-11\r\r").contains("Saved.")
   manager.press("{escape}{Tab.board.key}dj {page_down} \r")
   expect manager.selection() == "*✗ Rex"
@@ -133,7 +133,7 @@ test "the keys of a walker who's away are handed in, so that another can cover f
 }
 
 test "keys that are handed in during a walk no longer approve it" {
-  var manager = start(Agency { ..ticket_board(), as_of: at_time(11, "9:45") })
+  var manager = start(Agency { ..ana_with_two_keys(), as_of: at_time(11, "9:45") })
   expect dialog(manager.press("{on_ana}b"))[3..6] == [
     "Not approved, because no key can get there",
     "Mon 11 Jan 09:00  Rex with Ana",
@@ -144,7 +144,7 @@ test "keys that are handed in during a walk no longer approve it" {
 }
 
 test "a ring of keys that outgrows the screen is reviewed by scrolling" {
-  var agency = ticket_board()
+  var agency = ana_with_two_keys()
   for number in 2..=30 {
     agency.keys[KeyId(10 + number)] = DoorKey { home: okafor, number, holder: :walker(ana) }
   }
@@ -164,7 +164,7 @@ test "b does nothing when there are no walkers" {
 
 // Ana has handed her keys in, and Ben has fetched them. They're together from 13:30 to 14:30.
 fn with_keys_on_their_way_back(clock: Str) -> Manager {
-  var manager = start(ticket_board())
+  var manager = start(ana_with_two_keys())
   manager.press("{on_ana}b\r")
   manager.now = at_time(8, "12:30")
   manager.press("c\r")
@@ -281,7 +281,7 @@ test "once a handover's meeting is over, the keys have to be checked in first" {
 }
 
 test "undo leaves a key that has been fetched since, and gives the walker the rest" {
-  var manager = start(ticket_board())
+  var manager = start(ana_with_two_keys())
   manager.press("{on_ana}b\r")
   manager.now = at_time(8, "12:05")
   expect manager.press("u").contains("[ ] Fri 8 Jan 12:00  Okafor key 1: the office → Ben")
@@ -290,14 +290,14 @@ test "undo leaves a key that has been fetched since, and gives the walker the re
 }
 
 test "a key that's handed in at the visit where it was fetched is a new handover to fetch again" {
-  var manager = start(ticket_board())
+  var manager = start(ana_with_two_keys())
   manager.press("{on_ana}b\r")
   manager.now = at_time(8, "12:05")
   expect manager.press("jb \r").contains("Fri 8 Jan 12:05  Okafor key 1: the office → Ben")
 }
 
 test "the help has the key, and says what it does" {
-  var manager = start(ticket_board())
+  var manager = start(ana_with_two_keys())
   expect manager.press("?").contains("b              keys back")
   expect dialog(manager.press(page_down.repeat(2)))
     .any(line => line.contains("On the Walkers tab, b"))
