@@ -25,58 +25,50 @@ None.
 19. A change that takes a new handover is reviewed first.
 
 ## Other rules
-- A move in "Every week" stays until it's moved back. One in "By date" lapses with its date, and an absence after its last date.
-- A dog that's moved, added or taken off by date keeps all of that date's walks as they were left, whatever happens to it in the usual week. It only loses one if that weekly stop is removed or moves to another day, and no dog was put on it by date.
-- What's set for a date stands even if it's the same as the usual week, as after a move there and back. It isn't marked then, and `r` clears it.
-- A stop that's moved or edited by date still gains and loses dogs with its weekly stop, on whichever date it's now on.
-- `r` takes back only one end of a move between two dates. The dog or the stop is then on both dates, or on neither, until `r` is pressed on the other one too. A review names that other date, unless the walk that a dog joined has moved too.
-- When a weekly stop moves to another day, what was set for its old date stays with that date, and the new day is as usual. So in that one week the stop may happen on both days, and the review names the old one.
-- If a weekly walk moves to another day, it stays on a date when a dog was put on it, with only the dogs that were set for that date.
-- A stop that's over can't be changed by date, and none can be given a time that's over. `r` leaves such stops as they were, and no dated change may overlap one. They never stand in the way of a weekly change or an undo.
-- `r` leaves a stop that isn't over, with its dogs, if its usual time is over. That goes for one that was moved from an earlier date too. If it takes a dog off a walk and can't put it back on its own, the review says that the dog loses a walk.
-- A dog that's away stays off a walk that's moved to one of its dates, and is back on one that's moved to another date.
-- A walker who's away can still have a stop's time or park edited, or its dogs put in order. Their walks still count for limits, incompatible dogs and double booking.
-- An absence may have begun before today. Removing a dog or a walker removes their absences.
-- In "Every week", a pickup whose walk only has another time or park next time is judged as it really is. One whose walker is away shows `!`.
-- The status line counts the pickups with no key in the next seven days. While any of the 14 dates is changed or has an absence, it adds the later ones that aren't repeats of those. In "By date", `n` goes to every one.
-- The review of a dated change or an absence lists two weeks of handovers, and the dogs that now need cover. It warns of each usual pickup in the third week that the change leaves with no key, and doesn't keep a handover for it. Such a pickup can only count on the next seven days' handovers if they're on the sheets anyway, so one that's named may still get a key once it comes within two weeks.
-- The review of any other change lists a week of new handovers, and those of the second week that don't repeat them. A check-in's lists only a week. A handover that has been made, and has to be made again in the same meeting, is a new one.
-- A review says that a dog loses a walk if a change or an undo puts it on one that's over, and leaves it fewer in the same seven dates. That includes a weekly move to another day, and one to a walk that's off on that date.
-- It says that a dog goes out again if one of today's walks that's over becomes one that's to come, unless its walker is away. The board doesn't know which walks took place, so it says that of undoing a lost walk too.
-- A dog that comes to need cover as the days pass is counted, but calls for no check-in. The status line counts each dog once, and adds the number of pickups if that's higher.
-- In "Every week", `f` suggests weekly visits that clash with no changed date. No visit is suggested for a walker who's away.
-- A move that no key can follow is allowed after a warning. The pickup isn't approved until a key can get there.
-- Incompatible dogs may be in one park on different walks.
-- A walk is some minutes of pickups, a stay in one park, and as many minutes of drop-offs. Keys only pass during the stay. Nothing runs past midnight, and no travel time is added between a walker's stops.
-- Walkers who are at the office together pass a key through the office, as two handovers.
-- In "Every week", each pickup is judged for the next time that its walk happens, by the computer's clock. Keys are traced for two weeks, so that each is sent back for the week after, and a change is warned about if one can't be.
-- The passing of time saves nothing. If it changes the sheets, or brings a handover onto them that the saved board doesn't have, a check-in is needed. That goes for a clock that's set back too.
-- While no handover of a home's keys has been missed, its sheets keep the same copy for each pickup, and the same handovers at the same times. That outranks having the fewest handovers. Printing saves nothing, so all of the next seven days count as printed. After a miss, that home's keys are traced afresh.
-- A walk that comes within the two weeks gets its key without a new handover on the sheets if it can. It alters the sheets only if a pickup would otherwise have no key, and then they're kept from the earliest entry on, for as long as each copy can be. A handover is called off rather than kept by handing the key straight back.
-- A change bears on a home if it alters that home's keys or walks, takes away a meeting on its sheets, or alters the fewest handovers that it can do with. That home is traced afresh, but if the new plan would alter its sheets, they're kept so long as they still work and take no more handovers.
-- When there aren't enough copies to go around, the earlier walk gets the key. A key that nobody else needs stays where it is.
-- On a walk that's under way, a pickup is approved if the walker has had the key since before setting out. Taking an approved dog off such a walk is warned about.
-- A key's recorded place only changes when the manager says that a handover happened, edits it on the Keys tab, or hands in its walker's keys. If an edit puts the key somewhere new, that stands, whichever handovers happened.
-- A key that an edit puts with a walker in mid-walk is a correction, and approves that walk.
-- Handing keys in goes by who really has them. It first asks about each handover to or from that walker whose time has passed, even if that's while its review is open. A key that they've passed on stays where it is, and one that they've been given is handed in. If that leaves them with none, the answers are saved as a check-in's would be, with nothing to undo, so long as one is a tick.
-- Keys may be handed in during a walk. Its pickups are then no longer approved, and the review says so.
-- A handover's time has passed once its minute is over, so from 09:31 for one at 09:30. It keeps that time on the sheets. A change alters it if the two would no longer be together at that time, or would part at another.
-- In a check-in, a handover starts unticked until its meeting is over. One that's left unticked during its meeting stays planned, and is asked about again. A tick also counts for that key's earlier handovers.
-- A handover from more than seven days after the last save starts unticked. If the board has followed the clock since that save, the days count from the time of its plan.
-- A handover whose meeting was over when it was first saved starts unticked, after a restart too. So do that key's later ones, since a tick on them would count for it.
-- A `--sample` board isn't saved until its first change, but its handovers start ticked like a saved board's.
-- A check-in that's opened more than 14 days after the time of its plan says when its list stops, and to check the Keys tab, even if none are due. A board with no handovers catches up with the clock by itself, and its check-in still says so if it skipped more than 14 days to do that, until the next save.
-- A change only asks about the keys that it affects. The answer is saved with the change, so going back from the review drops both, and the handover is asked about again.
-- An answer still counts if its meeting ends before the change is accepted.
-- Undo goes back to the start of the session, but not past a handover that the manager said had happened. Undoing an edit or a hand-in doesn't move a key that has been handed on since, though the hand-in's other keys go back to the walker. Undo brings back the sheets that the change altered, if none of their handovers has been missed.
-- A board that's loaded again, after another window changed it, opens on today too. One that's left open overnight keeps its cursor on the same day of the week.
-- There are only sheets for seven days. From the second seven dates, the Sheets tab opens on that day of the first.
-- Today's sheet leaves out the stops that are over. A sheet warns of an incompatible dog in the same park, and none is printed while a check-in is needed.
-- Boards that are run from one folder share their sheets folder.
-- Suggested office visits last 15 minutes, start on a quarter hour between 07:00 and 19:00, and are as late as they can be. One that drops a key off ends before the one that fetches it. Only if no such visits would help are both walkers sent there at once, and one of those two visits may be on the board already. A fix that needs a third walker to pass the key on may have to be added by hand.
-- A new home comes with one key, in the office. All of a home's dogs share its keys.
-- Names that differ only in case, or in spaces at either end, are the same name.
-- A file that was edited by hand to break a rule isn't opened, and the message says what to mend. A misspelled field is given as it's spelled, with its place and its record's id, and with any control characters replaced.
-- The file records the sheets that a home is being kept to. If a hand edit makes them impossible, that home is traced afresh.
-- A walker, a park or a home can't be removed while a stop, a dog or a key outside the office depends on it. That includes a dated stop that isn't over. Removing a dog takes it off its walks, on every date.
-- If another window has changed the file, a save or a printout is refused, and the newer board is loaded.
+These are the ones that neither SPEC.md nor README.md gives. A stop is a walk or an office visit.
+
+### Walks, keys and records
+- A walk is some minutes of pickups, a stay in one park, and as many minutes of drop-offs. Keys only pass during the stay, and walkers who are at the office together pass one through the office, as two handovers. Nothing runs past midnight, and no travel time is added between stops.
+- Keys are traced through the dates as they really are, and each is sent back for the week after. When there aren't enough copies, the earlier walk gets the key, and one that nobody else needs stays where it is. A move that no key can follow is allowed after a warning.
+- A walk that's under way is approved if its walker has had the key since before setting out. So a key that they receive in mid-walk doesn't approve it, and a hand-in ends its approval.
+- A new home comes with one key, in the office, and all of its dogs share its keys. Names that differ only in case, or in spaces at either end, are the same name.
+- A walker, a park or a home can't be removed while a dog, a key outside the office or a stop depends on it, including a dated stop that isn't over. Removing a dog takes it off its walks on every date. A dog or a walker takes their absences with them.
+- `f` suggests 15-minute visits that start on a quarter hour between 07:00 and 19:00, as late as they can be, and never for a walker who's away. In "Every week" they're weekly, and clash with no changed date. A drop-off ends before its fetch. Only if that can't help are both walkers sent at once, and one of those visits may be on the board already. A fix that needs a third walker may have to be added by hand.
+
+### Dates and absences
+- By date, a dog or a stop may be moved to another date. Dated changes and absences are reviewed, saved and undone like any others. They lapse after their last date, but a late check-in still lists their handovers. Any change that would break a rule on a date is refused, naming the date.
+- A weekly change reaches today and the changed dates, but what was set for a date stands, and the review names each date that holds the change back. A dog that was moved, added or taken off keeps that date's walks as they were left. A stop that was removed stays removed. One that was moved or edited keeps its walker, times and park, but gains and loses dogs with its weekly stop. All of that holds even if what was set is the same as usual, though it isn't marked then.
+- When a weekly stop moves to another day, the new day is as usual, and what was set stays with the old date. So it may happen on both days that week. If a dog was put on it by date, it stays on that date with only the dogs that were set.
+- A weekly stop can't be removed while it has been moved, edited or given a dog for a date to come. Otherwise, removing it or moving it to another day takes it off its dates, even for a dog that was set.
+- A stop that's over can't be changed or overlapped by date, and none can be given a time that's over. It never stands in the way of a weekly change or an undo.
+- `r` clears all that was set for one date, apart from absences and the stops that are over. It also leaves a stop whose usual time is over, on this date or an earlier one, with its dogs, and says so. After a move between two dates, the dog or the stop is on both or on neither until `r` is pressed on the other, which the review names.
+- An absence has a first and a last date, typed as 2027-01-11, and both are included. It may overlap another, be months ahead or have begun already, but can't end before it starts or before today.
+- A dog that's away takes no place, needs no key, and can't be put on a walk for those dates. That goes by the date that a walk is moved to.
+- A walker who's away meets nobody, and keeps their keys unless they're handed in. Nothing can be moved to them or added for them by date, but a stop of theirs can be given another time or park, or its dogs put in order. Their walks take no key, and still count for rules 4 to 6.
+
+### Reviews
+- A review of a dated change or an absence lists two weeks of handovers. Any other lists one week's and, unless it's a check-in's, the second week's new ones that don't repeat them. A handover that has been made, and has to be made again in the same meeting, is a new one. Each lists the dogs that now need cover.
+- A dated change or an absence is warned about each usual pickup in the third week that it leaves with no key, if the next seven days' sheets are followed as they stand. No handover is kept for that pickup, and it may still get a key once it comes within two weeks.
+- A dog loses a walk, and the review gives the date, if a change or an undo leaves it fewer in the same seven dates by booking it on one that it can't go on. That's a walk that's over, a weekly one that's off on that date, or a usual one that `r` can't put it back on. It goes out again if one of today's walks that's over becomes one that's to come, unless its walker is away.
+
+### Check-ins, hand-ins and undo
+- A handover's time has passed once its minute is over, so from 09:31 for one at 09:30, and it keeps that time on the sheets. A change alters it if the two would no longer be together at that time, or would part at another.
+- A handover starts unticked while its meeting is on, and stays planned if it's left so. It also starts unticked if it's from more than seven days after the plan's time, which is the last save unless the board has followed the clock since. So does one under rule 10, after a restart too, and a key's later handovers follow either of those. A `--sample` board isn't saved until its first change, but its ticks start as a saved board's do.
+- A change only asks about the keys that it affects, and is worked out from where they really are. If an edit puts a key somewhere new, that stands whichever handovers happened. The answers are saved with the change or dropped with it, and still count if a meeting ends before it's accepted.
+- The passing of time saves nothing. A check-in is needed if time changes the sheets or brings them a handover that the saved board lacks, even by the clock being set back, but not if a dog just comes to need cover.
+- A check-in that's opened more than 14 days after the plan's time says when its list stops, and to check the Keys tab, even if none are due. A board with no handovers catches up with the clock by itself, and if it skipped more than 14 days, its check-in still says so until the next save.
+- A hand-in needs no office visit and adds none, and works during a walk or an absence. Its review lists the keys at the top. They're traced on from the office, so the walker may get some back. If the walker has none, it says so, and only saves the answers if one is a tick, with nothing to undo.
+- Undo takes back one change or hand-in at a time, as far as the start of the session or the last handover that the manager said had happened. It brings back the sheets that the change altered, if none of their handovers has been missed.
+
+### Sheets
+- There are sheets for seven days, which all count as printed, and none is printed while a check-in is needed. From the second seven dates, the Sheets tab opens on that day of the first.
+- Today's sheet leaves out the stops that are over, and that of a walker who's away says "Away". Incompatible dogs may be in one park on different walks, and the sheets warn of it.
+- Keeping to a home's sheets means the same copy for each pickup, and the same handovers at the same times. That outranks having the fewest handovers. After a missed handover, that home's keys are traced afresh.
+- A walk that comes within two weeks gets its key without a new handover on the sheets if it can, and a review shows one that it adds there. If the sheets have to be altered, they're kept from the earliest entry on, for as long as each copy can be. A handover is called off rather than kept by handing the key straight back.
+- A change bears on a home if it alters that home's keys or walks, takes away a meeting on its sheets, or alters the fewest handovers that it can do with. That home is traced afresh, but its sheets are kept so long as they still work and take no more handovers.
+
+### The board and its file
+- In "Every week", each pickup is judged for its next time, as that really is. One that's off or elsewhere then shows `–`, and its details say why.
+- The status line counts the pickups with no key in the next seven days. While any of the 14 dates is changed or has an absence, it adds the later ones that aren't repeats. It counts each dog that needs cover on those dates once, and adds the number of pickups if that's higher. `n` goes to each of them, switching to "By date" if it must, and there it goes to the repeats too.
+- A file that was edited by hand to break a rule isn't opened, and the message says what to mend. A misspelled field is given as it's spelled, with its place and its record's id, and with any control characters replaced. If an edit makes the sheets that the file records for a home impossible, that home is traced afresh.
+- If another window has changed the file, a save or a printout is refused, and the newer board is loaded and opens on today.

@@ -7,6 +7,7 @@ import server/scenarios {
   HostProcess, becomes_true, read_file, run_command, start_command, write_file,
 }
 import ./fixtures { agency_with, ana, ben, heath, pip, rex, walk }
+import ./manager { dialog, page_down }
 
 fn screen(program: HostProcess) -> Text {
   var pane = tui.Pane.new(80, 24, 0)
@@ -105,6 +106,31 @@ test "a day's sheets are written to a file, with a page for each walker" with sc
     press(start_sample(), "2p", "ready to print")
     printout = read_file("sheets/{time.date(Clock.now())}.txt") else panic("there's no file")
     expect printout.split('\x0c').map(page => page.cut(',').0) == ["Ana", "Ben", "Cleo"]
+  })
+}
+
+test "the example in README.md goes as it's shown" with scenarios {
+  scenarios.run(main, autostart: false, () => {
+    monday = start_sample()
+    press(monday, "lllj {page_down} ", "Fri 5 Mar 09:45  Okafor key 1: Ben → Ana at Heath")
+    expect dialog(screen(monday))[..2]
+      == ["New handovers", "Wed 3 Mar 09:45  Okafor key 1: Ana → Ben at Heath"]
+    press(monday, "\r", "Saved.")
+    press(monday, "2h", "Get Okafor key 1 from Ana at 09:45")
+    press(monday, "p", "sheets/2027-03-03.txt")
+    monday.type_text("q")
+    expect monday.wait_for_exit(5s) == 0 and read_file("sheets/2027-03-03.txt") is not none
+
+    _ = tasks.sleep(50h)
+    wednesday = start_command("", has_terminal: true)
+    press(wednesday, "", "Press c")
+    press(wednesday, "c", "[x] Wed 3 Mar 09:45  Okafor key 1: Ana → Ben at Heath")
+    expect screen(wednesday).count("[x]") == 5 and not screen(wednesday).contains("[ ]")
+    press(wednesday, "\r", "Saved.")
+    press(wednesday, "3", "Okafor key 1")
+    expect screen(wednesday)
+      .lines()
+      .any(line => line.words().list().join(" ").starts_with("Okafor key 1 Ben"))
   })
 }
 

@@ -2,7 +2,9 @@
 import random
 import ./agency { Agency }
 import ./fixtures { back_and_forth, on }
-import ./manager { clear_field, escape, page_down, right, sample_agency, start }
+import ./manager { clear_field, escape, no_key, page_down, right, sample_agency, start }
+import ./sample
+import ./week { Day }
 
 test "the board shows each walker's week, and which pickups wait on a handover" {
   var manager = start(sample_agency())
@@ -43,6 +45,22 @@ test "a move that's reviewed can be dropped" {
   expect screen.contains("Mon 4 Jan 14:00  Haddad key 1: Cleo → the office")
   manager.press("{escape}{escape}")
   expect manager.app.carried is none and manager.app.agency() == before
+}
+
+test "the review in README.md only differs from Wednesday's handover until Thursday's walk is over" {
+  (day, clock, is_as_shown, has_no_key) = each(
+    (Day.wednesday, "9:45", true, false),
+    (Day.wednesday, "9:46", false, false),
+    (Day.wednesday, "10:30", false, true),
+    (Day.thursday, "14:59", false, true),
+    (Day.thursday, "15:00", true, false),
+    (Day.sunday, "23:59", true, false),
+  )
+  var manager = start(sample.board_at(on(day, clock)).agency)
+  manager.press("{"l".repeat((Int(Day.thursday) - Int(day)).floor_mod(7))}j {page_down} ")
+  lines = manager.review()
+  expect (lines[0] == "New handovers" and lines.size == 3) == is_as_shown
+  expect lines.has(no_key) == has_no_key
 }
 
 test "a dog that can't join a walk stays in hand" {
